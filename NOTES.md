@@ -1,0 +1,29 @@
+# Notes
+
+## Open questions
+- **Should an old order hold blades that it can't use yet?** Here it doesn't. If the oldest set has only two matching blades, a younger order that can be completed with one of them is offered it. That keeps blades moving, but a run of replacements can keep a full set waiting.
+- **Is an order of several sets delivered together?** Here each set is confirmed and shipped by itself.
+- **What if the spread is tightened after a set is reserved?** Here the set stays reserved, is marked, and can't be shipped until it's released or the spread is widened again.
+- **May anyone order?** Here anyone who confirms an email address is a buyer. Set `anyone_may_join` in share/joining.stet to false to have staff invite them. Colleagues at one wind farm don't share their orders.
+
+## Rules that always hold
+A *set* is the blades for one rotor: three new ones, or one replacement for a pair in service.
+
+1. The heaviest and lightest blades of a proposed rotor never differ by more than its model's allowed spread. For a replacement, that counts the two blades in service.
+2. No set is reserved or shipped unless it's within the spread that's allowed at that moment.
+3. A set is reserved all at once or not at all, and only with blades of the model that was ordered.
+4. No blade is ever reserved for two buyers, or for two sets.
+5. The oldest orders come first. A set goes without a proposal only if it can't be filled along with the older sets that have one.
+6. A new blade in the range that's shown for a waiting set completes that set, or an older one.
+7. A reserved or shipped blade can't be reweighed, put on hold or removed. A shipped or canceled set never changes.
+8. A buyer never sees or changes another buyer's order.
+
+| Who | May see | May do |
+|-|-|-|
+| A visitor | The sign-in screen | Join as a buyer |
+| A buyer | The models, and their own orders with their place in line and the blades reserved for them | Order, and cancel their own sets that are still waiting |
+| Yard staff | Every model, blade, proposal and order | Add and edit models, set the spread, enter blades, confirm, release, ship and cancel sets, and invite or disable buyers |
+| An admin | The same as staff | The same as staff, and give out roles |
+
+## Other rules
+- Weights are in kilograms, to a tenth. A difference that equals the spread is allowed.
