@@ -1,0 +1,36 @@
+// The dialogs in which staff add a model and edit one.
+import editing { Draft }
+import widgets/dialog
+import ../../src/models { Details }
+import ./layout { Field }
+
+pub view NewModelDialog(on.close) {
+  var draft = Draft<Details>.blank()
+
+  <dialog.Dialog aria-label="New model" on.close={on.close()}>
+    <form
+      edits={edit @draft}
+      key={1}
+      on.submit={
+        _ = await Server.models.add(form)
+        on.close()
+      }
+    >
+      <h2>"New model"</h2>
+      <ModelFields model={edit @draft} on.cancel={on.close()}/>
+    </form>
+  </dialog.Dialog>
+}
+
+view ModelFields(edit model: Draft<Details>, on.cancel) {
+  <Field label="Name" value={edit @model.name} required autocomplete="off"/>
+  <Field label="Design weight (kg)" value={edit @model.nominal} inputmode="decimal" required/>
+  <Field label="Allowed spread (kg)" value={edit @model.spread} inputmode="decimal" required/>
+  <p class="muted">
+    "The spread is the most by which a rotor's heaviest blade may outweigh its lightest."
+  </p>
+  <footer>
+    <button type="button" on.click={on.cancel()}>"Cancel"</button>
+    <button class="primary">"Save"</button>
+  </footer>
+}
