@@ -27,3 +27,6 @@ A *set* is the blades for one rotor: three new ones, or one replacement for a pa
 
 ## Other rules
 - Weights are in kilograms, to a tenth. A difference that equals the spread is allowed.
+- A weight more than a fifth away from its model's design weight is refused as a slip, and so is a spread over a tenth of it.
+- Model names are unique, and so are serial numbers, across all models and whatever their case.
+- A blade on hold isn't proposed. To correct a serial number or a model, remove the blade and enter it again.

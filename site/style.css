@@ -13,3 +13,11 @@
 .sign-in-again > .row { order: -1 }
 .sign-in-again::backdrop { background: var(--background) }
 fieldset[name=code] { display: contents }
+
+.serial { font-family: ui-monospace, monospace; font-size: 0.93em; white-space: nowrap }
+
+/* The fields line up at the top, so that a message under one doesn't move the others. */
+@media (min-width: 56rem) {
+  .entry { display: grid; grid-template-columns: 1fr 1fr 1fr auto; align-items: start; max-width: none }
+  .entry > .row { margin-top: 1.65rem }
+}

@@ -49,3 +49,9 @@ fn save(edit db: State, id: Str, details: Details) {
 
   db.models.put(id, Model { name, nominal, spread })
 }
+
+// A weight that's off by more than a fifth has a digit too many or too few, or isn't in kilograms.
+pub fn weight_problem(model: Model, weight: Weight) -> Text? {
+  if (weight - model.nominal).abs() * 5 <= model.nominal { return none }
+  "{kg(weight)} is too far from the {kg(model.nominal)} that {model.name} blades should weigh."
+}

@@ -23,13 +23,35 @@ pub ModelIndexes is store.Indexes<Text, Model> {
   fn add_keys(edit self, _id: Text, model: Model) { @name.add_unique(unicode.name_key(model.name)) }
 }
 
+pub type HoldReason = Text
+  where not it.is_blank() and it.char_count() <= 100, "Give a reason of up to 100 characters."
+
+pub type BladeStatus = in_stock | on_hold(HoldReason)
+
+pub data Blade {
+  model_id: Text,
+  weight: Weight,
+  entered_at: Moment,
+  status: BladeStatus = :in_stock,
+}
+
+pub fn Blade.hold_reason(self) -> Text? {
+  if @status is :on_hold(reason) { reason } else { none }
+}
+
 pub type State {
   // By user id. Show these to others, and not email addresses.
   pub names: store.Table<Text, UserName> = store.Table(),
   pub models: store.Table<Text, Model, store.InMemory, ModelIndexes> = store.Table(),  // by id
+  pub blades: store.Table<Text, Blade> = store.Table(),                                // by serial
 }
 
 pub State is store.Tables
+
+// For an id that a saved row has. One that comes from a browser goes through access.stet.
+pub fn State.model(self, id: Str) -> Model {
+  @models.get(id) else panic("no model is ever removed")
+}
 
 pub const database = saved_state.Database<State>.new()
 
@@ -50,13 +72,14 @@ pub State is saved_state.Stored {
   // This runs after every change, whichever mutation or sign-up made it. If a rule is broken,
   // nothing is saved.
   fn rules(before: State, after: State, edit tx: saved_state.Tx) {
-    State { names, models } = after
+    State { names, models, blades } = after
     is_staff = tx.role >= Role.staff.rank()
 
     only_own_name = names.all_changes(before.names, (member_id, _, _) => member_id == tx.user_id)
     tx.guard_rule("only staff can set someone else's name", is_staff or only_own_name)
 
     yard_is_untouched = models.all_changes(before.models, (_, _, _) => false)
+      and blades.all_changes(before.blades, (_, _, _) => false)
     tx.guard_rule("only staff change the yard", is_staff or yard_is_untouched)
   }
 }

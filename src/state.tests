@@ -29,3 +29,9 @@ test "only staff change a model" {
   expect broken_by("sam", db => db.models.put("tern", wider)) == ""
   expect broken_by("ann", db => db.models.put("tern", wider)).contains("only staff")
 }
+
+test "only staff enter a blade" {
+  blade = Blade { model_id: "tern", weight: 10_000, entered_at: Moment.epoch() }
+  expect broken_by("sam", db => db.blades.put("NEW", blade)) == ""
+  expect broken_by("ann", db => db.blades.put("NEW", blade)).contains("only staff")
+}

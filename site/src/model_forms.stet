@@ -2,7 +2,7 @@
 import editing { Draft }
 import widgets/dialog
 import ../../src/models { Details }
-import ./layout { Field }
+import ./layout { DialogButtons, Field }
 
 pub view NewModelDialog(on.close) {
   var draft = Draft<Details>.blank()
@@ -29,8 +29,5 @@ view ModelFields(edit model: Draft<Details>, on.cancel) {
   <p class="muted">
     "The spread is the most by which a rotor's heaviest blade may outweigh its lightest."
   </p>
-  <footer>
-    <button type="button" on.click={on.cancel()}>"Cancel"</button>
-    <button class="primary">"Save"</button>
-  </footer>
+  <DialogButtons accept="Save" on.cancel={on.cancel()}/>
 }

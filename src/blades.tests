@@ -1,0 +1,117 @@
+import test_tabs { BrowserTab, css }
+import extra/data_table { Query }
+import server/scenarios { TestClient, wait }
+import ./account { signed_in }
+import ./main { play }
+import ./models { add_model }
+import ./register { ListedBlade }
+
+// Enters a blade at each number of kilograms over 10,000. The one at 10,012 kg is called B12.
+pub fn add_blades(staff: TestClient, model_id: Str, extras: [Int]) {
+  for extra in extras {
+    staff.send(Server.blades.add(model_id, "B{extra}", weights.Kg.units(100_000 + extra * 10)))
+  }
+}
+
+pub fn find_blade(staff: TestClient, serial: Str) -> ListedBlade {
+  found = staff.send(Server.register.list(Query { search: serial }))
+  copy found.rows.first_where(blade => blade.serial == serial) else panic("it's not listed")
+}
+
+pub fn seen_blade(staff: TestClient, serial: Str) -> Seen<SeenBlade> {
+  blade = find_blade(staff, serial)
+  Seen.of(SeenBlade { serial, weight: blade.weight, hold: blade.hold })
+}
+
+pub fn enter_by_form(tab: BrowserTab, serial: Str, weight: Str) {
+  tab.type("Serial number", serial)
+  tab.type("Weight (kg)", weight)
+  tab.click("Enter blade")
+}
+
+// The text of each cell in a table's column, counting from 1.
+pub fn column(tab: BrowserTab, number: Int) -> List<Text> {
+  tab.texts(css("tbody tr > :nth-child({number})"))
+}
+
+test "staff enter a run of blades, and their slips are explained" with scenarios, test_tabs {
+  play(() => {
+    yard = signed_in("admin")
+    _ = (add_model(yard, "Gannet 74"), add_model(yard, "Tern 58"))
+    tab = yard.open_tab("/blades")
+    expect tab.is_visible("No blades have been entered yet.")
+    tab.type("Blade model", "Tern 58")
+    enter_by_form(tab, "t-1 ", "10012.5")
+    expect tab.is_focused("Serial number") and tab.value("Weight (kg)") == ""
+
+    enter_by_form(tab, "T-1", "10003")
+    expect tab.is_visible("T-1 has already been entered.")
+    enter_by_form(tab, "T-2", "1003")
+    expect tab.is_visible(
+      "1,003 kg is too far from the 10,000 kg that Tern 58 blades should weigh."
+    )
+    enter_by_form(tab, "T-2", "10003")
+    expect column(tab, 1) == ["T-2", "T-1"] and column(tab, 2) == ["Tern 58", "Tern 58"]
+    expect column(tab, 3) == ["10,003 kg", "10,012.5 kg"]
+  })
+}
+
+test "a blade is reweighed, held, returned to stock and removed" with scenarios, test_tabs {
+  play(() => {
+    yard = signed_in("admin")
+    add_blades(yard, add_model(yard), [5])
+    tab = yard.open_tab("/blades")
+    tab.click("Change B5")
+    tab.click("Correct the weight")
+    tab.type("Correct weight (kg)", "12000.1")
+    tab.click("Save")
+    expect tab.has_text(css("dialog"), "12,000.1 kg is too far")
+    tab.type("Correct weight (kg)", "12000")
+    tab.click("Save")
+    expect column(tab, 3) == ["12,000 kg"]
+
+    tab.click("Change B5")
+    tab.click("Put on hold")
+    tab.type("Reason", "Chipped tip")
+    tab.click("Hold it")
+    expect column(tab, 4) == ["On hold Chipped tip"]
+    tab.click("Change B5")
+    tab.click("Return to stock")
+    expect column(tab, 4) == ["In stock"]
+
+    tab.click("Change B5")
+    tab.click("Remove")
+    tab.click("Remove it")
+    expect tab.is_visible("No blades have been entered yet.")
+  })
+}
+
+test "the register is searched, filtered, sorted and paged" with scenarios, test_tabs {
+  play(() => {
+    yard = signed_in("admin")
+    add_blades(yard, add_model(yard, "Tern 58"), [30, 4, 100])
+    add_blades(yard, add_model(yard, "Gannet 74"), [31])
+    yard.send(Server.blades.hold(seen_blade(yard, "B4"), "Paint"))
+    (query, serials) = each(
+      ("sort=weight", "B4 B30 B31 B100"),
+      ("sort=-serial", "B4 B31 B30 B100"),
+      ("sort=weight&page_size=3&page=2", "B100"),
+      ("search=b3", "B31 B30"),
+      ("filter=status:on_hold", "B4"),
+      ("filter=model:Gannet%2074", "B31"),
+    )
+    expect column(yard.open_tab("/blades?{query}"), 1).join(" ") == serials
+  })
+}
+
+test "a blade is entered once, whatever the network does" with scenarios, test_tabs {
+  play(() => {
+    yard = signed_in("admin")
+    _ = add_model(yard)
+    tab = yard.open_tab("/blades")
+    tab.set_network(each(:lost_request(1), :lost_reply(1), :repeat(5s)))
+    enter_by_form(tab, "T-1", "10000")
+    wait(45s)
+    expect column(tab, 1) == ["T-1"] and tab.value("Serial number") == ""
+  })
+}
