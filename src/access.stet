@@ -1,7 +1,12 @@
 // Who may see and do what. Queries and mutations get their rows from these functions, and don't
 // test the user themselves. An export that takes `Staff` is refused to buyers before it runs.
 import calls
-import ./state { Blade, Model, State }
+import server/backend { User }
+import server/private_rows { Private }
+import ./roles { Role }
+import ./state { Blade, BladeSet, Model, Order, SetKey, State }
+
+pub fn is_staff(user: User) -> Bool { user.role >= Role.staff.rank() }
 
 // Everyone who is signed in may see the models.
 pub fn model(db: State, id: Str) -> Model {
@@ -10,4 +15,33 @@ pub fn model(db: State, id: Str) -> Model {
 
 pub fn blade_to_change(db: State, serial: Str) -> Blade {
   db.blades.get(serial) else fail calls.not_found("That blade has been removed.")
+}
+
+pub data OwnedOrder { buyer_id: Text, order: Order }
+
+// This is the only function that can look inside an order, as main.stet claims.
+pub fn open(user: User, stored: Private<Order>) -> Order? {
+  claim if result is not none { stored.owner == user.id or user.role >= Role.staff.rank() }
+
+  reader = private_rows.read_as(if is_staff(user) { stored.owner } else { user.id })
+  copy try stored.read(reader)
+}
+
+// Someone else's order gets the same answer as one that doesn't exist.
+pub fn order(db: State, user: User, number: Int) -> OwnedOrder {
+  if db.orders.get(number) is some(stored) and open(user, stored) is some(opened) {
+    return OwnedOrder { buyer_id: stored.owner, order: opened }
+  }
+
+  fail calls.not_found("There's no such order.")
+}
+
+pub fn waiting_set(db: State, user: User, key: SetKey) -> BladeSet {
+  _ = order(db, user, key.0)
+  set = db.sets.get(key) else fail calls.not_found("There's no such set.")
+  if set.stage is not :waiting {
+    fail calls.invalid("Set {key.1} of order {key.0} has already been {set.stage.name}.")
+  }
+
+  set
 }

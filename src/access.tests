@@ -1,8 +1,12 @@
+import calls { Edit }
 import server/access_test { Customer }
-import server/scenarios { anonymous }
+import server/scenarios { TestClient, anonymous }
 import server/two_worlds
+import ../share/rotors { Pair }
 import ./account { joined, signed_in }
 import ./main { play }
+import ./models { add_model }
+import ./ordering { buy_replacement, buy_sets }
 import ./people { invited }
 
 // This fails if a user can see or change what's another's, or use what's only for staff. It finds
@@ -12,7 +16,11 @@ test "each route keeps users apart" with scenarios {
   access_test.run(play, set_up_users, [
     :shared("/_calls/account/join"),
     :shared("/_calls/reset/*"),
+
+    // Every buyer orders from the same catalog.
     :shared("/_calls/models/list"),
+    :shared_input("POST /_calls/ordering/order_sets", "model_id"),
+    :shared_input("POST /_calls/ordering/order_replacement", "model_id"),
   ])
 }
 
@@ -44,6 +52,7 @@ fn set_up_users(name: Str) -> Customer {
   expect signed_out.post("/_calls/sign_out", "").status() == 204
   ((clerk, _), (leaver, leaver_id)) =
     (invited("clerk-{name}", :staff), invited("left-{name}", :staff))
+  place_orders(user, admin, name)
   Customer {
     people: [user],
     staff: [copy admin, copy clerk],  // They may see every user's data.
@@ -54,4 +63,13 @@ fn set_up_users(name: Str) -> Customer {
     refused: [(signed_out, "/_calls/account/my_name"), (clerk, only_for_admins)],
     leavers: [(leaver, admin.new_call(Server.people.set_disabled(leaver_id, true)))],
   }
+}
+
+fn place_orders(buyer: TestClient, staff: TestClient, name: Str) {
+  model_id = add_model(staff, "Model {name.size}")
+  sets = buy_sets(buyer, model_id, 4, site: "{name} hill")
+  single = buy_replacement(buyer, model_id, 10_000, 10_001, site: "{name} fell")
+  change = Edit.of(Pair { first: 10_000, second: 10_001 }, Pair { first: 10_000, second: 10_002 })
+  _ = buyer.send(Server.ordering.correct_pair(single, change))
+  buyer.send(Server.ordering.cancel(sets, [4]))
 }

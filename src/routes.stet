@@ -5,6 +5,7 @@ import ./account
 import ./account_mail
 import ./blades
 import ./models
+import ./ordering
 import ./people
 import ./register
 import ./reset
@@ -22,6 +23,7 @@ pub fn add(edit router: backend.Router) {
   account.add_routes(edit router)
   blades.add_routes(edit router)
   models.add_routes(edit router)
+  ordering.add_routes(edit router)
   people.add_routes(edit router)
   register.add_routes(edit router)
   reset.add_routes(edit router)

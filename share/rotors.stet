@@ -1,0 +1,35 @@
+// What it means for the blades of a rotor to match.
+import ./weights { Kg, Spread, Weight, figure, kg }
+
+// The weights of the two blades that remain on a rotor in service.
+pub data Pair { first: Weight, second: Weight }
+
+// Both ends are included.
+pub data WeightRange { low: Kg, high: Kg }
+
+pub fn WeightRange.has(self, weight: Kg) -> Bool { @low <= weight <= @high }
+
+pub fn WeightRange.words(self) -> Text {
+  if @low == @high { kg(@low) } else { "{figure(@low)} to {kg(@high)}" }
+}
+
+pub fn Pair.difference(self) -> Kg { max(@first, @second) - min(@first, @second) }
+
+// The factory's rule: no blade of a rotor outweighs another by more than is allowed.
+pub fn is_matched(weights: [Weight], allowed: Spread) -> Bool {
+  weights.all(heavier => weights.all(lighter => heavier - lighter <= allowed))
+}
+
+// What a third blade may weigh. It's none if these two are already too far apart.
+pub fn Pair.third_blade(self, allowed: Spread) -> WeightRange? {
+  claim every third: Weight {
+    is_matched([@first, @second, third], allowed) == (result is some(range) and range.has(third))
+  }
+
+  if @difference() > allowed { return none }
+  WeightRange { low: max(@first, @second) - allowed, high: min(@first, @second) + allowed }
+}
+
+expect Pair { first: 112, second: 100 }.third_blade(20) == WeightRange { low: 92, high: 120 }
+expect Pair { first: 100, second: 120 }.third_blade(20) == WeightRange { low: 100, high: 120 }
+expect Pair { first: 100, second: 120.1 }.third_blade(20) is none

@@ -1,0 +1,110 @@
+// Placing an order, and changing it while it waits.
+import calls { Edit }
+import server/backend { Now, User }
+import server/private_rows { Private }
+import ../share/rotors { Pair }
+import ../share/weights { kg }
+import ./access
+import ./history
+import ./models
+import ./state { BladeSet, Model, Order, OrderNote, SiteName, State }
+
+pub type SetCount = Int where 1 <= it <= 50, "Order from 1 to 50 sets."
+pub data Delivery { site: SiteName, note: OrderNote = "" }
+
+const first_order_number = 1001
+
+// Anyone can join, so one account mustn't be able to swamp the queue.
+const max_waiting_sets = 200
+
+// Returns the order's number.
+export mutation order_sets(
+  user: User,
+  edit db: State,
+  now: Now,
+  model_id: Text,
+  count: SetCount,
+  delivery: Delivery,
+) -> Int {
+  _ = access.model(db, model_id)
+  number = open_order(edit db, user, now, count, delivery)
+  for position in 1..=count {
+    db.sets.insert((number, position), BladeSet { model_id, pair: none })
+  }
+
+  number
+}
+
+export mutation order_replacement(
+  user: User,
+  edit db: State,
+  now: Now,
+  model_id: Text,
+  pair: Pair,
+  delivery: Delivery,
+) -> Int {
+  check_pair(access.model(db, model_id), pair)
+  number = open_order(edit db, user, now, 1, delivery)
+  db.sets.insert((number, 1), BladeSet { model_id, pair })
+  number
+}
+
+// The order keeps its place in line.
+export mutation correct_pair(
+  user: User,
+  edit db: State,
+  now: Now,
+  number: Int,
+  change: Edit<Pair>,
+) -> Pair {
+  set = access.waiting_set(db, user, (number, 1))
+  saved = set.pair else fail calls.invalid("That order isn't for a replacement.")
+  pair = change.over(saved)
+  if pair == saved { return pair }
+  check_pair(db.model(set.model_id), pair)
+  db.sets.put((number, 1), BladeSet { ..set, pair })
+  history.record(edit db, user, now, number, :pair_corrected(pair))
+  pair
+}
+
+// Cancels all of these sets, or none if any has stopped waiting since the person looked.
+export mutation cancel(user: User, edit db: State, now: Now, number: Int, positions: List<Int>) {
+  if positions.is_empty() { fail calls.invalid("Choose a set to cancel.") }
+  for position in positions {
+    set = access.waiting_set(db, user, (number, position))
+    db.sets.put((number, position), BladeSet { ..set, stage: :canceled })
+  }
+
+  history.record(edit db, user, now, number, :canceled(positions))
+}
+
+fn open_order(edit db: State, user: User, now: Moment, count: SetCount, delivery: Delivery) -> Int {
+  own_orders = db.orders.all_with_key(it => it.buyer, user.id).keys()
+  waiting = own_orders.sum(number => db.sets_of(number).count(set => set.stage is :waiting))
+  if waiting > max_waiting_sets - count {
+    fail calls.invalid(
+      "You can have {max_waiting_sets} sets waiting at a time, and you already have {waiting}."
+    )
+  }
+
+  number = first_order_number + db.orders.size()
+  order = Order { site: delivery.site, note: delivery.note, placed_at: now }
+  db.orders.insert(number, Private(user.id, order))
+  number
+}
+
+fn check_pair(model: Model, pair: Pair) {
+  if models.weight_problem(model, pair.first) is some(problem) {
+    fail calls.invalid(problem, field: "first")
+  }
+
+  if models.weight_problem(model, pair.second) is some(problem) {
+    fail calls.invalid(problem, field: "second")
+  }
+
+  if pair.third_blade(model.spread) is none {
+    fail calls.invalid(
+      "Those blades are {kg(pair.difference())} apart, and a {model.name} rotor allows {kg(model.spread)}, so no third blade could match them."
+    )
+  }
+}

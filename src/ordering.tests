@@ -1,0 +1,78 @@
+import server/scenarios { TestClient, anonymous, kill, start }
+import ../share/weights { Weight }
+import ./account { joined, signed_in }
+import ./main { play }
+import ./models { add_model }
+
+pub fn buy_sets(
+  buyer: TestClient,
+  model_id: Str,
+  count: SetCount = 1,
+  site: SiteName = "Black Hill",
+) -> Int {
+  buyer.send(Server.ordering.order_sets(model_id, count, Delivery { site }))
+}
+
+pub fn buy_replacement(
+  buyer: TestClient,
+  model_id: Str,
+  first: Weight,
+  second: Weight,
+  site: SiteName = "Long Fell T7",
+) -> Int {
+  buyer.send(Server.ordering.order_replacement(model_id, Pair { first, second }, Delivery { site }))
+}
+
+test "a pair that no blade could match is refused, and so is a weight in tonnes" with scenarios {
+  play(() => {
+    (tern, ann) = (add_model(signed_in("admin")), joined("ann"))
+    expect buy_replacement(ann, tern, 10_020.1, 10_000) fails e
+      and e.message.contains("20.1 kg apart")
+    expect buy_replacement(ann, tern, 10_000, 10) fails e and e.field == "second"
+    expect buy_sets(ann, "no-such-model") fails e and e.kind is :not_found
+    expect buy_replacement(ann, tern, 10_020, 10_000) == 1001
+
+    slip = Edit.of(Pair { first: 10_020, second: 10_000 }, Pair { first: 10_200, second: 10_000 })
+    expect ann.send(Server.ordering.correct_pair(1001, slip)) fails e
+      and e.message.contains("200 kg apart")
+  })
+}
+
+test "only its buyer and the staff can cancel or correct an order" with scenarios {
+  play(() => {
+    (yard, ann, bo) = (signed_in("admin"), joined("ann"), joined("bo"))
+    tern = add_model(yard)
+    (sets, single) = (buy_sets(ann, tern, 2), buy_replacement(ann, tern, 10_000, 10_000))
+    change = Edit.of(Pair { first: 10_000, second: 10_000 }, Pair { first: 9_000, second: 9_000 })
+    expect bo.send(Server.ordering.correct_pair(single, change)) fails e and e.kind is :not_found
+    expect bo.send(Server.ordering.cancel(sets, [1])) fails e and e.kind is :not_found
+    expect anonymous().send(Server.ordering.cancel(sets, [1])) fails e and e.kind is :signed_out
+
+    ann.send(Server.ordering.cancel(sets, [1]))
+    expect yard.send(Server.ordering.cancel(sets, [2, 1])) fails e
+      and e.message == "Set 1 of order 1001 has already been canceled."
+    yard.send(Server.ordering.cancel(sets, [2]))
+  })
+}
+
+test "one buyer can't have more than 200 sets waiting" with scenarios {
+  play(() => {
+    (tern, ann) = (add_model(signed_in("admin")), joined("ann"))
+    for _ in 0..4 { _ = buy_sets(ann, tern, 50) }
+    expect buy_sets(ann, tern) fails e and e.message.contains("you already have 200")
+    _ = buy_sets(joined("bo"), tern)
+    ann.send(Server.ordering.cancel(1001, [7]))
+    _ = buy_sets(ann, tern)
+  })
+}
+
+test "an order is placed once, even if it's sent again after the server is killed" with scenarios {
+  play(() => {
+    (tern, ann) = (add_model(signed_in("admin")), joined("ann"))
+    same_call = ann.with_header("idempotency-key", "k1")
+    expect buy_sets(same_call, tern) == 1001
+    kill()
+    start([])
+    expect buy_sets(same_call, tern) == 1001 and buy_sets(ann, tern) == 1002
+  })
+}
