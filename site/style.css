@@ -21,3 +21,9 @@ fieldset[name=code] { display: contents }
   .entry { display: grid; grid-template-columns: 1fr 1fr 1fr auto; align-items: start; max-width: none }
   .entry > .row { margin-top: 1.65rem }
 }
+
+.note { white-space: pre-wrap }
+.sets { display: grid; gap: 0.75rem; padding: 0; list-style: none }
+.set { display: grid; gap: 0.75rem; margin: 0; padding: 1rem 1.25rem; break-inside: avoid }
+.set :is(h2, h3) { font-size: 1rem }
+.set .stage { text-transform: capitalize }

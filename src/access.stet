@@ -36,6 +36,15 @@ pub fn order(db: State, user: User, number: Int) -> OwnedOrder {
   fail calls.not_found("There's no such order.")
 }
 
+// The orders that the user may open, from the oldest.
+pub fn order_numbers(db: State, user: User) -> List<Int> {
+  if is_staff(user) {
+    db.orders.all().keys()
+  } else {
+    db.orders.all_with_key(it => it.buyer, user.id).keys()
+  }
+}
+
 pub fn waiting_set(db: State, user: User, key: SetKey) -> BladeSet {
   _ = order(db, user, key.0)
   set = db.sets.get(key) else fail calls.not_found("There's no such set.")

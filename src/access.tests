@@ -21,6 +21,9 @@ test "each route keeps users apart" with scenarios {
     :shared("/_calls/models/list"),
     :shared_input("POST /_calls/ordering/order_sets", "model_id"),
     :shared_input("POST /_calls/ordering/order_replacement", "model_id"),
+
+    // A buyer is told how many sets are ahead of theirs, whoever ordered them.
+    :shared_reply("/_calls/orders/sets_ahead"),
   ])
 }
 
@@ -71,5 +74,5 @@ fn place_orders(buyer: TestClient, staff: TestClient, name: Str) {
   single = buy_replacement(buyer, model_id, 10_000, 10_001, site: "{name} fell")
   change = Edit.of(Pair { first: 10_000, second: 10_001 }, Pair { first: 10_000, second: 10_002 })
   _ = buyer.send(Server.ordering.correct_pair(single, change))
-  buyer.send(Server.ordering.cancel(sets, [4]))
+  buyer.send(Server.ordering.cancel(sets, [3, 4]))
 }

@@ -1,11 +1,27 @@
 // Each order keeps a history of who did what to it, which its buyer and the staff can read.
 import server/backend { User }
 import server/private_rows { Private }
+import ../share/weights { kg }
 import ./access
+import ./account
 import ./state { Deed, Event, State }
 
 pub fn record(edit db: State, user: User, now: Moment, number: Int, deed: Deed) {
   var found = access.order(db, user, number)
   found.order.history.push(Event { at: now, user_id: user.id, deed })
   db.orders.put(number, Private(found.buyer_id, found.order))
+}
+
+pub data HistoryLine { at: Moment, text: Text }
+
+pub fn HistoryLine.new(db: State, event: Event) -> HistoryLine {
+  HistoryLine { at: event.at, text: "{account.name_of(db, event.user_id)} {words_for(event.deed)}" }
+}
+
+fn words_for(deed: Deed) -> Text {
+  match deed {
+    :pair_corrected(pair) => "corrected the weights to {kg(pair.first)} and {kg(pair.second)}"
+    :canceled([position]) => "canceled set {position}"
+    :canceled(positions) => "canceled sets {positions.map(position => "{position}").join(", ")}"
+  }
 }

@@ -6,6 +6,7 @@ import ./account_mail
 import ./blades
 import ./models
 import ./ordering
+import ./orders
 import ./people
 import ./register
 import ./reset
@@ -24,6 +25,7 @@ pub fn add(edit router: backend.Router) {
   blades.add_routes(edit router)
   models.add_routes(edit router)
   ordering.add_routes(edit router)
+  orders.add_routes(edit router)
   people.add_routes(edit router)
   register.add_routes(edit router)
   reset.add_routes(edit router)

@@ -66,13 +66,22 @@ pub type Stage = waiting | reserved | shipped | canceled
 // The blades for one rotor: a replacement if there's a `pair` in service, and otherwise all three.
 pub data BladeSet { model_id: Text, pair: Pair?, stage: Stage = :waiting }
 
+// `waiting` is by model.
+pub data SetIndexes { waiting: store.Index<Text> }
+
+pub SetIndexes is store.Indexes<SetKey, BladeSet> {
+  fn add_keys(edit self, _key: SetKey, set: BladeSet) {
+    if set.stage is :waiting { @waiting.add(set.model_id) }
+  }
+}
+
 pub type State {
   // By user id. Show these to others, and not email addresses.
   pub names: store.Table<Text, UserName> = store.Table(),
   pub models: store.Table<Text, Model, store.InMemory, ModelIndexes> = store.Table(),  // by id
   pub blades: store.Table<Text, Blade> = store.Table(),                                // by serial
   pub orders: store.Table<Int, Private<Order>, store.InMemory, OrderIndexes> = store.Table(),
-  pub sets: store.Table<SetKey, BladeSet> = store.Table(),
+  pub sets: store.Table<SetKey, BladeSet, store.InMemory, SetIndexes> = store.Table(),
 }
 
 pub State is store.Tables

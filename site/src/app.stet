@@ -5,6 +5,8 @@ import site
 import ./layout { Lobby }
 import ./account_screen
 import ./blades_screen
+import ./order_screen
+import ./orders_screen
 import ./people_screen
 import ./reset_screens
 import ./sign_in { SignInForm }

@@ -34,6 +34,9 @@ pub view Shell(children: view()) in Layout {
       <a class="brand" href="/"><Icon name={icons.wind}/>"Blade Sets"</a>
       <nav>
         <a href="/" aria-current={current("")}><Icon name={icons.scale}/>"Matching"</a>
+        <a href="/orders" aria-current={current("orders")}>
+          <Icon name={icons.clipboard_list}/>"Orders"
+        </a>
         if @is_staff {
           <a href="/blades" aria-current={current("blades")}><Icon name={icons.weight}/>"Blades"</a>
           <a href="/people" aria-current={current("people")}><Icon name={icons.users}/>"People"</a>

@@ -1,0 +1,95 @@
+// One order, with each of its sets and its history.
+import locale
+import widgets/dialog
+import ../../share/weights { kg }
+import ../../src/ordering
+import ../../src/orders { OrderDetail }
+import ../../src/sets { ShownSet }
+import ./layout { Shell }
+import ./set_parts { StageBadge }
+
+view OrderScreen(number: Int) at "/orders/{number}" in Shell {
+  live order = await Server.orders.one(number)
+  live ahead = await Server.orders.sets_ahead(number)
+  live summary = @order.summary
+  live waiting = @order.sets.filter(set => set.stage is :waiting).map(set => set.position)
+
+  <title>"Order {number}"</title>
+  <header>
+    <hgroup>
+      <h1>"Order {number} · {@summary.site}"</h1>
+      <p>"{@summary.model} · {@summary.contents} · for {@summary.buyer}"</p>
+    </hgroup>
+    if @waiting.size > 1 {
+      <button on.click={await cancel(number, @waiting)}>"Cancel all waiting sets"</button>
+    }
+  </header>
+  if not @order.note.is_blank() { <blockquote class="note">{@order.note}</blockquote> }
+  if not @waiting.is_empty() {
+    <p class="alert">
+      if @ahead == 0 {
+        "This order is first in line for {@summary.model} blades."
+      } else {
+        "This order is behind {@ahead.with_noun("older set", "older sets")} in the line for {@summary.model} blades."
+      }
+    </p>
+  }
+  <ol class="sets">
+    for set in @order.sets { <OrderedSet set={set}/> }
+  </ol>
+  <History order={@order}/>
+}
+
+fn cancel(number: Int, positions: List<Int>) {
+  question: Text = if positions is [position] {
+    "Cancel set {position}?"
+  } else {
+    "Cancel {positions.size} sets?"
+  }
+
+  detail = "A new order would start at the back of the line."
+  if await dialog.confirm(
+    question,
+    detail,
+    accept: "Yes, cancel",
+    decline: "Keep waiting",
+    is_destructive: true,
+  ) {
+    await Server.ordering.cancel(number, positions)
+  }
+}
+
+view OrderedSet(set: ShownSet) {
+  <li class="card set">
+    <header class="row">
+      <h2>"Set {set.position}"</h2>
+      <StageBadge stage={set.stage}>{set.stage.name}</StageBadge>
+      if set.stage is :waiting {
+        <div class="row end">
+          <button
+            class="ghost"
+            aria-label="Cancel set {set.position}"
+            on.click={await cancel(set.number, [set.position])}
+          >
+            "Cancel"
+          </button>
+        </div>
+      }
+    </header>
+    if set.pair is some(pair) { <p>"To match {kg(pair.first)} and {kg(pair.second)}"</p> }
+  </li>
+}
+
+view History(order: OrderDetail) {
+  <section>
+    <h2>"History"</h2>
+    <ol class="list history">
+      <HistoryRow at={order.summary.placed_at} text="{order.summary.buyer} placed the order"/>
+      for i, line in order.history key i { <HistoryRow at={line.at} text={line.text}/> }
+    </ol>
+  </section>
+}
+
+view HistoryRow(at: Moment, text: Str) {
+  <li><p>{text}</p><small class="muted">{locale.date_time(at)}</small></li>
+}

@@ -1,0 +1,62 @@
+import test_tabs { css }
+import server/scenarios
+import ./account { joined, signed_in }
+import ./blades { column }
+import ./main { play }
+import ./models { add_model }
+import ./ordering { buy_replacement, buy_sets }
+
+test "a buyer's list has only their own orders, and the staff's has all" with scenarios, test_tabs {
+  play(() => {
+    (yard, ann, bo) = (signed_in("admin"), joined("ann"), joined("bo"))
+    expect ann.open_tab("/orders").is_visible("Nothing has been ordered yet.")
+    tern = add_model(yard)
+    _ = (
+      buy_sets(ann, tern, 3),
+      buy_sets(bo, tern, site: "Skerry"),
+      buy_replacement(ann, tern, 10_000, 10_005),
+    )
+    ann.send(Server.ordering.cancel(1001, [1]))
+    bo.send(Server.ordering.cancel(1002, [1]))
+
+    tab = ann.open_tab("/orders")
+    expect column(tab, 1) == ["1003 · Long Fell T7", "1001 · Black Hill"]
+    expect column(tab, 3) == ["1 replacement", "3 full sets"]
+    expect column(tab, 4) == ["1 waiting", "2 waiting, 1 canceled"]
+    tab.visit("/orders/1002")
+    expect tab.is_visible("There's no such order.")
+
+    expect column(yard.open_tab("/orders"), 2) == ["ann", "bo", "ann"]
+    expect column(yard.open_tab("/orders?{each("search=sker", "filter=status:canceled")}"), 2)
+      == ["bo"]
+  })
+}
+
+test "an order's place in line counts the older sets of its model that still wait"
+    with scenarios, test_tabs {
+  play(() => {
+    (yard, ann, bo) = (signed_in("admin"), joined("ann"), joined("bo"))
+    (tern, gannet) = (add_model(yard), add_model(yard, "Gannet 74"))
+    _ = (buy_sets(bo, tern, 3), buy_sets(bo, gannet), buy_sets(ann, tern, 2), buy_sets(bo, tern))
+    bo.send(Server.ordering.cancel(1001, [2]))
+    expect ann.open_tab("/orders/1003").has_text(css(".alert"), "behind 2 older sets")
+    expect bo.open_tab("/orders/1002").has_text(css(".alert"), "first in line for Gannet 74")
+  })
+}
+
+test "a buyer cancels one set and then the rest, and the history says so"
+    with scenarios, test_tabs {
+  play(() => {
+    (tern, ann) = (add_model(signed_in("admin")), joined("ann"))
+    tab = ann.open_tab("/orders/{buy_sets(ann, tern, 3)}")
+    tab.click("Cancel set 1")
+    tab.click("Keep waiting")
+    tab.click("Cancel set 2")
+    tab.click("Yes, cancel")
+    expect tab.texts(css(".stage")) == ["waiting", "canceled", "waiting"]
+    tab.click("Cancel all waiting sets")
+    tab.click("Yes, cancel")
+    expect tab.texts(css(".history p"))
+      == ["ann placed the order", "ann canceled set 2", "ann canceled sets 1, 3"]
+  })
+}
