@@ -1,3 +1,4 @@
+import test_tabs { css }
 import server/scenarios { TestClient, anonymous, kill, start }
 import ../share/weights { Weight }
 import ./account { joined, signed_in }
@@ -74,5 +75,48 @@ test "an order is placed once, even if it's sent again after the server is kille
     kill()
     start([])
     expect buy_sets(same_call, tern) == 1001 and buy_sets(ann, tern) == 1002
+  })
+}
+
+// ## Through the page
+
+test "a buyer orders full sets" with scenarios, test_tabs {
+  play(() => {
+    _ = add_model(signed_in("admin"))
+    tab = joined("ann").open_tab("/orders")
+    tab.click("Order blades")
+    tab.type("Blade model", "Tern 58")
+    expect tab.is_visible("About 10,000 kg each, matched to within 20 kg.")
+    tab.type("Sets of three", "51")
+    tab.type("Wind farm and turbine", "Black Hill")
+    tab.type("Note for the yard (optional)", "North gate")
+    tab.click("Place order")
+    expect tab.is_visible("Order from 1 to 50 sets.")
+    tab.type("Sets of three", "2")
+    tab.click("Place order")
+    expect tab.is_visible("Order 1001 · Black Hill") and tab.is_visible("North gate")
+    expect tab.is_visible("Tern 58 · 2 full sets · for ann")
+  })
+}
+
+test "a buyer orders a replacement, and later corrects a weight" with scenarios, test_tabs {
+  play(() => {
+    _ = add_model(signed_in("admin"))
+    tab = joined("ann").open_tab("/new-order")
+    tab.click("One replacement")
+    tab.type("Blade model", "Tern 58")
+    tab.type("Wind farm and turbine", "Long Fell T7")
+    tab.type("First remaining blade (kg)", "10012.5")
+    tab.type("Second remaining blade (kg)", "10100")
+    tab.click("Place order")
+    expect tab.has_text(css("form"), "Those blades are 87.5 kg apart")
+    tab.type("Second remaining blade (kg)", "10000")
+    expect tab.is_visible("Your replacement will weigh 9,992.5 to 10,020 kg.")
+    tab.click("Place order")
+
+    tab.click("Correct the weights")
+    tab.type("Second remaining blade (kg)", "10001")
+    tab.click("Save")
+    expect tab.is_visible("ann corrected the weights to 10,012.5 kg and 10,001 kg")
   })
 }

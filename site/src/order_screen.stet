@@ -6,6 +6,7 @@ import ../../src/ordering
 import ../../src/orders { OrderDetail }
 import ../../src/sets { ShownSet }
 import ./layout { Shell }
+import ./order_forms { CorrectPairDialog }
 import ./set_parts { StageBadge }
 
 view OrderScreen(number: Int) at "/orders/{number}" in Shell {
@@ -60,12 +61,17 @@ fn cancel(number: Int, positions: List<Int>) {
 }
 
 view OrderedSet(set: ShownSet) {
+  var is_correcting = false
+
   <li class="card set">
     <header class="row">
       <h2>"Set {set.position}"</h2>
       <StageBadge stage={set.stage}>{set.stage.name}</StageBadge>
       if set.stage is :waiting {
         <div class="row end">
+          if set.pair is not none {
+            <button on.click={@is_correcting = true}>"Correct the weights"</button>
+          }
           <button
             class="ghost"
             aria-label="Cancel set {set.position}"
@@ -76,7 +82,17 @@ view OrderedSet(set: ShownSet) {
         </div>
       }
     </header>
-    if set.pair is some(pair) { <p>"To match {kg(pair.first)} and {kg(pair.second)}"</p> }
+    if set.pair is some(pair) {
+      <p>"To match {kg(pair.first)} and {kg(pair.second)}"</p>
+      if @is_correcting {
+        <CorrectPairDialog
+          number={set.number}
+          pair={pair}
+          allowed={set.allowed}
+          on.close={@is_correcting = false}
+        />
+      }
+    }
   </li>
 }
 

@@ -46,6 +46,7 @@ view OrdersScreen(
     <h1>
       if @is_staff { "Orders" } else { "Your orders" }
     </h1>
+    <a class="button primary" href="/new-order">"Order blades"</a>
   </header>
   <DataTable table={@table} label="Orders" empty="Nothing has been ordered yet.">
     view cell(order, field) {

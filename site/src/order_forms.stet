@@ -1,0 +1,146 @@
+// Where a buyer orders full sets or a replacement, and corrects a replacement's weights.
+import editing { Draft }
+import router
+import widgets/dialog
+import widgets/tabs
+import ../../share/rotors { Pair }
+import ../../share/weights { Spread, kg }
+import ../../src/models { ListedModel }
+import ../../src/ordering
+import ./layout { DialogButtons, Field, Shell }
+
+table Kind    | title: Str {
+  full_sets   | "Full sets"
+  replacement | "One replacement"
+}
+
+view NewOrderScreen(edit kind: Kind = :full_sets) at "/new-order" in Shell {
+  live catalog = await Server.models.list()
+  var model_id = ""
+  live model = @catalog.first_where(it => it.id == @model_id)
+
+  <title>"New order"</title>
+  <div class="stack short-form centered">
+    <hgroup><h1>"New order"</h1><p>"The yard fills the oldest orders first."</p></hgroup>
+    if @catalog.is_empty() {
+      <p class="empty">"The factory hasn't listed any models yet."</p>
+    } else {
+      <tabs.Tabs
+        id="kind"
+        aria-label="What to order"
+        items={Kind.all}
+        selected={@kind}
+        on.select={@kind = value}
+      >
+        view label(tab) { {tab.title} }
+      </tabs.Tabs>
+      <tabs.Panel id="kind">
+        match @kind {
+          :full_sets => <SetsForm model_id={@model_id}>
+            <ModelChoice catalog={@catalog} chosen={edit @model_id}/>
+          </SetsForm>
+          :replacement => <ReplacementForm model_id={@model_id} allowed={@model?.details.spread}>
+            <ModelChoice catalog={@catalog} chosen={edit @model_id}/>
+          </ReplacementForm>
+        }
+      </tabs.Panel>
+    }
+  </div>
+}
+
+// No model is chosen at first, so that nobody orders the wrong one by leaving it as it was.
+view ModelChoice(catalog: List<ListedModel>, edit chosen: Text) {
+  <div>
+    <label>
+      "Blade model"
+      <select value={edit @chosen} required>
+        <option value="">"Choose a model"</option>
+        for model in catalog { <option value={model.id}>{model.details.name}</option> }
+      </select>
+    </label>
+    if catalog.first_where(it => it.id == @chosen) is some(model) {
+      <small class="muted">
+        "About {kg(model.details.nominal)} each, matched to within {kg(model.details.spread)}."
+      </small>
+    }
+  </div>
+}
+
+view SetsForm(model_id: Text, children: view()) {
+  <form
+    class="card"
+    on.submit={
+      number = await Server.ordering.order_sets(model_id, form)
+      router.push("/orders/{number}")
+    }
+  >
+    children()
+    <Field label="Sets of three" name="count" type="number" value="1" required/>
+    <DeliveryFields/>
+  </form>
+}
+
+view ReplacementForm(model_id: Text, allowed: Spread?, children: view()) {
+  var pair = Draft<Pair>.blank()
+
+  <form
+    class="card"
+    edits={edit @pair}
+    key={1}
+    on.submit={
+      number = await Server.ordering.order_replacement(model_id, form)
+      router.push("/orders/{number}")
+    }
+  >
+    children()
+    <PairFields pair={edit @pair} allowed={allowed}/>
+    <DeliveryFields/>
+  </form>
+}
+
+view DeliveryFields() {
+  <Field label="Wind farm and turbine" name="site" required/>
+  <div><label>"Note for the yard (optional)" <textarea name="note"></textarea></label></div>
+  <button class="primary">"Place order"</button>
+}
+
+view PairFields(edit pair: Draft<Pair>, allowed: Spread?) {
+  <div class="columns pair-fields">
+    <Field
+      label="First remaining blade (kg)"
+      value={edit @pair.first}
+      inputmode="decimal"
+      required
+    />
+    <Field
+      label="Second remaining blade (kg)"
+      value={edit @pair.second}
+      inputmode="decimal"
+      required
+    />
+  </div>
+  if allowed is some(spread)
+      and @pair.value() is some(typed)
+      and typed.third_blade(spread) is some(range) {
+    <p class="alert success" role="status">"Your replacement will weigh {range.words()}."</p>
+  }
+}
+
+pub view CorrectPairDialog(number: Int, pair: Pair, allowed: Spread, on.close) {
+  var draft = Draft.of(pair)
+
+  <dialog.Dialog aria-label="The blades that remain" on.close={on.close()}>
+    <form
+      edits={edit @draft}
+      key={number}
+      on.submit={
+        await Server.ordering.correct_pair(number, form)
+        on.close()
+      }
+    >
+      <h2>"The blades that remain"</h2>
+      <PairFields pair={edit @draft} allowed={allowed}/>
+      <DialogButtons accept="Save" on.cancel={on.close()}/>
+    </form>
+  </dialog.Dialog>
+}
