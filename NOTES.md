@@ -33,3 +33,4 @@ A *set* is the blades for one rotor: three new ones, or one replacement for a pa
 - An order is for 1 to 50 full sets of one model, or for one replacement. An account can have 200 sets waiting. Staff can order too, in their own name.
 - A replacement is refused if its pair is already further apart than the spread. Its weights can be corrected while it waits, and it keeps its place in line.
 - Only a waiting set can be canceled, so staff release a reserved one first.
+- A proposal holds nothing, and can change until it's confirmed. A set gets the closest match among the blades that no other proposal needs, and the lightest if there's a tie.

@@ -15,9 +15,33 @@ pub fn WeightRange.words(self) -> Text {
 
 pub fn Pair.difference(self) -> Kg { max(@first, @second) - min(@first, @second) }
 
+// A new blade, by its serial number.
+pub data Weighed { serial: Text, weight: Weight }
+
+// A replacement has a pair to match, and a full set has none.
+pub fn blades_needed(pair: Pair?) -> Size {
+  if pair is none { 3 } else { 1 }
+}
+
+// The weights on a rotor: those of any pair in service, and then those of its new blades.
+pub fn rotor(pair: Pair?, blades: [Weighed]) -> List<Weight> {
+  in_service: List<Weight> = if pair is some(kept) { [kept.first, kept.second] } else { [] }
+  in_service + blades.map(blade => blade.weight)
+}
+
+pub fn spread_of(weights: [Weight]) -> Kg {
+  (some(heaviest), some(lightest)) = (weights.max(), weights.min()) else return 0
+  heaviest - lightest
+}
+
 // The factory's rule: no blade of a rotor outweighs another by more than is allowed.
 pub fn is_matched(weights: [Weight], allowed: Spread) -> Bool {
   weights.all(heavier => weights.all(lighter => heavier - lighter <= allowed))
+}
+
+// Whether these new blades make a whole, matched rotor.
+pub fn completes(pair: Pair?, blades: [Weighed], allowed: Spread) -> Bool {
+  blades.size == blades_needed(pair) and is_matched(rotor(pair, blades), allowed)
 }
 
 // What a third blade may weigh. It's none if these two are already too far apart.

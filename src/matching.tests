@@ -1,0 +1,80 @@
+import ./arranging { Offset, most_trios, weight_at }
+
+// A yard small enough to solve by trying everything.
+pub data SmallYard { offsets: List<Offset>, orders: List<(Offset, Gap)?>, gap: Gap }
+
+pub type Gap = Int where 0 <= it <= 4
+
+pub fn SmallYard.stock(self) -> List<Weighed> {
+  stock_of(@offsets[..min(@offsets.size, 9)].map(offset => weight_at(offset)))
+}
+
+pub fn SmallYard.queue(self) -> List<Pair?> {
+  @orders[..min(@orders.size, 6)].map(order => {
+    order.map(((at, gap)) => Pair { first: weight_at(at + gap), second: weight_at(at) })
+  })
+}
+
+pub fn SmallYard.allowed(self) -> Spread { Kg.units(@gap) }
+
+pub fn stock_of(amounts: [Kg]) -> List<Weighed> {
+  List.filled_by(amounts.size, i => Weighed { serial: "B{i}", weight: amounts[i] })
+}
+
+fn proposed(amounts: [Kg], queue: [Pair?]) -> List<Text> {
+  propose(stock_of(amounts), queue, 20)
+    .map(blades => blades.map(blade => weights.figure(blade.weight)).join(" "))
+}
+
+pub fn kept(first: Kg, second: Kg) -> Pair? { Pair { first, second } }
+
+test "a difference that equals the spread is allowed, and a tenth more isn't" {
+  expect proposed([120, 100, 110], [none]) == ["100 110 120"]
+  expect proposed([120.1, 100, 110], [none]) == [""]
+  expect proposed([], [none, kept(100, 100)]) == ["", ""]
+}
+
+test "a replacement has to match both blades in service" {
+  expect proposed([94.9, 120.1], [kept(100, 115)]) == [""]
+  expect proposed([94.9, 120], [kept(100, 115)]) == ["120"]
+  expect proposed([110], [kept(100, 121)]) == [""]
+}
+
+test "of two sets that need the same blade, the older gets it" {
+  expect proposed([100, 105, 110], [none, kept(100, 110)]) == ["100 105 110", ""]
+  expect proposed([100, 105, 110], [kept(100, 110), none]) == ["100", ""]
+}
+
+test "a set that can't be filled doesn't hold up a younger one" {
+  expect proposed([100, 105], [none, kept(200, 200), kept(100, 100)]) == ["", "", "100"]
+}
+
+test "an older set takes its best match, unless that would leave a younger one waiting" {
+  expect proposed([100, 118, 119, 120, 121, 138], [none]) == ["118 119 120"]
+  expect proposed([100, 118, 119, 120, 121, 138], [none, none]) == ["100 118 119", "120 121 138"]
+}
+
+fn can_fill(stock: [Weighed], queue: [Pair?], allowed: Spread) -> Bool {
+  var ranges = List<WeightRange>()
+  for pair in queue.filter_map(it => it) {
+    ranges.push(pair.third_blade(allowed) else return false)
+  }
+
+  most_trios(stock.map(blade => Kg(blade.weight)), ranges, allowed) >= queue.size - ranges.size
+}
+
+test "a set waits only if there's no way to fill it along with the older ones" (yard: SmallYard) {
+  proposals = propose(yard.stock(), yard.queue(), yard.allowed())
+  var filled = List<Pair?>()
+  for i, pair in yard.queue() {
+    is_possible = can_fill(yard.stock(), filled + [pair], yard.allowed())
+    expect proposals[i].is_empty() != is_possible
+    if is_possible { filled.push(pair) }
+  }
+}
+
+test "each proposed blade is in stock, and is proposed once" (yard: SmallYard) {
+  blades = propose(yard.stock(), yard.queue(), yard.allowed()).flat_map(it => copy it)
+  expect blades.all(blade => yard.stock().has(blade))
+  expect Set.of(blades.map(blade => copy blade.serial)).size == blades.size
+}
