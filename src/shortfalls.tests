@@ -1,0 +1,59 @@
+import ./arranging { weight_at }
+import ./matching { SmallYard, kept, stock_of }
+
+fn last_outlook(amounts: [Kg], queue: [Pair?]) -> Outlook {
+  copy outlooks(stock_of(amounts), queue, 20)[queue.size - 1]
+}
+
+fn between(low: Kg, high: Kg) -> WeightRange { WeightRange { low, high } }
+
+test "a full set needs a third blade for any pair in stock" {
+  expect last_outlook([100, 115], [none]) == :short(:one_more([between(95, 120)]))
+  expect last_outlook([100, 115, 200, 200], [none])
+    == :short(:one_more([between(95, 120), between(180, 220)]))
+}
+
+test "the range counts on older sets trading blades, and on taking a younger set's" {
+  expect last_outlook([90, 105, 115, 116, 117], [none, none])
+    == :short(:one_more([between(85, 110)]))
+  expect outlooks(stock_of([100, 115]), [none, kept(100, 100)], 20)[0]
+    == :short(:one_more([between(95, 120)]))
+}
+
+test "a set that one blade can't complete is told why" {
+  expect last_outlook([100, 150, 200], [none]) == :short(:two_more(between(140, 160)))
+  expect last_outlook([100], [kept(100, 100), none]) == :short(:three_more)
+  expect last_outlook([100, 101], [none, none]) == :short(:behind_a_full_set)
+  expect last_outlook([110], [kept(100, 121)]) == :short(:pair_too_far_apart)
+}
+
+// The places of the sets that have no proposal until these blades are made.
+fn completed_by(yard: SmallYard, made: [Kg]) -> List<Int> {
+  before = matching.propose(yard.stock(), yard.queue(), yard.allowed())
+  stock = stock_of(yard.stock().map(blade => Kg(blade.weight)) + made)
+  var places = List<Int>()
+  for i, blades in matching.propose(stock, yard.queue(), yard.allowed()) {
+    if before[i].is_empty() and not blades.is_empty() { places.push(i) }
+  }
+
+  places
+}
+
+test "making what a set is short of completes it, or an older one" (yard: SmallYard) {
+  found = outlooks(yard.stock(), yard.queue(), yard.allowed())
+  for offset in -5..=21 {
+    weight = weight_at(offset)
+    completed = completed_by(yard, [weight])
+    for i, outlook in found {
+      if outlook is :short(:one_more(ranges)) and ranges.any(range => range.has(weight)) {
+        expect completed.any(place => place <= i)
+      } else if yard.queue()[i] is none {
+        expect not completed.has(i)  // A full set's ranges leave nothing out.
+      }
+
+      if outlook is :short(:two_more(range)) and range.has(weight) {
+        expect completed_by(yard, [weight, range.high]).any(place => place <= i)
+      }
+    }
+  }
+}
