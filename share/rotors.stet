@@ -18,6 +18,10 @@ pub fn Pair.difference(self) -> Kg { max(@first, @second) - min(@first, @second)
 // A new blade, by its serial number.
 pub data Weighed { serial: Text, weight: Weight }
 
+pub fn are_distinct(blades: [Weighed]) -> Bool {
+  blades.all(blade => blades.count(other => other.serial == blade.serial) == 1)
+}
+
 // A replacement has a pair to match, and a full set has none.
 pub fn blades_needed(pair: Pair?) -> Size {
   if pair is none { 3 } else { 1 }

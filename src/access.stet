@@ -14,7 +14,12 @@ pub fn model(db: State, id: Str) -> Model {
 }
 
 pub fn blade_to_change(db: State, serial: Str) -> Blade {
-  db.blades.get(serial) else fail calls.not_found("That blade has been removed.")
+  blade = db.blades.get(serial) else fail calls.not_found("That blade has been removed.")
+  if blade.status is :allotted(key) {
+    fail calls.invalid("{serial} belongs to set {key.1} of order {key.0}, so it can't be changed.")
+  }
+
+  blade
 }
 
 pub data OwnedOrder { buyer_id: Text, order: Order }

@@ -6,7 +6,7 @@ import server/backend { Staff }
 import ../share/weights { Weight }
 import ./state { Blade, State }
 
-pub type Whereabouts = in_stock | on_hold
+pub type Whereabouts = in_stock | on_hold | reserved | shipped
 
 pub data ListedBlade {
   serial: Text,
@@ -14,6 +14,7 @@ pub data ListedBlade {
   weight: Weight,
   status: Whereabouts,
   hold: Text?,
+  order_number: Int?,
   entered_at: Moment,
 }
 
@@ -48,8 +49,10 @@ fn describe(db: State, serial: Str, blade: Blade) -> ListedBlade {
     status: match blade.status {
       :in_stock => :in_stock
       :on_hold(_) => :on_hold
+      :allotted(key) => if db.sets.get(key)?.stage == :shipped { :shipped } else { :reserved }
     },
     hold: blade.hold_reason(),
+    order_number: if blade.status is :allotted(key) { key.0 } else { none },
     entered_at: blade.entered_at,
   }
 }

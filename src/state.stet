@@ -5,9 +5,14 @@ import server/members
 import server/private_rows { Private }
 import server/saved_state
 import server/store
-import ../share/rotors { Pair }
+import ../share/rotors { Pair, Weighed, are_distinct, blades_needed }
 import ../share/weights { Spread, Weight }
 import ./roles { Role }
+import ./rules {
+  blades_stay_with_their_sets, finished_sets_are_untouched, nothing_is_forgotten,
+  only_touches_orders_of, released_blades_are_freed, sets_are_within_spread, sets_own_their_blades,
+  yard_is_untouched,
+}
 
 // A form shows the message that follows each `where`.
 pub type UserName = Text
@@ -28,7 +33,8 @@ pub ModelIndexes is store.Indexes<Text, Model> {
 pub type HoldReason = Text
   where not it.is_blank() and it.char_count() <= 100, "Give a reason of up to 100 characters."
 
-pub type BladeStatus = in_stock | on_hold(HoldReason)
+// A blade stays `allotted` to the set that it was reserved for once that has been shipped.
+pub type BladeStatus = in_stock | on_hold(HoldReason) | allotted(SetKey)
 
 pub data Blade {
   model_id: Text,
@@ -39,6 +45,15 @@ pub data Blade {
 
 pub fn Blade.hold_reason(self) -> Text? {
   if @status is :on_hold(reason) { reason } else { none }
+}
+
+// `in_stock` is by model.
+pub data BladeIndexes { in_stock: store.Index<Text> }
+
+pub BladeIndexes is store.Indexes<Text, Blade> {
+  fn add_keys(edit self, _serial: Text, blade: Blade) {
+    if blade.status is :in_stock { @in_stock.add(blade.model_id) }
+  }
 }
 
 pub type SiteName = Text
@@ -63,8 +78,18 @@ pub type SetKey = (Int, Int)
 
 pub type Stage = waiting | reserved | shipped | canceled
 
+pub fn Stage.has_blades(self) -> Bool { self is :reserved | :shipped }
+
 // The blades for one rotor: a replacement if there's a `pair` in service, and otherwise all three.
-pub data BladeSet { model_id: Text, pair: Pair?, stage: Stage = :waiting }
+// It has all of its blades or none.
+pub data BladeSet {
+  model_id: Text,
+  pair: Pair?,
+  stage: Stage = :waiting,
+  blades: List<Weighed> = [],
+}
+  where blades.size == (if stage.has_blades() { blades_needed(pair) } else { 0 })
+    and are_distinct(blades)
 
 // `waiting` is by model.
 pub data SetIndexes { waiting: store.Index<Text> }
@@ -79,7 +104,7 @@ pub type State {
   // By user id. Show these to others, and not email addresses.
   pub names: store.Table<Text, UserName> = store.Table(),
   pub models: store.Table<Text, Model, store.InMemory, ModelIndexes> = store.Table(),  // by id
-  pub blades: store.Table<Text, Blade> = store.Table(),                                // by serial
+  pub blades: store.Table<Text, Blade, store.InMemory, BladeIndexes> = store.Table(),  // by serial
   pub orders: store.Table<Int, Private<Order>, store.InMemory, OrderIndexes> = store.Table(),
   pub sets: store.Table<SetKey, BladeSet, store.InMemory, SetIndexes> = store.Table(),
 }
@@ -112,19 +137,38 @@ pub State is saved_state.Stored {
   // This runs after every change, whichever mutation or sign-up made it. If a rule is broken,
   // nothing is saved.
   fn rules(before: State, after: State, edit tx: saved_state.Tx) {
-    State { names, models, blades, orders, sets } = after
+    // A new table won't compile until it's listed here, as a reminder to give it rules.
+    State { names, models: _, blades: _, orders: _, sets: _ } = after
     is_staff = tx.role >= Role.staff.rank()
 
     only_own_name = names.all_changes(before.names, (member_id, _, _) => member_id == tx.user_id)
     tx.guard_rule("only staff can set someone else's name", is_staff or only_own_name)
+    tx.guard_rule(
+      "only staff change models, blades and reservations",
+      is_staff or yard_is_untouched(before, after),
+    )
+    tx.guard_rule(
+      "a buyer only changes their own orders",
+      is_staff or only_touches_orders_of(tx.user_id, before, after),
+    )
+    tx.guard_rule(
+      "a set is only reserved or shipped within the spread",
+      sets_are_within_spread(before, after),
+    )
+    tx.guard_rule(
+      "a shipped or canceled set never changes",
+      finished_sets_are_untouched(before, after),
+    )
+    tx.guard_rule("no model, order or set is removed", nothing_is_forgotten(before, after))
+  }
 
-    yard_is_untouched = models.all_changes(before.models, (_, _, _) => false)
-      and blades.all_changes(before.blades, (_, _, _) => false)
-    tx.guard_rule("only staff change the yard", is_staff or yard_is_untouched)
-
-    only_own_orders = orders.all_old_rows(before.orders, order => order.owner == tx.user_id)
-      and orders.all_new_values(before.orders, order => order.owner, id => id == tx.user_id)
-      and sets.all_changes(before.sets, (key, _, _) => orders.get(key.0)?.owner == tx.user_id)
-    tx.guard_rule("a buyer only changes their own orders", is_staff or only_own_orders)
+  // These are tested after every change too, and on all the rows that a new release starts with.
+  fn invariants(before: State, after: State, edit checks: saved_state.Checks) {
+    checks.guard_rule("a set's blades are its own", sets_own_their_blades(before, after))
+    checks.guard_rule(
+      "a blade stays as it is while a set has it",
+      blades_stay_with_their_sets(before, after),
+    )
+    checks.guard_rule("a released set keeps no blade", released_blades_are_freed(before, after))
   }
 }

@@ -2,14 +2,37 @@
 // rule were weakened or removed.
 
 const tern = Model { name: "Tern 58", nominal: 10_000, spread: 20 }
+const in_stock = Blade { model_id: "tern", weight: 10_000, entered_at: Moment.epoch() }
 const waiting = BladeSet { model_id: "tern", pair: none }
 
+// Ann's first set is waiting, her second is reserved and her third is shipped.
 fn sample_state() -> State {
   var sample = State {}
   sample.models.insert("tern", tern)
   sample.orders.insert(1, order_of("ann"))
   sample.sets.insert((1, 1), waiting)
+  for serial in "A B C D E F G H I".words() { sample.blades.insert(serial, in_stock) }
+  force_set(edit sample, 2, "D E F")
+  force_set(edit sample, 3, "G H I", stage: :shipped)
   sample
+}
+
+// Gives blades to a set of Ann's, without any of a mutation's checks.
+fn force_set(
+  edit db: State,
+  position: Int,
+  serials: Str,
+  stage: Stage = :reserved,
+  pair: Pair? = none,
+) {
+  var blades = List<Weighed>()
+  for serial in serials.words() {
+    blade = db.blades.get(serial) else panic("it's in the sample")
+    db.blades.put(serial, Blade { ..blade, status: :allotted((1, position)) })
+    blades.push(Weighed { serial, weight: blade.weight })
+  }
+
+  db.sets.put((1, position), BladeSet { model_id: "tern", pair, stage, blades })
 }
 
 fn order_of(buyer_id: Str) -> Private<Order> {
@@ -38,9 +61,8 @@ test "only staff change a model" {
 }
 
 test "only staff enter a blade" {
-  blade = Blade { model_id: "tern", weight: 10_000, entered_at: Moment.epoch() }
-  expect broken_by("sam", db => db.blades.put("NEW", blade)) == ""
-  expect broken_by("ann", db => db.blades.put("NEW", blade)).contains("only staff")
+  expect broken_by("sam", db => db.blades.put("NEW", in_stock)) == ""
+  expect broken_by("ann", db => db.blades.put("NEW", in_stock)).contains("only staff")
 }
 
 test "a buyer only changes their own orders" {
@@ -49,4 +71,49 @@ test "a buyer only changes their own orders" {
   expect broken_by("bo", db => db.sets.put((1, 1), canceled)).contains("their own orders")
   expect broken_by("bo", db => db.orders.put(1, order_of("bo"))).contains("their own orders")
   expect broken_by("bo", db => db.orders.put(9, order_of("ann"))).contains("their own orders")
+}
+
+test "only staff reserve or ship a set" {
+  (position, serials, stage) = each((1, "A B C", Stage.reserved), (2, "D E F", Stage.shipped))
+  expect broken_by("sam", db => force_set(edit db, position, serials, stage)) == ""
+  expect broken_by("ann", db => force_set(edit db, position, serials, stage)).contains("only staff")
+}
+
+fn broken_by_reserving(third: Blade) -> Text {
+  broken_by("sam", db => {
+    db.blades.put("C", third)
+    force_set(edit db, 1, "A B C")
+  })
+}
+
+test "a set is only reserved within the spread, counting any pair in service" {
+  expect broken_by_reserving(Blade { ..in_stock, weight: 10_020 }) == ""
+  expect broken_by_reserving(Blade { ..in_stock, weight: each(9_979.9, 10_020.1) })
+    .contains("spread")
+  pair = Pair { first: 10_010, second: 10_021 }
+  expect broken_by("sam", db => force_set(edit db, 1, "A", pair: pair)).contains("spread")
+}
+
+test "a set's blades are of its model" {
+  expect broken_by_reserving(Blade { ..in_stock, model_id: "gannet" }).contains("are its own")
+}
+
+test "no blade is in two sets" {
+  expect broken_by("sam", db => force_set(edit db, 1, each("A B D", "A B G")))
+    .contains("while a set has it")
+  expect broken_by("sam", db => db.sets.put((1, 1), db.sets.get((1, 2)) else waiting))
+    .contains("are its own")
+}
+
+test "a reserved blade isn't freed or removed by itself, or left behind by a release" {
+  expect broken_by("sam", db => db.blades.put("D", in_stock)).contains("while a set has it")
+  expect broken_by("sam", db => db.blades.remove("D")).contains("while a set has it")
+  expect broken_by("sam", db => db.sets.put((1, 2), waiting)).contains("keeps no blade")
+}
+
+test "a shipped set never changes, and nothing that others refer to is removed" {
+  expect broken_by("sam", db => force_set(edit db, 3, "G H I")).contains("never changes")
+  expect broken_by("sam", db => db.models.remove("tern")).contains("is removed")
+  expect broken_by("sam", db => db.orders.remove(1)).contains("is removed")
+  expect broken_by("sam", db => db.sets.remove((1, 1))).contains("is removed")
 }

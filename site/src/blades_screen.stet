@@ -77,7 +77,9 @@ view BladeCell(blade: ListedBlade, field: Str) {
     "weight" => "{kg(blade.weight)}"
     "status" => <BladeStatus blade={blade}/>
     "entered_at" => "{locale.date_time(blade.entered_at)}"
-    else => <BladeActions blade={blade}/>
+    else => {
+      if blade.order_number is none { <BladeActions blade={blade}/> }
+    }
   }
 }
 
@@ -85,6 +87,9 @@ view BladeStatus(blade: ListedBlade) {
   match blade.status {
     :in_stock => <span class="badge success">"In stock"</span>
     :on_hold => <span class="badge warning">"On hold"</span>
+    :reserved => <span class="badge primary">"Reserved"</span>
+    :shipped => <span class="badge">"Shipped"</span>
   }
+  if blade.order_number is some(number) { " " <a href="/orders/{number}">"Order {number}"</a> }
   if blade.hold is some(reason) { " " <small class="muted">{reason}</small> }
 }

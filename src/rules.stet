@@ -1,0 +1,72 @@
+// The tests behind the rules in state.stet. Each looks at the rows that one change has touched.
+import ../share/rotors { Weighed, completes }
+import ./state { SetKey, State }
+
+pub fn yard_is_untouched(before: State, after: State) -> Bool {
+  after.models.all_changes(before.models, (_, _, _) => false)
+    and after.blades.all_changes(before.blades, (_, _, _) => false)
+    and after.sets.all_old_rows(before.sets, set => set.stage is :waiting)
+    and after.sets.all_new_values(before.sets, set => set.stage, stage => not stage.has_blades())
+}
+
+pub fn only_touches_orders_of(buyer_id: Str, before: State, after: State) -> Bool {
+  after.orders.all_old_rows(before.orders, order => order.owner == buyer_id)
+    and after.orders.all_new_values(before.orders, order => order.owner, id => id == buyer_id)
+    and after.sets.all_changes(
+      before.sets,
+      (key, _, _) => after.orders.get(key.0)?.owner == buyer_id,
+    )
+}
+
+pub fn sets_are_within_spread(before: State, after: State) -> Bool {
+  after.sets.all_changes(before.sets, (_, _, changed) => {
+    set = changed else return true
+    if not set.stage.has_blades() { return true }
+    after.models.get(set.model_id) is some(model) and completes(set.pair, set.blades, model.spread)
+  })
+}
+
+pub fn finished_sets_are_untouched(before: State, after: State) -> Bool {
+  after.sets.all_old_rows(before.sets, set => set.stage is :waiting | :reserved)
+}
+
+pub fn nothing_is_forgotten(before: State, after: State) -> Bool {
+  after.models.all_changes(before.models, (_, _, model) => model is not none)
+    and after.orders.all_changes(before.orders, (_, _, order) => order is not none)
+    and after.sets.all_changes(before.sets, (_, _, set) => set is not none)
+}
+
+// A blade can name only one set as its own. So while each set's blades name it, no two sets share
+// one. This covers a change to a set, and the next covers a change to a blade.
+pub fn sets_own_their_blades(before: State, after: State) -> Bool {
+  after.sets.all_changes(before.sets, (key, _, changed) => {
+    set = changed else return true
+    set.blades.all(listed => is_allotted(after, listed, key, set.model_id))
+  })
+}
+
+pub fn blades_stay_with_their_sets(before: State, after: State) -> Bool {
+  after.blades.all_changes(before.blades, (serial, old_blade, new_blade) => {
+    if old_blade?.status is some(:allotted(key)) and is_listed(after, key, serial) { return false }
+    if new_blade?.status is some(:allotted(key)) { is_listed(after, key, serial) } else { true }
+  })
+}
+
+pub fn released_blades_are_freed(before: State, after: State) -> Bool {
+  after.sets.all_changes(before.sets, (key, old_set, _) => {
+    set = old_set else return true
+    set.blades.all(
+      blade => is_listed(after, key, blade.serial)
+        or not is_allotted(after, blade, key, set.model_id)
+    )
+  })
+}
+
+fn is_allotted(db: State, listed: Weighed, key: SetKey, model_id: Str) -> Bool {
+  blade = db.blades.get(listed.serial) else return false
+  blade.status == :allotted(key) and blade.model_id == model_id and blade.weight == listed.weight
+}
+
+fn is_listed(db: State, key: SetKey, serial: Str) -> Bool {
+  db.sets.get(key) is some(set) and set.blades.any(blade => blade.serial == serial)
+}
