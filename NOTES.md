@@ -34,3 +34,4 @@ A *set* is the blades for one rotor: three new ones, or one replacement for a pa
 - A replacement is refused if its pair is already further apart than the spread. Its weights can be corrected while it waits, and it keeps its place in line.
 - Only a waiting set can be canceled, so staff release a reserved one first.
 - A proposal holds nothing, and can change until it's confirmed. A set gets the closest match among the blades that no other proposal needs, and the lightest if there's a tie.
+- Staff can confirm any current proposal, in any order, but can't pick blades by hand. A released set keeps its place in line. Buyers don't see proposals.

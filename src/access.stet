@@ -4,9 +4,14 @@ import calls
 import server/backend { User }
 import server/private_rows { Private }
 import ./roles { Role }
-import ./state { Blade, BladeSet, Model, Order, SetKey, State }
+import ./state { Blade, BladeSet, Model, Order, SetKey, Stage, State }
 
 pub fn is_staff(user: User) -> Bool { user.role >= Role.staff.rank() }
+
+// For an export that needs a `User` to open orders with, and so doesn't take `Staff`.
+pub fn check_staff(user: User) {
+  if not is_staff(user) { fail calls.forbidden("That's only for the yard's staff.") }
+}
 
 // Everyone who is signed in may see the models.
 pub fn model(db: State, id: Str) -> Model {
@@ -50,12 +55,23 @@ pub fn order_numbers(db: State, user: User) -> List<Int> {
   }
 }
 
+// A buyer may change a set of theirs only while it waits.
 pub fn waiting_set(db: State, user: User, key: SetKey) -> BladeSet {
   _ = order(db, user, key.0)
+  set_at(db, key, :waiting)
+}
+
+pub fn set_for_staff(db: State, user: User, key: SetKey, stage: Stage) -> BladeSet {
+  check_staff(user)
+  set_at(db, key, stage)
+}
+
+fn set_at(db: State, key: SetKey, stage: Stage) -> BladeSet {
   set = db.sets.get(key) else fail calls.not_found("There's no such set.")
-  if set.stage is not :waiting {
-    fail calls.invalid("Set {key.1} of order {key.0} has already been {set.stage.name}.")
+  if set.stage == stage { return set }
+  if set.stage is :waiting {
+    fail calls.invalid("Set {key.1} of order {key.0} isn't reserved.")
   }
 
-  set
+  fail calls.invalid("Set {key.1} of order {key.0} has already been {set.stage.name}.")
 }

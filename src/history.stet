@@ -21,6 +21,10 @@ pub fn HistoryLine.new(db: State, event: Event) -> HistoryLine {
 fn words_for(deed: Deed) -> Text {
   match deed {
     :pair_corrected(pair) => "corrected the weights to {kg(pair.first)} and {kg(pair.second)}"
+    :reserved(position) => "reserved blades for set {position}"
+    :released(position) => "released the blades of set {position}"
+    :shipped(position, consignment) if consignment.is_blank() => "shipped set {position}"
+    :shipped(position, consignment) => "shipped set {position} as consignment {consignment}"
     :canceled([position]) => "canceled set {position}"
     :canceled(positions) => "canceled sets {positions.map(position => "{position}").join(", ")}"
   }

@@ -4,11 +4,13 @@ import server/http
 import ./account
 import ./account_mail
 import ./blades
+import ./board
 import ./models
 import ./ordering
 import ./orders
 import ./people
 import ./register
+import ./reservations
 import ./reset
 import ./state { database }
 
@@ -23,11 +25,13 @@ pub fn config() -> http.Config {
 pub fn add(edit router: backend.Router) {
   account.add_routes(edit router)
   blades.add_routes(edit router)
+  board.add_routes(edit router)
   models.add_routes(edit router)
   ordering.add_routes(edit router)
   orders.add_routes(edit router)
   people.add_routes(edit router)
   register.add_routes(edit router)
+  reservations.add_routes(edit router)
   reset.add_routes(edit router)
   backend.add_sign_out(edit router, database)
   router.background(() => account_mail.send_codes(database))

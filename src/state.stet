@@ -61,7 +61,15 @@ pub type SiteName = Text
 
 pub type OrderNote = Text where it.char_count() <= 500, "Keep the note to 500 characters."
 
-pub type Deed = pair_corrected(Pair) | canceled(positions: List<Int>)
+pub type Consignment = Text where it.char_count() <= 60, "Keep this to 60 characters."
+
+pub type Deed =
+  | pair_corrected(Pair)
+  | canceled(positions: List<Int>)
+  | reserved(position: Int)
+  | released(position: Int)
+  | shipped(position: Int, consignment: Consignment)
+
 pub data Event { at: Moment, user_id: Text, deed: Deed }
 
 // The part of an order that only its buyer and the staff may read. What was ordered is in its sets.

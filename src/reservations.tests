@@ -1,0 +1,136 @@
+import calls { Edit }
+import tasks
+import server/scenarios { TestClient }
+import ./account { joined, signed_in }
+import ./blades { add_blades, find_blade, seen_blade }
+import ./main { play }
+import ./models { add_model, set_spread }
+import ./ordering { buy_replacement, buy_sets }
+import ./people { invited }
+import ./board
+
+// What the board proposes for the set at this place in line, from 0.
+pub fn proposal(staff: TestClient, model_id: Str, place: Int = 0) -> Seen<SeenSet> {
+  queued = copy staff.send(Server.board.for_model(model_id)).queue[place]
+  :proposed(blades) = queued.outlook else panic("it has no proposal")
+  Seen.of(SeenSet((queued.number, queued.position), blades))
+}
+
+// Ann has ordered a set as number 1001, and B0, B5 and B15 are proposed for it.
+pub fn with_proposal() -> (TestClient, TestClient, Text) {
+  (yard, ann) = (signed_in("admin"), joined("ann"))
+  tern = add_model(yard)
+  add_blades(yard, tern, [0, 5, 15])
+  _ = buy_sets(ann, tern)
+  (yard, ann, tern)
+}
+
+fn statuses(staff: TestClient) -> Text {
+  ["B0", "B5", "B15"].map(serial => Text(find_blade(staff, serial).status.name)).join(" ")
+}
+
+test "a set is reserved, released, reserved again and shipped" with scenarios {
+  play(() => {
+    (yard, ann, tern) = with_proposal()
+    seen = proposal(yard, tern)
+    expect yard.send(Server.reservations.ship(seen, "")) fails e
+      and e.message.contains("isn't reserved")
+    yard.send(Server.reservations.confirm(seen))
+    expect statuses(yard) == "reserved reserved reserved"
+    expect ann.send(Server.ordering.cancel(1001, [1])) fails e
+      and e.message.contains("already been reserved")
+    yard.send(Server.reservations.release(seen))
+    expect statuses(yard) == "in_stock in_stock in_stock"
+    yard.send(Server.reservations.confirm(seen))
+    yard.send(Server.reservations.ship(seen, "CMR 77"))
+    expect statuses(yard) == "shipped shipped shipped"
+    expect yard.send(Server.reservations.release(seen)) fails e
+      and e.message.contains("already been shipped")
+  })
+}
+
+test "a buyer can't see the board, or confirm, release or ship their own set" with scenarios {
+  play(() => {
+    (yard, ann, tern) = with_proposal()
+    seen = proposal(yard, tern)
+    expect ann.send(Server.board.for_model(tern)) fails e and e.kind is :forbidden
+    expect ann.send(Server.reservations.confirm(seen)) fails e and e.kind is :forbidden
+    yard.send(Server.reservations.confirm(seen))
+    expect ann.send(Server.reservations.release(seen)) fails e and e.kind is :forbidden
+    expect ann.send(Server.reservations.ship(seen, "")) fails e and e.kind is :forbidden
+  })
+}
+
+test "an outdated proposal reserves nothing" with scenarios {
+  play(() => {
+    (yard, _, tern) = with_proposal()
+    confirming = Server.reservations.confirm(proposal(yard, tern))
+    yard.send(Server.blades.hold(seen_blade(yard, "B15"), "Cracked"))
+    add_blades(yard, add_model(yard, "Gannet 74"), [1])
+    expect yard.send(confirming) fails e and e.message.contains("no longer available")
+    add_blades(yard, tern, [9])
+    expect yard.send(confirming) fails e and e.message.contains("Other blades are proposed")
+    expect statuses(yard) == "in_stock in_stock on_hold"
+  })
+}
+
+test "a younger order can't be given an older one's blades" with scenarios {
+  play(() => {
+    (yard, _, tern) = with_proposal()
+    anns = proposal(yard, tern)
+    forged = Seen.of(SeenSet((buy_sets(joined("bo"), tern), 1), anns.value.blades))
+    if each(false, true) { yard.send(Server.reservations.confirm(anns)) }
+    expect yard.send(Server.reservations.confirm(forged)) fails e
+      and e.message.contains("no longer available")
+  })
+}
+
+test "a reserved blade can't be changed, or shipped outside a tightened spread" with scenarios {
+  play(() => {
+    (yard, _, tern) = with_proposal()
+    (seen, blade) = (proposal(yard, tern), seen_blade(yard, "B0"))
+    yard.send(Server.reservations.confirm(seen))
+    refusal = "B0 belongs to set 1 of order 1001, so it can't be changed."
+    expect yard.send(Server.blades.remove(blade)) fails e and e.message == refusal
+    expect yard.send(Server.blades.hold(blade, "Paint")) fails e and e.message == refusal
+    expect yard.send(Server.blades.return_to_stock(blade)) fails e and e.message == refusal
+    expect yard.send(Server.blades.reweigh("B0", Edit.of(10_000, 10_001))) fails e
+      and e.message == refusal
+    set_spread(yard, tern, 14.9)
+    expect yard.send(Server.reservations.ship(seen, "")) fails e
+      and e.message.contains("outside the 14.9 kg")
+  })
+}
+
+test "of two staff who confirm while the buyer cancels, exactly one of the three succeeds"
+    with scenarios {
+  play(() => {
+    (yard, ann, tern) = with_proposal()
+    _ = buy_replacement(joined("bo"), tern, 10_000, 10_000)
+    confirming = Server.reservations.confirm(proposal(yard, tern))
+    racers = [
+      (copy yard, copy confirming),
+      (invited("sam", :staff).0, confirming),
+      (ann, Server.ordering.cancel(1001, [1])),
+    ]
+    simulate(only: [], () => {
+      replies = tasks.map_index(3, i => racers[i].0.post_call(racers[i].1))
+      expect replies.count(reply => reply.status() == 200) == 1
+      expected = if replies[2].status() == 200 { "in_stock" } else { "reserved" }
+      expect statuses(yard) == "{expected} {expected} {expected}"
+    })
+  })
+}
+
+test "a crash or a failing disk reserves all three blades or none" with scenarios {
+  set_time_limit(2m)
+  play(() => {
+    (yard, _, tern) = with_proposal()
+    confirming = Server.reservations.confirm(proposal(yard, tern))
+    same_call = yard.with_header("idempotency-key", "k1")
+    _ = simulate(() => same_call.post_call(confirming))
+    expect statuses(yard) is "reserved reserved reserved" | "in_stock in_stock in_stock"
+    same_call.send(confirming)
+    expect statuses(yard) == "reserved reserved reserved"
+  })
+}
