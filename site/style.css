@@ -3,6 +3,9 @@
 /* The build works out the page's colors from this one. `stet doc PAGE-PARTS.look` has the other settings, and the classes. */
 @palette { color: #1d5fa8; gray: cool }
 
+/* Amber marks a blade that has yet to be made. */
+:root { --wanted: light-dark(#b45309, #fbbf24) }
+
 .me { --gap: 0.5rem; color: inherit; text-decoration: none }
 .short-form { max-width: 32rem }
 
@@ -27,3 +30,7 @@ fieldset[name=code] { display: contents }
 .set { display: grid; gap: 0.75rem; margin: 0; padding: 1rem 1.25rem; break-inside: avoid }
 .set :is(h2, h3) { font-size: 1rem }
 .set .stage { text-transform: capitalize }
+.set hgroup { flex: 1 1 10rem; gap: 0; overflow-wrap: anywhere }
+.set h3 a { color: inherit; text-decoration: none }
+.set h3 a:hover { text-decoration: underline }
+.place { display: grid; place-items: center; min-width: 2rem; height: 2rem; border-radius: 1rem; background: var(--muted); font-weight: 600 }

@@ -8,6 +8,7 @@ import ./main { play }
 import ./models { add_model }
 import ./ordering { buy_replacement, buy_sets }
 import ./people { invited }
+import ./blades
 
 // This fails if a user can see or change what's another's, or use what's only for staff. It finds
 // each export by itself. What the app means to share is listed here.
@@ -70,6 +71,7 @@ fn set_up_users(name: Str) -> Customer {
 
 fn place_orders(buyer: TestClient, staff: TestClient, name: Str) {
   model_id = add_model(staff, "Model {name.size}")
+  staff.send(Server.blades.add(model_id, "B{name.size}", 10_000))
   sets = buy_sets(buyer, model_id, 4, site: "{name} hill")
   single = buy_replacement(buyer, model_id, 10_000, 10_001, site: "{name} fell")
   change = Edit.of(Pair { first: 10_000, second: 10_001 }, Pair { first: 10_000, second: 10_002 })

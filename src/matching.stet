@@ -42,7 +42,7 @@ fn share_out(sorted: [Kg], queue: [Pair?], allowed: Spread) -> List<List<Size>> 
   for place, pair in queue {
     if pair is some(kept) {
       range = kept.third_blade(allowed) else continue
-      tried = arrange(sorted, ranges + [range], allowed, max_trios) else continue
+      tried = arrange(sorted, copy ranges + [range], allowed, max_trios) else continue
       if tried.trios.size < full_sets.size { continue }  // An older full set would lose out.
       best = tried
       ranges.push(range)

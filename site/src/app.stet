@@ -5,6 +5,7 @@ import site
 import ./layout { Lobby }
 import ./account_screen
 import ./blades_screen
+import ./board_screen
 import ./order_forms
 import ./order_screen
 import ./orders_screen

@@ -22,6 +22,24 @@ pub view NewModelDialog(on.close) {
   </dialog.Dialog>
 }
 
+pub view EditModelDialog(id: Text, model: Details, on.close) {
+  var draft = Draft.of(model)
+
+  <dialog.Dialog aria-label="Edit {model.name}" on.close={on.close()}>
+    <form
+      edits={edit @draft}
+      key={id}
+      on.submit={
+        await Server.models.update(id, form)
+        on.close()
+      }
+    >
+      <h2>"Edit {model.name}"</h2>
+      <ModelFields model={edit @draft} on.cancel={on.close()}/>
+    </form>
+  </dialog.Dialog>
+}
+
 view ModelFields(edit model: Draft<Details>, on.cancel) {
   <Field label="Name" value={edit @model.name} required autocomplete="off"/>
   <Field label="Design weight (kg)" value={edit @model.nominal} inputmode="decimal" required/>

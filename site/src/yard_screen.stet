@@ -15,7 +15,7 @@ view YardScreen() at "/" in Shell {
   </header>
   for model in @listed {
     <article class="card stack model">
-      <h2>{model.details.name}</h2>
+      <h2><a href="/matching/{model.id}">{model.details.name}</a></h2>
       <p>"About {kg(model.details.nominal)} · spread up to {kg(model.details.spread)}"</p>
     </article>
   }

@@ -1,0 +1,86 @@
+// One model's queue, with what's proposed for each set or what it's short of.
+import calls
+import extra/data_table/pagination { Pagination }
+import widgets/toasts
+import ../../share/weights { kg }
+import ../../src/board { QueuedSet }
+import ../../src/reservations
+import ../../src/sets { SeenSet }
+import ./layout { Shell }
+import ./model_forms { EditModelDialog }
+import ./rotor { Rotor }
+import ./set_parts { SetTitle, ShortfallText }
+
+const sets_per_page = 20
+
+view BoardScreen(id: Text, edit page: Int = 1) at "/matching/{id}" in Shell {
+  live shown = await Server.board.for_model(id)
+  live model = @shown.model
+  var is_editing = false
+
+  <title>{@model.name}</title>
+  <header>
+    <hgroup>
+      <h1>{@model.name}</h1>
+      <p>"About {kg(@model.nominal)} · spread up to {kg(@model.spread)}"</p>
+    </hgroup>
+    <button on.click={@is_editing = true}>"Edit model and spread"</button>
+  </header>
+  <section>
+    <h2>"Waiting sets, oldest first"</h2>
+    <QueueList queue={@shown.queue} allowed={@model.spread} page={edit @page}/>
+  </section>
+  if @is_editing {
+    <EditModelDialog id={id} model={@model} on.close={@is_editing = false}/>
+  }
+}
+
+view QueueList(queue: List<QueuedSet>, allowed: weights.Spread, edit page: Int) {
+  live page_count = max(1, queue.size.ceil_div(sets_per_page))
+  live current = @page.clamp(1, @page_count)
+
+  if queue.is_empty() { <p class="empty">"No orders are waiting for this model."</p> }
+  <ol class="sets">
+    for i, set in queue if i / sets_per_page + 1 == @current key (set.number, set.position) {
+      <QueueCard place={i + 1} set={set} allowed={allowed}/>
+    }
+  </ol>
+  if @page_count > 1 {
+    <Pagination page={@current} page_count={@page_count} on.change={@page = value}/>
+  }
+}
+
+view QueueCard(place: Int, set: QueuedSet, allowed: weights.Spread) {
+  live blades = if set.outlook is :proposed(proposed) { proposed } else { [] }
+  live decision =
+    calls.deciding_on(SeenSet { number: set.number, position: set.position, blades: @blades })
+  live name = "set {set.position} of order {set.number}"
+
+  fn confirm() {
+    done: Text = "Reserved {@name}. It's ready to ship."
+    await Server.reservations.confirm(@decision.seen)
+    toasts.show(done, kind: :success)
+  }
+
+  <li class="card set">
+    <header class="row">
+      <span class="place">"{place}"</span>
+      <SetTitle
+        number={set.number}
+        position={set.position}
+        is_replacement={set.pair is not none}
+        customer={set.customer}
+      />
+      if @blades.is_empty() {
+        <span class="badge warning end">"Waiting for blades"</span>
+      } else {
+        <button class="primary end" aria-label="Confirm {@name}" on.click={await confirm()}>
+          "Confirm"
+        </button>
+      }
+    </header>
+    <Rotor pair={set.pair} blades={@blades} allowed={allowed}>
+      if set.outlook is :short(shortfall) { <ShortfallText shortfall={shortfall}/> }
+    </Rotor>
+  </li>
+}

@@ -1,0 +1,85 @@
+import test_tabs { css }
+import server/scenarios { TestClient, becomes_true, wait }
+import ./account { joined, signed_in }
+import ./blades { add_blades }
+import ./main { play }
+import ./models { add_model }
+import ./ordering { buy_replacement, buy_sets }
+import ./people { invited }
+import ./reservations { with_proposal }
+import ./orders
+
+// Order 1001 is for two sets, and one can be filled. Of two replacements, 1003 can be.
+pub fn with_busy_yard() -> (TestClient, Text) {
+  (yard, ann, bo) = (signed_in("admin"), joined("ann"), joined("bo"))
+  tern = add_model(yard)
+  add_blades(yard, tern, [15, 0, 5, 60, 72, 130])
+  _ = buy_sets(ann, tern, 2)
+  _ = buy_replacement(bo, tern, 10_180, 10_185, site: "Skerry T2")
+  _ = buy_replacement(bo, tern, 10_112, 10_120.5)
+  (yard, tern)
+}
+
+test "the board shows each set's proposal or shortfall, oldest first" with scenarios, test_tabs {
+  play(() => {
+    (yard, tern) = with_busy_yard()
+    tab = yard.open_tab("/matching/{tern}")
+    expect tab.texts(css(".set h3"))
+      == ["1001 · Black Hill", "1001 · Black Hill", "1002 · Skerry T2", "1003 · Long Fell T7"]
+    expect tab.texts(css("li.new"))
+      == ["B0 10,000 kg", "B5 10,005 kg", "B15 10,015 kg", "B130 10,130 kg"]
+    expect tab.texts(css("li.in-service b"))
+      == ["10,180 kg", "10,185 kg", "10,112 kg", "10,120.5 kg"]
+    expect tab.texts(css("li.missing"))
+      == ["Needs one blade of 10,052 to 10,080 kg", "Needs one blade of 10,165 to 10,200 kg"]
+    expect tab.texts(css(".gauge")) == ["Spread 15 of 20 kg", "Spread 18 of 20 kg"]
+    expect tab.count(css("path.new")) == 4 and tab.count(css("path.missing")) == 4
+
+    add_blades(yard, tern, [80])
+    expect becomes_true(15s, () => tab.is_visible("Confirm set 2 of order 1001"))
+  })
+}
+
+test "tightening the spread withdraws the proposals that are outside it" with scenarios, test_tabs {
+  play(() => {
+    (yard, _, tern) = with_proposal()
+    tab = yard.open_tab("/matching/{tern}")
+    tab.click("Edit model and spread")
+    tab.type("Allowed spread (kg)", "6")
+    tab.click("Save")
+    expect tab.texts(css(".blades li")) == ["Needs one blade of 9,999 to 10,006 kg"]
+  })
+}
+
+test "of two staff who confirm the same set, the second is told" with scenarios, test_tabs {
+  play(() => {
+    (yard, _, tern) = with_proposal()
+    (fast, slow) =
+      (yard.open_tab("/matching/{tern}"), invited("sam", :staff).0.open_tab("/matching/{tern}"))
+    slow.set_network(:late_request(2s))
+    slow.click("Confirm set 1 of order 1001")
+    fast.click("Confirm set 1 of order 1001")
+    expect fast.is_visible("No orders are waiting for this model.")
+    expect becomes_true(5s, () => slow.is_visible("Set 1 of order 1001 has already been reserved."))
+  })
+}
+
+test "a set is reserved once if the reply is lost" with scenarios, test_tabs {
+  play(() => {
+    (yard, ann, tern) = with_proposal()
+    tab = yard.open_tab("/matching/{tern}")
+    tab.set_network(:lost_reply(1))
+    tab.click("Confirm set 1 of order 1001")
+    wait(45s)
+    expect ann.send(Server.orders.one(1001)).history.size == 1
+    expect not tab.has_text(css("body"), "already been")
+  })
+}
+
+test "a long queue goes on over pages" with scenarios, test_tabs {
+  play(() => {
+    (yard, ann, tern) = with_proposal()
+    _ = buy_sets(ann, tern, 21)
+    expect yard.open_tab("/matching/{tern}?page={each(2, 9)}").texts(css(".place")) == ["21", "22"]
+  })
+}
