@@ -6,9 +6,10 @@ import ../share/rotors { Pair }
 import ./account { joined, signed_in }
 import ./main { play }
 import ./models { add_model }
-import ./ordering { buy_replacement, buy_sets }
+import ./ordering { Delivery, buy_replacement, buy_sets }
 import ./people { invited }
 import ./blades
+import ./reservations { proposal }
 
 // This fails if a user can see or change what's another's, or use what's only for staff. It finds
 // each export by itself. What the app means to share is listed here.
@@ -43,6 +44,32 @@ test "only staff can tell what a member's email address is" with scenarios {
   })
 }
 
+test "a buyer can't tell where another's blades go, or what they weigh" with scenarios {
+  set_time_limit(5m)
+  two_worlds.run(play, worlds => {
+    (tern, ann, bo) = (add_model(signed_in("admin")), joined("ann"), joined("bo"))
+    _ = worlds.secretly_either(
+      owner: ann,
+      outsiders: [bo, anonymous()],
+      () => ann.post_call(
+        Server.ordering.order_replacement(
+          tern,
+          Pair { first: 10_000, second: 10_001 },
+          Delivery { site: "Skerry" },
+        )
+      ),
+      () => ann.post_call(
+        Server.ordering.order_replacement(
+          tern,
+          Pair { first: 10_500, second: 10_509 },
+          Delivery { site: "Tiree" },
+        )
+      ),
+    )
+    _ = buy_sets(bo, tern)
+  })
+}
+
 // List what a lower role may use after `except`, so that a route that's added later is refused too.
 const only_for_admins = """
   /_calls/people/* except /_calls/people/list /_calls/people/invite /_calls/people/withdraw
@@ -71,10 +98,19 @@ fn set_up_users(name: Str) -> Customer {
 
 fn place_orders(buyer: TestClient, staff: TestClient, name: Str) {
   model_id = add_model(staff, "Model {name.size}")
-  staff.send(Server.blades.add(model_id, "B{name.size}", 10_000))
   sets = buy_sets(buyer, model_id, 4, site: "{name} hill")
   single = buy_replacement(buyer, model_id, 10_000, 10_001, site: "{name} fell")
   change = Edit.of(Pair { first: 10_000, second: 10_001 }, Pair { first: 10_000, second: 10_002 })
   _ = buyer.send(Server.ordering.correct_pair(single, change))
   buyer.send(Server.ordering.cancel(sets, [3, 4]))
+
+  for i in 0..3 {
+    _ = staff.send(Server.blades.add(model_id, "B{name.size}-{i}", 10_000))
+  }
+
+  seen = proposal(staff, model_id)
+  staff.send(Server.reservations.confirm(seen))
+  staff.send(Server.reservations.release(seen))
+  staff.send(Server.reservations.confirm(seen))
+  staff.send(Server.reservations.ship(seen, "{name} truck"))
 }

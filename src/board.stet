@@ -5,6 +5,7 @@ import ./access
 import ./account
 import ./models { Details }
 import ./queue { Queue }
+import ./sets { ShownSet }
 import ./shortfalls { Outlook }
 import ./state { State }
 
@@ -31,6 +32,24 @@ export query for_model(user: User, db: State, id: Text) -> Board {
   }
 
   board
+}
+
+pub data ReservedSet { set: ShownSet, model: Text, customer: Customer }
+
+// Gives the oldest order's sets first.
+export query to_ship(user: User, db: State) -> List<ReservedSet> {
+  access.check_staff(user)
+  var reserved = List<ReservedSet>()
+  for row in db.sets.all_by(it => it.reserved) {
+    (key, set) = (row.key(), row.value())
+    reserved.push(ReservedSet {
+      set: ShownSet(db, key, set),
+      model: db.model(set.model_id).name,
+      customer: customer(db, user, key.0),
+    })
+  }
+
+  reserved
 }
 
 fn customer(db: State, user: User, number: Int) -> Customer {

@@ -63,6 +63,6 @@ export mutation ship(
     )
   }
 
-  db.sets.put(key, BladeSet { ..set, stage: :shipped })
+  db.sets.put(key, BladeSet { ..set, stage: :shipped, shipped_within: allowed })
   history.record(edit db, user, now, key.0, :shipped(key.1, consignment))
 }

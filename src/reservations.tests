@@ -1,13 +1,14 @@
 import calls { Edit }
 import tasks
+import test_tabs { css }
 import server/scenarios { TestClient }
 import ./account { joined, signed_in }
-import ./blades { add_blades, find_blade, seen_blade }
+import ./blades { add_blades, column, find_blade, seen_blade }
+import ./board { with_busy_yard }
 import ./main { play }
 import ./models { add_model, set_spread }
 import ./ordering { buy_replacement, buy_sets }
 import ./people { invited }
-import ./board
 
 // What the board proposes for the set at this place in line, from 0.
 pub fn proposal(staff: TestClient, model_id: Str, place: Int = 0) -> Seen<SeenSet> {
@@ -132,5 +133,40 @@ test "a crash or a failing disk reserves all three blades or none" with scenario
     expect statuses(yard) is "reserved reserved reserved" | "in_stock in_stock in_stock"
     same_call.send(confirming)
     expect statuses(yard) == "reserved reserved reserved"
+  })
+}
+
+// ## Through the page
+
+test "staff confirm two sets, ship one and release the other, and the buyer sees it"
+    with scenarios, test_tabs {
+  play(() => {
+    (yard, tern) = with_busy_yard()
+    tab = yard.open_tab("/matching/{tern}")
+    tab.click("Confirm set 1 of order 1003")
+    tab.click("Confirm set 1 of order 1001")
+    tab.click("Shipping")
+    expect tab.texts(css("li.new small")) == ["B0", "B5", "B15", "B130"]
+    tab.click("Ship set 1 of order 1001")
+    expect tab.has_text(css("dialog"), "B0, B5, and B15")
+    tab.type("Consignment number (optional)", "CMR 77")
+    tab.click("Mark as shipped")
+
+    set_spread(yard, tern, 10)
+    tab.reload()
+    expect tab.texts(css(".gauge.over")) == ["Spread 18 of 10 kg"]
+    expect not tab.is_visible("Ship set 1 of order 1003")
+    tab.click("Release set 1 of order 1003")
+    tab.click("Release it")
+    expect tab.count(css(".set")) == 0
+    tab.visit("/blades?search=B1&sort=weight")
+    expect column(tab, 4) == ["Shipped Order 1001", "In stock"] and not tab.is_visible("Change B15")
+
+    anns = signed_in("ann").open_tab("/orders/1001")
+    expect anns.texts(css(".stage")) == ["shipped", "waiting"]
+    expect anns.texts(css("li.new")) == ["B0 10,000 kg", "B5 10,005 kg", "B15 10,015 kg"]
+    expect anns.texts(css(".gauge")) == ["Spread 15 of 20 kg"]
+    expect anns.is_visible("Admin shipped set 1 as consignment CMR 77")
+    expect signed_in("bo").open_tab("/orders/1003").is_visible("10,110.5 to 10,122 kg")
   })
 }

@@ -19,7 +19,7 @@ pub fn ShownSet.new(db: State, key: SetKey, set: BladeSet) -> ShownSet {
     stage: set.stage,
     pair: set.pair,
     blades: set.blades,
-    allowed: db.model(set.model_id).spread,
+    allowed: set.shipped_within else db.model(set.model_id).spread,
   }
 }
 

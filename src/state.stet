@@ -95,16 +95,18 @@ pub data BladeSet {
   pair: Pair?,
   stage: Stage = :waiting,
   blades: List<Weighed> = [],
+  shipped_within: Spread? = none,  // what was allowed then, since a model's spread can change
 }
   where blades.size == (if stage.has_blades() { blades_needed(pair) } else { 0 })
     and are_distinct(blades)
 
 // `waiting` is by model.
-pub data SetIndexes { waiting: store.Index<Text> }
+pub data SetIndexes { waiting: store.Index<Text>, reserved: store.Index<SetKey> }
 
 pub SetIndexes is store.Indexes<SetKey, BladeSet> {
-  fn add_keys(edit self, _key: SetKey, set: BladeSet) {
+  fn add_keys(edit self, key: SetKey, set: BladeSet) {
     if set.stage is :waiting { @waiting.add(set.model_id) }
+    if set.stage is :reserved { @reserved.add(key) }
   }
 }
 

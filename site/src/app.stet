@@ -11,6 +11,7 @@ import ./order_screen
 import ./orders_screen
 import ./people_screen
 import ./reset_screens
+import ./shipping_screen
 import ./sign_in { SignInForm }
 import ./yard_screen
 

@@ -16,6 +16,7 @@ pub view BladeEntry(catalog: List<ListedModel>) {
     toasts.show("{serials.canonical(serial)} entered at {kg(weight)}.", kind: :success)
   }
 
+  // allow(unchecked-edit): it only adds, and suggests the model that was last used.
   <form
     class="card entry"
     on.submit={

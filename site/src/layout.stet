@@ -39,6 +39,9 @@ pub view Shell(children: view()) in Layout {
         </a>
         if @is_staff {
           <a href="/blades" aria-current={current("blades")}><Icon name={icons.weight}/>"Blades"</a>
+          <a href="/shipping" aria-current={current("shipping")}>
+            <Icon name={icons.truck}/>"Shipping"
+          </a>
           <a href="/people" aria-current={current("people")}><Icon name={icons.users}/>"People"</a>
         }
       </nav>

@@ -7,7 +7,8 @@ import ../../src/orders { OrderDetail }
 import ../../src/sets { ShownSet }
 import ./layout { Shell }
 import ./order_forms { CorrectPairDialog }
-import ./set_parts { StageBadge }
+import ./rotor { Rotor }
+import ./set_parts { ShortfallText, StageBadge }
 
 view OrderScreen(number: Int) at "/orders/{number}" in Shell {
   live order = await Server.orders.one(number)
@@ -82,18 +83,31 @@ view OrderedSet(set: ShownSet) {
         </div>
       }
     </header>
-    if set.pair is some(pair) {
-      <p>"To match {kg(pair.first)} and {kg(pair.second)}"</p>
-      if @is_correcting {
-        <CorrectPairDialog
-          number={set.number}
-          pair={pair}
-          allowed={set.allowed}
-          on.close={@is_correcting = false}
-        />
-      }
+    if set.stage is not :canceled {
+      <Rotor pair={set.pair} blades={set.blades} allowed={set.allowed}><Expected set={set}/></Rotor>
+    }
+    if @is_correcting and set.pair is some(pair) {
+      <CorrectPairDialog
+        number={set.number}
+        pair={pair}
+        allowed={set.allowed}
+        on.close={@is_correcting = false}
+      />
     }
   </li>
+}
+
+// A buyer isn't shown the stock, so this goes only by what they ordered.
+view Expected(set: ShownSet) {
+  if set.pair is some(pair) {
+    match pair.third_blade(set.allowed) {
+      some(range) => <ShortfallText shortfall={:one_more([range])}/>
+      none => <ShortfallText shortfall={:pair_too_far_apart}/>
+    }
+  } else {
+    <small class="muted">"The yard will match"</small>" "
+    <strong>"three blades within {kg(set.allowed)} of each other"</strong>
+  }
 }
 
 view History(order: OrderDetail) {
