@@ -34,3 +34,8 @@ fieldset[name=code] { display: contents }
 .set h3 a { color: inherit; text-decoration: none }
 .set h3 a:hover { text-decoration: underline }
 .place { display: grid; place-items: center; min-width: 2rem; height: 2rem; border-radius: 1rem; background: var(--muted); font-weight: 600 }
+
+.models { display: grid; grid-template-columns: repeat(auto-fill, minmax(min(20rem, 100%), 1fr)); gap: 1rem }
+.model { display: flex; flex-direction: column; gap: 0.75rem }
+.model .row { --gap: 0.375rem }
+.model > .button { margin-top: auto }

@@ -88,8 +88,8 @@ fn set_up_users(name: Str) -> Customer {
     people: [user],
     staff: [copy admin, copy clerk],  // They may see every user's data.
     staff_only: [
-      "/_calls/people/*", "/_calls/blades/*", "/_calls/board/*", "/_calls/reservations/*",
-      "/_calls/register/*", "/_calls/models/add", "/_calls/models/update",
+      "/_calls/people/*", "/_calls/blades/*", "/_calls/board/*", "/_calls/overview/*",
+      "/_calls/reservations/*", "/_calls/register/*", "/_calls/models/add", "/_calls/models/update",
     ],
     refused: [(signed_out, "/_calls/account/my_name"), (clerk, only_for_admins)],
     leavers: [(leaver, admin.new_call(Server.people.set_disabled(leaver_id, true)))],

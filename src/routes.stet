@@ -8,6 +8,7 @@ import ./board
 import ./models
 import ./ordering
 import ./orders
+import ./overview
 import ./people
 import ./register
 import ./reservations
@@ -29,6 +30,7 @@ pub fn add(edit router: backend.Router) {
   models.add_routes(edit router)
   ordering.add_routes(edit router)
   orders.add_routes(edit router)
+  overview.add_routes(edit router)
   people.add_routes(edit router)
   register.add_routes(edit router)
   reservations.add_routes(edit router)

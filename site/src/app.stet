@@ -1,8 +1,10 @@
 // The page. Each screen is a view with an address. To add one, write it in a file of its own and
 // import that file here.
 import calls { CallError }
+import router
 import site
-import ./layout { Lobby }
+import ../../src/account
+import ./layout { Lobby, Shell }
 import ./account_screen
 import ./blades_screen
 import ./board_screen
@@ -17,6 +19,15 @@ import ./yard_screen
 
 // The page's settings, which an ordinary app leaves as they are.
 const config = site.Config {}
+
+// Sends each person to where their work starts.
+view Start() at "/" in Shell {
+  live is_staff = await Server.account.is_staff()
+
+  task forward {
+    router.replace(if @is_staff { "/matching" } else { "/orders" })
+  }
+}
 
 // This takes a screen's place if there's no such address, or if a query that the screen awaits is
 // refused.

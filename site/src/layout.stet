@@ -33,16 +33,15 @@ pub view Shell(children: view()) in Layout {
     <header>
       <a class="brand" href="/"><Icon name={icons.wind}/>"Blade Sets"</a>
       <nav>
-        <a href="/" aria-current={current("")}><Icon name={icons.scale}/>"Matching"</a>
-        <a href="/orders" aria-current={current("orders")}>
-          <Icon name={icons.clipboard_list}/>"Orders"
-        </a>
         if @is_staff {
-          <a href="/blades" aria-current={current("blades")}><Icon name={icons.weight}/>"Blades"</a>
-          <a href="/shipping" aria-current={current("shipping")}>
-            <Icon name={icons.truck}/>"Shipping"
-          </a>
-          <a href="/people" aria-current={current("people")}><Icon name={icons.users}/>"People"</a>
+          <NavLink section="matching"><Icon name={icons.scale}/>"Matching"</NavLink>
+          <NavLink section="blades"><Icon name={icons.weight}/>"Blades"</NavLink>
+          <NavLink section="shipping"><Icon name={icons.truck}/>"Shipping"</NavLink>
+          <NavLink section="orders"><Icon name={icons.clipboard_list}/>"Orders"</NavLink>
+          <NavLink section="people"><Icon name={icons.users}/>"People"</NavLink>
+        } else {
+          <NavLink section="orders"><Icon name={icons.clipboard_list}/>"Orders"</NavLink>
+          <NavLink section="new-order"><Icon name={icons.plus}/>"New order"</NavLink>
         }
       </nav>
       <div class="row">
@@ -59,8 +58,10 @@ pub view Shell(children: view()) in Layout {
   <toasts.ToastList/>
 }
 
-fn current(section: Str) -> Literal? {
-  if (router.segments().first() else "") == section { "page" } else { none }
+view NavLink(section: Str, children: view()) {
+  <a href="/{section}" aria-current={if router.segments().first() == section { "page" }}>
+    children()
+  </a>
 }
 
 // An input and its label. If what's typed is refused, Stet puts the reason after the label, inside
