@@ -83,3 +83,20 @@ test "a long queue goes on over pages" with scenarios, test_tabs {
     expect yard.open_tab("/matching/{tern}?page={each(2, 9)}").texts(css(".place")) == ["21", "22"]
   })
 }
+
+test "the chart puts each blade and each wanted range at its weight" with scenarios, test_tabs {
+  play(() => {
+    (yard, tern) = with_busy_yard()
+    tab = yard.open_tab("/matching/{tern}")
+    expect tab.texts(css(".tick")).join(" ") == "9,950 10,000 10,050 10,100 10,150 10,200 10,250"
+    expect tab.is_visible("6 blades in stock") and tab.count(css(".dots .proposed")) == 4
+    for (label, style) in [
+      ("B130, 10,130 kg, for order 1003", "left: 60"),
+      ("B72, 10,072 kg, spare", "left: 40.66"),
+      ("Order 1001 needs 10,052 to 10,080 kg", "left: 34"),
+      ("Order 1002 needs 10,165 to 10,200 kg", "width: 11.66"),
+    ] {
+      expect (tab.attribute(css("[aria-label='{label}']"), "style") else "").contains(style)
+    }
+  })
+}

@@ -10,6 +10,7 @@ import ./layout { Shell }
 import ./model_forms { EditModelDialog }
 import ./rotor { Rotor }
 import ./set_parts { SetTitle, ShortfallText }
+import ./stock_chart { StockChart }
 
 const sets_per_page = 20
 
@@ -26,6 +27,10 @@ view BoardScreen(id: Text, edit page: Int = 1) at "/matching/{id}" in Shell {
     </hgroup>
     <button on.click={@is_editing = true}>"Edit model and spread"</button>
   </header>
+  <section>
+    <h2>"{@shown.stock.size.with_noun("blade", "blades")} in stock"</h2>
+    <StockChart board={@shown}/>
+  </section>
   <section>
     <h2>"Waiting sets, oldest first"</h2>
     <QueueList queue={@shown.queue} allowed={@model.spread} page={edit @page}/>
