@@ -25,6 +25,7 @@ fieldset[name=code] { display: contents }
   .entry > .row { margin-top: 1.65rem }
 }
 
+.pasted { min-height: 10rem; font-family: ui-monospace, monospace }
 .note { white-space: pre-wrap }
 .sets { display: grid; gap: 0.75rem; padding: 0; list-style: none }
 .set { display: grid; gap: 0.75rem; margin: 0; padding: 1rem 1.25rem; break-inside: avoid }

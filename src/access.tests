@@ -108,6 +108,7 @@ fn place_orders(buyer: TestClient, staff: TestClient, name: Str) {
     _ = staff.send(Server.blades.add(model_id, "B{name.size}-{i}", 10_000))
   }
 
+  _ = staff.send(Server.blades.add_many(model_id, "C{name.size} 10000"))
   seen = proposal(staff, model_id)
   staff.send(Server.reservations.confirm(seen))
   staff.send(Server.reservations.release(seen))

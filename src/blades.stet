@@ -5,6 +5,8 @@ import ../share/serials { Serial }
 import ../share/weights { Weight }
 import ./access
 import ./models
+import ./queue { Queue }
+import ./scale_log
 import ./state { Blade, State }
 
 pub type HoldReason = state.HoldReason
@@ -16,6 +18,7 @@ pub fn SeenBlade.new(serial: Str, blade: Blade) -> SeenBlade {
   SeenBlade { serial, weight: blade.weight, hold: blade.hold_reason() }
 }
 
+// This and `add_many` return the order of each waiting set that has now got a proposal.
 export mutation add(
   _: Staff,
   edit db: State,
@@ -23,17 +26,46 @@ export mutation add(
   model_id: Text,
   serial: Serial,
   weight: Weight,
-) {
-  if models.weight_problem(access.model(db, model_id), weight) is some(problem) {
+) -> List<Int> {
+  _ = access.model(db, model_id)
+  earlier = Queue(db, model_id)
+  enter(edit db, serials.canonical(serial), Blade { model_id, weight, entered_at: now })
+  Queue(db, model_id).completed_since(earlier)
+}
+
+// Enters all of a pasted list, or none of it.
+export mutation add_many(
+  _: Staff,
+  edit db: State,
+  now: Now,
+  model_id: Text,
+  lines: Text,
+) -> List<Int> {
+  _ = access.model(db, model_id)
+  earlier = Queue(db, model_id)
+  for blade in scale_log.parse(lines) {
+    enter(edit db, blade.serial, Blade {
+      model_id,
+      weight: blade.weight,
+      entered_at: now,
+    }) catch problem {
+      fail scale_log.refusal(problem.message)
+    }
+  }
+
+  Queue(db, model_id).completed_since(earlier)
+}
+
+fn enter(edit db: State, serial: Str, take blade: Blade) {
+  if db.blades.has(serial) {
+    fail calls.invalid("{serial} has already been entered.", field: "serial")
+  }
+
+  if models.weight_problem(db.model(blade.model_id), blade.weight) is some(problem) {
     fail calls.invalid(problem, field: "weight")
   }
 
-  key = serials.canonical(serial)
-  if db.blades.has(key) {
-    fail calls.invalid("{key} has already been entered.", field: "serial")
-  }
-
-  db.blades.insert(key, Blade { model_id, weight, entered_at: now })
+  db.blades.insert(serial, blade)
 }
 
 export mutation reweigh(_: Staff, edit db: State, serial: Text, change: Edit<Weight>) -> Weight {

@@ -2,6 +2,7 @@ import test_tabs { BrowserTab, css }
 import extra/data_table { Query }
 import server/scenarios { TestClient, wait }
 import ./account { signed_in }
+import ./board { with_busy_yard }
 import ./main { play }
 import ./models { add_model }
 import ./register { ListedBlade }
@@ -9,7 +10,7 @@ import ./register { ListedBlade }
 // Enters a blade at each number of kilograms over 10,000. The one at 10,012 kg is called B12.
 pub fn add_blades(staff: TestClient, model_id: Str, extras: [Int]) {
   for extra in extras {
-    staff.send(Server.blades.add(model_id, "B{extra}", weights.Kg.units(100_000 + extra * 10)))
+    _ = staff.send(Server.blades.add(model_id, "B{extra}", weights.Kg.units(100_000 + extra * 10)))
   }
 }
 
@@ -113,5 +114,32 @@ test "a blade is entered once, whatever the network does" with scenarios, test_t
     enter_by_form(tab, "T-1", "10000")
     wait(45s)
     expect column(tab, 1) == ["T-1"] and tab.value("Serial number") == ""
+  })
+}
+
+test "staff are told when a new blade completes a set" with scenarios, test_tabs {
+  play(() => {
+    tab = with_busy_yard().0.open_tab("/blades")
+    enter_by_form(tab, "N1", "10200.1")
+    expect tab.is_visible("N1 entered at 10,200.1 kg.")
+    enter_by_form(tab, "N2", "10200")
+    expect tab.is_visible("N2 entered at 10,200 kg. That completes a set for order 1002.")
+  })
+}
+
+test "a pasted list is entered whole or not at all" with scenarios, test_tabs {
+  play(() => {
+    tab = with_busy_yard().0.open_tab("/blades?search=N")
+    tab.click("Paste a list")
+    tab.type("A serial number and a weight on each line", "N1 10070\nn1 10180")
+    tab.click("Enter them all")
+    expect tab.is_visible("N1 is in the list twice. None of the list was saved.")
+    tab.type("A serial number and a weight on each line", "N1 10070\nB5 10180")
+    tab.click("Enter them all")
+    expect tab.is_visible("B5 has already been entered. None of the list was saved.")
+    tab.type("A serial number and a weight on each line", "N1 10070\nN2 10180")
+    tab.click("Enter them all")
+    expect tab.is_visible("The blades were entered. That completes 2 sets.")
+    expect column(tab, 3) == ["10,180 kg", "10,070 kg"]
   })
 }

@@ -28,3 +28,9 @@ pub fn Queue.proposals(self) -> Map<SetKey, List<Weighed>> {
 
   found
 }
+
+// The order numbers of the sets that have a proposal now, and had none in `earlier`.
+pub fn Queue.completed_since(self, earlier: Queue) -> List<Int> {
+  had_one = earlier.proposals()
+  @proposals().keys().filter(key => not had_one.has(key)).map(key => key.0)
+}

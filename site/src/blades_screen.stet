@@ -5,7 +5,7 @@ import ../../share/weights { kg }
 import ../../src/models { ListedModel }
 import ../../src/register { ListedBlade }
 import ./blade_actions { BladeActions }
-import ./blade_entry { BladeEntry }
+import ./blade_entry { BladeEntry, PasteDialog }
 import ./layout { Shell }
 
 view BladesScreen(
@@ -42,9 +42,18 @@ view BladesScreen(
     is_loading: @found.query != @query,
     on.query: (@search, @filter, @sort, @page, @page_size) = value.parts(),
   )
+  var is_pasting = false
 
   <title>"Blades"</title>
-  <hgroup><h1>"Blades"</h1><p>"Enter each finished blade as it comes off the scale."</p></hgroup>
+  <header>
+    <hgroup><h1>"Blades"</h1><p>"Enter each finished blade as it comes off the scale."</p></hgroup>
+    if not @catalog.is_empty() {
+      <button on.click={@is_pasting = true}>"Paste a list"</button>
+    }
+  </header>
+  if @is_pasting {
+    <PasteDialog catalog={@catalog} on.close={@is_pasting = false}/>
+  }
   if @catalog.is_empty() {
     <div class="empty">
       <p>"Every blade has a model, so " <a href="/">"add one first"</a> "."</p>
