@@ -7,7 +7,12 @@
 :root { --wanted: light-dark(#b45309, #fbbf24) }
 
 .me { --gap: 0.5rem; color: inherit; text-decoration: none }
-.short-form { max-width: 32rem }
+.short-form { width: 100%; max-width: 32rem }
+.centered { margin-inline: auto }
+
+/* A row's dialog would inherit these from its cell. */
+td dialog { text-align: start; white-space: normal }
+
 
 .sign-in { width: 100%; max-width: 24rem; margin-inline: auto }
 .signed-out { visibility: hidden }
@@ -29,6 +34,7 @@ fieldset[name=code] { display: contents }
 .note { white-space: pre-wrap }
 .sets { display: grid; gap: 0.75rem; padding: 0; list-style: none }
 .set { display: grid; gap: 0.75rem; margin: 0; padding: 1rem 1.25rem; break-inside: avoid }
+.set > * { margin: 0 }
 .set :is(h2, h3) { font-size: 1rem }
 .set .stage { text-transform: capitalize }
 .set hgroup { flex: 1 1 10rem; gap: 0; overflow-wrap: anywhere }
@@ -36,7 +42,8 @@ fieldset[name=code] { display: contents }
 .set h3 a:hover { text-decoration: underline }
 .place { display: grid; place-items: center; min-width: 2rem; height: 2rem; border-radius: 1rem; background: var(--muted); font-weight: 600 }
 
-.models { display: grid; grid-template-columns: repeat(auto-fill, minmax(min(20rem, 100%), 1fr)); gap: 1rem }
+.models { display: grid; grid-template-columns: repeat(auto-fill, minmax(min(20rem, 100%), 1fr)); gap: 1rem; margin-top: 2rem }
 .model { display: flex; flex-direction: column; gap: 0.75rem }
 .model .row { --gap: 0.375rem }
+.model > * { margin: 0 }
 .model > .button { margin-top: auto }

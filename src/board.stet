@@ -9,7 +9,7 @@ import ./sets { ShownSet }
 import ./shortfalls { Outlook }
 import ./state { State }
 
-pub data Customer { site: Text, buyer: Text, placed_at: Moment }
+pub data Customer { site: Text, buyer: Text, note: Text, placed_at: Moment }
 pub data QueuedSet { number: Int, position: Int, customer: Customer, pair: Pair?, outlook: Outlook }
 
 // `stock` goes from the lightest blade, and `queue` from the oldest set.
@@ -54,5 +54,10 @@ export query to_ship(user: User, db: State) -> List<ReservedSet> {
 
 fn customer(db: State, user: User, number: Int) -> Customer {
   access.OwnedOrder { buyer_id, order } = access.order(db, user, number)
-  Customer { site: order.site, buyer: account.name_of(db, buyer_id), placed_at: order.placed_at }
+  Customer {
+    site: order.site,
+    buyer: account.name_of(db, buyer_id),
+    note: order.note,
+    placed_at: order.placed_at,
+  }
 }

@@ -24,7 +24,7 @@ test "the overview counts each model's sets and stock, and says what to make"
       == ["0 to confirm", "3 waiting", "1 in stock", "2 to confirm", "2 waiting", "6 in stock"]
     expect tab.texts(css(".wanted strong"))
       == ["10,590 to 10,610 kg", "10,052 to 10,080 kg", "10,165 to 10,200 kg"]
-    expect tab.texts(css(".wanted a")) == ["1004", "1001", "1002"]
+    expect tab.texts(css(".wanted a")) == ["Order 1004", "Order 1001", "Order 1002"]
   })
 }
 

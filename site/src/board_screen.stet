@@ -77,7 +77,7 @@ view QueueCard(place: Int, set: QueuedSet, allowed: weights.Spread) {
         customer={set.customer}
       />
       if @blades.is_empty() {
-        <span class="badge warning end">"Waiting for blades"</span>
+        <span class="badge warning end wide-only">"Waiting for blades"</span>
       } else {
         <button class="primary end" aria-label="Confirm {@name}" on.click={await confirm()}>
           "Confirm"

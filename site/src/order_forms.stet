@@ -105,7 +105,7 @@ view DeliveryFields() {
 }
 
 view PairFields(edit pair: Draft<Pair>, allowed: Spread?) {
-  <div class="columns pair-fields">
+  <div class="columns">
     <Field
       label="First remaining blade (kg)"
       value={edit @pair.first}

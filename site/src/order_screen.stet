@@ -26,7 +26,9 @@ view OrderScreen(number: Int) at "/orders/{number}" in Shell {
       <button on.click={await cancel(number, @waiting)}>"Cancel all waiting sets"</button>
     }
   </header>
-  if not @order.note.is_blank() { <blockquote class="note">{@order.note}</blockquote> }
+  if not @order.note.is_blank() {
+    <p><strong>"Note for the yard: "</strong><span class="note">{@order.note}</span></p>
+  }
   if not @waiting.is_empty() {
     <p class="alert">
       if @ahead == 0 {

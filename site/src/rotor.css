@@ -1,12 +1,13 @@
 .rotor { display: grid; grid-template-columns: 4rem 1fr 9rem; gap: 0.75rem 1.25rem; align-items: center }
-small { color: var(--muted-foreground); overflow: hidden; text-overflow: ellipsis }
+small { color: var(--muted-foreground) }
+.blades .serial { white-space: normal; overflow-wrap: anywhere }
 b { font-weight: 600; font-variant-numeric: tabular-nums }
 
 path.new { fill: var(--primary) }
 path.in-service, circle { fill: var(--muted-foreground) }
 path.missing { fill: none; stroke: var(--wanted); stroke-dasharray: 3 2 }
 
-.blades { display: grid; grid-template-columns: repeat(3, minmax(0, 1fr)); gap: 0.5rem; padding: 0; list-style: none }
+.blades { display: grid; grid-template-columns: repeat(3, minmax(0, 1fr)); gap: 0.5rem; margin: 0; padding: 0; list-style: none }
 .blades li { display: grid; align-content: center; margin: 0; padding: 0.5rem 0.75rem; border-radius: var(--radius) }
 li.new { background: color-mix(in srgb, var(--primary) 11%, transparent) }
 li.in-service { background: var(--muted) }

@@ -68,6 +68,7 @@ view ReservedCard(set: ShownSet, model: Str, customer: Customer) {
       <p class="alert danger">"The spread has been tightened, so this set can't be shipped."</p>
     }
     <Rotor pair={set.pair} blades={set.blades} allowed={set.allowed}/>
+    if not customer.note.is_blank() { <p class="note muted">"“{customer.note}”"</p> }
     if @is_shipping {
       <dialog.Dialog aria-label="Shipment" on.close={@is_shipping = false}>
         <form on.submit={await ship(form)}>

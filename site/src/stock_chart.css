@@ -17,5 +17,6 @@ figcaption span { display: flex; align-items: center; gap: 0.375rem }
 figcaption .band { width: 1.5rem }
 
 @media (max-width: 44rem) {
+  .dots .dot { width: 0.55rem; height: 0.55rem }
   .tick.minor small { display: none }
 }

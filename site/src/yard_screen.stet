@@ -53,7 +53,7 @@ view ModelCard(summary: ModelSummary) {
           <div>
             if set.outlook is :short(shortfall) { <ShortfallText shortfall={shortfall}/> }
           </div>
-          <a href="/orders/{set.number}" aria-label="Order {set.number}">"{set.number}"</a>
+          <a href="/orders/{set.number}">"Order {set.number}"</a>
         </li>
       }
     </ul>
