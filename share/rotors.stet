@@ -45,7 +45,18 @@ pub fn is_matched(weights: [Weight], allowed: Spread) -> Bool {
 
 // Whether these new blades make a whole, matched rotor.
 pub fn completes(pair: Pair?, blades: [Weighed], allowed: Spread) -> Bool {
+  // The proposals and the store's rules both rest on this, so it's spelled out here.
+  claim result == match (pair, blades) {
+    (none, [a, b, c]) => are_within(a.weight, b.weight, c.weight, allowed)
+    (some(kept), [new]) => are_within(kept.first, kept.second, new.weight, allowed)
+    else => false
+  }
+
   blades.size == blades_needed(pair) and is_matched(rotor(pair, blades), allowed)
+}
+
+spec fn are_within(a: Kg, b: Kg, c: Kg, allowed: Kg) -> Bool {
+  max(a, max(b, c)) - min(a, min(b, c)) <= allowed
 }
 
 // What a third blade may weigh. It's none if these two are already too far apart.

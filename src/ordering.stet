@@ -7,7 +7,7 @@ import ../share/weights { kg }
 import ./access
 import ./history
 import ./models
-import ./state { BladeSet, Model, Order, OrderNote, SiteName, State }
+import ./state { BladeSet, Model, Order, OrderNote, SetKey, SetTable, SiteName, State }
 
 pub type SetCount = Int where 1 <= it <= 50, "Order from 1 to 50 sets."
 pub data Delivery { site: SiteName, note: OrderNote = "" }
@@ -28,7 +28,10 @@ export mutation order_sets(
 ) -> Int {
   _ = access.model(db, model_id)
   number = open_order(edit db, user, now, count, delivery)
+  spec earlier = db.sets
   for position in 1..=count {
+    invariant gives_no_blades(earlier, db.sets)
+
     db.sets.insert((number, position), BladeSet { model_id, pair: none })
   }
 
@@ -70,7 +73,10 @@ export mutation correct_pair(
 // Cancels all of these sets, or none if any has stopped waiting since the person looked.
 export mutation cancel(user: User, edit db: State, now: Now, number: Int, positions: List<Int>) {
   if positions.is_empty() { fail calls.invalid("Choose a set to cancel.") }
+  spec earlier = db.sets
   for position in positions {
+    invariant gives_no_blades(earlier, db.sets)
+
     set = access.waiting_set(db, user, (number, position))
     db.sets.put((number, position), BladeSet { ..set, stage: :canceled })
   }
@@ -106,5 +112,14 @@ fn check_pair(model: Model, pair: Pair) {
     fail calls.invalid(
       "Those blades are {kg(pair.difference())} apart, and a {model.name} rotor allows {kg(model.spread)}, so no third blade could match them."
     )
+  }
+}
+
+// Shows the prover that ordering and canceling can't put a set outside its spread.
+spec fn gives_no_blades(before: SetTable, after: SetTable) -> Bool {
+  every key: SetKey {
+    if after.row(key) is some(set) and set.stage.has_blades() {
+      identical(before.row(key), after.row(key))
+    }
   }
 }

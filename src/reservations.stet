@@ -1,13 +1,13 @@
 // Staff confirm a proposal, which reserves its blades, and then ship the set or release it.
 import calls { Seen }
 import server/backend { Now, User }
-import ../share/rotors { completes }
+import ../share/rotors { Weighed, completes }
 import ../share/weights { kg }
 import ./access
 import ./history
-import ./queue { Queue }
+import ./queue
 import ./sets { SeenSet }
-import ./state { BladeSet, State }
+import ./state { Blade, BladeSet, BladeStatus, BladeTable, State }
 
 pub type Consignment = state.Consignment
 
@@ -15,8 +15,7 @@ pub type Consignment = state.Consignment
 export mutation confirm(user: User, edit db: State, now: Now, seen: Seen<SeenSet>) {
   key = seen.value.key()
   set = access.set_for_staff(db, user, key, :waiting)
-  proposals = Queue(db, set.model_id).proposals()
-  blades = copy proposals.get(key) else fail calls.invalid(
+  blades = queue.proposal_for(db, key, set) else fail calls.invalid(
     "Those blades are no longer available for this set, so nothing was reserved."
   )
   seen.check_unchanged(
@@ -24,9 +23,7 @@ export mutation confirm(user: User, edit db: State, now: Now, seen: Seen<SeenSet
     "Other blades are proposed now, so nothing was reserved. Check them and confirm again.",
   )
 
-  for blade in blades {
-    _ = db.blades.update(blade.serial, saved => { saved.status = :allotted(key) })
-  }
+  move_blades(edit db.blades, blades, set.model_id, :in_stock, :allotted(key))
 
   db.sets.put(key, BladeSet { ..set, stage: :reserved, blades })
   history.record(edit db, user, now, key.0, :reserved(key.1))
@@ -38,9 +35,7 @@ export mutation release(user: User, edit db: State, now: Now, seen: Seen<SeenSet
   set = access.set_for_staff(db, user, key, :reserved)
   seen.check_unchanged(SeenSet(key, set.blades))
 
-  for blade in set.blades {
-    _ = db.blades.update(blade.serial, saved => { saved.status = :in_stock })
-  }
+  move_blades(edit db.blades, set.blades, set.model_id, :allotted(key), :in_stock)
 
   db.sets.put(key, BladeSet { ..set, stage: :waiting, blades: [] })
   history.record(edit db, user, now, key.0, :released(key.1))
@@ -65,4 +60,38 @@ export mutation ship(
 
   db.sets.put(key, BladeSet { ..set, stage: :shipped, shipped_within: allowed })
   history.record(edit db, user, now, key.0, :shipped(key.1, consignment))
+}
+
+// Changes the status of the listed blades, and of no others.
+fn move_blades(
+  edit blades: BladeTable,
+  listed: [Weighed],
+  model_id: Str,
+  was: BladeStatus,
+  status: BladeStatus,
+) {
+  claim every one in listed {
+    is_as_listed((old blades).row(one.serial), one, model_id, was)
+  }
+
+  claim every one in listed { is_as_listed(blades.row(one.serial), one, model_id, status) }
+  claim every serial: Text {
+    listed.any(one => one.serial == serial)
+      or identical(blades.row(serial), (old blades).row(serial))
+  }
+
+  if not listed.all(one => is_as_listed(blades.get(one.serial), one, model_id, was)) {
+    panic("a proposal's blades are in stock, and a set's are its own")
+  }
+
+  for one in listed {
+    _ = blades.update(one.serial, blade => { blade.status = status })
+  }
+}
+
+fn is_as_listed(saved: Blade?, listed: Weighed, model_id: Str, status: BladeStatus) -> Bool {
+  saved is some(blade)
+    and blade.model_id == model_id
+    and blade.weight == listed.weight
+    and blade.status == status
 }

@@ -1,6 +1,6 @@
 // The tests behind the rules in state.stet. Each looks at the rows that one change has touched.
 import ../share/rotors { Weighed, completes }
-import ./state { SetKey, State }
+import ./state { BladeSet, Model, SetKey, State }
 
 pub fn yard_is_untouched(before: State, after: State) -> Bool {
   after.models.all_changes(before.models, (_, _, _) => false)
@@ -19,11 +19,18 @@ pub fn only_touches_orders_of(buyer_id: Str, before: State, after: State) -> Boo
 }
 
 pub fn sets_are_within_spread(before: State, after: State) -> Bool {
-  after.sets.all_changes(before.sets, (_, _, changed) => {
-    set = changed else return true
-    if not set.stage.has_blades() { return true }
-    after.models.get(set.model_id) is some(model) and completes(set.pair, set.blades, model.spread)
+  State { models, sets, .. } = after
+  sets.all_changes(before.sets, (_, _, changed) => {
+    if changed is some(set) and set.stage.has_blades() {
+      is_within_spread(set, models.get(set.model_id))
+    } else {
+      true
+    }
   })
+}
+
+fn is_within_spread(set: BladeSet, model: Model?) -> Bool {
+  model is some(found) and completes(set.pair, set.blades, found.spread)
 }
 
 pub fn finished_sets_are_untouched(before: State, after: State) -> Bool {
@@ -39,10 +46,15 @@ pub fn nothing_is_forgotten(before: State, after: State) -> Bool {
 // A blade can name only one set as its own. So while each set's blades name it, no two sets share
 // one. This covers a change to a set, and the next covers a change to a blade.
 pub fn sets_own_their_blades(before: State, after: State) -> Bool {
-  after.sets.all_changes(before.sets, (key, _, changed) => {
+  after.sets.all_changes(before.sets, (key, old_set, changed) => {
     set = changed else return true
-    set.blades.all(listed => is_allotted(after, listed, key, set.model_id))
+    (old_set?.blades == set.blades and old_set?.model_id == set.model_id)
+      or owns_its_blades(after, key, set)
   })
+}
+
+fn owns_its_blades(db: State, key: SetKey, set: BladeSet) -> Bool {
+  set.blades.all(listed => is_allotted(db, listed, key, set.model_id))
 }
 
 pub fn blades_stay_with_their_sets(before: State, after: State) -> Bool {
@@ -69,4 +81,25 @@ fn is_allotted(db: State, listed: Weighed, key: SetKey, model_id: Str) -> Bool {
 
 fn is_listed(db: State, key: SetKey, serial: Str) -> Bool {
   db.sets.get(key) is some(set) and set.blades.any(blade => blade.serial == serial)
+}
+
+// Each blade that a set lists is a blade of that model and weight, which belongs to that set.
+pub spec fn is_in_order(db: State) -> Bool {
+  every key: SetKey {
+    if db.sets.row(key) is some(set) {
+      every listed in set.blades { is_allotted(db, listed, key, set.model_id) }
+    }
+  }
+}
+
+pub proof fn a_new_yard_is_in_order() { claim is_in_order(State {}) }
+
+// The harm that all this is to prevent.
+pub proof fn no_blade_is_in_two_sets(db: State, one: SetKey, another: SetKey) {
+  require is_in_order(db) and one != another
+  claim if db.sets.row(one) is some(first) and db.sets.row(another) is some(second) {
+    every mine in first.blades {
+      every theirs in second.blades { mine.serial != theirs.serial }
+    }
+  }
 }

@@ -9,7 +9,7 @@ import ../share/rotors { Pair, Weighed, are_distinct, blades_needed }
 import ../share/weights { Spread, Weight }
 import ./roles { Role }
 import ./rules {
-  blades_stay_with_their_sets, finished_sets_are_untouched, nothing_is_forgotten,
+  blades_stay_with_their_sets, finished_sets_are_untouched, is_in_order, nothing_is_forgotten,
   only_touches_orders_of, released_blades_are_freed, sets_are_within_spread, sets_own_their_blades,
   yard_is_untouched,
 }
@@ -55,6 +55,8 @@ pub BladeIndexes is store.Indexes<Text, Blade> {
     if blade.status is :in_stock { @in_stock.add(blade.model_id) }
   }
 }
+
+pub type BladeTable = store.Table<Text, Blade, store.InMemory, BladeIndexes>
 
 pub type SiteName = Text
   where not it.is_blank() and it.char_count() <= 80, "Name the wind farm, in up to 80 characters."
@@ -110,13 +112,15 @@ pub SetIndexes is store.Indexes<SetKey, BladeSet> {
   }
 }
 
+pub type SetTable = store.Table<SetKey, BladeSet, store.InMemory, SetIndexes>
+
 pub type State {
   // By user id. Show these to others, and not email addresses.
   pub names: store.Table<Text, UserName> = store.Table(),
   pub models: store.Table<Text, Model, store.InMemory, ModelIndexes> = store.Table(),  // by id
-  pub blades: store.Table<Text, Blade, store.InMemory, BladeIndexes> = store.Table(),  // by serial
+  pub blades: BladeTable = store.Table(),                                              // by serial
   pub orders: store.Table<Int, Private<Order>, store.InMemory, OrderIndexes> = store.Table(),
-  pub sets: store.Table<SetKey, BladeSet, store.InMemory, SetIndexes> = store.Table(),
+  pub sets: SetTable = store.Table(),
 }
 
 pub State is store.Tables
@@ -153,32 +157,55 @@ pub State is saved_state.Stored {
 
     only_own_name = names.all_changes(before.names, (member_id, _, _) => member_id == tx.user_id)
     tx.guard_rule("only staff can set someone else's name", is_staff or only_own_name)
-    tx.guard_rule(
+
+    kept_yard = tx.keeps_rule(
       "only staff change models, blades and reservations",
       is_staff or yard_is_untouched(before, after),
     )
-    tx.guard_rule(
+    proved require kept_yard
+
+    kept_orders = tx.keeps_rule(
       "a buyer only changes their own orders",
       is_staff or only_touches_orders_of(tx.user_id, before, after),
     )
-    tx.guard_rule(
+    proved require kept_orders
+
+    kept_spread = tx.keeps_rule(
       "a set is only reserved or shipped within the spread",
       sets_are_within_spread(before, after),
     )
-    tx.guard_rule(
+    proved require kept_spread
+
+    kept_finished = tx.keeps_rule(
       "a shipped or canceled set never changes",
       finished_sets_are_untouched(before, after),
     )
-    tx.guard_rule("no model, order or set is removed", nothing_is_forgotten(before, after))
+    proved require kept_finished
+
+    kept_records =
+      tx.keeps_rule("no model, order or set is removed", nothing_is_forgotten(before, after))
+    proved require kept_records
+
+    // Every change keeps all the sets in order, from which it follows that no two share a blade.
+    if not tx.skips_proof {
+      proved require if is_in_order(before) { is_in_order(after) }
+    }
   }
 
   // These are tested after every change too, and on all the rows that a new release starts with.
   fn invariants(before: State, after: State, edit checks: saved_state.Checks) {
-    checks.guard_rule("a set's blades are its own", sets_own_their_blades(before, after))
-    checks.guard_rule(
+    kept_sets =
+      checks.keeps_rule("a set's blades are its own", sets_own_their_blades(before, after))
+    proved require kept_sets
+
+    kept_blades = checks.keeps_rule(
       "a blade stays as it is while a set has it",
       blades_stay_with_their_sets(before, after),
     )
-    checks.guard_rule("a released set keeps no blade", released_blades_are_freed(before, after))
+    proved require kept_blades
+
+    kept_releases =
+      checks.keeps_rule("a released set keeps no blade", released_blades_are_freed(before, after))
+    proved require kept_releases
   }
 }
