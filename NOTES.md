@@ -29,6 +29,8 @@ A *set* is the blades for one rotor: three new ones, or one replacement for a pa
 - Weights are in kilograms, to a tenth. A difference that equals the spread is allowed.
 - A weight more than a fifth away from its model's design weight is refused as a slip, and so is a spread over a tenth of it.
 - Model names are unique, and so are serial numbers, across all models and whatever their case.
+- A pasted list has up to 200 blades, and is saved whole or not at all. Its weights have no thousands separators.
+- Only a model's oldest waiting full set is shown a range, since a blade that would complete a younger one goes to it.
 - A blade on hold isn't proposed. To correct a serial number or a model, remove the blade and enter it again.
 - An order is for 1 to 50 full sets of one model, or for one replacement. An account can have 200 sets waiting. Staff can order too, in their own name.
 - A replacement is refused if its pair is already further apart than the spread. Its weights can be corrected while it waits, and it keeps its place in line.
