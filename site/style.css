@@ -14,6 +14,7 @@
 td dialog { text-align: start; white-space: normal }
 
 
+.lobby { padding-block: 12vh 2rem }
 .sign-in { width: 100%; max-width: 24rem; margin-inline: auto }
 .signed-out { visibility: hidden }
 .sign-in-again { width: 26rem; border: 0; background: none; box-shadow: none }

@@ -12,7 +12,7 @@ import ./state { BladeSet, Stage, State }
 // `status` is the stage of the set that's furthest behind, and `progress` counts each stage.
 pub data ListedOrder {
   number: Int,
-  site: Text,
+  title: Text,
   buyer: Text,
   model: Text,
   contents: Text,
@@ -35,12 +35,12 @@ export query list(user: User, db: State, query: Query) -> ServerPage<ListedOrder
   var found = List<ListedOrder>()
   for number in access.order_numbers(db, user) {
     order = summarize(db, user, number)
-    text: Text = "{number} {order.site} {order.buyer} {order.model}"
+    text: Text = "{order.title} {order.buyer} {order.model}"
     is_wanted = statuses.is_empty() or statuses.has(order.status.name)
     if is_wanted and words.all(word => text_search.contains(text, word)) { found.push(order) }
   }
 
-  if query.order("-number").is_descending { found.reverse() }
+  if query.order("-title").is_descending { found.reverse() }
   query.page_of(found)
 }
 
@@ -68,7 +68,7 @@ pub fn summarize(db: State, user: User, number: Int) -> ListedOrder {
   stages = Stage.all.filter(stage => ordered.any(set => set.stage == stage))
   ListedOrder {
     number,
-    site: order.site,
+    title: "{number} · {order.site}",
     buyer: account.name_of(db, buyer_id),
     model: db.model(ordered[0].model_id).name,
     contents: contents(ordered),

@@ -21,7 +21,7 @@ view Layout(children: view()) {
 }
 
 // Goes around the screens that a visitor can see.
-pub view Lobby(children: view()) in Layout { <main class="flow narrow">children()</main> }
+pub view Lobby(children: view()) in Layout { <main class="flow narrow lobby">children()</main> }
 
 // Goes around the screens that need an account.
 pub view Shell(children: view()) in Layout {

@@ -19,7 +19,7 @@ view OrderScreen(number: Int) at "/orders/{number}" in Shell {
   <title>"Order {number}"</title>
   <header>
     <hgroup>
-      <h1>"Order {number} · {@summary.site}"</h1>
+      <h1>"Order {@summary.title}"</h1>
       <p>"{@summary.model} · {@summary.contents} · for {@summary.buyer}"</p>
     </hgroup>
     if @waiting.size > 1 {

@@ -35,7 +35,7 @@ view OrdersScreen(
     order => "{order.number}",
     columns(@is_staff),
     @query,
-    default_sort: "-number",
+    default_sort: "-title",
     server_total: @found.total,
     is_loading: @found.query != @query,
     on.query: (@search, @filter, @sort, @page, @page_size) = value.parts(),
@@ -51,9 +51,7 @@ view OrdersScreen(
   <DataTable table={@table} label="Orders" empty="Nothing has been ordered yet.">
     view cell(order, field) {
       match field {
-        "number" => <a class="row-link" href="/orders/{order.number}">
-          "{order.number} · {order.site}"
-        </a>
+        "title" => <a class="row-link" href="/orders/{order.number}">{order.title}</a>
         "status" => <StageBadge stage={order.status}>{order.progress}</StageBadge>
         "placed_at" => "{locale.moment_date(order.placed_at)}"
         else => "{@table.cell_text(order, field)}"
@@ -64,7 +62,7 @@ view OrdersScreen(
 
 fn columns(is_staff: Bool) -> List<data_table.Column> {
   [
-    data_table.column("number", "Order", cell_class: "wrap"),
+    data_table.column("title", "Order", cell_class: "wrap"),
     data_table.column("buyer", "Buyer", sortable: false, hidden: not is_staff),
     data_table.column("model", "Model", sortable: false),
     data_table.column("contents", "For", sortable: false),
