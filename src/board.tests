@@ -1,7 +1,7 @@
 import test_tabs { css }
 import server/scenarios { TestClient, becomes_true, wait }
 import ./account { joined, signed_in }
-import ./blades { add_blades }
+import ./blades { add_blades, find_blade }
 import ./main { play }
 import ./models { add_model }
 import ./ordering { buy_replacement, buy_sets }
@@ -37,6 +37,23 @@ test "the board shows each set's proposal or shortfall, oldest first" with scena
 
     add_blades(yard, tern, [80])
     expect becomes_true(15s, () => tab.is_visible("Confirm set 2 of order 1001"))
+  })
+}
+
+test "the board shows the closest match, and confirming reserves it" with scenarios, test_tabs {
+  play(() => {
+    (yard, ann) = (signed_in("admin"), joined("ann"))
+    tern = add_model(yard)
+    add_blades(yard, tern, [9, 26, 30, 44, 46, 49])
+    _ = (buy_replacement(ann, tern, 10_022, 10_026), buy_sets(ann, tern))
+    tab = yard.open_tab("/matching/{tern}")
+    expect tab.texts(css("li.new small")) == ["B26", "B44", "B46", "B49"]
+    expect tab.texts(css(".gauge")) == ["Spread 4 of 20 kg", "Spread 5 of 20 kg"]
+    expect tab.count(css("[aria-label='B9, 10,009 kg, spare']")) == 1
+
+    tab.click("Confirm set 1 of order 1001")
+    expect find_blade(yard, "B26").status.name == "reserved"
+    expect find_blade(yard, "B9").status.name == "in_stock"
   })
 }
 

@@ -54,6 +54,21 @@ test "an older set takes its best match, unless that would leave a younger one w
   expect proposed([100, 118, 119, 120, 121, 138], [none, none]) == ["100 118 119", "120 121 138"]
 }
 
+test "a replacement gets a closer blade that a younger set turns out not to need" {
+  stock: [Kg] = [10_009, 10_026, 10_030, 10_044, 10_046, 10_049]
+  expect proposed(stock, [kept(10_022, 10_026), none]) == ["10,026", "10,044 10,046 10,049"]
+}
+
+test "a full set gets a closer blade that a younger set turns out not to need" {
+  stock: [Kg] = [10_003, 10_017, 10_018, 10_022, 10_032]
+  expect proposed(stock, [none, kept(10_028, 10_042)]) == ["10,017 10,018 10,022", "10,032"]
+}
+
+test "of two blades that are as close, a set gets the lighter" {
+  stock: [Kg] = [10_010, 10_012, 10_013, 10_034]
+  expect proposed(stock, [kept(10_012, 10_022), kept(10_022, 10_026)]) == ["10,012", "10,034"]
+}
+
 fn can_fill(stock: [Weighed], queue: [Pair?], allowed: Spread) -> Bool {
   var ranges = List<WeightRange>()
   for pair in queue.filter_map(it => it) {
