@@ -1,3 +1,4 @@
+import random
 import ./arranging { Offset, most_trios, weight_at }
 
 // A yard small enough to solve by trying everything.
@@ -92,4 +93,62 @@ test "each proposed blade is in stock, and is proposed once" (yard: SmallYard) {
   blades = propose(yard.stock(), yard.queue(), yard.allowed()).flat_map(it => copy it)
   expect blades.all(blade => yard.stock().has(blade))
   expect Set.of(blades.map(blade => copy blade.serial)).size == blades.size
+}
+
+// ## How closely the blades match
+
+// A yard with enough sets to get in each other's way. Its weights lie within `width` tenths of a
+// kilogram, so a narrow one is full of ties.
+data BusyYard { stock: List<Weighed>, queue: List<Pair?>, allowed: Spread }
+
+fn BusyYard.new(seed: Int, width: Int) -> BusyYard {
+  var rng = random.new(seed), stock = List<Kg>(), queue = List<Pair?>()
+  gap = width / rng.between(2, 8)
+  for _ in 0..rng.between(5, 60) { stock.push(weight_at(rng.below(width))) }
+  for _ in 0..rng.between(0, 12) { queue.push(none) }
+  for _ in 0..rng.between(0, 12) {
+    at = rng.below(width)
+    queue.push(kept(weight_at(at), weight_at(at + rng.between(0, gap))))
+  }
+
+  rng.shuffle(edit queue)
+  BusyYard { stock: stock_of(stock), queue, allowed: Kg.units(gap) }
+}
+
+fn BusyYard.proposals(self) -> List<List<Weighed>> { propose(@stock, @queue, @allowed) }
+
+// This is worked out here, so that it shares no mistake with the matching.
+fn spread_with(pair: Pair?, blades: [Weighed]) -> Kg {
+  var all = blades.map(blade => Kg(blade.weight))
+  if pair is some(in_service) { all.extend([Kg(in_service.first), Kg(in_service.second)]) }
+  all.sort()
+  all[2] - all[0]
+}
+
+fn total(blades: [Weighed]) -> Int { blades.sum(blade => blade.weight.units) }
+
+// Every way to choose `count` of these blades.
+fn choices(blades: [Weighed], count: Int) -> List<List<Weighed>> {
+  if count == 0 { return [[]] }
+  var found = List<List<Weighed>>()
+  for i, blade in blades {
+    for others in choices(blades[..i], count - 1) { found.push(others + [copy blade]) }
+  }
+
+  found
+}
+
+test "no choice of a set's own and the spare blades is closer, or as close and lighter" (
+  seed: Int,
+) {
+  yard = BusyYard(seed, width: each(12, 1_000))
+  proposals = yard.proposals()
+  spare = yard.stock.filter(blade => not proposals.any(blades => blades.has(blade)))
+  for i, own in proposals {
+    if own.is_empty() { continue }
+    offered = (spread_with(yard.queue[i], own), total(own))
+    for choice in choices(own + spare, own.size) {
+      expect offered <= (spread_with(yard.queue[i], choice), total(choice))
+    }
+  }
 }
