@@ -17,6 +17,7 @@ A *set* is the blades for one rotor: three new ones, or one replacement for a pa
 6. A new blade in the range that's shown for a waiting set completes that set, or an older one.
 7. A reserved or shipped blade can't be reweighed, put on hold or removed. A shipped or canceled set never changes.
 8. A buyer never sees or changes another buyer's order.
+9. No set is offered a looser match while spare blades would give it a closer one. Of its own blades and those in no proposal, no choice has a smaller spread, or the same spread and less weight in total.
 
 | Who | May see | May do |
 |-|-|-|
@@ -35,5 +36,5 @@ A *set* is the blades for one rotor: three new ones, or one replacement for a pa
 - An order is for 1 to 50 full sets of one model, or for one replacement. An account can have 200 sets waiting. Staff can order too, in their own name.
 - A replacement is refused if its pair is already further apart than the spread. Its weights can be corrected while it waits, and it keeps its place in line.
 - Only a waiting set can be canceled, so staff release a reserved one first.
-- A proposal holds nothing, and can change until it's confirmed. A set gets the closest match among the blades that no other proposal needs, and the lightest if there's a tie.
+- A proposal holds nothing, and can change until it's confirmed.
 - Staff can confirm any current proposal, in any order, but can't pick blades by hand. A released set keeps its place in line. Buyers don't see proposals.

@@ -15,6 +15,10 @@ pub fn WeightRange.words(self) -> Text {
 
 pub fn Pair.difference(self) -> Kg { max(@first, @second) - min(@first, @second) }
 
+pub fn Pair.spread_with(self, third: Weight) -> Kg {
+  max(max(@first, @second), third) - min(min(@first, @second), third)
+}
+
 // A new blade, by its serial number.
 pub data Weighed { serial: Text, weight: Weight }
 

@@ -3,9 +3,10 @@
 // A queue lists those sets from the oldest. Each is the pair to match, or none for a full set. An
 // older set has first call on the stock, but not on particular blades: if others would do for it,
 // it leaves the ones that a younger set needs.
-import ../share/rotors { Pair, Weighed, WeightRange, blades_needed, completes, rotor, spread_of }
+import ../share/rotors { Pair, Weighed, WeightRange, completes }
 import ../share/weights { Kg, Spread }
 import ./arranging { Arrangement, arrange }
+import ./balancing { balance }
 
 // Gives each set its blades, or an empty list if it has to wait.
 pub fn propose(stock: [Weighed], queue: [Pair?], allowed: Spread) -> List<List<Weighed>> {
@@ -17,18 +18,15 @@ pub fn propose(stock: [Weighed], queue: [Pair?], allowed: Spread) -> List<List<W
 
   sorted = stock.sorted_by(blade => blade.weight)
   shares = share_out(sorted.map(blade => Kg(blade.weight)), queue, allowed)
-  var spare = unused(sorted, shares), proposals = List<List<Weighed>>()
+  balanced = balance(sorted.map(blade => blade.weight), queue, shares)
+  var proposals = List<List<Weighed>>()
   for i, pair in queue {
-    if shares[i].is_empty() {
-      proposals.push([])
-      continue
+    blades = balanced[i].map(at => copy sorted[at])
+    if not blades.is_empty() and not completes(pair, blades, allowed) {
+      panic("a set's share matches")
     }
 
-    // Trading with the spare blades can tighten this rotor, and takes nothing from any other.
-    pool = (shares[i].map(at => copy sorted[at]) + spare).sorted_by(blade => blade.weight)
-    best = closest_match(pool, pair, allowed) else panic("a set's share matches")
-    spare = pool.filter(blade => not best.has(blade))
-    proposals.push(best)
+    proposals.push(blades)
   }
 
   proposals
@@ -56,31 +54,4 @@ fn share_out(sorted: [Kg], queue: [Pair?], allowed: Spread) -> List<List<Size>> 
   for i, place in replacements { shares[place] = [best.singles[i]] }
   for i, place in full_sets { shares[place] = best.trios[i] }
   shares
-}
-
-fn unused(sorted: [Weighed], shares: [List<Size>]) -> List<Weighed> {
-  used = Set.of(shares.flat_map(share => copy share))
-  var spare = List<Weighed>()
-  for at, blade in sorted {
-    if not used.has(at) { spare.push(blade) }
-  }
-
-  spare
-}
-
-// The blades that make the best balanced rotor. In a sorted list, those are next to each other.
-fn closest_match(sorted: [Weighed], pair: Pair?, allowed: Spread) -> List<Weighed>? {
-  count = blades_needed(pair)
-  var best: List<Weighed>? = none
-  for end in count..=sorted.size {
-    blades: List<Weighed> = sorted[end - count..end]
-    if not completes(pair, blades, allowed) { continue }
-    if best is some(known) and spread_of(rotor(pair, known)) <= spread_of(rotor(pair, blades)) {
-      continue
-    }
-
-    best = blades
-  }
-
-  best
 }
