@@ -70,6 +70,21 @@ test "of two blades that are as close, a set gets the lighter" {
   expect proposed(stock, [kept(10_012, 10_022), kept(10_022, 10_026)]) == ["10,012", "10,034"]
 }
 
+test "two replacements don't get each other's blades" {
+  queue = [kept(10_018, 10_022), kept(10_034, 10_036)]
+  expect proposed([10_002, 10_020, 10_035], queue) == ["10,020", "10,035"]
+}
+
+test "a full set and a replacement don't get each other's blades" {
+  stock: [Kg] = [10_000, 10_018, 10_019, 10_020, 10_035]
+  expect proposed(stock, [none, kept(10_030, 10_038)]) == ["10,018 10,019 10,020", "10,035"]
+}
+
+test "a set doesn't get a closer blade that's the only one to fit another" {
+  queue = [kept(10_018, 10_020), kept(10_030, 10_038)]
+  expect proposed([10_000, 10_020], queue) == ["10,000", "10,020"]
+}
+
 fn can_fill(stock: [Weighed], queue: [Pair?], allowed: Spread) -> Bool {
   var ranges = List<WeightRange>()
   for pair in queue.filter_map(it => it) {
