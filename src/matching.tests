@@ -167,3 +167,22 @@ test "no choice of a set's own and the spare blades is closer, or as close and l
     }
   }
 }
+
+fn gains(pair: Pair?, blades: [Weighed], given: Weighed, taken: Weighed) -> Bool {
+  exchanged = blades.filter(blade => blade != given) + [copy taken]
+  spread_with(pair, exchanged) < spread_with(pair, blades)
+}
+
+test "no two proposals would both be closer for exchanging a blade" (seed: Int) {
+  yard = BusyYard(seed, width: each(12, 1_000))
+  (queue, proposals) = (yard.queue, yard.proposals())
+  for i, ours in proposals {
+    for j, theirs in proposals[..i] {
+      for our in ours {
+        for their in theirs {
+          expect not (gains(queue[i], ours, our, their) and gains(queue[j], theirs, their, our))
+        }
+      }
+    }
+  }
+}
