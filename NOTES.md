@@ -18,6 +18,8 @@ A *set* is the blades for one rotor: three new ones, or one replacement for a pa
 7. A reserved or shipped blade can't be reweighed, put on hold or removed. A shipped or canceled set never changes.
 8. A buyer never sees or changes another buyer's order.
 9. No set is offered a looser match while spare blades would give it a closer one. Of its own blades and those in no proposal, no choice has a smaller spread, or the same spread and less weight in total.
+10. No two proposals would both be closer for exchanging one blade for one.
+11. Getting a closer match never changes which sets have a proposal, and never puts a blade in two of them.
 
 | Who | May see | May do |
 |-|-|-|

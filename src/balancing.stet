@@ -10,8 +10,8 @@ import ../share/weights { Kg, Weight }
 // A share has all the blades that its set needs, or none.
 pub fn balance(sorted: [Weight], queue: [Pair?], take shares: List<List<Size>>) -> List<List<Size>> {
   var trading = Trading(sorted, queue, shares)
-  while trading.trade_with_spares() {}
-  trading.shares
+  while trading.trade_with_spares() or trading.exchange_between_sets() {}
+  trading.shares.map(share => share.sorted())
 }
 
 // `holders` has the set that each blade is with, or none if it's spare.
@@ -75,12 +75,50 @@ fn Trading.choices(self, set: Size) -> List<Size> {
   found
 }
 
+// Makes each exchange that it finds would bring both rotors closer, and says whether it found any.
+fn Trading.exchange_between_sets(edit self) -> Bool {
+  var has_traded = false
+  for set in 0..@shares.size {
+    for other in set + 1..@shares.size {
+      (slot, other_slot) = @crossed_slots(set, other) else continue
+      (given, taken) = (@shares[set][slot], @shares[other][other_slot])
+      @shares[set][slot] = taken
+      @shares[other][other_slot] = given
+      @holders[taken] = set
+      @holders[given] = other
+      has_traded = true
+    }
+  }
+
+  has_traded
+}
+
+// Where in two sets' shares there are blades that would each be closer in the other's rotor.
+fn Trading.crossed_slots(self, set: Size, other: Size) -> (Size, Size)? {
+  for slot, ours in @shares[set] {
+    for other_slot, theirs in @shares[other] {
+      if @gains(set, slot, theirs) and @gains(other, other_slot, ours) { return (slot, other_slot) }
+    }
+  }
+
+  none
+}
+
+fn Trading.gains(self, set: Size, slot: Size, taken: Size) -> Bool {
+  others = mates(@sorted, @queue[set], @shares[set], slot)
+  others.spread_with(@sorted[taken]) < others.spread_with(@sorted[@shares[set][slot]])
+}
+
 // Less is better: first the rotor's spread, and then the weight of its new blades.
 fn rank(sorted: [Weight], pair: Pair?, share: [Size]) -> (Kg, Int) {
   (spread(sorted, pair, share), share.sum(blade => sorted[blade].units))
 }
 
 fn spread(sorted: [Weight], pair: Pair?, share: [Size]) -> Kg {
-  others = pair else Pair { first: sorted[share[1]], second: sorted[share[2]] }
-  others.spread_with(sorted[share[0]])
+  mates(sorted, pair, share, 0).spread_with(sorted[share[0]])
+}
+
+// The other two weights on the rotor that `share[slot]` is for.
+fn mates(sorted: [Weight], pair: Pair?, share: [Size], slot: Size) -> Pair {
+  pair else Pair { first: sorted[share[(slot + 1) % 3]], second: sorted[share[(slot + 2) % 3]] }
 }

@@ -186,3 +186,13 @@ test "no two proposals would both be closer for exchanging a blade" (seed: Int) 
     }
   }
 }
+
+test "closer matches change neither which sets have a proposal, nor that a blade has one set" (
+  seed: Int,
+) {
+  yard = BusyYard(seed, width: each(12, 1_000))
+  proposals = yard.proposals()
+  shares = share_out(yard.stock.map(blade => Kg(blade.weight)).sorted(), yard.queue, yard.allowed)
+  expect proposals.map(blades => blades.size) == shares.map(share => share.size)
+  expect rotors.are_distinct(proposals.flat_map(blades => copy blades))
+}
