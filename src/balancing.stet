@@ -10,7 +10,14 @@ import ../share/weights { Kg, Weight }
 // A share has all the blades that its set needs, or none.
 pub fn balance(sorted: [Weight], queue: [Pair?], take shares: List<List<Size>>) -> List<List<Size>> {
   var trading = Trading(sorted, queue, shares)
-  while trading.trade_with_spares() or trading.exchange_between_sets() {}
+  var turns = List.filled_by(queue.size, set => Size(set)), direction = 1
+  while trading.trade_with_spares(turns) or trading.exchange_between_sets() {
+    // The oldest set had the first pick. A blade that's given back tends to suit the next set up or
+    // down in weight, so going that way settles a whole chain of them in one round.
+    turns.sort_by(set => trading.shares[set].first().map(blade => direction * blade) else 0)
+    direction = -direction
+  }
+
   trading.shares.map(share => share.sorted())
 }
 
@@ -26,11 +33,11 @@ fn Trading.new(sorted: [Weight], queue: [Pair?], take shares: List<List<Size>>) 
   Trading { sorted, queue, shares, holders }
 }
 
-// Gives each set a turn, from the oldest, and says whether any traded. What one gives back may suit
-// another that has had its turn.
-fn Trading.trade_with_spares(edit self) -> Bool {
+// Gives each set a turn, and says whether any traded. What one gives back may suit another that has
+// had its turn.
+fn Trading.trade_with_spares(edit self, turns: [Size]) -> Bool {
   var has_traded = false
-  for set in 0..@shares.size {
+  for set in turns {
     if @shares[set].is_empty() { continue }
     better = @better_share(set) else continue
     for blade in @shares[set] { @holders[blade] = none }
@@ -78,35 +85,33 @@ fn Trading.choices(self, set: Size) -> List<Size> {
 // Makes each exchange that it finds would bring both rotors closer, and says whether it found any.
 fn Trading.exchange_between_sets(edit self) -> Bool {
   var has_traded = false
-  for set in 0..@shares.size {
-    for other in set + 1..@shares.size {
-      (slot, other_slot) = @crossed_slots(set, other) else continue
-      (given, taken) = (@shares[set][slot], @shares[other][other_slot])
-      @shares[set][slot] = taken
-      @shares[other][other_slot] = given
-      @holders[taken] = set
-      @holders[given] = other
-      has_traded = true
+  for light in 0..@sorted.size {
+    for heavy in light + 1..@sorted.size {
+      set = @holders[light] else break
+      gain = @gain(set, light, heavy)
+      if gain < 0 { break }  // A blade that's heavier still would only be further out.
+      other = @holders[heavy] else continue
+      if other != set and gain > 0 and @gain(other, heavy, light) > 0 {
+        @exchange(set, light, other, heavy)
+        has_traded = true
+      }
     }
   }
 
   has_traded
 }
 
-// Where in two sets' shares there are blades that would each be closer in the other's rotor.
-fn Trading.crossed_slots(self, set: Size, other: Size) -> (Size, Size)? {
-  for slot, ours in @shares[set] {
-    for other_slot, theirs in @shares[other] {
-      if @gains(set, slot, theirs) and @gains(other, other_slot, ours) { return (slot, other_slot) }
-    }
-  }
-
-  none
+// How much smaller a set's spread would be with `taken` in place of `given`.
+fn Trading.gain(self, set: Size, given: Size, taken: Size) -> Kg {
+  others = mates(@sorted, @queue[set], @shares[set], given)
+  others.spread_with(@sorted[given]) - others.spread_with(@sorted[taken])
 }
 
-fn Trading.gains(self, set: Size, slot: Size, taken: Size) -> Bool {
-  others = mates(@sorted, @queue[set], @shares[set], slot)
-  others.spread_with(@sorted[taken]) < others.spread_with(@sorted[@shares[set][slot]])
+fn Trading.exchange(edit self, set: Size, ours: Size, other: Size, theirs: Size) {
+  @shares[set] = @shares[set].map(blade => if blade == ours { theirs } else { blade })
+  @shares[other] = @shares[other].map(blade => if blade == theirs { ours } else { blade })
+  @holders[ours] = other
+  @holders[theirs] = set
 }
 
 // Less is better: first the rotor's spread, and then the weight of its new blades.
@@ -115,10 +120,13 @@ fn rank(sorted: [Weight], pair: Pair?, share: [Size]) -> (Kg, Int) {
 }
 
 fn spread(sorted: [Weight], pair: Pair?, share: [Size]) -> Kg {
-  mates(sorted, pair, share, 0).spread_with(sorted[share[0]])
+  mates(sorted, pair, share, share[0]).spread_with(sorted[share[0]])
 }
 
-// The other two weights on the rotor that `share[slot]` is for.
-fn mates(sorted: [Weight], pair: Pair?, share: [Size], slot: Size) -> Pair {
-  pair else Pair { first: sorted[share[(slot + 1) % 3]], second: sorted[share[(slot + 2) % 3]] }
+// The other two weights on the rotor that one of a share's blades is for.
+fn mates(sorted: [Weight], pair: Pair?, share: [Size], blade: Size) -> Pair {
+  pair else Pair {
+    first: sorted[if blade == share[0] { share[2] } else { share[0] }],
+    second: sorted[if blade == share[1] { share[2] } else { share[1] }],
+  }
 }
