@@ -1,0 +1,146 @@
+#!/usr/bin/env python3
+"""Opens the board, enters a blade and confirms a set, with 1,000 blades and 500 waiting sets.
+
+It prints how long each took, and checks the board. Weights here are in tenths of a kilogram.
+"""
+import itertools, json, os, random, re, subprocess, time, urllib.request, uuid
+
+URL, PASSWORD = os.environ["URL"], "a-long-password-for-the-yard"
+NOMINAL, ALLOWED = 100_000, 200
+DELIVERY = {"site": "Black Hill", "note": ""}
+
+
+class Client:
+    def __init__(self):
+        self.opener = urllib.request.build_opener(
+            urllib.request.ProxyHandler({}), urllib.request.HTTPCookieProcessor())
+
+    def call(self, export, **arguments):
+        headers = {"Content-Type": "application/json", "Idempotency-Key": str(uuid.uuid4())}
+        request = urllib.request.Request(
+            f"{URL}/_calls/{export}", json.dumps(arguments).encode(), {**headers, "Origin": URL})
+        return json.load(self.opener.open(request, timeout=20))
+
+    def timed(self, export, **arguments):
+        start = time.monotonic()
+        result = self.call(export, **arguments)
+        print(f"  {export}: {(time.monotonic() - start) * 1000:.0f} ms")
+        return result
+
+
+def logged(pattern):
+    for _ in range(300):
+        with open("server.log") as log:
+            if found := re.search(pattern, log.read(), re.MULTILINE):
+                return found
+        time.sleep(0.1)
+    raise TimeoutError(f"the server never logged {pattern}")
+
+
+def joined(name):
+    buyer, account = Client(), {"name": name, "email": f"{name}@example.com", "password": PASSWORD}
+    buyer.call("account/join", **account, code=None)
+    code = logged(rf'to "{name}@example.com".*\n(?:.*\n)*?.*mail: +(\w+-\w+-\w+)$')[1]
+    buyer.call("account/join", **account, code=code)
+    return buyer
+
+
+def ordinary_yard():
+    rng = random.Random(1)
+    pairs = [(at, at + rng.randrange(100)) for at in rng.choices(range(3_000), k=250)]
+    return rng.choices(range(3_000), k=1_000), rng.sample(pairs + [None] * 250, 500)
+
+
+def chained_yard():
+    """Each full set wants the blade that the next one gives back."""
+    trios = [at * 150 + offset for at in range(1, 101) for offset in range(3)]
+    return [0] + trios + [-300 - at * 10 for at in range(699)], [None] * 500
+
+
+def fill(staff, buyers, name, stock, queue):
+    details = {"name": name, "nominal": NOMINAL / 10, "spread": ALLOWED / 10}
+    model = staff.call("models/add", details=details)
+    lines = [f"{name}-{i} {(NOMINAL + offset) / 10}" for i, offset in enumerate(stock)]
+    for start in range(0, len(lines), 200):
+        staff.call("blades/add_many", model_id=model, lines="\n".join(lines[start:start + 200]))
+    for pair in queue:
+        if pair is None:
+            next(buyers).call("ordering/order_sets", model_id=model, count=1, delivery=DELIVERY)
+        else:
+            kept = {"first": (NOMINAL + pair[0]) / 10, "second": (NOMINAL + pair[1]) / 10}
+            next(buyers).call(
+                "ordering/order_replacement", model_id=model, pair=kept, delivery=DELIVERY)
+    return model
+
+
+def proposed(board):
+    return [queued for queued in board["queue"] if "proposed" in queued["outlook"]]
+
+
+def tenths(weights):
+    return [round(weight * 10) for weight in weights]
+
+
+def spread(weights):
+    return max(weights) - min(weights)
+
+
+def check(board):
+    serials = [blade["serial"] for it in proposed(board) for blade in it["outlook"]["proposed"]]
+    assert len(serials) == len(set(serials)), "a blade is in two proposals"
+    spare = tenths(blade["weight"] for blade in board["stock"] if blade["serial"] not in serials)
+    rotors = [
+        (tenths(it.get("pair", {}).values()), tenths(b["weight"] for b in it["outlook"]["proposed"]))
+        for it in proposed(board)
+    ]
+
+    for kept, own in rotors:
+        assert len(kept + own) == 3 and spread(kept + own) <= ALLOWED
+        pool = sorted(own + spare)
+        choices = [pool[at:at + len(own)] for at in range(len(pool) - len(own) + 1)]
+        best = min((spread(kept + choice), sum(choice)) for choice in choices)
+        assert (spread(kept + own), sum(own)) == best, f"spare blades would improve {kept} {own}"
+
+    # Each is a proposed blade's weight, the other two on its rotor, and its set.
+    blades = [(weight, kept + own[:at] + own[at + 1:], place)
+              for place, (kept, own) in enumerate(rotors) for at, weight in enumerate(own)]
+    for (ours, our_mates, us), (theirs, their_mates, them) in itertools.combinations(blades, 2):
+        assert not (
+            us != them
+            and spread(our_mates + [theirs]) < spread(our_mates + [ours])
+            and spread(their_mates + [ours]) < spread(their_mates + [theirs])
+        ), f"{rotors[us]} and {rotors[them]} have each other's blades"
+
+
+def play():
+    logged("^ready ")
+    staff = Client()
+    staff.call("account/sign_in", email="admin@example.com", password=PASSWORD)
+    buyers = itertools.cycle([staff] + [joined(name) for name in ["ann", "bo", "cy", "di"]])
+    for name, yard in [("ORDINARY", ordinary_yard()), ("CHAINED", chained_yard())]:
+        print(name)
+        model = fill(staff, buyers, name, *yard)
+        staff.timed("blades/add", model_id=model, serial=f"{name}-NEW", weight=NOMINAL / 10 + 50)
+        board = staff.timed("board/for_model", id=model)
+        assert (len(board["stock"]), len(board["queue"])) == (1_001, 500)
+        assert staff.call("board/for_model", id=model) == board
+
+        last = proposed(board)[-1]
+        blades = last["outlook"]["proposed"]
+        seen = {"number": last["number"], "position": last["position"], "blades": blades}
+        staff.timed("reservations/confirm", seen=seen)
+        after = staff.call("board/for_model", id=model)
+        assert after["stock"] == [blade for blade in board["stock"] if blade not in blades]
+        check(board)
+        check(after)
+
+
+settings = {"ADMIN_EMAIL": "admin@example.com", "ADMIN_PASSWORD": PASSWORD, "SMTP": "log"}
+with open("server.log", "w") as log:
+    server = subprocess.Popen(
+        [os.environ["PROGRAM"]], env={**os.environ, **settings}, stdout=log, stderr=log)
+try:
+    play()
+finally:
+    server.terminate()
+    server.wait()
