@@ -16,7 +16,7 @@ pub fn propose(stock: [Weighed], queue: [Pair?], allowed: Spread) -> List<List<W
     result[i].is_empty() or completes(queue[i], result[i], allowed)
   }
 
-  sorted = stock.sorted_by(blade => blade.weight)
+  sorted = stock.sorted_by(blade => (blade.weight, blade.serial[..]))
   shares = share_out(sorted.map(blade => Kg(blade.weight)), queue, allowed)
   balanced = balance(sorted.map(blade => blade.weight), queue, shares)
   var proposals = List<List<Weighed>>()

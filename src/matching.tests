@@ -196,3 +196,8 @@ test "closer matches change neither which sets have a proposal, nor that a blade
   expect proposals.map(blades => blades.size) == shares.map(share => share.size)
   expect rotors.are_distinct(proposals.flat_map(blades => copy blades))
 }
+
+test "a stock gives the same board in whatever order it's listed" (seed: Int) {
+  yard = BusyYard(seed, width: 12)
+  expect propose(yard.stock.reversed(), yard.queue, yard.allowed) == yard.proposals()
+}
