@@ -7,27 +7,81 @@
 import ../share/rotors { Pair }
 import ../share/weights { Kg, Weight }
 
-// A share has all the blades that its set needs, or none.
-pub fn balance(sorted: [Weight], queue: [Pair?], take shares: List<List<Size>>) -> List<List<Size>> {
+// Each share has all the blades that its set needs, or none, and no blade is in two of them.
+pub fn balance(
+  sorted: [Weight],
+  queue: [Pair?],
+  take shares: List<List<Size>>,
+) -> List<List<Size>> {
+  proved require is_ascending(sorted)
+  require shares.size == queue.size
+  claim result.size == queue.size
+
+  // The same sets have a share, none is a looser match than it was, and no blade is given twice.
+  claim every set in 0..queue.size {
+    is_no_looser(sorted, queue[set], result[set], (old shares)[set])
+  }
+
+  claim every set in 0..queue.size {
+    is_share(queue[set], result[set])
+      and every blade in result[set] { is_open_to(result, set, blade) }
+  }
+
+  // No choice from a set's own blades and the spare ones is closer, or as close and lighter.
+  claim every set in 0..queue.size { has_best_choice(sorted, queue[set], result, set) }
+
+  // No two sets would both be closer for exchanging a blade.
+  claim every set in 0..queue.size {
+    every other in 0..queue.size {
+      every ours in result[set] {
+        every theirs in result[other] {
+          set == other
+            or not would_gain(sorted, queue[set], result[set], ours, theirs)
+            or not would_gain(sorted, queue[other], result[other], theirs, ours)
+        }
+      }
+    }
+  }
+
   var trading = Trading(sorted, queue, shares)
+  spec first = trading
   var turns = List.filled_by(queue.size, set => Size(set)), direction = 1
   while trading.trade_with_spares(turns) or trading.exchange_between_sets() {
+    invariant trading.is_no_worse_than(first)
+    invariant every set in 0..queue.size { turns.has(set) }
+
     // The oldest set had the first pick. A blade that's given back tends to suit the next set up or
     // down in weight, so going that way settles a whole chain of them in one round.
     turns.sort_by(set => trading.shares[set].first().map(blade => direction * blade) else 0)
     direction = -direction
   }
 
-  trading.shares.map(share => share.sorted())
+  trading.shares
 }
 
 // `holders` has the set that each blade is with, or none if it's spare.
 type Trading { sorted: [Weight], queue: [Pair?], shares: List<List<Size>>, holders: List<Size?> }
+  claim is_ascending(@sorted) and @holders.size == @sorted.size and @shares.size == @queue.size
+  claim every set, share in @shares { is_share(@queue[set], share) }
+  claim every set, share in @shares {
+    every blade in share { blade < @holders.size and @holders[blade] == set }
+  }
+  claim every blade, holder in @holders {
+    if holder is some(set) { set < @shares.size and @shares[set].has(blade) }
+  }
 
 fn Trading.new(sorted: [Weight], queue: [Pair?], take shares: List<List<Size>>) -> Trading {
+  proved require is_ascending(sorted)
+  require shares.size == queue.size
+  claim identical(result.shares, old shares) and result.sorted == sorted and result.queue == queue
+
   var holders = List<Size?>.filled(sorted.size, none)
   for set, share in shares {
-    for blade in share { holders[blade] = set }
+    if not is_share(queue[set], share) { panic("a set has all of its blades or none") }
+    for blade in share {
+      if holders[blade] is not none { panic("a blade is in one share") }
+      holders[blade] = set
+    }
   }
 
   Trading { sorted, queue, shares, holders }
@@ -36,30 +90,61 @@ fn Trading.new(sorted: [Weight], queue: [Pair?], take shares: List<List<Size>>) 
 // Gives each set a turn, and says whether any traded. What one gives back may suit another that has
 // had its turn.
 fn Trading.trade_with_spares(edit self, turns: [Size]) -> Bool {
+  claim @is_no_worse_than(old self)
+  claim result or identical(self, old self)
+  claim result or every set in turns { has_best_choice(@sorted, @queue[set], @shares, set) }
+
   var has_traded = false
-  for set in turns {
+  for turn, set in turns {
+    invariant @is_no_worse_than(old self)
+    invariant has_traded or identical(self, old self)
+    invariant has_traded
+      or every done in turns[..turn] { has_best_choice(@sorted, @queue[done], @shares, done) }
+
     if @shares[set].is_empty() { continue }
-    better = @better_share(set) else continue
-    for blade in @shares[set] { @holders[blade] = none }
-    for blade in better { @holders[blade] = set }
-    @shares[set] = better
+    @replace_share(set, @better_share(set) else continue)
     has_traded = true
   }
 
   has_traded
 }
 
+fn Trading.replace_share(edit self, set: Size, take share: List<Size>) {
+  proved require set < @shares.size and @may_have(set, share)
+  claim @is_no_worse_than(old self)
+
+  for blade in @shares[set] { @holders[blade] = none }
+  for blade in share { @holders[blade] = set }
+  @shares[set] = share
+}
+
 // The best choice from a set's own blades and the spare ones, unless it has as good already. In a
 // sorted list, the best are next to each other.
 fn Trading.better_share(self, set: Size) -> List<Size>? {
+  proved require set < @shares.size and not @shares[set].is_empty()
+  claim if result is some(share) { @may_have(set, share) }
+  claim if result is none { has_best_choice(@sorted, @queue[set], @shares, set) }
+
   (pair, count, choices) = (@queue[set], @shares[set].size, @choices(set))
   var best = rank(@sorted, pair, @shares[set]), better: List<Size>? = none
-  for end in count..=choices.size {
-    tried = rank(@sorted, pair, choices[end - count..end])
+  for start in 0..choices.size - count + 1 {
+    invariant best.0 <= spread_for(@sorted, pair, @shares[set])
+    invariant if better is some(share) { @may_have(set, share) }
+    invariant if better is none {
+      best == rank(@sorted, pair, @shares[set]) and every at in 0..start {
+        is_as_good(@sorted, pair, @shares[set], choices[at..at + count])
+      }
+    }
+
+    tried = rank(@sorted, pair, choices[start..start + count])
     if tried < best {
       best = tried
-      better = choices[end - count..end]
+      better = choices[start..start + count]
     }
+  }
+
+  if better is none and pair is none {
+    proof neighbors_are_best(self, set, choices)
   }
 
   better
@@ -68,6 +153,18 @@ fn Trading.better_share(self, set: Size) -> List<Size>? {
 // A set's own blades and the spare ones, from the lightest. To save time, it leaves out those that
 // are further from a pair in service than the blade that it has.
 fn Trading.choices(self, set: Size) -> List<Size> {
+  proved require set < @shares.size and not @shares[set].is_empty()
+  claim every j in 0..result.size {
+    every i in 0..j { result[i] < result[j] }
+  }
+
+  claim every blade in result { @may_take(set, blade) }
+  claim every blade in 0..@sorted.size {
+    if @may_take(set, blade) and not result.has(blade) {
+      @queue[set] is not none and is_as_good(@sorted, @queue[set], @shares[set], [blade])
+    }
+  }
+
   var start: Size = 0, end = @sorted.size, found = List<Size>()
   if @queue[set] is some(kept) {
     reach = spread(@sorted, kept, @shares[set])
@@ -84,17 +181,46 @@ fn Trading.choices(self, set: Size) -> List<Size> {
 
 // Makes each exchange that it finds would bring both rotors closer, and says whether it found any.
 fn Trading.exchange_between_sets(edit self) -> Bool {
+  claim @is_no_worse_than(old self)
+  claim result or identical(self, old self)
+  claim result or every light in 0..@sorted.size {
+    every heavy in light + 1..@sorted.size { not @are_crossed(light, heavy) }
+  }
+
   var has_traded = false
   for light in 0..@sorted.size {
-    for heavy in light + 1..@sorted.size {
-      set = @holders[light] else break
-      gain = @gain(set, light, heavy)
-      if gain < 0 { break }  // A blade that's heavier still would only be further out.
-      other = @holders[heavy] else continue
-      if other != set and gain > 0 and @gain(other, heavy, light) > 0 {
-        @exchange(set, light, other, heavy)
-        has_traded = true
-      }
+    invariant @is_no_worse_than(old self)
+    invariant has_traded or identical(self, old self)
+    invariant has_traded or every done in 0..light {
+      every heavy in done + 1..@sorted.size { not @are_crossed(done, heavy) }
+    }
+
+    if @exchange_for_heavier(light) { has_traded = true }
+  }
+
+  has_traded
+}
+
+// Tries one blade against the heavier ones, on behalf of whichever set has it at the time.
+fn Trading.exchange_for_heavier(edit self, light: Size) -> Bool {
+  proved require light < @sorted.size
+  claim @is_no_worse_than(old self)
+  claim result or identical(self, old self)
+  claim result or every heavy in light + 1..@sorted.size { not @are_crossed(light, heavy) }
+
+  var has_traded = false
+  for heavy in light + 1..@sorted.size {
+    invariant @is_no_worse_than(old self)
+    invariant has_traded or identical(self, old self)
+    invariant has_traded or every done in light + 1..heavy { not @are_crossed(light, done) }
+
+    set = @holders[light] else break
+    gain = @gain(set, light, heavy)
+    if gain < 0 { break }  // A blade that's heavier still would only be further out.
+    other = @holders[heavy] else continue
+    if other != set and gain > 0 and @gain(other, heavy, light) > 0 {
+      @exchange(set, light, other, heavy)
+      has_traded = true
     }
   }
 
@@ -103,11 +229,19 @@ fn Trading.exchange_between_sets(edit self) -> Bool {
 
 // How much smaller a set's spread would be with `taken` in place of `given`.
 fn Trading.gain(self, set: Size, given: Size, taken: Size) -> Kg {
+  proved require given < @sorted.size and taken < @sorted.size and @holders[given] == set
+  claim (result > 0) == would_gain(@sorted, @queue[set], @shares[set], given, taken)
+
   others = mates(@sorted, @queue[set], @shares[set], given)
   others.spread_with(@sorted[given]) - others.spread_with(@sorted[taken])
 }
 
 fn Trading.exchange(edit self, set: Size, ours: Size, other: Size, theirs: Size) {
+  proved require ours < @sorted.size and theirs < @sorted.size
+  proved require @holders[ours] == set and @holders[theirs] == other
+  proved require @are_crossed(ours, theirs)
+  claim @is_no_worse_than(old self)
+
   @shares[set] = @shares[set].map(blade => if blade == ours { theirs } else { blade })
   @shares[other] = @shares[other].map(blade => if blade == theirs { ours } else { blade })
   @holders[ours] = other
@@ -128,5 +262,145 @@ fn mates(sorted: [Weight], pair: Pair?, share: [Size], blade: Size) -> Pair {
   pair else Pair {
     first: sorted[if blade == share[0] { share[2] } else { share[0] }],
     second: sorted[if blade == share[1] { share[2] } else { share[1] }],
+  }
+}
+
+fn is_share(pair: Pair?, share: [Size]) -> Bool {
+  match share {
+    [] => true
+    [_] => pair is not none
+    [a, b, c] => pair is none and a != b and b != c and a != c
+    else => false
+  }
+}
+
+// ## What the claims mean
+
+spec fn is_ascending(weights: [Weight]) -> Bool {
+  every j in 0..weights.size {
+    every i in 0..j { weights[i] <= weights[j] }
+  }
+}
+
+// The blade is this set's own, or spare.
+spec fn is_open_to(shares: [List<Size>], set: Int, blade: Size) -> Bool {
+  every other in 0..shares.size { other == set or not shares[other].has(blade) }
+}
+
+spec fn spread_for(sorted: [Weight], pair: Pair?, blades: [Size]) -> Kg {
+  match pair {
+    some(kept) => span(kept.first, kept.second, sorted[blades[0]])
+    none => span(sorted[blades[0]], sorted[blades[1]], sorted[blades[2]])
+  }
+}
+
+spec fn span(a: Kg, b: Kg, c: Kg) -> Kg { max(a, max(b, c)) - min(a, min(b, c)) }
+
+spec fn is_no_looser(sorted: [Weight], pair: Pair?, now: [Size], before: [Size]) -> Bool {
+  now.size == before.size
+    and (now.is_empty() or spread_for(sorted, pair, now) <= spread_for(sorted, pair, before))
+}
+
+spec fn would_gain(sorted: [Weight], pair: Pair?, own: [Size], given: Size, taken: Size) -> Bool {
+  exchanged = own.map(blade => if blade == given { taken } else { blade })
+  spread_for(sorted, pair, exchanged) < spread_for(sorted, pair, own)
+}
+
+spec fn total(sorted: [Weight], blades: [Size]) -> Int { blades.sum(blade => sorted[blade].units) }
+
+spec fn is_as_good(sorted: [Weight], pair: Pair?, own: [Size], choice: [Size]) -> Bool {
+  (offered, possible) = (spread_for(sorted, pair, own), spread_for(sorted, pair, choice))
+  offered < possible or (offered == possible and total(sorted, own) <= total(sorted, choice))
+}
+
+spec fn has_best_choice(sorted: [Weight], pair: Pair?, shares: [List<Size>], set: Int) -> Bool {
+  if shares[set].is_empty() { return true }
+  if pair is not none {
+    return every a in 0..sorted.size {
+      if is_open_to(shares, set, a) { is_as_good(sorted, pair, shares[set], [a]) }
+    }
+  }
+
+  every c in 0..sorted.size {
+    every b in 0..c {
+      every a in 0..b {
+        if is_open_to(shares, set, a)
+            and is_open_to(shares, set, b)
+            and is_open_to(shares, set, c) {
+          is_as_good(sorted, pair, shares[set], [a, b, c])
+        }
+      }
+    }
+  }
+}
+
+// ## For the proof
+
+spec fn Trading.is_no_worse_than(self, before: Trading) -> Bool {
+  identical(@sorted, before.sorted)
+    and identical(@queue, before.queue)
+    and @shares.size == before.shares.size
+    and every set in 0..@shares.size {
+      is_no_looser(@sorted, @queue[set], @shares[set], before.shares[set])
+    }
+}
+
+spec fn Trading.may_take(self, set: Size, blade: Int) -> Bool {
+  0 <= blade < @holders.size and (@holders[blade] is none or @holders[blade] == set)
+}
+
+spec fn Trading.may_have(self, set: Size, share: [Size]) -> Bool {
+  is_no_looser(@sorted, @queue[set], share, @shares[set])
+    and is_share(@queue[set], share)
+    and every blade in share { @may_take(set, blade) }
+}
+
+spec fn Trading.are_crossed(self, ours: Size, theirs: Size) -> Bool {
+  (some(set), some(other)) = (@holders[ours], @holders[theirs]) else return false
+  set != other
+    and would_gain(@sorted, @queue[set], @shares[set], ours, theirs)
+    and would_gain(@sorted, @queue[other], @shares[other], theirs, ours)
+}
+
+// Any three blades do no better than the lightest of them and the next two.
+proof fn neighbors_are_best(trading: Trading, set: Size, choices: [Size]) {
+  spec (sorted, shares) = (trading.sorted, trading.shares)
+
+  require set < shares.size and shares[set].size == 3 and trading.queue[set] is none
+  require every j in 0..choices.size {
+    every i in 0..j { choices[i] < choices[j] }
+  }
+
+  require every blade in choices { blade < sorted.size }
+  require every blade in 0..sorted.size {
+    if trading.may_take(set, blade) { choices.has(blade) }
+  }
+
+  require every at in 0..choices.size - 2 {
+    is_as_good(sorted, none, shares[set], choices[at..at + 3])
+  }
+
+  claim has_best_choice(sorted, none, shares, set)
+
+  prove every c in 0..sorted.size {
+    every b in 0..c {
+      every a in 0..b {
+        if is_open_to(shares, set, a)
+            and is_open_to(shares, set, b)
+            and is_open_to(shares, set, c) {
+          is_as_good(sorted, none, shares[set], [a, b, c])
+        }
+      }
+    }
+  } by {
+    prove trading.may_take(set, a) and trading.may_take(set, b) and trading.may_take(set, c)
+    spec i = choices.find(a) else 0
+    spec j = choices.find(b) else 0
+    spec k = choices.find(c) else 0
+    prove choices[i] == a and choices[j] == b and choices[k] == c
+    prove i < j < k
+    prove choices[i + 1] <= b and choices[i + 2] <= c
+    prove is_as_good(sorted, none, choices[i..i + 3], [a, b, c])
+    prove is_as_good(sorted, none, shares[set], choices[i..i + 3])
   }
 }

@@ -21,7 +21,7 @@ pub fn propose(stock: [Weighed], queue: [Pair?], allowed: Spread) -> List<List<W
   balanced = balance(sorted.map(blade => blade.weight), queue, shares)
   var proposals = List<List<Weighed>>()
   for i, pair in queue {
-    blades = balanced[i].map(at => copy sorted[at])
+    blades = balanced[i].sorted().map(at => copy sorted[at])
     if not blades.is_empty() and not completes(pair, blades, allowed) {
       panic("a set's share matches")
     }
