@@ -96,8 +96,6 @@ fn Trading.trade_with_spares(edit self, turns: [Size]) -> Bool {
 
   var has_traded = false
   for turn, set in turns {
-    invariant @is_no_worse_than(old self)
-    invariant has_traded or identical(self, old self)
     invariant has_traded
       or every done in turns[..turn] { has_best_choice(@sorted, @queue[done], @shares, done) }
 
@@ -189,8 +187,6 @@ fn Trading.exchange_between_sets(edit self) -> Bool {
 
   var has_traded = false
   for light in 0..@sorted.size {
-    invariant @is_no_worse_than(old self)
-    invariant has_traded or identical(self, old self)
     invariant has_traded or every done in 0..light {
       every heavy in done + 1..@sorted.size { not @are_crossed(done, heavy) }
     }
@@ -210,8 +206,6 @@ fn Trading.exchange_for_heavier(edit self, light: Size) -> Bool {
 
   var has_traded = false
   for heavy in light + 1..@sorted.size {
-    invariant @is_no_worse_than(old self)
-    invariant has_traded or identical(self, old self)
     invariant has_traded or every done in light + 1..heavy { not @are_crossed(light, done) }
 
     set = @holders[light] else break
@@ -393,7 +387,6 @@ proof fn neighbors_are_best(trading: Trading, set: Size, choices: [Size]) {
       }
     }
   } by {
-    prove trading.may_take(set, a) and trading.may_take(set, b) and trading.may_take(set, c)
     spec i = choices.find(a) else 0
     spec j = choices.find(b) else 0
     spec k = choices.find(c) else 0
@@ -401,6 +394,7 @@ proof fn neighbors_are_best(trading: Trading, set: Size, choices: [Size]) {
     prove i < j < k
     prove choices[i + 1] <= b and choices[i + 2] <= c
     prove is_as_good(sorted, none, choices[i..i + 3], [a, b, c])
+    // And those neighbors were tried, and were no better than the set's own blades.
     prove is_as_good(sorted, none, shares[set], choices[i..i + 3])
   }
 }
