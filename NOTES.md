@@ -1,10 +1,7 @@
 # Notes
 
 ## Open questions
-- **Should an old order hold blades that it can't use yet?** Here it doesn't. If the oldest set has only two matching blades, a younger order that can be completed with one of them is offered it. That keeps blades moving, but a run of replacements can keep a full set waiting.
-- **Is an order of several sets delivered together?** Here each set is confirmed and shipped by itself.
-- **What if the spread is tightened after a set is reserved?** Here the set stays reserved, is marked, and can't be shipped until it's released or the spread is widened again.
-- **May anyone order?** Here anyone who confirms an email address is a buyer. Set `anyone_may_join` in share/joining.stet to false to have staff invite them. Colleagues at one wind farm don't share their orders.
+None.
 
 ## Rules that always hold
 A *set* is the blades for one rotor: three new ones, or one replacement for a pair in service.
@@ -34,9 +31,14 @@ A *set* is the blades for one rotor: three new ones, or one replacement for a pa
 - Model names are unique, and so are serial numbers, across all models and whatever their case.
 - A pasted list has up to 200 blades, and is saved whole or not at all. Its weights have no thousands separators.
 - Only a model's oldest waiting full set is shown a range, since a blade that would complete a younger one goes to it.
+- An old order doesn't hold blades that it can't use yet. A younger one that they'd complete is offered them, so a run of replacements can keep a full set waiting.
 - A blade on hold isn't proposed. To correct a serial number or a model, remove the blade and enter it again.
+- Anyone who confirms an email address may order. Colleagues at one wind farm don't share their orders.
 - An order is for 1 to 50 full sets of one model, or for one replacement. An account can have 200 sets waiting. Staff can order too, in their own name.
+- A full set that's two blades short is shown a range around a blade that isn't proposed for an older set, so that range can move when the proposals do.
 - A replacement is refused if its pair is already further apart than the spread. Its weights can be corrected while it waits, and it keeps its place in line.
 - Only a waiting set can be canceled, so staff release a reserved one first.
-- A proposal holds nothing, and can change until it's confirmed.
+- A proposal holds nothing, and can change until it's confirmed. The same stock and queue always give the same board.
 - Staff can confirm any current proposal, in any order, but can't pick blades by hand. A released set keeps its place in line. Buyers don't see proposals.
+- Each set is confirmed and shipped by itself, even if its order has several.
+- A reserved set that's outside a tightened spread stays reserved, is marked, and can't be shipped until the spread is widened again. Staff can release it.
