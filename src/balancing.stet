@@ -394,6 +394,7 @@ proof fn neighbors_are_best(trading: Trading, set: Size, choices: [Size]) {
     prove i < j < k
     prove choices[i + 1] <= b and choices[i + 2] <= c
     prove is_as_good(sorted, none, choices[i..i + 3], [a, b, c])
+
     // And those neighbors were tried, and were no better than the set's own blades.
     prove is_as_good(sorted, none, shares[set], choices[i..i + 3])
   }
