@@ -39,6 +39,50 @@ fn without(stock: [Kg], positions: [Int]) -> List<Kg> {
   rest
 }
 
+// Where a sweep has got to: a bit for each range that has a blade, and the trio that it has begun.
+data Sweep { filled: u32 = 0, lightest: Kg = 0, begun: Int = 0 }
+
+// Gives the same answer as `most_trios`, for a yard that's too large for that. It goes up from the
+// lightest blade and tries each as a spare, in a trio, and for the range that ends soonest. Unlike
+// `arrange`, it never has to decide which is best.
+pub fn most_trios_by_sweep(stock: [Kg], unsorted: [WeightRange], allowed: Kg) -> Int {
+  ranges = unsorted.sorted_by(range => range.high)
+  var reached = Map<Sweep, Int>()
+  reached[Sweep {}] = 0
+  for weight in stock.sorted() {
+    var next = Map<Sweep, Int>()
+    for sweep, trios in reached {
+      for (way, made) in sweep.ways_to_use(weight, ranges, allowed) {
+        next[way] = max(next.get(way) else 0, trios + made)
+      }
+    }
+
+    reached = next
+  }
+
+  reached.get(Sweep { filled: (1 << ranges.size) - 1 }) else -1
+}
+
+// Each comes with the number of trios that it finishes.
+fn Sweep.ways_to_use(self, weight: Kg, ranges: [WeightRange], allowed: Kg) -> List<(Sweep, Int)> {
+  if @begun > 0 and weight - @lightest > allowed { return [] }
+  var ways: List<(Sweep, Int)> = [(self, 0)]
+  ways.push(match @begun {
+    0 => (Sweep { ..self, lightest: weight, begun: 1 }, 0)
+    1 => (Sweep { ..self, begun: 2 }, 0)
+    else => (Sweep { filled: @filled }, 1)
+  })
+
+  for i, range in ranges {
+    if (@filled >> i) & 1 == 1 or weight < range.low { continue }
+    if weight > range.high { return [] }
+    ways.push((Sweep { ..self, filled: @filled | (1 << i) }, 0))
+    break
+  }
+
+  ways
+}
+
 test "it makes as many trios as trying every way does" (
   offsets: List<Offset>,
   wanted: List<(Offset, Offset)>,
@@ -51,7 +95,9 @@ test "it makes as many trios as trying every way does" (
 
   allowed: Spread = each(0, 0.2, 0.4)
   found = arrange(stock, ranges, allowed, 99)
-  expect (found.map(it => Int(it.trios.size)) else -1) == most_trios(stock, ranges, allowed)
+  most = most_trios(stock, ranges, allowed)
+  expect (found.map(it => Int(it.trios.size)) else -1) == most
+  expect most_trios_by_sweep(stock, ranges, allowed) == most
 
   Arrangement { singles, trios } = found else return
   for i, blade in singles { expect ranges[i].has(stock[blade]) }

@@ -1,5 +1,5 @@
 import random
-import ./arranging { Offset, most_trios, weight_at }
+import ./arranging { Offset, most_trios, most_trios_by_sweep, weight_at }
 
 // A yard small enough to solve by trying everything.
 pub data SmallYard { offsets: List<Offset>, orders: List<(Offset, Gap)?>, gap: Gap }
@@ -85,23 +85,42 @@ test "a set doesn't get a closer blade that's the only one to fit another" {
   expect proposed([10_000, 10_020], queue) == ["10,000", "10,020"]
 }
 
-fn can_fill(stock: [Weighed], queue: [Pair?], allowed: Spread) -> Bool {
+pub fn can_fill(
+  stock: [Weighed],
+  queue: [Pair?],
+  allowed: Spread,
+  count_trios: fn([Kg], [WeightRange], Kg) -> Int,
+) -> Bool {
   var ranges = List<WeightRange>()
   for pair in queue.filter_map(it => it) {
     ranges.push(pair.third_blade(allowed) else return false)
   }
 
-  most_trios(stock.map(blade => Kg(blade.weight)), ranges, allowed) >= queue.size - ranges.size
+  count_trios(stock.map(blade => Kg(blade.weight)), ranges, allowed) >= queue.size - ranges.size
 }
 
-test "a set waits only if there's no way to fill it along with the older ones" (yard: SmallYard) {
-  proposals = propose(yard.stock(), yard.queue(), yard.allowed())
+fn expect_oldest_first(
+  stock: [Weighed],
+  queue: [Pair?],
+  allowed: Spread,
+  count_trios: fn([Kg], [WeightRange], Kg) -> Int,
+) {
+  proposals = propose(stock, queue, allowed)
   var filled = List<Pair?>()
-  for i, pair in yard.queue() {
-    is_possible = can_fill(yard.stock(), filled + [pair], yard.allowed())
+  for i, pair in queue {
+    is_possible = can_fill(stock, filled + [pair], allowed, count_trios)
     expect proposals[i].is_empty() != is_possible
     if is_possible { filled.push(pair) }
   }
+}
+
+test "a set waits only if there's no way to fill it along with the older ones" (yard: SmallYard) {
+  expect_oldest_first(yard.stock(), yard.queue(), yard.allowed(), most_trios)
+}
+
+test "the oldest sets come first in a yard of up to 60 blades and 24 sets" (seed: Int) {
+  yard = BusyYard(seed, width: each(12, 1_000))
+  expect_oldest_first(yard.stock, yard.queue, yard.allowed, most_trios_by_sweep)
 }
 
 test "each proposed blade is in stock, and is proposed once" (yard: SmallYard) {
@@ -114,9 +133,9 @@ test "each proposed blade is in stock, and is proposed once" (yard: SmallYard) {
 
 // A yard with enough sets to get in each other's way. Its weights lie within `width` tenths of a
 // kilogram, so a narrow one is full of ties.
-data BusyYard { stock: List<Weighed>, queue: List<Pair?>, allowed: Spread }
+pub data BusyYard { stock: List<Weighed>, queue: List<Pair?>, allowed: Spread }
 
-fn BusyYard.new(seed: Int, width: Int) -> BusyYard {
+pub fn BusyYard.new(seed: Int, width: Int) -> BusyYard {
   var rng = random.new(seed), stock = List<Kg>(), queue = List<Pair?>()
   gap = width / rng.between(2, 8)
   for _ in 0..rng.between(5, 60) { stock.push(weight_at(rng.below(width))) }
@@ -130,7 +149,7 @@ fn BusyYard.new(seed: Int, width: Int) -> BusyYard {
   BusyYard { stock: stock_of(stock), queue, allowed: Kg.units(gap) }
 }
 
-fn BusyYard.proposals(self) -> List<List<Weighed>> { propose(@stock, @queue, @allowed) }
+pub fn BusyYard.proposals(self) -> List<List<Weighed>> { propose(@stock, @queue, @allowed) }
 
 // This is worked out here, so that it shares no mistake with the matching.
 fn spread_with(pair: Pair?, blades: [Weighed]) -> Kg {

@@ -1,5 +1,5 @@
-import ./arranging { weight_at }
-import ./matching { SmallYard, kept, stock_of }
+import ./arranging { most_trios_by_sweep, weight_at }
+import ./matching { BusyYard, SmallYard, can_fill, kept, stock_of }
 
 fn last_outlook(amounts: [Kg], queue: [Pair?]) -> Outlook {
   copy outlooks(stock_of(amounts), queue, 20)[queue.size - 1]
@@ -56,4 +56,28 @@ test "making what a set is short of completes it, or an older one" (yard: SmallY
       }
     }
   }
+}
+
+test "a full set's ranges have just the weights that would fill it, among up to 60 blades" (
+  seed: Int,
+) {
+  yard = BusyYard(seed, width: each(12, 60))
+  queue = yard.queue + List<Pair?>.filled(21, none)  // so that a full set has to wait
+  var filled = List<Pair?>()
+  for i, outlook in outlooks(yard.stock, queue, yard.allowed) {
+    if outlook is :proposed(_) { filled.push(queue[i]) }
+    if outlook is :proposed(_) or queue[i] is not none { continue }
+
+    ranges: List<WeightRange> = if outlook is :short(:one_more(shown)) { shown } else { [] }
+    ends = ranges.flat_map(range => [range.low - 0.1, range.low, range.high, range.high + 0.1])
+    for weight in ends + List.filled_by(13, step => weight_at(step * 7 - 12)) {
+      stock = yard.stock + [Weighed { serial: "NEW", weight }]
+      expect ranges.any(range => range.has(weight))
+        == can_fill(stock, filled + [none], yard.allowed, most_trios_by_sweep)
+    }
+
+    return
+  }
+
+  expect false
 }
