@@ -3,6 +3,8 @@
 //
 // It works up from the lightest blade, and makes each trio from the lightest blades that the
 // replacements can do without. That never costs a later trio, which can only use heavier ones.
+part proofs/arranging
+
 import ../share/rotors { WeightRange }
 import ../share/weights { Kg, Spread }
 
@@ -16,11 +18,25 @@ pub fn arrange(
   allowed: Spread,
   max_trios: Int,
 ) -> Arrangement? {
+  proved require is_ascending(sorted) and every weight in sorted { weight <= 1_000_000 }
+  proved require every range in ranges { range.low <= range.high }
+  claim never panics
+  claim if ranges.is_empty() { result is not none }
+  claim if result is some(found) { Plan.of(found).works(sorted, ranges, allowed) }
+
   windows = windows_for(sorted, ranges)
   is_in_trio = List.filled(sorted.size, false)
   var picking = Picking { singles: try fit_singles(windows, is_in_trio), is_in_trio }
   var trios = List<List<Size>>()
   for first in 0..sorted.size {
+    invariant picking.suits(windows) and picking.is_in_trio.size == sorted.size
+    invariant every trio in trios { is_trio(trio, sorted, allowed) }
+    invariant every trio in trios {
+      every blade in trio { picking.is_in_trio[blade] }
+    }
+
+    invariant are_apart(trios)
+
     if trios.size >= max_trios { break }
     end = sorted.partition_point(weight => weight <= sorted[first] + allowed)
     if picking.take_trio(windows, first, end) is some(trio) { trios.push(trio) }
@@ -34,6 +50,10 @@ data Window { replacement: Size, start: Size, end: Size }
 
 // Those that end soonest come first, since they have the least choice.
 fn windows_for(sorted: [Kg], ranges: [WeightRange]) -> List<Window> {
+  proved require is_ascending(sorted)
+  proved require every range in ranges { range.low <= range.high }
+  claim are_in_order(result, sorted.size) and stand_for(result, sorted, ranges)
+
   windows = List.filled_by(ranges.size, replacement => Window {
     replacement,
     start: sorted.partition_point(weight => weight < ranges[replacement].low),
@@ -44,8 +64,27 @@ fn windows_for(sorted: [Kg], ranges: [WeightRange]) -> List<Window> {
 }
 
 fn fit_singles(windows: [Window], take is_taken: List<Bool>) -> List<Size>? {
+  proved require are_in_order(windows, is_taken.size)
+  claim if result is some(singles) { are_seated(singles, windows, old is_taken) }
+
   var singles = List.filled(windows.size, Size(0))
-  for window in windows {
+  for done, window in windows {
+    invariant singles.size == windows.size and is_taken.size == (old is_taken).size
+    invariant every blade in 0..is_taken.size {
+      if (old is_taken)[blade] { is_taken[blade] }
+    }
+
+    invariant every i in 0..done {
+      spec blade = singles[windows[i].replacement]
+      windows[i].start <= blade < windows[i].end and is_taken[blade] and not (old is_taken)[blade]
+    }
+
+    invariant every j in 0..done {
+      every i in 0..j {
+        singles[windows[i].replacement] != singles[windows[j].replacement]
+      }
+    }
+
     blade = window.start + try is_taken[window.start..window.end].find(false)
     is_taken[blade] = true
     singles[window.replacement] = blade
@@ -59,19 +98,49 @@ type Picking { is_in_trio: List<Bool>, singles: List<Size> }
 
 // Takes `first` and the next two blades before `end` that can be spared, or else takes nothing.
 fn Picking.take_trio(edit self, windows: [Window], first: Size, end: Size) -> List<Size>? {
+  proved require @suits(windows) and first < @is_in_trio.size and end <= @is_in_trio.size
+  claim @suits(windows) and @is_in_trio.size == old @is_in_trio.size
+  claim if result is none { @is_in_trio == old @is_in_trio }
+  claim if result is some(trio) {
+    trio.size == 3
+      and first == trio[0] < trio[1] < trio[2] < end
+      and adds(trio, old @is_in_trio, @is_in_trio)
+  }
+
   if end - first < 3 or not @take_blade(windows, first) { return none }
   var trio: List<Size> = [first]
   for blade in first + 1..end {
+    invariant @suits(windows) and adds(trio, old @is_in_trio, @is_in_trio)
+    invariant 1 <= trio.size <= 2 and trio[0] == first and trio[trio.size - 1] < blade
+    invariant trio.size == 1 or first < trio[1]
+
     if @take_blade(windows, blade) { trio.push(blade) }
     if trio.size == 3 { return trio }
   }
 
-  for blade in trio { @is_in_trio[blade] = false }
+  spec singles = @singles
+  for done, blade in trio {
+    invariant @singles == singles and @is_in_trio.size == old @is_in_trio.size
+    invariant every at in 0..@is_in_trio.size {
+      @is_in_trio[at] == ((old @is_in_trio)[at] or trio[done..].has(at))
+    }
+
+    @is_in_trio[blade] = false
+  }
+
   none
 }
 
 // Takes a blade if it's free, or if the replacements can be given others without it.
 fn Picking.take_blade(edit self, windows: [Window], blade: Size) -> Bool {
+  proved require @suits(windows) and blade < @is_in_trio.size
+  claim @suits(windows)
+  claim if result {
+    adds([blade], old @is_in_trio, @is_in_trio)
+  } else {
+    @is_in_trio == old @is_in_trio
+  }
+
   if @is_in_trio[blade] { return false }
   @is_in_trio[blade] = true
   if not @singles.has(blade) { return true }
@@ -81,4 +150,52 @@ fn Picking.take_blade(edit self, windows: [Window], blade: Size) -> Bool {
   }
 
   @is_in_trio[blade]
+}
+
+// ## What the claims mean
+
+// An Arrangement that a proof has thought of.
+pub spec data Plan { singles: List<Int>, trios: List<List<Int>> }
+
+pub spec fn Plan.of(found: Arrangement) -> Plan {
+  Plan { singles: found.singles, trios: found.trios }
+}
+
+// Each replacement has a blade in its range, each trio matches, and no blade is used twice.
+pub spec fn Plan.works(self, weights: [Kg], ranges: [WeightRange], allowed: Kg) -> Bool {
+  @singles.size == ranges.size
+    and (every i, blade in @singles {
+      0 <= blade < weights.size and ranges[i].low <= weights[blade] <= ranges[i].high
+    })
+    and (every trio in @trios { is_trio(trio, weights, allowed) })
+    and @singles.all_distinct(blade => blade)
+    and (every trio in @trios {
+      every blade in trio { not @singles.has(blade) }
+    })
+    and are_apart(@trios)
+}
+
+pub spec fn is_trio(trio: [Int], weights: [Kg], allowed: Kg) -> Bool {
+  trio.size == 3
+    and trio[0] != trio[1]
+    and trio[1] != trio[2]
+    and trio[0] != trio[2]
+    and (every blade in trio { 0 <= blade < weights.size })
+    and every heavier in trio {
+      every lighter in trio { weights[heavier] - weights[lighter] <= allowed }
+    }
+}
+
+pub spec fn are_apart(shares: [List<Int>]) -> Bool {
+  every i in 0..shares.size {
+    every j in 0..shares.size {
+      every blade in shares[i] { i == j or not shares[j].has(blade) }
+    }
+  }
+}
+
+pub spec fn is_ascending(weights: [Kg]) -> Bool {
+  every j in 0..weights.size {
+    every i in 0..j { weights[i] <= weights[j] }
+  }
 }

@@ -6,6 +6,7 @@
 // smaller, so the trading ends. Another board, which no one trade leads to, may still be better.
 import ../share/rotors { Pair }
 import ../share/weights { Kg, Weight }
+import ./arranging { is_ascending }
 
 // Each share has all the blades that its set needs, or none, and no blade is in two of them.
 pub fn balance(
@@ -14,7 +15,10 @@ pub fn balance(
   take shares: List<List<Size>>,
 ) -> List<List<Size>> {
   proved require is_ascending(sorted)
+  proved require can_start(sorted, queue, shares)
   require shares.size == queue.size
+  claim never panics
+  claim terminates
   claim result.size == queue.size
 
   // The same sets have a share, none is a looser match than it was, and no blade is given twice.
@@ -24,7 +28,7 @@ pub fn balance(
 
   claim every set in 0..queue.size {
     is_share(queue[set], result[set])
-      and every blade in result[set] { is_open_to(result, set, blade) }
+      and every blade in result[set] { blade < sorted.size and is_open_to(result, set, blade) }
   }
 
   // No choice from a set's own blades and the spare ones is closer, or as close and lighter.
@@ -49,6 +53,9 @@ pub fn balance(
   while trading.trade_with_spares(turns) or trading.exchange_between_sets() {
     invariant trading.is_no_worse_than(first)
     invariant every set in 0..queue.size { turns.has(set) }
+    invariant every set in turns { set < queue.size }
+    invariant direction == 1 or direction == -1
+    decreases trading.cost()
 
     // The oldest set had the first pick. A blade that's given back tends to suit the next set up or
     // down in weight, so going that way settles a whole chain of them in one round.
@@ -72,13 +79,25 @@ type Trading { sorted: [Weight], queue: [Pair?], shares: List<List<Size>>, holde
 
 fn Trading.new(sorted: [Weight], queue: [Pair?], take shares: List<List<Size>>) -> Trading {
   proved require is_ascending(sorted)
+  proved require can_start(sorted, queue, shares)
   require shares.size == queue.size
+  claim never panics
   claim identical(result.shares, old shares) and result.sorted == sorted and result.queue == queue
 
   var holders = List<Size?>.filled(sorted.size, none)
   for set, share in shares {
+    invariant every blade, holder in holders {
+      if holder is some(owner) { owner < set and shares[owner].has(blade) }
+    }
+
     if not is_share(queue[set], share) { panic("a set has all of its blades or none") }
-    for blade in share {
+    for done, blade in share {
+      invariant every at, holder in holders {
+        if holder is some(owner) {
+          (owner < set and shares[owner].has(at)) or (owner == set and share[..done].has(at))
+        }
+      }
+
       if holders[blade] is not none { panic("a blade is in one share") }
       holders[blade] = set
     }
@@ -90,12 +109,16 @@ fn Trading.new(sorted: [Weight], queue: [Pair?], take shares: List<List<Size>>) 
 // Gives each set a turn, and says whether any traded. What one gives back may suit another that has
 // had its turn.
 fn Trading.trade_with_spares(edit self, turns: [Size]) -> Bool {
+  proved require every set in turns { set < @shares.size }
+  claim never panics
+  claim @cost() + Int(result) <= old @cost()
   claim @is_no_worse_than(old self)
   claim result or identical(self, old self)
   claim result or every set in turns { has_best_choice(@sorted, @queue[set], @shares, set) }
 
   var has_traded = false
   for turn, set in turns {
+    invariant @cost() + Int(has_traded) <= old @cost()
     invariant has_traded
       or every done in turns[..turn] { has_best_choice(@sorted, @queue[done], @shares, done) }
 
@@ -109,11 +132,12 @@ fn Trading.trade_with_spares(edit self, turns: [Size]) -> Bool {
 
 fn Trading.replace_share(edit self, set: Size, take share: List<Size>) {
   proved require set < @shares.size and @may_have(set, share)
-  claim @is_no_worse_than(old self)
+  claim @is_no_worse_than(old self) and @cost() < old @cost()
 
   for blade in @shares[set] { @holders[blade] = none }
   for blade in share { @holders[blade] = set }
   @shares[set] = share
+  proof costs_less(self, old self, set)
 }
 
 // The best choice from a set's own blades and the spare ones, unless it has as good already. In a
@@ -127,6 +151,7 @@ fn Trading.better_share(self, set: Size) -> List<Size>? {
   var best = rank(@sorted, pair, @shares[set]), better: List<Size>? = none
   for start in 0..choices.size - count + 1 {
     invariant best.0 <= spread_for(@sorted, pair, @shares[set])
+    invariant best <= rank(@sorted, pair, @shares[set])
     invariant if better is some(share) { @may_have(set, share) }
     invariant if better is none {
       best == rank(@sorted, pair, @shares[set]) and every at in 0..start {
@@ -179,6 +204,8 @@ fn Trading.choices(self, set: Size) -> List<Size> {
 
 // Makes each exchange that it finds would bring both rotors closer, and says whether it found any.
 fn Trading.exchange_between_sets(edit self) -> Bool {
+  claim never panics
+  claim @cost() + Int(result) <= old @cost()
   claim @is_no_worse_than(old self)
   claim result or identical(self, old self)
   claim result or every light in 0..@sorted.size {
@@ -187,6 +214,7 @@ fn Trading.exchange_between_sets(edit self) -> Bool {
 
   var has_traded = false
   for light in 0..@sorted.size {
+    invariant @cost() + Int(has_traded) <= old @cost()
     invariant has_traded or every done in 0..light {
       every heavy in done + 1..@sorted.size { not @are_crossed(done, heavy) }
     }
@@ -200,12 +228,14 @@ fn Trading.exchange_between_sets(edit self) -> Bool {
 // Tries one blade against the heavier ones, on behalf of whichever set has it at the time.
 fn Trading.exchange_for_heavier(edit self, light: Size) -> Bool {
   proved require light < @sorted.size
+  claim @cost() + Int(result) <= old @cost()
   claim @is_no_worse_than(old self)
   claim result or identical(self, old self)
   claim result or every heavy in light + 1..@sorted.size { not @are_crossed(light, heavy) }
 
   var has_traded = false
   for heavy in light + 1..@sorted.size {
+    invariant @cost() + Int(has_traded) <= old @cost()
     invariant has_traded or every done in light + 1..heavy { not @are_crossed(light, done) }
 
     set = @holders[light] else break
@@ -234,12 +264,13 @@ fn Trading.exchange(edit self, set: Size, ours: Size, other: Size, theirs: Size)
   proved require ours < @sorted.size and theirs < @sorted.size
   proved require @holders[ours] == set and @holders[theirs] == other
   proved require @are_crossed(ours, theirs)
-  claim @is_no_worse_than(old self)
+  claim @is_no_worse_than(old self) and @cost() < old @cost()
 
   @shares[set] = @shares[set].map(blade => if blade == ours { theirs } else { blade })
   @shares[other] = @shares[other].map(blade => if blade == theirs { ours } else { blade })
   @holders[ours] = other
   @holders[theirs] = set
+  proof costs_less(self, old self, set)
 }
 
 // Less is better: first the rotor's spread, and then the weight of its new blades.
@@ -270,9 +301,10 @@ fn is_share(pair: Pair?, share: [Size]) -> Bool {
 
 // ## What the claims mean
 
-spec fn is_ascending(weights: [Weight]) -> Bool {
-  every j in 0..weights.size {
-    every i in 0..j { weights[i] <= weights[j] }
+spec fn can_start(sorted: [Weight], queue: [Pair?], shares: [List<Size>]) -> Bool {
+  shares.size == queue.size and every set in 0..queue.size {
+    is_share(queue[set], shares[set])
+      and every blade in shares[set] { blade < sorted.size and is_open_to(shares, set, blade) }
   }
 }
 
@@ -339,12 +371,50 @@ spec fn Trading.is_no_worse_than(self, before: Trading) -> Bool {
     }
 }
 
+// Each trade lowers this. A tenth of spread counts for more than any three blades can weigh.
+spec fn Trading.cost(self) -> Int {
+  opaque
+
+  claim result >= 0
+
+  range_list(0, @shares.size).sum(set => @cost_of(set))
+}
+
+spec fn Trading.cost_of(self, set: Int) -> Int {
+  claim result >= 0
+
+  if 0 <= set < @shares.size { share_cost(@sorted, @queue[set], @shares[set]) } else { 0 }
+}
+
+spec fn share_cost(sorted: [Weight], pair: Pair?, share: [Size]) -> Int {
+  if share.is_empty() {
+    0
+  } else {
+    spread_for(sorted, pair, share).units * 20_000_000 + total(sorted, share)
+  }
+}
+
+proof fn costs_less(now: Trading, before: Trading, gainer: Size) {
+  require now.shares.size == before.shares.size and gainer < now.shares.size
+  require every set in 0..now.shares.size {
+    now.cost_of(set) + Int(set == gainer) <= before.cost_of(set)
+  }
+
+  claim now.cost() < before.cost()
+
+  prove every n in 0..=now.shares.size {
+    range_list(0, n).sum(set => now.cost_of(set)) + Int(gainer < n)
+      <= range_list(0, n).sum(set => before.cost_of(set))
+  }
+}
+
 spec fn Trading.may_take(self, set: Size, blade: Int) -> Bool {
   0 <= blade < @holders.size and (@holders[blade] is none or @holders[blade] == set)
 }
 
 spec fn Trading.may_have(self, set: Size, share: [Size]) -> Bool {
   is_no_looser(@sorted, @queue[set], share, @shares[set])
+    and share_cost(@sorted, @queue[set], share) < share_cost(@sorted, @queue[set], @shares[set])
     and is_share(@queue[set], share)
     and every blade in share { @may_take(set, blade) }
 }

@@ -3,14 +3,18 @@
 // A queue lists those sets from the oldest. Each is the pair to match, or none for a full set. An
 // older set has first call on the stock, but not on particular blades: if others would do for it,
 // it leaves the ones that a younger set needs.
+part proofs/matching
+
 import ../share/rotors { Pair, Weighed, WeightRange, completes }
 import ../share/weights { Kg, Spread }
-import ./arranging { Arrangement, arrange }
+import ./arranging { Arrangement, Plan, are_apart, arrange, is_ascending, is_trio }
 import ./balancing { balance }
 
 // Gives each set its blades, or an empty list if it has to wait.
 pub fn propose(stock: [Weighed], queue: [Pair?], allowed: Spread) -> List<List<Weighed>> {
   // A proposed rotor has three blades, and none outweighs another by more than is allowed.
+  claim never panics
+  claim terminates
   claim result.size == queue.size
   claim every i in 0..queue.size {
     result[i].is_empty() or completes(queue[i], result[i], allowed)
@@ -34,10 +38,16 @@ pub fn propose(stock: [Weighed], queue: [Pair?], allowed: Spread) -> List<List<W
 
 // Gives each set the positions of blades that would do for it, or none of them.
 fn share_out(sorted: [Kg], queue: [Pair?], allowed: Spread) -> List<List<Size>> {
+  proved require is_ascending(sorted) and every weight in sorted { weight <= 500_000 }
+  claim are_shares(result, sorted, queue, allowed)
+
   max_trios = queue.count(pair => pair is none)
   var best = arrange(sorted, [], allowed, max_trios) else panic("there's no replacement to fail")
   var ranges = List<WeightRange>(), replacements = List<Size>(), full_sets = List<Size>()
   for place, pair in queue {
+    invariant are_places(replacements, full_sets, ranges, queue[..place], allowed)
+    invariant Plan.of(best).works(sorted, ranges, allowed) and full_sets.size <= best.trios.size
+
     if pair is some(kept) {
       range = kept.third_blade(allowed) else continue
       tried = arrange(sorted, copy ranges + [range], allowed, max_trios) else continue
@@ -51,7 +61,30 @@ fn share_out(sorted: [Kg], queue: [Pair?], allowed: Spread) -> List<List<Size>> 
   }
 
   var shares = List.filled(queue.size, List<Size>())
-  for i, place in replacements { shares[place] = [best.singles[i]] }
-  for i, place in full_sets { shares[place] = best.trios[i] }
+  for i, place in replacements {
+    invariant shares.size == queue.size
+    invariant every done in 0..i { shares[replacements[done]] == [best.singles[done]] }
+    invariant every set in 0..queue.size { shares[set].is_empty() or replacements[..i].has(set) }
+
+    shares[place] = [best.singles[i]]
+  }
+
+  for i, place in full_sets {
+    invariant is_handed_out(shares, Plan.of(best), replacements, full_sets[..i])
+      and shares.size == queue.size
+
+    shares[place] = best.trios[i]
+  }
+
+  proof plan_gives_shares(
+    shares,
+    Plan.of(best),
+    replacements,
+    full_sets,
+    ranges,
+    sorted,
+    queue,
+    allowed,
+  )
   shares
 }

@@ -49,6 +49,10 @@ fn Queue.proposals(self) -> Map<SetKey, List<Weighed>> {
 
 // The order numbers of the sets that have a proposal now, and had none in `earlier`.
 pub fn Queue.completed_since(self, earlier: Queue) -> List<Int> {
+  proved require @keys.size == @pairs.size and earlier.keys.size == earlier.pairs.size
+  claim never panics
+  claim terminates
+
   had_one = earlier.proposals()
   @proposals().keys().filter(key => not had_one.has(key)).map(key => key.0)
 }

@@ -1,7 +1,7 @@
 // Works out what the factory would have to make for a set that has no proposal.
 import ../share/rotors { Pair, Weighed, WeightRange }
 import ../share/weights { Kg, Spread }
-import ./arranging { arrange }
+import ./arranging { arrange, is_ascending }
 import ./matching
 
 pub type Shortfall =
@@ -15,6 +15,9 @@ pub type Outlook = proposed(List<Weighed>) | short(Shortfall)
 
 // Gives each set in the queue its proposal, or else what it's short of.
 pub fn outlooks(stock: [Weighed], queue: [Pair?], allowed: Spread) -> List<Outlook> {
+  claim never panics
+  claim terminates
+
   proposals = matching.propose(stock, queue, allowed)
   var found = List<Outlook>(), is_full_set_waiting = false
   for i, pair in queue {
@@ -64,13 +67,20 @@ fn for_full_set(
   :two_more(WeightRange { low: middle - half, high: middle + half })
 }
 
-fn sorted_weights(blades: [Weighed]) -> List<Kg> { blades.map(blade => Kg(blade.weight)).sorted() }
+fn sorted_weights(blades: [Weighed]) -> List<Kg> {
+  claim is_ascending(result) and every weight in result { 0 < weight <= 500_000 }
+
+  blades.map(blade => Kg(blade.weight)).sorted()
+}
 
 // The replacements and the number of full sets that a stock has to fill.
 type Goal { ranges: List<WeightRange>, trios: Int, allowed: Spread }
+  claim every range in @ranges { -50_000 <= range.low <= range.high <= 550_000 }
 
 // Every weight at which one more blade would meet the goal.
 fn Goal.completing_weights(self, sorted: [Kg]) -> List<WeightRange> {
+  proved require is_ascending(sorted) and every weight in sorted { 0 < weight <= 500_000 }
+
   edges = @edges(sorted)
   var found = List<WeightRange>()
   for i in 1..edges.size {
@@ -89,11 +99,17 @@ fn Goal.completing_weights(self, sorted: [Kg]) -> List<WeightRange> {
 // The weights at which a new blade starts or stops matching another, or a pair. Between two of
 // them every weight does as well as any other, so only one has to be tried.
 fn Goal.edges(self, sorted: [Kg]) -> List<Kg> {
+  proved require every weight in sorted { 0 < weight <= 500_000 }
+  claim every edge in result { -50_000 <= edge <= 1_000_000 }
+
   reaches = sorted.map(weight => WeightRange { low: weight - @allowed, high: weight + @allowed })
   (reaches + @ranges).flat_map(range => [range.low, range.high + 0.1]).sorted()
 }
 
 fn Goal.is_met_with(self, sorted: [Kg], extra: Kg) -> Bool {
+  proved require is_ascending(sorted) and every weight in sorted { 0 < weight <= 500_000 }
+  proved require extra <= 1_000_000
+
   var stock: List<Kg> = sorted
   stock.insert(sorted.partition_point(weight => weight < extra), extra)
   arrange(stock, @ranges, @allowed, @trios)?.trios.size == @trios
