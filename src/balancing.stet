@@ -35,17 +35,7 @@ pub fn balance(
   claim every set in 0..queue.size { has_best_choice(sorted, queue[set], result, set) }
 
   // No two sets would both be closer for exchanging a blade.
-  claim every set in 0..queue.size {
-    every other in 0..queue.size {
-      every ours in result[set] {
-        every theirs in result[other] {
-          set == other
-            or not would_gain(sorted, queue[set], result[set], ours, theirs)
-            or not would_gain(sorted, queue[other], result[other], theirs, ours)
-        }
-      }
-    }
-  }
+  claim are_uncrossed(sorted, queue, result)
 
   var trading = Trading(sorted, queue, shares)
   spec first = trading
@@ -290,7 +280,7 @@ fn mates(sorted: [Weight], pair: Pair?, share: [Size], blade: Size) -> Pair {
   }
 }
 
-fn is_share(pair: Pair?, share: [Size]) -> Bool {
+pub fn is_share(pair: Pair?, share: [Size]) -> Bool {
   match share {
     [] => true
     [_] => pair is not none
@@ -309,11 +299,11 @@ spec fn can_start(sorted: [Weight], queue: [Pair?], shares: [List<Size>]) -> Boo
 }
 
 // The blade is this set's own, or spare.
-spec fn is_open_to(shares: [List<Size>], set: Int, blade: Size) -> Bool {
+pub spec fn is_open_to(shares: [List<Size>], set: Int, blade: Size) -> Bool {
   every other in 0..shares.size { other == set or not shares[other].has(blade) }
 }
 
-spec fn spread_for(sorted: [Weight], pair: Pair?, blades: [Size]) -> Kg {
+pub spec fn spread_for(sorted: [Weight], pair: Pair?, blades: [Size]) -> Kg {
   match pair {
     some(kept) => span(kept.first, kept.second, sorted[blades[0]])
     none => span(sorted[blades[0]], sorted[blades[1]], sorted[blades[2]])
@@ -322,24 +312,38 @@ spec fn spread_for(sorted: [Weight], pair: Pair?, blades: [Size]) -> Kg {
 
 spec fn span(a: Kg, b: Kg, c: Kg) -> Kg { max(a, max(b, c)) - min(a, min(b, c)) }
 
-spec fn is_no_looser(sorted: [Weight], pair: Pair?, now: [Size], before: [Size]) -> Bool {
+pub spec fn is_no_looser(sorted: [Weight], pair: Pair?, now: [Size], before: [Size]) -> Bool {
   now.size == before.size
     and (now.is_empty() or spread_for(sorted, pair, now) <= spread_for(sorted, pair, before))
 }
 
-spec fn would_gain(sorted: [Weight], pair: Pair?, own: [Size], given: Size, taken: Size) -> Bool {
+pub spec fn would_gain(sorted: [Weight], pair: Pair?, own: [Size], given: Size, taken: Size) -> Bool {
   exchanged = own.map(blade => if blade == given { taken } else { blade })
   spread_for(sorted, pair, exchanged) < spread_for(sorted, pair, own)
 }
 
-spec fn total(sorted: [Weight], blades: [Size]) -> Int { blades.sum(blade => sorted[blade].units) }
+pub spec fn are_uncrossed(sorted: [Weight], queue: [Pair?], shares: [List<Size>]) -> Bool {
+  every set in 0..queue.size {
+    every other in 0..queue.size {
+      every ours in shares[set] {
+        every theirs in shares[other] {
+          set == other
+            or not would_gain(sorted, queue[set], shares[set], ours, theirs)
+            or not would_gain(sorted, queue[other], shares[other], theirs, ours)
+        }
+      }
+    }
+  }
+}
 
-spec fn is_as_good(sorted: [Weight], pair: Pair?, own: [Size], choice: [Size]) -> Bool {
+pub spec fn total(sorted: [Weight], blades: [Size]) -> Int { blades.sum(blade => sorted[blade].units) }
+
+pub spec fn is_as_good(sorted: [Weight], pair: Pair?, own: [Size], choice: [Size]) -> Bool {
   (offered, possible) = (spread_for(sorted, pair, own), spread_for(sorted, pair, choice))
   offered < possible or (offered == possible and total(sorted, own) <= total(sorted, choice))
 }
 
-spec fn has_best_choice(sorted: [Weight], pair: Pair?, shares: [List<Size>], set: Int) -> Bool {
+pub spec fn has_best_choice(sorted: [Weight], pair: Pair?, shares: [List<Size>], set: Int) -> Bool {
   if shares[set].is_empty() { return true }
   if pair is not none {
     return every a in 0..sorted.size {

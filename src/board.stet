@@ -3,11 +3,12 @@ import server/backend { User }
 import ../share/rotors { Pair, Weighed }
 import ./access
 import ./account
+import ./fairness { is_fair }
 import ./models { Details }
-import ./queue { Queue }
+import ./queue { Queue, is_line_for, is_stock_of }
 import ./sets { ShownSet }
 import ./shortfalls { Outlook }
-import ./state { State }
+import ./state { SetKey, State }
 
 pub data Customer { site: Text, buyer: Text, note: Text, placed_at: Moment }
 pub data QueuedSet { number: Int, position: Int, customer: Customer, pair: Pair?, outlook: Outlook }
@@ -15,12 +16,41 @@ pub data QueuedSet { number: Int, position: Int, customer: Customer, pair: Pair?
 // `stock` goes from the lightest blade, and `queue` from the oldest set.
 pub data Board { model: Details, stock: List<Weighed>, queue: List<QueuedSet> }
 
+spec fn Board.keys(self) -> List<SetKey> { @queue.map(set => (set.number, set.position)) }
+spec fn Board.pairs(self) -> List<Pair?> { @queue.map(set => set.pair) }
+spec fn Board.proposals(self) -> List<List<Weighed>> { @queue.map(set => set.outlook.blades()) }
+
 export query for_model(user: User, db: State, id: Text) -> Board {
+  // It has the model's whole stock and whole line, with the weights and the spread that are saved.
+  claim if succeeds {
+    is_stock_of(result.stock, db, id) and is_line_for(result.keys(), db, id)
+  }
+
+  claim if succeeds { db.models.row(id)?.spread == result.model.spread }
+  claim if succeeds {
+    every set in result.queue {
+      db.sets.row((set.number, set.position)) is some(saved) and identical(saved.pair, set.pair)
+    }
+  }
+
+  // Its proposals follow the rules.
+  claim if succeeds {
+    is_fair(result.proposals(), result.stock, result.pairs(), result.model.spread)
+  }
+
   access.check_staff(user)
   model = Details(access.model(db, id))
   waiting = Queue(db, id)
   var board = Board { model, stock: waiting.stock.sorted_by(blade => blade.weight), queue: [] }
-  for i, outlook in shortfalls.outlooks(waiting.stock, waiting.pairs, waiting.allowed) {
+  outlooks = shortfalls.outlooks(waiting.stock, waiting.pairs, waiting.allowed)
+  for i, outlook in outlooks {
+    invariant board.queue.size == i
+    invariant every done, set in board.queue {
+      (set.number, set.position) == waiting.keys[done]
+        and identical(set.pair, waiting.pairs[done])
+        and identical(set.outlook, outlooks[done])
+    }
+
     (number, position) = waiting.keys[i]
     board.queue.push(QueuedSet {
       number,
@@ -31,6 +61,16 @@ export query for_model(user: User, db: State, id: Text) -> Board {
     })
   }
 
+  prove board.keys() == waiting.keys and board.pairs() == waiting.pairs
+  prove board.proposals() == outlooks.map(outlook => outlook.blades())
+  proof queue.stock_can_be_reordered(waiting.stock, board.stock, db, id)
+  proof fairness.stock_order_is_ignored(
+    board.proposals(),
+    waiting.stock,
+    board.stock,
+    waiting.pairs,
+    waiting.allowed,
+  )
   board
 }
 

@@ -6,15 +6,21 @@
 part proofs/matching
 
 import ../share/rotors { Pair, Weighed, WeightRange, completes }
-import ../share/weights { Kg, Spread }
+import ../share/weights { Kg, Spread, Weight }
 import ./arranging { Arrangement, Plan, are_apart, arrange, is_ascending, is_trio }
 import ./balancing { balance }
+import ./fairness {
+  has_distinct_serials, has_no_closer_spares, has_no_crossed_sets, is_fair, is_possible,
+}
 
 // Gives each set its blades, or an empty list if it has to wait.
 pub fn propose(stock: [Weighed], queue: [Pair?], allowed: Spread) -> List<List<Weighed>> {
-  // A proposed rotor has three blades, and none outweighs another by more than is allowed.
+  proved require has_distinct_serials(stock)
   claim never panics
   claim terminates
+  claim is_fair(result, stock, queue, allowed)
+
+  // A proposed rotor has three blades, and none outweighs another by more than is allowed.
   claim result.size == queue.size
   claim every i in 0..queue.size {
     result[i].is_empty() or completes(queue[i], result[i], allowed)
@@ -25,12 +31,24 @@ pub fn propose(stock: [Weighed], queue: [Pair?], allowed: Spread) -> List<List<W
   balanced = balance(sorted.map(blade => blade.weight), queue, shares)
   var proposals = List<List<Weighed>>()
   for i, pair in queue {
+    invariant proposals.size == i
+    invariant every done in 0..i { names(proposals[done], balanced[done], sorted) }
+
     blades = balanced[i].sorted().map(at => copy sorted[at])
     if not blades.is_empty() and not completes(pair, blades, allowed) {
       panic("a set's share matches")
     }
 
     proposals.push(blades)
+  }
+
+  spec weights_in_order = sorted.map(blade => blade.weight)
+  prove is_named(proposals, balanced, sorted, weights_in_order, stock)
+  prove are_shares(balanced, weights_in_order, queue, allowed)
+  proof {
+    shares_are_possible(proposals, balanced, sorted, weights_in_order, stock, queue, allowed)
+    spares_are_no_closer(proposals, balanced, sorted, weights_in_order, stock, queue, allowed)
+    sets_are_not_crossed(proposals, balanced, sorted, weights_in_order, stock, queue, allowed)
   }
 
   proposals

@@ -1,7 +1,8 @@
 // One model's stock and waiting sets, as the matching takes them. Proposals are never saved, so
 // they can't go stale.
 import ../share/rotors { Pair, Weighed, completes }
-import ../share/weights { Spread }
+import ../share/weights { Spread, Weight }
+import ./fairness { has_distinct_serials, is_fair }
 import ./matching
 import ./state { BladeSet, SetKey, State }
 
@@ -9,36 +10,49 @@ import ./state { BladeSet, SetKey, State }
 pub data Queue { stock: List<Weighed>, keys: List<SetKey>, pairs: List<Pair?>, allowed: Spread }
 
 pub fn Queue.new(db: State, model_id: Str) -> Queue {
-  claim db.models.row(model_id)?.spread == result.allowed and result.pairs.size == result.keys.size
-  claim every i in 0..result.keys.size {
-    db.sets.row(result.keys[i]) is some(set) and identical(set.pair, result.pairs[i])
-  }
+  claim result.is_current(db, model_id) and has_distinct_serials(result.stock)
 
-  in_stock = db.blades.all_with_key(it => it.in_stock, model_id)
-  waiting = db.sets.all_with_key(it => it.waiting, model_id).to_list()
+  waiting = waiting_sets(db, model_id)
   Queue {
-    stock: in_stock.map(row => Weighed { serial: row.key(), weight: row.value().weight }),
+    stock: stock_of(db, model_id),
     keys: waiting.map(((key, _)) => key),
     pairs: waiting.map(((_, set)) => set.pair),
     allowed: db.model(model_id).spread,
   }
 }
 
+fn stock_of(db: State, model_id: Str) -> List<Weighed> {
+  claim is_stock_of(result, db, model_id)
+
+  rows = db.blades.all_with_key(it => it.in_stock, model_id).to_list()
+  rows.map(((serial, blade)) => Weighed { serial, weight: blade.weight })
+}
+
+fn waiting_sets(db: State, model_id: Str) -> List<(SetKey, BladeSet)> {
+  claim is_line_for(result.map(((key, _)) => key), db, model_id)
+  claim every (key, set) in result { identical(db.sets.row(key), some(set)) }
+
+  db.sets.all_with_key(it => it.waiting, model_id).to_list()
+}
+
 // `set` is the waiting set that's saved under `key`.
 pub fn proposal_for(db: State, key: SetKey, set: BladeSet) -> List<Weighed>? {
   require db.sets.get(key) == set
+  claim if result is some(blades) { is_fair_share(db, set.model_id, key, blades) }
   claim if result is some(blades) {
     db.models.row(set.model_id) is some(model) and completes(set.pair, blades, model.spread)
   }
 
-  Queue { stock, keys, pairs, allowed } = Queue(db, set.model_id)
-  place = try keys.find(key)
-  proposals = matching.propose(stock, pairs, allowed)
+  waiting = Queue(db, set.model_id)
+  place = try waiting.keys.find(key)
+  proposals = matching.propose(waiting.stock, waiting.pairs, waiting.allowed)
   if proposals[place].is_empty() { none } else { proposals[place] }
 }
 
 // The sets that have a proposal, from the oldest.
 fn Queue.proposals(self) -> Map<SetKey, List<Weighed>> {
+  proved require has_distinct_serials(@stock)
+
   var found = Map<SetKey, List<Weighed>>()
   for i, blades in matching.propose(@stock, @pairs, @allowed) {
     if not blades.is_empty() { found[@keys[i]] = blades }
@@ -50,9 +64,62 @@ fn Queue.proposals(self) -> Map<SetKey, List<Weighed>> {
 // The order numbers of the sets that have a proposal now, and had none in `earlier`.
 pub fn Queue.completed_since(self, earlier: Queue) -> List<Int> {
   proved require @keys.size == @pairs.size and earlier.keys.size == earlier.pairs.size
+  proved require has_distinct_serials(@stock) and has_distinct_serials(earlier.stock)
   claim never panics
   claim terminates
 
   had_one = earlier.proposals()
   @proposals().keys().filter(key => not had_one.has(key)).map(key => key.0)
+}
+
+// ## What the claims mean
+
+// A board for the model's whole stock and line follows the rules, and gives this set these blades.
+pub spec fn is_fair_share(db: State, model_id: Str, key: SetKey, blades: [Weighed]) -> Bool {
+  any waiting: Queue {
+    any board: List<List<Weighed>> {
+      waiting.is_current(db, model_id)
+        and is_fair(board, waiting.stock, waiting.pairs, waiting.allowed)
+        and any place, own in board { waiting.keys.get(place) == key and own == blades }
+    }
+  }
+}
+
+// It has the model's whole stock and whole line, with the weights and the spread that are saved.
+pub spec fn Queue.is_current(self, db: State, model_id: Str) -> Bool {
+  is_stock_of(@stock, db, model_id)
+    and is_line_for(@keys, db, model_id)
+    and db.models.row(model_id)?.spread == @allowed
+    and @pairs.size == @keys.size
+    and every i, key in @keys { db.sets.row(key) is some(set) and identical(set.pair, @pairs[i]) }
+}
+
+// It has each of the model's blades that's in stock, once, and no other.
+pub spec fn is_stock_of(stock: [Weighed], db: State, model_id: Str) -> Bool {
+  opaque
+  claim if result { has_distinct_serials(stock) }
+
+  has_distinct_serials(stock)
+    and (every listed in stock { weight_in_stock(db, model_id, listed.serial) == listed.weight })
+    and every serial: Text { if weight_in_stock(db, model_id, serial) is some(weight) { stock.has(Weighed { serial, weight }) } }
+}
+
+spec fn weight_in_stock(db: State, model_id: Str, serial: Str) -> Weight? {
+  blade = db.blades.row(serial) else return none
+  if blade.model_id == model_id and blade.status is :in_stock { blade.weight } else { none }
+}
+
+// It has each set that's waiting for the model, from the oldest, and no other.
+pub spec fn is_line_for(keys: [SetKey], db: State, model_id: Str) -> Bool {
+  opaque
+
+  (every j in 0..keys.size { every i in 0..j { keys[i] < keys[j] } }) and every key: SetKey {
+    keys.has(key) == (db.sets.row(key) is some(set) and set.model_id == model_id and set.stage is :waiting)
+  }
+}
+
+pub proof fn stock_can_be_reordered(stock: [Weighed], reordered: [Weighed], db: State, model_id: Str) {
+  require is_stock_of(stock, db, model_id) and is_permutation(reordered, stock)
+  claim is_stock_of(reordered, db, model_id)
+  claim (every blade in stock { reordered.has(blade) }) and every blade in reordered { stock.has(blade) }
 }

@@ -2,6 +2,7 @@
 import ../share/rotors { Pair, Weighed, WeightRange }
 import ../share/weights { Kg, Spread }
 import ./arranging { arrange, is_ascending }
+import ./fairness { has_distinct_serials, is_fair }
 import ./matching
 
 pub type Shortfall =
@@ -13,14 +14,24 @@ pub type Shortfall =
 
 pub type Outlook = proposed(List<Weighed>) | short(Shortfall)
 
+pub spec fn Outlook.blades(self) -> List<Weighed> {
+  if self is :proposed(blades) { blades } else { [] }
+}
+
 // Gives each set in the queue its proposal, or else what it's short of.
 pub fn outlooks(stock: [Weighed], queue: [Pair?], allowed: Spread) -> List<Outlook> {
+  proved require has_distinct_serials(stock)
   claim never panics
   claim terminates
+  claim result.size == queue.size
+    and is_fair(result.map(outlook => outlook.blades()), stock, queue, allowed)
+  claim every outlook in result { outlook is not :proposed([]) }
 
   proposals = matching.propose(stock, queue, allowed)
   var found = List<Outlook>(), is_full_set_waiting = false
   for i, pair in queue {
+    invariant found.map(outlook => outlook.blades()) == proposals[..i]
+
     if not proposals[i].is_empty() {
       found.push(:proposed(proposals[i]))
     } else if pair is some(kept) {

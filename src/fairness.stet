@@ -1,0 +1,97 @@
+// What a board has to be like, in the words of NOTES.md. These are only for claims, and share no
+// code with the matching.
+//
+// A `board` has the blades for each set of a queue, which are none if it has to wait.
+import ../share/rotors { Pair, Weighed }
+import ../share/weights { Kg }
+
+pub spec fn is_fair(board: [List<Weighed>], stock: [Weighed], queue: [Pair?], allowed: Kg) -> Bool {
+  opaque
+
+  is_possible(board, stock, queue, allowed)
+    and has_no_closer_spares(board, stock, queue)
+    and has_no_crossed_sets(board, queue)
+}
+
+// Rules 1 and 11: each set has nothing or a matched rotor from stock, and no blade is given twice.
+pub spec fn is_possible(board: [List<Weighed>], stock: [Weighed], queue: [Pair?], allowed: Kg) -> Bool {
+  board.size == queue.size
+    and (every set, own in board { own.is_empty() or (is_whole(queue[set], own) and spread(queue[set], own) <= allowed) })
+    and (every own in board { every blade in own { stock.has(blade) } })
+    and every set, own in board {
+      every other, theirs in board { every blade in own { set == other or not has_serial(theirs, blade) } }
+    }
+}
+
+// Rule 9: no choice from a set's own blades and the spare ones is closer, or as close and lighter.
+pub spec fn has_no_closer_spares(board: [List<Weighed>], stock: [Weighed], queue: [Pair?]) -> Bool {
+  require board.size == queue.size
+
+  every set, own in board {
+    every choice: List<Weighed> {
+      if is_whole(queue[set], own) and is_whole(queue[set], choice) and is_free_for(set, choice, board, stock) {
+        is_as_good(queue[set], own, choice)
+      }
+    }
+  }
+}
+
+// Rule 10: no two sets would both be closer for exchanging one blade for one.
+pub spec fn has_no_crossed_sets(board: [List<Weighed>], queue: [Pair?]) -> Bool {
+  require board.size == queue.size
+
+  every set, own in board {
+    every other, others in board {
+      every ours in own {
+        every theirs in others {
+          set == other or not gains(queue[set], own, ours, theirs) or not gains(queue[other], others, theirs, ours)
+        }
+      }
+    }
+  }
+}
+
+pub spec fn has_distinct_serials(blades: [Weighed]) -> Bool { blades.all_distinct(blade => blade.serial) }
+
+pub spec fn has_serial(blades: [Weighed], blade: Weighed) -> Bool {
+  any other in blades { other.serial == blade.serial }
+}
+
+// These are one blade for a pair in service, or else three different ones.
+pub spec fn is_whole(pair: Pair?, blades: [Weighed]) -> Bool {
+  blades.size == (if pair is none { 3 } else { 1 }) and has_distinct_serials(blades)
+}
+
+// Each of these blades is in stock, and no other set has it.
+pub spec fn is_free_for(set: Int, choice: [Weighed], board: [List<Weighed>], stock: [Weighed]) -> Bool {
+  every blade in choice {
+    stock.has(blade) and every other, theirs in board { other == set or not theirs.has(blade) }
+  }
+}
+
+pub spec fn spread(pair: Pair?, blades: [Weighed]) -> Kg {
+  match (pair, blades) {
+    (some(kept), [new]) => span(kept.first, kept.second, new.weight)
+    (none, [a, b, c]) => span(a.weight, b.weight, c.weight)
+    else => 0
+  }
+}
+
+spec fn span(a: Kg, b: Kg, c: Kg) -> Kg { max(a, max(b, c)) - min(a, min(b, c)) }
+
+pub spec fn total(blades: [Weighed]) -> Int { blades.sum(blade => blade.weight.units) }
+
+pub spec fn is_as_good(pair: Pair?, own: [Weighed], choice: [Weighed]) -> Bool {
+  (spread(pair, own), total(own)) <= (spread(pair, choice), total(choice))
+}
+
+pub spec fn gains(pair: Pair?, own: [Weighed], given: Weighed, taken: Weighed) -> Bool {
+  spread(pair, own.map(blade => if blade == given { taken } else { blade })) < spread(pair, own)
+}
+
+// It makes no difference in what order the stock is listed.
+pub proof fn stock_order_is_ignored(board: [List<Weighed>], stock: [Weighed], reordered: [Weighed], queue: [Pair?], allowed: Kg) {
+  require is_fair(board, stock, queue, allowed)
+  require (every blade in stock { reordered.has(blade) }) and every blade in reordered { stock.has(blade) }
+  claim is_fair(board, reordered, queue, allowed)
+}
