@@ -22,10 +22,27 @@ pub fn arrange(
   proved require every range in ranges { range.low <= range.high }
   claim never panics
   claim if ranges.is_empty() { result is not none }
-  claim if result is some(found) { Plan.of(found).works(sorted, ranges, allowed) }
+  claim if result is some(found) {
+    Plan.of(found).works(sorted, ranges, allowed) and found.trios.size <= max(max_trios, 0)
+  }
+
+  // No other way to share out the blades does better.
+  claim every plan: Plan {
+    if plan.works(sorted, ranges, allowed) {
+      result is some(found) and found.trios.size >= min(plan.trios.size, max_trios)
+    }
+  }
 
   windows = windows_for(sorted, ranges)
   is_in_trio = List.filled(sorted.size, false)
+  prove every plan: Plan {
+    if plan.works(sorted, ranges, allowed) {
+      has_room(windows, is_in_trio) and plan.is_rival(windows, is_in_trio, 0)
+    }
+  } by {
+    starts_level(plan, windows, is_in_trio, sorted, ranges, allowed)
+  }
+
   var picking = Picking { singles: try fit_singles(windows, is_in_trio), is_in_trio }
   var trios = List<List<Size>>()
   for first in 0..sorted.size {
@@ -35,11 +52,29 @@ pub fn arrange(
       every blade in trio { picking.is_in_trio[blade] }
     }
 
-    invariant are_apart(trios)
+    invariant are_apart(trios) and trios.size <= max(max_trios, 0)
+    invariant marked(picking.is_in_trio, sorted.size) == 3 * trios.size
+    invariant every plan: Plan {
+      if plan.works(sorted, ranges, allowed) { plan.is_rival(windows, picking.is_in_trio, first) }
+    }
 
     if trios.size >= max_trios { break }
     end = sorted.partition_point(weight => weight <= sorted[first] + allowed)
+    prove every plan: Plan {
+      if plan.works(sorted, ranges, allowed) { plan.finishes_trios(sorted.size, first, end) }
+    } by {
+      trios_end_in_reach(plan, sorted, ranges, allowed, first, end)
+    }
+
     if picking.take_trio(windows, first, end) is some(trio) { trios.push(trio) }
+  }
+
+  prove every plan: Plan {
+    if plan.works(sorted, ranges, allowed) {
+      plan.used(sorted.size, sorted.size) == 3 * plan.trios.size
+    }
+  } by {
+    counts_trios(plan.trios, sorted, allowed, sorted.size, sorted.size)
   }
 
   Arrangement { singles: picking.singles, trios }
@@ -66,6 +101,7 @@ fn windows_for(sorted: [Kg], ranges: [WeightRange]) -> List<Window> {
 fn fit_singles(windows: [Window], take is_taken: List<Bool>) -> List<Size>? {
   proved require are_in_order(windows, is_taken.size)
   claim if result is some(singles) { are_seated(singles, windows, old is_taken) }
+  claim if has_room(windows, old is_taken) { result is not none }
 
   var singles = List.filled(windows.size, Size(0))
   for done, window in windows {
@@ -85,7 +121,11 @@ fn fit_singles(windows: [Window], take is_taken: List<Bool>) -> List<Size>? {
       }
     }
 
+    invariant is_packed(windows[..done], old is_taken, is_taken)
+
+    proof room_leaves_a_blade(windows, done, old is_taken, is_taken)
     blade = window.start + try is_taken[window.start..window.end].find(false)
+    proof stays_packed(windows, done, old is_taken, is_taken, blade)
     is_taken[blade] = true
     singles[window.replacement] = blade
   }
@@ -107,12 +147,31 @@ fn Picking.take_trio(edit self, windows: [Window], first: Size, end: Size) -> Li
       and adds(trio, old @is_in_trio, @is_in_trio)
   }
 
+  claim if result is not none {
+    marked(@is_in_trio, @is_in_trio.size) == marked(old @is_in_trio, @is_in_trio.size) + 3
+  }
+
+  claim every plan: Plan {
+    if plan.is_rival(windows, old @is_in_trio, first)
+        and plan.finishes_trios(@is_in_trio.size, first, end)
+        and marked(old @is_in_trio, @is_in_trio.size) % 3 == 0 {
+      plan.is_rival(windows, @is_in_trio, first + 1)
+    }
+  }
+
   if end - first < 3 or not @take_blade(windows, first) { return none }
   var trio: List<Size> = [first]
   for blade in first + 1..end {
     invariant @suits(windows) and adds(trio, old @is_in_trio, @is_in_trio)
     invariant 1 <= trio.size <= 2 and trio[0] == first and trio[trio.size - 1] < blade
     invariant trio.size == 1 or first < trio[1]
+    invariant marked(@is_in_trio, @is_in_trio.size)
+      == marked(old @is_in_trio, @is_in_trio.size) + trio.size
+    invariant every plan: Plan {
+      if plan.is_rival(windows, old @is_in_trio, first) {
+        plan.is_rival(windows, @is_in_trio, blade)
+      }
+    }
 
     if @take_blade(windows, blade) { trio.push(blade) }
     if trio.size == 3 { return trio }
@@ -139,6 +198,24 @@ fn Picking.take_blade(edit self, windows: [Window], blade: Size) -> Bool {
     adds([blade], old @is_in_trio, @is_in_trio)
   } else {
     @is_in_trio == old @is_in_trio
+  }
+
+  claim marked(@is_in_trio, @is_in_trio.size)
+    == marked(old @is_in_trio, @is_in_trio.size) + Int(result)
+  claim every plan: Plan {
+    if plan.is_rival(windows, old @is_in_trio, blade) {
+      plan.is_rival(windows, @is_in_trio, blade + 1)
+    }
+  }
+
+  proof {
+    marking_counts(@is_in_trio, blade)
+    seats_need_room(@singles, windows, @is_in_trio)
+    prove every plan: Plan {
+      if plan.is_rival(windows, @is_in_trio, blade) { may_go_on(plan, windows, @is_in_trio, blade) }
+    } by {
+      stays_ahead(plan, windows, @is_in_trio, blade)
+    }
   }
 
   if @is_in_trio[blade] { return false }
