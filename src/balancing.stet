@@ -317,7 +317,13 @@ pub spec fn is_no_looser(sorted: [Weight], pair: Pair?, now: [Size], before: [Si
     and (now.is_empty() or spread_for(sorted, pair, now) <= spread_for(sorted, pair, before))
 }
 
-pub spec fn would_gain(sorted: [Weight], pair: Pair?, own: [Size], given: Size, taken: Size) -> Bool {
+pub spec fn would_gain(
+  sorted: [Weight],
+  pair: Pair?,
+  own: [Size],
+  given: Size,
+  taken: Size,
+) -> Bool {
   exchanged = own.map(blade => if blade == given { taken } else { blade })
   spread_for(sorted, pair, exchanged) < spread_for(sorted, pair, own)
 }
@@ -336,7 +342,9 @@ pub spec fn are_uncrossed(sorted: [Weight], queue: [Pair?], shares: [List<Size>]
   }
 }
 
-pub spec fn total(sorted: [Weight], blades: [Size]) -> Int { blades.sum(blade => sorted[blade].units) }
+pub spec fn total(sorted: [Weight], blades: [Size]) -> Int {
+  blades.sum(blade => sorted[blade].units)
+}
 
 pub spec fn is_as_good(sorted: [Weight], pair: Pair?, own: [Size], choice: [Size]) -> Bool {
   (offered, possible) = (spread_for(sorted, pair, own), spread_for(sorted, pair, choice))

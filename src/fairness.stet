@@ -9,18 +9,67 @@ pub spec fn is_fair(board: [List<Weighed>], stock: [Weighed], queue: [Pair?], al
   opaque
 
   is_possible(board, stock, queue, allowed)
+    and puts_oldest_first(board, stock, queue, allowed)
     and has_no_closer_spares(board, stock, queue)
     and has_no_crossed_sets(board, queue)
 }
 
 // Rules 1 and 11: each set has nothing or a matched rotor from stock, and no blade is given twice.
-pub spec fn is_possible(board: [List<Weighed>], stock: [Weighed], queue: [Pair?], allowed: Kg) -> Bool {
+pub spec fn is_possible(
+  board: [List<Weighed>],
+  stock: [Weighed],
+  queue: [Pair?],
+  allowed: Kg,
+) -> Bool {
   board.size == queue.size
-    and (every set, own in board { own.is_empty() or (is_whole(queue[set], own) and spread(queue[set], own) <= allowed) })
-    and (every own in board { every blade in own { stock.has(blade) } })
+    and (every set, own in board {
+      own.is_empty() or (is_whole(queue[set], own) and spread(queue[set], own) <= allowed)
+    })
+    and (every own in board {
+      every blade in own { stock.has(blade) }
+    })
     and every set, own in board {
-      every other, theirs in board { every blade in own { set == other or not has_serial(theirs, blade) } }
+      every other, theirs in board {
+        every blade in own { set == other or not has_serial(theirs, blade) }
+      }
     }
+}
+
+// Rule 5: a set only waits if it can't be filled along with the older sets that have a proposal.
+pub spec fn puts_oldest_first(
+  board: [List<Weighed>],
+  stock: [Weighed],
+  queue: [Pair?],
+  allowed: Kg,
+) -> Bool {
+  every set, own in board {
+    not own.is_empty() or not can_fill(set, board, stock, queue, allowed)
+  }
+}
+
+// Any other way to give out the blades, whether or not the matching would think of it.
+pub spec data Rival { board: List<List<Weighed>> }
+
+pub spec fn can_fill(
+  set: Int,
+  board: [List<Weighed>],
+  stock: [Weighed],
+  queue: [Pair?],
+  allowed: Kg,
+) -> Bool {
+  opaque
+
+  any rival: Rival {
+    is_possible(rival.board, stock, queue, allowed) and serves(rival.board, set, board)
+  }
+}
+
+// `rival` has blades for this set, and for each older one that has some on `board`.
+pub spec fn serves<A: Exact, B: Exact>(rival: [List<A>], set: Int, board: [List<B>]) -> Bool {
+  0 <= set < rival.size
+    and rival.size == board.size
+    and not rival[set].is_empty()
+    and every older in 0..set { board[older].is_empty() or not rival[older].is_empty() }
 }
 
 // Rule 9: no choice from a set's own blades and the spare ones is closer, or as close and lighter.
@@ -29,7 +78,9 @@ pub spec fn has_no_closer_spares(board: [List<Weighed>], stock: [Weighed], queue
 
   every set, own in board {
     every choice: List<Weighed> {
-      if is_whole(queue[set], own) and is_whole(queue[set], choice) and is_free_for(set, choice, board, stock) {
+      if is_whole(queue[set], own)
+          and is_whole(queue[set], choice)
+          and is_free_for(set, choice, board, stock) {
         is_as_good(queue[set], own, choice)
       }
     }
@@ -44,14 +95,18 @@ pub spec fn has_no_crossed_sets(board: [List<Weighed>], queue: [Pair?]) -> Bool 
     every other, others in board {
       every ours in own {
         every theirs in others {
-          set == other or not gains(queue[set], own, ours, theirs) or not gains(queue[other], others, theirs, ours)
+          set == other
+            or not gains(queue[set], own, ours, theirs)
+            or not gains(queue[other], others, theirs, ours)
         }
       }
     }
   }
 }
 
-pub spec fn has_distinct_serials(blades: [Weighed]) -> Bool { blades.all_distinct(blade => blade.serial) }
+pub spec fn has_distinct_serials(blades: [Weighed]) -> Bool {
+  blades.all_distinct(blade => blade.serial)
+}
 
 pub spec fn has_serial(blades: [Weighed], blade: Weighed) -> Bool {
   any other in blades { other.serial == blade.serial }
@@ -63,7 +118,12 @@ pub spec fn is_whole(pair: Pair?, blades: [Weighed]) -> Bool {
 }
 
 // Each of these blades is in stock, and no other set has it.
-pub spec fn is_free_for(set: Int, choice: [Weighed], board: [List<Weighed>], stock: [Weighed]) -> Bool {
+pub spec fn is_free_for(
+  set: Int,
+  choice: [Weighed],
+  board: [List<Weighed>],
+  stock: [Weighed],
+) -> Bool {
   every blade in choice {
     stock.has(blade) and every other, theirs in board { other == set or not theirs.has(blade) }
   }
@@ -90,8 +150,20 @@ pub spec fn gains(pair: Pair?, own: [Weighed], given: Weighed, taken: Weighed) -
 }
 
 // It makes no difference in what order the stock is listed.
-pub proof fn stock_order_is_ignored(board: [List<Weighed>], stock: [Weighed], reordered: [Weighed], queue: [Pair?], allowed: Kg) {
+pub proof fn stock_order_is_ignored(
+  board: [List<Weighed>],
+  stock: [Weighed],
+  reordered: [Weighed],
+  queue: [Pair?],
+  allowed: Kg,
+) {
   require is_fair(board, stock, queue, allowed)
-  require (every blade in stock { reordered.has(blade) }) and every blade in reordered { stock.has(blade) }
+  require (every blade in stock { reordered.has(blade) })
+    and every blade in reordered { stock.has(blade) }
   claim is_fair(board, reordered, queue, allowed)
+
+  prove every rival: Rival {
+    is_possible(rival.board, stock, queue, allowed)
+      == is_possible(rival.board, reordered, queue, allowed)
+  }
 }

@@ -7,10 +7,14 @@ part proofs/matching
 
 import ../share/rotors { Pair, Weighed, WeightRange, completes }
 import ../share/weights { Kg, Spread, Weight }
-import ./arranging { Arrangement, Plan, are_apart, arrange, is_ascending, is_trio }
+import ./arranging { Arrangement, Plan, arrange, is_ascending }
 import ./balancing { balance }
 import ./fairness {
   has_distinct_serials, has_no_closer_spares, has_no_crossed_sets, is_fair, is_possible,
+}
+import ./proofs/sharing {
+  Shares, are_places, are_shares, can_meet, can_share, has_blades, is_handed_out, is_range_for,
+  plan_gives_shares,
 }
 
 // Gives each set its blades, or an empty list if it has to wait.
@@ -28,11 +32,14 @@ pub fn propose(stock: [Weighed], queue: [Pair?], allowed: Spread) -> List<List<W
 
   sorted = stock.sorted_by(blade => (blade.weight, blade.serial[..]))
   shares = share_out(sorted.map(blade => Kg(blade.weight)), queue, allowed)
+  spec first_shares = shares
   balanced = balance(sorted.map(blade => blade.weight), queue, shares)
   var proposals = List<List<Weighed>>()
   for i, pair in queue {
     invariant proposals.size == i
-    invariant every done in 0..i { names(proposals[done], balanced[done], sorted) }
+    invariant every done in 0..i {
+      names(proposals[done], balanced[done], sorted) and proposals[done].size == balanced[done].size
+    }
 
     blades = balanced[i].sorted().map(at => copy sorted[at])
     if not blades.is_empty() and not completes(pair, blades, allowed) {
@@ -46,6 +53,7 @@ pub fn propose(stock: [Weighed], queue: [Pair?], allowed: Spread) -> List<List<W
   prove is_named(proposals, balanced, sorted, weights_in_order, stock)
   prove are_shares(balanced, weights_in_order, queue, allowed)
   proof {
+    oldest_come_first(proposals, first_shares, sorted, weights_in_order, stock, queue, allowed)
     shares_are_possible(proposals, balanced, sorted, weights_in_order, stock, queue, allowed)
     spares_are_no_closer(proposals, balanced, sorted, weights_in_order, stock, queue, allowed)
     sets_are_not_crossed(proposals, balanced, sorted, weights_in_order, stock, queue, allowed)
@@ -58,6 +66,9 @@ pub fn propose(stock: [Weighed], queue: [Pair?], allowed: Spread) -> List<List<W
 fn share_out(sorted: [Kg], queue: [Pair?], allowed: Spread) -> List<List<Size>> {
   proved require is_ascending(sorted) and every weight in sorted { weight <= 500_000 }
   claim are_shares(result, sorted, queue, allowed)
+  claim every set, share in result {
+    not share.is_empty() or not can_share(set, result, sorted, queue, allowed)
+  }
 
   max_trios = queue.count(pair => pair is none)
   var best = arrange(sorted, [], allowed, max_trios) else panic("there's no replacement to fail")
@@ -65,6 +76,27 @@ fn share_out(sorted: [Kg], queue: [Pair?], allowed: Spread) -> List<List<Size>> 
   for place, pair in queue {
     invariant are_places(replacements, full_sets, ranges, queue[..place], allowed)
     invariant Plan.of(best).works(sorted, ranges, allowed) and full_sets.size <= best.trios.size
+    invariant full_sets.size <= queue[..place].count(older => older is none)
+    invariant every plan: Plan {
+      if plan.works(sorted, ranges, allowed) { best.trios.size >= min(plan.trios.size, max_trios) }
+    }
+
+    invariant every set in 0..place {
+      replacements.has(set)
+        or full_sets.has(set)
+        or is_blocked(set, replacements, full_sets, sorted, queue, allowed)
+    }
+
+    proof takes_its_turn(
+      place,
+      pair?.third_blade(allowed),
+      replacements,
+      full_sets,
+      ranges,
+      sorted,
+      queue,
+      allowed,
+    )
 
     if pair is some(kept) {
       range = kept.third_blade(allowed) else continue

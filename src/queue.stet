@@ -91,17 +91,26 @@ pub spec fn Queue.is_current(self, db: State, model_id: Str) -> Bool {
     and is_line_for(@keys, db, model_id)
     and db.models.row(model_id)?.spread == @allowed
     and @pairs.size == @keys.size
-    and every i, key in @keys { db.sets.row(key) is some(set) and identical(set.pair, @pairs[i]) }
+    and every i, key in @keys {
+      db.sets.row(key) is some(set) and identical(set.pair, @pairs[i])
+    }
 }
 
 // It has each of the model's blades that's in stock, once, and no other.
 pub spec fn is_stock_of(stock: [Weighed], db: State, model_id: Str) -> Bool {
   opaque
+
   claim if result { has_distinct_serials(stock) }
 
   has_distinct_serials(stock)
-    and (every listed in stock { weight_in_stock(db, model_id, listed.serial) == listed.weight })
-    and every serial: Text { if weight_in_stock(db, model_id, serial) is some(weight) { stock.has(Weighed { serial, weight }) } }
+    and (every listed in stock {
+      weight_in_stock(db, model_id, listed.serial) == listed.weight
+    })
+    and every serial: Text {
+      if weight_in_stock(db, model_id, serial) is some(weight) {
+        stock.has(Weighed { serial, weight })
+      }
+    }
 }
 
 spec fn weight_in_stock(db: State, model_id: Str, serial: Str) -> Weight? {
@@ -113,13 +122,23 @@ spec fn weight_in_stock(db: State, model_id: Str, serial: Str) -> Weight? {
 pub spec fn is_line_for(keys: [SetKey], db: State, model_id: Str) -> Bool {
   opaque
 
-  (every j in 0..keys.size { every i in 0..j { keys[i] < keys[j] } }) and every key: SetKey {
-    keys.has(key) == (db.sets.row(key) is some(set) and set.model_id == model_id and set.stage is :waiting)
-  }
+  (every j in 0..keys.size {
+    every i in 0..j { keys[i] < keys[j] }
+  })
+    and every key: SetKey {
+      keys.has(key)
+        == (db.sets.row(key) is some(set) and set.model_id == model_id and set.stage is :waiting)
+    }
 }
 
-pub proof fn stock_can_be_reordered(stock: [Weighed], reordered: [Weighed], db: State, model_id: Str) {
+pub proof fn stock_can_be_reordered(
+  stock: [Weighed],
+  reordered: [Weighed],
+  db: State,
+  model_id: Str,
+) {
   require is_stock_of(stock, db, model_id) and is_permutation(reordered, stock)
   claim is_stock_of(reordered, db, model_id)
-  claim (every blade in stock { reordered.has(blade) }) and every blade in reordered { stock.has(blade) }
+  claim (every blade in stock { reordered.has(blade) })
+    and every blade in reordered { stock.has(blade) }
 }

@@ -1,70 +1,29 @@
 // The proof of the claims on `propose`.
 part of matching
 
-// Each set has the positions of blades that match, or none, and no blade is given twice.
-spec fn are_shares(shares: [List<Int>], weights: [Kg], queue: [Pair?], allowed: Kg) -> Bool {
-  shares.size == queue.size
-    and (every set, share in shares {
-      share.is_empty() or fills(share, weights, queue[set], allowed)
-    })
-    and are_apart(shares)
-}
+// ## The oldest sets come first
 
-spec fn fills(share: [Int], weights: [Kg], pair: Pair?, allowed: Kg) -> Bool {
-  kept = pair else return is_trio(share, weights, allowed)
-  share.size == 1 and 0 <= share[0] < weights.size and is_third(weights[share[0]], kept, allowed)
-}
-
-spec fn is_third(weight: Kg, kept: Pair, allowed: Kg) -> Bool {
-  max(weight, max(kept.first, kept.second)) - min(weight, min(kept.first, kept.second)) <= allowed
-}
-
-// These are places in the queue, and `ranges` has what would fit each of the replacements.
-spec fn are_places(
+// It can't have blades if the older ones among these are all to have theirs.
+spec fn is_blocked(
+  set: Int,
   replacements: [Int],
   full_sets: [Int],
-  ranges: [WeightRange],
+  weights: [Kg],
   queue: [Pair?],
   allowed: Kg,
 ) -> Bool {
-  ranges.size == replacements.size
-    and replacements.all_distinct(place => place)
-    and full_sets.all_distinct(place => place)
-    and (every place in full_sets { 0 <= place < queue.size and queue[place] is none })
-    and every i, place in replacements {
-      0 <= place < queue.size
-        and queue[place] is some(kept)
-        and is_range_for(ranges[i], kept, allowed)
+  every rival: Shares {
+    if are_shares(rival.all, weights, queue, allowed) and has_blades(rival.all, set) {
+      (any older in replacements { older < set and not has_blades(rival.all, older) })
+        or any older in full_sets { older < set and not has_blades(rival.all, older) }
     }
+  }
 }
 
-spec fn is_range_for(range: WeightRange, kept: Pair, allowed: Kg) -> Bool {
-  (lighter, heavier) = (min(kept.first, kept.second), max(kept.first, kept.second))
-  heavier - lighter <= allowed
-    and range.low == heavier - allowed
-    and range.high == lighter + allowed
-}
-
-spec fn is_handed_out(
-  shares: [List<Int>],
-  plan: Plan,
-  replacements: [Int],
-  full_sets: [Int],
-) -> Bool {
-  replacements.size == plan.singles.size
-    and full_sets.size <= plan.trios.size
-    and (every i, set in replacements {
-      0 <= set < shares.size and shares[set] == [plan.singles[i]]
-    })
-    and (every i, set in full_sets { 0 <= set < shares.size and shares[set] == plan.trios[i] })
-    and every set in 0..shares.size {
-      shares[set].is_empty() or replacements.has(set) or full_sets.has(set)
-    }
-}
-
-proof fn plan_gives_shares(
-  shares: [List<Int>],
-  plan: Plan,
+// A set's turn in the queue. If it's a replacement, `range` has what would fit it, if anything.
+proof fn takes_its_turn(
+  set: Int,
+  range: WeightRange?,
   replacements: [Int],
   full_sets: [Int],
   ranges: [WeightRange],
@@ -72,10 +31,85 @@ proof fn plan_gives_shares(
   queue: [Pair?],
   allowed: Kg,
 ) {
-  require shares.size == queue.size and is_handed_out(shares, plan, replacements, full_sets)
-  require are_places(replacements, full_sets, ranges, queue, allowed)
-  require plan.works(weights, ranges, allowed)
-  claim are_shares(shares, weights, queue, allowed)
+  require 0 <= set < queue.size
+    and are_places(replacements, full_sets, ranges, queue[..set], allowed)
+  require if queue[set] is some(kept) {
+    if range is some(fitting) {
+      is_range_for(fitting, kept, allowed)
+    } else {
+      kept.difference() > allowed
+    }
+  } else {
+    range is none
+  }
+
+  claim is_blocked(set, replacements, full_sets, weights, queue, allowed) or match range {
+    some(fitting) => can_meet(weights, ranges + [fitting], full_sets.size, allowed)
+    none => queue[set] is none and can_meet(weights, ranges, full_sets.size + 1, allowed)
+  }
+
+  prove every rival: Shares {
+    if are_shares(rival.all, weights, queue, allowed)
+        and has_blades(rival.all, set)
+        and (every older in replacements { has_blades(rival.all, older) })
+        and every older in full_sets { has_blades(rival.all, older) } {
+      match range {
+        some(fitting) => can_meet(weights, ranges + [fitting], full_sets.size, allowed)
+        none => queue[set] is none and can_meet(weights, ranges, full_sets.size + 1, allowed)
+      }
+    }
+  } by {
+    if range is some(fitting) {
+      sharing.shares_give_plan(
+        rival.all,
+        replacements + [set],
+        full_sets,
+        ranges + [fitting],
+        weights,
+        queue,
+        allowed,
+      )
+    }
+
+    if queue[set] is none {
+      sharing.shares_give_plan(
+        rival.all,
+        replacements,
+        full_sets + [set],
+        ranges,
+        weights,
+        queue,
+        allowed,
+      )
+    }
+  }
+}
+
+proof fn oldest_come_first(
+  board: [List<Weighed>],
+  shares: [List<Size>],
+  sorted: [Weighed],
+  weights: [Weight],
+  stock: [Weighed],
+  queue: [Pair?],
+  allowed: Kg,
+) {
+  require sharing.is_listing(sorted, weights, stock) and board.size == shares.size
+  require every set, own in board { own.size == shares[set].size }
+  require every set, share in shares {
+    not share.is_empty() or not can_share(set, shares, weights, queue, allowed)
+  }
+
+  claim fairness.puts_oldest_first(board, stock, queue, allowed)
+
+  prove every set, own in board {
+    not own.is_empty() or not fairness.can_fill(set, board, stock, queue, allowed)
+  } by {
+    sharing.positions_do_as_well(set, board, sorted, weights, stock, queue, allowed)
+    prove every rival: Shares {
+      fairness.serves(rival.all, set, board) == fairness.serves(rival.all, set, shares)
+    }
+  }
 }
 
 // ## From positions to blades
