@@ -38,39 +38,48 @@ export query for_model(user: User, db: State, id: Text) -> Board {
     is_fair(result.proposals(), result.stock, result.pairs(), result.model.spread)
   }
 
+  // What it says that each waiting set is short of is right.
+  claim if succeeds {
+    every place, set in result.queue {
+      if set.outlook is :short(shortfall) {
+        shortfall.is_right(
+          place,
+          result.proposals(),
+          result.stock,
+          result.pairs(),
+          result.model.spread,
+        )
+      }
+    }
+  }
+
   access.check_staff(user)
   model = Details(access.model(db, id))
-  waiting = Queue(db, id)
-  var board = Board { model, stock: waiting.stock.sorted_by(blade => blade.weight), queue: [] }
-  outlooks = shortfalls.outlooks(waiting.stock, waiting.pairs, waiting.allowed)
+  Queue { stock, keys, pairs, allowed } = Queue(db, id)
+  spec in_stock = stock
+  var board = Board { model, stock: stock.sorted_by(blade => blade.weight), queue: [] }
+  proof queue.stock_can_be_reordered(in_stock, board.stock, db, id)
+  outlooks = shortfalls.outlooks(board.stock, pairs, allowed)
   for i, outlook in outlooks {
     invariant board.queue.size == i
     invariant every done, set in board.queue {
-      (set.number, set.position) == waiting.keys[done]
-        and identical(set.pair, waiting.pairs[done])
+      (set.number, set.position) == keys[done]
+        and identical(set.pair, pairs[done])
         and identical(set.outlook, outlooks[done])
     }
 
-    (number, position) = waiting.keys[i]
+    (number, position) = keys[i]
     board.queue.push(QueuedSet {
       number,
       position,
       customer: customer(db, user, number),
-      pair: waiting.pairs[i],
+      pair: pairs[i],
       outlook,
     })
   }
 
-  prove board.keys() == waiting.keys and board.pairs() == waiting.pairs
+  prove board.keys() == keys and board.pairs() == pairs
   prove board.proposals() == outlooks.map(outlook => outlook.blades())
-  proof queue.stock_can_be_reordered(waiting.stock, board.stock, db, id)
-  proof fairness.stock_order_is_ignored(
-    board.proposals(),
-    waiting.stock,
-    board.stock,
-    waiting.pairs,
-    waiting.allowed,
-  )
   board
 }
 

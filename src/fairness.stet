@@ -149,21 +149,12 @@ pub spec fn gains(pair: Pair?, own: [Weighed], given: Weighed, taken: Weighed) -
   spread(pair, own.map(blade => if blade == given { taken } else { blade })) < spread(pair, own)
 }
 
-// It makes no difference in what order the stock is listed.
-pub proof fn stock_order_is_ignored(
-  board: [List<Weighed>],
-  stock: [Weighed],
-  reordered: [Weighed],
-  queue: [Pair?],
-  allowed: Kg,
-) {
-  require is_fair(board, stock, queue, allowed)
-  require (every blade in stock { reordered.has(blade) })
-    and every blade in reordered { stock.has(blade) }
-  claim is_fair(board, reordered, queue, allowed)
+// The harm that rule 6 is about. If new blades would let a set be filled, they aren't made in vain:
+// that set or an older one gets a proposal that it didn't have.
+pub proof fn what_would_fill_a_set_completes_one(set: Int, before: [List<Weighed>], after: [List<Weighed>], stock: [Weighed], queue: [Pair?], allowed: Kg) {
+  require 0 <= set < before.size and before[set].is_empty() and can_fill(set, before, stock, queue, allowed)
+  require is_fair(after, stock, queue, allowed) and before.size == after.size
+  claim any place in 0..=set { before[place].is_empty() and not after[place].is_empty() }
 
-  prove every rival: Rival {
-    is_possible(rival.board, stock, queue, allowed)
-      == is_possible(rival.board, reordered, queue, allowed)
-  }
+  prove after[set].is_empty() == false or not can_fill(set, after, stock, queue, allowed)
 }

@@ -85,7 +85,7 @@ test "a set doesn't get a closer blade that's the only one to fit another" {
   expect proposed([10_000, 10_020], queue) == ["10,000", "10,020"]
 }
 
-pub fn can_fill(
+pub fn is_fillable(
   stock: [Weighed],
   queue: [Pair?],
   allowed: Spread,
@@ -108,7 +108,7 @@ fn expect_oldest_first(
   proposals = propose(stock, queue, allowed)
   var filled = List<Pair?>()
   for i, pair in queue {
-    is_possible = can_fill(stock, filled + [pair], allowed, count_trios)
+    is_possible = is_fillable(stock, filled + [pair], allowed, count_trios)
     expect proposals[i].is_empty() != is_possible
     if is_possible { filled.push(pair) }
   }

@@ -139,6 +139,4 @@ pub proof fn stock_can_be_reordered(
 ) {
   require is_stock_of(stock, db, model_id) and is_permutation(reordered, stock)
   claim is_stock_of(reordered, db, model_id)
-  claim (every blade in stock { reordered.has(blade) })
-    and every blade in reordered { stock.has(blade) }
 }

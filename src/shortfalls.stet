@@ -1,9 +1,12 @@
 // Works out what the factory would have to make for a set that has no proposal.
+part proofs/shortfalls
+
 import ../share/rotors { Pair, Weighed, WeightRange }
-import ../share/weights { Kg, Spread }
-import ./arranging { arrange, is_ascending }
-import ./fairness { has_distinct_serials, is_fair }
+import ../share/weights { Kg, Spread, Weight }
+import ./arranging { Plan, arrange, is_ascending }
+import ./fairness { Rival, can_fill, has_distinct_serials, has_serial, is_fair, is_possible }
 import ./matching
+import ./proofs/sharing { Shares, are_places, can_meet, can_share, is_listing }
 
 pub type Shortfall =
   | one_more(List<WeightRange>)  // A blade in any of these ranges would do.
@@ -26,21 +29,32 @@ pub fn outlooks(stock: [Weighed], queue: [Pair?], allowed: Spread) -> List<Outlo
   claim result.size == queue.size
     and is_fair(result.map(outlook => outlook.blades()), stock, queue, allowed)
   claim every outlook in result { outlook is not :proposed([]) }
+  claim every set, outlook in result {
+    if outlook is :short(shortfall) {
+      shortfall.is_right(set, result.map(it => it.blades()), stock, queue, allowed)
+    }
+  }
 
   proposals = matching.propose(stock, queue, allowed)
   var found = List<Outlook>(), is_full_set_waiting = false
   for i, pair in queue {
     invariant found.map(outlook => outlook.blades()) == proposals[..i]
+    invariant is_full_set_waiting
+      == any older in 0..i { queue[older] is none and proposals[older].is_empty() }
+    invariant every set, outlook in found {
+      if outlook is :short(shortfall) { shortfall.is_right(set, proposals, stock, queue, allowed) }
+    }
 
     if not proposals[i].is_empty() {
       found.push(:proposed(proposals[i]))
     } else if pair is some(kept) {
+      proof third_blade_fills(i, proposals, stock, queue, allowed)
       found.push(:short(for_replacement(kept, allowed)))
     } else if is_full_set_waiting {
       found.push(:short(:behind_a_full_set))
     } else {
       is_full_set_waiting = true
-      found.push(:short(for_full_set(stock, queue[..i], proposals[..i], allowed)))
+      found.push(:short(for_full_set(i, proposals, stock, queue, allowed)))
     }
   }
 
@@ -53,35 +67,63 @@ fn for_replacement(pair: Pair, allowed: Spread) -> Shortfall {
 
 // Only the older sets count, since this one may take what's proposed for a younger.
 fn for_full_set(
-  stock: [Weighed],
-  older: [Pair?],
+  set: Size,
   proposals: [List<Weighed>],
+  stock: [Weighed],
+  queue: [Pair?],
   allowed: Spread,
 ) -> Shortfall {
-  promised = Set.of(proposals.flat_map(blades => blades.map(blade => copy blade.serial)))
-  left = sorted_weights(stock.filter(blade => not promised.has(blade.serial)))
-  if left.is_empty() { return :three_more }
+  proved require has_distinct_serials(stock) and is_possible(proposals, stock, queue, allowed)
+  proved require set < queue.size
+    and queue[set] is none
+    and not can_fill(set, proposals, stock, queue, allowed)
+  claim result.is_right(set, proposals, stock, queue, allowed)
+
+  promised = serials_in(proposals[..set])
+  sorted = stock.sorted_by(blade => blade.weight)
+  left = sorted.filter(blade => not promised.has(blade.serial))
+  if left.is_empty() {
+    proof takes_three_more(set, proposals, stock, queue, allowed)
+    return :three_more
+  }
 
   var goal = Goal { ranges: [], trios: 1, allowed }
-  for i, pair in older {
+  spec var replacements = List<Int>()
+  spec var full_sets: List<Int> = [set]
+  for i, pair in queue[..set] {
+    invariant goal.allowed == allowed and goal.trios == full_sets.size and goal.trios <= i + 1
+    invariant are_places(replacements, full_sets, goal.ranges, queue, allowed)
+    invariant are_due(replacements, full_sets, set, i, proposals)
+
     if proposals[i].is_empty() { continue }
     if pair?.third_blade(allowed) is some(range) {
       goal.ranges.push(range)
+      spec replacements = replacements + [i]
     } else {
       goal.trios += 1
+      spec full_sets = full_sets + [i]
     }
   }
 
-  ranges = goal.completing_weights(sorted_weights(stock))
+  amounts = sorted.map(blade => Kg(blade.weight))
+  proof goal_is_to_fill(
+    goal, replacements, full_sets, set, proposals, sorted, amounts, stock, queue,
+  )
+  ranges = goal.completing_weights(amounts)
+  prove are_just_what_fills(ranges, set, proposals, stock, queue, allowed)
   if not ranges.is_empty() { return :one_more(ranges) }
-  (middle, half) = (left[left.size / 2], allowed.div(2, :down))
-  :two_more(WeightRange { low: middle - half, high: middle + half })
+  (middle, half) = (left[left.size / 2].weight, allowed.div(2, :down))
+  range = WeightRange { low: middle - half, high: middle + half }
+  proof two_more_fill(left[left.size / 2], range, set, proposals, stock, queue, allowed)
+  :two_more(range)
 }
 
-fn sorted_weights(blades: [Weighed]) -> List<Kg> {
-  claim is_ascending(result) and every weight in result { 0 < weight <= 500_000 }
+fn serials_in(proposals: [List<Weighed>]) -> Set<Text> {
+  claim every blade: Weighed {
+    result.has(blade.serial) == any own in proposals { has_serial(own, blade) }
+  }
 
-  blades.map(blade => Kg(blade.weight)).sorted()
+  Set.of(proposals.flat_map(blades => blades.map(blade => copy blade.serial)))
 }
 
 // The replacements and the number of full sets that a stock has to fill.
@@ -91,11 +133,33 @@ type Goal { ranges: List<WeightRange>, trios: Int, allowed: Spread }
 // Every weight at which one more blade would meet the goal.
 fn Goal.completing_weights(self, sorted: [Kg]) -> List<WeightRange> {
   proved require is_ascending(sorted) and every weight in sorted { 0 < weight <= 500_000 }
+  proved require @trios >= 0 and not can_meet(sorted, @ranges, @trios, @allowed)
+  claim every weight: Weight { is_in(result, weight) == @would_be_met(sorted, weight) }
 
   edges = @edges(sorted)
+  prove every weight: Weight {
+    if @would_be_met(sorted, weight) {
+      not edges.is_empty() and edges[0] <= weight < edges[edges.size - 1]
+    }
+  } by {
+    only_helps_between_edges(self, sorted, edges, weight)
+  }
+
   var found = List<WeightRange>()
   for i in 1..edges.size {
+    invariant every range in found { range.low <= range.high }
+    invariant every weight: Weight {
+      is_in(found, weight)
+        == (@would_be_met(sorted, weight) and (edges.get(i - 1) is some(edge) and weight < edge))
+    }
+
     (low, high) = (edges[i - 1], edges[i] - 0.1)
+    prove every weight: Weight {
+      if low <= weight <= high { @would_be_met(sorted, weight) == @would_be_met(sorted, low) }
+    } by {
+      is_same_between_edges(self, sorted, edges, low, weight)
+    }
+
     if low > high or not @is_met_with(sorted, low) { continue }
     if found.last()?.high == low - 0.1 {
       found[found.size - 1].high = high
@@ -112,6 +176,7 @@ fn Goal.completing_weights(self, sorted: [Kg]) -> List<WeightRange> {
 fn Goal.edges(self, sorted: [Kg]) -> List<Kg> {
   proved require every weight in sorted { 0 < weight <= 500_000 }
   claim every edge in result { -50_000 <= edge <= 1_000_000 }
+  claim is_ascending(result) and @has_edges(sorted, result)
 
   reaches = sorted.map(weight => WeightRange { low: weight - @allowed, high: weight + @allowed })
   (reaches + @ranges).flat_map(range => [range.low, range.high + 0.1]).sorted()
@@ -119,9 +184,89 @@ fn Goal.edges(self, sorted: [Kg]) -> List<Kg> {
 
 fn Goal.is_met_with(self, sorted: [Kg], extra: Kg) -> Bool {
   proved require is_ascending(sorted) and every weight in sorted { 0 < weight <= 500_000 }
-  proved require extra <= 1_000_000
+  proved require extra <= 1_000_000 and @trios >= 0
+  claim result == @would_be_met(sorted, extra)
 
   var stock: List<Kg> = sorted
-  stock.insert(sorted.partition_point(weight => weight < extra), extra)
+  at = sorted.partition_point(weight => weight < extra)
+  stock.insert(at, extra)
+  proof goes_anywhere(self, sorted, extra, at, stock)
   arrange(stock, @ranges, @allowed, @trios)?.trios.size == @trios
+}
+
+// ## What the claims mean
+
+// Rule 6, of a set that has no proposal on `board`.
+pub spec fn Shortfall.is_right(
+  self,
+  set: Int,
+  board: [List<Weighed>],
+  stock: [Weighed],
+  queue: [Pair?],
+  allowed: Kg,
+) -> Bool {
+  opaque
+
+  if not 0 <= set < queue.size or board.size != queue.size { return false }
+  match (self, queue[set]) {
+    (:one_more(ranges), none) => are_just_what_fills(ranges, set, board, stock, queue, allowed)
+    (:two_more(range), none) => are_just_what_fills([], set, board, stock, queue, allowed)
+      and any_two_fill(range, set, board, stock, queue, allowed)
+    (:three_more, none) => every made: List<Weighed> {
+      made.size > 2 or not can_fill(set, board, stock + made, queue, allowed)
+    }
+    (:behind_a_full_set, none) => any older in 0..set {
+      queue[older] is none and board[older].is_empty()
+    }
+    (:one_more(ranges), some(kept)) => every new: Weighed {
+      is_in(ranges, new.weight) == (fairness.spread(kept, [new]) <= allowed)
+        and (has_serial(stock, new)
+          or not is_in(ranges, new.weight)
+          or can_fill(set, board, stock + [new], queue, allowed))
+    }
+    (:pair_too_far_apart, some(kept)) => every new: Weighed {
+      fairness.spread(kept, [new]) > allowed
+    }
+    else => false
+  }
+}
+
+// One new blade would let the set be filled if its weight is in these ranges, and not otherwise.
+spec fn are_just_what_fills(
+  ranges: [WeightRange],
+  set: Int,
+  board: [List<Weighed>],
+  stock: [Weighed],
+  queue: [Pair?],
+  allowed: Kg,
+) -> Bool {
+  every new: Weighed {
+    has_serial(stock, new)
+      or is_in(ranges, new.weight) == can_fill(set, board, stock + [new], queue, allowed)
+  }
+}
+
+spec fn any_two_fill(
+  range: WeightRange,
+  set: Int,
+  board: [List<Weighed>],
+  stock: [Weighed],
+  queue: [Pair?],
+  allowed: Kg,
+) -> Bool {
+  every one: Weighed {
+    every other: Weighed {
+      if one.serial != other.serial
+          and not has_serial(stock, one)
+          and not has_serial(stock, other)
+          and range.low <= one.weight <= range.high
+          and range.low <= other.weight <= range.high {
+        can_fill(set, board, stock + [one, other], queue, allowed)
+      }
+    }
+  }
+}
+
+spec fn is_in(ranges: [WeightRange], weight: Kg) -> Bool {
+  any range in ranges { range.low <= weight <= range.high }
 }

@@ -1,5 +1,5 @@
 import ./arranging { most_trios_by_sweep, weight_at }
-import ./matching { BusyYard, SmallYard, can_fill, kept, stock_of }
+import ./matching { BusyYard, SmallYard, is_fillable, kept, stock_of }
 
 fn last_outlook(amounts: [Kg], queue: [Pair?]) -> Outlook {
   copy outlooks(stock_of(amounts), queue, 20)[queue.size - 1]
@@ -73,7 +73,7 @@ test "a full set's ranges have just the weights that would fill it, among up to 
     for weight in ends + List.filled_by(13, step => weight_at(step * 7 - 12)) {
       stock = yard.stock + [Weighed { serial: "NEW", weight }]
       expect ranges.any(range => range.has(weight))
-        == can_fill(stock, filled + [none], yard.allowed, most_trios_by_sweep)
+        == is_fillable(stock, filled + [none], yard.allowed, most_trios_by_sweep)
     }
 
     return
