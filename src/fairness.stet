@@ -151,8 +151,17 @@ pub spec fn gains(pair: Pair?, own: [Weighed], given: Weighed, taken: Weighed) -
 
 // The harm that rule 6 is about. If new blades would let a set be filled, they aren't made in vain:
 // that set or an older one gets a proposal that it didn't have.
-pub proof fn what_would_fill_a_set_completes_one(set: Int, before: [List<Weighed>], after: [List<Weighed>], stock: [Weighed], queue: [Pair?], allowed: Kg) {
-  require 0 <= set < before.size and before[set].is_empty() and can_fill(set, before, stock, queue, allowed)
+pub proof fn what_would_fill_a_set_completes_one(
+  set: Int,
+  before: [List<Weighed>],
+  after: [List<Weighed>],
+  stock: [Weighed],
+  queue: [Pair?],
+  allowed: Kg,
+) {
+  require 0 <= set < before.size
+    and before[set].is_empty()
+    and can_fill(set, before, stock, queue, allowed)
   require is_fair(after, stock, queue, allowed) and before.size == after.size
   claim any place in 0..=set { before[place].is_empty() and not after[place].is_empty() }
 

@@ -7,12 +7,12 @@ import ../share/weights { kg }
 import ./access
 import ./history
 import ./models
-import ./state { BladeSet, Model, Order, OrderNote, SetKey, SetTable, SiteName, State }
+import ./state {
+  BladeSet, Model, Order, OrderNote, SetKey, SetTable, SiteName, State, first_order_number,
+}
 
 pub type SetCount = Int where 1 <= it <= 50, "Order from 1 to 50 sets."
 pub data Delivery { site: SiteName, note: OrderNote = "" }
-
-const first_order_number = 1001
 
 // Anyone can join, so one account mustn't be able to swamp the queue.
 const max_waiting_sets = 200
@@ -29,8 +29,8 @@ export mutation order_sets(
   _ = access.model(db, model_id)
   number = open_order(edit db, user, now, count, delivery)
   spec earlier = db.sets
-  for position in 1..=count {
-    invariant gives_no_blades(earlier, db.sets)
+  for position in 1..count + 1 {
+    invariant gives_no_blades(earlier, db.sets) and only_adds(number, earlier, db.sets)
 
     db.sets.insert((number, position), BladeSet { model_id, pair: none })
   }
@@ -75,7 +75,7 @@ export mutation cancel(user: User, edit db: State, now: Now, number: Int, positi
   if positions.is_empty() { fail calls.invalid("Choose a set to cancel.") }
   spec earlier = db.sets
   for position in positions {
-    invariant gives_no_blades(earlier, db.sets)
+    invariant gives_no_blades(earlier, db.sets) and only_cancels(earlier, db.sets)
 
     set = access.waiting_set(db, user, (number, position))
     db.sets.put((number, position), BladeSet { ..set, stage: :canceled })
@@ -85,6 +85,11 @@ export mutation cancel(user: User, edit db: State, now: Now, number: Int, positi
 }
 
 fn open_order(edit db: State, user: User, now: Moment, count: SetCount, delivery: Delivery) -> Int {
+  claim if succeeds {
+    result == first_order_number + (old db).orders.size()
+      and db.orders.size() == (old db).orders.size() + 1
+  }
+
   own_orders = db.orders.all_with_key(it => it.buyer, user.id).keys()
   waiting = own_orders.sum(number => db.sets_of(number).count(set => set.stage is :waiting))
   if waiting > max_waiting_sets - count {
@@ -121,5 +126,21 @@ spec fn gives_no_blades(before: SetTable, after: SetTable) -> Bool {
     if after.row(key) is some(set) and set.stage.has_blades() {
       identical(before.row(key), after.row(key))
     }
+  }
+}
+
+spec fn only_adds(number: Int, before: SetTable, after: SetTable) -> Bool {
+  every key: SetKey {
+    identical(before.row(key), after.row(key))
+      or (key.0 == number and before.row(key) is none and after.row(key)?.stage == :waiting)
+  }
+}
+
+spec fn only_cancels(before: SetTable, after: SetTable) -> Bool {
+  every key: SetKey {
+    identical(before.row(key), after.row(key))
+      or (before.row(key) is some(set)
+        and set.stage is :waiting
+        and identical(after.row(key), some(BladeSet { ..set, stage: :canceled })))
   }
 }

@@ -6,6 +6,7 @@ import ../share/weights { kg }
 import ./access
 import ./history
 import ./queue
+import ./rules
 import ./sets { SeenSet }
 import ./state { Blade, BladeSet, BladeStatus, BladeTable, State }
 
@@ -23,10 +24,12 @@ export mutation confirm(user: User, edit db: State, now: Now, seen: Seen<SeenSet
     "Other blades are proposed now, so nothing was reserved. Check them and confirm again.",
   )
 
+  spec (before, model_id, proposed) = (db, set.model_id, blades)
   move_blades(edit db.blades, blades, set.model_id, :in_stock, :allotted(key))
 
   db.sets.put(key, BladeSet { ..set, stage: :reserved, blades })
   history.record(edit db, user, now, key.0, :reserved(key.1))
+  proof rules.a_fair_share_jumps_no_queue(before, db, key, model_id, proposed)
 }
 
 // The blades go back to stock, and the set to its old place in line.

@@ -1,6 +1,8 @@
 // The tests behind the rules in state.stet. Each looks at the rows that one change has touched.
 import ../share/rotors { Weighed, completes }
-import ./state { BladeSet, Model, SetKey, State }
+import ./fairness { is_fair }
+import ./queue { Queue }
+import ./state { BladeSet, Model, SetKey, SetTable, State, first_order_number }
 
 pub fn yard_is_untouched(before: State, after: State) -> Bool {
   after.models.all_changes(before.models, (_, _, _) => false)
@@ -41,6 +43,121 @@ pub fn nothing_is_forgotten(before: State, after: State) -> Bool {
   after.models.all_changes(before.models, (_, _, model) => model is not none)
     and after.orders.all_changes(before.orders, (_, _, order) => order is not none)
     and after.sets.all_changes(before.sets, (_, _, set) => set is not none)
+}
+
+pub fn orders_keep_their_buyers(before: State, after: State) -> Bool {
+  after.orders.all_changes(before.orders, (_, old_order, new_order) => {
+    (some(was), some(order)) = (old_order, new_order) else return true
+    order.owner == was.owner
+  })
+}
+
+// Otherwise a place in line for one thing could be spent on another. A pair's weights can be
+// corrected, but only while the set waits.
+pub fn sets_stay_as_ordered(before: State, after: State) -> Bool {
+  after.sets.all_changes(before.sets, (_, old_set, new_set) => {
+    (some(was), some(set)) = (old_set, new_set) else return true
+    set.model_id == was.model_id
+      and (set.pair is none) == (was.pair is none)
+      and (set.pair == was.pair or (was.stage is :waiting and set.stage is :waiting))
+  })
+}
+
+// So a set only gets blades by going from waiting to reserved, and ships with those blades.
+pub fn sets_move_a_stage_at_a_time(before: State, after: State) -> Bool {
+  after.sets.all_changes(before.sets, (_, old_set, new_set) => {
+    set = new_set else return true
+    match old_set?.stage {
+      none => set.stage is :waiting
+      some(:waiting) => set.stage is not :shipped
+      some(_) => set.stage is :waiting or (set.stage is :shipped and old_set?.blades == set.blades)
+    }
+  })
+}
+
+// A set's key is its place in line, and no set is removed, so only a new one could push in.
+pub fn new_sets_join_the_back(before: State, after: State) -> Bool {
+  last = last_key(before.sets) else return true
+  after.sets.all_changes(before.sets, (key, old_set, _) => old_set is not none or key > last)
+}
+
+fn last_key(sets: SetTable) -> SetKey? {
+  claim if result is some(last) { sets.row(last) is not none }
+  claim every key: SetKey {
+    sets.row(key) is none or (result is some(last) and key <= last)
+  }
+
+  sets.all().reversed().limit(1).keys().first()
+}
+
+// The next order's number is higher than that of any set.
+pub spec fn is_numbered(db: State) -> Bool {
+  every key: SetKey {
+    db.sets.row(key) is none or key.0 < first_order_number + db.orders.size()
+  }
+}
+
+// Whichever sets this change gives blades to, they're the ones that a fair board had for them.
+pub spec fn nobody_jumps_the_queue(before: State, after: State) -> Bool {
+  every key: SetKey {
+    if before.sets.row(key) is some(was)
+        and was.stage is :waiting
+        and after.sets.row(key) is some(set)
+        and set.stage.has_blades() {
+      follows_a_fair_board(before, after, was.model_id)
+    }
+  }
+}
+
+spec fn follows_a_fair_board(before: State, after: State, model_id: Str) -> Bool {
+  opaque
+
+  any waiting: Queue {
+    any board: List<List<Weighed>> {
+      waiting.is_current(before, model_id)
+        and is_fair(board, waiting.stock, waiting.pairs, waiting.allowed)
+        and every place, key in waiting.keys {
+          after.sets.row(key) is some(set)
+            and (set.blades.is_empty() or board.get(place) == set.blades)
+        }
+    }
+  }
+}
+
+pub proof fn a_fair_share_jumps_no_queue(
+  before: State,
+  after: State,
+  key: SetKey,
+  model_id: Str,
+  blades: [Weighed],
+) {
+  require queue.is_fair_share(before, model_id, key, blades)
+  require before.sets.row(key)?.model_id == model_id and after.sets.row(key)?.blades == blades
+  require every other: SetKey {
+    other == key or identical(after.sets.row(other), before.sets.row(other))
+  }
+
+  claim nobody_jumps_the_queue(before, after)
+
+  prove every waiting: Queue {
+    every board: List<List<Weighed>> {
+      if waiting.is_current(before, model_id)
+          and is_fair(board, waiting.stock, waiting.pairs, waiting.allowed)
+          and any place, own in board { waiting.keys.get(place) == key and own == blades } {
+        follows_a_fair_board(before, after, model_id)
+      }
+    }
+  } by {
+    prove waiting.keys.all_distinct(it => it)
+    prove every other in waiting.keys {
+      before.sets.row(other) is some(set) and set.stage is :waiting and set.blades.is_empty()
+    }
+
+    prove every place, other in waiting.keys {
+      after.sets.row(other) is some(set)
+        and (set.blades.is_empty() or board.get(place) == set.blades)
+    }
+  }
 }
 
 // A blade can name only one set as its own. So while each set's blades name it, no two sets share
@@ -92,7 +209,7 @@ pub spec fn is_in_order(db: State) -> Bool {
   }
 }
 
-pub proof fn a_new_yard_is_in_order() { claim is_in_order(State {}) }
+pub proof fn a_new_yard_is_in_order() { claim is_in_order(State {}) and is_numbered(State {}) }
 
 // The harm that all this is to prevent.
 pub proof fn no_blade_is_in_two_sets(db: State, one: SetKey, another: SetKey) {

@@ -11,7 +11,8 @@ import ./roles { Role }
 import ./rules {
   blades_stay_with_their_sets, finished_sets_are_untouched, is_in_order, nothing_is_forgotten,
   only_touches_orders_of, released_blades_are_freed, sets_are_within_spread, sets_own_their_blades,
-  yard_is_untouched,
+  yard_is_untouched, is_numbered, new_sets_join_the_back, nobody_jumps_the_queue,
+  orders_keep_their_buyers, sets_move_a_stage_at_a_time, sets_stay_as_ordered,
 }
 
 // A form shows the message that follows each `where`.
@@ -82,6 +83,8 @@ pub data OrderIndexes { buyer: store.Index<Text> }
 pub OrderIndexes is store.Indexes<Int, Private<Order>> {
   fn add_keys(edit self, _number: Int, order: Private<Order>) { @buyer.add(order.owner) }
 }
+
+pub const first_order_number = 1001
 
 // An order's number, and a set's position in it from 1. So keys sort from the oldest set.
 pub type SetKey = (Int, Int)
@@ -185,6 +188,25 @@ pub State is saved_state.Stored {
     kept_records =
       tx.keeps_rule("no model, order or set is removed", nothing_is_forgotten(before, after))
     proved require kept_records
+
+    kept_buyers = tx.keeps_rule("an order keeps its buyer", orders_keep_their_buyers(before, after))
+    proved require kept_buyers
+
+    kept_kinds = tx.keeps_rule("a set stays what was ordered", sets_stay_as_ordered(before, after))
+    proved require kept_kinds
+
+    kept_stages =
+      tx.keeps_rule("a set moves a stage at a time", sets_move_a_stage_at_a_time(before, after))
+    proved require kept_stages
+
+    is_at_the_back = new_sets_join_the_back(before, after)
+    tx.guard_rule("a new set joins the back of the line", is_at_the_back)
+    if not tx.skips_proof {
+      proved require if is_numbered(before) { is_at_the_back and is_numbered(after) }
+
+      // This one is only proved. Testing it too would run the matching twice for each confirmation.
+      proved require nobody_jumps_the_queue(before, after)
+    }
 
     // Every change keeps all the sets in order, from which it follows that no two share a blade.
     if not tx.skips_proof {

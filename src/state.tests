@@ -4,13 +4,17 @@
 const tern = Model { name: "Tern 58", nominal: 10_000, spread: 20 }
 const in_stock = Blade { model_id: "tern", weight: 10_000, entered_at: Moment.epoch() }
 const waiting = BladeSet { model_id: "tern", pair: none }
+const in_service = Pair { first: 10_000, second: 10_005 }
 
-// Ann's first set is waiting, her second is reserved and her third is shipped.
+// In Ann's order 1, the first set is waiting, the second is reserved and the third is shipped. Her
+// order 3 is for a replacement.
 fn sample_state() -> State {
   var sample = State {}
   sample.models.insert("tern", tern)
   sample.orders.insert(1, order_of("ann"))
   sample.sets.insert((1, 1), waiting)
+  sample.orders.insert(3, order_of("ann"))
+  sample.sets.insert((3, 1), BladeSet { ..waiting, pair: in_service })
   for serial in "A B C D E F G H I".words() { sample.blades.insert(serial, in_stock) }
   force_set(edit sample, 2, "D E F")
   force_set(edit sample, 3, "G H I", stage: :shipped)
@@ -116,4 +120,47 @@ test "a shipped set never changes, and nothing that others refer to is removed" 
   expect broken_by("sam", db => db.models.remove("tern")).contains("is removed")
   expect broken_by("sam", db => db.orders.remove(1)).contains("is removed")
   expect broken_by("sam", db => db.sets.remove((1, 1))).contains("is removed")
+}
+
+test "not even staff give an order to another buyer" {
+  expect broken_by("sam", db => db.orders.put(1, order_of("bo"))).contains("keeps its buyer")
+}
+
+test "a waiting set keeps its model and its kind" {
+  changed =
+    each(BladeSet { ..waiting, model_id: "gannet" }, BladeSet { ..waiting, pair: in_service })
+  expect broken_by(each("ann", "sam"), db => db.sets.put((1, 1), changed))
+    .contains("what was ordered")
+  expect broken_by("ann", db => db.sets.put((3, 1), waiting)).contains("what was ordered")
+}
+
+test "a pair is only corrected while its set waits" {
+  pair = Pair { ..in_service, second: 10_006 }
+  expect broken_by("ann", db => db.sets.put((3, 1), BladeSet { ..waiting, pair })) == ""
+  reserving = BladeSet {
+    ..waiting,
+    pair,
+    stage: :reserved,
+    blades: [Weighed { serial: "A", weight: 10_000 }],
+  }
+
+  expect broken_by("sam", db => db.sets.put((3, 1), reserving)).contains("what was ordered")
+}
+
+test "a set starts by waiting, and is only shipped with the blades that were reserved for it" {
+  (position, serials, stage) = each(
+    (4, "A B C", Stage.reserved),
+    (1, "A B C", Stage.shipped),
+    (2, "A B C", Stage.reserved),
+    (2, "A B C", Stage.shipped),
+    (2, "", Stage.canceled),
+  )
+  expect broken_by("sam", db => force_set(edit db, position, serials, stage))
+    .contains("a stage at a time")
+}
+
+test "a new set can't be slipped in ahead of another, even as part of an older order" {
+  (behind, ahead) = (each((3, 2), (4, 1)), each((0, 1), (1, 4), (2, 1), (3, 0)))
+  expect broken_by("sam", db => db.sets.put(behind, waiting)) == ""
+  expect broken_by("sam", db => db.sets.put(ahead, waiting)).contains("back of the line")
 }
