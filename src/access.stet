@@ -39,20 +39,42 @@ pub fn open(user: User, stored: Private<Order>) -> Order? {
 
 // Someone else's order gets the same answer as one that doesn't exist.
 pub fn order(db: State, user: User, number: Int) -> OwnedOrder {
-  if db.orders.get(number) is some(stored) and open(user, stored) is some(opened) {
-    return OwnedOrder { buyer_id: stored.owner, order: opened }
-  }
+  find_order(db, user, number) else fail no_such_order()
+}
 
-  fail calls.not_found("There's no such order.")
+fn no_such_order() -> calls.CallError { calls.not_found("There's no such order.") }
+
+fn find_order(db: State, user: User, number: Int) -> OwnedOrder? {
+  stored = try db.orders.get(number)
+  OwnedOrder { buyer_id: stored.owner, order: try open(user, stored) }
+}
+
+pub data WholeOrder { number: Int, owned: OwnedOrder, sets: List<(SetKey, BladeSet)> }
+
+pub fn whole_order(db: State, user: User, number: Int) -> WholeOrder {
+  find_whole_order(db, user, number) else fail no_such_order()
+}
+
+pub fn find_whole_order(db: State, user: User, number: Int) -> WholeOrder? {
+  WholeOrder { number, owned: try find_order(db, user, number), sets: db.sets_of(number) }
 }
 
 // The orders that the user may open, from the oldest.
-pub fn order_numbers(db: State, user: User) -> List<Int> {
-  if is_staff(user) {
-    db.orders.all().keys()
-  } else {
-    db.orders.all_with_key(it => it.buyer, user.id).keys()
+pub fn whole_orders(db: State, user: User) -> List<WholeOrder> {
+  numbers = if is_staff(user) { db.orders.all().keys() } else { own_order_numbers(db, user) }
+  numbers.map(number => find_whole_order(db, user, number)).filter_map(found => found)
+}
+
+pub fn own_order_numbers(db: State, user: User) -> List<Int> {
+  claim every j in 0..result.size {
+    every i in 0..j { result[i] < result[j] }
   }
+
+  claim every number: Int {
+    result.has(number) == (db.orders.row(number)?.owner == user.id)
+  }
+
+  db.orders.all_with_key(it => it.buyer, user.id).keys()
 }
 
 // A buyer may change a set of theirs only while it waits.

@@ -1,15 +1,16 @@
 import calls { Edit }
 import server/access_test { Customer }
-import server/scenarios { TestClient, anonymous }
+import server/scenarios { TestClient, anonymous, checkpoint }
 import server/two_worlds
 import ../share/rotors { Pair }
-import ./account { joined, signed_in }
+import ./account { joined, mailed_code, signed_in }
 import ./main { play }
 import ./models { add_model }
 import ./ordering { Delivery, buy_replacement, buy_sets }
 import ./people { invited }
 import ./blades
 import ./reservations { proposal }
+import ./reset
 
 // This fails if a user can see or change what's another's, or use what's only for staff. It finds
 // each export by itself. What the app means to share is listed here.
@@ -41,6 +42,7 @@ test "only staff can tell what a member's email address is" with scenarios {
       () => admin.post_call(Server.people.invite("Ann", "ann@example.com", :buyer)),
       () => admin.post_call(Server.people.invite("Ann", "amy@example.com", :buyer)),
     )
+    try_what_cant_be_guessed([bo, anonymous()])
   })
 }
 
@@ -66,8 +68,29 @@ test "a buyer can't tell where another's blades go, or what they weigh" with sce
         )
       ),
     )
-    _ = buy_sets(bo, tern)
+    guess = Edit.of(Pair { first: 10_000, second: 10_001 }, Pair { first: 10_000, second: 10_002 })
+    for number in [1001, buy_replacement(bo, tern, 10_000, 10_001)] {
+      _ = bo.post_call(Server.ordering.correct_pair(number, guess))
+    }
+
+    own = buy_sets(bo, tern, 2)
+    for positions in [[1, 1], [2, 3], [1, 2], [2, 1]] {
+      _ = bo.post_call(Server.ordering.cancel(own, positions))
+    }
+
+    try_what_cant_be_guessed([bo, anonymous()])
   })
+}
+
+// two_worlds can't make up arguments for these by itself.
+fn try_what_cant_be_guessed(outsiders: [TestClient]) {
+  _ = joined("cy")
+  for outsider in outsiders {
+    _ = outsider.post_call(Server.blades.add_many("tern", "B1 10000"))
+    since = checkpoint()
+    outsider.send(Server.reset.send_link("cy@example.com"))
+    outsider.send(Server.reset.set_password(mailed_code("cy", since), "another-password"))
+  }
 }
 
 // List what a lower role may use after `except`, so that a route that's added later is refused too.

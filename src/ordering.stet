@@ -90,8 +90,7 @@ fn open_order(edit db: State, user: User, now: Moment, count: SetCount, delivery
       and db.orders.size() == (old db).orders.size() + 1
   }
 
-  own_orders = db.orders.all_with_key(it => it.buyer, user.id).keys()
-  waiting = own_orders.sum(number => db.sets_of(number).count(set => set.stage is :waiting))
+  waiting = sets_waiting(db, user)
   if waiting > max_waiting_sets - count {
     fail calls.invalid(
       "You can have {max_waiting_sets} sets waiting at a time, and you already have {waiting}."
@@ -102,6 +101,11 @@ fn open_order(edit db: State, user: User, now: Moment, count: SetCount, delivery
   order = Order { site: delivery.site, note: delivery.note, placed_at: now }
   db.orders.insert(number, Private(user.id, order))
   number
+}
+
+pub fn sets_waiting(db: State, user: User) -> Int {
+  access.own_order_numbers(db, user)
+    .sum(number => db.sets_of(number).count(((_, set)) => set.stage is :waiting))
 }
 
 fn check_pair(model: Model, pair: Pair) {

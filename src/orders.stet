@@ -3,11 +3,12 @@ import fields
 import text_search
 import extra/data_table { Query, ServerPage }
 import server/backend { User }
-import ./access
+import ./access { WholeOrder }
 import ./account
 import ./history { HistoryLine }
+import ./queue { is_line_for }
 import ./sets { ShownSet }
-import ./state { BladeSet, Stage, State }
+import ./state { BladeSet, SetKey, Stage, State }
 
 // `status` is the stage of the set that's furthest behind, and `progress` counts each stage.
 pub data ListedOrder {
@@ -30,11 +31,16 @@ pub data OrderDetail {
   history: List<HistoryLine>,
 }
 
+// privacy.stet proves that these queries show a buyer nothing of anyone else's orders.
 export query list(user: User, db: State, query: Query) -> ServerPage<ListedOrder> {
+  search(db, access.whole_orders(db, user), query)
+}
+
+fn search(db: State, visible: [WholeOrder], query: Query) -> ServerPage<ListedOrder> {
   (words, statuses) = (query.search_words(), query.filter_values("status"))
   var found = List<ListedOrder>()
-  for number in access.order_numbers(db, user) {
-    order = summarize(db, user, number)
+  for whole in visible {
+    order = summarize(db, whole)
     text: Text = "{order.title} {order.buyer} {order.model}"
     is_wanted = statuses.is_empty() or statuses.has(order.status.name)
     if is_wanted and words.all(word => text_search.contains(text, word)) { found.push(order) }
@@ -45,26 +51,36 @@ export query list(user: User, db: State, query: Query) -> ServerPage<ListedOrder
 }
 
 export query one(user: User, db: State, number: Int) -> OrderDetail {
-  order = access.order(db, user, number).order
+  describe(db, access.whole_order(db, user, number))
+}
+
+fn describe(db: State, whole: WholeOrder) -> OrderDetail {
   OrderDetail {
-    summary: summarize(db, user, number),
-    note: order.note,
-    sets: db.sets.all().under(number).map(row => ShownSet(db, row.key(), row.value())),
-    history: order.history.map(event => HistoryLine(db, event)),
+    summary: summarize(db, whole),
+    note: whole.owned.order.note,
+    sets: whole.sets.map(((key, set)) => ShownSet(db, key, set)),
+    history: whole.owned.order.history.map(event => HistoryLine(db, event)),
   }
 }
 
 // How many older sets of the same model are waiting. It's all that a buyer is told of others'
 // orders.
 export query sets_ahead(user: User, db: State, number: Int) -> Int {
-  _ = access.order(db, user, number)
-  model_id = db.sets_of(number)[0].model_id
-  db.sets.all_with_key(it => it.waiting, model_id).keys().count(key => key.0 < number)
+  claim if succeeds {
+    any line: List<SetKey> {
+      any position: Int {
+        db.sets.row((number, position)) is some(own) and is_line_for(line, db, own.model_id)
+      } and result == line.count(key => key.0 < number)
+    }
+  }
+
+  (_, own) = access.whole_order(db, user, number).sets[0]
+  queue.line_for(db, own.model_id).count(key => key.0 < number)
 }
 
-pub fn summarize(db: State, user: User, number: Int) -> ListedOrder {
-  access.OwnedOrder { buyer_id, order } = access.order(db, user, number)
-  ordered = db.sets_of(number)
+fn summarize(db: State, whole: WholeOrder) -> ListedOrder {
+  WholeOrder { number, owned: access.OwnedOrder { buyer_id, order }, .. } = whole
+  ordered = whole.sets.map(((_, set)) => copy set)
   stages = Stage.all.filter(stage => ordered.any(set => set.stage == stage))
   ListedOrder {
     number,

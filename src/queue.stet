@@ -35,6 +35,12 @@ fn waiting_sets(db: State, model_id: Str) -> List<(SetKey, BladeSet)> {
   db.sets.all_with_key(it => it.waiting, model_id).to_list()
 }
 
+pub fn line_for(db: State, model_id: Str) -> List<SetKey> {
+  claim is_line_for(result, db, model_id)
+
+  db.sets.all_with_key(it => it.waiting, model_id).keys()
+}
+
 // `set` is the waiting set that's saved under `key`.
 pub fn proposal_for(db: State, key: SetKey, set: BladeSet) -> List<Weighed>? {
   require db.sets.get(key) == set

@@ -133,7 +133,18 @@ pub fn State.model(self, id: Str) -> Model {
   @models.get(id) else panic("no model is ever removed")
 }
 
-pub fn State.sets_of(self, number: Int) -> List<BladeSet> { @sets.all().under(number).values() }
+pub fn State.sets_of(self, number: Int) -> List<(SetKey, BladeSet)> {
+  claim every j in 0..result.size {
+    every i in 0..j { result[i].0 < result[j].0 }
+  }
+
+  claim every (key, set) in result { key.0 == number and identical(@sets.row(key), some(set)) }
+  claim every key: SetKey {
+    key.0 != number or @sets.row(key) is none or any row in result { row.0 == key }
+  }
+
+  @sets.all().under(number).to_list()
+}
 
 pub const database = saved_state.Database<State>.new()
 
