@@ -149,8 +149,10 @@ pub spec fn gains(pair: Pair?, own: [Weighed], given: Weighed, taken: Weighed) -
   spread(pair, own.map(blade => if blade == given { taken } else { blade })) < spread(pair, own)
 }
 
-// The harm that rule 6 is about. If new blades would let a set be filled, they aren't made in vain:
-// that set or an older one gets a proposal that it didn't have.
+// ## The harm that the rules are to prevent
+
+// Blades that would let a set be filled aren't made in vain: that set or an older one gets a
+// proposal that it didn't have.
 pub proof fn what_would_fill_a_set_completes_one(
   set: Int,
   before: [List<Weighed>],
@@ -166,4 +168,40 @@ pub proof fn what_would_fill_a_set_completes_one(
   claim any place in 0..=set { before[place].is_empty() and not after[place].is_empty() }
 
   prove after[set].is_empty() == false or not can_fill(set, after, stock, queue, allowed)
+}
+
+// Staff may confirm in any order, since that changes for no other set whether it has a proposal.
+pub proof fn confirming_costs_no_other_set(set: Int, before: [List<Weighed>], after: [List<Weighed>], stock: [Weighed], left: [Weighed], queue: [Pair?], allowed: Kg) {
+  require is_fair(before, stock, queue, allowed) and has_distinct_serials(stock)
+  require 0 <= set < before.size and set < queue.size and not before[set].is_empty()
+  require left == stock.filter(blade => not before[set].has(blade))
+  require is_fair(after, left, queue.without(set), allowed)
+  claim after.size == before.size - 1
+  claim every place in 0..after.size { after[place].is_empty() == before.without(set)[place].is_empty() }
+
+  spec (others, line) = (before.without(set), queue.without(set))
+  prove every blade in left { stock.has(blade) and not has_serial(before[set], blade) }
+  prove every blade in stock { before[set].has(blade) or left.has(blade) }
+  prove is_possible(before, stock, queue, allowed) and is_possible(after, left, line, allowed)
+
+  // The other sets could keep what they had. And what they get now, they could have had before.
+  spec kept = Rival { board: others }
+  spec earlier = Rival { board: after[..set] + [before[set]] + after[set..] }
+  prove is_possible(kept.board, left, line, allowed)
+  prove is_possible(earlier.board, stock, queue, allowed)
+  prove every place in 0..after.size {
+    if every older in 0..place { after[older].is_empty() == others[older].is_empty() } {
+      after[place].is_empty() == others[place].is_empty()
+    }
+  } by {
+    spec was_at = if place < set { place } else { place + 1 }
+    prove others[place].is_empty() or serves(kept.board, place, after)
+    prove others[place].is_empty() or can_fill(place, after, left, line, allowed)
+    prove after[place].is_empty() or serves(earlier.board, was_at, before)
+    prove after[place].is_empty() or can_fill(was_at, before, stock, queue, allowed)
+  }
+
+  prove every count in 0..=after.size {
+    every place in 0..count { after[place].is_empty() == others[place].is_empty() }
+  }
 }

@@ -1,9 +1,11 @@
+import tasks
 import test_tabs { css }
 import server/scenarios { TestClient, anonymous, kill, start }
 import ../share/weights { Weight }
 import ./account { joined, signed_in }
 import ./main { play }
 import ./models { add_model }
+import ./orders
 
 pub fn buy_sets(
   buyer: TestClient,
@@ -64,6 +66,19 @@ test "one buyer can't have more than 200 sets waiting" with scenarios {
     _ = buy_sets(joined("bo"), tern)
     ann.send(Server.ordering.cancel(1001, [7]))
     _ = buy_sets(ann, tern)
+  })
+}
+
+test "buyers who order at the same time each get their own place at the back" with scenarios {
+  play(() => {
+    (tern, buyers) = (add_model(signed_in("admin")), [joined("ann"), joined("bo"), joined("cy")])
+    simulate(only: [], () => {
+      numbers = tasks.map_index(3, i => buy_sets(buyers[i], tern, 2))
+      expect numbers.sorted() == [1001, 1002, 1003]
+      for i, number in numbers {
+        expect buyers[i].send(Server.orders.sets_ahead(number)) == 2 * (number - 1001)
+      }
+    })
   })
 }
 

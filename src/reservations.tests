@@ -86,6 +86,32 @@ test "a younger order can't be given an older one's blades" with scenarios {
   })
 }
 
+test "each proposal can be confirmed, in any order, and the other sets keep theirs" with scenarios {
+  play(() => {
+    (yard, ann) = (signed_in("admin"), joined("ann"))
+    tern = add_model(yard)
+    add_blades(yard, tern, [0, 18, 19, 20, 21, 35, 38, 60])
+    _ = (buy_sets(ann, tern), buy_replacement(ann, tern, 10_030, 10_038))
+    _ = (buy_sets(ann, tern, 2), buy_replacement(ann, tern, 10_050, 10_055))
+    var to_confirm: List<Int> = [1001, 1002, 1003, 1004]
+    for number in each(
+      [1004, 1003, 1002, 1001],
+      [1001, 1002, 1003, 1004],
+      [1003, 1001, 1004, 1002],
+    ) {
+      line = yard.send(Server.board.for_model(tern)).queue
+      expect line.filter(set => set.outlook is :proposed(_)).map(set => set.number) == to_confirm
+      place = line.find_where(set => set.number == number) else panic("it's waiting")
+      yard.send(Server.reservations.confirm(proposal(yard, tern, place)))
+      to_confirm.retain(other => other != number)
+    }
+
+    board = yard.send(Server.board.for_model(tern))
+    expect board.stock.is_empty()
+      and board.queue.map(set => (set.number, set.position)) == [(1003, 2)]
+  })
+}
+
 test "a reserved blade can't be changed, or shipped outside a tightened spread" with scenarios {
   play(() => {
     (yard, _, tern) = with_proposal()
