@@ -171,13 +171,23 @@ pub proof fn what_would_fill_a_set_completes_one(
 }
 
 // Staff may confirm in any order, since that changes for no other set whether it has a proposal.
-pub proof fn confirming_costs_no_other_set(set: Int, before: [List<Weighed>], after: [List<Weighed>], stock: [Weighed], left: [Weighed], queue: [Pair?], allowed: Kg) {
+pub proof fn confirming_costs_no_other_set(
+  set: Int,
+  before: [List<Weighed>],
+  after: [List<Weighed>],
+  stock: [Weighed],
+  left: [Weighed],
+  queue: [Pair?],
+  allowed: Kg,
+) {
   require is_fair(before, stock, queue, allowed) and has_distinct_serials(stock)
   require 0 <= set < before.size and set < queue.size and not before[set].is_empty()
   require left == stock.filter(blade => not before[set].has(blade))
   require is_fair(after, left, queue.without(set), allowed)
   claim after.size == before.size - 1
-  claim every place in 0..after.size { after[place].is_empty() == before.without(set)[place].is_empty() }
+  claim every place in 0..after.size {
+    after[place].is_empty() == before.without(set)[place].is_empty()
+  }
 
   spec (others, line) = (before.without(set), queue.without(set))
   prove every blade in left { stock.has(blade) and not has_serial(before[set], blade) }

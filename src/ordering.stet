@@ -26,11 +26,13 @@ export mutation order_sets(
   count: SetCount,
   delivery: Delivery,
 ) -> Int {
+  claim if succeeds { result == first_order_number + (old db).orders.size() }
+
   _ = access.model(db, model_id)
   number = open_order(edit db, user, now, count, delivery)
   spec earlier = db.sets
   for position in 1..count + 1 {
-    invariant gives_no_blades(earlier, db.sets) and only_adds(number, earlier, db.sets)
+    invariant only_adds(number, earlier, db.sets)
 
     db.sets.insert((number, position), BladeSet { model_id, pair: none })
   }
@@ -46,6 +48,8 @@ export mutation order_replacement(
   pair: Pair,
   delivery: Delivery,
 ) -> Int {
+  claim if succeeds { result == first_order_number + (old db).orders.size() }
+
   check_pair(access.model(db, model_id), pair)
   number = open_order(edit db, user, now, 1, delivery)
   db.sets.insert((number, 1), BladeSet { model_id, pair })
@@ -75,7 +79,7 @@ export mutation cancel(user: User, edit db: State, now: Now, number: Int, positi
   if positions.is_empty() { fail calls.invalid("Choose a set to cancel.") }
   spec earlier = db.sets
   for position in positions {
-    invariant gives_no_blades(earlier, db.sets) and only_cancels(earlier, db.sets)
+    invariant only_cancels(earlier, db.sets)
 
     set = access.waiting_set(db, user, (number, position))
     db.sets.put((number, position), BladeSet { ..set, stage: :canceled })
@@ -124,15 +128,7 @@ fn check_pair(model: Model, pair: Pair) {
   }
 }
 
-// Shows the prover that ordering and canceling can't put a set outside its spread.
-spec fn gives_no_blades(before: SetTable, after: SetTable) -> Bool {
-  every key: SetKey {
-    if after.row(key) is some(set) and set.stage.has_blades() {
-      identical(before.row(key), after.row(key))
-    }
-  }
-}
-
+// These show the prover that the loops which order and cancel sets keep the store's rules.
 spec fn only_adds(number: Int, before: SetTable, after: SetTable) -> Bool {
   every key: SetKey {
     identical(before.row(key), after.row(key))

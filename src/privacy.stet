@@ -82,7 +82,8 @@ pub fn the_list_is_the_same(user: User, one: State, another: State, query: Query
   proof_only(identical(first, second))
 }
 
-pub fn the_models_are_the_same(user: User, one: State, another: State) -> ProofOnly<Bool> fails nothing {
+pub fn the_models_are_the_same(user: User, one: State, another: State) -> ProofOnly<Bool>
+    fails nothing {
   claim if differ_only_for_others(user, one, another) { result }
 
   first = outcome(() => models.list(user, one))
@@ -105,7 +106,7 @@ pub fn a_place_in_line_is_refused_alike(
   proof_only(is_same_but_for_number(first, second))
 }
 
-// Likewise, a new order's number says how many there have been.
+// Likewise, a new order's number says how many there have been, and is claimed to be just that.
 pub fn ordering_sets_is_refused_alike(
   user: User,
   edit one: State,

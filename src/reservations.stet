@@ -14,6 +14,13 @@ pub type Consignment = state.Consignment
 
 // Only the current proposal can be confirmed, so no screen and no caller can jump the queue.
 export mutation confirm(user: User, edit db: State, now: Now, seen: Seen<SeenSet>) {
+  // What's reserved is what they were looking at.
+  claim if succeeds {
+    db.sets.row(seen.value.key()) is some(saved)
+      and saved.stage is :reserved
+      and saved.blades == seen.value.blades
+  }
+
   key = seen.value.key()
   set = access.set_for_staff(db, user, key, :waiting)
   blades = queue.proposal_for(db, key, set) else fail calls.invalid(
