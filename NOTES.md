@@ -13,10 +13,13 @@ A *set* is the blades for one rotor: three new ones, or one replacement for a pa
 5. The oldest orders come first. A set goes without a proposal only if it can't be filled along with the older sets that have one.
 6. A new blade in the range that's shown for a waiting set completes that set, or an older one.
 7. A reserved or shipped blade can't be reweighed, put on hold or removed. A shipped or canceled set never changes.
-8. A buyer never sees or changes another buyer's order.
+8. A buyer never sees or changes another buyer's order. They can tell only how many older sets of their model are waiting, and from the order numbers how many orders there have been.
 9. No set is offered a looser match while spare blades would give it a closer one. Of its own blades and those in no proposal, no choice has a smaller spread, or the same spread and less weight in total.
 10. No two proposals would both be closer for exchanging one blade for one.
 11. Getting a closer match never changes which sets have a proposal, and never puts a blade in two of them.
+12. Nobody jumps the queue. A set is only reserved with the blades that are proposed for it, and that costs no other set its proposal.
+13. A new set joins the back of the line. It keeps its place, its model, its buyer and whether it's a full set or a replacement.
+14. A set starts by waiting, and is only shipped with the blades that were reserved for it.
 
 | Who | May see | May do |
 |-|-|-|

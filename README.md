@@ -10,33 +10,60 @@ No proposal could be made closer from the spare blades, and no two would both be
 
 Open http://127.0.0.1:8081, sign in as that admin, add a model, and invite staff under People. Buyers create their own accounts with a mailed code, which `stet run` prints. Admins can demote or disable each other.
 
-Start reading at src/state.stet and src/rules.stet for the data and its rules, and src/access.stet for who may do what. The matching is in src/arranging.stet, src/balancing.stet, src/matching.stet and src/shortfalls.stet, which know nothing of the server. The page is in site/.
+Start reading at src/state.stet and src/rules.stet for the data and its rules, and src/access.stet for who may do what. The matching is in src/arranging.stet, src/balancing.stet, src/matching.stet and src/shortfalls.stet, which know nothing of the server. src/fairness.stet says what a board has to be like, and the lemmas in src/proofs/ can be skipped. The page is in site/.
 
 ## What's proved
+The proofs take Stet's store and sign-in on trust, and stop at the server's replies. Unless it says otherwise, each is about the calls that return.
+
+### The saved data
 These are proved for every mutation:
 - No set is reserved or shipped unless it makes a rotor of three blades within its model's spread.
-- Starting from an empty yard, no blade is ever in two sets, and a set's blades are of its model and weigh what it says. Confirming and releasing also check each blade on every call, and would save nothing if one weren't as expected.
+- Starting from an empty yard, no blade is ever in two sets, and a set's blades are of its model and weigh what it says.
+- Nobody jumps the queue. A set is only reserved with the blades that it has on a board which follows all the rules below, for its model's whole stock and line at that moment.
+- Starting from an empty yard, a new set always joins the back of the line. No model, order or set is removed, so a set keeps its place.
+- A set keeps its model, and stays a full set or a replacement. Its pair's weights change only while it waits, and an order keeps its buyer.
+- A set starts by waiting, is only shipped with the blades that were reserved for it, and can't be canceled while it's reserved.
 - Only staff change models, blades and reservations, and a buyer changes only their own orders.
 - A shipped or canceled set never changes, and nor does a blade while a set has it.
 
-Once it's settled which sets can be filled, they trade blades for a closer match. These are proved of the trading's result, for any stock and queue:
+Confirming is also proved to reserve just the blades that the page sent as the ones it showed.
+
+### The board
+These are proved of the board's query, for a yard of any size:
+- It has each of the model's blades that's in stock, and each waiting set from the oldest.
+- Each proposal is a whole rotor from that stock within the spread, and no blade is in two.
+- The oldest sets come first. A set has no proposal only if there's no way to fill it along with the older sets that have one.
 - No choice from a set's own blades and the spare ones has a smaller spread, or the same spread and less weight. A replacement's spread counts its pair.
 - No two sets would both have a smaller spread for exchanging one blade for one.
-- The same sets have blades as before the trading, none is a looser match than it was, and no blade is given twice.
+- The ranges for the oldest waiting full set have exactly the weights at which one new blade would let it be filled along with those older sets. If it's said to need two, one wouldn't do and any two in the range would. If it's said to need three, two wouldn't do.
+- A replacement's range has exactly the weights that match its pair, and a new blade of any of them would let it be filled.
 
-It's also proved that the range worked out for a replacement has exactly the weights that match its pair, and that the one function that can read an order's wind farm, note and history opens it only for its buyer or for staff.
+It's proved to follow that making those blades gets that set or an older one a proposal, and that confirming one set changes for no other whether it has a proposal. The trading for closer matches is proved to keep the same sets filled, and to make none looser.
+
+Proposing, working out the ranges, and finding which sets a new blade has completed are proved to end, and never to panic. That leaves out reading and saving the rows, and running out of memory or time. A contrived yard of 1,000 blades has taken 35 s.
+
+### A buyer's privacy
+src/privacy.stet makes a buyer's call in two yards that differ only in the blades and in other people's orders:
+- They get the same reply or refusal when they list the orders or the models, open an order, correct a pair, or try to cancel an order that isn't theirs.
+- Placing an order and asking for its place in line are refused alike. Their replies are just the next order number, and how many older sets of that model are waiting. That much is told on purpose.
+- The board, the overview, the shipping list, confirming, releasing and shipping refuse a buyer, and alike in any two yards.
+
+That covers only the exports that are listed there, and not how long a reply takes. Whatever is added, only one function can read an order's wind farm, note and history, and it's proved to open them only for the buyer or for staff.
 
 ## What's checked on every call
-- Each proposal is checked to make a whole rotor within the spread before it's given out. It's proved that none skips the check. That the search always finds blades that pass is only tested.
-- The trading starts with each set having all of its blades or none, and no blade in two sets.
+- Each rule about the saved data is also checked before a change is saved, apart from the one on jumping the queue, which would double the time to confirm.
+- Only staff set someone else's name.
 - A saved set has all of its blades or none, and none twice.
+- Confirming and releasing check that each blade is as expected, and would save nothing if one weren't.
 
 ## What's only tested
-- That the oldest sets come first, and that no set waits needlessly. Tests compare the matching with trying every possibility, on small generated yards.
-- That the trading is given the whole stock, that it comes to an end, and that the board shows the blades that it chose. Tests try every choice and every exchange on the proposals for generated yards, and test/large_yard.py checks the built server's board with 1,000 blades and 500 waiting sets.
-- That a blade in a waiting set's range completes that set or an older one, and that a full set's ranges leave no weight out.
-- That no reply shows a buyer another's order. They can tell how many older sets are waiting, and order numbers are consecutive.
+- That a valid request is accepted, and that blades, models and orders are saved as they were entered.
+- That the same stock and queue always give the same board, so that a proposal that's shown can be confirmed.
+- Which orders staff are told that a new blade has completed, and the figures in the overview, the register and the lists of orders.
+- That canceling their own sets, and the exports for accounts, tell a buyer nothing of another's order, and that the exports which take `Staff` refuse them. src/access.tests finds every export by itself, and tries it as a stranger.
 - The screens, and what happens with races, stale screens, lost replies, crashes and restarts. The chart's test needs Chromium.
+
+In case a claim says the wrong thing, tests also compare the matching with trying every possibility on yards of up to 9 blades, and with a different search on yards of up to 60. test/large_yard.py checks the built server's proposals for closeness with 1,000 blades and 500 waiting sets.
 
 ## Stet's parts
 The page uses the starter's look, data_table and its pagination, dialog, toasts, tabs, menus, tooltips and icons. It leaves out combobox, since a few models fit a plain select; uploads, since a list of blades is pasted; and shortcuts, since the form at the scale already works from the keyboard. Sets are cards and not table rows, since each draws a rotor and their order is fixed.

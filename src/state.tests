@@ -1,5 +1,5 @@
 // These tests break each rule on purpose. The mutations never do, so nothing else would notice if a
-// rule were weakened or removed.
+// rule were weakened or removed. `nobody_jumps_the_queue` never runs, so only `stet prove` has it.
 
 const tern = Model { name: "Tern 58", nominal: 10_000, spread: 20 }
 const in_stock = Blade { model_id: "tern", weight: 10_000, entered_at: Moment.epoch() }
