@@ -19,7 +19,7 @@ The proofs take Stet's store and sign-in on trust, and stop at the server's repl
 These are proved for every mutation:
 - No set is reserved or shipped unless it makes a rotor of three blades within its model's spread.
 - Starting from an empty yard, no blade is ever in two sets, and a set's blades are of its model and weigh what it says.
-- Nobody jumps the queue. A set is only reserved with the blades that it has on a board which follows all the rules below, for its model's whole stock and line at that moment.
+- Nobody jumps the queue. A set is only reserved with the blades that it has on a board whose proposals follow the rules below, for its model's whole stock and line at that moment.
 - Starting from an empty yard, a new set always joins the back of the line. No model, order or set is removed, so a set keeps its place.
 - A set keeps its model, and stays a full set or a replacement. Its pair's weights change only while it waits, and an order keeps its buyer.
 - A set starts by waiting, is only shipped with the blades that were reserved for it, and can't be canceled while it's reserved.
