@@ -1,5 +1,5 @@
 #!/usr/bin/env python3
-"""Opens the board, enters a blade and confirms a set, with 1,000 blades and 500 waiting sets.
+"""Opens the board, enters a blade and confirms a set, with up to 1,000 blades and 500 waiting sets.
 
 It prints how long each took, and checks the board. Weights here are in tenths of a kilogram.
 """
@@ -55,6 +55,14 @@ def chained_yard():
     """Each full set wants the blade that the next one gives back."""
     trios = [at * 150 + offset for at in range(1, 101) for offset in range(3)]
     return [0] + trios + [-300 - at * 10 for at in range(699)], [None] * 500
+
+
+def crowded_yard():
+    """Weights follow a bell curve, and replacements want nearly all of the stock."""
+    rng = random.Random(1)
+    weights = [round(rng.gauss(0, 300)) for _ in range(950)]
+    pairs = [(at, at + rng.randrange(100)) for at in weights[500:]]
+    return weights[:500], rng.sample(pairs + [None] * 50, 500)
 
 
 def fill(staff, buyers, name, stock, queue):
@@ -116,13 +124,14 @@ def play():
     logged("^ready ")
     staff = Client()
     staff.call("account/sign_in", email="admin@example.com", password=PASSWORD)
-    buyers = itertools.cycle([staff] + [joined(name) for name in ["ann", "bo", "cy", "di"]])
-    for name, yard in [("ORDINARY", ordinary_yard()), ("CHAINED", chained_yard())]:
+    buyers = itertools.cycle([staff] + [joined(f"buyer{i}") for i in range(7)])
+    yards = {"ORDINARY": ordinary_yard(), "CHAINED": chained_yard(), "CROWDED": crowded_yard()}
+    for name, (stock, queue) in yards.items():
         print(name)
-        model = fill(staff, buyers, name, *yard)
+        model = fill(staff, buyers, name, stock, queue)
         staff.timed("blades/add", model_id=model, serial=f"{name}-NEW", weight=NOMINAL / 10 + 50)
         board = staff.timed("board/for_model", id=model)
-        assert (len(board["stock"]), len(board["queue"])) == (1_001, 500)
+        assert (len(board["stock"]), len(board["queue"])) == (len(stock) + 1, 500)
         assert staff.call("board/for_model", id=model) == board
 
         last = proposed(board)[-1]
