@@ -1,13 +1,15 @@
 #!/usr/bin/env python3
 """Opens the board, enters a blade and confirms a set, with up to 1,000 blades and 500 waiting sets.
 
-It prints how long each took, and checks the board. Weights here are in tenths of a kilogram.
+It prints how long each took, fails if that's too long, and checks the board. Weights here are in
+tenths of a kilogram.
 """
 import itertools, json, os, random, re, subprocess, time, urllib.request, uuid
 
 URL, PASSWORD = os.environ["URL"], "a-long-password-for-the-yard"
 NOMINAL, ALLOWED = 100_000, 200
 DELIVERY = {"site": "Black Hill", "note": ""}
+MAX_SECONDS = 8  # The server gives up on a change at 10.
 
 
 class Client:
@@ -24,7 +26,9 @@ class Client:
     def timed(self, export, **arguments):
         start = time.monotonic()
         result = self.call(export, **arguments)
-        print(f"  {export}: {(time.monotonic() - start) * 1000:.0f} ms")
+        seconds = time.monotonic() - start
+        print(f"  {export}: {seconds * 1000:.0f} ms")
+        assert seconds < MAX_SECONDS, f"{export} took too long"
         return result
 
 
@@ -65,9 +69,21 @@ def crowded_yard():
     return weights[:500], rng.sample(pairs + [None] * 50, 500)
 
 
+def drawn_yard(rng, replacements, are_alike):
+    """The stock is about what the queue needs, since that leaves the most to work out."""
+    width = rng.choice([30, 300, 1_000])
+    blades = min(1_000, replacements + 3 * (500 - replacements) - rng.randrange(40))
+    centers = [0 if are_alike else round(rng.gauss(0, width)) for _ in range(replacements)]
+    queue = [(at, at + rng.randrange(10)) for at in centers] + [None] * (500 - replacements)
+    return [round(rng.gauss(0, width)) for _ in range(blades)], rng.sample(queue, 500)
+
+
+def details(name, allowed):
+    return {"name": name, "nominal": NOMINAL / 10, "spread": allowed / 10}
+
+
 def fill(staff, buyers, name, stock, queue):
-    details = {"name": name, "nominal": NOMINAL / 10, "spread": ALLOWED / 10}
-    model = staff.call("models/add", details=details)
+    model = staff.call("models/add", details=details(name, ALLOWED))
     lines = [f"{name}-{i} {(NOMINAL + offset) / 10}" for i, offset in enumerate(stock)]
     for start in range(0, len(lines), 200):
         staff.call("blades/add_many", model_id=model, lines="\n".join(lines[start:start + 200]))
@@ -120,11 +136,7 @@ def check(board):
         ), f"{rotors[us]} and {rotors[them]} have each other's blades"
 
 
-def play():
-    logged("^ready ")
-    staff = Client()
-    staff.call("account/sign_in", email="admin@example.com", password=PASSWORD)
-    buyers = itertools.cycle([staff] + [joined(f"buyer{i}") for i in range(7)])
+def check_boards(staff, buyers):
     yards = {"ORDINARY": ordinary_yard(), "CHAINED": chained_yard(), "CROWDED": crowded_yard()}
     for name, (stock, queue) in yards.items():
         print(name)
@@ -142,6 +154,29 @@ def play():
         assert after["stock"] == [blade for blade in board["stock"] if blade not in blades]
         check(board)
         check(after)
+
+
+def time_drawn_yards(staff, buyers):
+    rng = random.Random(1)
+    for i, shape in enumerate(itertools.product([100, 250, 480], [False, True])):
+        name, allowed = f"DRAWN{i}", ALLOWED
+        model = fill(staff, buyers, name, *drawn_yard(rng, *shape))
+        for next_allowed in [20, 200, 5_000]:
+            print(f"{name}, with a spread of {next_allowed / 10} kg")
+            change = {"was": details(name, allowed), "now": details(name, next_allowed)}
+            staff.call("models/update", id=model, change=change)
+            allowed = next_allowed
+            staff.timed("blades/add", model_id=model, serial=f"{name}/{allowed}", weight=NOMINAL / 10)
+            staff.timed("board/for_model", id=model)
+
+
+def play():
+    logged("^ready ")
+    staff = Client()
+    staff.call("account/sign_in", email="admin@example.com", password=PASSWORD)
+    buyers = itertools.cycle([staff] + [joined(f"buyer{i}") for i in range(23)])
+    time_drawn_yards(staff, buyers)
+    check_boards(staff, buyers)
 
 
 settings = {"ADMIN_EMAIL": "admin@example.com", "ADMIN_PASSWORD": PASSWORD, "SMTP": "log"}
