@@ -40,7 +40,7 @@ These are proved of the board's query, for a yard of any size:
 
 It's proved to follow that making those blades gets that set or an older one a proposal, and that confirming one set changes for no other whether it has a proposal. The trading for closer matches is proved to keep the same sets filled, and to make none looser.
 
-Proposing, working out the ranges, and finding which sets a new blade has completed are proved to end, and never to panic. That leaves out reading and saving the rows, and running out of memory or time. A contrived yard of 1,000 blades has taken 35 s.
+Proposing, working out the ranges, and finding which sets a new blade has completed are proved to end, and never to panic. That leaves out reading and saving the rows, and running out of memory or time.
 
 ### A buyer's privacy
 src/privacy.stet makes a buyer's call in two yards that differ only in the blades and in other people's orders:
@@ -63,7 +63,9 @@ That covers only the exports that are listed there, and not how long a reply tak
 - That canceling their own sets, and the exports for accounts, tell a buyer nothing of another's order, and that the exports which take `Staff` refuse them. src/access.tests finds every export by itself, and tries it as a stranger.
 - The screens, and what happens with races, stale screens, lost replies, crashes and restarts. The chart's test needs Chromium.
 
-In case a claim says the wrong thing, tests also compare the matching with trying every possibility on yards of up to 9 blades, and with a different search on yards of up to 60. test/large_yard.py checks the built server's proposals for closeness with 1,000 blades and 500 waiting sets.
+In case a claim says the wrong thing, tests also compare the matching with trying every possibility on yards of up to 9 blades, and with a different search on yards of up to 60. test/large_yard.py checks the built server's proposals for closeness with 1,000 blades and 500 waiting sets, and times it on drawn yards of that size.
+
+Speed is only measured. With 1,000 blades and 500 waiting sets of one model, a board usually takes under 0.1 s, and the slowest of 1,200 drawn yards took 1.2 s. At three times that size the slowest took 7 s.
 
 ## Stet's parts
 The page uses the starter's look, data_table and its pagination, dialog, toasts, tabs, menus, tooltips and icons. It leaves out combobox, since a few models fit a plain select; uploads, since a list of blades is pasted; and shortcuts, since the form at the scale already works from the keyboard. Sets are cards and not table rows, since each draws a rotor and their order is fixed.

@@ -34,39 +34,50 @@ pub fn arrange(
   }
 
   windows = windows_for(sorted, ranges)
-  is_in_trio = List.filled(sorted.size, false)
+  spec no_marks = List.filled(sorted.size, false)
   prove every plan: Plan {
     if plan.works(sorted, ranges, allowed) {
-      has_room(windows, is_in_trio) and plan.is_rival(windows, is_in_trio, 0)
+      has_room(windows, no_marks) and plan.is_rival(windows, no_marks, 0)
     }
   } by {
-    starts_level(plan, windows, is_in_trio, sorted, ranges, allowed)
+    starts_level(plan, windows, no_marks, sorted, ranges, allowed)
   }
 
-  var picking = Picking { singles: try fit_singles(windows, is_in_trio), is_in_trio }
-  var trios = List<List<Size>>()
-  for first in 0..sorted.size {
-    invariant picking.suits(windows) and picking.is_in_trio.size == sorted.size
+  var seating = try seat(windows, sorted.size)
+  var tried = copy seating, trios = List<List<Size>>(), from: Size = 0
+  while trios.size < max_trios {
+    invariant seating.suits(windows) and from <= seating.holders.size == sorted.size
+    invariant identical(tried, seating)
     invariant every trio in trios { is_trio(trio, sorted, allowed) }
     invariant every trio in trios {
-      every blade in trio { picking.is_in_trio[blade] }
+      every blade in trio { seating.marks()[blade] }
     }
 
     invariant are_apart(trios) and trios.size <= max(max_trios, 0)
-    invariant marked(picking.is_in_trio, sorted.size) == 3 * trios.size
+    invariant marked(seating.marks(), sorted.size) == 3 * trios.size
     invariant every plan: Plan {
-      if plan.works(sorted, ranges, allowed) { plan.is_rival(windows, picking.is_in_trio, first) }
+      if plan.works(sorted, ranges, allowed) { plan.is_rival(windows, seating.marks(), from) }
     }
 
-    if trios.size >= max_trios { break }
-    end = sorted.partition_point(weight => weight <= sorted[first] + allowed)
+    decreases sorted.size - from
+
+    (trio, end) = tried.take_three(windows, from) else break
+    heaviest = sorted[trio[2]]
+    if sorted[trio[0]] + allowed >= heaviest {
+      seating.follow(tried, from, end)
+      from = trio[2] + 1
+      trios.push(trio)
+      continue
+    }
+
+    // No trio can end on a lighter blade than this one did, so skip all that are out of its reach.
+    tried.follow(seating, from, end)
+    from = sorted.partition_point(weight => weight + allowed < heaviest)
     prove every plan: Plan {
-      if plan.works(sorted, ranges, allowed) { plan.finishes_trios(sorted.size, first, end) }
+      if plan.works(sorted, ranges, allowed) { plan.finishes_trios(sorted.size, from - 1, trio[2]) }
     } by {
-      trios_end_in_reach(plan, sorted, ranges, allowed, first, end)
+      trios_end_in_reach(plan, sorted, ranges, allowed, from - 1, trio[2])
     }
-
-    if picking.take_trio(windows, first, end) is some(trio) { trios.push(trio) }
   }
 
   prove every plan: Plan {
@@ -77,7 +88,7 @@ pub fn arrange(
     counts_trios(plan.trios, sorted, allowed, sorted.size, sorted.size)
   }
 
-  Arrangement { singles: picking.singles, trios }
+  Arrangement { singles: seating.singles(windows), trios }
 }
 
 // The blades in `start..end` are those that fit one replacement.
@@ -98,135 +109,188 @@ fn windows_for(sorted: [Kg], ranges: [WeightRange]) -> List<Window> {
   windows.sorted_by(window => window.end)
 }
 
-fn fit_singles(windows: [Window], take is_taken: List<Bool>) -> List<Size>? {
-  proved require are_in_order(windows, is_taken.size)
-  claim if result is some(singles) { are_seated(singles, windows, old is_taken) }
-  claim if has_room(windows, old is_taken) { result is not none }
+// The work so far. Each blade's holder is `in_trio`, or the position of a replacement's window, or
+// else the number of windows if the blade is spare. A lower holder has the better right to a blade.
+type Seating { holders: List<Int> }
 
-  var singles = List.filled(windows.size, Size(0))
-  for done, window in windows {
-    invariant singles.size == windows.size and is_taken.size == (old is_taken).size
-    invariant every blade in 0..is_taken.size {
-      if (old is_taken)[blade] { is_taken[blade] }
-    }
+const in_trio = -1
 
-    invariant every i in 0..done {
-      spec blade = singles[windows[i].replacement]
-      windows[i].start <= blade < windows[i].end and is_taken[blade] and not (old is_taken)[blade]
-    }
-
-    invariant every j in 0..done {
-      every i in 0..j {
-        singles[windows[i].replacement] != singles[windows[j].replacement]
-      }
-    }
-
-    invariant is_packed(windows[..done], old is_taken, is_taken)
-
-    proof room_leaves_a_blade(windows, done, old is_taken, is_taken)
-    blade = window.start + try is_taken[window.start..window.end].find(false)
-    proof stays_packed(windows, done, old is_taken, is_taken, blade)
-    is_taken[blade] = true
-    singles[window.replacement] = blade
+// Gives each replacement in turn the lightest blade that's left in its window.
+fn seat(windows: [Window], blades: Size) -> Seating? {
+  proved require are_in_order(windows, blades)
+  claim if result is some(seating) {
+    seating.suits(windows) and seating.marks() == List.filled(blades, false)
   }
 
-  singles
+  claim if has_room(windows, List.filled(blades, false)) { result is not none }
+
+  var seating = Seating { holders: List<Int>.filled(blades, windows.size) }
+  for holder, window in windows {
+    invariant seating.holders.size == blades and seating.is_tidy(windows)
+    invariant every other in seating.holders { 0 <= other < holder or other == windows.size }
+    invariant every done in 0..holder { seating.holders.has(done) }
+
+    prove seating.marks() == List.filled(blades, false)
+    proof room_leaves_a_blade(seating, windows, holder)
+    blade = window.start + try seating.holders[window.start..window.end].find(windows.size)
+    seating.holders[blade] = holder
+  }
+
+  seating
 }
 
-// The work so far. No blade is both in a trio and among the singles.
-type Picking { is_in_trio: List<Bool>, singles: List<Size> }
-
-// Takes `first` and the next two blades before `end` that can be spared, or else takes nothing.
-fn Picking.take_trio(edit self, windows: [Window], first: Size, end: Size) -> List<Size>? {
-  proved require @suits(windows) and first < @is_in_trio.size and end <= @is_in_trio.size
-  claim @suits(windows) and @is_in_trio.size == old @is_in_trio.size
-  claim if result is none { @is_in_trio == old @is_in_trio }
-  claim if result is some(trio) {
+// Takes the three lightest blades that the replacements can do without, starting at `from`. It also
+// returns where its changes end.
+fn Seating.take_three(edit self, windows: [Window], from: Size) -> (List<Size>, Size)? {
+  proved require @suits(windows) and from <= @holders.size
+  claim @suits(windows) and @holders.size == old @holders.size
+  claim if result is some((_, end)) { @differs_only_in(old self, from, end) }
+  claim if result is some((trio, _)) {
     trio.size == 3
-      and first == trio[0] < trio[1] < trio[2] < end
-      and adds(trio, old @is_in_trio, @is_in_trio)
+      and from <= trio[0] < trio[1] < trio[2]
+      and adds(trio, old @marks(), @marks())
+      and marked(@marks(), @holders.size) == marked(old @marks(), @holders.size) + 3
   }
 
-  claim if result is not none {
-    marked(@is_in_trio, @is_in_trio.size) == marked(old @is_in_trio, @is_in_trio.size) + 3
+  // No plan can take a third blade any sooner.
+  claim every plan: Plan {
+    if plan.is_rival(windows, old @marks(), from) {
+      plan.used(@holders.size, if result is some((trio, _)) { trio[2] } else { @holders.size })
+        <= marked(old @marks(), @holders.size) + 2
+    }
   }
 
   claim every plan: Plan {
-    if plan.is_rival(windows, old @is_in_trio, first)
-        and plan.finishes_trios(@is_in_trio.size, first, end)
-        and marked(old @is_in_trio, @is_in_trio.size) % 3 == 0 {
-      plan.is_rival(windows, @is_in_trio, first + 1)
+    if plan.is_rival(windows, old @marks(), from) and result is some((trio, _)) {
+      plan.is_rival(windows, @marks(), trio[2] + 1)
     }
   }
 
-  if end - first < 3 or not @take_blade(windows, first) { return none }
-  var trio: List<Size> = [first]
-  for blade in first + 1..end {
-    invariant @suits(windows) and adds(trio, old @is_in_trio, @is_in_trio)
-    invariant 1 <= trio.size <= 2 and trio[0] == first and trio[trio.size - 1] < blade
-    invariant trio.size == 1 or first < trio[1]
-    invariant marked(@is_in_trio, @is_in_trio.size)
-      == marked(old @is_in_trio, @is_in_trio.size) + trio.size
+  var trio = List<Size>(), end = from
+  for blade in from..@holders.size {
+    invariant @suits(windows) and @differs_only_in(old self, from, end)
+    invariant trio.size <= 2 and adds(trio, old @marks(), @marks())
+    invariant (every taken in trio { from <= taken < blade })
+      and (trio.size < 2 or trio[0] < trio[1])
+    invariant marked(@marks(), @holders.size) == marked(old @marks(), @holders.size) + trio.size
     invariant every plan: Plan {
-      if plan.is_rival(windows, old @is_in_trio, first) {
-        plan.is_rival(windows, @is_in_trio, blade)
-      }
+      if plan.is_rival(windows, old @marks(), from) { plan.is_rival(windows, @marks(), blade) }
     }
 
-    if @take_blade(windows, blade) { trio.push(blade) }
-    if trio.size == 3 { return trio }
-  }
-
-  spec singles = @singles
-  for done, blade in trio {
-    invariant @singles == singles and @is_in_trio.size == old @is_in_trio.size
-    invariant every at in 0..@is_in_trio.size {
-      @is_in_trio[at] == ((old @is_in_trio)[at] or trio[done..].has(at))
-    }
-
-    @is_in_trio[blade] = false
+    spare = @take_blade(windows, blade) else continue
+    end = max(end, spare + 1)
+    trio.push(blade)
+    if trio.size == 3 { return (trio, end) }
   }
 
   none
 }
 
-// Takes a blade if it's free, or if the replacements can be given others without it.
-fn Picking.take_blade(edit self, windows: [Window], blade: Size) -> Bool {
-  proved require @suits(windows) and blade < @is_in_trio.size
-  claim @suits(windows)
-  claim if result {
-    adds([blade], old @is_in_trio, @is_in_trio)
-  } else {
-    @is_in_trio == old @is_in_trio
+// Copying only the part that differs keeps a large stock quick.
+fn Seating.follow(edit self, other: Seating, from: Size, end: Size) {
+  proved require @differs_only_in(other, from, end)
+  claim identical(self, other)
+
+  @holders[from..end].copy_from(other.holders[from..end])
+}
+
+// Takes a blade if it's spare, or if the replacements can move up to free it. It returns the spare
+// blade that this has used up.
+fn Seating.take_blade(edit self, windows: [Window], blade: Size) -> Size? {
+  proved require @suits(windows) and blade < @holders.size
+  claim @suits(windows) and @holders.size == old @holders.size
+  claim match result {
+    some(spare) =>
+      adds([blade], old @marks(), @marks()) and @differs_only_in(old self, blade, spare + 1)
+    none => identical(self, old self)
   }
 
-  claim marked(@is_in_trio, @is_in_trio.size)
-    == marked(old @is_in_trio, @is_in_trio.size) + Int(result)
+  claim marked(@marks(), @holders.size)
+    == marked(old @marks(), @holders.size) + Int(result is not none)
   claim every plan: Plan {
-    if plan.is_rival(windows, old @is_in_trio, blade) {
-      plan.is_rival(windows, @is_in_trio, blade + 1)
-    }
+    if plan.is_rival(windows, old @marks(), blade) { plan.is_rival(windows, @marks(), blade + 1) }
   }
 
   proof {
-    marking_counts(@is_in_trio, blade)
-    seats_need_room(@singles, windows, @is_in_trio)
+    marking_counts(@marks(), blade)
+    seating_has_room(self, windows)
     prove every plan: Plan {
-      if plan.is_rival(windows, @is_in_trio, blade) { may_go_on(plan, windows, @is_in_trio, blade) }
+      if plan.is_rival(windows, @marks(), blade) { may_go_on(plan, windows, @marks(), blade) }
     } by {
-      stays_ahead(plan, windows, @is_in_trio, blade)
+      stays_ahead(plan, windows, @marks(), blade)
     }
   }
 
-  if @is_in_trio[blade] { return false }
-  @is_in_trio[blade] = true
-  if not @singles.has(blade) { return true }
-  match fit_singles(windows, @is_in_trio) {
-    some(others) => @singles = others
-    none => @is_in_trio[blade] = false
+  if @holders[blade] == in_trio { return none }
+  spare = try @spare_in_reach(windows, blade)
+  @move_up(windows, blade, spare)
+  spare
+}
+
+// The spare blade that `move_up` would end on. It's none if a replacement would leave its window.
+fn Seating.spare_in_reach(self, windows: [Window], blade: Size) -> Size? {
+  proved require @suits(windows) and blade < @holders.size and @holders[blade] != in_trio
+  claim match result {
+    some(spare) => @can_move_up(windows, blade, spare)
+    none => not has_room(windows, @marks().with_item_at(blade, true))
   }
 
-  @is_in_trio[blade]
+  var at = blade, moving = @holders[blade]
+  while moving < windows.size {
+    invariant blade <= at < @holders.size and 0 <= moving <= windows.size
+    invariant moving == highest(@holders, blade, at)
+    invariant @stay_in_windows(windows, blade, at)
+    invariant moving < windows.size or @holders[at] == windows.size
+    decreases @holders.size - at
+
+    at += 1
+    if at >= windows[moving].end {
+      proof full_run_spares_nothing(self, windows, moving, blade)
+      return none
+    }
+
+    moving = max(moving, @holders[at])
+  }
+
+  at
+}
+
+// Puts `blade` in a trio. Its holder takes the next blade that it has a better right to, and so on.
+fn Seating.move_up(edit self, windows: [Window], blade: Size, spare: Size) {
+  proved require @suits(windows) and @can_move_up(windows, blade, spare)
+  proved require @holders[blade] != in_trio
+  claim @suits(windows) and @differs_only_in(old self, blade, spare + 1)
+  claim @marks() == (old @marks()).with_item_at(blade, true)
+
+  var moving = in_trio
+  for at in blade..spare + 1 {
+    invariant @differs_only_in(old self, blade, at) and @is_moving(windows, moving, at)
+    invariant moving == highest(old @holders, blade, at - 1)
+    invariant every other in 0..at {
+      (@holders[other] == in_trio) == (other == blade or (old @holders)[other] == in_trio)
+    }
+
+    proof keeps_moving(self, windows, moving, at)
+    (@holders[at], moving) = (min(moving, @holders[at]), max(moving, @holders[at]))
+  }
+}
+
+fn Seating.singles(self, windows: [Window]) -> List<Size> {
+  proved require @suits(windows)
+  claim are_seated(result, windows, @marks())
+
+  var singles = List.filled(windows.size, Size(0))
+  for blade, holder in @holders {
+    invariant singles.size == windows.size
+    invariant every done in 0..blade {
+      if 0 <= @holders[done] < windows.size { singles[windows[@holders[done]].replacement] == done }
+    }
+
+    if 0 <= holder < windows.size { singles[windows[holder].replacement] = blade }
+  }
+
+  prove every holder, window in windows { @holders.get(singles[window.replacement]) == holder }
+  singles
 }
 
 // ## What the claims mean

@@ -32,10 +32,6 @@ spec fn are_seated(singles: [Int], windows: [Window], is_taken: [Bool]) -> Bool 
     }
 }
 
-spec fn Picking.suits(self, windows: [Window]) -> Bool {
-  are_in_order(windows, @is_in_trio.size) and are_seated(@singles, windows, @is_in_trio)
-}
-
 spec fn adds(blades: [Size], before: [Bool], after: [Bool]) -> Bool {
   after.size == before.size
     and (every blade in blades { blade < before.size and not before[blade] })
@@ -95,14 +91,19 @@ spec fn inside(windows: [Window], from: Int, to: Int) -> Int {
   windows.count(window => from <= window.start and window.end <= to)
 }
 
-proof fn seats_need_room(singles: [Int], windows: [Window], marks: [Bool]) {
-  require are_in_order(windows, marks.size) and are_seated(singles, windows, marks)
+// `seats` has a blade for each window.
+proof fn seats_need_room(seats: [Int], windows: [Window], marks: [Bool]) {
+  require seats.size == windows.size and seats.all_distinct(seat => seat)
+  require every i, seat in seats {
+    windows[i].start <= seat < windows[i].end and seat < marks.size and not marks[seat]
+  }
+
   claim has_room(windows, marks)
 
   prove every to in 0..=marks.size {
     every from in 0..=to { has_room_in(windows, marks, from, to) }
   } by {
-    seats_need_room_in(windows.map(window => singles[window.replacement]), windows, marks, from, to)
+    seats_need_room_in(seats, windows, marks, from, to)
   }
 }
 
@@ -131,70 +132,189 @@ proof fn seats_need_room_in(seats: [Int], windows: [Window], marks: [Bool], from
   }
 }
 
-// No replacement has passed over a free blade. So what has been taken after one, has been taken by
-// those whose windows start after it.
-spec fn is_packed(done: [Window], before: [Bool], now: [Bool]) -> Bool {
+// ## Why a seating finds room if there's any
+
+// Which blades are in a trio.
+spec fn Seating.marks(self) -> List<Bool> {
   opaque
 
-  every to in 0..=now.size {
-    every from in 0..=to {
-      (from > 0 and now[from - 1]) or is_packed_in(done, before, now, from, to)
-    }
+  claim result.size == @holders.size
+  claim every blade in 0..@holders.size { result[blade] == (@holders[blade] == in_trio) }
+
+  @holders.map(holder => holder == in_trio)
+}
+
+spec fn Seating.suits(self, windows: [Window]) -> Bool {
+  are_in_order(windows, @holders.size)
+    and @is_tidy(windows)
+    and every holder in 0..windows.size { @holders.has(holder) }
+}
+
+spec fn Seating.differs_only_in(self, other: Seating, from: Int, end: Int) -> Bool {
+  0 <= from <= end <= @holders.size == other.holders.size
+    and every blade, holder in @holders { from <= blade < end or holder == other.holders[blade] }
+}
+
+// A replacement's blade is in its window, and all the lighter ones there have lower holders.
+spec fn Seating.is_tidy(self, windows: [Window]) -> Bool {
+  every blade, holder in @holders {
+    in_trio <= holder <= windows.size
+      and if 0 <= holder < windows.size {
+        blade < windows[holder].end and @is_next_for(windows, holder, blade)
+      }
   }
 }
 
-spec fn is_packed_in(done: [Window], before: [Bool], now: [Bool], from: Int, to: Int) -> Bool {
-  marked(now, to) - marked(now, from)
-    <= marked(before, to) - marked(before, from) + done.count(window => from <= window.start)
+spec fn Seating.is_next_for(self, windows: [Window], holder: Int, blade: Int) -> Bool {
+  0 <= holder < windows.size
+    and windows[holder].start <= blade <= @holders.size
+    and every passed in windows[holder].start..blade { @holders[passed] < holder }
 }
 
-proof fn stays_packed(windows: [Window], done: Int, before: [Bool], now: [Bool], blade: Int) {
-  require 0 <= done < windows.size and is_packed(windows[..done], before, now)
-  require windows[done].start <= blade < now.size
-    and every passed in windows[done].start..blade { now[passed] }
-  claim is_packed(windows[..done + 1], before, now.with_item_at(blade, true))
+// All is well, except that `moving` may be a replacement with no blade, whose next is `at`.
+spec fn Seating.is_moving(self, windows: [Window], moving: Int, at: Int) -> Bool {
+  @is_tidy(windows)
+    and (every holder in 0..windows.size { @holders.has(holder) == (holder != moving) })
+    and (moving == in_trio or moving == windows.size or @is_next_for(windows, moving, at))
+}
 
-  marking_counts(now, blade)
-  spec next = now.with_item_at(blade, true)
-  prove every to in 0..=now.size {
-    every from in 0..=to {
-      (from > 0 and next[from - 1]) or is_packed_in(windows[..done + 1], before, next, from, to)
-    }
-  } by {
-    prove is_packed_in(windows[..done], before, now, from, to)
+proof fn keeps_moving(seating: Seating, windows: [Window], moving: Int, at: Int) {
+  require 0 <= at < seating.holders.size and seating.is_moving(windows, moving, at)
+  require moving == in_trio or (0 <= moving < windows.size and at < windows[moving].end)
+
+  spec held = seating.holders[at]
+  spec next = Seating { holders: seating.holders.with_item_at(at, min(moving, held)) }
+  claim next.is_moving(windows, max(moving, held), at + 1)
+}
+
+// The highest holder from `first` through `last`.
+spec fn highest(holders: [Int], first: Int, last: Int) -> Int {
+  require 0 <= first and last < holders.size
+  decreases last - first + 1
+  claim result >= in_trio and every blade in first..=last { holders[blade] <= result }
+
+  if last < first { in_trio } else { max(highest(holders, first, last - 1), holders[last]) }
+}
+
+spec fn Seating.can_move_up(self, windows: [Window], blade: Int, spare: Int) -> Bool {
+  0 <= blade <= spare < @holders.size
+    and @holders[spare] == windows.size
+    and @stay_in_windows(windows, blade, spare)
+}
+
+// Whichever replacement is moving when it gets to a blade, that blade is in its window.
+spec fn Seating.stay_in_windows(self, windows: [Window], first: Int, last: Int) -> Bool {
+  require 0 <= first and last < @holders.size
+
+  every blade in first..last {
+    spec moving = highest(@holders, first, blade)
+    0 <= moving < windows.size and blade + 1 < windows[moving].end
   }
 }
 
-// Where the run of marked blades that ends at `end` begins.
-spec fn run_start(marks: [Bool], end: Int) -> Int {
-  require 0 <= end <= marks.size
+proof fn seating_has_room(seating: Seating, windows: [Window]) {
+  require seating.suits(windows)
+  claim has_room(windows, seating.marks())
+
+  spec seats = range_list(0, windows.size).map(holder => seating.holders.find(holder) else 0)
+  prove every holder, seat in seats { seating.holders.get(seat) == holder }
+  seats_need_room(seats, windows, seating.marks())
+}
+
+// Where the run of blades that ends at `end` begins, if no holder in it is higher than `top`.
+spec fn run_start(holders: [Int], top: Int, end: Int) -> Int {
+  require 0 <= end <= holders.size
   decreases end
-  claim 0 <= result <= end and (result == 0 or not marks[result - 1])
-  claim every blade in result..end { marks[blade] }
+  claim 0 <= result <= end and (result == 0 or holders[result - 1] > top)
+  claim every blade in result..end { holders[blade] <= top }
 
-  if end > 0 and marks[end - 1] { run_start(marks, end - 1) } else { end }
+  if end > 0 and holders[end - 1] <= top { run_start(holders, top, end - 1) } else { end }
 }
 
-proof fn room_leaves_a_blade(windows: [Window], done: Int, before: [Bool], now: [Bool]) {
-  require 0 <= done < windows.size and are_in_order(windows, now.size) and before.size == now.size
-  require is_packed(windows[..done], before, now)
-  claim if has_room(windows, before) {
-    any blade in windows[done].start..windows[done].end { not now[blade] }
+// How many of the blades in `from..to` have a holder that's lower than `limit`.
+spec fn held_below(holders: [Int], limit: Int, from: Int, to: Int) -> Int {
+  require 0 <= from and to <= holders.size
+  decreases to - from
+
+  if to <= from {
+    0
+  } else {
+    held_below(holders, limit, from, to - 1) + Int(holders[to - 1] < limit)
+  }
+}
+
+proof fn counts_holders(seating: Seating, windows: [Window], limit: Int, from: Int, to: Int) {
+  spec holders = seating.holders
+
+  require seating.is_tidy(windows) and 0 <= from <= to <= holders.size and 0 <= limit < windows.size
+  decreases to
+
+  claim held_below(holders, limit + 1, from, to)
+    <= held_below(holders, limit, from, to) + Int(any blade in from..to { holders[blade] == limit })
+  claim held_below(holders, 0, from, to)
+    == marked(seating.marks(), to) - marked(seating.marks(), from)
+  claim if every blade in from..to { holders[blade] <= limit } {
+    held_below(holders, limit + 1, from, to) == to - from
   }
 
-  spec (from, to) = (run_start(now, windows[done].start), windows[done].end)
-  marked_grows(now, from, to)
-  prove is_packed_in(windows[..done], before, now, from, to)
-  prove every n in 0..=done {
-    inside(windows[..n], from, to) == windows[..n].count(window => from <= window.start)
+  if from < to { counts_holders(seating, windows, limit, from, to - 1) }
+}
+
+// None of the replacements in such a run has passed over the blade before it, so their windows are
+// all inside it, and they leave no room there.
+proof fn run_is_full(seating: Seating, windows: [Window], top: Int, count: Int) {
+  require are_in_order(windows, seating.holders.size) and seating.is_tidy(windows)
+  require 0 <= top < windows.size and 0 <= count <= top + 1
+  decreases count
+
+  spec to = windows[top].end
+  spec from = run_start(seating.holders, top, to)
+  claim held_below(seating.holders, count, from, to)
+    <= inside(windows[..count], from, to)
+      + marked(seating.marks(), to)
+      - marked(seating.marks(), from)
+
+  counts_holders(seating, windows, max(count - 1, 0), from, to)
+  if count > 0 { run_is_full(seating, windows, top, count - 1) }
+}
+
+proof fn room_leaves_a_blade(seating: Seating, windows: [Window], holder: Int) {
+  require are_in_order(windows, seating.holders.size) and seating.is_tidy(windows)
+  require 0 <= holder < windows.size and not seating.holders.has(holder)
+  claim if has_room(windows, seating.marks()) {
+    any blade in windows[holder].start..windows[holder].end { seating.holders[blade] > holder }
   }
 
-  prove every n in done + 1..=windows.size {
-    inside(windows[..n], from, to) > inside(windows[..done], from, to)
+  spec to = windows[holder].end
+  spec from = run_start(seating.holders, holder, to)
+  run_is_full(seating, windows, holder, holder)
+  counts_holders(seating, windows, holder, from, to)
+  prove every n in holder + 1..=windows.size {
+    inside(windows[..n], from, to)
+      >= inside(windows[..holder], from, to) + Int(from <= windows[holder].start)
   }
 
-  prove inside(windows, from, to) > inside(windows[..done], from, to)
-  prove if has_room(windows, before) { has_room_in(windows, before, from, to) }
+  prove if has_room(windows, seating.marks()) { has_room_in(windows, seating.marks(), from, to) }
+}
+
+proof fn full_run_spares_nothing(seating: Seating, windows: [Window], top: Int, blade: Int) {
+  require seating.suits(windows) and 0 <= top < windows.size and 0 <= blade < windows[top].end
+  require seating.holders[blade] != in_trio
+    and every other in blade..windows[top].end { seating.holders[other] <= top }
+
+  spec with_blade = seating.marks().with_item_at(blade, true)
+  claim not has_room(windows, with_blade)
+
+  spec to = windows[top].end
+  spec from = run_start(seating.holders, top, to)
+  run_is_full(seating, windows, top, top + 1)
+  counts_holders(seating, windows, top, from, to)
+  marking_counts(seating.marks(), blade)
+  prove every n in top + 1..=windows.size {
+    inside(windows[..n], from, to) >= inside(windows[..top + 1], from, to)
+  }
+
+  prove not has_room_in(windows, with_blade, from, to)
 }
 
 // ## Why no plan has more trios
@@ -258,8 +378,9 @@ proof fn starts_level(
   claim has_room(windows, ours) and plan.is_rival(windows, ours, 0)
 
   marked_grows(ours, 0, ours.size)
-  seats_need_room(plan.singles, windows, ours)
-  seats_need_room(plan.singles, windows, marks_of(plan.trios, ours.size))
+  spec seats = windows.map(window => plan.singles[window.replacement])
+  seats_need_room(seats, windows, ours)
+  seats_need_room(seats, windows, marks_of(plan.trios, ours.size))
 }
 
 // We keep up if we take this blade, and also if we can't.
