@@ -68,6 +68,23 @@ test "tightening the spread withdraws the proposals that are outside it" with sc
   })
 }
 
+fn shortfalls_shown(staff: TestClient, model_id: Str) -> List<Text> {
+  staff.open_tab("/matching/{model_id}").texts(css("li.missing strong"))
+}
+
+test "a range stops at the weights that can be entered" with scenarios, test_tabs {
+  play(() => {
+    (yard, ann) = (signed_in("admin"), joined("ann"))
+    tern = add_model(yard)
+    _ = (buy_replacement(ann, tern, 11_995, 12_000), buy_sets(ann, tern))
+    add_blades(yard, tern, [-1_996])
+    expect shortfalls_shown(yard, tern) == ["11,980 to 12,000 kg", "8,000 to 8,014 kg"]
+    add_blades(yard, tern, [-1_995])
+    expect shortfalls_shown(yard, tern) == ["11,980 to 12,000 kg", "8,000 to 8,024 kg"]
+    expect ann.open_tab("/orders/1001").is_visible("11,980 to 12,000 kg")
+  })
+}
+
 test "of two staff who confirm the same set, the second is told" with scenarios, test_tabs {
   play(() => {
     (yard, _, tern) = with_proposal()
