@@ -53,6 +53,16 @@ export query for_model(user: User, db: State, id: Text) -> Board {
     }
   }
 
+  // No blade is made in vain: there's a weight in each range, and the yard would accept any of
+  // them.
+  claim if succeeds {
+    every set in result.queue {
+      every range in set.outlook.ranges() {
+        db.models.row(id) is some(model) and models.accepts_all_of(model, range)
+      }
+    }
+  }
+
   access.check_staff(user)
   model = Details(access.model(db, id))
   Queue { stock, keys, pairs, allowed } = Queue(db, id)

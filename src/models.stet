@@ -2,7 +2,8 @@
 import calls { Edit }
 import unicode
 import server/backend { Staff, Tx, User }
-import ../share/weights { Spread, Weight, kg }
+import ../share/rotors { WeightRange }
+import ../share/weights { Kg, Spread, Weight, kg }
 import ./access
 import ./state { Model, ModelName, State }
 
@@ -54,4 +55,13 @@ fn save(edit db: State, id: Str, details: Details) {
 pub fn weight_problem(model: Model, weight: Weight) -> Text? {
   if (weight - model.nominal).abs() * 5 <= model.nominal { return none }
   "{kg(weight)} is too far from the {kg(model.nominal)} that {model.name} blades should weigh."
+}
+
+// The range isn't empty, and no weight in it would be refused as a slip.
+pub spec fn accepts_all_of(model: Model, range: WeightRange) -> Bool {
+  range.low <= range.high and every amount: Kg {
+    if range.has(amount) {
+      Weight.of(amount) is some(weight) and weight_problem(model, weight) is none
+    }
+  }
 }

@@ -21,6 +21,14 @@ pub spec fn Outlook.blades(self) -> List<Weighed> {
   if self is :proposed(blades) { blades } else { [] }
 }
 
+pub spec fn Outlook.ranges(self) -> List<WeightRange> {
+  match self {
+    :short(:one_more(ranges)) => ranges
+    :short(:two_more(range)) => [range]
+    else => []
+  }
+}
+
 // Gives each set in the queue its proposal, or else what it's short of.
 pub fn outlooks(stock: [Weighed], queue: [Pair?], allowed: Spread) -> List<Outlook> {
   proved require has_distinct_serials(stock)
