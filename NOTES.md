@@ -11,7 +11,7 @@ A *set* is the blades for one rotor: three new ones, or one replacement for a pa
 3. A set is reserved all at once or not at all, and only with blades of the model that was ordered.
 4. No blade is ever reserved for two buyers, or for two sets.
 5. The oldest orders come first. A set goes without a proposal only if it can't be filled along with the older sets that have one.
-6. A new blade in the range that's shown for a waiting set completes that set, or an older one.
+6. A new blade in the range that's shown for a waiting set can be entered, and completes that set or an older one.
 7. A reserved or shipped blade can't be reweighed, put on hold or removed. A shipped or canceled set never changes.
 8. A buyer never sees or changes another buyer's order. They can tell only how many older sets of their model are waiting, and from the order numbers how many orders there have been.
 9. No set is offered a looser match while spare blades would give it a closer one. Of its own blades and those in no proposal, no choice has a smaller spread, or the same spread and less weight in total.
@@ -31,6 +31,7 @@ A *set* is the blades for one rotor: three new ones, or one replacement for a pa
 ## Other rules
 - Weights are in kilograms, to a tenth. A difference that equals the spread is allowed.
 - A weight more than a fifth away from its model's design weight is refused as a slip, and so is a spread over a tenth of it.
+- A range stops at the weights that can be entered. If a change of design weight leaves a set with none, the board says so. Blades that are already in stock are still proposed.
 - Model names are unique, and so are serial numbers, across all models and whatever their case.
 - A pasted list has up to 200 blades, and is saved whole or not at all. Its weights have no thousands separators.
 - Only a model's oldest waiting full set is shown a range, since a blade that would complete a younger one goes to it.

@@ -35,6 +35,7 @@ These are proved of the board's query, for a yard of any size:
 - The oldest sets come first. A set has no proposal only if there's no way to fill it along with the older sets that have one.
 - No choice from a set's own blades and the spare ones has a smaller spread, or the same spread and less weight. A replacement's spread counts its pair.
 - No two sets would both have a smaller spread for exchanging one blade for one.
+- No range is empty, and no weight in one is too far from the design weight to be entered. The next two lines are about such weights.
 - The ranges for the oldest waiting full set have exactly the weights at which one new blade would let it be filled along with those older sets. If it's said to need two, one wouldn't do and any two in the range would. If it's said to need three, two wouldn't do.
 - A replacement's range has exactly the weights that match its pair, and a new blade of any of them would let it be filled.
 

@@ -9,6 +9,12 @@ pub data WeightRange { low: Kg, high: Kg }
 
 pub fn WeightRange.has(self, weight: Kg) -> Bool { @low <= weight <= @high }
 
+// The weights that are in both, or none if there aren't any.
+pub fn WeightRange.within(self, limits: WeightRange) -> WeightRange? {
+  (low, high) = (max(@low, limits.low), min(@high, limits.high))
+  if low <= high { WeightRange { low, high } } else { none }
+}
+
 pub fn WeightRange.words(self) -> Text {
   if @low == @high { kg(@low) } else { "{figure(@low)} to {kg(@high)}" }
 }

@@ -48,6 +48,7 @@ export query for_model(user: User, db: State, id: Text) -> Board {
           result.stock,
           result.pairs(),
           result.model.spread,
+          models.accepted_weights(result.model.nominal),
         )
       }
     }
@@ -69,7 +70,8 @@ export query for_model(user: User, db: State, id: Text) -> Board {
   spec in_stock = stock
   var board = Board { model, stock: stock.sorted_by(blade => blade.weight), queue: [] }
   proof queue.stock_can_be_reordered(in_stock, board.stock, db, id)
-  outlooks = shortfalls.outlooks(board.stock, pairs, allowed)
+  outlooks =
+    shortfalls.outlooks(board.stock, pairs, allowed, models.accepted_weights(model.nominal))
   for i, outlook in outlooks {
     invariant board.queue.size == i
     invariant every done, set in board.queue {

@@ -1,3 +1,4 @@
+import calls { Edit }
 import test_tabs { css }
 import server/scenarios { TestClient, becomes_true, wait }
 import ./account { joined, signed_in }
@@ -82,6 +83,20 @@ test "a range stops at the weights that can be entered" with scenarios, test_tab
     add_blades(yard, tern, [-1_995])
     expect shortfalls_shown(yard, tern) == ["11,980 to 12,000 kg", "8,000 to 8,024 kg"]
     expect ann.open_tab("/orders/1001").is_visible("11,980 to 12,000 kg")
+  })
+}
+
+test "staff are told when a changed design weight leaves nothing to match"
+    with scenarios, test_tabs {
+  play(() => {
+    (yard, tern) = with_busy_yard()
+    was = copy yard.send(Server.models.list())[0].details
+    _ = yard.send(Server.models.update(tern, Edit.of(was, Details { ..was, nominal: 14_000 })))
+    expect yard.open_tab("/matching/{tern}").texts(css("li.missing")) == [
+      "What's left is too far from the design weight, so make three that match each other",
+      "The pair is too far from the design weight, so no new blade can match it",
+    ]
+    expect yard.open_tab("/matching").texts(css(".wanted a")) == ["Order 1001"]
   })
 }
 

@@ -52,8 +52,17 @@ fn save(edit db: State, id: Str, details: Details) {
 }
 
 // A weight that's off by more than a fifth has a digit too many or too few, or isn't in kilograms.
+pub fn accepted_weights(nominal: Weight) -> WeightRange {
+  claim every weight: Weight {
+    result.has(weight) == ((weight - nominal).abs() * 5 <= nominal)
+  }
+
+  fifth = nominal.div(5, :down)
+  WeightRange { low: nominal - fifth, high: min(nominal + fifth, 500_000) }  // no Weight is more
+}
+
 pub fn weight_problem(model: Model, weight: Weight) -> Text? {
-  if (weight - model.nominal).abs() * 5 <= model.nominal { return none }
+  if accepted_weights(model.nominal).has(weight) { return none }
   "{kg(weight)} is too far from the {kg(model.nominal)} that {model.name} blades should weigh."
 }
 

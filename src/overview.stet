@@ -25,8 +25,9 @@ export query get(user: User, db: State) -> Overview {
   for id in db.models.all_by(it => it.name).keys() {
     board.Board { model, stock, queue } = board.for_model(user, db, id)
     proposed = queue.count(set => set.outlook is :proposed(_))
-    var wanted =
-      queue.filter(set => set.outlook is :short(:one_more(_) | :two_more(_) | :three_more))
+    var wanted = queue.filter(
+      set => set.outlook is :short(:one_more(_) | :two_more(_) | :three_more | :spares_off_design)
+    )
     wanted.truncate(max_wanted)
     summaries.push(ModelSummary {
       id,

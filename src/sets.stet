@@ -1,6 +1,8 @@
 // A set as the page shows it.
 import ../share/rotors { Pair, Weighed }
 import ../share/weights { Spread }
+import ./models
+import ./shortfalls { Shortfall }
 import ./state { BladeSet, SetKey, Stage, State }
 
 pub data ShownSet {
@@ -10,16 +12,20 @@ pub data ShownSet {
   pair: Pair?,
   blades: List<Weighed>,
   allowed: Spread,
+  third_blade: Shortfall?,  // what a new blade would have to be, for a replacement
 }
 
 pub fn ShownSet.new(db: State, key: SetKey, set: BladeSet) -> ShownSet {
+  model = db.model(set.model_id)
+  accepted = models.accepted_weights(model.nominal)
   ShownSet {
     number: key.0,
     position: key.1,
     stage: set.stage,
     pair: set.pair,
     blades: set.blades,
-    allowed: set.shipped_within else db.model(set.model_id).spread,
+    allowed: set.shipped_within else model.spread,
+    third_blade: set.pair.map(pair => shortfalls.for_replacement(pair, model.spread, accepted)),
   }
 }
 

@@ -14,6 +14,8 @@ pub type Shortfall =
   | three_more
   | behind_a_full_set   // Whatever would complete this set goes to that older one.
   | pair_too_far_apart  // The spread has been tightened since it was ordered.
+  | pair_off_design     // Since the design weight changed, no blade near the pair is accepted.
+  | spares_off_design   // Likewise for the blades that are left for a full set.
 
 pub type Outlook = proposed(List<Weighed>) | short(Shortfall)
 
@@ -29,17 +31,27 @@ pub spec fn Outlook.ranges(self) -> List<WeightRange> {
   }
 }
 
-// Gives each set in the queue its proposal, or else what it's short of.
-pub fn outlooks(stock: [Weighed], queue: [Pair?], allowed: Spread) -> List<Outlook> {
+// Gives each set in the queue its proposal, or else what it's short of. It only asks for
+// blades whose weights would be `accepted`.
+pub fn outlooks(
+  stock: [Weighed],
+  queue: [Pair?],
+  allowed: Spread,
+  accepted: WeightRange,
+) -> List<Outlook> {
   proved require has_distinct_serials(stock)
   claim never panics
   claim terminates
   claim result.size == queue.size
     and is_fair(result.map(outlook => outlook.blades()), stock, queue, allowed)
   claim every outlook in result { outlook is not :proposed([]) }
+  claim every outlook in result {
+    every range in outlook.ranges() { accepted.low <= range.low <= range.high <= accepted.high }
+  }
+
   claim every set, outlook in result {
     if outlook is :short(shortfall) {
-      shortfall.is_right(set, result.map(it => it.blades()), stock, queue, allowed)
+      shortfall.is_right(set, result.map(it => it.blades()), stock, queue, allowed, accepted)
     }
   }
 
@@ -49,28 +61,35 @@ pub fn outlooks(stock: [Weighed], queue: [Pair?], allowed: Spread) -> List<Outlo
     invariant found.map(outlook => outlook.blades()) == proposals[..i]
     invariant is_full_set_waiting
       == any older in 0..i { queue[older] is none and proposals[older].is_empty() }
+    invariant every outlook in found {
+      every range in outlook.ranges() { accepted.low <= range.low <= range.high <= accepted.high }
+    }
+
     invariant every set, outlook in found {
-      if outlook is :short(shortfall) { shortfall.is_right(set, proposals, stock, queue, allowed) }
+      if outlook is :short(shortfall) {
+        shortfall.is_right(set, proposals, stock, queue, allowed, accepted)
+      }
     }
 
     if not proposals[i].is_empty() {
       found.push(:proposed(proposals[i]))
     } else if pair is some(kept) {
       proof third_blade_fills(i, proposals, stock, queue, allowed)
-      found.push(:short(for_replacement(kept, allowed)))
+      found.push(:short(for_replacement(kept, allowed, accepted)))
     } else if is_full_set_waiting {
       found.push(:short(:behind_a_full_set))
     } else {
       is_full_set_waiting = true
-      found.push(:short(for_full_set(i, proposals, stock, queue, allowed)))
+      found.push(:short(for_full_set(i, proposals, stock, queue, allowed, accepted)))
     }
   }
 
   found
 }
 
-fn for_replacement(pair: Pair, allowed: Spread) -> Shortfall {
-  if pair.third_blade(allowed) is some(range) { :one_more([range]) } else { :pair_too_far_apart }
+pub fn for_replacement(pair: Pair, allowed: Spread, accepted: WeightRange) -> Shortfall {
+  matching_weights = pair.third_blade(allowed) else return :pair_too_far_apart
+  :one_more([matching_weights.within(accepted) else return :pair_off_design])
 }
 
 // Only the older sets count, since this one may take what's proposed for a younger.
@@ -80,12 +99,16 @@ fn for_full_set(
   stock: [Weighed],
   queue: [Pair?],
   allowed: Spread,
+  accepted: WeightRange,
 ) -> Shortfall {
   proved require has_distinct_serials(stock) and is_possible(proposals, stock, queue, allowed)
   proved require set < queue.size
     and queue[set] is none
     and not can_fill(set, proposals, stock, queue, allowed)
-  claim result.is_right(set, proposals, stock, queue, allowed)
+  claim result.is_right(set, proposals, stock, queue, allowed, accepted)
+  claim every range in Outlook.short(result).ranges() {
+    accepted.low <= range.low <= range.high <= accepted.high
+  }
 
   promised = serials_in(proposals[..set])
   sorted = stock.sorted_by(blade => blade.weight)
@@ -117,12 +140,16 @@ fn for_full_set(
   proof goal_is_to_fill(
     goal, replacements, full_sets, set, proposals, sorted, amounts, stock, queue,
   )
-  ranges = goal.completing_weights(amounts)
-  prove are_just_what_fills(ranges, set, proposals, stock, queue, allowed)
+  ranges = goal.completing_weights(amounts).filter_map(range => range.within(accepted))
+  prove are_just_what_fills(ranges, set, proposals, stock, queue, allowed, accepted)
   if not ranges.is_empty() { return :one_more(ranges) }
-  (middle, half) = (left[left.size / 2].weight, allowed.div(2, :down))
-  range = WeightRange { low: middle - half, high: middle + half }
-  proof two_more_fill(left[left.size / 2], range, set, proposals, stock, queue, allowed)
+
+  usable = left.filter(blade => accepted.has(blade.weight))
+  if usable.is_empty() { return :spares_off_design }
+  (middle, half) = (usable[usable.size / 2], allowed.div(2, :down))
+  range = WeightRange { low: middle.weight - half, high: middle.weight + half }.within(accepted)
+    else panic("the blade's own weight is in both")
+  proof two_more_fill(middle, range, set, proposals, stock, queue, allowed)
   :two_more(range)
 }
 
@@ -212,13 +239,16 @@ pub spec fn Shortfall.is_right(
   stock: [Weighed],
   queue: [Pair?],
   allowed: Kg,
+  accepted: WeightRange,
 ) -> Bool {
   opaque
 
   if not 0 <= set < queue.size or board.size != queue.size { return false }
   match (self, queue[set]) {
-    (:one_more(ranges), none) => are_just_what_fills(ranges, set, board, stock, queue, allowed)
-    (:two_more(range), none) => are_just_what_fills([], set, board, stock, queue, allowed)
+    (:one_more([]), _) => false
+    (:one_more(ranges), none) =>
+      are_just_what_fills(ranges, set, board, stock, queue, allowed, accepted)
+    (:two_more(range), none) => are_just_what_fills([], set, board, stock, queue, allowed, accepted)
       and any_two_fill(range, set, board, stock, queue, allowed)
     (:three_more, none) => every made: List<Weighed> {
       made.size > 2 or not can_fill(set, board, stock + made, queue, allowed)
@@ -227,7 +257,8 @@ pub spec fn Shortfall.is_right(
       queue[older] is none and board[older].is_empty()
     }
     (:one_more(ranges), some(kept)) => every new: Weighed {
-      is_in(ranges, new.weight) == (fairness.spread(kept, [new]) <= allowed)
+      is_in(ranges, new.weight)
+          == (accepted.has(new.weight) and fairness.spread(kept, [new]) <= allowed)
         and (has_serial(stock, new)
           or not is_in(ranges, new.weight)
           or can_fill(set, board, stock + [new], queue, allowed))
@@ -235,11 +266,23 @@ pub spec fn Shortfall.is_right(
     (:pair_too_far_apart, some(kept)) => every new: Weighed {
       fairness.spread(kept, [new]) > allowed
     }
+    (:pair_off_design, some(kept)) => every new: Weighed {
+      not accepted.has(new.weight) or fairness.spread(kept, [new]) > allowed
+    }
+    (:spares_off_design, none) => are_just_what_fills(
+      [],
+      set,
+      board,
+      stock,
+      queue,
+      allowed,
+      accepted,
+    ) and any blade in stock { not accepted.has(blade.weight) }
     else => false
   }
 }
 
-// One new blade would let the set be filled if its weight is in these ranges, and not otherwise.
+// These ranges have just the accepted weights at which one new blade would let the set be filled.
 spec fn are_just_what_fills(
   ranges: [WeightRange],
   set: Int,
@@ -247,10 +290,12 @@ spec fn are_just_what_fills(
   stock: [Weighed],
   queue: [Pair?],
   allowed: Kg,
+  accepted: WeightRange,
 ) -> Bool {
   every new: Weighed {
     has_serial(stock, new)
-      or is_in(ranges, new.weight) == can_fill(set, board, stock + [new], queue, allowed)
+      or is_in(ranges, new.weight)
+        == (accepted.has(new.weight) and can_fill(set, board, stock + [new], queue, allowed))
   }
 }
 

@@ -1,8 +1,10 @@
 import ./arranging { most_trios_by_sweep, weight_at }
 import ./matching { BusyYard, SmallYard, is_fillable, kept, stock_of }
 
-fn last_outlook(amounts: [Kg], queue: [Pair?]) -> Outlook {
-  copy outlooks(stock_of(amounts), queue, 20)[queue.size - 1]
+const any_weight = WeightRange { low: 0.1, high: 500_000 }
+
+fn last_outlook(amounts: [Kg], queue: [Pair?], accepted: WeightRange = any_weight) -> Outlook {
+  copy outlooks(stock_of(amounts), queue, 20, accepted)[queue.size - 1]
 }
 
 fn between(low: Kg, high: Kg) -> WeightRange { WeightRange { low, high } }
@@ -16,7 +18,7 @@ test "a full set needs a third blade for any pair in stock" {
 test "the range counts on older sets trading blades, and on taking a younger set's" {
   expect last_outlook([90, 105, 115, 116, 117], [none, none])
     == :short(:one_more([between(85, 110)]))
-  expect outlooks(stock_of([100, 115]), [none, kept(100, 100)], 20)[0]
+  expect outlooks(stock_of([100, 115]), [none, kept(100, 100)], 20, any_weight)[0]
     == :short(:one_more([between(95, 120)]))
 }
 
@@ -25,6 +27,14 @@ test "a set that one blade can't complete is told why" {
   expect last_outlook([100], [kept(100, 100), none]) == :short(:three_more)
   expect last_outlook([100, 101], [none, none]) == :short(:behind_a_full_set)
   expect last_outlook([110], [kept(100, 121)]) == :short(:pair_too_far_apart)
+}
+
+test "once the design weight has moved, only blades that can be entered are asked for" {
+  accepted = between(160, 240)
+  expect last_outlook([], [kept(140, 140)], accepted) == :short(:one_more([between(160, 160)]))
+  expect last_outlook([], [kept(139.9, 140)], accepted) == :short(:pair_off_design)
+  expect last_outlook([100, 101, 165], [none], accepted) == :short(:two_more(between(160, 175)))
+  expect last_outlook([100, 101], [none], accepted) == :short(:spares_off_design)
 }
 
 // The places of the sets that have no proposal until these blades are made.
@@ -40,7 +50,7 @@ fn completed_by(yard: SmallYard, made: [Kg]) -> List<Int> {
 }
 
 test "making what a set is short of completes it, or an older one" (yard: SmallYard) {
-  found = outlooks(yard.stock(), yard.queue(), yard.allowed())
+  found = outlooks(yard.stock(), yard.queue(), yard.allowed(), any_weight)
   for offset in -5..=21 {
     weight = weight_at(offset)
     completed = completed_by(yard, [weight])
@@ -64,7 +74,7 @@ test "a full set's ranges have just the weights that would fill it, among up to 
   yard = BusyYard(seed, width: each(12, 60))
   queue = yard.queue + List<Pair?>.filled(21, none)  // so that a full set has to wait
   var filled = List<Pair?>()
-  for i, outlook in outlooks(yard.stock, queue, yard.allowed) {
+  for i, outlook in outlooks(yard.stock, queue, yard.allowed, any_weight) {
     if outlook is :proposed(_) { filled.push(queue[i]) }
     if outlook is :proposed(_) or queue[i] is not none { continue }
 

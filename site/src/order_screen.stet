@@ -101,11 +101,8 @@ view OrderedSet(set: ShownSet) {
 
 // A buyer isn't shown the stock, so this goes only by what they ordered.
 view Expected(set: ShownSet) {
-  if set.pair is some(pair) {
-    match pair.third_blade(set.allowed) {
-      some(range) => <ShortfallText shortfall={:one_more([range])}/>
-      none => <ShortfallText shortfall={:pair_too_far_apart}/>
-    }
+  if set.third_blade is some(shortfall) {
+    <ShortfallText shortfall={shortfall}/>
   } else {
     <small class="muted">"The yard will match"</small>" "
     <strong>"three blades within {kg(set.allowed)} of each other"</strong>

@@ -40,5 +40,9 @@ fn words_for(shortfall: Shortfall) -> (Text, Text) {
     :three_more => ("No blades are left for it, so it needs", "three that match each other")
     :behind_a_full_set => ("The next matching blades go to", "an older full set")
     :pair_too_far_apart => ("The pair is outside the spread, so", "no blade can match it")
+    :pair_off_design =>
+      ("The pair is too far from the design weight, so", "no new blade can match it")
+    :spares_off_design =>
+      ("What's left is too far from the design weight, so make", "three that match each other")
   }
 }
