@@ -2,6 +2,7 @@ import calls { Edit }
 import tasks
 import test_tabs { css }
 import server/scenarios { TestClient }
+import ../share/rotors { Pair }
 import ./account { joined, signed_in }
 import ./blades { add_blades, column, find_blade, seen_blade }
 import ./board { with_busy_yard }
@@ -72,6 +73,21 @@ test "an outdated proposal reserves nothing" with scenarios {
     add_blades(yard, tern, [9])
     expect yard.send(confirming) fails e and e.message.contains("Other blades are proposed")
     expect statuses(yard) == "in_stock in_stock on_hold"
+  })
+}
+
+test "a replacement isn't confirmed for a pair that staff haven't seen" with scenarios {
+  play(() => {
+    (yard, ann) = (signed_in("admin"), joined("ann"))
+    tern = add_model(yard)
+    add_blades(yard, tern, [0])
+    number = buy_replacement(ann, tern, 10_000, 10_001)
+    seen = proposal(yard, tern)
+    change = Edit.of(Pair { first: 10_000, second: 10_001 }, Pair { first: 10_019, second: 10_020 })
+    _ = ann.send(Server.ordering.correct_pair(number, change))
+    expect yard.send(Server.reservations.confirm(seen)) fails e
+      and e.message.contains("nothing was reserved")
+    yard.send(Server.reservations.confirm(proposal(yard, tern)))
   })
 }
 
