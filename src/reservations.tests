@@ -1,7 +1,7 @@
 import calls { Edit }
 import tasks
 import test_tabs { css }
-import server/scenarios { TestClient }
+import server/scenarios { TestClient, wait }
 import ../share/rotors { Pair }
 import ./account { joined, signed_in }
 import ./blades { add_blades, column, find_blade, seen_blade }
@@ -179,6 +179,38 @@ test "a crash or a failing disk reserves all three blades or none" with scenario
 }
 
 // ## Through the page
+
+type Meanwhile = nothing | pair_corrected | blade_reweighed | closer_blade | further_blade
+
+test "whatever happens while Confirm is on its way, only the rotor that was shown is reserved"
+    with scenarios, test_tabs {
+  play(() => {
+    (yard, ann) = (signed_in("admin"), joined("ann"))
+    tern = add_model(yard)
+    add_blades(yard, tern, [5])
+    number = buy_replacement(ann, tern, 10_000, 10_001)
+    tab = yard.open_tab("/matching/{tern}")
+    shown = tab.texts(css(".blades li"))
+    tab.set_network(:late_request(2s))
+    tab.click("Confirm set 1 of order {number}")
+
+    pair = Pair { first: 10_000, second: 10_001 }
+    corrected = Edit.of(pair, Pair { ..pair, second: 10_015 })
+    match each(Meanwhile.all) {
+      :nothing => {}
+      :pair_corrected => _ = ann.send(Server.ordering.correct_pair(number, corrected))
+      :blade_reweighed => _ = yard.send(Server.blades.reweigh("B5", Edit.of(10_005, 10_015)))
+      :closer_blade => add_blades(yard, tern, [1])
+      :further_blade => add_blades(yard, tern, [9])
+    }
+
+    colleagues = signed_in("admin").open_tab("/matching/{tern}")
+    is_same = colleagues.texts(css(".blades li")) == shown
+    wait(10s)
+    colleagues.visit("/shipping")
+    expect colleagues.texts(css(".blades li")) == if is_same { shown } else { [] }
+  })
+}
 
 test "staff confirm two sets, ship one and release the other, and the buyer sees it"
     with scenarios, test_tabs {
