@@ -43,6 +43,7 @@ A *set* is the blades for one rotor: three new ones, or one replacement for a pa
 - A replacement is refused if its pair is already further apart than the spread. Its weights can be corrected while it waits, and it keeps its place in line.
 - Only a waiting set can be canceled, so staff release a reserved one first.
 - A proposal holds nothing, and can change until it's confirmed. The same stock and queue always give the same board.
+- If a proposal's blades or its pair have changed since staff saw it, confirming reserves nothing, and they're told.
 - Staff can confirm any current proposal, in any order, but can't pick blades by hand. A released set keeps its place in line. Buyers don't see proposals.
 - Each set is confirmed and shipped by itself, even if its order has several.
 - A reserved set that's outside a tightened spread stays reserved, is marked, and can't be shipped until the spread is widened again. Staff can release it.

@@ -26,7 +26,7 @@ These are proved for every mutation:
 - Only staff change models, blades and reservations, and a buyer changes only their own orders.
 - A shipped or canceled set never changes, and nor does a blade while a set has it.
 
-Confirming is also proved to reserve just the blades that the page sent as the ones it showed.
+Confirming is also proved to reserve just the blades that the page sent as the ones it showed, and only for the pair that it showed.
 
 ### The board
 These are proved of the board's query, for a yard of any size:

@@ -18,6 +18,7 @@ export mutation confirm(user: User, edit db: State, now: Now, seen: Seen<SeenSet
   claim if succeeds {
     db.sets.row(seen.value.key()) is some(saved)
       and saved.stage is :reserved
+      and saved.pair == seen.value.pair
       and saved.blades == seen.value.blades
   }
 
@@ -27,8 +28,12 @@ export mutation confirm(user: User, edit db: State, now: Now, seen: Seen<SeenSet
     "Those blades are no longer available for this set, so nothing was reserved."
   )
   seen.check_unchanged(
-    SeenSet(key, blades),
-    "Other blades are proposed now, so nothing was reserved. Check them and confirm again.",
+    SeenSet(key, set.pair, blades),
+    if set.pair == seen.value.pair {
+      "Other blades are proposed now, so nothing was reserved. Check them and confirm again."
+    } else {
+      "The pair's weights have been corrected, so nothing was reserved. Check and confirm again."
+    },
   )
 
   spec (before, model_id, proposed) = (db, set.model_id, blades)
@@ -43,7 +48,7 @@ export mutation confirm(user: User, edit db: State, now: Now, seen: Seen<SeenSet
 export mutation release(user: User, edit db: State, now: Now, seen: Seen<SeenSet>) {
   key = seen.value.key()
   set = access.set_for_staff(db, user, key, :reserved)
-  seen.check_unchanged(SeenSet(key, set.blades))
+  seen.check_unchanged(SeenSet(key, set.pair, set.blades))
 
   move_blades(edit db.blades, set.blades, set.model_id, :allotted(key), :in_stock)
 
@@ -60,7 +65,7 @@ export mutation ship(
 ) {
   key = seen.value.key()
   set = access.set_for_staff(db, user, key, :reserved)
-  seen.check_unchanged(SeenSet(key, set.blades))
+  seen.check_unchanged(SeenSet(key, set.pair, set.blades))
   allowed = db.model(set.model_id).spread
   if not completes(set.pair, set.blades, allowed) {
     fail calls.invalid(

@@ -15,7 +15,7 @@ import ./people { invited }
 pub fn proposal(staff: TestClient, model_id: Str, place: Int = 0) -> Seen<SeenSet> {
   queued = copy staff.send(Server.board.for_model(model_id)).queue[place]
   :proposed(blades) = queued.outlook else panic("it has no proposal")
-  Seen.of(SeenSet((queued.number, queued.position), blades))
+  Seen.of(SeenSet((queued.number, queued.position), queued.pair, blades))
 }
 
 // Ann has ordered a set as number 1001, and B0, B5 and B15 are proposed for it.
@@ -95,7 +95,7 @@ test "a younger order can't be given an older one's blades" with scenarios {
   play(() => {
     (yard, _, tern) = with_proposal()
     anns = proposal(yard, tern)
-    forged = Seen.of(SeenSet((buy_sets(joined("bo"), tern), 1), anns.value.blades))
+    forged = Seen.of(SeenSet((buy_sets(joined("bo"), tern), 1), none, anns.value.blades))
     if each(false, true) { yard.send(Server.reservations.confirm(anns)) }
     expect yard.send(Server.reservations.confirm(forged)) fails e
       and e.message.contains("no longer available")
@@ -185,7 +185,7 @@ type Meanwhile = nothing | pair_corrected | blade_reweighed | closer_blade | fur
 test "whatever happens while Confirm is on its way, only the rotor that was shown is reserved"
     with scenarios, test_tabs {
   play(() => {
-    (yard, ann) = (signed_in("admin"), joined("ann"))
+    (yard, ann, (sam, _)) = (signed_in("admin"), joined("ann"), invited("sam", :staff))
     tern = add_model(yard)
     add_blades(yard, tern, [5])
     number = buy_replacement(ann, tern, 10_000, 10_001)
@@ -204,7 +204,7 @@ test "whatever happens while Confirm is on its way, only the rotor that was show
       :further_blade => add_blades(yard, tern, [9])
     }
 
-    colleagues = signed_in("admin").open_tab("/matching/{tern}")
+    colleagues = sam.open_tab("/matching/{tern}")
     is_same = colleagues.texts(css(".blades li")) == shown
     wait(10s)
     colleagues.visit("/shipping")

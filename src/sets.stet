@@ -30,10 +30,10 @@ pub fn ShownSet.new(db: State, key: SetKey, set: BladeSet) -> ShownSet {
 }
 
 // What staff had in front of them when they chose to confirm, release or ship a set.
-pub data SeenSet { number: Int, position: Int, blades: List<Weighed> }
+pub data SeenSet { number: Int, position: Int, pair: Pair?, blades: List<Weighed> }
 
-pub fn SeenSet.new(key: SetKey, blades: [Weighed]) -> SeenSet {
-  SeenSet { number: key.0, position: key.1, blades }
+pub fn SeenSet.new(key: SetKey, pair: Pair?, blades: [Weighed]) -> SeenSet {
+  SeenSet { number: key.0, position: key.1, pair, blades }
 }
 
 pub fn SeenSet.key(self) -> SetKey { (@number, @position) }

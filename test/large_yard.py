@@ -149,7 +149,7 @@ def check_boards(staff, buyers):
         last = proposed(board)[-1]
         blades = last["outlook"]["proposed"]
         seen = {"number": last["number"], "position": last["position"], "blades": blades}
-        staff.timed("reservations/confirm", seen=seen)
+        staff.timed("reservations/confirm", seen={**seen, "pair": last.get("pair")})
         after = staff.call("board/for_model", id=model)
         assert after["stock"] == [blade for blade in board["stock"] if blade not in blades]
         check(board)

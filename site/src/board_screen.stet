@@ -57,8 +57,13 @@ view QueueList(queue: List<QueuedSet>, allowed: weights.Spread, edit page: Int) 
 
 view QueueCard(place: Int, set: QueuedSet, allowed: weights.Spread) {
   live blades = if set.outlook is :proposed(proposed) { proposed } else { [] }
-  live decision =
-    calls.deciding_on(SeenSet { number: set.number, position: set.position, blades: @blades })
+  live decision = calls.deciding_on(SeenSet {
+    number: set.number,
+    position: set.position,
+    pair: set.pair,
+    blades: @blades,
+  })
+
   live name = "set {set.position} of order {set.number}"
 
   fn confirm() {

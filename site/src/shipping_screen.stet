@@ -27,8 +27,13 @@ view ShippingScreen() at "/shipping" in Shell {
 }
 
 view ReservedCard(set: ShownSet, model: Str, customer: Customer) {
-  live decision =
-    calls.deciding_on(SeenSet { number: set.number, position: set.position, blades: set.blades })
+  live decision = calls.deciding_on(SeenSet {
+    number: set.number,
+    position: set.position,
+    pair: set.pair,
+    blades: set.blades,
+  })
+
   live name = "set {set.position} of order {set.number}"
   live may_ship = completes(set.pair, set.blades, set.allowed)
   var is_shipping = false
