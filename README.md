@@ -35,9 +35,9 @@ These are proved of the board's query, for a yard of any size:
 - The oldest sets come first. A set has no proposal only if there's no way to fill it along with the older sets that have one.
 - No choice from a set's own blades and the spare ones has a smaller spread, or the same spread and less weight. A replacement's spread counts its pair.
 - No two sets would both have a smaller spread for exchanging one blade for one.
-- No range is empty, and no weight in one is too far from the design weight to be entered. The next two lines are about such weights.
-- The ranges for the oldest waiting full set have exactly the weights at which one new blade would let it be filled along with those older sets. If it's said to need two, one wouldn't do and any two in the range would. If it's said to need three, two wouldn't do.
-- A replacement's range has exactly the weights that match its pair, and a new blade of any of them would let it be filled.
+- No range is empty, and every weight in one is near enough to the design weight to be entered.
+- Of the weights that can be entered, the ranges for the oldest waiting full set have exactly those at which one new blade would let it be filled along with those older sets. If it's said to need two, one wouldn't do and any two in the range would. If it's said to need three, two wouldn't do.
+- A replacement's range has exactly those that match its pair, and a new blade of any of them would let it be filled.
 
 It's proved to follow that making those blades gets that set or an older one a proposal, and that confirming one set changes for no other whether it has a proposal. The trading for closer matches is proved to keep the same sets filled, and to make none looser.
 
@@ -60,6 +60,7 @@ That covers only the exports that are listed there, and not how long a reply tak
 ## What's only tested
 - That a valid request is accepted, and that blades, models and orders are saved as they were entered.
 - That the same stock and queue always give the same board, so that a proposal that's shown can be confirmed.
+- The range on an order's own screen, though it comes from the same function as the board's.
 - Which orders staff are told that a new blade has completed, and the figures in the overview, the register and the lists of orders.
 - That canceling their own sets, and the exports for accounts, tell a buyer nothing of another's order, and that the exports which take `Staff` refuse them. src/access.tests finds every export by itself, and tries it as a stranger.
 - The screens, and what happens with races, stale screens, lost replies, crashes and restarts. The chart's test needs Chromium.

@@ -43,6 +43,7 @@ pub fn arrange(
     starts_level(plan, windows, no_marks, sorted, ranges, allowed)
   }
 
+  // Each trio is first taken from `tried`, which is put back if its blades don't match.
   var seating = try seat(windows, sorted.size)
   var tried = copy seating, trios = List<List<Size>>(), from: Size = 0
   while trios.size < max_trios {

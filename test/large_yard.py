@@ -166,7 +166,8 @@ def time_drawn_yards(staff, buyers):
             change = {"was": details(name, allowed), "now": details(name, next_allowed)}
             staff.call("models/update", id=model, change=change)
             allowed = next_allowed
-            staff.timed("blades/add", model_id=model, serial=f"{name}/{allowed}", weight=NOMINAL / 10)
+            serial = f"{name}/{allowed}"
+            staff.timed("blades/add", model_id=model, serial=serial, weight=NOMINAL / 10)
             staff.timed("board/for_model", id=model)
 
 
