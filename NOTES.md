@@ -1,7 +1,10 @@
 # Notes
 
 ## Open questions
-None.
+- **May a corrected pair keep its place in line, however far it moves?** Today it does. So a buyer can order with made-up weights, and later change 8,100 kg to 10,000 kg and take the blade that's proposed for someone who ordered in between. A correction of more than the spread could go to the back instead, but so would an honest slip.
+- **Should a disabled buyer's orders stay in line?** Today they do, and keep their proposals ahead of younger orders until staff cancel them, an order at a time. Disabling could cancel them, but enabling the account again wouldn't bring their places back.
+- **Should there be limits on what strangers can pile up?** Anyone may join, and the only limit is 200 waiting sets for each account. With 1,000 closely matched blades in stock, about 5,000 waiting replacements from 25 accounts stop staff from entering a blade of that model. Corrections and canceled orders have no limit: 10,000 corrections of one pair wrote 4 GB to the disk in a minute, though only 13 MB stayed. A limit for each model or each day would stop both, and could also turn away a real buyer.
+- **Should staff have to choose the model when they enter blades?** Today both forms start on the first model by name, and "Paste a list" does so even if another is chosen at the scale. If two models are within a fifth in weight, a whole list can be saved under the wrong one, and has to be removed a blade at a time. The buyer's form starts with no model, and these could too.
 
 ## Rules that always hold
 A *set* is the blades for one rotor: three new ones, or one replacement for a pair in service.
