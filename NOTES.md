@@ -1,10 +1,7 @@
 # Notes
 
 ## Open questions
-- **May a corrected pair keep its place in line, however far it moves?** Today it does. So a buyer can order with made-up weights, and later change 8,100 kg to 10,000 kg and take the blade that's proposed for someone who ordered in between. A correction of more than the spread could go to the back instead, but so would an honest slip.
-- **Should a disabled buyer's orders stay in line?** Today they do, and keep their proposals ahead of younger orders until staff cancel them, an order at a time. Disabling could cancel them, but enabling the account again wouldn't bring their places back.
-- **Should there be limits on what strangers can pile up?** Anyone may join, and the only limit is 200 waiting sets for each account. With 1,000 closely matched blades in stock, about 5,000 waiting replacements from 25 accounts stop staff from entering a blade of that model. Corrections and canceled orders have no limit: 10,000 corrections of one pair wrote 4 GB to the disk in a minute, though only 13 MB stayed. A limit for each model or each day would stop both, and could also turn away a real buyer.
-- **Should staff have to choose the model when they enter blades?** Today both forms start on the first model by name, and "Paste a list" does so even if another is chosen at the scale. If two models are within a fifth in weight, a whole list can be saved under the wrong one, and has to be removed a blade at a time. The buyer's form starts with no model, and these could too.
+- **Do corrections from before the limit of ten count toward it?** Today they do, since the order's history has them. So a buyer who had already made ten has to ask the yard for the next.
 
 ## Rules that always hold
 A *set* is the blades for one rotor: three new ones, or one replacement for a pair in service.
@@ -23,12 +20,15 @@ A *set* is the blades for one rotor: three new ones, or one replacement for a pa
 12. Nobody jumps the queue. A set is only reserved with the blades that are proposed for it, and that costs no other set its proposal.
 13. A new set joins the back of the line. It keeps its place, its model, its buyer and whether it's a full set or a replacement.
 14. A set starts by waiting, and is only shipped with the blades that were reserved for it.
+15. Without staff, a buyer can never move a weight further than the spread from the one that was ordered, or that staff last set.
+16. Clearing an account cancels all of its waiting sets or none, and changes no other set.
+17. The length of the line never stops staff from entering a blade.
 
 | Who | May see | May do |
 |-|-|-|
 | A visitor | The sign-in screen | Join as a buyer |
-| A buyer | The models, and their own orders with their place in line and the blades reserved for them | Order, and cancel their own sets that are still waiting |
-| Yard staff | Every model, blade, proposal and order | Add and edit models, set the spread, enter blades, confirm, release, ship and cancel sets, and invite or disable buyers |
+| A buyer | The models, and their own orders with their place in line and the blades reserved for them | Order, and cancel their own sets that are still waiting or correct their pairs within limits |
+| Yard staff | Every model, blade, proposal and order | Add and edit models, set the spread, enter blades, confirm, release, ship and cancel sets, correct pairs, invite or disable buyers, and clear a disabled account |
 | An admin | The same as staff | The same as staff, and give out roles |
 
 ## Other rules
@@ -36,6 +36,8 @@ A *set* is the blades for one rotor: three new ones, or one replacement for a pa
 - A weight more than a fifth away from its model's design weight is refused as a slip, and so is a spread over a tenth of it.
 - A range stops at the weights that can be entered. If a change of design weight leaves a set with none, the board says so. Blades that are already in stock are still proposed.
 - Model names are unique, and so are serial numbers, across all models and whatever their case.
+- Both forms for entering blades start with no model, unless the yard has only one, and save nothing until one is chosen. The scale keeps its choice from blade to blade. "Paste a list" opens on that choice, and changing it there leaves the scale's alone. The notice names the model.
+- When more than 1,000 sets of a model are waiting, the notice for a new blade or list points to the board, and doesn't say which orders it completes. A model's line has no limit.
 - A pasted list has up to 200 blades, and is saved whole or not at all. Its weights have no thousands separators.
 - Only a model's oldest waiting full set is shown a range, since a blade that would complete a younger one goes to it.
 - An old order doesn't hold blades that it can't use yet. A younger one that they'd complete is offered them, so a run of replacements can keep a full set waiting.
@@ -44,7 +46,13 @@ A *set* is the blades for one rotor: three new ones, or one replacement for a pa
 - An order is for 1 to 50 full sets of one model, or for one replacement. An account can have 200 sets waiting. Staff can order too, in their own name.
 - A full set that's two blades short is shown a range around a blade that isn't proposed for an older set, so that range can move when the proposals do.
 - A replacement is refused if its pair is already further apart than the spread. Its weights can be corrected while it waits, and it keeps its place in line.
+- A buyer's correction may move each weight by at most the model's current spread, comparing lighter with lighter and heavier with heavier. That's measured from the pair as it was ordered, or as staff last corrected it. An order from before this rule is measured from its weights as they stood then.
+- A buyer may correct an order ten times. Saving the pair unchanged, or being refused, doesn't count, but swapping its two weights does. Past either limit they're told to ask the yard, or to cancel and order again.
+- Staff have neither limit, even on their own orders, and their corrections don't count toward the ten. If they save a pair unchanged, that isn't a correction, and the buyer's limit is measured as before.
 - Only a waiting set can be canceled, so staff release a reserved one first.
+- People shows how many sets each account has waiting, across all models.
+- Disabling an account cancels nothing. Its sets keep their places and proposals, and their cards on the board and in shipping say "Account disabled".
+- Staff can *clear* a disabled account of any role, which cancels all of its waiting sets, after a question that gives the count. It's refused if the account is enabled by then, or the count has changed. Each order's history records it like any other cancellation, and enabling the account doesn't bring the sets back.
 - A proposal holds nothing, and can change until it's confirmed. The same stock and queue always give the same board.
 - If a proposal's blades or its pair have changed since staff saw it, confirming reserves nothing, and they're told.
 - Staff can confirm any current proposal, in any order, but can't pick blades by hand. A released set keeps its place in line. Buyers don't see proposals.
