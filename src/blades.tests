@@ -143,3 +143,16 @@ test "a pasted list is entered whole or not at all" with scenarios, test_tabs {
     expect column(tab, 3) == ["10,180 kg", "10,070 kg"]
   })
 }
+
+test "a pasted list is saved under the model that's chosen at the scale" with scenarios, test_tabs {
+  play(() => {
+    yard = signed_in("admin")
+    _ = (add_model(yard, "Auk 52"), add_model(yard, "Tern 58"))
+    tab = yard.open_tab("/blades")
+    tab.type("Blade model", "Tern 58")
+    tab.click("Paste a list")
+    tab.type("A serial number and a weight on each line", "N1 10070\nN2 10180")
+    tab.click("Enter them all")
+    expect column(tab, 2) == ["Tern 58", "Tern 58"]
+  })
+}
