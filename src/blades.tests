@@ -30,6 +30,13 @@ pub fn enter_by_form(tab: BrowserTab, serial: Str, weight: Str) {
   tab.click("Enter blade")
 }
 
+pub fn paste(tab: BrowserTab, lines: Str, model: Str? = none) {
+  tab.click("Paste a list")
+  if model is some(name) { tab.type("Their model", name) }
+  tab.type("A serial number and a weight on each line", lines)
+  tab.click("Enter them all")
+}
+
 // The text of each cell in a table's column, counting from 1.
 pub fn column(tab: BrowserTab, number: Int) -> List<Text> {
   tab.texts(css("tbody tr > :nth-child({number})"))
@@ -150,9 +157,58 @@ test "a pasted list is saved under the model that's chosen at the scale" with sc
     _ = (add_model(yard, "Auk 52"), add_model(yard, "Tern 58"))
     tab = yard.open_tab("/blades")
     tab.type("Blade model", "Tern 58")
-    tab.click("Paste a list")
-    tab.type("A serial number and a weight on each line", "N1 10070\nN2 10180")
-    tab.click("Enter them all")
+    paste(tab, "N1 10070\nN2 10180")
     expect column(tab, 2) == ["Tern 58", "Tern 58"]
+  })
+}
+
+type EntryStep =
+  | choose_tern
+  | weigh
+  | paste
+  | paste_as_gannet
+  | give_up_a_gannet_list
+  | colleague_adds_auk
+
+test "whatever staff do, a blade is only saved under a model that they chose for it"
+    with scenarios, test_tabs {
+  set_time_limit(2m)
+  play(() => {
+    yard = signed_in("admin")
+    _ = (add_model(yard, "Gannet 74"), add_model(yard, "Tern 58"))
+    tab = yard.open_tab("/blades")
+    var at_scale: Text? = none
+    for i, step in [each(EntryStep.all), each(EntryStep.all), :paste, :weigh] {
+      serial: Text = "N{i}"
+      var expected: Text? = none
+      match step {
+        :choose_tern => {
+          tab.type("Blade model", "Tern 58")
+          at_scale = "Tern 58"
+        }
+        :weigh => {
+          enter_by_form(tab, serial, "10000")
+          expected = at_scale
+        }
+        :paste => {
+          paste(tab, "{serial} 10000")
+          expected = at_scale
+        }
+        :paste_as_gannet => {
+          paste(tab, "{serial} 10000", model: "Gannet 74")
+          expected = "Gannet 74"
+        }
+        :give_up_a_gannet_list => {
+          tab.click("Paste a list")
+          tab.type("Their model", "Gannet 74")
+        }
+        :colleague_adds_auk => _ = add_model(yard, "Auk 5{i}")
+      }
+
+      if tab.count(css("dialog")) > 0 { tab.press("escape") }
+      wait(2s)
+      expect yard.send(Server.register.list(Query { search: serial })).rows.first()?.model
+        == expected
+    }
   })
 }
