@@ -128,9 +128,11 @@ test "staff are told when a new blade completes a set" with scenarios, test_tabs
   play(() => {
     tab = with_busy_yard().0.open_tab("/blades")
     enter_by_form(tab, "N1", "10200.1")
-    expect tab.is_visible("N1 entered at 10,200.1 kg.")
+    expect tab.is_visible("N1 entered as Tern 58 at 10,200.1 kg.")
     enter_by_form(tab, "N2", "10200")
-    expect tab.is_visible("N2 entered at 10,200 kg. That completes a set for order 1002.")
+    expect tab.is_visible(
+      "N2 entered as Tern 58 at 10,200 kg. That completes a set for order 1002."
+    )
   })
 }
 
@@ -146,7 +148,7 @@ test "a pasted list is entered whole or not at all" with scenarios, test_tabs {
     expect tab.is_visible("B5 has already been entered. None of the list was saved.")
     tab.type("A serial number and a weight on each line", "N1 10070\nN2 10180")
     tab.click("Enter them all")
-    expect tab.is_visible("The blades were entered. That completes 2 sets.")
+    expect tab.is_visible("The blades were entered as Tern 58. That completes 2 sets.")
     expect column(tab, 3) == ["10,180 kg", "10,070 kg"]
   })
 }
@@ -159,6 +161,41 @@ test "a pasted list is saved under the model that's chosen at the scale" with sc
     tab.type("Blade model", "Tern 58")
     paste(tab, "N1 10070\nN2 10180")
     expect column(tab, 2) == ["Tern 58", "Tern 58"]
+    expect tab.is_visible("The blades were entered as Tern 58.")
+
+    paste(tab, "N3 10000", model: "Auk 52")
+    expect tab.is_visible("The blades were entered as Auk 52.")
+    enter_by_form(tab, "N4", "10000")
+    expect tab.is_visible("N4 entered as Tern 58 at 10,000 kg.")
+  })
+}
+
+test "neither form starts with a model, or saves without one" with scenarios, test_tabs {
+  play(() => {
+    yard = signed_in("admin")
+    _ = (add_model(yard, "Auk 52"), add_model(yard, "Tern 58"))
+    tab = yard.open_tab("/blades")
+    enter_by_form(tab, "N1", "10070")
+    expect tab.value("Blade model") == "" and tab.is_focused("Blade model")
+    paste(tab, "N2 10180")
+    expect tab.value("Their model") == "" and tab.is_focused("Their model")
+    expect yard.send(Server.register.list(Query {})).total == 0
+  })
+}
+
+test "both forms start on a yard's only model, and keep it if another is added"
+    with scenarios, test_tabs {
+  play(() => {
+    yard = signed_in("admin")
+    tab = yard.open_tab("/blades")
+    tern = add_model(yard, "Tern 58")
+    wait(2s)
+    if each(false, true) { tab.reload() }
+    expect tab.value("Blade model") == tern
+    _ = add_model(yard, "Auk 52")
+    wait(2s)
+    tab.click("Paste a list")
+    expect tab.value("Blade model") == tern and tab.value("Their model") == tern
   })
 }
 

@@ -6,18 +6,18 @@ import ../../share/weights { Weight, kg }
 import ../../src/blades
 import ../../src/models { ListedModel }
 import ./layout { DialogButtons, Field }
+import ./model_forms { ModelSelect }
 
-pub view BladeEntry(catalog: List<ListedModel>) {
+pub view BladeEntry(catalog: List<ListedModel>, edit is_pasting: Bool) {
   // The model stays chosen and the focus goes back, since blades are weighed in runs.
-  var chosen_id = catalog.first()?.id else ""
+  var chosen_id: Text = if catalog is [only] { only.id } else { "" }
 
-  fn enter(model_id: Text, serial: Serial, weight: Weight) {
-    completed = await Server.blades.add(model_id, serial, weight)
-    @chosen_id = model_id
-    announce("{serials.canonical(serial)} entered at {kg(weight)}.", completed)
+  fn enter(serial: Serial, weight: Weight) {
+    name = name_of(catalog, @chosen_id)
+    completed = await Server.blades.add(@chosen_id, serial, weight)
+    announce("{serials.canonical(serial)} entered as {name} at {kg(weight)}.", completed)
   }
 
-  // allow(unchecked-edit): it only adds, and suggests the model that was last used.
   <form
     class="card entry"
     on.submit={
@@ -26,30 +26,30 @@ pub view BladeEntry(catalog: List<ListedModel>) {
       Window.focus("serial")
     }
   >
-    <label>
-      "Blade model"
-      <select name="model_id" value={@chosen_id}><ModelOptions catalog={catalog}/></select>
-    </label>
+    <div><ModelSelect label="Blade model" catalog={catalog} chosen={edit @chosen_id}/></div>
     <Field label="Serial number" id="serial" name="serial" required autocomplete="off"/>
     <Field label="Weight (kg)" name="weight" inputmode="decimal" required autocomplete="off"/>
     <div class="row"><button class="primary">"Enter blade"</button></div>
   </form>
+  if @is_pasting {
+    <PasteDialog catalog={catalog} id_at_scale={@chosen_id} on.close={@is_pasting = false}/>
+  }
 }
 
-pub view PasteDialog(catalog: List<ListedModel>, on.close) {
+view PasteDialog(catalog: List<ListedModel>, id_at_scale: Text, on.close) {
+  var chosen_id = id_at_scale
+
   <dialog.Dialog aria-label="A list of blades" on.close={on.close()}>
     <form
       on.submit={
-        completed = await Server.blades.add_many(form)
-        announce("The blades were entered.", completed)
+        name = name_of(catalog, @chosen_id)
+        completed = await Server.blades.add_many(@chosen_id, form)
+        announce("The blades were entered as {name}.", completed)
         on.close()
       }
     >
       <h2>"A list of blades"</h2>
-      <label>
-        "Their model"
-        <select name="model_id"><ModelOptions catalog={catalog}/></select>
-      </label>
+      <div><ModelSelect label="Their model" catalog={catalog} chosen={edit @chosen_id}/></div>
       <div>
         <label>
           "A serial number and a weight on each line"
@@ -61,8 +61,8 @@ pub view PasteDialog(catalog: List<ListedModel>, on.close) {
   </dialog.Dialog>
 }
 
-view ModelOptions(catalog: List<ListedModel>) {
-  for model in catalog { <option value={model.id}>{model.details.name}</option> }
+fn name_of(catalog: [ListedModel], id: Str) -> Text {
+  catalog.first_where(model => model.id == id)?.details.name else ""
 }
 
 fn announce(entered: Str, completed: [Int]) {

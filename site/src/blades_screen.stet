@@ -5,7 +5,7 @@ import ../../share/weights { kg }
 import ../../src/models { ListedModel }
 import ../../src/register { ListedBlade }
 import ./blade_actions { BladeActions }
-import ./blade_entry { BladeEntry, PasteDialog }
+import ./blade_entry { BladeEntry }
 import ./layout { Shell }
 
 view BladesScreen(
@@ -51,15 +51,12 @@ view BladesScreen(
       <button on.click={@is_pasting = true}>"Paste a list"</button>
     }
   </header>
-  if @is_pasting {
-    <PasteDialog catalog={@catalog} on.close={@is_pasting = false}/>
-  }
   if @catalog.is_empty() {
     <div class="empty">
       <p>"Every blade has a model, so " <a href="/">"add one first"</a> "."</p>
     </div>
   } else {
-    <BladeEntry catalog={@catalog}/>
+    <BladeEntry catalog={@catalog} is_pasting={edit @is_pasting}/>
     <DataTable table={@table} label="Blades" empty="No blades have been entered yet.">
       view cell(blade, field) { <BladeCell blade={blade} field={field}/> }
     </DataTable>

@@ -1,7 +1,7 @@
-// The dialogs in which staff add a model and edit one.
+// The dialogs in which staff add a model and edit one, and the field in which anyone chooses one.
 import editing { Draft }
 import widgets/dialog
-import ../../src/models { Details }
+import ../../src/models { Details, ListedModel }
 import ./layout { DialogButtons, Field }
 
 pub view NewModelDialog(on.close) {
@@ -48,4 +48,15 @@ view ModelFields(edit model: Draft<Details>, on.cancel) {
     "The spread is the most by which a rotor's heaviest blade may outweigh its lightest."
   </p>
   <DialogButtons accept="Save" on.cancel={on.cancel()}/>
+}
+
+// `chosen` is a model's id. While it's "", the form that this is in can't be sent.
+pub view ModelSelect(label: Str, catalog: List<ListedModel>, edit chosen: Text) {
+  <label>
+    {label}
+    <select value={edit @chosen} required>
+      <option value="">"Choose a model"</option>
+      for model in catalog { <option value={model.id}>{model.details.name}</option> }
+    </select>
+  </label>
 }

@@ -8,6 +8,7 @@ import ../../share/weights { Spread, kg }
 import ../../src/models { ListedModel }
 import ../../src/ordering
 import ./layout { DialogButtons, Field, Shell }
+import ./model_forms { ModelSelect }
 
 table Kind    | title: Str {
   full_sets   | "Full sets"
@@ -51,13 +52,7 @@ view NewOrderScreen(edit kind: Kind = :full_sets) at "/new-order" in Shell {
 // No model is chosen at first, so that nobody orders the wrong one by leaving it as it was.
 view ModelChoice(catalog: List<ListedModel>, edit chosen: Text) {
   <div>
-    <label>
-      "Blade model"
-      <select value={edit @chosen} required>
-        <option value="">"Choose a model"</option>
-        for model in catalog { <option value={model.id}>{model.details.name}</option> }
-      </select>
-    </label>
+    <ModelSelect label="Blade model" catalog={catalog} chosen={edit @chosen}/>
     if catalog.first_where(it => it.id == @chosen) is some(model) {
       <small class="muted">
         "About {kg(model.details.nominal)} each, matched to within {kg(model.details.spread)}."
