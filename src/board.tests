@@ -21,6 +21,12 @@ pub fn with_busy_yard() -> (TestClient, Text) {
   (yard, tern)
 }
 
+// The order of each set that has a proposal, from the oldest.
+pub fn proposed_orders(staff: TestClient, model_id: Str) -> List<Int> {
+  line = staff.send(Server.board.for_model(model_id)).queue
+  line.filter(set => set.outlook is :proposed(_)).map(set => set.number)
+}
+
 test "the board shows each set's proposal or shortfall, oldest first" with scenarios, test_tabs {
   play(() => {
     (yard, tern) = with_busy_yard()

@@ -3,6 +3,8 @@ import test_tabs { css }
 import server/scenarios { TestClient, anonymous, kill, start }
 import ../share/weights { Weight }
 import ./account { joined, signed_in }
+import ./blades { add_blades }
+import ./board { proposed_orders }
 import ./main { play }
 import ./models { add_model }
 import ./orders
@@ -24,6 +26,16 @@ pub fn buy_replacement(
   site: SiteName = "Long Fell T7",
 ) -> Int {
   buyer.send(Server.ordering.order_replacement(model_id, Pair { first, second }, Delivery { site }))
+}
+
+// Corrects a replacement's weights from what they are now.
+pub fn correct(who: TestClient, number: Int, first: Weight, second: Weight) {
+  change = Edit.of(pair_of(who, number), Pair { first, second })
+  _ = who.send(Server.ordering.correct_pair(number, change))
+}
+
+fn pair_of(who: TestClient, number: Int) -> Pair {
+  who.send(Server.orders.one(number)).sets[0].pair else panic("it's a replacement")
 }
 
 test "a pair that no blade could match is refused, and so is a weight in tonnes" with scenarios {
@@ -92,6 +104,26 @@ test "an order is placed once, even if it's sent again after the server is kille
     expect buy_sets(same_call, tern) == 1001 and buy_sets(ann, tern) == 1002
   })
 }
+
+// ## Limits on corrections
+
+test "a buyer can't hold a place with made-up weights, though staff can correct them"
+    with scenarios {
+  play(() => {
+    (yard, ann, bo) = (signed_in("admin"), joined("ann"), joined("bo"))
+    tern = add_model(yard)
+    anns = buy_replacement(ann, tern, 8_100, 8_100)
+    bos = buy_replacement(bo, tern, 10_000, 10_004)
+    add_blades(yard, tern, [2])
+    expect proposed_orders(yard, tern) == [bos]
+    expect correct(ann, anns, 10_000, 10_000) fails e and e.message.ends_with(advice)
+    expect proposed_orders(yard, tern) == [bos]
+    correct(yard, anns, 10_000, 10_000)
+    expect proposed_orders(yard, tern) == [anns]
+  })
+}
+
+const advice = "Ask the yard, or cancel and order again."
 
 // ## Through the page
 
