@@ -21,6 +21,19 @@ pub fn WeightRange.words(self) -> Text {
 
 pub fn Pair.difference(self) -> Kg { max(@first, @second) - min(@first, @second) }
 
+// The most that either weight has moved, comparing lighter with lighter and heavier with heavier.
+pub fn Pair.distance_from(self, earlier: Pair) -> Kg {
+  // It's as far as a weight has to move, whichever of the two blades is written first.
+  claim result == min(
+    max((@first - earlier.first).abs(), (@second - earlier.second).abs()),
+    max((@first - earlier.second).abs(), (@second - earlier.first).abs()),
+  )
+
+  lighter = min(@first, @second) - min(earlier.first, earlier.second)
+  heavier = max(@first, @second) - max(earlier.first, earlier.second)
+  max(lighter.abs(), heavier.abs())
+}
+
 pub fn Pair.spread_with(self, third: Weight) -> Kg {
   max(max(@first, @second), third) - min(min(@first, @second), third)
 }

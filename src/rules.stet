@@ -63,6 +63,23 @@ pub fn sets_stay_as_ordered(before: State, after: State) -> Bool {
   })
 }
 
+// Otherwise a buyer could hold a place with made-up weights. Only ordering and staff's corrections
+// set a baseline, so a buyer's small steps can't add up.
+pub fn pairs_stay_near_their_baselines(is_staff: Bool, before: State, after: State) -> Bool {
+  after.sets.all_changes(before.sets, (_, old_set, new_set) => {
+    set = new_set else return true
+    was = old_set else return set.baseline() == set.pair
+    if set.pair == was.pair { return set.baseline() == was.baseline() }
+    if is_staff { return set.baseline() == set.pair }
+    set.baseline() == was.baseline() and is_near_baseline(set, after.models.get(set.model_id))
+  })
+}
+
+fn is_near_baseline(set: BladeSet, model: Model?) -> Bool {
+  (some(pair), some(baseline), some(found)) = (set.pair, set.baseline(), model) else return false
+  pair.distance_from(baseline) <= found.spread
+}
+
 // So a set only gets blades by going from waiting to reserved, and ships with those blades.
 pub fn sets_move_a_stage_at_a_time(before: State, after: State) -> Bool {
   after.sets.all_changes(before.sets, (_, old_set, new_set) => {

@@ -13,6 +13,7 @@ import ./rules {
   only_touches_orders_of, released_blades_are_freed, sets_are_within_spread, sets_own_their_blades,
   yard_is_untouched, is_numbered, new_sets_join_the_back, nobody_jumps_the_queue,
   orders_keep_their_buyers, sets_move_a_stage_at_a_time, sets_stay_as_ordered,
+  pairs_stay_near_their_baselines,
 }
 
 // A form shows the message that follows each `where`.
@@ -101,9 +102,14 @@ pub data BladeSet {
   stage: Stage = :waiting,
   blades: List<Weighed> = [],
   shipped_within: Spread? = none,  // what was allowed then, since a model's spread can change
+  corrected_from: Pair? = none,    // the baseline, once the buyer has moved the pair from it
 }
   where blades.size == (if stage.has_blades() { blades_needed(pair) } else { 0 })
     and are_distinct(blades)
+
+// The pair as it was ordered, or as staff last corrected it. A buyer's corrections are measured
+// from this.
+pub fn BladeSet.baseline(self) -> Pair? { @corrected_from else @pair }
 
 // `waiting` is by model.
 pub data SetIndexes { waiting: store.Index<Text>, reserved: store.Index<SetKey> }
@@ -205,6 +211,12 @@ pub State is saved_state.Stored {
 
     kept_kinds = tx.keeps_rule("a set stays what was ordered", sets_stay_as_ordered(before, after))
     proved require kept_kinds
+
+    kept_pairs = tx.keeps_rule(
+      "only staff move a pair further than the spread",
+      pairs_stay_near_their_baselines(is_staff, before, after),
+    )
+    proved require kept_pairs
 
     kept_stages =
       tx.keeps_rule("a set moves a stage at a time", sets_move_a_stage_at_a_time(before, after))

@@ -134,9 +134,31 @@ test "a waiting set keeps its model and its kind" {
   expect broken_by("ann", db => db.sets.put((3, 1), waiting)).contains("what was ordered")
 }
 
+fn broken_by_correcting(user_id: Str, pair: Pair, corrected_from: Pair? = none) -> Text {
+  broken_by(user_id, db => db.sets.put((3, 1), BladeSet { ..waiting, pair, corrected_from }))
+}
+
+test "only staff move a pair further than the spread" {
+  near = each(Pair { first: 10_025, second: 10_020 }, Pair { first: 9_980, second: 9_985 })
+  expect broken_by_correcting("ann", near, corrected_from: in_service) == ""
+  far = each(Pair { first: 10_025, second: 10_020.1 }, Pair { first: 9_980, second: 9_984.9 })
+  expect broken_by_correcting("ann", far, corrected_from: in_service).contains("further than")
+  expect broken_by_correcting("sam", far) == ""
+}
+
+test "a baseline is the pair that was ordered, or that staff last set" {
+  pair = Pair { ..in_service, second: 10_006 }
+  expect broken_by_correcting("ann", pair).contains("further than")
+  expect broken_by_correcting("sam", pair, corrected_from: in_service).contains("further than")
+  expect broken_by_correcting(each("ann", "sam"), in_service, corrected_from: pair)
+    .contains("further than")
+  ordered = BladeSet { ..waiting, pair, corrected_from: in_service }
+  expect broken_by("ann", db => db.sets.put((3, 2), ordered)).contains("further than")
+}
+
 test "a pair is only corrected while its set waits" {
   pair = Pair { ..in_service, second: 10_006 }
-  expect broken_by("ann", db => db.sets.put((3, 1), BladeSet { ..waiting, pair })) == ""
+  expect broken_by_correcting("ann", pair, corrected_from: in_service) == ""
   reserving = BladeSet {
     ..waiting,
     pair,
