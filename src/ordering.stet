@@ -68,10 +68,28 @@ export mutation correct_pair(
   saved = set.pair else fail calls.invalid("That order isn't for a replacement.")
   pair = change.over(saved)
   if pair == saved { return pair }
-  check_pair(db.model(set.model_id), pair)
-  db.sets.put((number, 1), BladeSet { ..set, pair })
+  model = db.model(set.model_id)
+  check_pair(model, pair)
+  if access.is_staff(user) {
+    db.sets.put((number, 1), BladeSet { ..set, pair, corrected_from: none })
+  } else {
+    baseline = set.baseline() else panic("it has a pair")
+    check_distance(model, baseline, pair)
+    db.sets.put((number, 1), BladeSet { ..set, pair, corrected_from: baseline })
+  }
+
   history.record(edit db, user, now, number, :pair_corrected(pair))
   pair
+}
+
+const ask_the_yard = "Ask the yard, or cancel and order again."
+
+fn check_distance(model: Model, baseline: Pair, pair: Pair) {
+  if pair.distance_from(baseline) > model.spread {
+    fail calls.invalid(
+      "You can move each weight by up to {kg(model.spread)}, from {kg(baseline.first)} and {kg(baseline.second)}. {ask_the_yard}"
+    )
+  }
 }
 
 // Cancels all of these sets, or none if any has stopped waiting since the person looked.

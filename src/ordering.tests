@@ -6,7 +6,7 @@ import ./account { joined, signed_in }
 import ./blades { add_blades }
 import ./board { proposed_orders }
 import ./main { play }
-import ./models { add_model }
+import ./models { add_model, set_spread }
 import ./orders
 
 pub fn buy_sets(
@@ -125,6 +125,38 @@ test "a buyer can't hold a place with made-up weights, though staff can correct 
 
 const advice = "Ask the yard, or cancel and order again."
 
+test "a buyer's corrections are measured from the pair that was ordered, or that staff last set"
+    with scenarios {
+  play(() => {
+    (yard, ann) = (signed_in("admin"), joined("ann"))
+    number = buy_replacement(ann, add_model(yard), 10_000, 10_010)
+    correct(ann, number, 10_030, 10_020)
+    expect correct(ann, number, 10_020.1, 10_030) fails e and e.message.ends_with(advice)
+    kill()
+    start([])
+    correct(yard, number, 10_030, 10_020)  // This changes nothing, so it isn't a correction.
+    expect correct(ann, number, 10_020.1, 10_030) fails e and e.message.ends_with(advice)
+    expect pair_of(ann, number) == Pair { first: 10_030, second: 10_020 }
+    expect ann.send(Server.orders.one(number)).history.size == 1
+
+    correct(yard, number, 10_100, 10_110)
+    correct(ann, number, 10_080, 10_090)
+    expect correct(ann, number, 10_000, 10_010) fails e and e.message.ends_with(advice)
+  })
+}
+
+test "a buyer's corrections go by the spread that's allowed now" with scenarios {
+  play(() => {
+    (yard, ann) = (signed_in("admin"), joined("ann"))
+    tern = add_model(yard)
+    number = buy_replacement(ann, tern, 10_000, 10_000)
+    set_spread(yard, tern, 5)
+    expect correct(ann, number, 9_994.9, 9_995) fails e and e.message.ends_with(advice)
+    set_spread(yard, tern, 50)
+    correct(ann, number, 9_950, 9_950)
+  })
+}
+
 // ## Through the page
 
 test "a buyer orders full sets" with scenarios, test_tabs {
@@ -162,6 +194,13 @@ test "a buyer orders a replacement, and later corrects a weight" with scenarios,
     tab.click("Place order")
 
     tab.click("Correct the weights")
+    tab.type("Second remaining blade (kg)", "10032.5")
+    tab.type("First remaining blade (kg)", "10020.1")
+    tab.click("Save")
+    expect tab.is_visible(
+      "You can move each weight by up to 20 kg, from 10,012.5 kg and 10,000 kg. {advice}"
+    )
+    tab.type("First remaining blade (kg)", "10012.5")
     tab.type("Second remaining blade (kg)", "10001")
     tab.click("Save")
     expect tab.is_visible("ann corrected the weights to 10,012.5 kg and 10,001 kg")
