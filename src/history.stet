@@ -20,7 +20,8 @@ pub fn HistoryLine.new(db: State, event: Event) -> HistoryLine {
 
 fn words_for(deed: Deed) -> Text {
   match deed {
-    :pair_corrected(pair) => "corrected the weights to {kg(pair.first)} and {kg(pair.second)}"
+    :pair_corrected(pair) | :pair_corrected_by_staff(pair) =>
+      "corrected the weights to {kg(pair.first)} and {kg(pair.second)}"
     :reserved(position) => "reserved blades for set {position}"
     :released(position) => "released the blades of set {position}"
     :shipped(position, consignment) if consignment.is_blank() => "shipped set {position}"

@@ -17,6 +17,10 @@ pub data Delivery { site: SiteName, note: OrderNote = "" }
 // Anyone can join, so one account mustn't be able to swamp the queue.
 const max_waiting_sets = 200
 
+// Each correction is kept in the order's history, so a buyer mustn't be able to add them for ever.
+const max_corrections = 10
+const ask_the_yard = "Ask the yard, or cancel and order again."
+
 // Returns the order's number.
 export mutation order_sets(
   user: User,
@@ -72,17 +76,26 @@ export mutation correct_pair(
   check_pair(model, pair)
   if access.is_staff(user) {
     db.sets.put((number, 1), BladeSet { ..set, pair, corrected_from: none })
+    history.record(edit db, user, now, number, :pair_corrected_by_staff(pair))
   } else {
     baseline = set.baseline() else panic("it has a pair")
+    check_corrections_left(access.order(db, user, number))
     check_distance(model, baseline, pair)
     db.sets.put((number, 1), BladeSet { ..set, pair, corrected_from: baseline })
+    history.record(edit db, user, now, number, :pair_corrected(pair))
   }
 
-  history.record(edit db, user, now, number, :pair_corrected(pair))
   pair
 }
 
-const ask_the_yard = "Ask the yard, or cancel and order again."
+fn check_corrections_left(owned: access.OwnedOrder) {
+  made = owned.order.history.count(
+    event => event.deed is :pair_corrected(_) and event.user_id == owned.buyer_id
+  )
+  if made >= max_corrections {
+    fail calls.invalid("You can correct an order {max_corrections} times. {ask_the_yard}")
+  }
+}
 
 fn check_distance(model: Model, baseline: Pair, pair: Pair) {
   if pair.distance_from(baseline) > model.spread {

@@ -8,6 +8,8 @@ import ./board { proposed_orders }
 import ./main { play }
 import ./models { add_model, set_spread }
 import ./orders
+import ./people { invited }
+import ./state { Deed, Event }
 
 pub fn buy_sets(
   buyer: TestClient,
@@ -155,6 +157,65 @@ test "a buyer's corrections go by the spread that's allowed now" with scenarios 
     set_spread(yard, tern, 50)
     correct(ann, number, 9_950, 9_950)
   })
+}
+
+// Changes the second weight from 10,010 kg and back, which makes two corrections each time.
+fn go_back_and_forth(who: TestClient, number: Int, times: Int) {
+  for _ in 0..times {
+    correct(who, number, 10_000, 10_011)
+    correct(who, number, 10_000, 10_010)
+  }
+}
+
+test "a buyer may correct each order ten times, and staff any number" with scenarios {
+  play(() => {
+    (yard, ann) = (signed_in("admin"), joined("ann"))
+    tern = add_model(yard)
+    (number, other) =
+      (buy_replacement(ann, tern, 10_000, 10_010), buy_replacement(ann, tern, 10_000, 10_010))
+
+    // None of these counts.
+    correct(ann, number, 10_000, 10_010)
+    expect correct(ann, number, 9_000, 9_000) fails _
+    go_back_and_forth(yard, number, 6)
+
+    go_back_and_forth(ann, number, 5)
+    expect correct(ann, number, 10_000, 10_011) fails e
+      and e.message == "You can correct an order 10 times. {advice}"
+    correct(ann, number, 10_000, 10_010)
+    correct(yard, number, 10_000, 10_012)
+    expect correct(ann, number, 10_000, 10_011) fails e and e.message.ends_with(advice)
+    history = ann.send(Server.orders.one(number)).history
+    expect history.size == 23
+      and history[22].text == "Admin corrected the weights to 10,000 kg and 10,012 kg"
+    correct(ann, other, 10_000, 10_011)
+  })
+}
+
+test "staff have no limits on their own order, and have all ten left if they're demoted"
+    with scenarios {
+  play(() => {
+    (yard, (sam, sams_id)) = (signed_in("admin"), invited("sam", :staff))
+    number = buy_replacement(sam, add_model(yard), 8_100, 8_100)
+    go_back_and_forth(sam, number, 6)
+    yard.send(Server.people.set_role(sams_id, :buyer))
+    go_back_and_forth(sam, number, 5)
+    expect correct(sam, number, 10_000, 10_011) fails e and e.message.ends_with(advice)
+  })
+}
+
+test "the corrections that were saved before the limit count if the buyer made them" {
+  deed = Deed.pair_corrected(Pair { first: 10_000, second: 10_010 })
+  (user_id, is_allowed) = each(("ann", false), ("sam", true))
+  at = Moment.epoch()
+  history = List.filled(10, Event { at, user_id, deed })
+  order = Order { site: "Long Fell T7", note: "", placed_at: at, history }
+  owned = access.OwnedOrder { buyer_id: "ann", order }
+  if is_allowed {
+    check_corrections_left(owned)
+  } else {
+    expect check_corrections_left(owned) fails _
+  }
 }
 
 // ## Through the page

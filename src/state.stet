@@ -67,8 +67,10 @@ pub type OrderNote = Text where it.char_count() <= 500, "Keep the note to 500 ch
 
 pub type Consignment = Text where it.char_count() <= 60, "Keep this to 60 characters."
 
+// In older orders, a correction by staff is a `pair_corrected` too.
 pub type Deed =
   | pair_corrected(Pair)
+  | pair_corrected_by_staff(Pair)
   | canceled(positions: List<Int>)
   | reserved(position: Int)
   | released(position: Int)
