@@ -1,5 +1,6 @@
 #!/usr/bin/env python3
 """Opens the board, enters a blade and confirms a set, with up to 1,000 blades and 500 waiting sets.
+Then it enters blades behind a line of 8,050 sets.
 
 It prints how long each took, fails if that's too long, and checks the board. Weights here are in
 tenths of a kilogram.
@@ -10,6 +11,7 @@ URL, PASSWORD = os.environ["URL"], "a-long-password-for-the-yard"
 NOMINAL, ALLOWED = 100_000, 200
 DELIVERY = {"site": "Black Hill", "note": ""}
 MAX_SECONDS = 8  # The server gives up on a change at 10.
+PROMPT_SECONDS = 1.5
 
 
 class Client:
@@ -23,12 +25,12 @@ class Client:
             f"{URL}/_calls/{export}", json.dumps(arguments).encode(), {**headers, "Origin": URL})
         return json.load(self.opener.open(request, timeout=20))
 
-    def timed(self, export, **arguments):
+    def timed(self, export, limit=MAX_SECONDS, **arguments):
         start = time.monotonic()
         result = self.call(export, **arguments)
         seconds = time.monotonic() - start
         print(f"  {export}: {seconds * 1000:.0f} ms")
-        assert seconds < MAX_SECONDS, f"{export} took too long"
+        assert seconds < limit, f"{export} took too long"
         return result
 
 
@@ -171,6 +173,16 @@ def time_drawn_yards(staff, buyers):
             staff.timed("board/for_model", id=model)
 
 
+def time_long_line(staff):
+    print("LONG")
+    strangers = itertools.cycle([joined(f"stranger{i}") for i in range(40)])
+    buyers = itertools.chain([joined("farm")] * 50, strangers)
+    model = fill(staff, buyers, "LONG", [0] * 1_000, [None] * 50 + [(0, 0)] * 8_000)
+    staff.timed("blades/add", PROMPT_SECONDS, model_id=model, serial="LONG-NEW", weight=10_005)
+    lines = "\n".join(f"LONG-LIST-{i} 10005" for i in range(200))
+    staff.timed("blades/add_many", PROMPT_SECONDS, model_id=model, lines=lines)
+
+
 def play():
     logged("^ready ")
     staff = Client()
@@ -178,6 +190,7 @@ def play():
     buyers = itertools.cycle([staff] + [joined(f"buyer{i}") for i in range(23)])
     time_drawn_yards(staff, buyers)
     check_boards(staff, buyers)
+    time_long_line(staff)
 
 
 settings = {"ADMIN_EMAIL": "admin@example.com", "ADMIN_PASSWORD": PASSWORD, "SMTP": "log"}
