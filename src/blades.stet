@@ -4,12 +4,16 @@ import server/backend { Now, Staff }
 import ../share/serials { Serial }
 import ../share/weights { Weight }
 import ./access
+import ./matching
 import ./models
 import ./queue { Queue }
 import ./scale_log
 import ./state { Blade, State }
 
 pub type HoldReason = state.HoldReason
+
+// Anyone can lengthen the line, and the matching slows down with it. A blade mustn't wait for that.
+const max_line_to_match = 1_000
 
 // What a decision about a blade depends on.
 pub data SeenBlade { serial: Text, weight: Weight, hold: Text? }
@@ -27,6 +31,8 @@ export mutation add(
   serial: Serial,
   weight: Weight,
 ) -> List<Int> {
+  claim before matching.propose(_, line, _) { line.size <= max_line_to_match }
+
   _ = access.model(db, model_id)
   earlier = Queue(db, model_id)
   enter(edit db, serials.canonical(serial), Blade { model_id, weight, entered_at: now })
@@ -41,6 +47,8 @@ export mutation add_many(
   model_id: Text,
   lines: Text,
 ) -> List<Int> {
+  claim before matching.propose(_, line, _) { line.size <= max_line_to_match }
+
   _ = access.model(db, model_id)
   earlier = Queue(db, model_id)
   for blade in scale_log.parse(lines) {
