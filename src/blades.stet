@@ -22,7 +22,8 @@ pub fn SeenBlade.new(serial: Str, blade: Blade) -> SeenBlade {
   SeenBlade { serial, weight: blade.weight, hold: blade.hold_reason() }
 }
 
-// This and `add_many` return the order of each waiting set that has now got a proposal.
+// This and `add_many` return the order of each waiting set that has now got a proposal, or none if
+// the line is too long to work that out.
 export mutation add(
   _: Staff,
   edit db: State,
@@ -30,13 +31,13 @@ export mutation add(
   model_id: Text,
   serial: Serial,
   weight: Weight,
-) -> List<Int> {
+) -> List<Int>? {
   claim before matching.propose(_, line, _) { line.size <= max_line_to_match }
 
   _ = access.model(db, model_id)
-  earlier = Queue(db, model_id)
+  earlier = short_queue(db, model_id)
   enter(edit db, serials.canonical(serial), Blade { model_id, weight, entered_at: now })
-  Queue(db, model_id).completed_since(earlier)
+  (try short_queue(db, model_id)).completed_since(try earlier)
 }
 
 // Enters all of a pasted list, or none of it.
@@ -46,11 +47,11 @@ export mutation add_many(
   now: Now,
   model_id: Text,
   lines: Text,
-) -> List<Int> {
+) -> List<Int>? {
   claim before matching.propose(_, line, _) { line.size <= max_line_to_match }
 
   _ = access.model(db, model_id)
-  earlier = Queue(db, model_id)
+  earlier = short_queue(db, model_id)
   for blade in scale_log.parse(lines) {
     enter(edit db, blade.serial, Blade {
       model_id,
@@ -61,7 +62,12 @@ export mutation add_many(
     }
   }
 
-  Queue(db, model_id).completed_since(earlier)
+  (try short_queue(db, model_id)).completed_since(try earlier)
+}
+
+fn short_queue(db: State, model_id: Str) -> Queue? {
+  if db.sets.count_by(it => it.waiting, model_id) > max_line_to_match { return none }
+  Queue(db, model_id)
 }
 
 fn enter(edit db: State, serial: Str, take blade: Blade) {

@@ -1,10 +1,11 @@
 import test_tabs { BrowserTab, css }
 import extra/data_table { Query }
 import server/scenarios { TestClient, wait }
-import ./account { signed_in }
-import ./board { with_busy_yard }
+import ./account { joined, signed_in }
+import ./board { proposed_orders, with_busy_yard }
 import ./main { play }
 import ./models { add_model }
+import ./ordering { buy_replacement }
 import ./register { ListedBlade }
 
 // Enters a blade at each number of kilograms over 10,000. The one at 10,012 kg is called B12.
@@ -133,6 +134,59 @@ test "staff are told when a new blade completes a set" with scenarios, test_tabs
     expect tab.is_visible(
       "N2 entered as Tern 58 at 10,200 kg. That completes a set for order 1002."
     )
+  })
+}
+
+test "with over 1,000 sets of its model waiting, a blade's notice points to the board"
+    with scenarios, test_tabs {
+  set_time_limit(2m)
+  play(() => {
+    yard = signed_in("admin")
+    (auk, tern) = (add_model(yard, "Auk 52"), add_model(yard, "Tern 58"))
+    _ = buy_replacement(yard, auk, 10_000, 10_000)
+    for i in 0..5 {
+      buyer = joined("buyer{i}")
+      for _ in 0..200 { _ = buy_replacement(buyer, tern, 10_000, 10_000) }
+    }
+
+    tab = yard.open_tab("/blades")
+    tab.type("Blade model", "Tern 58")
+    enter_by_form(tab, "N1", "10005")
+    expect tab.is_visible(
+      "N1 entered as Tern 58 at 10,005 kg. That completes a set for order 1002."
+    )
+
+    last = buy_replacement(yard, tern, 10_000, 10_000)
+    pointer =
+      "The line is long, so see the board under Matching for any sets that are now complete."
+    enter_by_form(tab, "N2", "10006")
+    expect tab.is_visible("N2 entered as Tern 58 at 10,006 kg. {pointer}")
+    expect proposed_orders(yard, tern) == [1002, 1003]
+    paste(tab, "N3 10007\nN4 10008")
+    expect tab.is_visible("The blades were entered as Tern 58. {pointer}")
+    expect proposed_orders(yard, tern) == [1002, 1003, 1004, 1005]
+
+    // Neither another model's line nor a canceled set counts.
+    expect yard.send(Server.blades.add(auk, "A1", 10_000)) == some([1001])
+    yard.send(Server.ordering.cancel(last, [1]))
+    expect yard.send(Server.blades.add_many(tern, "N5 10000")) == some([1006])
+  })
+}
+
+test "staff get to the scale while a long line holds up their first screen"
+    with scenarios, test_tabs {
+  play(() => {
+    yard = signed_in("admin")
+    _ = add_model(yard)
+    tab = yard.open_tab("/account")
+    tab.set_network(:late_request(25s), only: "/_calls/overview/get")
+    tab.click("Blade Sets")
+    expect not tab.is_visible("Sets to confirm")
+    tab.click("Blades")
+    enter_by_form(tab, "N1", "10000")
+    expect column(tab, 1) == ["N1"]
+    wait(30s)
+    expect tab.address() == "/blades"
   })
 }
 

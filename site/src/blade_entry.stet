@@ -65,11 +65,12 @@ fn name_of(catalog: [ListedModel], id: Str) -> Text {
   catalog.first_where(model => model.id == id)?.details.name else ""
 }
 
-fn announce(entered: Str, completed: [Int]) {
+fn announce(entered: Str, completed: List<Int>?) {
   news: Text = match completed {
-    [] => ""
-    [number] => " That completes a set for order {number}."
-    else => " That completes {completed.size} sets."
+    none => " The line is long, so see the board under Matching for any sets that are now complete."
+    some([]) => ""
+    some([number]) => " That completes a set for order {number}."
+    some(numbers) => " That completes {numbers.size} sets."
   }
 
   toasts.show("{entered}{news}", kind: :success)
