@@ -34,9 +34,11 @@ pub data Person {
   is_invited: Bool,
   is_disabled: Bool,
   may_change: Bool,
+  sets_waiting: Int,
 }
 
 export query list(staff: Staff) -> List<Person> {
+  waiting = sets_waiting_by_buyer(database.state())
   database.members().list().items.map(member => Person {
     id: member.id,
     name: account.name_of(database.state(), member.id),
@@ -46,7 +48,20 @@ export query list(staff: Staff) -> List<Person> {
     is_disabled: member.disabled,
     may_change: member.role < staff.role
       or (member.role == staff.role and staff.role >= Role.admin.rank() and member.id != staff.id),
+    sets_waiting: waiting.get(member.id) else 0,
   })
+}
+
+// This goes by the waiting sets, of which each account has few, and not by its orders, of which it
+// can have canceled any number.
+fn sets_waiting_by_buyer(db: State) -> Map<Text, Int> {
+  var counts = Map<Text, Int>()
+  for (number, _) in db.sets.all_by(it => it.waiting).keys() {
+    buyer_id = db.orders.read(number, order => copy order.owner) else panic("no order is removed")
+    counts.get_or_insert(buyer_id, 0) += 1
+  }
+
+  counts
 }
 
 // Adds a member, and mails them a link. Until they've used it, inviting them again sends a new one.

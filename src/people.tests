@@ -1,8 +1,12 @@
-import test_tabs { open_tab }
-import server/scenarios { TestClient, anonymous, checkpoint }
-import ./account { mailed_code, signed_in }
+import test_tabs { css, open_tab }
+import server/scenarios { TestClient, anonymous, becomes_true, checkpoint }
+import ./account { joined, mailed_code, signed_in }
+import ./blades { add_blades }
 import ./main { play }
+import ./models { add_model }
+import ./ordering { buy_replacement, buy_sets }
 import ./people
+import ./reservations { proposal }
 import ./reset
 import ./roles { Role }
 
@@ -14,7 +18,7 @@ pub fn invited(name: Str, role: Role = :buyer) -> (TestClient, Text) {
   (signed_in(name), id_of(admin, name))
 }
 
-fn id_of(staff: TestClient, name: Str) -> Text {
+pub fn id_of(staff: TestClient, name: Str) -> Text {
   everyone = staff.send(Server.people.list())
   copy (everyone.first_where(it => it.email == "{name}@example.com") else panic("not listed")).id
 }
@@ -56,5 +60,31 @@ test "an admin can disable another, even the first, but not themselves" with sce
     ann.send(Server.people.set_disabled(id_of(ann, "admin"), true))
     expect first.send(Server.people.list()) fails e and e.kind is :signed_out
     expect ann.send(Server.people.set_disabled(ann_id, true)) fails e and e.kind is :forbidden
+  })
+}
+
+// Of Ann's order 1001 for Tern 58, set 1 is shipped, set 2 is reserved and set 3 has a proposal.
+// Her order 1002 is for an Auk 52 replacement. Bo's order 1003 waits for a set of Tern 58.
+pub fn with_anns_orders() -> (TestClient, Text, Text) {
+  (yard, ann, bo) = (signed_in("admin"), joined("ann"), joined("bo"))
+  (tern, auk) = (add_model(yard, "Tern 58"), add_model(yard, "Auk 52"))
+  _ = (buy_sets(ann, tern, 3), buy_replacement(ann, auk, 10_000, 10_010), buy_sets(bo, tern))
+  add_blades(yard, tern, [0, 1, 2, 3, 4, 5, 6, 7, 8])
+  first = proposal(yard, tern)
+  yard.send(Server.reservations.confirm(first))
+  yard.send(Server.reservations.ship(first, ""))
+  yard.send(Server.reservations.confirm(proposal(yard, tern)))
+  (yard, tern, auk)
+}
+
+test "People shows how many sets each account has waiting, across all models"
+    with scenarios, test_tabs {
+  play(() => {
+    (yard, tern, _) = with_anns_orders()
+    tab = yard.open_tab("/people")
+    expect tab.texts(css(".list small"))
+      == ["admin · 0 sets waiting", "buyer · 2 sets waiting", "buyer · 1 set waiting"]
+    yard.send(Server.ordering.cancel(buy_sets(yard, tern, 5), [2]))
+    expect becomes_true(5s, () => tab.is_visible("admin · 4 sets waiting"))
   })
 }

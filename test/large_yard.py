@@ -181,6 +181,8 @@ def time_long_line(staff):
     staff.timed("blades/add", PROMPT_SECONDS, model_id=model, serial="LONG-NEW", weight=10_005)
     lines = "\n".join(f"LONG-LIST-{i} 10005" for i in range(200))
     staff.timed("blades/add_many", PROMPT_SECONDS, model_id=model, lines=lines)
+    people = staff.timed("people/list", PROMPT_SECONDS)
+    assert [it["sets_waiting"] for it in people if "stranger" in it["name"]] == [200] * 40
 
 
 def play():
