@@ -10,7 +10,7 @@ import ./sets { ShownSet }
 import ./shortfalls { Outlook }
 import ./state { SetKey, State }
 
-pub data Customer { site: Text, buyer: Text, note: Text, placed_at: Moment }
+pub data Customer { site: Text, buyer_id: Text, buyer: Text, note: Text, placed_at: Moment }
 pub data QueuedSet { number: Int, position: Int, customer: Customer, pair: Pair?, outlook: Outlook }
 
 // `stock` goes from the lightest blade, and `queue` from the oldest set.
@@ -117,6 +117,7 @@ fn customer(db: State, user: User, number: Int) -> Customer {
   access.OwnedOrder { buyer_id, order } = access.order(db, user, number)
   Customer {
     site: order.site,
+    buyer_id,
     buyer: account.name_of(db, buyer_id),
     note: order.note,
     placed_at: order.placed_at,

@@ -64,6 +64,12 @@ fn sets_waiting_by_buyer(db: State) -> Map<Text, Int> {
   counts
 }
 
+// The board and the shipping list mark these accounts' sets. Their own queries take the store's
+// state, which doesn't have the accounts.
+export query disabled_ids(_: Staff) -> List<Text> {
+  database.members().list().items.filter(member => member.disabled).map(member => copy member.id)
+}
+
 // Adds a member, and mails them a link. Until they've used it, inviting them again sends a new one.
 // Checking the mail settings needs a port, which a transaction can't use. So this returns `After`,
 // and Invitation's `save` is the transaction.

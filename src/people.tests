@@ -1,5 +1,5 @@
-import test_tabs { css, open_tab }
-import server/scenarios { TestClient, anonymous, becomes_true, checkpoint }
+import test_tabs { BrowserTab, css, open_tab }
+import server/scenarios { TestClient, anonymous, becomes_true, checkpoint, wait }
 import ./account { joined, mailed_code, signed_in }
 import ./blades { add_blades }
 import ./main { play }
@@ -86,5 +86,31 @@ test "People shows how many sets each account has waiting, across all models"
       == ["admin · 0 sets waiting", "buyer · 2 sets waiting", "buyer · 1 set waiting"]
     yard.send(Server.ordering.cancel(buy_sets(yard, tern, 5), [2]))
     expect becomes_true(5s, () => tab.is_visible("admin · 4 sets waiting"))
+  })
+}
+
+// The title of each card that says "Account disabled".
+pub fn marked(tab: BrowserTab) -> List<Text> {
+  expect tab.texts(css(".set .badge.danger")).all(text => text == "Account disabled")
+  tab.texts(css(".set:has(.badge.danger) h3"))
+}
+
+test "a disabled account's sets keep their places and proposals, and are marked"
+    with scenarios, test_tabs {
+  play(() => {
+    (yard, tern, auk) = with_anns_orders()
+    screens = ["/matching/{tern}", "/matching/{auk}", "/shipping"].map(at => yard.open_tab(at))
+    shown = screens.map(tab => tab.texts(css(".set h3, .blades li")))
+    expect screens.all(tab => marked(tab).is_empty())
+
+    yard.send(Server.people.set_disabled(id_of(yard, "ann"), true))
+    wait(3s)
+    expect screens.flat_map(tab => marked(tab))
+      == ["1001 · Black Hill", "1002 · Long Fell T7", "1001 · Black Hill"]
+    expect screens.map(tab => tab.texts(css(".set h3, .blades li"))) == shown
+
+    yard.send(Server.people.set_disabled(id_of(yard, "ann"), false))
+    wait(3s)
+    expect screens.all(tab => marked(tab).is_empty())
   })
 }

@@ -4,6 +4,7 @@ import extra/data_table/pagination { Pagination }
 import widgets/toasts
 import ../../share/weights { kg }
 import ../../src/board { QueuedSet }
+import ../../src/people
 import ../../src/reservations
 import ../../src/sets { SeenSet }
 import ./layout { Shell }
@@ -16,6 +17,7 @@ const sets_per_page = 20
 
 view BoardScreen(id: Text, edit page: Int = 1) at "/matching/{id}" in Shell {
   live shown = await Server.board.for_model(id)
+  live disabled_ids = await Server.people.disabled_ids()
   live model = @shown.model
   var is_editing = false
 
@@ -33,21 +35,21 @@ view BoardScreen(id: Text, edit page: Int = 1) at "/matching/{id}" in Shell {
   </section>
   <section>
     <h2>"Waiting sets, oldest first"</h2>
-    <QueueList queue={@shown.queue} allowed={@model.spread} page={edit @page}/>
+    <QueueList queue={@shown.queue} allowed={@model.spread} disabled_ids={@disabled_ids} page={edit @page}/>
   </section>
   if @is_editing {
     <EditModelDialog id={id} model={@model} on.close={@is_editing = false}/>
   }
 }
 
-view QueueList(queue: List<QueuedSet>, allowed: weights.Spread, edit page: Int) {
+view QueueList(queue: List<QueuedSet>, allowed: weights.Spread, disabled_ids: List<Text>, edit page: Int) {
   live page_count = max(1, queue.size.ceil_div(sets_per_page))
   live current = @page.clamp(1, @page_count)
 
   if queue.is_empty() { <p class="empty">"No orders are waiting for this model."</p> }
   <ol class="sets">
     for i, set in queue if i / sets_per_page + 1 == @current key (set.number, set.position) {
-      <QueueCard place={i + 1} set={set} allowed={allowed}/>
+      <QueueCard place={i + 1} set={set} allowed={allowed} disabled_ids={disabled_ids}/>
     }
   </ol>
   if @page_count > 1 {
@@ -55,7 +57,7 @@ view QueueList(queue: List<QueuedSet>, allowed: weights.Spread, edit page: Int) 
   }
 }
 
-view QueueCard(place: Int, set: QueuedSet, allowed: weights.Spread) {
+view QueueCard(place: Int, set: QueuedSet, allowed: weights.Spread, disabled_ids: List<Text>) {
   live blades = if set.outlook is :proposed(proposed) { proposed } else { [] }
   live decision = calls.deciding_on(SeenSet {
     number: set.number,
@@ -80,6 +82,7 @@ view QueueCard(place: Int, set: QueuedSet, allowed: weights.Spread) {
         position={set.position}
         is_replacement={set.pair is not none}
         customer={set.customer}
+        disabled_ids={disabled_ids}
       />
       if @blades.is_empty() {
         <span class="badge warning end wide-only">"Waiting for blades"</span>

@@ -16,7 +16,7 @@ pub view StageBadge(stage: Stage, children: view()) {
 }
 
 // Says whose set this is, in the header of one of the staff's cards.
-pub view SetTitle(number: Int, position: Int, is_replacement: Bool, customer: Customer) {
+pub view SetTitle(number: Int, position: Int, is_replacement: Bool, customer: Customer, disabled_ids: List<Text>) {
   <hgroup>
     <h3><a href="/orders/{number}">"{number} · {customer.site}"</a></h3>
     <small class="muted">
@@ -25,6 +25,7 @@ pub view SetTitle(number: Int, position: Int, is_replacement: Bool, customer: Cu
       <RelativeTime at={customer.placed_at} is_past={true}/>
     </small>
   </hgroup>
+  if disabled_ids.has(customer.buyer_id) { <span class="badge danger">"Account disabled"</span> }
 }
 
 pub view ShortfallText(shortfall: Shortfall) {

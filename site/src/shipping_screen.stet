@@ -5,6 +5,7 @@ import widgets/dialog
 import widgets/toasts
 import ../../share/rotors { completes }
 import ../../src/board { Customer }
+import ../../src/people
 import ../../src/reservations { Consignment }
 import ../../src/sets { SeenSet, ShownSet }
 import ./layout { DialogButtons, Field, Shell }
@@ -13,6 +14,7 @@ import ./set_parts { SetTitle }
 
 view ShippingScreen() at "/shipping" in Shell {
   live reserved = await Server.board.to_ship()
+  live disabled_ids = await Server.people.disabled_ids()
 
   <title>"Shipping"</title>
   <hgroup><h1>"Shipping"</h1><p>"These sets are reserved, and ready to leave the yard."</p></hgroup>
@@ -21,12 +23,12 @@ view ShippingScreen() at "/shipping" in Shell {
   }
   <ol class="sets">
     for item in @reserved key (item.set.number, item.set.position) {
-      <ReservedCard set={item.set} model={item.model} customer={item.customer}/>
+      <ReservedCard set={item.set} model={item.model} customer={item.customer} disabled_ids={@disabled_ids}/>
     }
   </ol>
 }
 
-view ReservedCard(set: ShownSet, model: Str, customer: Customer) {
+view ReservedCard(set: ShownSet, model: Str, customer: Customer, disabled_ids: List<Text>) {
   live decision = calls.deciding_on(SeenSet {
     number: set.number,
     position: set.position,
@@ -58,6 +60,7 @@ view ReservedCard(set: ShownSet, model: Str, customer: Customer) {
         position={set.position}
         is_replacement={set.pair is not none}
         customer={customer}
+        disabled_ids={disabled_ids}
       />
       <span class="badge">{model}</span>
       <button class="ghost" aria-label="Release {@name}" on.click={await release()}>
