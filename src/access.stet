@@ -1,7 +1,7 @@
 // Who may see and do what. Queries and mutations get their rows from these functions, and don't
 // test the user themselves. An export that takes `Staff` is refused to buyers before it runs.
 import calls
-import server/backend { User }
+import server/backend { Tx, User }
 import server/private_rows { Private }
 import ./roles { Role }
 import ./state { Blade, BladeSet, Model, Order, SetKey, Stage, State }
@@ -75,6 +75,17 @@ pub fn own_order_numbers(db: State, user: User) -> List<Int> {
   }
 
   db.orders.all_with_key(it => it.buyer, user.id).keys()
+}
+
+// The numbers of an account's orders, whose waiting sets staff may all cancel while it's disabled.
+pub fn orders_to_clear(db: State, tx: Tx, user: User, buyer_id: Str) -> List<Int> {
+  check_staff(user)
+  buyer = tx.members.get(buyer_id) else fail calls.not_found("There's no such account.")
+  if not buyer.disabled {
+    fail calls.invalid("That account is enabled, so nothing was canceled.")
+  }
+
+  db.orders.all_with_key(it => it.buyer, buyer_id).keys()
 }
 
 // A buyer may change a set of theirs only while it waits.

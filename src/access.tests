@@ -1,4 +1,4 @@
-import calls { Edit }
+import calls { Edit, Seen }
 import server/access_test { Customer }
 import server/scenarios { TestClient, anonymous, checkpoint }
 import server/two_worlds
@@ -6,7 +6,7 @@ import ../share/rotors { Pair }
 import ./account { joined, mailed_code, signed_in }
 import ./main { play }
 import ./models { add_model }
-import ./ordering { Delivery, buy_replacement, buy_sets }
+import ./ordering { Delivery, SeenAccount, buy_replacement, buy_sets }
 import ./people { invited }
 import ./blades
 import ./reservations { proposal }
@@ -106,6 +106,7 @@ fn set_up_users(name: Str) -> Customer {
   expect signed_out.post("/_calls/sign_out", "").status() == 204
   ((clerk, _), (leaver, leaver_id)) =
     (invited("clerk-{name}", :staff), invited("left-{name}", :staff))
+  clear_an_account(admin, name)
   place_orders(user, admin, name)
   Customer {
     people: [user],
@@ -113,6 +114,7 @@ fn set_up_users(name: Str) -> Customer {
     staff_only: [
       "/_calls/people/*", "/_calls/blades/*", "/_calls/board/*", "/_calls/overview/*",
       "/_calls/reservations/*", "/_calls/register/*", "/_calls/models/add", "/_calls/models/update",
+      "/_calls/ordering/clear_account",
     ],
     refused: [(signed_out, "/_calls/account/my_name"), (clerk, only_for_admins)],
     leavers: [(leaver, admin.new_call(Server.people.set_disabled(leaver_id, true)))],
@@ -131,10 +133,16 @@ fn place_orders(buyer: TestClient, staff: TestClient, name: Str) {
     _ = staff.send(Server.blades.add(model_id, "B{name.size}-{i}", 10_000))
   }
 
-  _ = staff.send(Server.blades.add_many(model_id, "C{name.size} 10000"))
   seen = proposal(staff, model_id)
   staff.send(Server.reservations.confirm(seen))
   staff.send(Server.reservations.release(seen))
   staff.send(Server.reservations.confirm(seen))
   staff.send(Server.reservations.ship(seen, "{name} truck"))
+  _ = staff.send(Server.blades.add_many(model_id, "C{name.size} 10000"))
+}
+
+fn clear_an_account(staff: TestClient, name: Str) {
+  (_, id) = invited("gone-{name}")
+  staff.send(Server.people.set_disabled(id, true))
+  staff.send(Server.ordering.clear_account(Seen.of(SeenAccount { id, sets_waiting: 0 })))
 }

@@ -1,6 +1,6 @@
 // Placing an order, and changing it while it waits.
-import calls { Edit }
-import server/backend { Now, User }
+import calls { Edit, Seen }
+import server/backend { Now, Tx, User }
 import server/private_rows { Private }
 import ../share/rotors { Pair }
 import ../share/weights { kg }
@@ -107,16 +107,70 @@ fn check_distance(model: Model, baseline: Pair, pair: Pair) {
 
 // Cancels all of these sets, or none if any has stopped waiting since the person looked.
 export mutation cancel(user: User, edit db: State, now: Now, number: Int, positions: List<Int>) {
+  claim if succeeds {
+    every key: SetKey {
+      is_chosen = key.0 == number and positions.has(key.1)
+      identical(db.sets.row(key), canceled_if(is_chosen, (old db).sets.row(key)))
+    }
+  }
+
   if positions.is_empty() { fail calls.invalid("Choose a set to cancel.") }
   spec earlier = db.sets
-  for position in positions {
-    invariant only_cancels(earlier, db.sets)
+  for done, position in positions {
+    invariant every key: SetKey {
+      is_done = key.0 == number and positions[..done].has(key.1)
+      identical(db.sets.row(key), canceled_if(is_done, earlier.row(key)))
+    }
 
     set = access.waiting_set(db, user, (number, position))
     db.sets.put((number, position), BladeSet { ..set, stage: :canceled })
   }
 
   history.record(edit db, user, now, number, :canceled(positions))
+}
+
+// What staff were asked about before they chose to clear an account.
+pub data SeenAccount { id: Text, sets_waiting: Int }
+
+// Cancels all of a disabled account's waiting sets.
+export mutation clear_account(
+  user: User,
+  edit db: State,
+  edit tx: Tx,
+  now: Now,
+  seen: Seen<SeenAccount>,
+) {
+  claim if succeeds {
+    access.is_staff(user) and tx.members.get(seen.value.id)?.disabled == true
+  }
+
+  claim if succeeds {
+    every key: SetKey {
+      is_theirs = (old db).orders.row(key.0)?.owner == seen.value.id
+      identical(db.sets.row(key), canceled_if(is_theirs, (old db).sets.row(key)))
+    }
+  }
+
+  id = seen.value.id
+  numbers = access.orders_to_clear(db, tx, user, id)
+  seen.check_unchanged(
+    SeenAccount { id, sets_waiting: numbers.sum(number => waiting_positions(db, number).size) },
+    "The number of waiting sets has changed, so nothing was canceled. Check it and try again.",
+  )
+
+  spec earlier = db.sets
+  for done, number in numbers {
+    invariant every key: SetKey {
+      identical(db.sets.row(key), canceled_if(numbers[..done].has(key.0), earlier.row(key)))
+    }
+
+    positions = waiting_positions(db, number)
+    if not positions.is_empty() { cancel(user, edit db, now, number, positions) }
+  }
+}
+
+fn waiting_positions(db: State, number: Int) -> List<Int> {
+  db.sets_of(number).filter(((_, set)) => set.stage is :waiting).map(((key, _)) => key.1)
 }
 
 fn open_order(edit db: State, user: User, now: Moment, count: SetCount, delivery: Delivery) -> Int {
@@ -159,7 +213,7 @@ fn check_pair(model: Model, pair: Pair) {
   }
 }
 
-// These show the prover that the loops which order and cancel sets keep the store's rules.
+// This shows the prover that the loop which orders sets keeps the store's rules.
 spec fn only_adds(number: Int, before: SetTable, after: SetTable) -> Bool {
   every key: SetKey {
     identical(before.row(key), after.row(key))
@@ -167,11 +221,11 @@ spec fn only_adds(number: Int, before: SetTable, after: SetTable) -> Bool {
   }
 }
 
-spec fn only_cancels(before: SetTable, after: SetTable) -> Bool {
-  every key: SetKey {
-    identical(before.row(key), after.row(key))
-      or (before.row(key) is some(set)
-        and set.stage is :waiting
-        and identical(after.row(key), some(BladeSet { ..set, stage: :canceled })))
+// What becomes of a row: a chosen set is canceled if it's waiting, and any other stays as it is.
+spec fn canceled_if(is_chosen: Bool, row: BladeSet?) -> BladeSet? {
+  if is_chosen and row is some(set) and set.stage is :waiting {
+    BladeSet { ..set, stage: :canceled }
+  } else {
+    row
   }
 }

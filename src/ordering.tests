@@ -1,6 +1,6 @@
 import tasks
 import test_tabs { css }
-import server/scenarios { TestClient, anonymous, kill, start }
+import server/scenarios { TestClient, anonymous, kill, start, wait }
 import ../share/weights { Weight }
 import ./account { joined, signed_in }
 import ./blades { add_blades }
@@ -8,7 +8,9 @@ import ./board { proposed_orders }
 import ./main { play }
 import ./models { add_model, set_spread }
 import ./orders
-import ./people { invited }
+import ./people { id_of, invited, marked, with_anns_orders }
+import ./reservations { proposal }
+import ./sets { SeenSet }
 import ./state { Deed, Event }
 
 pub fn buy_sets(
@@ -216,6 +218,131 @@ test "the corrections that were saved before the limit count if the buyer made t
   } else {
     expect check_corrections_left(owned) fails _
   }
+}
+
+// ## Clearing an account
+
+// Disables Ann in `with_anns_orders`, and returns what the question about her shows.
+fn disable_ann(staff: TestClient) -> Seen<SeenAccount> {
+  id = id_of(staff, "ann")
+  staff.send(Server.people.set_disabled(id, true))
+  Seen.of(SeenAccount { id, sets_waiting: 2 })
+}
+
+// The stage of each set in `with_anns_orders`, an order at a time.
+fn stages(staff: TestClient) -> Text {
+  [1001, 1002, 1003]
+    .map(
+      number => staff.send(Server.orders.one(number)).sets
+        .map(set => Text(set.stage.name))
+        .join(" ")
+    )
+    .join(", ")
+}
+
+const untouched = "shipped reserved waiting, waiting, waiting"
+const cleared = "shipped reserved canceled, canceled, waiting"
+
+test "staff cancel all of a disabled account's waiting sets, and no others"
+    with scenarios, test_tabs {
+  play(() => {
+    (yard, tern, _) = with_anns_orders()
+    tab = invited("sam", :staff).0.open_tab("/people")
+    expect not tab.is_visible("Cancel the waiting sets of ann@example.com")
+    tab.click("Disable ann@example.com")
+    tab.click("Cancel the waiting sets of ann@example.com")
+    expect tab.is_visible("Cancel 2 waiting sets of ann (ann@example.com)?")
+    tab.click("Keep waiting")
+    expect stages(yard) == untouched
+
+    tab.click("Cancel the waiting sets of ann@example.com")
+    tab.click("Yes, cancel")
+    expect tab.is_visible("Canceled 2 waiting sets.") and stages(yard) == cleared
+    expect not tab.is_visible("Cancel the waiting sets of ann@example.com")
+    expect [1001, 1002, 1003].map(
+      number => yard.send(Server.orders.one(number)).history.last()?.text else ""
+    ) == ["sam canceled set 3", "sam canceled set 1", ""]
+    expect proposed_orders(yard, tern) == [1003]
+
+    tab.click("Enable ann@example.com")
+    tab.click("Shipping")
+    expect tab.count(css(".set")) == 1 and marked(tab).is_empty() and stages(yard) == cleared
+  })
+}
+
+test "an account that's enabled before the question is answered isn't cleared"
+    with scenarios, test_tabs {
+  play(() => {
+    (yard, _, _) = with_anns_orders()
+    ann = disable_ann(yard).value
+    tab = invited("sam", :staff).0.open_tab("/people")
+    tab.click("Cancel the waiting sets of ann@example.com")
+    yard.send(Server.people.set_disabled(ann.id, false))
+    wait(each(0s, 10s))
+    tab.click("Yes, cancel")
+    expect tab.is_visible("That account is enabled, so nothing was canceled.")
+    expect stages(yard) == untouched
+  })
+}
+
+test "no more sets are canceled than the question said" with scenarios, test_tabs {
+  play(() => {
+    (yard, _, _) = with_anns_orders()
+    _ = disable_ann(yard)
+    tab = yard.open_tab("/people")
+    tab.click("Cancel the waiting sets of ann@example.com")
+    reserved = copy yard.send(Server.board.to_ship())[0].set.blades
+    yard.send(Server.reservations.release(Seen.of(SeenSet((1001, 2), none, reserved))))
+    wait(each(0s, 10s))
+    tab.click("Yes, cancel")
+    expect tab.has_text(css("body"), "The number of waiting sets has changed")
+    expect stages(yard) == "shipped waiting waiting, waiting, waiting"
+
+    tab.click("Cancel the waiting sets of ann@example.com")
+    expect tab.is_visible("Cancel 3 waiting sets of ann (ann@example.com)?")
+    tab.click("Yes, cancel")
+    expect stages(yard) == "shipped canceled canceled, canceled, waiting"
+  })
+}
+
+test "a buyer or a visitor can't clear a disabled account" with scenarios {
+  play(() => {
+    (yard, _, _) = with_anns_orders()
+    clearing = Server.ordering.clear_account(disable_ann(yard))
+    expect signed_in("bo").send(clearing) fails e and e.kind is :forbidden
+    expect anonymous().send(clearing) fails e and e.kind is :signed_out
+    expect stages(yard) == untouched
+  })
+}
+
+test "if one of the staff clears an account while another confirms its set, just one succeeds"
+    with scenarios {
+  play(() => {
+    (yard, tern, _) = with_anns_orders()
+    racers = [
+      (copy yard, Server.ordering.clear_account(disable_ann(yard))),
+      (invited("sam", :staff).0, Server.reservations.confirm(proposal(yard, tern))),
+    ]
+    simulate(only: [], () => {
+      replies = tasks.map_index(2, i => racers[i].0.post_call(racers[i].1))
+      expect replies.count(reply => reply.status() == 200) == 1
+      confirmed = "shipped reserved reserved, waiting, waiting"
+      expect stages(yard) == if replies[0].status() == 200 { cleared } else { confirmed }
+    })
+  })
+}
+
+test "a crash or a failing disk clears all of an account's waiting sets or none" with scenarios {
+  set_time_limit(2m)
+  play(() => {
+    (yard, _, _) = with_anns_orders()
+    clearing = Server.ordering.clear_account(disable_ann(yard))
+    same_call = yard.with_header("idempotency-key", "k1")
+    _ = simulate(() => same_call.post_call(clearing))
+    expect stages(yard) == untouched or stages(yard) == cleared
+    same_call.send(clearing)
+    expect stages(yard) == cleared and yard.send(Server.orders.one(1002)).history.size == 1
+  })
 }
 
 // ## Through the page

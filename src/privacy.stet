@@ -2,12 +2,12 @@
 // Each function makes one call in two yards, and compares the replies, or else the refusals.
 import calls { Edit, Seen }
 import extra/data_table { Query }
-import server/backend { Now, User }
+import server/backend { Now, Tx, User }
 import ../share/rotors { Pair }
 import ./access
 import ./board
 import ./models
-import ./ordering { Delivery, SetCount }
+import ./ordering { Delivery, SeenAccount, SetCount }
 import ./orders
 import ./overview
 import ./reservations
@@ -181,13 +181,14 @@ pub fn the_staffs_calls_are_refused_alike(
   user: User,
   edit one: State,
   edit another: State,
+  edit tx: Tx,
   now: Now,
   call: StaffCall,
 ) -> ProofOnly<Bool> fails nothing {
   claim if user.role < Role.staff.rank() { result }
 
-  first = outcome(() => make(call, user, edit one, now))
-  second = outcome(() => make(call, user, edit another, now))
+  first = outcome(() => make(call, user, edit one, edit tx, now))
+  second = outcome(() => make(call, user, edit another, edit tx, now))
   proof_only(first is :refused(_) and identical(first, second))
 }
 
@@ -198,8 +199,9 @@ pub type StaffCall =
   | confirm(Seen<SeenSet>)
   | release(Seen<SeenSet>)
   | ship(Seen<SeenSet>, Consignment)
+  | clear_account(Seen<SeenAccount>)
 
-fn make(call: StaffCall, user: User, edit db: State, now: Now) {
+fn make(call: StaffCall, user: User, edit db: State, edit tx: Tx, now: Now) {
   match call {
     :board(model_id) => _ = board.for_model(user, db, model_id)
     :to_ship => _ = board.to_ship(user, db)
@@ -207,6 +209,7 @@ fn make(call: StaffCall, user: User, edit db: State, now: Now) {
     :confirm(seen) => reservations.confirm(user, edit db, now, seen)
     :release(seen) => reservations.release(user, edit db, now, seen)
     :ship(seen, consignment) => reservations.ship(user, edit db, now, seen, consignment)
+    :clear_account(seen) => ordering.clear_account(user, edit db, edit tx, now, seen)
   }
 }
 

@@ -184,6 +184,13 @@ def time_long_line(staff):
     people = staff.timed("people/list", PROMPT_SECONDS)
     assert [it["sets_waiting"] for it in people if "stranger" in it["name"]] == [200] * 40
 
+    stranger = next(it["id"] for it in people if "stranger" in it["name"])
+    staff.call("people/set_disabled", id=stranger, is_disabled=True)
+    assert staff.timed("people/disabled_ids", PROMPT_SECONDS) == [stranger]
+    staff.timed("ordering/clear_account", PROMPT_SECONDS, seen={"id": stranger, "sets_waiting": 200})
+    assert [it["sets_waiting"] for it in staff.call("people/list")] == [
+        0 if it["id"] == stranger else it["sets_waiting"] for it in people]
+
 
 def play():
     logged("^ready ")

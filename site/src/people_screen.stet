@@ -1,5 +1,9 @@
 // The staff's list of accounts. For anyone else the query is refused, and they get the error page.
+import calls { Seen }
+import widgets/dialog
+import widgets/toasts
 import ../../src/account
+import ../../src/ordering { SeenAccount }
 import ../../src/people { Person }
 import ../../src/roles { Role }
 import ./layout { Field, Shell }
@@ -39,6 +43,24 @@ view PeopleScreen() at "/people" in Shell {
 }
 
 view PersonRow(person: Person, is_admin: Bool) {
+  action clear() {
+    skip if running
+
+    // allow(unchecked-edit): this is the count in the question, even if the list changes behind it.
+    seen = Seen.of(SeenAccount { id: person.id, sets_waiting: person.sets_waiting })
+    sets = person.sets_waiting.with_noun("waiting set", "waiting sets")
+    if await dialog.confirm(
+      "Cancel {sets} of {person.name} ({person.email})?",
+      "Enabling the account won't bring them back. Its reserved and shipped sets stay as they are.",
+      accept: "Yes, cancel",
+      decline: "Keep waiting",
+      is_destructive: true,
+    ) {
+      await Server.ordering.clear_account(seen)
+      toasts.show("Canceled {sets}.", kind: :success)
+    }
+  }
+
   <li tabindex="-1">
     <div>
       "{person.name} ({person.email})"
@@ -48,6 +70,15 @@ view PersonRow(person: Person, is_admin: Bool) {
         " · {person.sets_waiting.with_noun("set", "sets")} waiting"
       </small>
     </div>
+    // The question would go with its button, and they wouldn't be told why nothing was canceled.
+    if (person.is_disabled and person.sets_waiting > 0) or clear.running {
+      <button
+        aria-label="Cancel the waiting sets of {person.email}"
+        on.click={clear()}
+      >
+        "Cancel waiting sets"
+      </button>
+    }
     if person.may_change {
       for role in Role.all.filter(it => is_admin and it != person.role) key role {
         <button
