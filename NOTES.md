@@ -2,6 +2,7 @@
 
 ## Open questions
 - **Do corrections from before the limit of ten count toward it?** Today they do, since the order's history has them. So a buyer who had already made ten has to ask the yard for the next.
+- **Should confirming stay quick behind a very long line too?** Today it runs the matching for the whole line, as the board does, and other changes wait for it. With about 8,000 sets waiting, a colleague's Confirm holds up a new blade for up to 10 seconds, and may itself be refused. The blade is then saved. Clearing the accounts that swamped the line ends that.
 
 ## Rules that always hold
 A *set* is the blades for one rotor: three new ones, or one replacement for a pair in service.

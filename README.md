@@ -22,11 +22,16 @@ These are proved for every mutation:
 - Nobody jumps the queue. A set is only reserved with the blades that it has on a board whose proposals follow the rules below, for its model's whole stock and line at that moment.
 - Starting from an empty yard, a new set always joins the back of the line. No model, order or set is removed, so a set keeps its place.
 - A set keeps its model, and stays a full set or a replacement. Its pair's weights change only while it waits, and an order keeps its buyer.
+- A buyer never moves a weight further than the model's current spread from the one that was ordered, or that staff last set, comparing lighter with lighter and heavier with heavier. An order from before this rule is measured from its weights as they stood then.
 - A set starts by waiting, is only shipped with the blades that were reserved for it, and can't be canceled while it's reserved.
 - Only staff change models, blades and reservations, and a buyer changes only their own orders.
 - A shipped or canceled set never changes, and nor does a blade while a set has it.
 
 Confirming is also proved to reserve just the blades that the page sent as the ones it showed, and only for the pair that it showed.
+
+Clearing an account is proved to succeed only for staff, and only while the account is disabled. It then cancels every waiting set of that account's orders, and changes no other set. That a refusal saves nothing is the store's promise.
+
+Entering a blade or a list is proved never to run the matching on a line of more than 1,000 sets. How long it takes is only measured.
 
 ### The board
 These are proved of the board's query, for a yard of any size:
@@ -47,7 +52,7 @@ Proposing, working out the ranges, and finding which sets a new blade has comple
 src/privacy.stet makes a buyer's call in two yards that differ only in the blades and in other people's orders:
 - They get the same reply or refusal when they list the orders or the models, open an order, correct a pair, or try to cancel an order that isn't theirs.
 - Placing an order and asking for its place in line are refused alike. Their replies are just the next order number, and how many older sets of that model are waiting. That much is told on purpose.
-- The board, the overview, the shipping list, confirming, releasing and shipping refuse a buyer, and alike in any two yards.
+- The board, the overview, the shipping list, confirming, releasing, shipping and clearing an account refuse a buyer, and alike in any two yards.
 
 That covers only the exports that are listed there, and not how long a reply takes. Whatever is added, only one function can read an order's wind farm, note and history, and it's proved to open them only for the buyer or for staff.
 
@@ -59,15 +64,23 @@ That covers only the exports that are listed there, and not how long a reply tak
 
 ## What's only tested
 - That a valid request is accepted, and that blades, models and orders are saved as they were entered.
+- Which model the two forms for entering blades send, and that they send nothing without one.
+- A buyer's limit of ten corrections.
+- The counts on People, the "Account disabled" marks, the histories of a cleared account's orders, and that clearing is refused if the count in the question has changed.
 - That the same stock and queue always give the same board, so that a proposal that's shown can be confirmed.
 - The range on an order's own screen, though it comes from the same function as the board's.
 - Which orders staff are told that a new blade has completed, and the figures in the overview, the register and the lists of orders.
 - That canceling their own sets, and the exports for accounts, tell a buyer nothing of another's order, and that the exports which take `Staff` refuse them. src/access.tests finds every export by itself, and tries it as a stranger.
 - The screens, and what happens with races, stale screens, lost replies, crashes and restarts. The chart's test needs Chromium.
 
-In case a claim says the wrong thing, tests also compare the matching with trying every possibility on yards of up to 9 blades, and with a different search on yards of up to 60. test/large_yard.py checks the built server's proposals for closeness with 1,000 blades and 500 waiting sets, and times it on drawn yards of that size.
+In case a claim says the wrong thing, tests also compare the matching with trying every possibility on yards of up to 9 blades, and with a different search on yards of up to 60. test/large_yard.py checks the built server's proposals for closeness with 1,000 blades and 500 waiting sets, and times it on drawn yards of that size. It also times entering blades, opening People and clearing an account behind a line of 8,050 sets.
 
 Speed is only measured. With 1,000 blades and 500 waiting sets of one model, a board usually takes under 0.1 s, and the slowest of 1,200 drawn yards took 1.2 s. At three times that size the slowest took 7 s.
+
+## Long lines
+A model's line has no limit, and **a very long line still slows the board and the overview.** With 1,200 blades and 8,050 waiting sets, each took about 10 s. Confirming a set of that model took as long. Other changes, such as a new blade, wait for it, and the server refuses it if it runs past 10 s. By themselves, entering blades, opening People and clearing an account each took under 0.1 s, even with 50,000 sets waiting. So if strangers swamp a line, go to /people, disable their accounts, and cancel their waiting sets.
+
+**Canceled orders have no limit.** An account can order and cancel as often as it likes, and each order is kept.
 
 ## Stet's parts
 The page uses the starter's look, data_table and its pagination, dialog, toasts, tabs, menus, tooltips and icons. It leaves out combobox, since a few models fit a plain select; uploads, since a list of blades is pasted; and shortcuts, since the form at the scale already works from the keyboard. Sets are cards and not table rows, since each draws a rotor and their order is fixed.
