@@ -35,14 +35,24 @@ view BoardScreen(id: Text, edit page: Int = 1) at "/matching/{id}" in Shell {
   </section>
   <section>
     <h2>"Waiting sets, oldest first"</h2>
-    <QueueList queue={@shown.queue} allowed={@model.spread} disabled_ids={@disabled_ids} page={edit @page}/>
+    <QueueList
+      queue={@shown.queue}
+      allowed={@model.spread}
+      disabled_ids={@disabled_ids}
+      page={edit @page}
+    />
   </section>
   if @is_editing {
     <EditModelDialog id={id} model={@model} on.close={@is_editing = false}/>
   }
 }
 
-view QueueList(queue: List<QueuedSet>, allowed: weights.Spread, disabled_ids: List<Text>, edit page: Int) {
+view QueueList(
+  queue: List<QueuedSet>,
+  allowed: weights.Spread,
+  disabled_ids: List<Text>,
+  edit page: Int,
+) {
   live page_count = max(1, queue.size.ceil_div(sets_per_page))
   live current = @page.clamp(1, @page_count)
 

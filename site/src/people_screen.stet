@@ -72,10 +72,7 @@ view PersonRow(person: Person, is_admin: Bool) {
     </div>
     // The question would go with its button, and they wouldn't be told why nothing was canceled.
     if (person.is_disabled and person.sets_waiting > 0) or clear.running {
-      <button
-        aria-label="Cancel the waiting sets of {person.email}"
-        on.click={clear()}
-      >
+      <button aria-label="Cancel the waiting sets of {person.email}" on.click={clear()}>
         "Cancel waiting sets"
       </button>
     }

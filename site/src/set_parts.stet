@@ -16,7 +16,13 @@ pub view StageBadge(stage: Stage, children: view()) {
 }
 
 // Says whose set this is, in the header of one of the staff's cards.
-pub view SetTitle(number: Int, position: Int, is_replacement: Bool, customer: Customer, disabled_ids: List<Text>) {
+pub view SetTitle(
+  number: Int,
+  position: Int,
+  is_replacement: Bool,
+  customer: Customer,
+  disabled_ids: List<Text>,
+) {
   <hgroup>
     <h3><a href="/orders/{number}">"{number} · {customer.site}"</a></h3>
     <small class="muted">

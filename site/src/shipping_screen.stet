@@ -23,7 +23,12 @@ view ShippingScreen() at "/shipping" in Shell {
   }
   <ol class="sets">
     for item in @reserved key (item.set.number, item.set.position) {
-      <ReservedCard set={item.set} model={item.model} customer={item.customer} disabled_ids={@disabled_ids}/>
+      <ReservedCard
+        set={item.set}
+        model={item.model}
+        customer={item.customer}
+        disabled_ids={@disabled_ids}
+      />
     }
   </ol>
 }
