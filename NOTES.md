@@ -1,8 +1,7 @@
 # Notes
 
 ## Open questions
-- **Do corrections from before the limit of ten count toward it?** Today they do, since the order's history has them. So a buyer who had already made ten has to ask the yard for the next.
-- **Should confirming stay quick behind a very long line too?** Today it runs the matching for the whole line, as the board does, and other changes wait for it. With about 8,000 sets waiting, a colleague's Confirm holds up a new blade for up to 10 seconds, and may itself be refused. The blade is then saved. Clearing the accounts that swamped the line ends that.
+There are none.
 
 ## Rules that always hold
 A *set* is the blades for one rotor: three new ones, or one replacement for a pair in service.
@@ -24,12 +23,16 @@ A *set* is the blades for one rotor: three new ones, or one replacement for a pa
 15. Without staff, a buyer can never move a weight further than the spread from the one that was ordered, or that staff last set.
 16. Clearing an account cancels all of its waiting sets or none, and changes no other set.
 17. The length of the line never stops staff from entering a blade.
+18. Sets that are confirmed or shipped together all go through with the blades that staff saw, or none does. Rule 12 holds for them too.
+19. Every set that's shipped is on exactly one certificate, which lists just the blades that left, and never changes. Sets that were shipped before there were certificates have none.
+20. An order's shipments are numbered from 1, with no gaps.
+21. Only staff and the order's buyer can open a certificate. Another buyer gets the same answer as for a shipment that doesn't exist.
 
 | Who | May see | May do |
 |-|-|-|
 | A visitor | The sign-in screen | Join as a buyer |
-| A buyer | The models, and their own orders with their place in line and the blades reserved for them | Order, and cancel their own sets that are still waiting or correct their pairs within limits |
-| Yard staff | Every model, blade, proposal and order | Add and edit models, set the spread, enter blades, confirm, release, ship and cancel sets, correct pairs, invite or disable buyers, and clear a disabled account |
+| A buyer | The models, and their own orders with their place in line, the blades reserved for them and their certificates | Order, and cancel their own sets that are still waiting or correct their pairs within limits |
+| Yard staff | Every model, blade, proposal, order and certificate | Add and edit models, set the spread, enter blades, confirm, release, ship and cancel sets, correct pairs, invite or disable buyers, and clear a disabled account |
 | An admin | The same as staff | The same as staff, and give out roles |
 
 ## Other rules
@@ -48,7 +51,7 @@ A *set* is the blades for one rotor: three new ones, or one replacement for a pa
 - A full set that's two blades short is shown a range around a blade that isn't proposed for an older set, so that range can move when the proposals do.
 - A replacement is refused if its pair is already further apart than the spread. Its weights can be corrected while it waits, and it keeps its place in line.
 - A buyer's correction may move each weight by at most the model's current spread, comparing lighter with lighter and heavier with heavier. That's measured from the pair as it was ordered, or as staff last corrected it. An order from before this rule is measured from its weights as they stood then.
-- A buyer may correct an order ten times. Saving the pair unchanged, or being refused, doesn't count, but swapping its two weights does. Past either limit they're told to ask the yard, or to cancel and order again.
+- A buyer may correct an order ten times, counting any corrections from before that limit. Saving the pair unchanged, or being refused, doesn't count, but swapping its two weights does. Past either limit they're told to ask the yard, or to cancel and order again.
 - Staff have neither limit, even on their own orders, and their corrections don't count toward the ten. If they save a pair unchanged, that isn't a correction, and the buyer's limit is measured as before.
 - Only a waiting set can be canceled, so staff release a reserved one first.
 - People shows how many sets each account has waiting, across all models.
@@ -57,5 +60,13 @@ A *set* is the blades for one rotor: three new ones, or one replacement for a pa
 - A proposal holds nothing, and can change until it's confirmed. The same stock and queue always give the same board.
 - If a proposal's blades or its pair have changed since staff saw it, confirming reserves nothing, and they're told.
 - Staff can confirm any current proposal, in any order, but can't pick blades by hand. A released set keeps its place in line. Buyers don't see proposals.
-- Each set is confirmed and shipped by itself, even if its order has several.
+- Confirming may be slow behind a very long line, and other changes wait for it.
+- An order with two or more proposals can have them confirmed together, from a list that has those on other pages too. All start ticked, and at least one must stay so. The order's other sets keep their places, though other blades may then be proposed for them.
+- A shipment is any or all of one order's reserved sets, under one optional consignment number. A set that's shipped alone is a shipment too. The list to choose from starts all ticked, and leaves out a set that's already outside the spread.
+- A list to confirm or ship stays as it was when it was opened. If a ticked set no longer has the blades that it shows, or a set to ship is now outside the spread, nothing is saved and staff are told which sets. They can untick those and go on. A change to an unticked set doesn't matter.
+- Confirming together adds one line to the order's history, and so does a shipment. Each names the sets, and a shipment's also gives its number, such as 1001-2, and its consignment.
+- A certificate has the shipment's number, date and consignment, who shipped it, the wind farm, the buyer, and the model's name and design weight, all as they stood at shipping. The date has the time too, in the reader's time zone, which it names.
+- It gives each set's blades, spread and allowed spread. A replacement's pair is marked as in service, and counts toward its spread, but not toward the count and total weight at the end.
+- A certificate prints in black and white, without the navigation or buttons, and with no set split across pages. Staff are offered it right after shipping, and the order's screen links to it.
 - A reserved set that's outside a tightened spread stays reserved, is marked, and can't be shipped until the spread is widened again. Staff can release it.
+- On a phone, notices keep clear of the bottom navigation.
