@@ -4,6 +4,7 @@ import calls
 import server/backend { Tx, User }
 import server/private_rows { Private }
 import ./roles { Role }
+import ./sets { SeenSet }
 import ./state { Blade, BladeSet, Model, Order, SetKey, Stage, State }
 
 pub fn is_staff(user: User) -> Bool { user.role >= Role.staff.rank() }
@@ -99,8 +100,24 @@ pub fn set_for_staff(db: State, user: User, key: SetKey, stage: Stage) -> BladeS
   set_at(db, key, stage)
 }
 
+// The model of the sets that staff have chosen to confirm or ship together.
+pub fn model_of_chosen(db: State, user: User, chosen: [SeenSet]) -> Text {
+  check_staff(user)
+  first = chosen.first() else fail calls.invalid("Tick at least one set.")
+  is_once_each = chosen.all(set => chosen.count(other => other.position == set.position) == 1)
+  if not is_once_each or chosen.any(set => set.number != first.number) {
+    fail calls.invalid("Choose sets of one order, and each of them once.")
+  }
+
+  any_set(db, first.key()).model_id
+}
+
+fn any_set(db: State, key: SetKey) -> BladeSet {
+  db.sets.get(key) else fail calls.not_found("There's no such set.")
+}
+
 fn set_at(db: State, key: SetKey, stage: Stage) -> BladeSet {
-  set = db.sets.get(key) else fail calls.not_found("There's no such set.")
+  set = any_set(db, key)
   if set.stage == stage { return set }
   if set.stage is :waiting {
     fail calls.invalid("Set {key.1} of order {key.0} isn't reserved.")

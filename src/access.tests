@@ -11,6 +11,7 @@ import ./people { invited }
 import ./blades
 import ./reservations { proposal }
 import ./reset
+import ./sets { SeenSet }
 
 // This fails if a user can see or change what's another's, or use what's only for staff. It finds
 // each export by itself. What the app means to share is listed here.
@@ -87,6 +88,8 @@ fn try_what_cant_be_guessed(outsiders: [TestClient]) {
   _ = joined("cy")
   for outsider in outsiders {
     _ = outsider.post_call(Server.blades.add_many("tern", "B1 10000"))
+    guess: List<SeenSet> = [SeenSet((1001, 1), Pair { first: 10_000, second: 10_001 }, [])]
+    _ = outsider.post_call(Server.reservations.confirm_together(guess))
     since = checkpoint()
     outsider.send(Server.reset.send_link("cy@example.com"))
     outsider.send(Server.reset.set_password(mailed_code("cy", since), "another-password"))
@@ -136,7 +139,7 @@ fn place_orders(buyer: TestClient, staff: TestClient, name: Str) {
   seen = proposal(staff, model_id)
   staff.send(Server.reservations.confirm(seen))
   staff.send(Server.reservations.release(seen))
-  staff.send(Server.reservations.confirm(seen))
+  staff.send(Server.reservations.confirm_together([seen.value]))
   staff.send(Server.reservations.ship(seen, "{name} truck"))
   _ = staff.send(Server.blades.add_many(model_id, "C{name.size} 10000"))
 }

@@ -1,6 +1,7 @@
 // Each order keeps a history of who did what to it, which its buyer and the staff can read.
 import server/backend { User }
 import server/private_rows { Private }
+import ../share/wording { naming_sets }
 import ../share/weights { kg }
 import ./access
 import ./account
@@ -23,10 +24,10 @@ fn words_for(deed: Deed) -> Text {
     :pair_corrected(pair) | :pair_corrected_by_staff(pair) =>
       "corrected the weights to {kg(pair.first)} and {kg(pair.second)}"
     :reserved(position) => "reserved blades for set {position}"
+    :reserved_together(positions) => "reserved blades for {naming_sets(positions)}"
     :released(position) => "released the blades of set {position}"
     :shipped(position, consignment) if consignment.is_blank() => "shipped set {position}"
     :shipped(position, consignment) => "shipped set {position} as consignment {consignment}"
-    :canceled([position]) => "canceled set {position}"
-    :canceled(positions) => "canceled sets {positions.map(position => "{position}").join(", ")}"
+    :canceled(positions) => "canceled {naming_sets(positions)}"
   }
 }

@@ -197,6 +197,7 @@ pub type StaffCall =
   | to_ship
   | overview
   | confirm(Seen<SeenSet>)
+  | confirm_together(List<SeenSet>)
   | release(Seen<SeenSet>)
   | ship(Seen<SeenSet>, Consignment)
   | clear_account(Seen<SeenAccount>)
@@ -207,6 +208,7 @@ fn make(call: StaffCall, user: User, edit db: State, edit tx: Tx, now: Now) {
     :to_ship => _ = board.to_ship(user, db)
     :overview => _ = overview.get(user, db)
     :confirm(seen) => reservations.confirm(user, edit db, now, seen)
+    :confirm_together(seen) => reservations.confirm_together(user, edit db, now, seen)
     :release(seen) => reservations.release(user, edit db, now, seen)
     :ship(seen, consignment) => reservations.ship(user, edit db, now, seen, consignment)
     :clear_account(seen) => ordering.clear_account(user, edit db, edit tx, now, seen)

@@ -4,6 +4,7 @@ import ../share/rotors { Pair, Weighed, completes }
 import ../share/weights { Spread, Weight }
 import ./fairness { has_distinct_serials, is_fair }
 import ./matching
+import ./sets { SeenSet }
 import ./state { BladeSet, SetKey, State }
 
 // `keys` and `pairs` have an item for each waiting set, from the oldest.
@@ -53,6 +54,19 @@ pub fn proposal_for(db: State, key: SetKey, set: BladeSet) -> List<Weighed>? {
   place = try waiting.keys.find(key)
   proposals = matching.propose(waiting.stock, waiting.pairs, waiting.allowed)
   if proposals[place].is_empty() { none } else { proposals[place] }
+}
+
+// Those of the sets that the board doesn't propose as they were seen. It's worked out just once,
+// since reserving one set can change the blades that are proposed for the next.
+pub fn no_longer_proposed(db: State, model_id: Str, seen: [SeenSet]) -> List<SeenSet> {
+  waiting = Queue(db, model_id)
+  proposals = matching.propose(waiting.stock, waiting.pairs, waiting.allowed)
+  seen.filter(set => not waiting.proposes(proposals, set))
+}
+
+fn Queue.proposes(self, board: [List<Weighed>], seen: SeenSet) -> Bool {
+  place = @keys.find(seen.key()) else return false
+  not board[place].is_empty() and board[place] == seen.blades and @pairs[place] == seen.pair
 }
 
 // The sets that have a proposal, from the oldest.

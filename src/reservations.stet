@@ -3,6 +3,7 @@ import calls { Seen }
 import server/backend { Now, User }
 import ../share/rotors { Weighed, completes }
 import ../share/weights { kg }
+import ../share/wording { naming_sets }
 import ./access
 import ./history
 import ./queue
@@ -43,6 +44,27 @@ export mutation confirm(user: User, edit db: State, now: Now, seen: Seen<SeenSet
   history.record(edit db, user, now, key.0, :reserved(key.1))
   proof rules.a_fair_share_jumps_no_queue(before, db, key, model_id, proposed)
 }
+
+// Reserves several of an order's sets with the blades that were listed for them, or else none.
+export mutation confirm_together(user: User, edit db: State, now: Now, seen: List<SeenSet>) {
+  model_id = access.model_of_chosen(db, user, seen)
+  changed = queue.no_longer_proposed(db, model_id, seen)
+  if not changed.is_empty() {
+    fail calls.invalid(
+      "What's proposed for {naming_sets(positions_of(changed))} has changed or gone, so nothing was reserved."
+    )
+  }
+
+  for one in seen {
+    set = db.sets.get(one.key()) else panic("it's in the line")
+    move_blades(edit db.blades, one.blades, model_id, :in_stock, :allotted(one.key()))
+    db.sets.put(one.key(), BladeSet { ..set, stage: :reserved, blades: one.blades })
+  }
+
+  history.record(edit db, user, now, seen[0].number, :reserved_together(positions_of(seen)))
+}
+
+fn positions_of(seen: [SeenSet]) -> List<Int> { seen.map(set => set.position).sorted() }
 
 // The blades go back to stock, and the set to its old place in line.
 export mutation release(user: User, edit db: State, now: Now, seen: Seen<SeenSet>) {

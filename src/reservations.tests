@@ -1,14 +1,15 @@
 import calls { Edit }
 import tasks
 import test_tabs { css }
-import server/scenarios { TestClient, wait }
+import server/scenarios { TestClient, anonymous, wait }
 import ../share/rotors { Pair }
 import ./account { joined, signed_in }
 import ./blades { add_blades, column, find_blade, seen_blade }
 import ./board { with_busy_yard }
 import ./main { play }
 import ./models { add_model, set_spread }
-import ./ordering { buy_replacement, buy_sets }
+import ./ordering { buy_replacement, buy_sets, correct }
+import ./orders
 import ./people { invited }
 
 // What the board proposes for the set at this place in line, from 0.
@@ -175,6 +176,133 @@ test "a crash or a failing disk reserves all three blades or none" with scenario
     expect statuses(yard) is "reserved reserved reserved" | "in_stock in_stock in_stock"
     same_call.send(confirming)
     expect statuses(yard) == "reserved reserved reserved"
+  })
+}
+
+// ## Confirming together
+
+// Sets 1 to 3 of Ann's order 1001 have proposals, and set 4 has none. B210 is proposed for Bo's
+// 1002.
+pub fn with_usual_yard() -> (TestClient, Text) {
+  (yard, ann, bo) = (signed_in("admin"), joined("ann"), joined("bo"))
+  tern = add_model(yard)
+  add_blades(yard, tern, [0, 1, 2, 50, 52, 54, 100, 103, 106, 210])
+  _ = (buy_sets(ann, tern, 4), buy_replacement(bo, tern, 10_200, 10_204))
+  (yard, tern)
+}
+
+// What the board proposes for an order, from its first set.
+pub fn proposals(staff: TestClient, model_id: Str, number: Int = 1001) -> List<SeenSet> {
+  staff.send(Server.board.for_model(model_id)).queue.filter_map(set => {
+    :proposed(blades) = set.outlook else return none
+    if set.number == number { SeenSet((number, set.position), set.pair, blades) } else { none }
+  })
+}
+
+fn serials(blades: [Weighed]) -> Text { blades.map(blade => copy blade.serial).join(" ") }
+
+// Each of an order's sets, as its stage and any blades.
+pub fn sets_in(staff: TestClient, number: Int = 1001) -> List<Text> {
+  staff.send(Server.orders.one(number)).sets
+    .map(set => Text("{set.stage.name} {serials(set.blades)}".trim()))
+}
+
+pub fn history_of(staff: TestClient, number: Int = 1001) -> List<Text> {
+  staff.send(Server.orders.one(number)).history.map(line => copy line.text)
+}
+
+const all_waiting: List<Text> = ["waiting", "waiting", "waiting", "waiting"]
+
+pub const three_reserved: List<Text> = [
+  "reserved B0 B1 B2",
+  "reserved B50 B52 B54",
+  "reserved B100 B103 B106",
+  "waiting",
+]
+
+test "sets that are confirmed together get the blades that were listed" with scenarios {
+  play(() => {
+    yard = signed_in("admin")
+    tern = add_model(yard)
+    add_blades(yard, tern, [4, 12, 14, 17, 32, 36, 44, 46, 48, 55, 59, 65])
+    _ = buy_sets(joined("ann"), tern, 3)
+    listed = proposals(yard, tern)
+    expect listed.map(set => serials(set.blades)) == ["B12 B14 B17", "B55 B59 B65", "B44 B46 B48"]
+    yard.send(Server.reservations.confirm_together(each(listed, listed.reversed())))
+    expect sets_in(yard) == ["reserved B12 B14 B17", "reserved B55 B59 B65", "reserved B44 B46 B48"]
+    expect serials(yard.send(Server.board.for_model(tern)).stock) == "B4 B32 B36"
+    expect history_of(yard) == ["Admin reserved blades for sets 1, 2, 3"]
+  })
+}
+
+test "a list that the board didn't give reserves nothing" with scenarios {
+  play(() => {
+    (yard, tern) = with_usual_yard()
+    [first, second, _] = proposals(yard, tern) else panic("there are three")
+    (forged, refusal): (List<SeenSet>, Str) = each(
+      ([], "at least one"),
+      ([first, first], "each of them once"),
+      ([first, proposals(yard, tern, 1002)[0]], "one order"),
+      ([SeenSet { ..first, number: 1009 }], "no such set"),
+      ([first, SeenSet { ..second, position: 9 }], "for set 9 has"),
+      ([first, SeenSet { ..second, position: 4 }], "for set 4 has"),
+      ([first, SeenSet((1001, 4), none, [])], "for set 4 has"),
+      ([SeenSet { ..first, position: 2 }, SeenSet { ..second, position: 1 }], "for sets 1, 2 has"),
+    )
+    expect yard.send(Server.reservations.confirm_together(forged)) fails e
+      and e.message.contains(refusal)
+    expect sets_in(yard) == all_waiting and history_of(yard).is_empty()
+  })
+}
+
+test "a list isn't confirmed for a pair that staff haven't seen" with scenarios {
+  play(() => {
+    (yard, tern) = with_usual_yard()
+    confirming = Server.reservations.confirm_together(proposals(yard, tern, 1002))
+    correct(signed_in("bo"), 1002, 10_200, 10_205)
+    expect yard.send(confirming) fails e and e.message.contains("nothing was reserved")
+  })
+}
+
+test "a buyer or a visitor can't confirm sets together" with scenarios {
+  play(() => {
+    (yard, tern) = with_usual_yard()
+    confirming = Server.reservations.confirm_together(proposals(yard, tern))
+    expect signed_in(each("ann", "bo")).send(confirming) fails e and e.kind is :forbidden
+    expect anonymous().send(confirming) fails e and e.kind is :signed_out
+    expect sets_in(yard) == all_waiting
+  })
+}
+
+test "of two staff who confirm a list while the buyer cancels one of it, exactly one succeeds"
+    with scenarios {
+  play(() => {
+    (yard, tern) = with_usual_yard()
+    confirming = Server.reservations.confirm_together(proposals(yard, tern))
+    racers = [
+      (copy yard, copy confirming),
+      (invited("sam", :staff).0, confirming),
+      (signed_in("ann"), Server.ordering.cancel(1001, [3])),
+    ]
+    simulate(only: [], () => {
+      replies = tasks.map_index(3, i => racers[i].0.post_call(racers[i].1))
+      expect replies.count(reply => reply.status() == 200) == 1
+      canceled: List<Text> = ["waiting", "waiting", "canceled", "waiting"]
+      expect sets_in(yard) == if replies[2].status() == 200 { canceled } else { three_reserved }
+    })
+  })
+}
+
+test "a crash or a failing disk reserves all of a list or none" with scenarios {
+  set_time_limit(2m)
+  play(() => {
+    (yard, tern) = with_usual_yard()
+    confirming = Server.reservations.confirm_together(proposals(yard, tern))
+    same_call = yard.with_header("idempotency-key", "k1")
+    _ = simulate(() => same_call.post_call(confirming))
+    expect sets_in(yard) == all_waiting or sets_in(yard) == three_reserved
+    same_call.send(confirming)
+    expect sets_in(yard) == three_reserved and history_of(yard).size == 1
   })
 }
 

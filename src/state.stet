@@ -73,6 +73,7 @@ pub type Deed =
   | pair_corrected_by_staff(Pair)
   | canceled(positions: List<Int>)
   | reserved(position: Int)
+  | reserved_together(positions: List<Int>)
   | released(position: Int)
   | shipped(position: Int, consignment: Consignment)
 
