@@ -43,6 +43,17 @@ fieldset[name=code] { display: contents }
 .set h3 a:hover { text-decoration: underline }
 .place { display: grid; place-items: center; min-width: 2rem; height: 2rem; border-radius: 1rem; background: var(--muted); font-weight: 600 }
 
+.order-heading { justify-content: space-between; margin-top: 0.5rem }
+.order-heading p { margin: 0 }
+
+/* The list scrolls by itself, so that the buttons and any refusal stay in view. */
+dialog.set-list { width: 52rem }
+.set-list form { max-width: none }
+.set-list footer small { align-self: center; margin-inline-end: auto }
+.ticked-sets { max-height: 45dvh; margin: 0; padding: 0; overflow-y: auto; list-style: none; border-top: 1px solid var(--border) }
+.ticked-sets > li { display: grid; gap: 0.25rem; margin: 0; padding: 0.625rem 0.25rem }
+.ticked-sets > li + li { border-top: 1px solid var(--border) }
+
 .models { display: grid; grid-template-columns: repeat(auto-fill, minmax(min(20rem, 100%), 1fr)); gap: 1rem; margin-top: 2rem }
 .model { display: flex; flex-direction: column; gap: 0.75rem }
 .model .row { --gap: 0.375rem }

@@ -372,3 +372,96 @@ test "staff confirm two sets, ship one and release the other, and the buyer sees
     expect signed_in("bo").open_tab("/orders/1003").is_visible("10,110.5 to 10,122 kg")
   })
 }
+
+test "staff confirm all but one of an order's proposals together" with scenarios, test_tabs {
+  play(() => {
+    (yard, tern) = with_usual_yard()
+    tab = yard.open_tab("/matching/{tern}")
+    expect tab.texts(css(".order-heading p")) == ["Order 1001 · 3 sets have proposals"]
+    tab.click("Confirm together for order 1001")
+    expect tab.texts(css("dialog label")) == ["Set 1", "Set 2", "Set 3"]
+    expect tab.texts(css("dialog li.new")).chunks(3).map(set => set.join(", ")) == [
+      "B0 10,000 kg, B1 10,001 kg, B2 10,002 kg",
+      "B50 10,050 kg, B52 10,052 kg, B54 10,054 kg",
+      "B100 10,100 kg, B103 10,103 kg, B106 10,106 kg",
+    ]
+    expect tab.texts(css("dialog .gauge"))
+      == ["Spread 2 of 20 kg", "Spread 4 of 20 kg", "Spread 6 of 20 kg"]
+    for label in ["Set 1", "Set 2", "Set 3"] {
+      expect tab.is_checked(label)
+      tab.click(label)
+    }
+
+    expect tab.is_disabled("Reserve the ticked sets") and tab.is_visible("Tick at least one set.")
+    tab.click("Set 3")
+    tab.click("Set 1")
+    tab.click("Reserve the ticked sets")
+    expect tab.is_visible("Reserved sets 1, 3 of order 1001.") and tab.count(css("dialog")) == 0
+    expect sets_in(yard) == ["reserved B0 B1 B2", "waiting", "reserved B100 B103 B106", "waiting"]
+    expect history_of(yard) == ["Admin reserved blades for sets 1, 3"]
+
+    line = yard.send(Server.board.for_model(tern)).queue
+    expect line.map(set => (set.number, set.position)) == [(1001, 2), (1001, 4), (1002, 1)]
+    expect tab.texts(css("li.new small")) == ["B50", "B52", "B54", "B210"]
+    expect tab.count(css(".order-heading")) == 0
+  })
+}
+
+test "a list reserves nothing if a ticked set's proposal has changed, and says which"
+    with scenarios, test_tabs {
+  play(() => {
+    (yard, tern) = with_usual_yard()
+    tab = yard.open_tab("/matching/{tern}")
+    tab.click("Confirm together for order 1001")
+    is_unticked_first = each(false, true)
+    if is_unticked_first { tab.click("Set 3") }
+    add_blades(invited("sam", :staff).0, tern, [104])
+    expect serials(proposals(yard, tern)[2].blades) == "B103 B104 B106"
+    wait(each(0s, 10s))  // The board behind the list may or may not have caught up.
+    if not is_unticked_first {
+      tab.click("Reserve the ticked sets")
+      expect tab.is_visible(
+        "What's proposed for set 3 has changed or gone, so nothing was reserved."
+      )
+      expect sets_in(yard) == all_waiting
+      tab.click("Set 3")
+    }
+
+    tab.click("Reserve the ticked sets")
+    expect sets_in(yard) == ["reserved B0 B1 B2", "reserved B50 B52 B54", "waiting", "waiting"]
+  })
+}
+
+test "a list reserves nothing if a ticked set has been canceled" with scenarios, test_tabs {
+  play(() => {
+    (yard, tern) = with_usual_yard()
+    tab = yard.open_tab("/matching/{tern}")
+    tab.click("Confirm together for order 1001")
+    signed_in("ann").send(Server.ordering.cancel(1001, [2]))
+    wait(each(0s, 10s))
+    tab.click("Reserve the ticked sets")
+    expect tab.has_text(css("dialog"), "sets 2, 3 has changed or gone, so nothing was reserved.")
+    expect sets_in(yard) == ["waiting", "canceled", "waiting", "waiting"]
+
+    tab.click("Set 2")
+    tab.click("Cancel")
+    wait(10s)
+    tab.click("Confirm together for order 1001")
+    expect tab.texts(css("dialog label")) == ["Set 1", "Set 3", "Set 4"]
+    expect tab.is_visible("3 of 3 ticked")
+  })
+}
+
+test "an order's list has its proposals from every page" with scenarios, test_tabs {
+  play(() => {
+    yard = signed_in("admin")
+    tern = add_model(yard)
+    _ = yard.send(Server.blades.add_many(tern, List.filled_by(66, i => "S{i} 10000").join("\n")))
+    _ = buy_sets(joined("ann"), tern, 23)
+    tab = yard.open_tab("/matching/{tern}?page={each(1, 2)}")
+    tab.click("Confirm together for order 1001")
+    expect tab.texts(css("dialog label")) == List.filled_by(22, i => "Set {i + 1}")
+    tab.click("Reserve the ticked sets")
+    expect yard.send(Server.orders.one(1001)).summary.progress == "1 waiting, 22 reserved"
+  })
+}

@@ -1,8 +1,10 @@
 // One model's queue, with what's proposed for each set or what it's short of.
 import calls
 import extra/data_table/pagination { Pagination }
+import widgets/dialog
 import widgets/toasts
 import ../../share/weights { kg }
+import ../../share/wording { naming_sets }
 import ../../src/board { QueuedSet }
 import ../../src/people
 import ../../src/reservations
@@ -10,6 +12,7 @@ import ../../src/sets { SeenSet }
 import ./layout { Shell }
 import ./model_forms { EditModelDialog }
 import ./rotor { Rotor }
+import ./set_lists { ListButtons, OrderHeading, SetList, TickedSets }
 import ./set_parts { SetTitle, ShortfallText }
 import ./stock_chart { StockChart }
 
@@ -55,16 +58,72 @@ view QueueList(
 ) {
   live page_count = max(1, queue.size.ceil_div(sets_per_page))
   live current = @page.clamp(1, @page_count)
+  var confirming: SetList? = none
 
   if queue.is_empty() { <p class="empty">"No orders are waiting for this model."</p> }
   <ol class="sets">
     for i, set in queue if i / sets_per_page + 1 == @current key (set.number, set.position) {
+      if i % sets_per_page == 0 or queue[i - 1].number != set.number {
+        list = SetList {
+          number: set.number,
+          site: set.customer.site,
+          allowed,
+          sets: proposals_for(set.number, queue),
+        }
+
+        if list.sets.size > 1 { <OfferList list={list} on.open={@confirming = list}/> }
+      }
       <QueueCard place={i + 1} set={set} allowed={allowed} disabled_ids={disabled_ids}/>
     }
   </ol>
   if @page_count > 1 {
     <Pagination page={@current} page_count={@page_count} on.change={@page = value}/>
   }
+  if @confirming is some(list) { <ConfirmListDialog list={list} on.close={@confirming = none}/> }
+}
+
+fn proposals_for(number: Int, queue: [QueuedSet]) -> List<SeenSet> {
+  queue.filter_map(set => {
+    if set.number != number { return none }
+    :proposed(blades) = set.outlook else return none
+    SeenSet { number, position: set.position, pair: set.pair, blades }
+  })
+}
+
+view OfferList(list: SetList, on.open) {
+  <li>
+    <OrderHeading number={list.number} detail="{list.sets.size} sets have proposals">
+      <button aria-label="Confirm together for order {list.number}" on.click={on.open()}>
+        "Confirm together"
+      </button>
+    </OrderHeading>
+  </li>
+}
+
+view ConfirmListDialog(list: SetList, on.close) {
+  var unticked = List<Int>()
+  live ticked = list.without(@unticked)
+
+  fn confirm() {
+    name = naming_sets(@ticked.map(set => set.position))
+    await Server.reservations.confirm_together(@ticked)
+    toasts.show("Reserved {name} of order {list.number}.", kind: :success)
+    on.close()
+  }
+
+  <dialog.Dialog class="set-list" aria-label="Confirm together" on.close={on.close()}>
+    <form on.submit={await confirm()}>
+      <h2>"Confirm order {list.number} for {list.site}?"</h2>
+      <p>"Each ticked set is reserved with the blades listed. The others keep their places."</p>
+      <TickedSets list={list} unticked={edit @unticked}/>
+      <ListButtons
+        accept="Reserve the ticked sets"
+        ticked={@ticked.size}
+        of={list.sets.size}
+        on.cancel={on.close()}
+      />
+    </form>
+  </dialog.Dialog>
 }
 
 view QueueCard(place: Int, set: QueuedSet, allowed: weights.Spread, disabled_ids: List<Text>) {
