@@ -13,6 +13,12 @@
 /* A row's dialog would inherit these from its cell. */
 td dialog { text-align: start; white-space: normal }
 
+/* Up to this width the navigation is along the bottom. Toasts and Stet's own notices go above it. */
+@media (max-width: 48rem) {
+  :root { --above-nav: calc(4.5rem + env(safe-area-inset-bottom)) }
+  .toasts { --toasts-inset: auto 1rem var(--above-nav) auto }
+  #notices { bottom: var(--above-nav) }
+}
 
 .lobby { padding-block: 12vh 2rem }
 .sign-in { width: 100%; max-width: 24rem; margin-inline: auto }
