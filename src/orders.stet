@@ -59,7 +59,7 @@ fn describe(db: State, whole: WholeOrder) -> OrderDetail {
     summary: summarize(db, whole),
     note: whole.owned.order.note,
     sets: whole.sets.map(((key, set)) => ShownSet(db, key, set)),
-    history: whole.owned.order.history.map(event => HistoryLine(db, event)),
+    history: whole.owned.order.history.map(event => HistoryLine(db, whole.number, event)),
   }
 }
 

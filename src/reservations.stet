@@ -9,6 +9,7 @@ import ./history
 import ./queue
 import ./rules
 import ./sets { SeenSet }
+import ./shipments
 import ./state { Blade, BladeSet, BladeStatus, BladeTable, State }
 
 pub type Consignment = state.Consignment
@@ -95,8 +96,9 @@ export mutation ship(
     )
   }
 
-  db.sets.put(key, BladeSet { ..set, stage: :shipped, shipped_within: allowed })
-  history.record(edit db, user, now, key.0, :shipped(key.1, consignment))
+  sequence = shipments.add(edit db, user, now, key.0, db.model(set.model_id), consignment)
+  db.sets.put(key, BladeSet { ..set, stage: :shipped, shipped_within: allowed, shipment: sequence })
+  history.record(edit db, user, now, key.0, :shipment_made(sequence, [key.1], consignment))
 }
 
 // Changes the status of the listed blades, and of no others.

@@ -368,7 +368,7 @@ test "staff confirm two sets, ship one and release the other, and the buyer sees
     expect anns.texts(css(".stage")) == ["shipped", "waiting"]
     expect anns.texts(css("li.new")) == ["B0 10,000 kg", "B5 10,005 kg", "B15 10,015 kg"]
     expect anns.texts(css(".gauge")) == ["Spread 15 of 20 kg"]
-    expect anns.is_visible("Admin shipped set 1 as consignment CMR 77")
+    expect anns.is_visible("Admin shipped set 1 in shipment 1001-1 as consignment CMR 77")
     expect signed_in("bo").open_tab("/orders/1003").is_visible("10,110.5 to 10,122 kg")
   })
 }

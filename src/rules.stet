@@ -92,6 +92,30 @@ pub fn sets_move_a_stage_at_a_time(before: State, after: State) -> Bool {
   })
 }
 
+pub fn shipments_are_untouched(before: State, after: State) -> Bool {
+  after.shipments.all_old_rows(before.shipments, _ => false)
+}
+
+// A set can name only one shipment, so it's on exactly one certificate. That has to be a new one,
+// or a certificate that has been given out would gain a set.
+pub fn sets_leave_in_new_shipments(before: State, after: State) -> Bool {
+  after.sets.all_changes(before.sets, (key, _, new_set) => {
+    set = new_set else return true
+    sequence = set.shipment else return set.stage is not :shipped
+    after.shipments.has((key.0, sequence)) and not before.shipments.has((key.0, sequence))
+  })
+}
+
+pub fn shipments_follow_on(before: State, after: State) -> Bool {
+  after.shipments.all_changes(before.shipments, (key, _, new_shipment) => {
+    shipment = new_shipment else return true
+    (number, sequence) = key
+    (sequence == 1 or (sequence > 1 and before.shipments.has((number, sequence - 1))))
+      and after.orders.get(number)?.owner == shipment.owner
+      and after.sets_of(number).any(((_, set)) => set.shipment == sequence)
+  })
+}
+
 // A set's key is its place in line, and no set is removed, so only a new one could push in.
 pub fn new_sets_join_the_back(before: State, after: State) -> Bool {
   last = last_key(before.sets) else return true

@@ -13,7 +13,8 @@ import ./rules {
   only_touches_orders_of, released_blades_are_freed, sets_are_within_spread, sets_own_their_blades,
   yard_is_untouched, is_numbered, new_sets_join_the_back, nobody_jumps_the_queue,
   orders_keep_their_buyers, sets_move_a_stage_at_a_time, sets_stay_as_ordered,
-  pairs_stay_near_their_baselines,
+  pairs_stay_near_their_baselines, sets_leave_in_new_shipments, shipments_are_untouched,
+  shipments_follow_on,
 }
 
 // A form shows the message that follows each `where`.
@@ -67,7 +68,8 @@ pub type OrderNote = Text where it.char_count() <= 500, "Keep the note to 500 ch
 
 pub type Consignment = Text where it.char_count() <= 60, "Keep this to 60 characters."
 
-// In older orders, a correction by staff is a `pair_corrected` too.
+// In older orders, a correction by staff is a `pair_corrected` too, and a set was `shipped` with no
+// shipment.
 pub type Deed =
   | pair_corrected(Pair)
   | pair_corrected_by_staff(Pair)
@@ -76,6 +78,7 @@ pub type Deed =
   | reserved_together(positions: List<Int>)
   | released(position: Int)
   | shipped(position: Int, consignment: Consignment)
+  | shipment_made(sequence: Int, positions: List<Int>, consignment: Consignment)
 
 pub data Event { at: Moment, user_id: Text, deed: Deed }
 
@@ -106,9 +109,11 @@ pub data BladeSet {
   blades: List<Weighed> = [],
   shipped_within: Spread? = none,  // what was allowed then, since a model's spread can change
   corrected_from: Pair? = none,    // the baseline, once the buyer has moved the pair from it
+  shipment: Int? = none,           // its shipment's place in the order, unless it left before those
 }
   where blades.size == (if stage.has_blades() { blades_needed(pair) } else { 0 })
     and are_distinct(blades)
+    and (shipment is none or (stage is :shipped and shipped_within is not none))
 
 // The pair as it was ordered, or as staff last corrected it. A buyer's corrections are measured
 // from this.
@@ -126,6 +131,21 @@ pub SetIndexes is store.Indexes<SetKey, BladeSet> {
 
 pub type SetTable = store.Table<SetKey, BladeSet, store.InMemory, SetIndexes>
 
+// An order's number, and a shipment's place among that order's, from 1.
+pub type ShipmentKey = (Int, Int)
+
+// The head of a certificate, copied as it stood at shipping. The rest is in the sets that name this
+// shipment, which never change either.
+pub data Shipment {
+  shipped_at: Moment,
+  consignment: Consignment,
+  shipper: Text,
+  site: Text,
+  buyer: Text,
+  model: Text,
+  nominal: Weight,
+}
+
 pub type State {
   // By user id. Show these to others, and not email addresses.
   pub names: store.Table<Text, UserName> = store.Table(),
@@ -133,6 +153,7 @@ pub type State {
   pub blades: BladeTable = store.Table(),                                              // by serial
   pub orders: store.Table<Int, Private<Order>, store.InMemory, OrderIndexes> = store.Table(),
   pub sets: SetTable = store.Table(),
+  pub shipments: store.Table<ShipmentKey, Private<Shipment>> = store.Table(),
 }
 
 pub State is store.Tables
@@ -175,7 +196,7 @@ pub State is saved_state.Stored {
   // nothing is saved.
   fn rules(before: State, after: State, edit tx: saved_state.Tx) {
     // A new table won't compile until it's listed here, as a reminder to give it rules.
-    State { names, models: _, blades: _, orders: _, sets: _ } = after
+    State { names, models: _, blades: _, orders: _, sets: _, shipments: _ } = after
     is_staff = tx.role >= Role.staff.rank()
 
     only_own_name = names.all_changes(before.names, (member_id, _, _) => member_id == tx.user_id)
@@ -224,6 +245,20 @@ pub State is saved_state.Stored {
     kept_stages =
       tx.keeps_rule("a set moves a stage at a time", sets_move_a_stage_at_a_time(before, after))
     proved require kept_stages
+
+    kept_shipments =
+      tx.keeps_rule("a shipment never changes", shipments_are_untouched(before, after))
+    proved require kept_shipments
+
+    kept_departures =
+      tx.keeps_rule("a set leaves in a new shipment", sets_leave_in_new_shipments(before, after))
+    proved require kept_departures
+
+    kept_sequence = tx.keeps_rule(
+      "a shipment is its order's next, for its buyer, and has a set",
+      shipments_follow_on(before, after),
+    )
+    proved require kept_sequence
 
     is_at_the_back = new_sets_join_the_back(before, after)
     tx.guard_rule("a new set joins the back of the line", is_at_the_back)

@@ -6,8 +6,8 @@ const in_stock = Blade { model_id: "tern", weight: 10_000, entered_at: Moment.ep
 const waiting = BladeSet { model_id: "tern", pair: none }
 const in_service = Pair { first: 10_000, second: 10_005 }
 
-// In Ann's order 1, the first set is waiting, the second is reserved and the third is shipped. Her
-// order 3 is for a replacement.
+// In Ann's order 1, the first set is waiting, the second is reserved and the third has left in
+// shipment 1-1. Her order 3 is for a replacement.
 fn sample_state() -> State {
   var sample = State {}
   sample.models.insert("tern", tern)
@@ -36,7 +36,26 @@ fn force_set(
     blades.push(Weighed { serial, weight: blade.weight })
   }
 
-  db.sets.put((1, position), BladeSet { model_id: "tern", pair, stage, blades })
+  var set = BladeSet { model_id: "tern", pair, stage, blades }
+  if stage is :shipped {
+    sequence = db.shipments.size() + 1
+    db.shipments.insert((1, sequence), shipment_to("ann"))
+    set = BladeSet { ..set, shipped_within: 20, shipment: sequence }
+  }
+
+  db.sets.put((1, position), set)
+}
+
+fn shipment_to(buyer_id: Str, model: Str = "Tern 58") -> Private<Shipment> {
+  Private(buyer_id, Shipment {
+    shipped_at: Moment.epoch(),
+    consignment: "",
+    shipper: "Sam",
+    site: "Black Hill",
+    buyer: buyer_id,
+    model,
+    nominal: 10_000,
+  })
 }
 
 fn order_of(buyer_id: Str) -> Private<Order> {
@@ -185,4 +204,31 @@ test "a new set can't be slipped in ahead of another, even as part of an older o
   (behind, ahead) = (each((3, 2), (4, 1)), each((0, 1), (1, 4), (2, 1), (3, 0)))
   expect broken_by("sam", db => db.sets.put(behind, waiting)) == ""
   expect broken_by("sam", db => db.sets.put(ahead, waiting)).contains("back of the line")
+}
+
+test "a shipment is never edited or removed" {
+  edited = each(shipment_to("bo"), shipment_to("ann", model: "Tern 58B"))
+  expect broken_by("sam", db => db.shipments.put((1, 1), edited)).contains("shipment never changes")
+  expect broken_by("sam", db => db.shipments.remove((1, 1))).contains("shipment never changes")
+}
+
+// Ships Ann's second set, naming one shipment and saving those that are listed.
+fn broken_by_shipping(named: Int?, saved: [ShipmentKey], buyer_id: Str = "ann") -> Text {
+  broken_by("sam", db => {
+    set = db.sets.get((1, 2)) else panic("it's in the sample")
+    db.sets.put((1, 2), BladeSet { ..set, stage: :shipped, shipped_within: 20, shipment: named })
+    for key in saved { db.shipments.insert(key, shipment_to(buyer_id)) }
+  })
+}
+
+test "a set doesn't leave without a shipment, or join an earlier one" {
+  expect broken_by_shipping(2, [(1, 2)]) == ""
+  expect broken_by_shipping(each(none, some(1), some(2)), []).contains("in a new shipment")
+}
+
+test "a shipment skips no number, is its order's buyer's, and isn't empty" {
+  sequence = each(0, 3)
+  expect broken_by_shipping(sequence, [(1, sequence)]).contains("its order's next")
+  expect broken_by_shipping(2, [(1, 2)], buyer_id: "bo").contains("for its buyer")
+  expect broken_by_shipping(2, [(1, 2), (3, 1)]).contains("has a set")
 }
