@@ -51,6 +51,7 @@ fieldset[name=code] { display: contents }
 
 .order-heading { justify-content: space-between; margin-top: 0.5rem }
 .order-heading p { margin: 0 }
+.reserved-order > * { margin-block: 0 0.75rem }
 
 /* The list scrolls by itself, so that the buttons and any refusal stay in view. */
 dialog.set-list { width: 52rem }

@@ -90,6 +90,7 @@ fn try_what_cant_be_guessed(outsiders: [TestClient]) {
     _ = outsider.post_call(Server.blades.add_many("tern", "B1 10000"))
     guess: List<SeenSet> = [SeenSet((1001, 1), Pair { first: 10_000, second: 10_001 }, [])]
     _ = outsider.post_call(Server.reservations.confirm_together(guess))
+    _ = outsider.post_call(Server.reservations.ship(guess, ""))
     since = checkpoint()
     outsider.send(Server.reset.send_link("cy@example.com"))
     outsider.send(Server.reset.set_password(mailed_code("cy", since), "another-password"))
@@ -140,7 +141,7 @@ fn place_orders(buyer: TestClient, staff: TestClient, name: Str) {
   staff.send(Server.reservations.confirm(seen))
   staff.send(Server.reservations.release(seen))
   staff.send(Server.reservations.confirm_together([seen.value]))
-  staff.send(Server.reservations.ship(seen, "{name} truck"))
+  _ = staff.send(Server.reservations.ship([seen.value], "{name} truck"))
   _ = staff.send(Server.blades.add_many(model_id, "C{name.size} 10000"))
 }
 

@@ -72,7 +72,7 @@ pub fn with_anns_orders() -> (TestClient, Text, Text) {
   add_blades(yard, tern, [0, 1, 2, 3, 4, 5, 6, 7, 8])
   first = proposal(yard, tern)
   yard.send(Server.reservations.confirm(first))
-  yard.send(Server.reservations.ship(first, ""))
+  _ = yard.send(Server.reservations.ship([first.value], ""))
   yard.send(Server.reservations.confirm(proposal(yard, tern)))
   (yard, tern, auk)
 }

@@ -199,7 +199,7 @@ pub type StaffCall =
   | confirm(Seen<SeenSet>)
   | confirm_together(List<SeenSet>)
   | release(Seen<SeenSet>)
-  | ship(Seen<SeenSet>, Consignment)
+  | ship(List<SeenSet>, Consignment)
   | clear_account(Seen<SeenAccount>)
 
 fn make(call: StaffCall, user: User, edit db: State, edit tx: Tx, now: Now) {
@@ -210,7 +210,7 @@ fn make(call: StaffCall, user: User, edit db: State, edit tx: Tx, now: Now) {
     :confirm(seen) => reservations.confirm(user, edit db, now, seen)
     :confirm_together(seen) => reservations.confirm_together(user, edit db, now, seen)
     :release(seen) => reservations.release(user, edit db, now, seen)
-    :ship(seen, consignment) => reservations.ship(user, edit db, now, seen, consignment)
+    :ship(seen, consignment) => _ = reservations.ship(user, edit db, now, seen, consignment)
     :clear_account(seen) => ordering.clear_account(user, edit db, edit tx, now, seen)
   }
 }

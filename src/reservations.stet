@@ -1,8 +1,8 @@
-// Staff confirm a proposal, which reserves its blades, and then ship the set or release it.
+// Staff confirm proposals, which reserves their blades, and then ship the sets or release them.
 import calls { Seen }
 import server/backend { Now, User }
 import ../share/rotors { Weighed, completes }
-import ../share/weights { kg }
+import ../share/weights { Spread, kg }
 import ../share/wording { naming_sets }
 import ./access
 import ./history
@@ -79,26 +79,68 @@ export mutation release(user: User, edit db: State, now: Now, seen: Seen<SeenSet
   history.record(edit db, user, now, key.0, :released(key.1))
 }
 
+// Ships one or more of an order's sets, or else none. Returns the shipment's place in the order.
 export mutation ship(
   user: User,
   edit db: State,
   now: Now,
-  seen: Seen<SeenSet>,
+  seen: List<SeenSet>,
   consignment: Consignment,
-) {
-  key = seen.value.key()
-  set = access.set_for_staff(db, user, key, :reserved)
-  seen.check_unchanged(SeenSet(key, set.pair, set.blades))
-  allowed = db.model(set.model_id).spread
-  if not completes(set.pair, set.blades, allowed) {
-    fail calls.invalid(
-      "This set is outside the {kg(allowed)} spread that's now allowed. Release it instead."
+) -> Int {
+  model_id = access.model_of_chosen(db, user, seen)
+  (number, model) = (seen[0].number, db.model(model_id))
+  check_ready(db, model_id, model.spread, seen)
+
+  sequence = shipments.add(edit db, user, now, number, model, consignment)
+  for one in seen {
+    set = db.sets.get(one.key()) else panic("it's reserved")
+    db.sets.put(one.key(), BladeSet {
+      ..set,
+      stage: :shipped,
+      shipped_within: model.spread,
+      shipment: sequence,
+    })
+  }
+
+  history.record(
+    edit db,
+    user,
+    now,
+    number,
+    :shipment_made(sequence, positions_of(seen), consignment),
+  )
+  sequence
+}
+
+// Refuses a shipment if any of its sets can't leave, and names them all.
+fn check_ready(db: State, model_id: Str, allowed: Spread, seen: [SeenSet]) {
+  changed = seen.filter(one => not is_reserved_as_seen(db, model_id, one))
+  too_wide =
+    seen.filter(one => not changed.has(one) and not completes(one.pair, one.blades, allowed))
+  if changed.is_empty() and too_wide.is_empty() { return }
+
+  var reasons = List<Text>()
+  if not changed.is_empty() {
+    verb = if changed.size == 1 { "isn't" } else { "aren't" }
+    reasons.push("{naming_sets(positions_of(changed))} {verb} reserved with the blades shown")
+  }
+
+  if not too_wide.is_empty() {
+    verb = if too_wide.size == 1 { "is" } else { "are" }
+    reasons.push(
+      "{naming_sets(positions_of(too_wide))} {verb} outside the {kg(allowed)} spread that's now allowed"
     )
   }
 
-  sequence = shipments.add(edit db, user, now, key.0, db.model(set.model_id), consignment)
-  db.sets.put(key, BladeSet { ..set, stage: :shipped, shipped_within: allowed, shipment: sequence })
-  history.record(edit db, user, now, key.0, :shipment_made(sequence, [key.1], consignment))
+  fail calls.invalid("Nothing was shipped, since {reasons.join(", and ")}.")
+}
+
+fn is_reserved_as_seen(db: State, model_id: Str, seen: SeenSet) -> Bool {
+  db.sets.get(seen.key()) is some(set)
+    and set.stage is :reserved
+    and set.model_id == model_id
+    and set.pair == seen.pair
+    and set.blades == seen.blades
 }
 
 // Changes the status of the listed blades, and of no others.

@@ -36,7 +36,7 @@ test "a set is reserved, released, reserved again and shipped" with scenarios {
   play(() => {
     (yard, ann, tern) = with_proposal()
     seen = proposal(yard, tern)
-    expect yard.send(Server.reservations.ship(seen, "")) fails e
+    expect yard.send(Server.reservations.ship([seen.value], "")) fails e
       and e.message.contains("isn't reserved")
     yard.send(Server.reservations.confirm(seen))
     expect statuses(yard) == "reserved reserved reserved"
@@ -45,7 +45,7 @@ test "a set is reserved, released, reserved again and shipped" with scenarios {
     yard.send(Server.reservations.release(seen))
     expect statuses(yard) == "in_stock in_stock in_stock"
     yard.send(Server.reservations.confirm(seen))
-    yard.send(Server.reservations.ship(seen, "CMR 77"))
+    _ = yard.send(Server.reservations.ship([seen.value], "CMR 77"))
     expect statuses(yard) == "shipped shipped shipped"
     expect yard.send(Server.reservations.release(seen)) fails e
       and e.message.contains("already been shipped")
@@ -60,7 +60,7 @@ test "a buyer can't see the board, or confirm, release or ship their own set" wi
     expect ann.send(Server.reservations.confirm(seen)) fails e and e.kind is :forbidden
     yard.send(Server.reservations.confirm(seen))
     expect ann.send(Server.reservations.release(seen)) fails e and e.kind is :forbidden
-    expect ann.send(Server.reservations.ship(seen, "")) fails e and e.kind is :forbidden
+    expect ann.send(Server.reservations.ship([seen.value], "")) fails e and e.kind is :forbidden
   })
 }
 
@@ -141,7 +141,7 @@ test "a reserved blade can't be changed, or shipped outside a tightened spread" 
     expect yard.send(Server.blades.reweigh("B0", Edit.of(10_000, 10_001))) fails e
       and e.message == refusal
     set_spread(yard, tern, 14.9)
-    expect yard.send(Server.reservations.ship(seen, "")) fails e
+    expect yard.send(Server.reservations.ship([seen.value], "")) fails e
       and e.message.contains("outside the 14.9 kg")
   })
 }
@@ -350,7 +350,7 @@ test "staff confirm two sets, ship one and release the other, and the buyer sees
     tab.click("Shipping")
     expect tab.texts(css("li.new small")) == ["B0", "B5", "B15", "B130"]
     tab.click("Ship set 1 of order 1001")
-    expect tab.has_text(css("dialog"), "B0, B5, and B15")
+    expect tab.texts(css("dialog .serial")) == ["B0", "B5", "B15"]
     tab.type("Consignment number (optional)", "CMR 77")
     tab.click("Mark as shipped")
 

@@ -1,61 +1,86 @@
 // The sets that are reserved, for staff to ship or release.
 import calls
-import locale
 import widgets/dialog
 import widgets/toasts
 import ../../share/rotors { completes }
-import ../../src/board { Customer }
+import ../../share/wording { naming_sets, shipment_number }
+import ../../src/board { Customer, ReservedSet }
 import ../../src/people
 import ../../src/reservations { Consignment }
 import ../../src/sets { SeenSet, ShownSet }
-import ./layout { DialogButtons, Field, Shell }
+import ./layout { Field, Shell }
 import ./rotor { Rotor }
+import ./set_lists { ListButtons, OrderHeading, SetList, TickedSets }
 import ./set_parts { SetTitle }
 
 view ShippingScreen() at "/shipping" in Shell {
   live reserved = await Server.board.to_ship()
   live disabled_ids = await Server.people.disabled_ids()
+  var shipping: SetList? = none
 
   <title>"Shipping"</title>
   <hgroup><h1>"Shipping"</h1><p>"These sets are reserved, and ready to leave the yard."</p></hgroup>
   if @reserved.is_empty() {
     <p class="empty">"Nothing is ready. A set comes here once you confirm its blades."</p>
   }
-  <ol class="sets">
-    for item in @reserved key (item.set.number, item.set.position) {
-      <ReservedCard
-        set={item.set}
-        model={item.model}
-        customer={item.customer}
-        disabled_ids={@disabled_ids}
-      />
-    }
-  </ol>
+  for order in by_order(@reserved) key order[0].set.number {
+    <ReservedOrder order={order} disabled_ids={@disabled_ids} on.ship={@shipping = value}/>
+  }
+  if @shipping is some(list) { <ShipDialog list={list} on.close={@shipping = none}/> }
 }
 
-view ReservedCard(set: ShownSet, model: Str, customer: Customer, disabled_ids: List<Text>) {
-  live decision = calls.deciding_on(SeenSet {
-    number: set.number,
-    position: set.position,
-    pair: set.pair,
-    blades: set.blades,
-  })
+fn by_order(reserved: [ReservedSet]) -> List<List<ReservedSet>> {
+  var orders = Map<Int, List<ReservedSet>>()
+  for item in reserved { orders.get_or_insert(item.set.number, []).push(item) }
+  orders.values()
+}
 
+fn as_seen(set: ShownSet) -> SeenSet {
+  SeenSet { number: set.number, position: set.position, pair: set.pair, blades: set.blades }
+}
+
+fn is_within_spread(set: ShownSet) -> Bool { completes(set.pair, set.blades, set.allowed) }
+
+view ReservedOrder(order: List<ReservedSet>, disabled_ids: List<Text>, on.ship: SetList) {
+  live list = SetList {
+    number: order[0].set.number,
+    site: order[0].customer.site,
+    allowed: order[0].set.allowed,
+    sets: order.filter(item => is_within_spread(item.set)).map(item => as_seen(item.set)),
+  }
+
+  <section class="reserved-order" aria-label="Order {@list.number}">
+    <OrderHeading number={@list.number} detail="{order.size.with_noun("set", "sets")} reserved">
+      if @list.sets.size > 1 {
+        <button aria-label="Ship together for order {@list.number}" on.click={on.ship(@list)}>
+          "Ship together"
+        </button>
+      }
+    </OrderHeading>
+    <ol class="sets">
+      for item in order key item.set.position {
+        <ReservedCard
+          set={item.set}
+          model={item.model}
+          customer={item.customer}
+          disabled_ids={disabled_ids}
+          on.ship={on.ship(SetList { ..@list, sets: [as_seen(item.set)] })}
+        />
+      }
+    </ol>
+  </section>
+}
+
+view ReservedCard(set: ShownSet, model: Str, customer: Customer, disabled_ids: List<Text>, on.ship) {
+  live decision = calls.deciding_on(as_seen(set))
   live name = "set {set.position} of order {set.number}"
-  live may_ship = completes(set.pair, set.blades, set.allowed)
-  var is_shipping = false
+  live may_ship = is_within_spread(set)
 
   fn release() {
     detail = "Its blades go back to stock, and it keeps its place in line."
     if await dialog.confirm("Release {@name}?", detail, accept: "Release it") {
       await Server.reservations.release(@decision.seen)
     }
-  }
-
-  fn ship(consignment: Consignment) {
-    done: Text = "Shipped {@name}."
-    await Server.reservations.ship(@decision.seen, consignment)
-    toasts.show(done, kind: :success)
   }
 
   <li class="card set">
@@ -72,7 +97,7 @@ view ReservedCard(set: ShownSet, model: Str, customer: Customer, disabled_ids: L
         "Release"
       </button>
       if @may_ship {
-        <button class="primary" aria-label="Ship {@name}" on.click={@is_shipping = true}>
+        <button class="primary" aria-label="Ship {@name}" on.click={on.ship()}>
           "Ship"
         </button>
       }
@@ -82,17 +107,32 @@ view ReservedCard(set: ShownSet, model: Str, customer: Customer, disabled_ids: L
     }
     <Rotor pair={set.pair} blades={set.blades} allowed={set.allowed}/>
     if not customer.note.is_blank() { <p class="note muted">"“{customer.note}”"</p> }
-    if @is_shipping {
-      <dialog.Dialog aria-label="Shipment" on.close={@is_shipping = false}>
-        <form on.submit={await ship(form)}>
-          <h2>"Ship to {customer.site}?"</h2>
-          <p>
-            "Check that {locale.list(set.blades.map(blade => copy blade.serial))} went on the truck. This can't be undone."
-          </p>
-          <Field label="Consignment number (optional)" name="consignment" autocomplete="off"/>
-          <DialogButtons accept="Mark as shipped" on.cancel={@is_shipping = false}/>
-        </form>
-      </dialog.Dialog>
-    }
   </li>
+}
+
+view ShipDialog(list: SetList, on.close) {
+  var unticked = List<Int>()
+  live ticked = list.without(@unticked)
+
+  fn ship(consignment: Consignment) {
+    name = naming_sets(@ticked.map(set => set.position))
+    sequence = await Server.reservations.ship(@ticked, consignment)
+    toasts.show("Shipped {name} as {shipment_number(list.number, sequence)}.", kind: :success)
+    on.close()
+  }
+
+  <dialog.Dialog class="set-list" aria-label="Shipment" on.close={on.close()}>
+    <form on.submit={await ship(form)}>
+      <h2>"Ship order {list.number} to {list.site}?"</h2>
+      <p>"Check that each ticked set's blades went on the truck. This can't be undone."</p>
+      <TickedSets list={list} unticked={edit @unticked}/>
+      <Field label="Consignment number (optional)" name="consignment" autocomplete="off"/>
+      <ListButtons
+        accept="Mark as shipped"
+        ticked={@ticked.size}
+        of={list.sets.size}
+        on.cancel={on.close()}
+      />
+    </form>
+  </dialog.Dialog>
 }
