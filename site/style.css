@@ -20,6 +20,12 @@ td dialog { text-align: start; white-space: normal }
   #notices { bottom: var(--above-nav) }
 }
 
+/* A certificate is printed on white, with nothing of the app around it. */
+@media print {
+  :root:has(.certified), body:has(.certified) { color-scheme: light; background: #fff }
+  :root:has(.certified) :is(.shell > header, .toasts, #notices) { display: none }
+}
+
 .lobby { padding-block: 12vh 2rem }
 .sign-in { width: 100%; max-width: 24rem; margin-inline: auto }
 .signed-out { visibility: hidden }

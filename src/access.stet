@@ -5,7 +5,7 @@ import server/backend { Tx, User }
 import server/private_rows { Private }
 import ./roles { Role }
 import ./sets { SeenSet }
-import ./state { Blade, BladeSet, Model, Order, SetKey, Stage, State }
+import ./state { Blade, BladeSet, Model, Order, SetKey, Shipment, ShipmentKey, Stage, State }
 
 pub fn is_staff(user: User) -> Bool { user.role >= Role.staff.rank() }
 
@@ -30,8 +30,8 @@ pub fn blade_to_change(db: State, serial: Str) -> Blade {
 
 pub data OwnedOrder { buyer_id: Text, order: Order }
 
-// This is the only function that can look inside an order, as main.stet claims.
-pub fn open(user: User, stored: Private<Order>) -> Order? {
+// This is the only function that can look inside an order or a shipment, as main.stet claims.
+pub fn open<T: Copy>(user: User, stored: Private<T>) -> T? {
   claim if result is not none { stored.owner == user.id or user.role >= Role.staff.rank() }
 
   reader = private_rows.read_as(if is_staff(user) { stored.owner } else { user.id })
@@ -76,6 +76,16 @@ pub fn own_order_numbers(db: State, user: User) -> List<Int> {
   }
 
   db.orders.all_with_key(it => it.buyer, user.id).keys()
+}
+
+// Someone else's shipment gets the same answer as one that doesn't exist.
+pub fn shipment(db: State, user: User, key: ShipmentKey) -> Shipment {
+  find_shipment(db, user, key) else fail calls.not_found("There's no such shipment.")
+}
+
+fn find_shipment(db: State, user: User, key: ShipmentKey) -> Shipment? {
+  _ = try find_order(db, user, key.0)
+  open(user, try db.shipments.get(key))
 }
 
 // The numbers of an account's orders, whose waiting sets staff may all cancel while it's disabled.

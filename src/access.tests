@@ -12,6 +12,7 @@ import ./blades
 import ./reservations { proposal }
 import ./reset
 import ./sets { SeenSet }
+import ./shipments
 
 // This fails if a user can see or change what's another's, or use what's only for staff. It finds
 // each export by itself. What the app means to share is listed here.
@@ -91,6 +92,7 @@ fn try_what_cant_be_guessed(outsiders: [TestClient]) {
     guess: List<SeenSet> = [SeenSet((1001, 1), Pair { first: 10_000, second: 10_001 }, [])]
     _ = outsider.post_call(Server.reservations.confirm_together(guess))
     _ = outsider.post_call(Server.reservations.ship(guess, ""))
+    _ = outsider.post_call(Server.shipments.certificate(1001, 1))
     since = checkpoint()
     outsider.send(Server.reset.send_link("cy@example.com"))
     outsider.send(Server.reset.set_password(mailed_code("cy", since), "another-password"))
@@ -142,6 +144,8 @@ fn place_orders(buyer: TestClient, staff: TestClient, name: Str) {
   staff.send(Server.reservations.release(seen))
   staff.send(Server.reservations.confirm_together([seen.value]))
   _ = staff.send(Server.reservations.ship([seen.value], "{name} truck"))
+  _ = buyer.send(Server.shipments.certificate(sets, 1))
+  _ = buyer.send(Server.shipments.of_order(sets))
   _ = staff.send(Server.blades.add_many(model_id, "C{name.size} 10000"))
 }
 

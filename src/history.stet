@@ -16,7 +16,10 @@ pub fn record(edit db: State, user: User, now: Moment, number: Int, deed: Deed) 
 pub data HistoryLine { at: Moment, text: Text }
 
 pub fn HistoryLine.new(db: State, number: Int, event: Event) -> HistoryLine {
-  HistoryLine { at: event.at, text: "{account.name_of(db, event.user_id)} {words_for(number, event.deed)}" }
+  HistoryLine {
+    at: event.at,
+    text: "{account.name_of(db, event.user_id)} {words_for(number, event.deed)}",
+  }
 }
 
 fn words_for(number: Int, deed: Deed) -> Text {
@@ -27,8 +30,7 @@ fn words_for(number: Int, deed: Deed) -> Text {
     :reserved_together(positions) => "reserved blades for {naming_sets(positions)}"
     :released(position) => "released the blades of set {position}"
     :shipped(position, consignment) => "shipped set {position}{as_consignment(consignment)}"
-    :shipment_made(sequence, positions, consignment) =>
-      "shipped {naming_sets(positions)} in shipment {shipment_number(number, sequence)}{as_consignment(consignment)}"
+    :shipment_made(sequence, positions, consignment) => "shipped {naming_sets(positions)} in shipment {shipment_number(number, sequence)}{as_consignment(consignment)}"
     :canceled(positions) => "canceled {naming_sets(positions)}"
   }
 }

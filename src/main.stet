@@ -18,7 +18,7 @@ import ./privacy
 import ./routes
 import ./state { database }
 
-// Only access.open can look inside a saved order.
+// Only access.open can look inside a saved order or shipment.
 claim never uses private_rows.read_as except [access.open]
 
 fn main() {

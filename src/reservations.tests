@@ -353,6 +353,7 @@ test "staff confirm two sets, ship one and release the other, and the buyer sees
     expect tab.texts(css("dialog .serial")) == ["B0", "B5", "B15"]
     tab.type("Consignment number (optional)", "CMR 77")
     tab.click("Mark as shipped")
+    tab.click("Not now")
 
     set_spread(yard, tern, 10)
     tab.reload()

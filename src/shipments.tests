@@ -1,12 +1,12 @@
-import calls { Seen }
+import calls { Edit, Seen }
 import tasks
 import test_tabs { BrowserTab, css }
-import server/scenarios { TestClient, anonymous, wait }
+import server/scenarios { TestClient, anonymous, kill, start, wait }
 import ../share/rotors { Weighed }
 import ./account { signed_in }
 import ./blades { add_blades }
 import ./main { play }
-import ./models { set_spread }
+import ./models { Details, set_spread }
 import ./ordering { correct }
 import ./people { invited }
 import ./reservations { history_of, proposals, sets_in, three_reserved, with_usual_yard }
@@ -127,9 +127,11 @@ fn ship_everything(tab: BrowserTab) {
   tab.click("Set 2")
   tab.type("Consignment number (optional)", "TRK-7")
   tab.click("Mark as shipped")
+  tab.click("Not now")
   for name in ["set 1 of order 1002", "set 2 of order 1001"] {
     tab.click("Ship {name}")
     tab.click("Mark as shipped")
+    tab.click("Not now")
   }
 }
 
@@ -190,6 +192,10 @@ test "nothing ships if the spread is tightened while the list is open" with scen
 
     tab.click("Mark as shipped")
     expect stages(yard) == "shipped shipped reserved waiting"
+    tab.click("Open the certificate")
+    expect tab.is_visible("Weight certificate 1001-1")
+    expect tab.texts(css(".gauge")) == ["Spread 2 of 5 kg", "Spread 4 of 5 kg"]
+    expect tab.is_visible("6 blades shipped, weighing 60,159 kg")
   })
 }
 
@@ -211,5 +217,105 @@ test "nothing ships if a colleague releases or ships one of the sets first"
     tab.click("Mark as shipped")
     expect tab.is_visible("Nothing was shipped, since set 2 isn't reserved with the blades shown.")
     expect stages(yard) == "reserved {second} reserved waiting"
+  })
+}
+
+// ## The certificate
+
+// All that a certificate says, apart from its date.
+fn read_certificate(reader: TestClient, number: Int, sequence: Int) -> List<Text> {
+  reader.open_tab("/orders/{number}/shipments/{sequence}")
+    .texts(css("h1, .particulars > div, .certified h2, .blades li, .gauge, .total"))
+    .filter(line => not line.starts_with("Shipped Mar 1, 2027"))
+}
+
+test "a certificate gives what left, and reads the same after edits and a restart"
+    with scenarios, test_tabs {
+  play(() => {
+    (yard, tern, _) = with_reserved_sets()
+    ship_everything(invited("sam", :staff).0.open_tab("/shipping"))
+    if each(false, true) {
+      was = Details { name: "Tern 58", nominal: 10_000, spread: 20 }
+      now = Details { name: "Tern 58B", nominal: 10_100, spread: 3 }
+      _ = yard.send(Server.models.update(tern, Edit.of(was, now)))
+      wait(20h)
+      kill()
+      start([])
+    }
+
+    expect read_certificate(each(yard, signed_in("ann")), 1001, 1) == [
+      "Weight certificate 1001-1", "Wind farm Black Hill", "Buyer ann", "Model Tern 58",
+      "Design weight 10,000 kg", "Shipped by sam", "Consignment TRK-7",
+      "Set 1", "B0 10,000 kg", "B1 10,001 kg", "B2 10,002 kg", "Spread 2 of 20 kg",
+      "Set 3", "B100 10,100 kg", "B103 10,103 kg", "B106 10,106 kg", "Spread 6 of 20 kg",
+      "6 blades shipped, weighing 60,312 kg",
+    ]
+    expect read_certificate(yard, 1002, 1) == [
+      "Weight certificate 1002-1", "Wind farm Long Fell T7", "Buyer bo", "Model Tern 58",
+      "Design weight 10,000 kg", "Shipped by sam", "Consignment None",
+      "Set 1", "In service 10,200 kg", "In service 10,204 kg", "B210 10,210 kg",
+      "Spread 10 of 20 kg",
+      "1 blade shipped, weighing 10,210 kg",
+    ]
+    expect read_certificate(yard, 1001, 2) == [
+      "Weight certificate 1001-2", "Wind farm Black Hill", "Buyer ann", "Model Tern 58",
+      "Design weight 10,000 kg", "Shipped by sam", "Consignment None",
+      "Set 2", "B50 10,050 kg", "B52 10,052 kg", "B54 10,054 kg", "Spread 4 of 20 kg",
+      "3 blades shipped, weighing 30,156 kg",
+    ]
+  })
+}
+
+test "an order lists its shipments, and links to each" with scenarios, test_tabs {
+  play(() => {
+    (yard, _, anns) = with_reserved_sets()
+    tab = signed_in("ann").open_tab("/orders/1001")
+    expect not tab.is_visible("Shipments")
+    _ = yard.send(Server.reservations.ship([anns[2], anns[0]], "TRK-7"))
+    wait(20h)
+    _ = yard.send(Server.reservations.ship([anns[1]], " "))
+    tab.reload()
+    expect tab.is_visible("Shipments")
+      and tab.texts(css(".shipments p"))
+        == ["Certificate 1001-1 for sets 1, 3 · consignment TRK-7", "Certificate 1001-2 for set 2"]
+    tab.click("Certificate 1001-2")
+    expect tab.texts(css(".certified h2")) == ["Set 2"]
+    expect tab.texts(css(".particulars > div"))[4].starts_with("Shipped Mar 2, 2027, 5:00")
+  })
+}
+
+test "only staff and the order's buyer can open a certificate" with scenarios, test_tabs {
+  play(() => {
+    (yard, _, anns) = with_reserved_sets()
+    _ = yard.send(Server.reservations.ship(anns, "TRK-7"))
+    (ann, bo) = (signed_in("ann"), signed_in("bo"))
+    expect ann.open_tab("/orders/1001/shipments/1").is_visible("TRK-7")
+    expect ann.send(Server.shipments.certificate(1001, 9)) fails e and e.kind is :not_found
+
+    (number, sequence) = each((1001, 1), (1001, 9), (1002, 1), (1009, 1))
+    expect bo.send(Server.shipments.certificate(number, sequence)) fails e
+      and e.kind is :not_found
+      and e.message == "There's no such shipment."
+    expect bo.open_tab("/orders/{number}/shipments/{sequence}").texts(css("main > *"))
+      == ["There's no such shipment.", "Back to the start"]
+    expect bo.send(Server.shipments.of_order(1001)) fails e and e.kind is :not_found
+
+    visitors = anonymous().open_tab("/orders/1001/shipments/1")
+    expect visitors.is_visible("Password") and not visitors.received_text().contains("TRK-7")
+  })
+}
+
+test "a certificate fits a phone, and prints without the navigation or buttons"
+    with scenarios, test_tabs {
+  play(() => {
+    (yard, _, anns) = with_reserved_sets()
+    _ = yard.send(Server.reservations.ship(anns, "TRK-7"))
+    tab = yard.open_tab("/orders/1001/shipments/1")
+    tab.resize(390, 800)
+    expect not tab.overflows_horizontally(css("html"))
+    expect ["Print", "Order 1001", "Shipping", "Sign out"].all(control => tab.is_visible(control))
+    tab.resize(700, 1000)
+    tab.set_printing(true)
+    expect tab.texts(css("a, button")) == [] and tab.texts(css("li.new")).size == 9
   })
 }

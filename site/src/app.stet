@@ -8,6 +8,7 @@ import ./layout { Lobby, Shell }
 import ./account_screen
 import ./blades_screen
 import ./board_screen
+import ./certificate_screen
 import ./order_forms
 import ./order_screen
 import ./orders_screen

@@ -79,7 +79,9 @@ view QueueList(
   if @page_count > 1 {
     <Pagination page={@current} page_count={@page_count} on.change={@page = value}/>
   }
-  if @confirming is some(list) { <ConfirmListDialog list={list} on.close={@confirming = none}/> }
+  if @confirming is some(list) {
+    <ConfirmListDialog list={list} on.close={@confirming = none}/>
+  }
 }
 
 fn proposals_for(number: Int, queue: [QueuedSet]) -> List<SeenSet> {

@@ -2,9 +2,11 @@
 import locale
 import widgets/dialog
 import ../../share/weights { kg }
+import ../../share/wording { naming_sets, shipment_number }
 import ../../src/ordering
 import ../../src/orders { OrderDetail }
 import ../../src/sets { ShownSet }
+import ../../src/shipments { Certificate }
 import ./layout { Shell }
 import ./order_forms { CorrectPairDialog }
 import ./rotor { Rotor }
@@ -13,6 +15,7 @@ import ./set_parts { ShortfallText, StageBadge }
 view OrderScreen(number: Int) at "/orders/{number}" in Shell {
   live order = await Server.orders.one(number)
   live ahead = await Server.orders.sets_ahead(number)
+  live shipped = await Server.shipments.of_order(number)
   live summary = @order.summary
   live waiting = @order.sets.filter(set => set.stage is :waiting).map(set => set.position)
 
@@ -41,6 +44,7 @@ view OrderScreen(number: Int) at "/orders/{number}" in Shell {
   <ol class="sets">
     for set in @order.sets { <OrderedSet set={set}/> }
   </ol>
+  if not @shipped.is_empty() { <Shipments number={number} certificates={@shipped}/> }
   <History order={@order}/>
 }
 
@@ -107,6 +111,26 @@ view Expected(set: ShownSet) {
     <small class="muted">"The yard will match"</small>" "
     <strong>"three blades within {kg(set.allowed)} of each other"</strong>
   }
+}
+
+view Shipments(number: Int, certificates: List<Certificate>) {
+  <section>
+    <h2>"Shipments"</h2>
+    <ol class="list shipments">
+      for shown in certificates {
+        <li>
+          <p>
+            <a href="/orders/{number}/shipments/{shown.sequence}">
+              "Certificate {shipment_number(number, shown.sequence)}"
+            </a>
+            " for {naming_sets(shown.sets.map(set => set.position))}"
+            if not shown.consignment.is_blank() { " · consignment {shown.consignment}" }
+          </p>
+          <small class="muted">{locale.date_time(shown.shipped_at)}</small>
+        </li>
+      }
+    </ol>
+  </section>
 }
 
 view History(order: OrderDetail) {

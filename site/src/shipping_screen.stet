@@ -1,9 +1,9 @@
 // The sets that are reserved, for staff to ship or release.
 import calls
+import router
 import widgets/dialog
-import widgets/toasts
 import ../../share/rotors { completes }
-import ../../share/wording { naming_sets, shipment_number }
+import ../../share/wording { shipment_number }
 import ../../src/board { Customer, ReservedSet }
 import ../../src/people
 import ../../src/reservations { Consignment }
@@ -18,6 +18,19 @@ view ShippingScreen() at "/shipping" in Shell {
   live disabled_ids = await Server.people.disabled_ids()
   var shipping: SetList? = none
 
+  action offer_certificate(number: Int, sequence: Int) {
+    queue if running
+
+    if await dialog.confirm(
+      "Shipped as {shipment_number(number, sequence)}",
+      "Its weight certificate is ready to print, and is also on the order's screen.",
+      accept: "Open the certificate",
+      decline: "Not now",
+    ) {
+      router.push("/orders/{number}/shipments/{sequence}")
+    }
+  }
+
   <title>"Shipping"</title>
   <hgroup><h1>"Shipping"</h1><p>"These sets are reserved, and ready to leave the yard."</p></hgroup>
   if @reserved.is_empty() {
@@ -26,7 +39,16 @@ view ShippingScreen() at "/shipping" in Shell {
   for order in by_order(@reserved) key order[0].set.number {
     <ReservedOrder order={order} disabled_ids={@disabled_ids} on.ship={@shipping = value}/>
   }
-  if @shipping is some(list) { <ShipDialog list={list} on.close={@shipping = none}/> }
+  if @shipping is some(list) {
+    <ShipDialog
+      list={list}
+      on.shipped={
+        @shipping = none
+        offer_certificate(list.number, value)
+      }
+      on.close={@shipping = none}
+    />
+  }
 }
 
 fn by_order(reserved: [ReservedSet]) -> List<List<ReservedSet>> {
@@ -71,7 +93,13 @@ view ReservedOrder(order: List<ReservedSet>, disabled_ids: List<Text>, on.ship: 
   </section>
 }
 
-view ReservedCard(set: ShownSet, model: Str, customer: Customer, disabled_ids: List<Text>, on.ship) {
+view ReservedCard(
+  set: ShownSet,
+  model: Str,
+  customer: Customer,
+  disabled_ids: List<Text>,
+  on.ship,
+) {
   live decision = calls.deciding_on(as_seen(set))
   live name = "set {set.position} of order {set.number}"
   live may_ship = is_within_spread(set)
@@ -97,9 +125,7 @@ view ReservedCard(set: ShownSet, model: Str, customer: Customer, disabled_ids: L
         "Release"
       </button>
       if @may_ship {
-        <button class="primary" aria-label="Ship {@name}" on.click={on.ship()}>
-          "Ship"
-        </button>
+        <button class="primary" aria-label="Ship {@name}" on.click={on.ship()}>"Ship"</button>
       }
     </header>
     if not @may_ship {
@@ -110,18 +136,18 @@ view ReservedCard(set: ShownSet, model: Str, customer: Customer, disabled_ids: L
   </li>
 }
 
-view ShipDialog(list: SetList, on.close) {
+// `on.shipped` is given the shipment's place in the order.
+view ShipDialog(list: SetList, on.shipped: Int, on.close) {
   var unticked = List<Int>()
   live ticked = list.without(@unticked)
 
   fn ship(consignment: Consignment) {
-    name = naming_sets(@ticked.map(set => set.position))
     sequence = await Server.reservations.ship(@ticked, consignment)
-    toasts.show("Shipped {name} as {shipment_number(list.number, sequence)}.", kind: :success)
-    on.close()
+    await on.shipped(sequence)
   }
 
   <dialog.Dialog class="set-list" aria-label="Shipment" on.close={on.close()}>
+    // allow(unchecked-edit): the consignment starts blank, and replaces nothing.
     <form on.submit={await ship(form)}>
       <h2>"Ship order {list.number} to {list.site}?"</h2>
       <p>"Check that each ticked set's blades went on the truck. This can't be undone."</p>
