@@ -1,54 +1,16 @@
 #!/usr/bin/env python3
 """Opens the board, enters a blade and confirms a set, with up to 1,000 blades and 500 waiting sets.
-Then it enters blades behind a line of 8,050 sets.
+Then it confirms and ships 50 sets together, and enters blades behind a line of 8,050 sets.
 
 It prints how long each took, fails if that's too long, and checks the board. Weights here are in
 tenths of a kilogram.
 """
-import itertools, json, os, random, re, subprocess, time, urllib.request, uuid
+import itertools, random
+from yard_server import joined, serve
 
-URL, PASSWORD = os.environ["URL"], "a-long-password-for-the-yard"
 NOMINAL, ALLOWED = 100_000, 200
 DELIVERY = {"site": "Black Hill", "note": ""}
-MAX_SECONDS = 8  # The server gives up on a change at 10.
 PROMPT_SECONDS = 1.5
-
-
-class Client:
-    def __init__(self):
-        self.opener = urllib.request.build_opener(
-            urllib.request.ProxyHandler({}), urllib.request.HTTPCookieProcessor())
-
-    def call(self, export, **arguments):
-        headers = {"Content-Type": "application/json", "Idempotency-Key": str(uuid.uuid4())}
-        request = urllib.request.Request(
-            f"{URL}/_calls/{export}", json.dumps(arguments).encode(), {**headers, "Origin": URL})
-        return json.load(self.opener.open(request, timeout=20))
-
-    def timed(self, export, limit=MAX_SECONDS, **arguments):
-        start = time.monotonic()
-        result = self.call(export, **arguments)
-        seconds = time.monotonic() - start
-        print(f"  {export}: {seconds * 1000:.0f} ms")
-        assert seconds < limit, f"{export} took too long"
-        return result
-
-
-def logged(pattern):
-    for _ in range(300):
-        with open("server.log") as log:
-            if found := re.search(pattern, log.read(), re.MULTILINE):
-                return found
-        time.sleep(0.1)
-    raise TimeoutError(f"the server never logged {pattern}")
-
-
-def joined(name):
-    buyer, account = Client(), {"name": name, "email": f"{name}@example.com", "password": PASSWORD}
-    buyer.call("account/join", **account, code=None)
-    code = logged(rf'to "{name}@example.com".*\n(?:.*\n)*?.*mail: +(\w+-\w+-\w+)$')[1]
-    buyer.call("account/join", **account, code=code)
-    return buyer
 
 
 def ordinary_yard():
@@ -173,6 +135,28 @@ def time_drawn_yards(staff, buyers):
             staff.timed("board/for_model", id=model)
 
 
+def time_whole_order(staff):
+    print("WHOLE")
+    model = fill(staff, None, "WHOLE", [0] * 1_000, [])
+    farms = itertools.cycle([joined(f"whole{i}") for i in range(3)])
+    oldest, *_ = [
+        next(farms).call("ordering/order_sets", model_id=model, count=50, delivery=DELIVERY)
+        for _ in range(10)]
+    board = staff.timed("board/for_model", id=model)
+    seen = [{"number": oldest, "position": it["position"], "blades": it["outlook"]["proposed"]}
+            for it in proposed(board) if it["number"] == oldest]
+    staff.timed("reservations/confirm_together", 1, seen=seen)
+    after = staff.call("board/for_model", id=model)
+    assert [(it["number"], it["position"]) for it in proposed(after)] == [
+        (it["number"], it["position"]) for it in proposed(board)[50:]]
+
+    assert staff.timed("reservations/ship", 1, seen=seen, consignment="TRK-7") == 1
+    certificate = staff.timed("shipments/certificate", 1, number=oldest, sequence=1)
+    assert [it["position"] for it in certificate["sets"]] == list(range(1, 51))
+    assert [it["blades"] for it in certificate["sets"]] == [it["blades"] for it in seen]
+    assert (certificate["blade_count"], certificate["total_weight"]) == (150, 1_500_000)
+
+
 def time_long_line(staff):
     print("LONG")
     strangers = itertools.cycle([joined(f"stranger{i}") for i in range(40)])
@@ -192,22 +176,12 @@ def time_long_line(staff):
         0 if it["id"] == stranger else it["sets_waiting"] for it in people]
 
 
-def play():
-    logged("^ready ")
-    staff = Client()
-    staff.call("account/sign_in", email="admin@example.com", password=PASSWORD)
+def play(staff):
     buyers = itertools.cycle([staff] + [joined(f"buyer{i}") for i in range(23)])
     time_drawn_yards(staff, buyers)
     check_boards(staff, buyers)
+    time_whole_order(staff)
     time_long_line(staff)
 
 
-settings = {"ADMIN_EMAIL": "admin@example.com", "ADMIN_PASSWORD": PASSWORD, "SMTP": "log"}
-with open("server.log", "w") as log:
-    server = subprocess.Popen(
-        [os.environ["PROGRAM"]], env={**os.environ, **settings}, stdout=log, stderr=log)
-try:
-    play()
-finally:
-    server.terminate()
-    server.wait()
+serve(play)
