@@ -79,11 +79,7 @@ pub fn own_order_numbers(db: State, user: User) -> List<Int> {
 }
 
 // Someone else's shipment gets the same answer as one that doesn't exist.
-pub fn shipment(db: State, user: User, key: ShipmentKey) -> Shipment {
-  find_shipment(db, user, key) else fail calls.not_found("There's no such shipment.")
-}
-
-fn find_shipment(db: State, user: User, key: ShipmentKey) -> Shipment? {
+pub fn find_shipment(db: State, user: User, key: ShipmentKey) -> Shipment? {
   _ = try find_order(db, user, key.0)
   open(user, try db.shipments.get(key))
 }
@@ -112,6 +108,13 @@ pub fn set_for_staff(db: State, user: User, key: SetKey, stage: Stage) -> BladeS
 
 // The model of the sets that staff have chosen to confirm or ship together.
 pub fn model_of_chosen(db: State, user: User, chosen: [SeenSet]) -> Text {
+  claim if succeeds {
+    is_staff(user)
+      and not chosen.is_empty()
+      and chosen.all_distinct(set => set.key())
+      and every set in chosen { set.number == chosen[0].number }
+  }
+
   check_staff(user)
   first = chosen.first() else fail calls.invalid("Tick at least one set.")
   is_once_each = chosen.all(set => chosen.count(other => other.position == set.position) == 1)

@@ -215,3 +215,61 @@ pub proof fn confirming_costs_no_other_set(
     every place in 0..count { after[place].is_empty() == others[place].is_empty() }
   }
 }
+
+// The same goes for any sets that are confirmed together. `rest` has the places of all the others.
+pub proof fn confirming_together_costs_no_other_set(
+  rest: [Int],
+  before: [List<Weighed>],
+  after: [List<Weighed>],
+  stock: [Weighed],
+  left: [Weighed],
+  queue: [Pair?],
+  allowed: Kg,
+) {
+  require is_fair(before, stock, queue, allowed) and has_distinct_serials(stock)
+  require before.size == queue.size and every set in rest { 0 <= set < queue.size }
+  require every j in 0..rest.size {
+    every i in 0..j { rest[i] < rest[j] }
+  }
+
+  require every set, own in before { rest.has(set) or not own.is_empty() }
+  require every blade: Weighed {
+    left.has(blade)
+      == (stock.has(blade) and every set, own in before { rest.has(set) or not own.has(blade) })
+  }
+
+  require is_fair(after, left, rest.map(set => queue[set]), allowed)
+  claim after.size == rest.size
+  claim every place, set in rest { after[place].is_empty() == before[set].is_empty() }
+
+  spec (others, line) = (rest.map(set => before[set]), rest.map(set => queue[set]))
+  prove is_possible(before, stock, queue, allowed) and is_possible(after, left, line, allowed)
+  prove every blade in left {
+    stock.has(blade) and every set, own in before { rest.has(set) or not has_serial(own, blade) }
+  }
+
+  // The other sets could keep what they had. And what they get now, they could have had before.
+  spec kept = Rival { board: others }
+  spec earlier = Rival {
+    board: range_list(0, before.size)
+      .map(set => if rest.find(set) is some(place) { after[place] } else { before[set] }),
+  }
+
+  prove every place, set in rest { earlier.board[set] == after[place] }
+  prove is_possible(kept.board, left, line, allowed)
+  prove is_possible(earlier.board, stock, queue, allowed)
+  prove every place in 0..after.size {
+    if every older in 0..place { after[older].is_empty() == others[older].is_empty() } {
+      after[place].is_empty() == others[place].is_empty()
+    }
+  } by {
+    prove others[place].is_empty() or serves(kept.board, place, after)
+    prove others[place].is_empty() or can_fill(place, after, left, line, allowed)
+    prove after[place].is_empty() or serves(earlier.board, rest[place], before)
+    prove after[place].is_empty() or can_fill(rest[place], before, stock, queue, allowed)
+  }
+
+  prove every count in 0..=after.size {
+    every place in 0..count { after[place].is_empty() == others[place].is_empty() }
+  }
+}

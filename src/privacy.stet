@@ -13,7 +13,8 @@ import ./overview
 import ./reservations
 import ./roles { Role }
 import ./sets { SeenSet }
-import ./state { Consignment, SetKey, State }
+import ./shipments
+import ./state { Consignment, SetKey, ShipmentKey, State }
 
 // The user is a buyer, and has the same orders in both yards. Everyone else's may differ in any
 // way, or be in just one of them, and so may the blades.
@@ -26,8 +27,13 @@ spec fn differ_only_for_others(user: User, one: State, another: State) -> Bool {
         identical(one.orders.row(number), another.orders.row(number))
       }
     })
-    and every key: SetKey {
+    and (every key: SetKey {
       if is_theirs(user, one, key.0) { identical(one.sets.row(key), another.sets.row(key)) }
+    })
+    and every key: ShipmentKey {
+      if is_theirs(user, one, key.0) {
+        identical(one.shipments.row(key), another.shipments.row(key))
+      }
     }
 }
 
@@ -35,9 +41,9 @@ spec fn is_theirs(user: User, db: State, number: Int) -> Bool {
   db.orders.row(number)?.owner == user.id
 }
 
-type Outcome<T, E> = replied(T) | refused(E)
+pub type Outcome<T, E> = replied(T) | refused(E)
 
-fn outcome<T, E>(call: fn() -> T fails E) -> Outcome<T, E> {
+pub fn outcome<T, E>(call: fn() -> T fails E) -> Outcome<T, E> {
   :replied(call() catch refusal { return :refused(refusal) })
 }
 
@@ -76,6 +82,49 @@ pub fn the_list_is_the_same(user: User, one: State, another: State, query: Query
       numbers,
       number => access.find_whole_order(one, user, number),
       number => access.find_whole_order(another, user, number),
+    )
+  }
+
+  proof_only(identical(first, second))
+}
+
+// So another's shipment gets the same answer as one that doesn't exist.
+pub fn a_certificate_is_the_same(
+  user: User,
+  one: State,
+  another: State,
+  number: Int,
+  sequence: Int,
+) -> ProofOnly<Bool> fails nothing {
+  claim if differ_only_for_others(user, one, another) { result }
+
+  first = outcome(() => shipments.certificate(user, one, number, sequence))
+  second = outcome(() => shipments.certificate(user, another, number, sequence))
+  proof if differ_only_for_others(user, one, another) and is_theirs(user, one, number) {
+    has_same_sets(user, one, another, number)
+  }
+
+  proof_only(identical(first, second))
+}
+
+pub fn an_orders_shipments_are_the_same(
+  user: User,
+  one: State,
+  another: State,
+  number: Int,
+) -> ProofOnly<Bool> fails nothing {
+  claim if differ_only_for_others(user, one, another) { result }
+
+  first = outcome(() => shipments.of_order(user, one, number))
+  second = outcome(() => shipments.of_order(user, another, number))
+  proof if differ_only_for_others(user, one, another) and is_theirs(user, one, number) {
+    has_same_sets(user, one, another, number)
+    spec keys = shipments.keys_of(one, number)
+    same_members_sorted(keys, shipments.keys_of(another, number), (a, b) => a < b)
+    map_same(
+      keys,
+      key => shipments.find_certificate(one, user, key),
+      key => shipments.find_certificate(another, user, key),
     )
   }
 

@@ -59,6 +59,18 @@ pub fn proposal_for(db: State, key: SetKey, set: BladeSet) -> List<Weighed>? {
 // Those of the sets that the board doesn't propose as they were seen. It's worked out just once,
 // since reserving one set can change the blades that are proposed for the next.
 pub fn no_longer_proposed(db: State, model_id: Str, seen: [SeenSet]) -> List<SeenSet> {
+  claim if result.is_empty() { are_fair_shares(db, model_id, seen) }
+  claim if result.is_empty() {
+    every one in seen {
+      db.sets.row(one.key()) is some(set)
+        and set.stage is :waiting
+        and set.model_id == model_id
+        and set.pair == one.pair
+        and db.models.row(model_id) is some(model)
+        and completes(set.pair, one.blades, model.spread)
+    }
+  }
+
   waiting = Queue(db, model_id)
   proposals = matching.propose(waiting.stock, waiting.pairs, waiting.allowed)
   seen.filter(set => not waiting.proposes(proposals, set))
@@ -102,6 +114,25 @@ pub spec fn is_fair_share(db: State, model_id: Str, key: SetKey, blades: [Weighe
         and is_fair(board, waiting.stock, waiting.pairs, waiting.allowed)
         and any place, own in board { waiting.keys.get(place) == key and own == blades }
     }
+  }
+}
+
+// The same for several sets, which all have their blades on one board.
+pub spec fn are_fair_shares(db: State, model_id: Str, seen: [SeenSet]) -> Bool {
+  any waiting: Queue {
+    any board: List<List<Weighed>> { waiting.shares_fairly(board, db, model_id, seen) }
+  }
+}
+
+pub spec fn Queue.shares_fairly(
+  self,
+  board: [List<Weighed>],
+  db: State,
+  model_id: Str,
+  seen: [SeenSet],
+) -> Bool {
+  @is_current(db, model_id) and is_fair(board, @stock, @pairs, @allowed) and every one in seen {
+    any place, own in board { @keys.get(place) == one.key() and own == one.blades }
   }
 }
 

@@ -8,9 +8,9 @@ import ./access
 import ./history
 import ./queue
 import ./rules
-import ./sets { SeenSet }
+import ./sets { SeenSet, differ_only_in }
 import ./shipments
-import ./state { Blade, BladeSet, BladeStatus, BladeTable, State }
+import ./state { Blade, BladeSet, BladeStatus, BladeTable, SetKey, SetTable, Stage, State }
 
 pub type Consignment = state.Consignment
 
@@ -48,6 +48,13 @@ export mutation confirm(user: User, edit db: State, now: Now, seen: Seen<SeenSet
 
 // Reserves several of an order's sets with the blades that were listed for them, or else none.
 export mutation confirm_together(user: User, edit db: State, now: Now, seen: List<SeenSet>) {
+  // Each of them has what staff were looking at, and no other set changes.
+  claim if succeeds {
+    every one in seen { is_as_seen(db.sets.row(one.key()), one, :reserved) }
+  }
+
+  claim if succeeds { differ_only_in(seen, (old db).sets, db.sets) }
+
   model_id = access.model_of_chosen(db, user, seen)
   changed = queue.no_longer_proposed(db, model_id, seen)
   if not changed.is_empty() {
@@ -56,13 +63,28 @@ export mutation confirm_together(user: User, edit db: State, now: Now, seen: Lis
     )
   }
 
-  for one in seen {
-    set = db.sets.get(one.key()) else panic("it's in the line")
-    move_blades(edit db.blades, one.blades, model_id, :in_stock, :allotted(one.key()))
-    db.sets.put(one.key(), BladeSet { ..set, stage: :reserved, blades: one.blades })
-  }
-
+  spec before = db
+  reserve_all(edit db.sets, edit db.blades, model_id, seen)
   history.record(edit db, user, now, seen[0].number, :reserved_together(positions_of(seen)))
+  proof rules.fair_shares_jump_no_queue(before, db, model_id, seen)
+}
+
+fn reserve_all(edit table: SetTable, edit blades: BladeTable, model_id: Str, seen: [SeenSet]) {
+  proved require seen.all_distinct(one => one.key())
+  claim differ_only_in(seen, old table, table)
+  claim every one in seen { is_reserved_for(one, old table, table) }
+  claim are_allotted_to(seen, model_id, old blades, blades)
+
+  spec (earlier, stock) = (table, blades)
+  for done, one in seen {
+    invariant differ_only_in(seen[..done], earlier, table)
+    invariant every other in seen[..done] { is_reserved_for(other, earlier, table) }
+    invariant are_allotted_to(seen[..done], model_id, stock, blades)
+
+    set = table.get(one.key()) else panic("it's in the line")
+    move_blades(edit blades, one.blades, model_id, :in_stock, :allotted(one.key()))
+    table.put(one.key(), BladeSet { ..set, stage: :reserved, blades: one.blades })
+  }
 }
 
 fn positions_of(seen: [SeenSet]) -> List<Int> { seen.map(set => set.position).sorted() }
@@ -87,12 +109,45 @@ export mutation ship(
   seen: List<SeenSet>,
   consignment: Consignment,
 ) -> Int {
+  // Each of them leaves in this shipment with what staff were looking at, and no other set changes.
+  claim if succeeds {
+    every one in seen {
+      db.sets.row(one.key()) is some(saved)
+        and is_as_seen(saved, one, :shipped)
+        and one.number == seen[0].number
+        and saved.shipment == result
+        and saved.shipped_within == db.models.row(saved.model_id)?.spread
+    }
+  }
+
+  claim if succeeds { differ_only_in(seen, (old db).sets, db.sets) }
+
+  // So its certificate has those sets and no others.
+  claim if succeeds and rules.shipments_have_no_gaps(old db) {
+    every key: SetKey {
+      rules.is_shipped_in(db, key, (seen[0].number, result)) == seen.any(one => one.key() == key)
+    }
+  }
+
   model_id = access.model_of_chosen(db, user, seen)
   (number, model) = (seen[0].number, db.model(model_id))
   check_ready(db, model_id, model.spread, seen)
 
   sequence = shipments.add(edit db, user, now, number, model, consignment)
-  for one in seen {
+  spec earlier = db.sets
+  for done, one in seen {
+    invariant differ_only_in(seen[..done], earlier, db.sets)
+    invariant every other in seen[..done] {
+      earlier.row(other.key()) is some(was)
+        and db.sets.row(other.key()) is some(set)
+        and identical(set, BladeSet {
+          ..was,
+          stage: :shipped,
+          shipped_within: model.spread,
+          shipment: sequence,
+        })
+    }
+
     set = db.sets.get(one.key()) else panic("it's reserved")
     db.sets.put(one.key(), BladeSet {
       ..set,
@@ -109,11 +164,17 @@ export mutation ship(
     number,
     :shipment_made(sequence, positions_of(seen), consignment),
   )
+  prove db.sets.row(seen[0].key())?.shipment == sequence
+  prove db.sets_of(number).any(((_, set)) => set.shipment == sequence)
   sequence
 }
 
 // Refuses a shipment if any of its sets can't leave, and names them all.
 fn check_ready(db: State, model_id: Str, allowed: Spread, seen: [SeenSet]) {
+  claim succeeds == every one in seen {
+    is_reserved_as_seen(db, model_id, one) and completes(one.pair, one.blades, allowed)
+  }
+
   changed = seen.filter(one => not is_reserved_as_seen(db, model_id, one))
   too_wide =
     seen.filter(one => not changed.has(one) and not completes(one.pair, one.blades, allowed))
@@ -175,4 +236,35 @@ fn is_as_listed(saved: Blade?, listed: Weighed, model_id: Str, status: BladeStat
     and blade.model_id == model_id
     and blade.weight == listed.weight
     and blade.status == status
+}
+
+// ## What the claims mean
+
+spec fn is_as_seen(row: BladeSet?, seen: SeenSet, stage: Stage) -> Bool {
+  row is some(set) and set.stage == stage and set.pair == seen.pair and set.blades == seen.blades
+}
+
+spec fn is_reserved_for(seen: SeenSet, before: SetTable, after: SetTable) -> Bool {
+  before.row(seen.key()) is some(was)
+    and after.row(seen.key()) is some(set)
+    and identical(set, BladeSet { ..was, stage: :reserved, blades: seen.blades })
+}
+
+// These sets' blades have gone from stock to them, and no other blade has changed.
+spec fn are_allotted_to(
+  seen: [SeenSet],
+  model_id: Str,
+  before: BladeTable,
+  after: BladeTable,
+) -> Bool {
+  (every one in seen {
+    every listed in one.blades {
+      is_as_listed(before.row(listed.serial), listed, model_id, :in_stock)
+        and is_as_listed(after.row(listed.serial), listed, model_id, :allotted(one.key()))
+    }
+  })
+    and every serial: Text {
+      identical(after.row(serial), before.row(serial))
+        or any one in seen { one.blades.any(listed => listed.serial == serial) }
+    }
 }

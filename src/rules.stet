@@ -2,7 +2,8 @@
 import ../share/rotors { Weighed, completes }
 import ./fairness { is_fair }
 import ./queue { Queue }
-import ./state { BladeSet, Model, SetKey, SetTable, State, first_order_number }
+import ./sets { SeenSet, differ_only_in }
+import ./state { BladeSet, Model, SetKey, SetTable, ShipmentKey, State, first_order_number }
 
 pub fn yard_is_untouched(before: State, after: State) -> Bool {
   after.models.all_changes(before.models, (_, _, _) => false)
@@ -110,10 +111,43 @@ pub fn shipments_follow_on(before: State, after: State) -> Bool {
   after.shipments.all_changes(before.shipments, (key, _, new_shipment) => {
     shipment = new_shipment else return true
     (number, sequence) = key
-    (sequence == 1 or (sequence > 1 and before.shipments.has((number, sequence - 1))))
+    (sequence == 1 or before.shipments.has((number, sequence - 1)))
       and after.orders.get(number)?.owner == shipment.owner
       and after.sets_of(number).any(((_, set)) => set.shipment == sequence)
   })
+}
+
+pub spec fn is_shipped_in(db: State, key: SetKey, shipment: ShipmentKey) -> Bool {
+  key.0 == shipment.0 and db.sets.row(key)?.shipment == shipment.1
+}
+
+// Nothing changes that an existing certificate is made from, or that says who may open it.
+pub spec fn certified_rows_are_kept(before: State, after: State) -> Bool {
+  every shipment: ShipmentKey {
+    if before.shipments.row(shipment) is not none and before.orders.row(shipment.0) is some(order) {
+      identical(after.shipments.row(shipment), before.shipments.row(shipment))
+        and after.orders.row(shipment.0)?.owner == order.owner
+        and every key: SetKey {
+          if is_shipped_in(before, key, shipment) or is_shipped_in(after, key, shipment) {
+            identical(after.sets.row(key), before.sets.row(key))
+          }
+        }
+    }
+  }
+}
+
+// Each order's shipments count up from 1, and any that a set names is there.
+pub spec fn shipments_have_no_gaps(db: State) -> Bool {
+  (every key: ShipmentKey {
+    db.shipments.row(key) is none
+      or key.1 == 1
+      or (key.1 > 1 and db.shipments.row((key.0, key.1 - 1)) is not none)
+  })
+    and every key: SetKey {
+      if db.sets.row(key) is some(set) and set.shipment is some(sequence) {
+        db.shipments.row((key.0, sequence)) is not none
+      }
+    }
 }
 
 // A set's key is its place in line, and no set is removed, so only a new one could push in.
@@ -201,6 +235,40 @@ pub proof fn a_fair_share_jumps_no_queue(
   }
 }
 
+pub proof fn fair_shares_jump_no_queue(
+  before: State,
+  after: State,
+  model_id: Str,
+  seen: [SeenSet],
+) {
+  require queue.are_fair_shares(before, model_id, seen)
+  require every one in seen {
+    before.sets.row(one.key())?.model_id == model_id
+      and after.sets.row(one.key())?.blades == one.blades
+  }
+
+  require differ_only_in(seen, before.sets, after.sets)
+  claim nobody_jumps_the_queue(before, after)
+
+  prove every waiting: Queue {
+    every board: List<List<Weighed>> {
+      if waiting.shares_fairly(board, before, model_id, seen) {
+        follows_a_fair_board(before, after, model_id)
+      }
+    }
+  } by {
+    prove waiting.keys.all_distinct(it => it)
+    prove every other in waiting.keys {
+      before.sets.row(other) is some(set) and set.stage is :waiting and set.blades.is_empty()
+    }
+
+    prove every place, other in waiting.keys {
+      after.sets.row(other) is some(set)
+        and (set.blades.is_empty() or board.get(place) == set.blades)
+    }
+  }
+}
+
 // A blade can name only one set as its own. So while each set's blades name it, no two sets share
 // one. This covers a change to a set, and the next covers a change to a blade.
 pub fn sets_own_their_blades(before: State, after: State) -> Bool {
@@ -250,7 +318,9 @@ pub spec fn is_in_order(db: State) -> Bool {
   }
 }
 
-pub proof fn a_new_yard_is_in_order() { claim is_in_order(State {}) and is_numbered(State {}) }
+pub proof fn a_new_yard_is_in_order() {
+  claim is_in_order(State {}) and is_numbered(State {}) and shipments_have_no_gaps(State {})
+}
 
 // The harm that all this is to prevent.
 pub proof fn no_blade_is_in_two_sets(db: State, one: SetKey, another: SetKey) {

@@ -3,7 +3,7 @@ import ../share/rotors { Pair, Weighed }
 import ../share/weights { Spread }
 import ./models
 import ./shortfalls { Shortfall }
-import ./state { BladeSet, SetKey, Stage, State }
+import ./state { BladeSet, SetKey, SetTable, Stage, State }
 
 pub data ShownSet {
   number: Int,
@@ -37,3 +37,9 @@ pub fn SeenSet.new(key: SetKey, pair: Pair?, blades: [Weighed]) -> SeenSet {
 }
 
 pub fn SeenSet.key(self) -> SetKey { (@number, @position) }
+
+pub spec fn differ_only_in(chosen: [SeenSet], before: SetTable, after: SetTable) -> Bool {
+  every key: SetKey {
+    identical(after.row(key), before.row(key)) or any one in chosen { one.key() == key }
+  }
+}

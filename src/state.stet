@@ -14,7 +14,7 @@ import ./rules {
   yard_is_untouched, is_numbered, new_sets_join_the_back, nobody_jumps_the_queue,
   orders_keep_their_buyers, sets_move_a_stage_at_a_time, sets_stay_as_ordered,
   pairs_stay_near_their_baselines, sets_leave_in_new_shipments, shipments_are_untouched,
-  shipments_follow_on,
+  shipments_follow_on, shipments_have_no_gaps, certified_rows_are_kept,
 }
 
 // A form shows the message that follows each `where`.
@@ -259,6 +259,10 @@ pub State is saved_state.Stored {
       shipments_follow_on(before, after),
     )
     proved require kept_sequence
+    if not tx.skips_proof {
+      proved require if shipments_have_no_gaps(before) { shipments_have_no_gaps(after) }
+      proved require certified_rows_are_kept(before, after)
+    }
 
     is_at_the_back = new_sets_join_the_back(before, after)
     tx.guard_rule("a new set joins the back of the line", is_at_the_back)
