@@ -397,7 +397,7 @@ test "staff confirm all but one of an order's proposals together" with scenarios
     tab.click("Set 3")
     tab.click("Set 1")
     tab.click("Reserve the ticked sets")
-    expect tab.is_visible("Reserved sets 1, 3 of order 1001.") and tab.count(css("dialog")) == 0
+    expect tab.is_visible("Reserved 2 sets of order 1001.") and tab.count(css("dialog")) == 0
     expect sets_in(yard) == ["reserved B0 B1 B2", "waiting", "reserved B100 B103 B106", "waiting"]
     expect history_of(yard) == ["Admin reserved blades for sets 1, 3"]
 

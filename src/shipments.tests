@@ -165,6 +165,7 @@ test "a consignment number that wasn't used isn't carried over to another order"
     if each(false, true) { tab.reload() } else { tab.click("Cancel") }
     tab.click("Ship set 1 of order 1002")
     expect tab.value("Consignment number (optional)") == ""
+    expect tab.is_focused("Consignment number (optional)")
   })
 }
 

@@ -4,7 +4,6 @@ import extra/data_table/pagination { Pagination }
 import widgets/dialog
 import widgets/toasts
 import ../../share/weights { kg }
-import ../../share/wording { naming_sets }
 import ../../src/board { QueuedSet }
 import ../../src/people
 import ../../src/reservations
@@ -107,9 +106,9 @@ view ConfirmListDialog(list: SetList, on.close) {
   live ticked = list.without(@unticked)
 
   fn confirm() {
-    name = naming_sets(@ticked.map(set => set.position))
+    count = @ticked.size.with_noun("set", "sets")
     await Server.reservations.confirm_together(@ticked)
-    toasts.show("Reserved {name} of order {list.number}.", kind: :success)
+    toasts.show("Reserved {count} of order {list.number}.", kind: :success)
     on.close()
   }
 

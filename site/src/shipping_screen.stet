@@ -152,7 +152,7 @@ view ShipDialog(list: SetList, on.shipped: Int, on.close) {
       <h2>"Ship order {list.number} to {list.site}?"</h2>
       <p>"Check that each ticked set's blades went on the truck. This can't be undone."</p>
       <TickedSets list={list} unticked={edit @unticked}/>
-      <Field label="Consignment number (optional)" name="consignment" autocomplete="off"/>
+      <Field label="Consignment number (optional)" name="consignment" autocomplete="off" autofocus/>
       <ListButtons
         accept="Mark as shipped"
         ticked={@ticked.size}
