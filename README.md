@@ -1,6 +1,6 @@
 # Matched Blade Sets
 
-A web app for a turbine blade factory. Wind farm buyers order sets of three, or one replacement to match a pair in service. Yard staff enter finished blades, and the app proposes blades for the oldest orders first, and shows what a new blade would have to weigh to complete a waiting set. Staff then confirm and ship the sets. NOTES.md has the rules.
+A web app for a turbine blade factory. Wind farm buyers order sets of three, or one replacement to match a pair in service. Yard staff enter finished blades, and the app proposes blades for the oldest orders first, and shows what a new blade would have to weigh to complete a waiting set. Staff then confirm and ship the sets, singly or an order at a time, and each shipment has a weight certificate. NOTES.md has the rules.
 
 No proposal could be made closer from the spare blades, and no two would both be closer for exchanging a blade. That isn't always the best of all possible boards: a trade among three sets, or one that costs one set a little and gains another a lot, isn't looked for.
 
@@ -26,12 +26,20 @@ These are proved for every mutation:
 - A set starts by waiting, is only shipped with the blades that were reserved for it, and can't be canceled while it's reserved.
 - Only staff change models, blades and reservations, and a buyer changes only their own orders.
 - A shipped or canceled set never changes, and nor does a blade while a set has it.
+- A set that's shipped joins exactly one shipment, which is new and belongs to its order's buyer. No shipment is empty, or ever changes, gains a set or loses one.
+- Starting from a yard with no shipments, each order's are numbered from 1 with no gaps.
 
-Confirming is also proved to reserve just the blades that the page sent as the ones it showed, and only for the pair that it showed.
+Confirming and shipping, of one set or several, are also proved to succeed only if every set that the page sent goes through with the blades and the pair that it sent. Confirming together and shipping change no other set. A shipment has just the sets that were sent, and records the spread that was allowed then.
 
 Clearing an account is proved to succeed only for staff, and only while the account is disabled. It then cancels every waiting set of that account's orders, and changes no other set. That a refusal saves nothing is the store's promise.
 
 Entering a blade or a list is proved never to run the matching on a line of more than 1,000 sets. How long it takes is only measured.
+
+### The certificate
+- It lists just its shipment's sets, in order, with their saved blades, pairs and allowed spreads. Its count and total weight are those of the new blades alone.
+- Whoever could open a certificate gets the same one from the server after any mutation, so long as they keep their role.
+
+That its heading was copied rightly at shipping is only tested, and so is each set's spread, which the page works out.
 
 ### The board
 These are proved of the board's query, for a yard of any size:
@@ -44,20 +52,20 @@ These are proved of the board's query, for a yard of any size:
 - Of the weights that can be entered, the ranges for the oldest waiting full set have exactly those at which one new blade would let it be filled along with those older sets. If it's said to need two, one wouldn't do and any two in the range would. If it's said to need three, two wouldn't do.
 - A replacement's range has exactly those that match its pair, and a new blade of any of them would let it be filled.
 
-It's proved to follow that making those blades gets that set or an older one a proposal, and that confirming one set changes for no other whether it has a proposal. The trading for closer matches is proved to keep the same sets filled, and to make none looser.
+It's proved to follow that making those blades gets that set or an older one a proposal, and that confirming one set, or several together, changes for no other whether it has a proposal. The trading for closer matches is proved to keep the same sets filled, and to make none looser.
 
 Proposing, working out the ranges, and finding which sets a new blade has completed are proved to end, and never to panic. That leaves out reading and saving the rows, and running out of memory or time.
 
 ### A buyer's privacy
 src/privacy.stet makes a buyer's call in two yards that differ only in the blades and in other people's orders:
-- They get the same reply or refusal when they list the orders or the models, open an order, correct a pair, or try to cancel an order that isn't theirs.
+- They get the same reply or refusal when they list the orders or the models, open an order, its shipments or a certificate, correct a pair, or try to cancel an order that isn't theirs.
 - Placing an order and asking for its place in line are refused alike. Their replies are just the next order number, and how many older sets of that model are waiting. That much is told on purpose.
-- The board, the overview, the shipping list, confirming, releasing, shipping and clearing an account refuse a buyer, and alike in any two yards.
+- The board, the overview, the shipping list, confirming singly or together, releasing, shipping and clearing an account refuse a buyer, and alike in any two yards.
 
-That covers only the exports that are listed there, and not how long a reply takes. Whatever is added, only one function can read an order's wind farm, note and history, and it's proved to open them only for the buyer or for staff.
+That covers only the exports that are listed there, and not how long a reply takes. Whatever is added, only one function can read an order's wind farm, note and history, or a certificate's heading, and it's proved to open them only for the buyer or for staff.
 
 ## What's checked on every call
-- Each rule about the saved data is also checked before a change is saved, apart from the one on jumping the queue, which would double the time to confirm.
+- Each rule about the saved data is also checked before a change is saved, apart from the one on jumping the queue, which would double the time to confirm. Of the numbering, what's checked is that a new shipment is the first or follows another.
 - Only staff set someone else's name.
 - A saved set has all of its blades or none, and none twice.
 - Confirming and releasing check that each blade is as expected, and would save nothing if one weren't.
@@ -65,25 +73,27 @@ That covers only the exports that are listed there, and not how long a reply tak
 ## What's only tested
 - That a valid request is accepted, and that blades, models and orders are saved as they were entered.
 - Which model the two forms for entering blades send, and that they send nothing without one.
+- That a list to confirm or ship sends the ticked sets as it showed them, which sets a refusal names, and the lines in an order's history.
+- That data from before shipments still opens and reads the same. test/old_yard.py starts the built server on some.
 - A buyer's limit of ten corrections.
 - The counts on People, the "Account disabled" marks, the histories of a cleared account's orders, and that clearing is refused if the count in the question has changed.
 - That the same stock and queue always give the same board, so that a proposal that's shown can be confirmed.
 - The range on an order's own screen, though it comes from the same function as the board's.
 - Which orders staff are told that a new blade has completed, and the figures in the overview, the register and the lists of orders.
 - That canceling their own sets, and the exports for accounts, tell a buyer nothing of another's order, and that the exports which take `Staff` refuse them. src/access.tests finds every export by itself, and tries it as a stranger.
-- The screens, and what happens with races, stale screens, lost replies, crashes and restarts. The chart's test needs Chromium.
+- The screens, and what happens with races, stale screens, lost replies, crashes and restarts. The tests of the chart, the printed certificate and the notices on a phone need Chromium. A printout's colors and page breaks have no test, and were looked at in a PDF of 50 sets.
 
-In case a claim says the wrong thing, tests also compare the matching with trying every possibility on yards of up to 9 blades, and with a different search on yards of up to 60. test/large_yard.py checks the built server's proposals for closeness with 1,000 blades and 500 waiting sets, and times it on drawn yards of that size. It also times entering blades, opening People and clearing an account behind a line of 8,050 sets.
+In case a claim says the wrong thing, tests also compare the matching with trying every possibility on yards of up to 9 blades, and with a different search on yards of up to 60. test/large_yard.py checks the built server's proposals for closeness with 1,000 blades and 500 waiting sets, and times it on drawn yards of that size. It also times confirming and shipping 50 sets together, which took about 10 ms and 3 ms, and entering blades, opening People and clearing an account behind a line of 8,050 sets.
 
 Speed is only measured. With 1,000 blades and 500 waiting sets of one model, a board usually takes under 0.1 s, and the slowest of 1,200 drawn yards took 1.2 s. At three times that size the slowest took 7 s.
 
 ## Long lines
-A model's line has no limit, and **a very long line still slows the board and the overview.** With 1,200 blades and 8,050 waiting sets, each took about 10 s. Confirming a set of that model took as long. Other changes, such as a new blade, wait for it, and the server refuses it if it runs past 10 s. By themselves, entering blades, opening People and clearing an account each took under 0.1 s, even with 50,000 sets waiting. So if strangers swamp a line, go to /people, disable their accounts, and cancel their waiting sets.
+A model's line has no limit, and **a very long line still slows the board and the overview.** With 1,200 blades and 8,050 waiting sets, each took about 10 s. Confirming a set of that model took as long, and confirming together runs the same matching once. Other changes, such as a new blade, wait for it, and the server refuses it if it runs past 10 s. By themselves, entering blades, opening People and clearing an account each took under 0.1 s, even with 50,000 sets waiting. So if strangers swamp a line, go to /people, disable their accounts, and cancel their waiting sets.
 
 **Canceled orders have no limit.** An account can order and cancel as often as it likes, and each order is kept.
 
 ## Stet's parts
-The page uses the starter's look, data_table and its pagination, dialog, toasts, tabs, menus, tooltips and icons. It leaves out combobox, since a few models fit a plain select; uploads, since a list of blades is pasted; and shortcuts, since the form at the scale already works from the keyboard. Sets are cards and not table rows, since each draws a rotor and their order is fixed.
+The page uses the starter's look, data_table and its pagination, dialog, toasts, tabs, menus, tooltips and icons. It leaves out combobox, since a few models fit a plain select; uploads, since a list of blades is pasted; and shortcuts, since the form at the scale already works from the keyboard. Sets are cards and not table rows, since each draws a rotor and their order is fixed. The lists to tick and the certificate draw the same rotors. They also have to show every set at once, where data_table draws a page or the rows in view.
 
 ## Putting it online
 Stet's pages are experimental, and `stet doc KNOWN.pages` lists their known bugs.
