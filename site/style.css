@@ -23,7 +23,7 @@ td dialog { text-align: start; white-space: normal }
 /* A certificate is printed on white, with nothing of the app around it. */
 @media print {
   :root:has(.certified), body:has(.certified) { color-scheme: light; background: #fff }
-  :root:has(.certified) :is(.shell > header, .toasts, #notices) { display: none }
+  .shell > header:has(~ main .certified), .toasts, #notices { display: none }
 }
 
 .lobby { padding-block: 12vh 2rem }
