@@ -11,8 +11,10 @@ pub fn is_staff(user: User) -> Bool { user.role >= Role.staff.rank() }
 
 // For an export that needs a `User` to open orders with, and so doesn't take `Staff`.
 pub fn check_staff(user: User) {
-  if not is_staff(user) { fail calls.forbidden("That's only for the yard's staff.") }
+  if not is_staff(user) { fail only_for_staff() }
 }
+
+pub fn only_for_staff() -> calls.CallError { calls.forbidden("That's only for the yard's staff.") }
 
 // Everyone who is signed in may see the models.
 pub fn model(db: State, id: Str) -> Model {

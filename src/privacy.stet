@@ -252,6 +252,10 @@ pub type StaffCall =
   | clear_account(Seen<SeenAccount>)
 
 fn make(call: StaffCall, user: User, edit db: State, edit tx: Tx, now: Now) {
+  claim if user.role < Role.staff.rank() {
+    fails calls.CallError(refusal) and identical(refusal, access.only_for_staff())
+  }
+
   match call {
     :board(model_id) => _ = board.for_model(user, db, model_id)
     :to_ship => _ = board.to_ship(user, db)
