@@ -1,7 +1,7 @@
 # Notes
 
 ## Open questions
-There are none.
+- **Should sets that are added to an order wait behind orders that were placed in the meantime?** For now they do. The ticket says that they're proposed like the order's other sets, and the brief puts the oldest orders first, but neither lifts rule 13. If they took their order's place, a buyer could keep one old set open and add 49 ahead of everyone since. The cost is that an order's added sets may be ready later than its others.
 
 ## Rules that always hold
 A *set* is the blades for one rotor: three new ones, or one replacement for a pair in service.
@@ -10,7 +10,7 @@ A *set* is the blades for one rotor: three new ones, or one replacement for a pa
 2. No set is reserved or shipped unless it's within the spread that's allowed at that moment.
 3. A set is reserved all at once or not at all, and only with blades of the model that was ordered.
 4. No blade is ever reserved for two buyers, or for two sets.
-5. The oldest orders come first. A set goes without a proposal only if it can't be filled along with the older sets that have one.
+5. The oldest orders come first, and a set that was added to one is as old as its adding. A set goes without a proposal only if it can't be filled along with the older sets that have one.
 6. A new blade in the range that's shown for a waiting set can be entered, and completes that set or an older one.
 7. A reserved or shipped blade can't be reweighed, put on hold or removed. A shipped or canceled set never changes.
 8. A buyer never sees or changes another buyer's order. They can tell only how many older sets of their model are waiting, and from the order numbers how many orders there have been.
@@ -18,7 +18,7 @@ A *set* is the blades for one rotor: three new ones, or one replacement for a pa
 10. No two proposals would both be closer for exchanging one blade for one.
 11. Getting a closer match never changes which sets have a proposal, and never puts a blade in two of them.
 12. Nobody jumps the queue. A set is only reserved with the blades that are proposed for it, and that costs no other set its proposal.
-13. A new set joins the back of the line. It keeps its place, its model, its buyer and whether it's a full set or a replacement.
+13. A new set joins the back of the line, even if it's added to an older order. It keeps its place, its model, its buyer and whether it's a full set or a replacement.
 14. A set starts by waiting, and is only shipped with the blades that were reserved for it.
 15. Without staff, a buyer can never move a weight further than the spread from the one that was ordered, or that staff last set.
 16. Clearing an account cancels all of its waiting sets or none, and changes no other set.
@@ -27,12 +27,14 @@ A *set* is the blades for one rotor: three new ones, or one replacement for a pa
 19. Every set that's shipped is on exactly one certificate, which lists just the blades that left, and never changes. Sets that were shipped before there were certificates have none.
 20. An order's shipments are numbered from 1, with no gaps.
 21. Only staff and the order's buyer can open a certificate. Another buyer gets the same answer as for a shipment that doesn't exist.
+22. All of the sets that were asked for are added to an order, or none is. Adding changes none of its earlier sets, shipments or certificates.
+23. No order has more than 50 sets, counting shipped and canceled ones.
 
 | Who | May see | May do |
 |-|-|-|
 | A visitor | The sign-in screen | Join as a buyer |
-| A buyer | The models, and their own orders with their place in line, the blades reserved for them and their certificates | Order, and cancel their own sets that are still waiting or correct their pairs within limits |
-| Yard staff | Every model, blade, proposal, order and certificate | Add and edit models, set the spread, enter blades, confirm, release, ship and cancel sets, correct pairs, invite or disable buyers, and clear a disabled account |
+| A buyer | The models, and their own orders with their place in line, the blades reserved for them and their certificates | Order, add sets to their own orders, and cancel their own sets that are still waiting or correct their pairs within limits |
+| Yard staff | Every model, blade, proposal, order and certificate | Add and edit models, set the spread, enter blades, add, confirm, release, ship and cancel sets, correct pairs, invite or disable buyers, and clear a disabled account |
 | An admin | The same as staff | The same as staff, and give out roles |
 
 ## Other rules
@@ -48,6 +50,10 @@ A *set* is the blades for one rotor: three new ones, or one replacement for a pa
 - A blade on hold isn't proposed. To correct a serial number or a model, remove the blade and enter it again.
 - Anyone who confirms an email address may order. Colleagues at one wind farm don't share their orders.
 - An order is for 1 to 50 full sets of one model, or for one replacement. An account can have 200 sets waiting. Staff can order too, in their own name.
+- Its buyer or staff can add one or more sets to an order for full sets, while it has fewer than 50 and one of them is waiting or reserved. They're of its model, and are numbered on from its last set, even a canceled one. One line of its history says who added which.
+- The 200 waiting sets are counted for the order's buyer, whoever adds, and staff can add for a disabled account too. A request past either limit is told how many could still be added under both.
+- If an order has gained sets since the form for adding was opened, nothing is added, and that form goes on refusing until it's closed and opened again. Other changes to the order don't make it stale.
+- If other orders' sets are waiting between an order's own, its screen gives a place in line for each group of them. The staff's cards say when an added set was added, and the board offers to confirm an order together once on a page, above its first card there.
 - A full set that's two blades short is shown a range around a blade that isn't proposed for an older set, so that range can move when the proposals do.
 - A replacement is refused if its pair is already further apart than the spread. Its weights can be corrected while it waits, and it keeps its place in line.
 - A buyer's correction may move each weight by at most the model's current spread, comparing lighter with lighter and heavier with heavier. That's measured from the pair as it was ordered, or as staff last corrected it. An order from before this rule is measured from its weights as they stood then.
