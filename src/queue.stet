@@ -33,13 +33,15 @@ fn waiting_sets(db: State, model_id: Str) -> List<(SetKey, BladeSet)> {
   claim is_line_for(result.map(((key, _)) => key), db, model_id)
   claim every (key, set) in result { identical(db.sets.row(key), some(set)) }
 
-  db.sets.all_with_key(it => it.waiting, model_id).to_list()
+  var waiting = db.sets.all_with_key(it => it.waiting, model_id).to_list()
+  waiting.sort_by(((key, set)) => set.place(key))
+  waiting
 }
 
 pub fn line_for(db: State, model_id: Str) -> List<SetKey> {
   claim is_line_for(result, db, model_id)
 
-  db.sets.all_with_key(it => it.waiting, model_id).keys()
+  waiting_sets(db, model_id).map(((key, _)) => key)
 }
 
 // `set` is the waiting set that's saved under `key`.
@@ -174,12 +176,19 @@ pub spec fn is_line_for(keys: [SetKey], db: State, model_id: Str) -> Bool {
   opaque
 
   (every j in 0..keys.size {
-    every i in 0..j { keys[i] < keys[j] }
+    every i in 0..j { is_older(db, keys[i], keys[j]) }
   })
     and every key: SetKey {
       keys.has(key)
         == (db.sets.row(key) is some(set) and set.model_id == model_id and set.stage is :waiting)
     }
+}
+
+// No two sets are given the same place, but a proof starts from any rows, so the keys break a tie.
+pub spec fn is_older(db: State, one: SetKey, another: SetKey) -> Bool {
+  db.sets.row(one) is some(first)
+    and db.sets.row(another) is some(second)
+    and (first.place(one), one) < (second.place(another), another)
 }
 
 pub proof fn stock_can_be_reordered(

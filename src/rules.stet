@@ -59,6 +59,7 @@ pub fn sets_stay_as_ordered(before: State, after: State) -> Bool {
   after.sets.all_changes(before.sets, (_, old_set, new_set) => {
     (some(was), some(set)) = (old_set, new_set) else return true
     set.model_id == was.model_id
+      and set.added_place == was.added_place
       and (set.pair is none) == (was.pair is none)
       and (set.pair == was.pair or (was.stage is :waiting and set.stage is :waiting))
   })
@@ -150,25 +151,21 @@ pub spec fn shipments_have_no_gaps(db: State) -> Bool {
     }
 }
 
-// A set's key is its place in line, and no set is removed, so only a new one could push in.
+// A set keeps its place, and no set is removed, so only a new one could push in.
 pub fn new_sets_join_the_back(before: State, after: State) -> Bool {
-  last = last_key(before.sets) else return true
-  after.sets.all_changes(before.sets, (key, old_set, _) => old_set is not none or key > last)
+  last = before.last_place() else return true
+  after.sets.all_changes(before.sets, (key, old_set, new_set) => {
+    (none, some(set)) = (old_set, new_set) else return true
+    set.place(key) > last
+  })
 }
 
-fn last_key(sets: SetTable) -> SetKey? {
-  claim if result is some(last) { sets.row(last) is not none }
-  claim every key: SetKey {
-    sets.row(key) is none or (result is some(last) and key <= last)
-  }
-
-  sets.all().reversed().limit(1).keys().first()
-}
-
-// The next order's number is higher than that of any set.
+// The next order's number is higher than that of any set, or in any set's place.
 pub spec fn is_numbered(db: State) -> Bool {
   every key: SetKey {
-    db.sets.row(key) is none or key.0 < first_order_number + db.orders.size()
+    if db.sets.row(key) is some(set) {
+      max(key.0, set.place(key).0) < first_order_number + db.orders.size()
+    }
   }
 }
 

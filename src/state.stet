@@ -93,8 +93,13 @@ pub OrderIndexes is store.Indexes<Int, Private<Order>> {
 
 pub const first_order_number = 1001
 
-// An order's number, and a set's position in it from 1. So keys sort from the oldest set.
+// An order's number, and a set's position in it from 1.
 pub type SetKey = (Int, Int)
+
+// Places sort from the oldest set. A set that came with its order has its key for a place. One that
+// was added later follows the last place there was, and so is ahead of any order that's yet to
+// come.
+pub type Place = (Int, Int)
 
 pub type Stage = waiting | reserved | shipped | canceled
 
@@ -110,6 +115,7 @@ pub data BladeSet {
   shipped_within: Spread? = none,  // what was allowed then, since a model's spread can change
   corrected_from: Pair? = none,    // the baseline, once the buyer has moved the pair from it
   shipment: Int? = none,           // its shipment's place in the order, unless it left before those
+  added_place: Place? = none,      // its place in line, if it was added to its order later
 }
   where blades.size == (if stage.has_blades() { blades_needed(pair) } else { 0 })
     and are_distinct(blades)
@@ -119,13 +125,20 @@ pub data BladeSet {
 // from this.
 pub fn BladeSet.baseline(self) -> Pair? { @corrected_from else @pair }
 
-// `waiting` is by model.
-pub data SetIndexes { waiting: store.Index<Text>, reserved: store.Index<SetKey> }
+pub fn BladeSet.place(self, key: SetKey) -> Place { @added_place else key }
+
+// `waiting` is by model. `place` has every set, since a reserved one may come back to the line.
+pub data SetIndexes {
+  waiting: store.Index<Text>,
+  reserved: store.Index<SetKey>,
+  place: store.Index<Place>,
+}
 
 pub SetIndexes is store.Indexes<SetKey, BladeSet> {
   fn add_keys(edit self, key: SetKey, set: BladeSet) {
     if set.stage is :waiting { @waiting.add(set.model_id) }
     if set.stage is :reserved { @reserved.add(key) }
+    @place.add(set.place(key))
   }
 }
 
@@ -174,6 +187,20 @@ pub fn State.sets_of(self, number: Int) -> List<(SetKey, BladeSet)> {
   }
 
   @sets.all().under(number).to_list()
+}
+
+// The place of the newest set, of any model and at any stage.
+pub fn State.last_place(self) -> Place? {
+  claim if result is some(last) {
+    any key: SetKey { @sets.row(key) is some(set) and set.place(key) == last }
+  }
+
+  claim every key: SetKey {
+    if @sets.row(key) is some(set) { result is some(last) and set.place(key) <= last }
+  }
+
+  (key, set) = try @sets.all_by(it => it.place).reversed().limit(1).to_list().first()
+  set.place(key)
 }
 
 pub const database = saved_state.Database<State>.new()

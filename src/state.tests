@@ -206,6 +206,20 @@ test "a new set can't be slipped in ahead of another, even as part of an older o
   expect broken_by("sam", db => db.sets.put(ahead, waiting)).contains("back of the line")
 }
 
+test "a set that's added to an older order needs a place behind every other" {
+  added = BladeSet { ..waiting, added_place: (3, 2) }
+  expect broken_by(each("ann", "sam"), db => db.sets.put((1, 4), added)) == ""
+  ahead = BladeSet { ..waiting, added_place: each((1, 4), (2, 9), (3, 1)) }
+  expect broken_by("sam", db => db.sets.put(each((1, 4), (4, 1)), ahead))
+    .contains("back of the line")
+}
+
+test "a set keeps its place" {
+  moved = BladeSet { ..waiting, pair: in_service, added_place: each((0, 1), (3, 2)) }
+  expect broken_by(each("ann", "sam"), db => db.sets.put((3, 1), moved))
+    .contains("what was ordered")
+}
+
 test "a shipment is never edited or removed" {
   edited = each(shipment_to("bo"), shipment_to("ann", model: "Tern 58B"))
   expect broken_by("sam", db => db.shipments.put((1, 1), edited)).contains("shipment never changes")
