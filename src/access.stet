@@ -64,20 +64,20 @@ pub fn find_whole_order(db: State, user: User, number: Int) -> WholeOrder? {
 
 // The orders that the user may open, from the oldest.
 pub fn whole_orders(db: State, user: User) -> List<WholeOrder> {
-  numbers = if is_staff(user) { db.orders.all().keys() } else { own_order_numbers(db, user) }
+  numbers = if is_staff(user) { db.orders.all().keys() } else { order_numbers_of(db, user.id) }
   numbers.map(number => find_whole_order(db, user, number)).filter_map(found => found)
 }
 
-pub fn own_order_numbers(db: State, user: User) -> List<Int> {
+pub fn order_numbers_of(db: State, buyer_id: Str) -> List<Int> {
   claim every j in 0..result.size {
     every i in 0..j { result[i] < result[j] }
   }
 
   claim every number: Int {
-    result.has(number) == (db.orders.row(number)?.owner == user.id)
+    result.has(number) == (db.orders.row(number)?.owner == buyer_id)
   }
 
-  db.orders.all_with_key(it => it.buyer, user.id).keys()
+  db.orders.all_with_key(it => it.buyer, buyer_id).keys()
 }
 
 // Someone else's shipment gets the same answer as one that doesn't exist.

@@ -76,6 +76,7 @@ test "a buyer can't tell where another's blades go, or what they weigh" with sce
     }
 
     own = buy_sets(bo, tern, 2)
+    for number in [1001, own] { _ = bo.post_call(Server.ordering.add_sets(number, 2, 1)) }
     for positions in [[1, 1], [2, 3], [1, 2], [2, 1]] {
       _ = bo.post_call(Server.ordering.cancel(own, positions))
     }
@@ -134,6 +135,7 @@ fn place_orders(buyer: TestClient, staff: TestClient, name: Str) {
   change = Edit.of(Pair { first: 10_000, second: 10_001 }, Pair { first: 10_000, second: 10_002 })
   _ = buyer.send(Server.ordering.correct_pair(single, change))
   buyer.send(Server.ordering.cancel(sets, [3, 4]))
+  buyer.send(Server.ordering.add_sets(sets, 4, 1))
 
   for i in 0..3 {
     _ = staff.send(Server.blades.add(model_id, "B{name.size}-{i}", 10_000))

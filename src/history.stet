@@ -31,6 +31,7 @@ fn words_for(number: Int, deed: Deed) -> Text {
     :released(position) => "released the blades of set {position}"
     :shipped(position, consignment) => "shipped set {position}{as_consignment(consignment)}"
     :shipment_made(sequence, positions, consignment) => "shipped {naming_sets(positions)} in shipment {shipment_number(number, sequence)}{as_consignment(consignment)}"
+    :added(positions) => "added {naming_sets(positions)}"
     :canceled(positions) => "canceled {naming_sets(positions)}"
   }
 }

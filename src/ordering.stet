@@ -1,4 +1,4 @@
-// Placing an order, and changing it while it waits.
+// Placing an order, adding to it, and changing it while it waits.
 import calls { Edit, Seen }
 import server/backend { Now, Tx, User }
 import server/private_rows { Private }
@@ -12,7 +12,10 @@ import ./state {
 }
 
 pub type SetCount = Int where 1 <= it <= 50, "Order from 1 to 50 sets."
+pub type AddedCount = Int where it >= 1, "Enter a whole number, 1 or more."
 pub data Delivery { site: SiteName, note: OrderNote = "" }
+
+const max_sets_in_order = 50
 
 // Anyone can join, so one account mustn't be able to swamp the queue.
 const max_waiting_sets = 200
@@ -58,6 +61,74 @@ export mutation order_replacement(
   number = open_order(edit db, user, now, 1, delivery)
   db.sets.insert((number, 1), BladeSet { model_id, pair })
   number
+}
+
+// Adds all of the sets or none. `last_seen` is the position of the order's last set when the form
+// was opened. They join the back of the line, or an old order could be used to jump it.
+export mutation add_sets(
+  user: User,
+  edit db: State,
+  now: Now,
+  number: Int,
+  last_seen: Int,
+  count: AddedCount,
+) {
+  whole = access.whole_order(db, user, number)
+  ((_, last), newest) = whole.sets.last() else panic("an order has a set")
+  if last != last_seen {
+    fail calls.invalid(
+      "This order has gained sets since you opened this form, so nothing was added. Close the form and check the order."
+    )
+  }
+
+  if obstacle_to_adding(whole.sets) is some(obstacle) { fail calls.invalid(obstacle) }
+  check_room(
+    count,
+    max_sets_in_order - last,
+    max_waiting_sets - sets_waiting(db, whole.owned.buyer_id),
+  )
+
+  back = db.last_place() else panic("this order has a set")
+  positions = List.filled_by(count, i => last + 1 + i)
+  for i, position in positions {
+    added_place = (back.0, back.1 + 1 + i)
+    db.sets.insert((number, position), BladeSet {
+      model_id: newest.model_id,
+      pair: none,
+      added_place,
+    })
+  }
+
+  history.record(edit db, user, now, number, :added(positions))
+}
+
+// Why nothing can be added to the order that has these sets, or none if something can.
+pub fn obstacle_to_adding(sets: [(SetKey, BladeSet)]) -> Text? {
+  if sets.any(((_, set)) => set.pair is not none) { return "Sets can't be added to a replacement." }
+  if sets.all(((_, set)) => set.stage is :shipped | :canceled) {
+    return "All of this order's sets are shipped or canceled, so no more can be added."
+  }
+
+  if sets.size >= max_sets_in_order {
+    return "An order can have {max_sets_in_order} sets in all, so no more can be added."
+  }
+
+  none
+}
+
+// The buyer's room can be below zero, since a released set waits again.
+fn check_room(count: AddedCount, orders_room: Int, buyers_room: Int) {
+  room = min(orders_room, buyers_room)
+  if count <= room { return }
+
+  limit: Text = if room == orders_room {
+    "An order can have {max_sets_in_order} sets in all"
+  } else {
+    "A buyer can have {max_waiting_sets} sets waiting at a time"
+  }
+
+  left: Text = if room > 0 { "only {room} more" } else { "no more" }
+  fail calls.invalid("{limit}, so {left} can be added.", field: "count")
 }
 
 // The order keeps its place in line.
@@ -179,7 +250,7 @@ fn open_order(edit db: State, user: User, now: Moment, count: SetCount, delivery
       and db.orders.size() == (old db).orders.size() + 1
   }
 
-  waiting = sets_waiting(db, user)
+  waiting = sets_waiting(db, user.id)
   if waiting > max_waiting_sets - count {
     fail calls.invalid(
       "You can have {max_waiting_sets} sets waiting at a time, and you already have {waiting}."
@@ -192,8 +263,8 @@ fn open_order(edit db: State, user: User, now: Moment, count: SetCount, delivery
   number
 }
 
-pub fn sets_waiting(db: State, user: User) -> Int {
-  access.own_order_numbers(db, user)
+pub fn sets_waiting(db: State, buyer_id: Str) -> Int {
+  access.order_numbers_of(db, buyer_id)
     .sum(number => db.sets_of(number).count(((_, set)) => set.stage is :waiting))
 }
 

@@ -9,8 +9,9 @@ import ./main { play }
 import ./models { add_model, set_spread }
 import ./orders
 import ./people { id_of, invited, marked, with_anns_orders }
-import ./reservations { proposal }
+import ./reservations { history_of, proposal, proposals, sets_in }
 import ./sets { SeenSet }
+import ./shipments
 import ./state { Deed, Event }
 
 pub fn buy_sets(
@@ -106,6 +107,196 @@ test "an order is placed once, even if it's sent again after the server is kille
     kill()
     start([])
     expect buy_sets(same_call, tern) == 1001 and buy_sets(ann, tern) == 1002
+  })
+}
+
+// ## Adding sets
+
+// Adds to an order as it stands now.
+pub fn add_to(who: TestClient, number: Int, count: AddedCount) {
+  who.send(Server.ordering.add_sets(number, who.send(Server.orders.one(number)).sets.size, count))
+}
+
+// The staff, Ann, and a model with the blades for three sets in stock.
+pub fn with_stock() -> (TestClient, TestClient, Text) {
+  (yard, ann) = (signed_in("admin"), joined("ann"))
+  tern = add_model(yard)
+  add_blades(yard, tern, [0, 1, 2, 50, 52, 54, 100, 103, 106])
+  (yard, ann, tern)
+}
+
+fn line_of(staff: TestClient, model_id: Str) -> List<SetKey> {
+  staff.send(Server.board.for_model(model_id)).queue.map(set => (set.number, set.position))
+}
+
+test "added sets are confirmed and shipped together with the order's first" with scenarios {
+  play(() => {
+    (yard, ann, tern) = with_stock()
+    add_to(ann, buy_sets(ann, tern), 2)
+    expect sets_in(ann) == ["waiting", "waiting", "waiting"]
+    expect history_of(ann) == ["ann added sets 2, 3"]
+
+    listed = proposals(yard, tern)
+    yard.send(Server.reservations.confirm_together(listed))
+    expect sets_in(ann) == ["reserved B0 B1 B2", "reserved B50 B52 B54", "reserved B100 B103 B106"]
+    expect yard.send(Server.reservations.ship(listed, "")) == 1
+    certificate = ann.send(Server.shipments.certificate(1001, 1))
+    expect certificate.blade_count == 9 and certificate.total_weight == 90_468
+  })
+}
+
+test "staff add a set to a buyer's order, and its earlier sets and certificate stay as they were"
+    with scenarios {
+  play(() => {
+    (yard, ann, tern) = with_stock()
+    ann.send(Server.ordering.cancel(buy_sets(ann, tern, 3), [3]))
+    [first, second] = proposals(yard, tern) else panic("there are two")
+    yard.send(Server.reservations.confirm_together([first, second]))
+    _ = yard.send(Server.reservations.ship([first], ""))
+    (was, certified) =
+      (ann.send(Server.orders.one(1001)), ann.send(Server.shipments.of_order(1001)))
+
+    add_to(invited("sam", :staff).0, 1001, 1)
+    order = ann.send(Server.orders.one(1001))
+    expect order.sets[..3] == was.sets and ann.send(Server.shipments.of_order(1001)) == certified
+    expect order.summary.buyer == "ann" and history_of(ann)[3..] == ["sam added set 4"]
+
+    [fourth] = proposals(yard, tern) else panic("there's one")
+    yard.send(Server.reservations.confirm(Seen.of(fourth)))
+    expect sets_in(ann)
+      == ["shipped B0 B1 B2", "reserved B50 B52 B54", "canceled", "reserved B100 B103 B106"]
+    expect yard.send(Server.reservations.ship([second, fourth], "")) == 2
+    certificate = ann.send(Server.shipments.certificate(1001, 2))
+    expect certificate.blade_count == 6 and certificate.total_weight == 60_465
+  })
+}
+
+test "added sets wait behind the orders that came before them, and ahead of later ones"
+    with scenarios {
+  play(() => {
+    ((yard, ann, tern), bo) = (with_stock(), joined("bo"))
+    _ = (buy_sets(ann, tern), buy_sets(bo, tern, 2))
+    add_to(each(ann, yard), 1001, 2)
+    add_to(bo, 1002, 1)
+    add_to(ann, 1001, 1)
+    kill()
+    start([])
+    _ = buy_sets(bo, tern)
+    expect line_of(yard, tern)
+      == [(1001, 1), (1002, 1), (1002, 2), (1001, 2), (1001, 3), (1002, 3), (1001, 4), (1003, 1)]
+    expect proposed_orders(yard, tern) == [1001, 1002, 1002]
+
+    forged = SeenSet { ..proposal(yard, tern, 1).value, number: 1001, position: 2 }
+    expect yard.send(Server.reservations.confirm(Seen.of(forged))) fails e
+      and e.message.contains("no longer available")
+    expect yard.send(Server.reservations.confirm_together([forged])) fails e
+      and e.message.contains("nothing was reserved")
+  })
+}
+
+test "a released set goes back to its place, on either side of an added one" with scenarios {
+  play(() => {
+    ((yard, ann, tern), bo) = (with_stock(), joined("bo"))
+    _ = (buy_sets(ann, tern), buy_sets(bo, tern))
+    bos = proposal(yard, tern, 1)
+    yard.send(Server.reservations.confirm(bos))
+    add_to(ann, 1001, 1)
+    added = proposal(yard, tern, 1)
+    yard.send(Server.reservations.confirm(added))
+    add_to(bo, 1002, 1)
+    for seen in [added, bos] { yard.send(Server.reservations.release(seen)) }
+    expect line_of(yard, tern) == [(1001, 1), (1002, 1), (1001, 2), (1002, 2)]
+  })
+}
+
+test "an order can have 50 sets, counting those that were canceled" with scenarios {
+  play(() => {
+    (_, ann, tern) = with_stock()
+    ann.send(Server.ordering.cancel(buy_sets(ann, tern, 48), [1, 2, 48]))
+    for count in ["0", "-1", "1.5"] {
+      body = `{"number": 1001, "last_seen": 48, "count": ` + count + "}"
+      expect ann.with_header("idempotency-key", "k{count}")
+          .post("/_calls/ordering/add_sets", body)
+          .status()
+        == 400
+    }
+
+    expect add_to(ann, 1001, each(3, 51, (1 << 53) - 1)) fails e
+      and e.message == "An order can have 50 sets in all, so only 2 more can be added."
+    add_to(ann, 1001, 2)
+    expect history_of(ann)[1..] == ["ann added sets 49, 50"]
+    expect add_to(ann, 1001, 1) fails e
+      and e.message == "An order can have 50 sets in all, so no more can be added."
+    expect ann.send(Server.orders.one(1001)).summary.progress == "47 waiting, 3 canceled"
+  })
+}
+
+test "the limit of 200 waiting sets is the buyer's, whoever adds" with scenarios {
+  play(() => {
+    (yard, ann, tern) = with_stock()
+    (auk, (sam, _)) = (add_model(yard, "Auk 52"), invited("sam", :staff))
+    _ = buy_sets(ann, tern)
+    for count in [50, 50, 50, 48] { _ = buy_sets(ann, auk, count) }
+    adder = each(ann, sam)
+    limit = "A buyer can have 200 sets waiting at a time"
+
+    // The last is past both limits, and the order alone would have room for two.
+    for (number, count) in [(1001, 2), (1005, 3)] {
+      expect add_to(adder, number, count) fails e
+        and e.message == "{limit}, so only 1 more can be added."
+    }
+
+    add_to(adder, 1001, 1)
+    expect line_of(yard, tern) == [(1001, 1), (1001, 2)]
+    people = yard.send(Server.people.list())
+    expect people.filter(it => it.sets_waiting > 0).map(it => "{it.name} {it.sets_waiting}")
+      == ["ann 200"]
+    expect add_to(adder, 1001, 1) fails e and e.message == "{limit}, so no more can be added."
+
+    // A release takes her to 201.
+    seen = proposal(yard, tern)
+    yard.send(Server.reservations.confirm(seen))
+    add_to(adder, 1001, 1)
+    yard.send(Server.reservations.release(seen))
+    expect add_to(adder, 1001, 1) fails e and e.message == "{limit}, so no more can be added."
+  })
+}
+
+test "another buyer can't tell an order that they try to add to from one that doesn't exist"
+    with scenarios {
+  play(() => {
+    ((_, ann, tern), bo) = (with_stock(), joined("bo"))
+    _ = buy_sets(ann, tern, 2)
+    expect bo.send(Server.ordering.add_sets(each(1001, 1999), each(1, 2), each(1, 49))) fails e
+      and e.kind is :not_found
+      and e.message == "There's no such order."
+    expect anonymous().send(Server.ordering.add_sets(1001, 2, 1)) fails e and e.kind is :signed_out
+    expect sets_in(ann).size == 2 and history_of(ann).is_empty()
+  })
+}
+
+test "if the buyer and the staff add at the same time, just one succeeds" with scenarios {
+  play(() => {
+    (yard, ann, tern) = with_stock()
+    (adding, adders) = (Server.ordering.add_sets(buy_sets(ann, tern, 2), 2, 2), [copy ann, yard])
+    simulate(only: [], () => {
+      replies = tasks.map_index(2, i => adders[i].post_call(adding))
+      expect replies.count(reply => reply.status() == 200) == 1
+      expect sets_in(ann).size == 4 and history_of(ann).size == 1
+    })
+  })
+}
+
+test "a crash or a failing disk adds all of the sets or none" with scenarios {
+  set_time_limit(2m)
+  play(() => {
+    (_, ann, tern) = with_stock()
+    adding = Server.ordering.add_sets(buy_sets(ann, tern, 2), 2, 3)
+    same_call = ann.with_header("idempotency-key", "k1")
+    _ = simulate(() => same_call.post_call(adding))
+    expect (sets_in(ann).size, history_of(ann).size) is (2, 0) | (5, 1)
+    same_call.send(adding)
+    expect sets_in(ann).size == 5 and history_of(ann) == ["ann added sets 3, 4, 5"]
   })
 }
 

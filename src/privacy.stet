@@ -68,7 +68,7 @@ pub fn the_list_is_the_same(user: User, one: State, another: State, query: Query
   second = outcome(() => orders.list(user, another, query))
   proof if differ_only_for_others(user, one, another) {
     has_same_orders(user, one, another)
-    spec numbers = access.own_order_numbers(one, user)
+    spec numbers = access.order_numbers_of(one, user.id)
     prove every number in numbers {
       identical(
         access.find_whole_order(one, user, number),
@@ -276,10 +276,10 @@ spec fn is_same_but_for_number<E>(first: Outcome<Int, E>, second: Outcome<Int, E
 
 proof fn has_as_many_waiting(user: User, one: State, another: State) {
   require differ_only_for_others(user, one, another)
-  claim ordering.sets_waiting(one, user) == ordering.sets_waiting(another, user)
+  claim ordering.sets_waiting(one, user.id) == ordering.sets_waiting(another, user.id)
 
   has_same_orders(user, one, another)
-  prove every number in access.own_order_numbers(one, user) {
+  prove every number in access.order_numbers_of(one, user.id) {
     identical(one.sets_of(number), another.sets_of(number))
   } by {
     has_same_sets(user, one, another, number)
@@ -304,11 +304,11 @@ proof fn has_same_sets(user: User, one: State, another: State, number: Int) {
 
 proof fn has_same_orders(user: User, one: State, another: State) {
   require differ_only_for_others(user, one, another)
-  claim identical(access.own_order_numbers(one, user), access.own_order_numbers(another, user))
+  claim identical(access.order_numbers_of(one, user.id), access.order_numbers_of(another, user.id))
 
   same_members_sorted(
-    access.own_order_numbers(one, user),
-    access.own_order_numbers(another, user),
+    access.order_numbers_of(one, user.id),
+    access.order_numbers_of(another, user.id),
     (a, b) => a < b,
   )
 }

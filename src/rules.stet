@@ -53,6 +53,11 @@ pub fn orders_keep_their_buyers(before: State, after: State) -> Bool {
   })
 }
 
+// No two of an order's sets have the same position, so this limits how many there are.
+pub fn orders_have_at_most_50_sets(before: State, after: State) -> Bool {
+  after.sets.all_changes(before.sets, (key, old_set, _) => old_set is not none or 1 <= key.1 <= 50)
+}
+
 // Otherwise a place in line for one thing could be spent on another. A pair's weights can be
 // corrected, but only while the set waits.
 pub fn sets_stay_as_ordered(before: State, after: State) -> Bool {

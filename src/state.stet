@@ -14,7 +14,7 @@ import ./rules {
   yard_is_untouched, is_numbered, new_sets_join_the_back, nobody_jumps_the_queue,
   orders_keep_their_buyers, sets_move_a_stage_at_a_time, sets_stay_as_ordered,
   pairs_stay_near_their_baselines, sets_leave_in_new_shipments, shipments_are_untouched,
-  shipments_follow_on, shipments_have_no_gaps, certified_rows_are_kept,
+  shipments_follow_on, shipments_have_no_gaps, certified_rows_are_kept, orders_have_at_most_50_sets,
 }
 
 // A form shows the message that follows each `where`.
@@ -79,6 +79,7 @@ pub type Deed =
   | released(position: Int)
   | shipped(position: Int, consignment: Consignment)
   | shipment_made(sequence: Int, positions: List<Int>, consignment: Consignment)
+  | added(positions: List<Int>)
 
 pub data Event { at: Moment, user_id: Text, deed: Deed }
 
@@ -321,5 +322,11 @@ pub State is saved_state.Stored {
     kept_releases =
       checks.keeps_rule("a released set keeps no blade", released_blades_are_freed(before, after))
     proved require kept_releases
+
+    kept_sizes = checks.keeps_rule(
+      "no order has more than 50 sets",
+      orders_have_at_most_50_sets(before, after),
+    )
+    proved require kept_sizes
   }
 }

@@ -214,6 +214,12 @@ test "a set that's added to an older order needs a place behind every other" {
     .contains("back of the line")
 }
 
+test "no order has more than 50 sets" {
+  expect broken_by("sam", db => db.sets.put((3, 50), waiting)) == ""
+  added = BladeSet { ..waiting, added_place: (3, 2) }
+  expect broken_by("sam", db => db.sets.put((1, each(0, 51)), added)).contains("more than 50")
+}
+
 test "a set keeps its place" {
   moved = BladeSet { ..waiting, pair: in_service, added_place: each((0, 1), (3, 2)) }
   expect broken_by(each("ann", "sam"), db => db.sets.put((3, 1), moved))
