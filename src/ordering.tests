@@ -1,5 +1,5 @@
 import tasks
-import test_tabs { css }
+import test_tabs { BrowserTab, css }
 import server/scenarios { TestClient, anonymous, kill, start, wait }
 import ../share/weights { Weight }
 import ./account { joined, signed_in }
@@ -12,7 +12,7 @@ import ./people { id_of, invited, marked, with_anns_orders }
 import ./reservations { history_of, proposal, proposals, sets_in }
 import ./sets { SeenSet }
 import ./shipments
-import ./state { Deed, Event }
+import ./state { Deed, Event, Stage }
 
 pub fn buy_sets(
   buyer: TestClient,
@@ -583,5 +583,125 @@ test "a buyer orders a replacement, and later corrects a weight" with scenarios,
     tab.type("Second remaining blade (kg)", "10001")
     tab.click("Save")
     expect tab.is_visible("ann corrected the weights to 10,012.5 kg and 10,001 kg")
+  })
+}
+
+fn add_by_form(tab: BrowserTab, count: Str) {
+  tab.type("How many more sets", count)
+  tab.click("Add to the order")
+}
+
+test "a buyer or the staff add sets on the order's screen" with scenarios, test_tabs {
+  play(() => {
+    (yard, ann, tern) = with_stock()
+    (adder, name) = each((ann, "ann"), (yard, "Admin"))
+    tab = adder.open_tab("/orders/{buy_sets(ann, tern)}")
+    tab.click("Add sets")
+    expect tab.is_visible("They're numbered from 2, and join the back of the line.")
+    add_by_form(tab, "2")
+    expect tab.is_visible("Added 2 sets to order 1001.") and tab.count(css("dialog")) == 0
+    expect tab.is_visible("Tern 58 · 3 full sets · for ann")
+    expect tab.texts(css(".set h2")) == ["Set 1", "Set 2", "Set 3"]
+    expect tab.texts(css(".stage")) == ["waiting", "waiting", "waiting"]
+    expect tab.texts(css(".history p")) == ["ann placed the order", "{name} added sets 2, 3"]
+
+    tab.click("Cancel set 3")
+    tab.click("Yes, cancel")
+    tab.click("Orders")
+    expect tab.is_visible("3 full sets") and tab.is_visible("2 waiting, 1 canceled")
+  })
+}
+
+test "the form takes a whole number that fits, and isn't offered at 50 sets"
+    with scenarios, test_tabs {
+  play(() => {
+    (_, ann, tern) = with_stock()
+    ann.send(Server.ordering.cancel(buy_sets(ann, tern, 48), [1, 2, 3]))
+    tab = ann.open_tab("/orders/1001")
+    tab.click("Add sets")
+    for count in ["0", "-1", "1.5"] {
+      add_by_form(tab, count)
+      expect tab.has_text(css("dialog"), "whole number") and sets_in(ann).size == 48
+    }
+
+    add_by_form(tab, "3")
+    expect tab.is_visible("An order can have 50 sets in all, so only 2 more can be added.")
+    add_by_form(tab, "2")
+    expect tab.is_visible("ann added sets 49, 50") and not tab.is_visible("Add sets")
+  })
+}
+
+test "nothing is added to a replacement or a finished order, though a reserved one can grow"
+    with scenarios, test_tabs {
+  play(() => {
+    (yard, ann, tern) = with_stock()
+    (is_replacement, stage) = each(
+      (true, Stage.waiting),
+      (false, Stage.shipped),
+      (false, Stage.canceled),
+      (false, Stage.reserved),
+    )
+    _ = if is_replacement {
+      buy_replacement(ann, tern, 10_000, 10_001)
+    } else {
+      buy_sets(ann, tern)
+    }
+
+    seen = proposal(yard, tern)
+    if stage is :canceled { ann.send(Server.ordering.cancel(1001, [1])) }
+    if stage.has_blades() { yard.send(Server.reservations.confirm(seen)) }
+    if stage is :shipped { _ = yard.send(Server.reservations.ship([seen.value], "")) }
+
+    adder = each(ann, yard)
+    expect adder.open_tab("/orders/1001").is_visible("Add sets") == (stage is :reserved)
+    if stage is :reserved {
+      add_to(adder, 1001, 1)
+      expect sets_in(ann) == ["reserved B0 B1 B2", "waiting"]
+    } else {
+      reason = if is_replacement { "to a replacement" } else { "shipped or canceled" }
+      expect add_to(adder, 1001, 1) fails e and e.message.contains(reason)
+      expect sets_in(ann).size == 1
+    }
+  })
+}
+
+test "a form adds nothing once the order has gained sets" with scenarios, test_tabs {
+  play(() => {
+    (_, ann, tern) = with_stock()
+    size = each(2, 48)  // The larger is full by the time that Sam answers.
+    address: Text = "/orders/{buy_sets(ann, tern, size)}"
+    (anns, sams) = (ann.open_tab(address), invited("sam", :staff).0.open_tab(address))
+    anns.click("Add sets")
+    sams.click("Add sets")
+    add_by_form(anns, "2")
+    wait(each(0s, 10s))  // The screen behind the form may or may not have caught up.
+    for _ in 0..2 {
+      add_by_form(sams, "2")
+      expect sams.has_text(css("dialog"), "This order has gained sets since you opened this form")
+    }
+
+    kill()
+    start([])
+    expect sets_in(ann).size == size + 2
+    expect history_of(ann) == ["ann added sets {size + 1}, {size + 2}"]
+  })
+}
+
+test "a form that's opened again can add, whatever else has changed, and adds once if the reply is lost"
+    with scenarios, test_tabs {
+  play(() => {
+    (yard, ann, tern) = with_stock()
+    tab = ann.open_tab("/orders/{buy_sets(ann, tern, 2)}")
+    tab.click("Add sets")
+    add_to(yard, 1001, 1)
+    add_by_form(tab, "1")
+    tab.click(css("dialog button", text: "Cancel"))
+    tab.click("Add sets")
+    yard.send(Server.ordering.cancel(1001, [3]))
+    tab.set_network(:lost_reply(1))
+    add_by_form(tab, "1")
+    wait(45s)
+    expect history_of(ann) == ["Admin added set 3", "Admin canceled set 3", "ann added set 4"]
+    expect tab.count(css("dialog")) == 0
   })
 }

@@ -6,6 +6,7 @@ import server/backend { User }
 import ./access { WholeOrder }
 import ./account
 import ./history { HistoryLine }
+import ./ordering
 import ./queue { is_line_for }
 import ./sets { ShownSet }
 import ./state { BladeSet, SetKey, Stage, State }
@@ -28,6 +29,7 @@ pub data OrderDetail {
   summary: ListedOrder,
   note: Text,
   sets: List<ShownSet>,
+  may_add_sets: Bool,
   history: List<HistoryLine>,
 }
 
@@ -59,6 +61,7 @@ fn describe(db: State, whole: WholeOrder) -> OrderDetail {
     summary: summarize(db, whole),
     note: whole.owned.order.note,
     sets: whole.sets.map(((key, set)) => ShownSet(db, key, set)),
+    may_add_sets: ordering.obstacle_to_adding(whole.sets) is none,
     history: whole.owned.order.history.map(event => HistoryLine(db, whole.number, event)),
   }
 }

@@ -1,12 +1,13 @@
-// Where a buyer orders full sets or a replacement, and corrects a replacement's weights.
+// Where a buyer orders full sets or a replacement, adds sets, and corrects a replacement's weights.
 import editing { Draft }
 import router
 import widgets/dialog
 import widgets/tabs
+import widgets/toasts
 import ../../share/rotors { Pair }
 import ../../share/weights { Spread, kg }
 import ../../src/models { ListedModel }
-import ../../src/ordering
+import ../../src/ordering { AddedCount }
 import ./layout { DialogButtons, Field, Shell }
 import ./model_forms { ModelSelect }
 
@@ -119,6 +120,24 @@ view PairFields(edit pair: Draft<Pair>, allowed: Spread?) {
       and typed.third_blade(spread) is some(range) {
     <p class="alert success" role="status">"Your replacement will weigh {range.words()}."</p>
   }
+}
+
+// `last_seen` is the order's last set when this was opened, and doesn't follow later changes.
+pub view AddSetsDialog(number: Int, last_seen: Int, on.close) {
+  fn add(count: AddedCount) {
+    await Server.ordering.add_sets(number, last_seen, count)
+    toasts.show("Added {count.with_noun("set", "sets")} to order {number}.", kind: :success)
+    on.close()
+  }
+
+  <dialog.Dialog aria-label="More sets" on.close={on.close()}>
+    <form on.submit={await add(form)}>
+      <h2>"Add sets to order {number}"</h2>
+      <p>"They're numbered from {last_seen + 1}, and join the back of the line."</p>
+      <Field label="How many more sets" name="count" type="number" value="1" required autofocus/>
+      <DialogButtons accept="Add to the order" on.cancel={on.close()}/>
+    </form>
+  </dialog.Dialog>
 }
 
 pub view CorrectPairDialog(number: Int, pair: Pair, allowed: Spread, on.close) {

@@ -8,7 +8,7 @@ import ../../src/orders { OrderDetail }
 import ../../src/sets { ShownSet }
 import ../../src/shipments { Certificate }
 import ./layout { Shell }
-import ./order_forms { CorrectPairDialog }
+import ./order_forms { AddSetsDialog, CorrectPairDialog }
 import ./rotor { Rotor }
 import ./set_parts { ShortfallText, StageBadge }
 
@@ -18,6 +18,7 @@ view OrderScreen(number: Int) at "/orders/{number}" in Shell {
   live shipped = await Server.shipments.of_order(number)
   live summary = @order.summary
   live waiting = @order.sets.filter(set => set.stage is :waiting).map(set => set.position)
+  var adding_after: Int? = none
 
   <title>"Order {number}"</title>
   <header>
@@ -25,6 +26,9 @@ view OrderScreen(number: Int) at "/orders/{number}" in Shell {
       <h1>"Order {@summary.title}"</h1>
       <p>"{@summary.model} · {@summary.contents} · for {@summary.buyer}"</p>
     </hgroup>
+    if @order.may_add_sets {
+      <button on.click={@adding_after = @order.sets.last()?.position}>"Add sets"</button>
+    }
     if @waiting.size > 1 {
       <button on.click={await cancel(number, @waiting)}>"Cancel all waiting sets"</button>
     }
@@ -46,6 +50,9 @@ view OrderScreen(number: Int) at "/orders/{number}" in Shell {
   </ol>
   if not @shipped.is_empty() { <Shipments number={number} certificates={@shipped}/> }
   <History order={@order}/>
+  if @adding_after is some(last) {
+    <AddSetsDialog number={number} last_seen={last} on.close={@adding_after = none}/>
+  }
 }
 
 fn cancel(number: Int, positions: List<Int>) {
