@@ -93,7 +93,9 @@ test "buyers who order at the same time each get their own place at the back" wi
       numbers = tasks.map_index(3, i => buy_sets(buyers[i], tern, 2))
       expect numbers.sorted() == [1001, 1002, 1003]
       for i, number in numbers {
-        expect buyers[i].send(Server.orders.sets_ahead(number)) == 2 * (number - 1001)
+        ahead = 2 * (number - 1001)
+        expect buyers[i].send(Server.orders.sets_ahead(number)).map(set => set.ahead)
+          == [ahead, ahead]
       }
     })
   })

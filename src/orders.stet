@@ -66,19 +66,31 @@ fn describe(db: State, whole: WholeOrder) -> OrderDetail {
   }
 }
 
-// How many older sets of the same model are waiting. It's all that a buyer is told of others'
-// orders.
-export query sets_ahead(user: User, db: State, number: Int) -> Int {
+// `ahead` counts the older sets of the same model that other orders have waiting.
+pub data SetInLine { position: Int, ahead: Int }
+
+// This has each of the order's waiting sets, since one that was added may be behind more than the
+// rest. It's all that a buyer is told of others' orders.
+export query sets_ahead(user: User, db: State, number: Int) -> List<SetInLine> {
   claim if succeeds {
     any line: List<SetKey> {
       any position: Int {
         db.sets.row((number, position)) is some(own) and is_line_for(line, db, own.model_id)
-      } and result == line.count(key => key.0 < number)
+      } and result == sets_in_line(line, number)
     }
   }
 
   (_, own) = access.whole_order(db, user, number).sets[0]
-  queue.line_for(db, own.model_id).count(key => key.0 < number)
+  sets_in_line(queue.line_for(db, own.model_id), number)
+}
+
+fn sets_in_line(line: [SetKey], number: Int) -> List<SetInLine> {
+  var found = List<SetInLine>(), ahead = 0
+  for key in line {
+    if key.0 == number { found.push(SetInLine { position: key.1, ahead }) } else { ahead += 1 }
+  }
+
+  found
 }
 
 fn summarize(db: State, whole: WholeOrder) -> ListedOrder {

@@ -4,7 +4,7 @@ import ./account { joined, signed_in }
 import ./blades { column }
 import ./main { play }
 import ./models { add_model }
-import ./ordering { buy_replacement, buy_sets }
+import ./ordering { add_to, buy_replacement, buy_sets }
 
 test "a buyer's list has only their own orders, and the staff's has all" with scenarios, test_tabs {
   play(() => {
@@ -41,6 +41,33 @@ test "an order's place in line counts the older sets of its model that still wai
     bo.send(Server.ordering.cancel(1001, [2]))
     expect ann.open_tab("/orders/1003").has_text(css(".alert"), "behind 2 older sets")
     expect bo.open_tab("/orders/1002").has_text(css(".alert"), "first in line for Gannet 74")
+  })
+}
+
+test "an order's screen gives the places of sets that were added behind other orders"
+    with scenarios, test_tabs {
+  play(() => {
+    (tern, ann, bo) = (add_model(signed_in("admin")), joined("ann"), joined("bo"))
+    add_to(ann, buy_sets(ann, tern), 1)
+    tab = ann.open_tab("/orders/1001")
+    expect tab.texts(css(".alert")) == ["This order is first in line for Tern 58 blades."]
+
+    _ = buy_sets(bo, tern, 3)
+    add_to(ann, 1001, 1)
+    tab.reload()
+    expect tab.texts(css(".alert")) == [
+      "In the line for Tern 58 blades, sets 1, 2 are first; set 3 is behind 3 older sets from other orders.",
+    ]
+    expect bo.open_tab("/orders/1002").has_text(css(".alert"), "behind 2 older sets")
+
+    ann.send(Server.ordering.cancel(1001, [1, 2]))
+    tab.reload()
+    expect tab.texts(css(".alert"))
+      == ["This order is behind 3 older sets in the line for Tern 58 blades."]
+    expect bo.open_tab("/orders/1002").has_text(css(".alert"), "first in line")
+    tab.click("Cancel set 3")
+    tab.click("Yes, cancel")
+    expect tab.count(css(".alert")) == 0
   })
 }
 

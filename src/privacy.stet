@@ -152,7 +152,7 @@ pub fn a_place_in_line_is_refused_alike(
 
   first = outcome(() => orders.sets_ahead(user, one, number))
   second = outcome(() => orders.sets_ahead(user, another, number))
-  proof_only(is_same_but_for_number(first, second))
+  proof_only(is_refused_alike(first, second))
 }
 
 // Likewise, a new order's number says how many there have been, and is claimed to be just that.
@@ -170,7 +170,7 @@ pub fn ordering_sets_is_refused_alike(
   proof if differ_only_for_others(user, one, another) { has_as_many_waiting(user, one, another) }
   first = outcome(() => ordering.order_sets(user, edit one, now, model_id, count, delivery))
   second = outcome(() => ordering.order_sets(user, edit another, now, model_id, count, delivery))
-  proof_only(is_same_but_for_number(first, second))
+  proof_only(is_refused_alike(first, second))
 }
 
 pub fn ordering_a_replacement_is_refused_alike(
@@ -188,7 +188,7 @@ pub fn ordering_a_replacement_is_refused_alike(
   first = outcome(() => ordering.order_replacement(user, edit one, now, model_id, pair, delivery))
   second =
     outcome(() => ordering.order_replacement(user, edit another, now, model_id, pair, delivery))
-  proof_only(is_same_but_for_number(first, second))
+  proof_only(is_refused_alike(first, second))
 }
 
 pub fn correcting_is_the_same(
@@ -268,7 +268,7 @@ fn make(call: StaffCall, user: User, edit db: State, edit tx: Tx, now: Now) {
   }
 }
 
-spec fn is_same_but_for_number<E>(first: Outcome<Int, E>, second: Outcome<Int, E>) -> Bool {
+spec fn is_refused_alike<T, E>(first: Outcome<T, E>, second: Outcome<T, E>) -> Bool {
   identical(first, second) or (first is :replied(_) and second is :replied(_))
 }
 

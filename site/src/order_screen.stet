@@ -4,7 +4,7 @@ import widgets/dialog
 import ../../share/weights { kg }
 import ../../share/wording { naming_sets, shipment_number }
 import ../../src/ordering
-import ../../src/orders { OrderDetail }
+import ../../src/orders { OrderDetail, SetInLine }
 import ../../src/sets { ShownSet }
 import ../../src/shipments { Certificate }
 import ./layout { Shell }
@@ -14,7 +14,7 @@ import ./set_parts { ShortfallText, StageBadge }
 
 view OrderScreen(number: Int) at "/orders/{number}" in Shell {
   live order = await Server.orders.one(number)
-  live ahead = await Server.orders.sets_ahead(number)
+  live in_line = await Server.orders.sets_ahead(number)
   live shipped = await Server.shipments.of_order(number)
   live summary = @order.summary
   live waiting = @order.sets.filter(set => set.stage is :waiting).map(set => set.position)
@@ -36,14 +36,8 @@ view OrderScreen(number: Int) at "/orders/{number}" in Shell {
   if not @order.note.is_blank() {
     <p><strong>"Note for the yard: "</strong><span class="note">{@order.note}</span></p>
   }
-  if not @waiting.is_empty() {
-    <p class="alert">
-      if @ahead == 0 {
-        "This order is first in line for {@summary.model} blades."
-      } else {
-        "This order is behind {@ahead.with_noun("older set", "older sets")} in the line for {@summary.model} blades."
-      }
-    </p>
+  if not @in_line.is_empty() {
+    <p class="alert">{words_for_places(@in_line, @summary.model)}</p>
   }
   <ol class="sets">
     for set in @order.sets { <OrderedSet set={set}/> }
@@ -54,6 +48,29 @@ view OrderScreen(number: Int) at "/orders/{number}" in Shell {
     <AddSetsDialog number={number} last_seen={last} on.close={@adding_after = none}/>
   }
 }
+
+// Other orders can be between an order's first sets and those that were added to it.
+fn words_for_places(in_line: [SetInLine], model: Str) -> Text {
+  var groups = Map<Int, List<Int>>()
+  for set in in_line { groups.get_or_insert(set.ahead, []).push(set.position) }
+  if groups.keys() is [ahead] {
+    return if ahead == 0 {
+      "This order is first in line for {model} blades."
+    } else {
+      "This order is {behind(ahead)} in the line for {model} blades."
+    }
+  }
+
+  places = groups.map((ahead, positions) => {
+    verb = if positions.size == 1 { "is" } else { "are" }
+    place: Text = if ahead == 0 { "first" } else { "{behind(ahead)} from other orders" }
+    "{naming_sets(positions)} {verb} {place}"
+  })
+
+  "In the line for {model} blades, {places.join("; ")}."
+}
+
+fn behind(ahead: Int) -> Text { "behind {ahead.with_noun("older set", "older sets")}" }
 
 fn cancel(number: Int, positions: List<Int>) {
   question: Text = if positions is [position] {
