@@ -10,7 +10,16 @@ import ./sets { ShownSet }
 import ./shortfalls { Outlook }
 import ./state { SetKey, State }
 
-pub data Customer { site: Text, buyer_id: Text, buyer: Text, note: Text, placed_at: Moment }
+// Who a set is for. It has `added_at` if it was added to their order later.
+pub data Customer {
+  site: Text,
+  buyer_id: Text,
+  buyer: Text,
+  note: Text,
+  placed_at: Moment,
+  added_at: Moment?,
+}
+
 pub data QueuedSet { number: Int, position: Int, customer: Customer, pair: Pair?, outlook: Outlook }
 
 // `stock` goes from the lightest blade, and `queue` from the oldest set.
@@ -84,7 +93,7 @@ export query for_model(user: User, db: State, id: Text) -> Board {
     board.queue.push(QueuedSet {
       number,
       position,
-      customer: customer(db, user, number),
+      customer: customer(db, user, keys[i]),
       pair: pairs[i],
       outlook,
     })
@@ -106,20 +115,23 @@ export query to_ship(user: User, db: State) -> List<ReservedSet> {
     reserved.push(ReservedSet {
       set: ShownSet(db, key, set),
       model: db.model(set.model_id).name,
-      customer: customer(db, user, key.0),
+      customer: customer(db, user, key),
     })
   }
 
   reserved
 }
 
-fn customer(db: State, user: User, number: Int) -> Customer {
-  access.OwnedOrder { buyer_id, order } = access.order(db, user, number)
+fn customer(db: State, user: User, key: SetKey) -> Customer {
+  access.OwnedOrder { buyer_id, order } = access.order(db, user, key.0)
   Customer {
     site: order.site,
     buyer_id,
     buyer: account.name_of(db, buyer_id),
     note: order.note,
     placed_at: order.placed_at,
+    added_at: order.history.first_where(
+      event => event.deed is :added(positions) and positions.has(key.1)
+    )?.at,
   }
 }

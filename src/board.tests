@@ -5,9 +5,9 @@ import ./account { joined, signed_in }
 import ./blades { add_blades, find_blade }
 import ./main { play }
 import ./models { add_model }
-import ./ordering { buy_replacement, buy_sets }
+import ./ordering { add_to, buy_replacement, buy_sets, with_stock }
 import ./people { invited }
-import ./reservations { with_proposal }
+import ./reservations { sets_in, with_proposal }
 import ./orders
 
 // Order 1001 is for two sets, and one can be filled. Of two replacements, 1003 can be.
@@ -136,6 +136,36 @@ test "a long queue goes on over pages" with scenarios, test_tabs {
     (yard, ann, tern) = with_proposal()
     _ = buy_sets(ann, tern, 21)
     expect yard.open_tab("/matching/{tern}?page={each(2, 9)}").texts(css(".place")) == ["21", "22"]
+  })
+}
+
+test "an added set shows when it was added, and is confirmed with its order from further back"
+    with scenarios, test_tabs {
+  play(() => {
+    (yard, ann, tern) = with_stock()
+    _ = buy_sets(ann, tern)
+    wait(2h)
+    _ = buy_sets(joined("bo"), tern)
+    wait(1h)
+    add_to(ann, 1001, 1)
+    wait(10m)
+    tab = yard.open_tab("/matching/{tern}")
+    expect tab.texts(css(".set hgroup small")) == [
+      "Set 1 for ann · ordered 3 hours ago",
+      "Set 1 for bo · ordered 1 hour ago",
+      "Set 2 for ann · added 10 minutes ago",
+    ]
+    expect tab.texts(css(".order-heading p")) == ["Order 1001 · 2 sets have proposals"]
+    tab.click("Confirm together for order 1001")
+    tab.click("Reserve the ticked sets")
+    expect sets_in(yard) == ["reserved B0 B1 B2", "reserved B100 B103 B106"]
+    expect tab.texts(css("li.new small")) == ["B50", "B52", "B54"]
+
+    tab.click("Shipping")
+    tab.click("Ship together for order 1001")
+    tab.click("Mark as shipped")
+    expect tab.is_visible("Shipped as 1001-1")
+    expect sets_in(yard) == ["shipped B0 B1 B2", "shipped B100 B103 B106"]
   })
 }
 

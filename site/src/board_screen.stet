@@ -62,7 +62,8 @@ view QueueList(
   if queue.is_empty() { <p class="empty">"No orders are waiting for this model."</p> }
   <ol class="sets">
     for i, set in queue if i / sets_per_page + 1 == @current key (set.number, set.position) {
-      if i % sets_per_page == 0 or queue[i - 1].number != set.number {
+      // An order's added sets can be further down, with other orders between.
+      if queue[i - i % sets_per_page..i].all(above => above.number != set.number) {
         list = SetList {
           number: set.number,
           site: set.customer.site,

@@ -27,8 +27,9 @@ pub view SetTitle(
     <h3><a href="/orders/{number}">"{number} · {customer.site}"</a></h3>
     <small class="muted">
       if is_replacement { "Replacement" } else { "Set {position}" }
-      " for {customer.buyer} · ordered "
-      <RelativeTime at={customer.placed_at} is_past={true}/>
+      " for {customer.buyer} · "
+      if customer.added_at is none { "ordered " } else { "added " }
+      <RelativeTime at={customer.added_at else customer.placed_at} is_past={true}/>
     </small>
   </hgroup>
   if disabled_ids.has(customer.buyer_id) { <span class="badge danger">"Account disabled"</span> }
