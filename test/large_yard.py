@@ -1,6 +1,6 @@
 #!/usr/bin/env python3
 """Opens the board, enters a blade and confirms a set, with up to 1,000 blades and 500 waiting sets.
-Then it confirms and ships 50 sets together, and enters blades behind a line of 8,050 sets.
+Then it confirms and ships 50 sets together, and enters blades and adds sets behind a line of 8,050.
 
 It prints how long each took, fails if that's too long, and checks the board. Weights here are in
 tenths of a kilogram.
@@ -160,11 +160,18 @@ def time_whole_order(staff):
 def time_long_line(staff):
     print("LONG")
     strangers = itertools.cycle([joined(f"stranger{i}") for i in range(40)])
-    buyers = itertools.chain([joined("farm")] * 50, strangers)
+    farm = joined("farm")
+    buyers = itertools.chain([farm] * 50, strangers)
     model = fill(staff, buyers, "LONG", [0] * 1_000, [None] * 50 + [(0, 0)] * 8_000)
     staff.timed("blades/add", PROMPT_SECONDS, model_id=model, serial="LONG-NEW", weight=10_005)
     lines = "\n".join(f"LONG-LIST-{i} 10005" for i in range(200))
     staff.timed("blades/add_many", PROMPT_SECONDS, model_id=model, lines=lines)
+
+    oldest = farm.call("orders/list", query={"sort": "title"})["rows"][0]["number"]
+    farm.timed("ordering/add_sets", PROMPT_SECONDS, number=oldest, last_seen=1, count=49)
+    in_line = farm.timed("orders/sets_ahead", PROMPT_SECONDS, number=oldest)
+    assert [it["ahead"] for it in in_line] == [0] + [8_049] * 49
+
     people = staff.timed("people/list", PROMPT_SECONDS)
     assert [it["sets_waiting"] for it in people if "stranger" in it["name"]] == [200] * 40
 

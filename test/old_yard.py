@@ -1,5 +1,6 @@
 #!/usr/bin/env python3
-"""Opens data that the last release before shipments wrote, and ships a set that it had reserved.
+"""Opens data that the last release before shipments wrote, adds a set to its order, and ships
+a set that it had reserved.
 
 In old_yard.tar.gz, Ann's order 1001 has set 1 shipped as consignment CMR 77, and set 2 reserved.
 """
@@ -21,6 +22,13 @@ def play(staff):
         "Admin reserved blades for set 2"]
     assert staff.call("shipments/of_order", number=1001) == []
 
+    [model] = staff.call("models/list")
+    delivery = {"site": "Skerry", "note": ""}
+    newer = staff.call("ordering/order_sets", model_id=model["id"], count=1, delivery=delivery)
+    staff.call("ordering/add_sets", number=1001, last_seen=2, count=1)
+    line = staff.call("board/for_model", id=model["id"])["queue"]
+    assert [(it["number"], it["position"]) for it in line] == [(newer, 1), (1001, 3)]
+
     seen = {"number": 1001, "position": 2, "blades": was["sets"][1]["blades"]}
     staff.call("reservations/ship", seen=[seen], consignment="")
     [certificate] = staff.call("shipments/of_order", number=1001)
@@ -31,7 +39,7 @@ def play(staff):
     now = staff.call("orders/one", number=1001)
     assert now["sets"][0] == was["sets"][0] and now["history"][:3] == was["history"]
     assert [line["text"] for line in now["history"][3:]] == [
-        "Admin shipped set 2 in shipment 1001-1"]
+        "Admin added set 3", "Admin shipped set 2 in shipment 1001-1"]
 
 
 os.mkdir("data", 0o700)
