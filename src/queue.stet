@@ -5,7 +5,7 @@ import ../share/weights { Spread, Weight }
 import ./fairness { has_distinct_serials, is_fair }
 import ./matching
 import ./sets { SeenSet }
-import ./state { BladeSet, SetKey, State }
+import ./state { BladeSet, Place, SetKey, State }
 
 // `keys` and `pairs` have an item for each waiting set, from the oldest.
 pub data Queue { stock: List<Weighed>, keys: List<SetKey>, pairs: List<Pair?>, allowed: Spread }
@@ -33,15 +33,20 @@ fn waiting_sets(db: State, model_id: Str) -> List<(SetKey, BladeSet)> {
   claim is_line_for(result.map(((key, _)) => key), db, model_id)
   claim every (key, set) in result { identical(db.sets.row(key), some(set)) }
 
-  var waiting = db.sets.all_with_key(it => it.waiting, model_id).to_list()
-  waiting.sort_by(((key, set)) => set.place(key))
-  waiting
+  line_for(db, model_id).map(key => (key, db.sets.get(key) else panic("it's in the line")))
 }
 
 pub fn line_for(db: State, model_id: Str) -> List<SetKey> {
   claim is_line_for(result, db, model_id)
 
-  waiting_sets(db, model_id).map(((key, _)) => key)
+  keys = db.sets.all_with_key(it => it.waiting, model_id).keys()
+  placed = keys.map(key => (place_of(db, key), key))
+  placed.sorted().map(((_, key)) => key)
+}
+
+// This doesn't copy the set, since an order's screen asks it of the whole line.
+fn place_of(db: State, key: SetKey) -> Place {
+  db.sets.read(key, set => set.place(key)) else panic("no set is removed")
 }
 
 // `set` is the waiting set that's saved under `key`.
