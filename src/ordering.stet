@@ -7,6 +7,7 @@ import ../share/weights { kg }
 import ./access
 import ./history
 import ./models
+import ./queue
 import ./state {
   BladeSet, Model, Order, OrderNote, SetKey, SetTable, SiteName, State, first_order_number,
 }
@@ -73,8 +74,57 @@ export mutation add_sets(
   last_seen: Int,
   count: AddedCount,
 ) {
+  // It gains just the sets that were asked for, and no other set changes.
+  claim if succeeds {
+    every key: SetKey {
+      if key.0 == number and last_seen < key.1 <= last_seen + count {
+        (old db).sets.row(key) is none
+          and db.sets.row(key) is some(set)
+          and set.stage is :waiting
+          and set.pair is none
+          and set.model_id == (old db).sets.row((number, last_seen))?.model_id
+      } else {
+        identical(db.sets.row(key), (old db).sets.row(key))
+      }
+    }
+  }
+
+  claim if succeeds {
+    identical(db.shipments, (old db).shipments) and identical(db.blades, (old db).blades)
+  }
+
+  // It was an unfinished order for full sets, and had gained none since the form was opened.
+  claim if succeeds {
+    every position: Int {
+      if (old db).sets.row((number, position)) is some(set) {
+        position <= last_seen and set.pair is none
+      }
+    }
+  }
+
+  claim if succeeds {
+    any position: Int {
+      (old db).sets.row((number, position))?.stage is some(:waiting | :reserved)
+    }
+  }
+
+  // The limit on waiting sets is that of the order's buyer.
+  claim if succeeds {
+    (old db).orders.row(number) is some(order) and sets_waiting(old db, order.owner) + count <= 200
+  }
+
+  // The harm: nobody who was already in line finds one of these sets ahead of theirs.
+  claim if succeeds {
+    every earlier: SetKey {
+      every position in last_seen + 1..=last_seen + count {
+        (old db).sets.row(earlier) is none or queue.is_older(db, earlier, (number, position))
+      }
+    }
+  }
+
   whole = access.whole_order(db, user, number)
   ((_, last), newest) = whole.sets.last() else panic("an order has a set")
+  if last != whole.sets.size { panic("an order's sets are numbered from 1") }
   if last != last_seen {
     fail calls.invalid(
       "This order has gained sets since you opened this form, so nothing was added. Close the form and check the order."
@@ -90,7 +140,22 @@ export mutation add_sets(
 
   back = db.last_place() else panic("this order has a set")
   positions = List.filled_by(count, i => last + 1 + i)
+  spec before = db.sets
   for i, position in positions {
+    invariant every key: SetKey {
+      if key.0 == number and last < key.1 <= last + i {
+        before.row(key) is none
+          and db.sets.row(key) is some(set)
+          and set.added_place == (back.0, back.1 + key.1 - last)
+          and set.stage is :waiting
+          and set.pair is none
+          and set.model_id == newest.model_id
+          and set.corrected_from is none
+      } else {
+        identical(db.sets.row(key), before.row(key))
+      }
+    }
+
     added_place = (back.0, back.1 + 1 + i)
     db.sets.insert((number, position), BladeSet {
       model_id: newest.model_id,

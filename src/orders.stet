@@ -85,8 +85,24 @@ export query sets_ahead(user: User, db: State, number: Int) -> List<SetInLine> {
 }
 
 fn sets_in_line(line: [SetKey], number: Int) -> List<SetInLine> {
+  claim result.map(set => set.position) == line.filter(key => key.0 == number).map(key => key.1)
+  claim every set in result {
+    any at, key in line {
+      key == (number, set.position) and set.ahead == line[..at].count(older => older.0 != number)
+    }
+  }
+
   var found = List<SetInLine>(), ahead = 0
-  for key in line {
+  for done, key in line {
+    invariant ahead == line[..done].count(older => older.0 != number)
+    invariant found.map(set => set.position)
+      == line[..done].filter(own => own.0 == number).map(own => own.1)
+    invariant every set in found {
+      any at, own in line {
+        own == (number, set.position) and set.ahead == line[..at].count(older => older.0 != number)
+      }
+    }
+
     if key.0 == number { found.push(SetInLine { position: key.1, ahead }) } else { ahead += 1 }
   }
 

@@ -7,7 +7,7 @@ import ../share/rotors { Pair }
 import ./access
 import ./board
 import ./models
-import ./ordering { Delivery, SeenAccount, SetCount }
+import ./ordering { AddedCount, Delivery, SeenAccount, SetCount }
 import ./orders
 import ./overview
 import ./reservations
@@ -189,6 +189,28 @@ pub fn ordering_a_replacement_is_refused_alike(
   second =
     outcome(() => ordering.order_replacement(user, edit another, now, model_id, pair, delivery))
   proof_only(is_refused_alike(first, second))
+}
+
+// So another's order gets the same answer as one that doesn't exist.
+pub fn adding_sets_is_the_same(
+  user: User,
+  edit one: State,
+  edit another: State,
+  now: Now,
+  number: Int,
+  last_seen: Int,
+  count: AddedCount,
+) -> ProofOnly<Bool> fails nothing {
+  claim if differ_only_for_others(user, old one, old another) { result }
+
+  proof if differ_only_for_others(user, one, another) and is_theirs(user, one, number) {
+    has_same_sets(user, one, another, number)
+    has_as_many_waiting(user, one, another)
+  }
+
+  first = outcome(() => ordering.add_sets(user, edit one, now, number, last_seen, count))
+  second = outcome(() => ordering.add_sets(user, edit another, now, number, last_seen, count))
+  proof_only(identical(first, second))
 }
 
 pub fn correcting_is_the_same(

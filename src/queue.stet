@@ -41,11 +41,23 @@ pub fn line_for(db: State, model_id: Str) -> List<SetKey> {
 
   keys = db.sets.all_with_key(it => it.waiting, model_id).keys()
   placed = keys.map(key => (place_of(db, key), key))
-  placed.sorted().map(((_, key)) => key)
+  prove placed.all_distinct(it => it)
+  in_order = placed.sorted()
+  prove every (place, key) in in_order { db.sets.row(key) is some(set) and set.place(key) == place }
+  prove every j in 0..in_order.size {
+    every i in 0..j { in_order[i] < in_order[j] }
+  }
+
+  line = in_order.map(((_, key)) => key)
+  prove every key in keys { line.has(key) }
+  prove every key in line { keys.has(key) }
+  line
 }
 
 // This doesn't copy the set, since an order's screen asks it of the whole line.
 fn place_of(db: State, key: SetKey) -> Place {
+  claim db.sets.row(key) is some(set) and result == set.place(key)
+
   db.sets.read(key, set => set.place(key)) else panic("no set is removed")
 }
 
