@@ -1,6 +1,6 @@
 # Matched Blade Sets
 
-A web app for a turbine blade factory. Wind farm buyers order sets of three, or one replacement to match a pair in service. Yard staff enter finished blades, and the app proposes blades for the oldest orders first, and shows what a new blade would have to weigh to complete a waiting set. Staff then confirm and ship the sets, singly or an order at a time, and each shipment has a weight certificate. NOTES.md has the rules.
+A web app for a turbine blade factory. Wind farm buyers order sets of three, or one replacement to match a pair in service. They can add sets to an order later, which join the back of the line. Yard staff enter finished blades, and the app proposes blades for the oldest orders first, and shows what a new blade would have to weigh to complete a waiting set. Staff then confirm and ship the sets, singly or an order at a time, and each shipment has a weight certificate. NOTES.md has the rules.
 
 No proposal could be made closer from the spare blades, and no two would both be closer for exchanging a blade. That isn't always the best of all possible boards: a trade among three sets, or one that costs one set a little and gains another a lot, isn't looked for.
 
@@ -20,7 +20,8 @@ These are proved for every mutation:
 - No set is reserved or shipped unless it makes a rotor of three blades within its model's spread.
 - Starting from an empty yard, no blade is ever in two sets, and a set's blades are of its model and weigh what it says.
 - Nobody jumps the queue. A set is only reserved with the blades that it has on a board whose proposals follow the rules below, for its model's whole stock and line at that moment.
-- Starting from an empty yard, a new set always joins the back of the line. No model, order or set is removed, so a set keeps its place.
+- Starting from an empty yard, a new set always joins the back of the line, even if it's added to an older order. No model, order or set is removed, and a set keeps its place.
+- No order has more than 50 sets.
 - A set keeps its model, and stays a full set or a replacement. Its pair's weights change only while it waits, and an order keeps its buyer.
 - A buyer never moves a weight further than the model's current spread from the one that was ordered, or that staff last set, comparing lighter with lighter and heavier with heavier. An order from before this rule is measured from its weights as they stood then.
 - A set starts by waiting, is only shipped with the blades that were reserved for it, and can't be canceled while it's reserved.
@@ -30,6 +31,8 @@ These are proved for every mutation:
 - Starting from a yard with no shipments, each order's are numbered from 1 with no gaps.
 
 Confirming and shipping, of one set or several, are also proved to succeed only if every set that the page sent goes through with the blades and the pair that it sent. Confirming together and shipping change no other set. A shipment has just the sets that were sent, and records the spread that was allowed then.
+
+Adding to an order is proved to succeed only if the order is for full sets, has one that's waiting or reserved, and has gained none since the form was opened. It then gains just the sets that were asked for: waiting, of its model, numbered on from its last, and behind every set that there already was. No other set, blade or shipment changes. It's refused if the count of the buyer's waiting sets would pass 200, whoever asks. Counting them is only tested.
 
 Clearing an account is proved to succeed only for staff, and only while the account is disabled. It then cancels every waiting set of that account's orders, and changes no other set. That a refusal saves nothing is the store's promise.
 
@@ -58,8 +61,8 @@ Proposing, working out the ranges, and finding which sets a new blade has comple
 
 ### A buyer's privacy
 src/privacy.stet makes a buyer's call in two yards that differ only in the blades and in other people's orders:
-- They get the same reply or refusal when they list the orders or the models, open an order, its shipments or a certificate, correct a pair, or try to cancel an order that isn't theirs.
-- Placing an order and asking for its place in line are refused alike. Their replies are just the next order number, and how many older sets of that model are waiting. That much is told on purpose.
+- They get the same reply or refusal when they list the orders or the models, open an order, its shipments or a certificate, correct a pair, add sets, or try to cancel an order that isn't theirs.
+- Placing an order and asking for its place in line are refused alike. Their replies are just the next order number, and for each of its waiting sets, how many older ones of that model other orders have waiting. That much is told on purpose.
 - The board, the overview, the shipping list, confirming singly or together, releasing, shipping and clearing an account refuse a buyer, and alike in any two yards.
 
 That covers only the exports that are listed there, and not how long a reply takes. Whatever is added, only one function can read an order's wind farm, note and history, or a certificate's heading, and it's proved to open them only for the buyer or for staff.
@@ -67,6 +70,7 @@ That covers only the exports that are listed there, and not how long a reply tak
 ## What's checked on every call
 - Each rule about the saved data is also checked before a change is saved, apart from the one on jumping the queue, which would double the time to confirm. Of the numbering, what's checked is that a new shipment is the first or follows another.
 - Only staff set someone else's name.
+- Adding checks that an order's last set has the same number as its count of sets.
 - A saved set has all of its blades or none, and none twice.
 - Confirming and releasing check that each blade is as expected, and would save nothing if one weren't.
 
@@ -74,7 +78,8 @@ That covers only the exports that are listed there, and not how long a reply tak
 - That a valid request is accepted, and that blades, models and orders are saved as they were entered.
 - Which model the two forms for entering blades send, and that they send nothing without one.
 - That a list to confirm or ship sends the ticked sets as it showed them, which sets a refusal names, and the lines in an order's history.
-- That data from before shipments still opens and reads the same. test/old_yard.py starts the built server on some.
+- Which screens offer to add sets, that the form sends the order as it was when it opened, how many a refusal says could be added, and the wording of a place in line.
+- That data from before shipments still opens, reads the same and can be added to. test/old_yard.py starts the built server on some.
 - A buyer's limit of ten corrections.
 - The counts on People, the "Account disabled" marks, the histories of a cleared account's orders, and that clearing is refused if the count in the question has changed.
 - That the same stock and queue always give the same board, so that a proposal that's shown can be confirmed.
@@ -83,7 +88,7 @@ That covers only the exports that are listed there, and not how long a reply tak
 - That canceling their own sets, and the exports for accounts, tell a buyer nothing of another's order, and that the exports which take `Staff` refuse them. src/access.tests finds every export by itself, and tries it as a stranger.
 - The screens, and what happens with races, stale screens, lost replies, crashes and restarts. The tests of the chart, the printed certificate and the notices on a phone need Chromium. A printout's colors and page breaks have no test, and were looked at in a PDF of 50 sets.
 
-In case a claim says the wrong thing, tests also compare the matching with trying every possibility on yards of up to 9 blades, and with a different search on yards of up to 60. test/large_yard.py checks the built server's proposals for closeness with 1,000 blades and 500 waiting sets, and times it on drawn yards of that size. It also times confirming and shipping 50 sets together, which took about 10 ms and 3 ms, and entering blades, opening People and clearing an account behind a line of 8,050 sets.
+In case a claim says the wrong thing, tests also compare the matching with trying every possibility on yards of up to 9 blades, and with a different search on yards of up to 60. test/large_yard.py checks the built server's proposals for closeness with 1,000 blades and 500 waiting sets, and times it on drawn yards of that size. It also times confirming and shipping 50 sets together, which took about 10 ms and 3 ms, and entering blades, adding 49 sets, opening People and clearing an account behind a line of 8,050 sets.
 
 Speed is only measured. With 1,000 blades and 500 waiting sets of one model, a board usually takes under 0.1 s, and the slowest of 1,200 drawn yards took 1.2 s. At three times that size the slowest took 7 s.
 
