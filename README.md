@@ -13,24 +13,24 @@ Open http://127.0.0.1:8081, sign in as that admin, add a model, and invite staff
 Start reading at src/state.stet and src/rules.stet for the data and its rules, and src/access.stet for who may do what. The matching is in src/arranging.stet, src/balancing.stet, src/matching.stet and src/shortfalls.stet, which know nothing of the server. src/fairness.stet says what a board has to be like, and the lemmas in src/proofs/ can be skipped. The page is in site/.
 
 ## What's proved
-The proofs take Stet's store and sign-in on trust, and stop at the server's replies. Unless it says otherwise, each is about the calls that return.
+The proofs take Stet's store and sign-in on trust, and stop at the server's replies, so nothing that the page works out or words for itself is proved. Unless they mention a refusal, they say what's true if a call succeeds, and not that it will.
 
 ### The saved data
-These are proved for every mutation:
-- No set is reserved or shipped unless it makes a rotor of three blades within its model's spread.
-- Starting from an empty yard, no blade is ever in two sets, and a set's blades are of its model and weigh what it says.
-- Nobody jumps the queue. A set is only reserved with the blades that it has on a board whose proposals follow the rules below, for its model's whole stock and line at that moment.
-- Starting from an empty yard, a new set always joins the back of the line, even if it's added to an older order. No model, order or set is removed, and a set keeps its place.
+These are proved of every change, in a yard that started empty:
+- No set is reserved or shipped unless it makes a rotor of three blades within the spread that's allowed at that moment. Tightening the spread later can leave a reserved set outside it.
+- No blade is ever in two sets, and a set's blades are of its model and weigh what it says.
+- Nobody jumps the queue. A set is only reserved with blades that the rules under "The board" could propose for it, given its model's whole stock and line at that moment. A younger set can still go first, since an older one doesn't hold blades that it can't use yet.
+- A new set always joins the back of the line, even if it's added to an older order. No model, order or set is removed, and a set keeps its place.
 - No order has more than 50 sets.
 - A set keeps its model, and stays a full set or a replacement. Its pair's weights change only while it waits, and an order keeps its buyer.
-- A buyer never moves a weight further than the model's current spread from the one that was ordered, or that staff last set, comparing lighter with lighter and heavier with heavier. An order from before this rule is measured from its weights as they stood then.
+- A buyer's correction leaves each weight of a pair within the model's current spread of what was ordered, or what staff last set. Lighter is compared with lighter, and heavier with heavier. An order from before this rule is measured from its weights as they stood then.
 - A set starts by waiting, is only shipped with the blades that were reserved for it, and can't be canceled while it's reserved.
 - Only staff change models, blades and reservations, and a buyer changes only their own orders.
 - A shipped or canceled set never changes, and nor does a blade while a set has it.
 - A set that's shipped joins exactly one shipment, which is new and belongs to its order's buyer. No shipment is empty, or ever changes, gains a set or loses one.
-- Starting from a yard with no shipments, each order's are numbered from 1 with no gaps.
+- Each order's shipments are numbered from 1 with no gaps.
 
-Confirming and shipping, of one set or several, are also proved to succeed only if every set that the page sent goes through with the blades and the pair that it sent. Confirming together and shipping change no other set. A shipment has just the sets that were sent, and records the spread that was allowed then.
+When staff confirm or ship, every set that the page sent goes through with the blades and the pair that it sent, or none does. Confirming together and shipping change no other set. A shipment has just the sets that were sent, and records the spread that was allowed then.
 
 Adding to an order is proved to succeed only if the order is for full sets, has one that's waiting or reserved, and has gained none since the form was opened. It then gains just the sets that were asked for: waiting, of its model, numbered on from its last, and behind every set that there already was. No other set, blade or shipment changes. It's refused if the count of the buyer's waiting sets would pass 200, whoever asks. Counting them is only tested.
 
@@ -40,7 +40,7 @@ Entering a blade or a list is proved never to run the matching on a line of more
 
 ### The certificate
 - It lists just its shipment's sets, in order, with their saved blades, pairs and allowed spreads. Its count and total weight are those of the new blades alone.
-- Whoever could open a certificate gets the same one from the server after any mutation, so long as they keep their role.
+- Whoever could open a certificate gets the same one from the server after any change, so long as they keep their role.
 
 That its heading was copied rightly at shipping is only tested, and so is each set's spread, which the page works out.
 
@@ -52,20 +52,25 @@ These are proved of the board's query, for a yard of any size:
 - No choice from a set's own blades and the spare ones has a smaller spread, or the same spread and less weight. A replacement's spread counts its pair.
 - No two sets would both have a smaller spread for exchanging one blade for one.
 - No range is empty, and every weight in one is near enough to the design weight to be entered.
-- Of the weights that can be entered, the ranges for the oldest waiting full set have exactly those at which one new blade would let it be filled along with those older sets. If it's said to need two, one wouldn't do and any two in the range would. If it's said to need three, two wouldn't do.
-- A replacement's range has exactly those that match its pair, and a new blade of any of them would let it be filled.
+- If one new blade would fill the oldest full set that has no proposal, without costing an older set its own, its ranges have every such weight that can be entered, and no other.
+- If that set is said to need two blades, one wouldn't do, and any two in the range would. If it's said to need three because no blades are left, two wouldn't do.
+- If the board says to make three because what's left is too far from the design weight, it's only proved that one wouldn't do. Two sometimes would (REVIEWS.md).
+- A replacement's range has every weight that matches its pair and can be entered, and no other. A new blade of any of them would let it be filled.
 
-It's proved to follow that making those blades gets that set or an older one a proposal, and that confirming one set, or several together, changes for no other whether it has a proposal. The trading for closer matches is proved to keep the same sets filled, and to make none looser.
+It's also proved that:
+- Making the blades that a range asks for gets that set or an older one a proposal.
+- No other set gains or loses a proposal when staff confirm one set, or several together. Its blades may change.
+- Trading blades for closer matches keeps the same sets filled, and makes none looser.
 
 Proposing, working out the ranges, and finding which sets a new blade has completed are proved to end, and never to panic. That leaves out reading and saving the rows, and running out of memory or time.
 
 ### A buyer's privacy
-src/privacy.stet makes a buyer's call in two yards that differ only in the blades and in other people's orders:
-- They get the same reply or refusal when they list the orders or the models, open an order, its shipments or a certificate, correct a pair, add sets, or try to cancel an order that isn't theirs.
-- Placing an order and asking for its place in line are refused alike. Their replies are just the next order number, and for each of its waiting sets, how many older ones of that model other orders have waiting. That much is told on purpose.
-- The board, the overview, the shipping list, confirming singly or together, releasing, shipping and clearing an account refuse a buyer, and alike in any two yards.
+src/privacy.stet compares what a buyer is told in two yards that differ only in their blades and in other people's orders:
+- A buyer gets the same reply or refusal when they list the orders or the models, open an order, its shipments or a certificate, correct a pair, add sets, or try to cancel an order that isn't theirs.
+- Two replies differ on purpose. Placing an order gives the next order number. Asking for its place in line gives, for each of its waiting sets, how many older ones of that model other orders have waiting. Neither tells them more, even when it's refused.
+- The board, the overview, the shipping list, confirming singly or together, releasing, shipping and clearing an account always refuse a buyer, and in the same words.
 
-That covers only the exports that are listed there, and not how long a reply takes. Whatever is added, only one function can read an order's wind farm, note and history, or a certificate's heading, and it's proved to open them only for the buyer or for staff.
+That covers only those calls, and not how long a reply takes, or whether it gives away another account's name. Whatever calls are added, only one function can read an order's wind farm, note and history, or a certificate's heading, and it's proved to open them only for the buyer or for staff.
 
 ## What's checked on every call
 - Each rule about the saved data is also checked before a change is saved, apart from the one on jumping the queue, which would double the time to confirm. Of the numbering, what's checked is that a new shipment is the first or follows another.
@@ -80,10 +85,10 @@ That covers only the exports that are listed there, and not how long a reply tak
 - That a list to confirm or ship sends the ticked sets as it showed them, which sets a refusal names, and the lines in an order's history.
 - Which screens offer to add sets, that the form sends the order as it was when it opened, how many a refusal says could be added, and the wording of a place in line.
 - That data from before shipments still opens, reads the same and can be added to. test/old_yard.py starts the built server on some.
-- A buyer's limit of ten corrections.
+- A buyer's limit of ten corrections, and their limit of 200 waiting sets when they place an order.
 - The counts on People, the "Account disabled" marks, the histories of a cleared account's orders, and that clearing is refused if the count in the question has changed.
 - That the same stock and queue always give the same board, so that a proposal that's shown can be confirmed.
-- The range on an order's own screen, though it comes from the same function as the board's.
+- The range on an order's own screen, though it comes from the same function as the board's. The forms for a replacement work out their own, which can include weights that can't be entered (REVIEWS.md).
 - Which orders staff are told that a new blade has completed, and the figures in the overview, the register and the lists of orders.
 - That canceling their own sets, and the exports for accounts, tell a buyer nothing of another's order, and that the exports which take `Staff` refuse them. src/access.tests finds every export by itself, and tries it as a stranger.
 - The screens, and what happens with races, stale screens, lost replies, crashes and restarts. The tests of the chart, the printed certificate and the notices on a phone need Chromium. A printout's colors and page breaks have no test, and were looked at in a PDF of 50 sets.
