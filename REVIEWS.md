@@ -34,3 +34,24 @@ README.md or NOTES.md names each of these gaps, so they aren't counted as bugs.
 - The stock chart has no limit on its height. With 200 blades within 20 kg and one replacement for a pair of 8,100 kg, it was over 3,000 pixels tall, above the first waiting set.
 - Two accounts can have the same name, and the board, the shipping list and the certificate show no email address to tell them apart.
 - "Tern 58" with two spaces, or with a no-break space, is accepted as a second model.
+
+## 2027-01-08, at 3913ebc
+No new bug. This review looked where the one above didn't. The code hasn't changed since, so that one's two bugs and four questions still stand.
+
+### What was tried
+- **The page in Chromium, against the built server:** typing the next blade while one is saving on a slow link, and double clicks on Confirm, Disable, Make staff and Delete. Back with a dialog open, and releasing or reweighing while someone else changes that set or blade. The tables' filters, a German locale, another time zone, and nine screens at three widths with long text.
+- **Accounts:** inviting a taken address in another case, staff trying to change an admin's invitation, and joining while invited or disabled. A reset link used twice, and an ADMIN_EMAIL that a buyer has. Being demoted or disabled with an order open, Back after signing out, another buyer's request key, and an order sent from another origin's page.
+- **Saved data:** a yard written by 40cf79d, the first saved layout, was opened with that release's tabs still open. Its sets and histories read the same, and its earlier corrections counted toward the ten. The server refused to start on a journal that was cut short, and on one that another server had open.
+- **Figures that are only tested:** 4,800 random steps in 60 small yards with many ties, and spreads from 0. The notices for new blades, the overview and the places in line all agreed with the board. Every proposal that was tried could be confirmed, and 611 blades at the very end of a range each completed that set or an older one.
+- **Speed:** in 455 drawn yards with 1,000 waiting sets, entering a blade took at most 2.1 s. Behind 8,000 sets, with three colleagues on Matching and a board that took 7 s, it took about 0.1 s.
+
+### For the owner to decide
+No rule settles these, so they aren't counted as bugs.
+
+- **Should disabling an admin end the invitations that they sent?** Zed, an admin, invited pat@example.com as an admin, and was then disabled. The link still worked, and Pat then disabled the first admin. So someone who's leaving can keep a way back in, for the week that a link lasts. People lists Pat as "admin, invited", and doesn't say by whom.
+- **Should a name or a wind farm be correctable before it goes on a certificate?** Nobody can change an order's wind farm, or the name of an account that's in use. The admin from ADMIN_EMAIL is always called "Admin", so their certificates say "Shipped by Admin". The only cure for a mistyped wind farm is to order again, at the back of the line.
+- **Should the Status filter on Orders find an order by any of its sets?** An order marked "3 waiting, 1 reserved, 2 shipped, 1 canceled" was listed under Waiting alone, and Reserved and Shipped were both empty. Neither the screen nor NOTES.md says that it goes by the set that's furthest behind.
+
+### Also noticed
+- A link in an order's note doesn't wrap. On a phone 390 pixels wide, a map link of 98 characters made Shipping 729 pixels wide, and put that set's Ship button off the screen, at 601. The order's own screen scrolls sideways too.
+- "Put on hold" closes by itself if a colleague's new blade pushes that row onto the next page. The blade stays in stock, and a notice quotes the reason that was typed.
