@@ -1,5 +1,5 @@
 import test_tabs { BrowserTab, css, open_tab }
-import server/scenarios { TestClient, anonymous, becomes_true, checkpoint, wait }
+import server/scenarios { TestClient, anonymous, becomes_true, checkpoint, kill, start, wait }
 import ./account { joined, mailed_code, signed_in }
 import ./blades { add_blades }
 import ./main { play }
@@ -112,5 +112,85 @@ test "a disabled account's sets keep their places and proposals, and are marked"
     yard.send(Server.people.set_disabled(id_of(yard, "ann"), false))
     wait(3s)
     expect screens.all(tab => marked(tab).is_empty())
+  })
+}
+
+// ## Whose invitation it is
+
+// Returns the code in the link that they're mailed.
+fn send_invitation(sender: TestClient, name: Str, role: Role) -> Text {
+  since = checkpoint()
+  sender.send(Server.people.invite(name, "{name}@example.com", role))
+  mailed_code(name, since)
+}
+
+// Uses a link to choose a password, and returns whether that worked.
+fn is_let_in(code: Str) -> Bool {
+  anonymous().send(Server.reset.set_password(code, "a-password")) catch e {
+    expect e.code == "bad-link"
+    return false
+  }
+
+  true
+}
+
+fn is_mailed_a_reset(name: Str) -> Bool {
+  since = checkpoint()
+  anonymous().send(Server.reset.send_link("{name}@example.com"))
+  becomes_true(20s, () => not since.outgoing_calls("MAIL {name}@example.com").is_empty())
+}
+
+fn roles_listed(staff: TestClient) -> List<Text> {
+  staff.send(Server.people.list()).map(person => "{person.name} {person.role.name}")
+}
+
+test "disabling or demoting an admin withdraws their invitations as staff or admin, for good"
+    with scenarios {
+  play(() => {
+    (first, _, (zed, zed_id)) = (signed_in("admin"), joined("ann"), invited("zed", :admin))
+    (pat, sam) = (send_invitation(zed, "pat", :admin), send_invitation(zed, "sam", :staff))
+    bo = send_invitation(zed, "bo", :buyer)
+    expect is_let_in(send_invitation(zed, "kim", :staff))
+    lee = send_invitation(first, "lee", :staff)
+    kill()
+    start([])
+
+    demoted_to = each(none, some(Role.staff), some(Role.buyer))
+    if demoted_to is some(role) {
+      first.send(Server.people.set_role(zed_id, role))
+    } else {
+      first.send(Server.people.set_disabled(zed_id, true))
+    }
+
+    expect not is_let_in(pat) and not is_let_in(sam)
+    expect not is_mailed_a_reset("pat") and not is_mailed_a_reset("sam")
+    expect is_let_in(bo) and is_let_in(lee)
+    zeds: Text = "zed {(demoted_to else :admin).name}"
+    expect roles_listed(first)
+      == ["Admin admin", "ann buyer", zeds, "bo buyer", "kim staff", "lee staff"]
+
+    if demoted_to is none {
+      first.send(Server.people.set_disabled(zed_id, false))
+    } else {
+      first.send(Server.people.set_role(zed_id, :admin))
+    }
+
+    expect not is_let_in(pat)
+    expect is_let_in(send_invitation(first, "pat", :admin))
+    expect signed_in("pat").send(Server.account.is_admin())
+  })
+}
+
+test "an invitation belongs to whoever last sent it or set its role" with scenarios {
+  play(() => {
+    (first, (zed, zed_id)) = (signed_in("admin"), invited("zed", :admin))
+    pat = send_invitation(first, "pat", :buyer)
+    zed.send(Server.people.set_role(id_of(zed, "pat"), :admin))
+    _ = send_invitation(zed, "sam", :staff)
+    sam = send_invitation(first, "sam", :staff)
+
+    first.send(Server.people.set_disabled(zed_id, true))
+    expect not is_let_in(pat) and is_let_in(sam)
+    expect roles_listed(first) == ["Admin admin", "zed admin", "sam staff"]
   })
 }
