@@ -1,3 +1,4 @@
+import random
 import test_tabs { BrowserTab, css, open_tab }
 import server/scenarios { TestClient, anonymous, becomes_true, checkpoint, kill, start, wait }
 import ./account { joined, mailed_code, signed_in }
@@ -192,5 +193,98 @@ test "an invitation belongs to whoever last sent it or set its role" with scenar
     first.send(Server.people.set_disabled(zed_id, true))
     expect not is_let_in(pat) and is_let_in(sam)
     expect roles_listed(first) == ["Admin admin", "zed admin", "sam staff"]
+  })
+}
+
+// What People should have, by the ticket's words. `link` is the last one that they were mailed.
+data ModelAccount {
+  role: Role,
+  is_disabled: Bool = false,
+  is_invited: Bool = true,
+  belongs_to: Text? = none,
+  link: Text? = none,
+}
+
+type ModelAccounts = Map<Text, ModelAccount>
+
+fn active_admins(accounts: ModelAccounts) -> List<Text> {
+  accounts.keys().filter(name => {
+    accounts.get(name) is some(it)
+      and it.role is :admin
+      and not it.is_disabled
+      and not it.is_invited
+  })
+}
+
+type Step = invite | set_role | disable_or_enable | delete | use_link
+
+// Takes a step as the admin `by`, both on the server and in the model, unless it doesn't apply.
+fn take_step(edit accounts: ModelAccounts, step: Step, by: Str, name: Str, role: Role) {
+  admin = signed_in(by)
+  belongs_to: Text? = if role is :buyer { none } else { Text(by) }
+  match (step, copy accounts.get(name)) {
+    (:invite, none | some(ModelAccount { is_invited: true, is_disabled: false, .. })) => {
+      accounts[name] = ModelAccount { role, belongs_to, link: send_invitation(admin, name, role) }
+    }
+    (:set_role, some(was)) => {
+      admin.send(Server.people.set_role(id_of(admin, name), role))
+      accounts[name] = ModelAccount {
+        ..was,
+        role,
+        belongs_to: if was.is_invited { belongs_to } else { none },
+      }
+    }
+    (:disable_or_enable, some(was)) => {
+      admin.send(Server.people.set_disabled(id_of(admin, name), not was.is_disabled))
+      accounts[name] = ModelAccount { ..was, is_disabled: not was.is_disabled, link: none }
+    }
+    (:delete, some(was)) if was.is_invited => {
+      admin.send(Server.people.withdraw(id_of(admin, name)))
+      accounts.retain((other, _) => other != name)
+    }
+    (:use_link, some(was)) if was.link is some(code) => {
+      expect is_let_in(code)
+      accounts[name] = ModelAccount { role: was.role, is_invited: false }
+    }
+    else => {}
+  }
+}
+
+test "whatever admins do to accounts, just the invitations of those who are still admins stand" (
+  seed: Int,
+) with scenarios {
+  set_time_limit(2m)
+  play(() => {
+    var rng = random.new(seed), accounts = ModelAccounts(), links = Set<Text>()
+    _ = (invited("zed", :admin), invited("yan", :admin))
+    for name in ["admin", "zed", "yan"] {
+      accounts[name] = ModelAccount { role: :admin, is_invited: false }
+    }
+
+    for _ in 0..60 {
+      by = rng.choice(active_admins(accounts)) else panic("nobody can change their own account")
+      names = ["admin", "zed", "yan", "pat", "sam", "kim", "lee"].filter(name => name != by)
+      name = names[rng.below(names.size)]
+      step = Step.all[rng.weighted([4.0, 3.0, 2.0, 1.0, 1.0]) else panic("they're positive")]
+      role = Role.all[rng.weighted([1.0, 1.0, 2.0]) else panic("they're positive")]
+      take_step(edit accounts, step, by, name, role)
+      if accounts.get(name)?.link is some(link) { links.add(link) }
+
+      admins = active_admins(accounts)
+      accounts.retain((_, it) => it.belongs_to is not some(admin) or admins.has(admin))
+      listed = signed_in(by).send(Server.people.list())
+      expect listed.size == accounts.size
+      for who, it in accounts {
+        person = listed.first_where(one => one.email == "{who}@example.com") else panic("listed")
+        expect (person.role, person.is_disabled, person.is_invited)
+          == (it.role, it.is_disabled, it.is_invited)
+      }
+
+      wait(1m)
+    }
+
+    for link in links {
+      expect is_let_in(link) == accounts.any((_, it) => it.link == link)
+    }
   })
 }
