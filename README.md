@@ -8,7 +8,9 @@ No proposal could be made closer from the spare blades, and no two would both be
     stet test
     stet prove
 
-Open http://127.0.0.1:8081, sign in as that admin, add a model, and invite staff under People. Buyers create their own accounts with a mailed code, which `stet run` prints. Admins can demote or disable each other.
+Open http://127.0.0.1:8081, sign in as that admin, add a model, and invite staff under People. Buyers create their own accounts with a mailed code, which `stet run` prints. Admins can demote or disable each other, which withdraws the open invitations as staff or admin that belong to that admin.
+
+**Invitations from before the app recorded who sent them belong to nobody, and stay when any admin is disabled or demoted.** So after upgrading, look through People for invited staff and admins. Delete those you don't know, and send the others again, which makes them yours.
 
 Start reading at src/state.stet and src/rules.stet for the data and its rules, and src/access.stet for who may do what. The matching is in src/arranging.stet, src/balancing.stet, src/matching.stet and src/shortfalls.stet, which know nothing of the server. src/fairness.stet says what a board has to be like, and the lemmas in src/proofs/ can be skipped. The page is in site/.
 
@@ -75,6 +77,7 @@ That covers only those calls, and not how long a reply takes, or whether it give
 ## What's checked on every call
 - Each rule about the saved data is also checked before a change is saved, apart from the one on jumping the queue, which would double the time to confirm. Of the numbering, what's checked is that a new shipment is the first or follows another.
 - Only staff set someone else's name.
+- An invitation that's given the role of staff or admin is recorded as belonging to whoever did that, and keeps an admin for as long as it's open. No change is saved that would leave that admin disabled or demoted.
 - Adding checks that an order's last set has the same number as its count of sets.
 - A saved set has all of its blades or none, and none twice.
 - Confirming and releasing check that each blade is as expected, and would save nothing if one weren't.
@@ -86,6 +89,7 @@ That covers only those calls, and not how long a reply takes, or whether it give
 - Which screens offer to add sets, that the form sends the order as it was when it opened, how many a refusal says could be added, and the wording of a place in line.
 - That data from before shipments still opens, reads the same and can be added to. test/old_yard.py starts the built server on some.
 - A buyer's limit of ten corrections, and their limit of 200 waiting sets when they place an order.
+- That a withdrawn invitation's link stops working and its address is freed, and that other invitations stay. Drawn runs of admins' actions are compared with a plain model. It's proved only that disabling or demoting an admin leaves no invitation recorded as theirs, and that disabling drops no other record.
 - The counts on People, the "Account disabled" marks, the histories of a cleared account's orders, and that clearing is refused if the count in the question has changed.
 - That the same stock and queue always give the same board, so that a proposal that's shown can be confirmed.
 - The range on an order's own screen, though it comes from the same function as the board's. The forms for a replacement work out their own, which can include weights that can't be entered (REVIEWS.md).

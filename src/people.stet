@@ -12,7 +12,8 @@ import ./account { UserName }
 import ./account_mail
 import ./roles
 import ./roles { Role }
-import ./state { database, State }
+import ./rules { is_invited_as_staff_or_admin }
+import ./state { database, Inviter, State }
 
 // If the role went to whoever joined first, a stranger could take over a new server. If no admin
 // can sign in, a new ADMIN_EMAIL adds another, who can then disable the old ones.
@@ -84,7 +85,7 @@ Invitation is backend.Change {
   fn save(self, staff: Staff, edit db: State, edit tx: Tx) {
     if @role is not :buyer { roles.check_at_least(staff.role, :admin) }
     member = password_reset.invite(edit tx, @email, members.as_staff(staff), database)
-    members.set_role(edit tx, member.id, @role.rank(), members.as_staff(staff), database)
+    give_role(staff, edit db, edit tx, member.id, @role)
     db.names.put(member.id, @name)
   }
 }
@@ -93,24 +94,66 @@ Invitation is backend.Change {
 export mutation withdraw(staff: Staff, edit db: State, edit tx: Tx, id: Text) {
   members.withdraw_invitation(edit tx, id, members.as_staff(staff), database)
   db.names.remove(id)
+  db.inviters.remove(id)
 }
 
-export mutation set_role(staff: Staff, edit _db: State, edit tx: Tx, id: Text, role: Role) {
+export mutation set_role(staff: Staff, edit db: State, edit tx: Tx, id: Text, role: Role) {
+  claim if succeeds and role is not :admin {
+    every invited: Text { db.inviters.row(invited)?.admin_id != id }
+  }
+
   roles.check_at_least(staff.role, :admin)
+  give_role(staff, edit db, edit tx, id, role)
+}
+
+fn give_role(staff: Staff, edit db: State, edit tx: Tx, id: Str, role: Role) {
   members.set_role(edit tx, id, role.rank(), members.as_staff(staff), database)
+  if is_invited_as_staff_or_admin(tx.members, id) {
+    db.inviters.put(id, Inviter { admin_id: staff.id })
+  } else {
+    db.inviters.remove(id)
+  }
+
+  if role is not :admin { withdraw_invitations_of(staff, edit db, edit tx, id) }
+}
+
+// Otherwise an admin who is leaving could keep a way back in.
+fn withdraw_invitations_of(staff: Staff, edit db: State, edit tx: Tx, admin_id: Str) {
+  claim if succeeds { loses_just_invitations_of(admin_id, old db, db) }
+
+  theirs = db.inviters.all_with_key(it => it.admin, admin_id).keys()
+  spec earlier = db.inviters
+  for done, id in theirs {
+    invariant every invited: Text {
+      db.inviters.row(invited)
+        == if theirs[..done].has(invited) { none } else { earlier.row(invited) }
+    }
+
+    withdraw(staff, edit db, edit tx, id)
+  }
 }
 
 // For someone who has left. They're signed out and can't sign in, and their rows stay.
 export mutation set_disabled(
   staff: Staff,
-  edit _db: State,
+  edit db: State,
   edit tx: Tx,
   id: Text,
   is_disabled: Bool,
 ) {
+  claim if succeeds and is_disabled { loses_just_invitations_of(id, old db, db) }
+
   if is_disabled {
     members.disable(edit tx, id, members.as_staff(staff), database)
+    withdraw_invitations_of(staff, edit db, edit tx, id)
   } else {
     members.enable(edit tx, id, members.as_staff(staff), database)
+  }
+}
+
+spec fn loses_just_invitations_of(admin_id: Str, before: State, after: State) -> Bool {
+  every id: Text {
+    was = before.inviters.row(id)
+    after.inviters.row(id) == if was?.admin_id == admin_id { none } else { was }
   }
 }

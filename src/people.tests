@@ -1,4 +1,5 @@
 import random
+import tasks
 import test_tabs { BrowserTab, css, open_tab }
 import server/scenarios { TestClient, anonymous, becomes_true, checkpoint, kill, start, wait }
 import ./account { joined, mailed_code, signed_in }
@@ -193,6 +194,34 @@ test "an invitation belongs to whoever last sent it or set its role" with scenar
     first.send(Server.people.set_disabled(zed_id, true))
     expect not is_let_in(pat) and is_let_in(sam)
     expect roles_listed(first) == ["Admin admin", "zed admin", "sam staff"]
+  })
+}
+
+test "an invitation that's sent or used just as its admin is disabled doesn't stay open"
+    with scenarios {
+  play(() => {
+    (first, (zed, zed_id)) = (signed_in("admin"), invited("zed", :admin))
+    pat = send_invitation(zed, "pat", :admin)
+    simulate(only: [], () => {
+      went_through = tasks.map_index(3, i => match i {
+        0 => is_let_in(pat)
+        1 => {
+          first.send(Server.people.set_disabled(zed_id, true))
+          true
+        }
+        else => {
+          zed.send(Server.people.invite("sam", "sam@example.com", :admin)) catch e {
+            expect e.kind is :signed_out
+            return false
+          }
+
+          true
+        }
+      })
+
+      pats: List<Text> = if went_through[0] { ["pat admin"] } else { [] }
+      expect roles_listed(first) == ["Admin admin", "zed admin"] + pats
+    })
   })
 }
 

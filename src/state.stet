@@ -15,6 +15,7 @@ import ./rules {
   orders_keep_their_buyers, sets_move_a_stage_at_a_time, sets_stay_as_ordered,
   pairs_stay_near_their_baselines, sets_leave_in_new_shipments, shipments_are_untouched,
   shipments_follow_on, shipments_have_no_gaps, certified_rows_are_kept, orders_have_at_most_50_sets,
+  inviters_are_recorded, inviters_are_still_admins,
 }
 
 // A form shows the message that follows each `where`.
@@ -160,6 +161,15 @@ pub data Shipment {
   nominal: Weight,
 }
 
+// An invitation as staff or admin belongs to the admin who last sent it or set its role.
+pub data Inviter { admin_id: Text }
+
+pub data InviterIndexes { admin: store.Index<Text> }
+
+pub InviterIndexes is store.Indexes<Text, Inviter> {
+  fn add_keys(edit self, _invited_id: Text, inviter: Inviter) { @admin.add(inviter.admin_id) }
+}
+
 pub type State {
   // By user id. Show these to others, and not email addresses.
   pub names: store.Table<Text, UserName> = store.Table(),
@@ -168,6 +178,10 @@ pub type State {
   pub orders: store.Table<Int, Private<Order>, store.InMemory, OrderIndexes> = store.Table(),
   pub sets: SetTable = store.Table(),
   pub shipments: store.Table<ShipmentKey, Private<Shipment>> = store.Table(),
+
+  // By the id of whoever is invited, until they accept. Invitations that are older than this table
+  // have no row.
+  pub inviters: store.Table<Text, Inviter, store.InMemory, InviterIndexes> = store.Table(),
 }
 
 pub State is store.Tables
@@ -224,11 +238,16 @@ pub State is saved_state.Stored {
   // nothing is saved.
   fn rules(before: State, after: State, edit tx: saved_state.Tx) {
     // A new table won't compile until it's listed here, as a reminder to give it rules.
-    State { names, models: _, blades: _, orders: _, sets: _, shipments: _ } = after
+    State { names, models: _, blades: _, orders: _, sets: _, shipments: _, inviters: _ } = after
     is_staff = tx.role >= Role.staff.rank()
 
     only_own_name = names.all_changes(before.names, (member_id, _, _) => member_id == tx.user_id)
     tx.guard_rule("only staff can set someone else's name", is_staff or only_own_name)
+
+    is_recorded = inviters_are_recorded(before, after, tx.members, tx.user_id)
+    tx.guard_rule("an invitation belongs to whoever last set its role", is_recorded)
+    are_admins = inviters_are_still_admins(after, tx.members)
+    tx.guard_rule("an invitation doesn't outlast its admin", are_admins)
 
     kept_yard = tx.keeps_rule(
       "only staff change models, blades and reservations",

@@ -252,3 +252,58 @@ test "a shipment skips no number, is its order's buyer's, and isn't empty" {
   expect broken_by_shipping(2, [(1, 2)], buyer_id: "bo").contains("for its buyer")
   expect broken_by_shipping(2, [(1, 2), (3, 1)]).contains("has a set")
 }
+
+fn add_invited(edit tx: saved_state.Tx, name: Str, role: Role) -> Text {
+  id = members.add_account(edit tx, "{name}@example.com", members.no_password(), database).id
+  members.set_role(edit tx, id, role.rank(), members.allowed_by_app(), database)
+  copy id
+}
+
+data Ids { zed: Text, yan: Text, pat: Text }
+
+// Zed makes this change. He and Yan are admins, and Pat's invitation as staff is his. A password
+// takes a real store, so the admins count as invited by him too.
+fn broken_by_zed(make_edit: fn(edit State, edit saved_state.Tx, Ids)) -> Text {
+  var before = State {}, tx = saved_state.fake_tx("", Moment.epoch(), Role.admin.rank())
+  ids = Ids {
+    zed: add_invited(edit tx, "zed", :admin),
+    yan: add_invited(edit tx, "yan", :admin),
+    pat: add_invited(edit tx, "pat", :staff),
+  }
+
+  for id in [ids.zed, ids.yan, ids.pat] {
+    before.inviters.insert(id, Inviter { admin_id: ids.zed })
+  }
+
+  saved_state.act_as(edit tx, ids.zed)
+  var after = copy before
+  make_edit(edit after, edit tx, ids)
+  saved_state.run_rules(before, after, edit tx)
+  if tx.broken_rule is some(rule) { "{rule.text()}" } else { "" }
+}
+
+test "an invitation as staff or admin isn't left with no admin, or passed off as another's" {
+  role = each(Role.staff, Role.admin)
+  expect broken_by_zed((_, tx, _) => { _ = add_invited(edit tx, "bo", :buyer) }) == ""
+  expect broken_by_zed((_, tx, _) => { _ = add_invited(edit tx, "sam", role) }).contains("last set")
+  expect broken_by_zed((db, _, ids) => db.inviters.remove(ids.pat)).contains("last set")
+  expect broken_by_zed((db, _, ids) => db.inviters.put(ids.pat, Inviter { admin_id: ids.yan }))
+    .contains("last set")
+}
+
+test "an admin isn't disabled or demoted while they have an invitation open" {
+  (anyone, rank) = (members.allowed_by_app(), each(Role.buyer, Role.staff).rank())
+  expect broken_by_zed((_, tx, ids) => members.disable(edit tx, ids.yan, anyone, database)) == ""
+  expect broken_by_zed((_, tx, ids) => members.disable(edit tx, ids.zed, anyone, database))
+    .contains("outlast")
+  expect broken_by_zed((_, tx, ids) => members.set_role(edit tx, ids.zed, rank, anyone, database))
+    .contains("outlast")
+}
+
+test "only an open invitation as staff or admin has an admin" {
+  anyone = members.allowed_by_app()
+  expect broken_by_zed((db, _, ids) => db.inviters.put("nobody", Inviter { admin_id: ids.zed }))
+    .contains("outlast")
+  expect broken_by_zed((_, tx, ids) => members.set_role(edit tx, ids.pat, 0, anyone, database))
+    .contains("outlast")
+}
