@@ -61,7 +61,7 @@ A *set* is the blades for one rotor: three new ones, or one replacement for a pa
 - A buyer may correct an order ten times, counting any corrections from before that limit. Saving the pair unchanged, or being refused, doesn't count, but swapping its two weights does. Past either limit they're told to ask the yard, or to cancel and order again.
 - Staff have neither limit, even on their own orders, and their corrections don't count toward the ten. If they save a pair unchanged, that isn't a correction, and the buyer's limit is measured as before.
 - Only a waiting set can be canceled, so staff release a reserved one first.
-- An unaccepted invitation as staff or admin belongs to the admin who last sent it or set its role. Disabling or demoting that admin withdraws it in the same step, as Delete does, and restoring them doesn't bring it back. Accepted invitations and invitations as a buyer belong to nobody, and stay.
+- An unaccepted invitation as staff or admin belongs to the admin who last sent it or set its role, and People gives that admin's name and address. Disabling or demoting that admin withdraws it in the same step, as Delete does, and restoring them doesn't bring it back. Accepted invitations and invitations as a buyer belong to nobody, and stay.
 - People shows how many sets each account has waiting, across all models.
 - Disabling an account cancels nothing. Its sets keep their places and proposals, and their cards on the board and in shipping say "Account disabled".
 - Staff can *clear* a disabled account of any role, which cancels all of its waiting sets, after a question that gives the count. It's refused if the account is enabled by then, or the count has changed. Each order's history records it like any other cancellation, and enabling the account doesn't bring the sets back.

@@ -33,6 +33,7 @@ pub data Person {
   email: Text,
   role: Role,
   is_invited: Bool,
+  invited_by: Text?,  // the admin whom an invitation as staff or admin belongs to
   is_disabled: Bool,
   may_change: Bool,
   sets_waiting: Int,
@@ -46,11 +47,19 @@ export query list(staff: Staff) -> List<Person> {
     email: member.name,
     role: roles.with_rank(member.role),
     is_invited: member.invited,
+    invited_by: inviter_of(member.id),
     is_disabled: member.disabled,
     may_change: member.role < staff.role
       or (member.role == staff.role and staff.role >= Role.admin.rank() and member.id != staff.id),
     sets_waiting: waiting.get(member.id) else 0,
   })
+}
+
+// This gives their address too, since two admins can have the same name.
+fn inviter_of(id: Str) -> Text? {
+  inviter = try database.state().inviters.get(id)
+  admin = try database.members().get(inviter.admin_id)
+  "{account.name_of(database.state(), admin.id)} ({admin.name})"
 }
 
 // This goes by the waiting sets, of which each account has few, and not by its orders, of which it

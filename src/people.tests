@@ -197,6 +197,34 @@ test "an invitation belongs to whoever last sent it or set its role" with scenar
   })
 }
 
+test "People says whose each invitation is, and drops it when that admin is disabled"
+    with scenarios, test_tabs {
+  play(() => {
+    (first, (zed, _)) = (signed_in("admin"), invited("zed", :admin))
+    for (name, role) in [("pat", Role.admin), ("sam", :staff), ("bo", :buyer)] {
+      _ = send_invitation(zed, name, role)
+    }
+
+    expect is_let_in(send_invitation(zed, "kim", :staff))
+    tab = first.open_tab("/people")
+    expect tab.texts(css(".list small"))[2..] == [
+      "admin, invited by zed (zed@example.com) · 0 sets waiting",
+      "staff, invited by zed (zed@example.com) · 0 sets waiting",
+      "buyer, invited · 0 sets waiting",
+      "staff · 0 sets waiting",
+    ]
+
+    tab.click("Make sam@example.com admin")
+    tab.click("Disable zed@example.com")
+    expect not tab.has_text(css(".list"), "pat@example.com")
+    expect tab.texts(css(".list small"))[2..] == [
+      "admin, invited by Admin (admin@example.com) · 0 sets waiting",
+      "buyer, invited · 0 sets waiting",
+      "staff · 0 sets waiting",
+    ]
+  })
+}
+
 test "an invitation that's sent or used just as its admin is disabled doesn't stay open"
     with scenarios {
   play(() => {
@@ -307,6 +335,7 @@ test "whatever admins do to accounts, just the invitations of those who are stil
         person = listed.first_where(one => one.email == "{who}@example.com") else panic("listed")
         expect (person.role, person.is_disabled, person.is_invited)
           == (it.role, it.is_disabled, it.is_invited)
+        expect person.invited_by?.cut('(').1 == it.belongs_to.map(admin => "{admin}@example.com)")
       }
 
       wait(1m)

@@ -67,6 +67,7 @@ view PersonRow(person: Person, is_admin: Bool) {
       <small>
         {person.role.name}
         if person.is_invited { ", invited" }
+        if person.invited_by is some(admin) { " by {admin}" }
         " · {person.sets_waiting.with_noun("set", "sets")} waiting"
       </small>
     </div>
