@@ -88,6 +88,7 @@ That covers only those calls, and not how long a reply takes, or whether it give
 - That a list to confirm or ship sends the ticked sets as it showed them, which sets a refusal names, and the lines in an order's history.
 - Which screens offer to add sets, that the form sends the order as it was when it opened, how many a refusal says could be added, and the wording of a place in line.
 - That data from before shipments still opens, reads the same and can be added to. test/old_yard.py starts the built server on some.
+- That older invitations stay, until they're sent again. test/old_invitations.py has some, and also disables an admin who has 2,000 open.
 - A buyer's limit of ten corrections, and their limit of 200 waiting sets when they place an order.
 - That a withdrawn invitation's link stops working and its address is freed, and that other invitations stay. Drawn runs of admins' actions are compared with a plain model. It's proved only that disabling or demoting an admin leaves no invitation recorded as theirs, and that disabling drops no other record.
 - The counts on People, the "Account disabled" marks, the histories of a cleared account's orders, and that clearing is refused if the count in the question has changed.
@@ -99,7 +100,7 @@ That covers only those calls, and not how long a reply takes, or whether it give
 
 In case a claim says the wrong thing, tests also compare the matching with trying every possibility on yards of up to 9 blades, and with a different search on yards of up to 60. test/large_yard.py checks the built server's proposals for closeness with 1,000 blades and 500 waiting sets, and times it on drawn yards of that size. It also times confirming and shipping 50 sets together, which took about 10 ms and 3 ms, and entering blades, adding 49 sets, opening People and clearing an account behind a line of 8,050 sets.
 
-Speed is only measured. With 1,000 blades and 500 waiting sets of one model, a board usually takes under 0.1 s, and the slowest of 1,200 drawn yards took 1.2 s. At three times that size the slowest took 7 s.
+Speed is only measured. With 1,000 blades and 500 waiting sets of one model, a board usually takes under 0.1 s, and the slowest of 1,200 drawn yards took 1.2 s. At three times that size the slowest took 7 s. Each change checks every open invitation as staff or admin, which took about 0.5 ms for each 1,000. Withdrawing 26,000 at once took 0.35 s.
 
 ## Long lines
 A model's line has no limit, and **a very long line still slows the board and the overview.** With 1,200 blades and 8,050 waiting sets, each took about 10 s. Confirming a set of that model took as long, and confirming together runs the same matching once. Other changes, such as a new blade, wait for it, and the server refuses it if it runs past 10 s. By themselves, entering blades, opening People and clearing an account each took under 0.1 s, even with 50,000 sets waiting. So if strangers swamp a line, go to /people, disable their accounts, and cancel their waiting sets.

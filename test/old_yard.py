@@ -4,8 +4,7 @@ a set that it had reserved.
 
 In old_yard.tar.gz, Ann's order 1001 has set 1 shipped as consignment CMR 77, and set 2 reserved.
 """
-import os, subprocess
-from yard_server import serve
+from yard_server import serve, unpack
 
 
 def serials(it):
@@ -42,7 +41,5 @@ def play(staff):
         "Admin added set 3", "Admin shipped set 2 in shipment 1001-1"]
 
 
-os.mkdir("data", 0o700)
-archive = os.path.join(os.path.dirname(__file__), "old_yard.tar.gz")
-subprocess.run(["tar", "--no-same-owner", "-xzf", archive], check=True)
+unpack("old_yard.tar.gz")
 serve(play)

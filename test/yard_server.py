@@ -42,6 +42,13 @@ def joined(name):
     return buyer
 
 
+def unpack(name):
+    """Makes an archive that's beside this file the server's data."""
+    os.mkdir("data", 0o700)
+    archive = os.path.join(os.path.dirname(__file__), name)
+    subprocess.run(["tar", "--no-same-owner", "-xzf", archive], check=True)
+
+
 def serve(play):
     """Starts the server, calls `play` with its admin, and stops it."""
     settings = {"ADMIN_EMAIL": "admin@example.com", "ADMIN_PASSWORD": PASSWORD, "SMTP": "log"}
