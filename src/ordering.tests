@@ -707,3 +707,23 @@ test "a form that's opened again can add, whatever else has changed, and adds on
     expect tab.count(css("dialog")) == 0
   })
 }
+
+// Presses each of these keys wherever the focus is, and then Enter. `type` would replace whatever
+// was in the field.
+fn key_in(tab: BrowserTab, keys: Str) {
+  for key in keys.chars { tab.press("{key}") }
+  tab.press("enter")
+}
+
+test "what's typed straight after opening the form is the whole number" with scenarios, test_tabs {
+  play(() => {
+    (_, ann, tern) = with_stock()
+    tab = ann.open_tab("/orders/{buy_sets(ann, tern, 2)}")
+    tab.click("Add sets")
+    key_in(tab, "2")
+    expect sets_in(ann).size == 4
+    tab.click("Add sets")
+    key_in(tab, "12")
+    expect sets_in(ann).size == 16
+  })
+}
