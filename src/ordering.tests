@@ -1,9 +1,9 @@
 import tasks
 import test_tabs { BrowserTab, css }
 import server/scenarios { TestClient, anonymous, kill, start, wait }
-import ../share/weights { Weight }
+import ../share/weights { Kg, Weight }
 import ./account { joined, signed_in }
-import ./blades { add_blades }
+import ./blades { add_blades, find_blade }
 import ./board { proposed_orders }
 import ./main { play }
 import ./models { add_model, set_spread }
@@ -725,5 +725,74 @@ test "what's typed straight after opening the form is the whole number" with sce
     tab.click("Add sets")
     key_in(tab, "12")
     expect sets_in(ann).size == 16
+  })
+}
+
+type Leaving = cancel | escape | reload | go_back | refused | saved
+type KeyedCount = Int where 1 <= it <= 40
+
+test "the sets that are keyed in are added, however the form was last left" (count: KeyedCount)
+    with scenarios, test_tabs {
+  play(() => {
+    (_, ann, tern) = with_stock()
+    tab = ann.open_tab("/orders/{buy_sets(ann, tern)}")
+    tab.click("Add sets")
+    tab.press("3")
+    match each(Leaving.all) {
+      :cancel => tab.click(css("dialog button", text: "Cancel"))
+      :escape => tab.press("escape")
+      :reload => tab.reload()
+      :go_back => {
+        tab.visit("/orders")
+        tab.back()
+      }
+      :refused => {
+        key_in(tab, "33")
+        tab.press("escape")
+      }
+      :saved => tab.press("enter")
+    }
+
+    before = sets_in(ann).size
+    tab.click("Add sets")
+    key_in(tab, "{count}")
+    expect sets_in(ann).size == before + count
+  })
+}
+
+test "each form that asks for something new opens on an empty field" with scenarios, test_tabs {
+  play(() => {
+    (yard, ann, tern) = with_stock()
+    _ = buy_sets(ann, tern, 2)
+    yard.send(Server.reservations.confirm(proposal(yard, tern)))
+    (address, clicks) = each(
+      ("/orders/1001", "Add sets"),
+      ("/matching", "Add a model"),
+      ("/blades", "Change B50/Put on hold"),
+      ("/shipping", "Ship set 1 of order 1001"),
+    )
+    tab = yard.open_tab(address)
+    for label in clicks.split('/') { tab.click(label) }
+    tab.press("7")
+    expect tab.value(css("input:focus")) == "7"
+  })
+}
+
+// These forms open on the weight that's being corrected, which is there to be edited.
+test "a weight that's keyed in beside a saved one isn't saved as a third"
+    with scenarios, test_tabs {
+  play(() => {
+    (yard, ann, tern) = with_stock()
+    keys = each("1", "5", "10005", "10005.5")
+    order = yard.open_tab("/orders/{buy_replacement(ann, tern, 10_000, 10_001)}")
+    order.click("Correct the weights")
+    key_in(order, keys)
+    register = yard.open_tab("/blades")
+    register.click("Change B0")
+    register.click("Correct the weight")
+    key_in(register, keys)
+    for saved in [pair_of(ann, 1001).first, find_blade(yard, "B0").weight] {
+      expect saved == 10_000 or saved == Kg.read(keys)
+    }
   })
 }
