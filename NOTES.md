@@ -53,6 +53,7 @@ A *set* is the blades for one rotor: three new ones, or one replacement for a pa
 - An order is for 1 to 50 full sets of one model, or for one replacement. An account can have 200 sets waiting. Staff can order too, in their own name.
 - Its buyer or staff can add one or more sets to an order for full sets, while it has fewer than 50 and one of them is waiting or reserved. They're of its model, and are numbered on from its last set, even a canceled one. One line of its history says who added which.
 - The 200 waiting sets are counted for the order's buyer, whoever adds, and staff can add for a disabled account too. A request past either limit is told how many could still be added under both.
+- The form for adding opens with no number in it, so what's typed is the whole number, and it adds nothing until one is.
 - If an order has gained sets since the form for adding was opened, nothing is added, and that form goes on refusing until it's closed and opened again. Other changes to the order don't make it stale.
 - If other orders' sets are waiting between an order's own, its screen gives a place in line for each group of them. The staff's cards say when an added set was added, and the board offers to confirm an order together once on a page, above its first card there.
 - A full set that's two blades short is shown a range around a blade that isn't proposed for an older set, so that range can move when the proposals do.

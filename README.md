@@ -86,7 +86,7 @@ That covers only those calls, and not how long a reply takes, or whether it give
 - That a valid request is accepted, and that blades, models and orders are saved as they were entered.
 - Which model the two forms for entering blades send, and that they send nothing without one.
 - That a list to confirm or ship sends the ticked sets as it showed them, which sets a refusal names, and the lines in an order's history.
-- Which screens offer to add sets, that the form sends the order as it was when it opened, how many a refusal says could be added, and the wording of a place in line.
+- Which screens offer to add sets, that the form sends the number that was typed and the order as it was when it opened, how many a refusal says could be added, and the wording of a place in line.
 - That data from before shipments still opens, reads the same and can be added to. test/old_yard.py starts the built server on some.
 - That older invitations stay, until they're sent again. test/old_invitations.py has some, and also disables an admin who has 2,000 open.
 - A buyer's limit of ten corrections, and their limit of 200 waiting sets when they place an order.

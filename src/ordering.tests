@@ -720,6 +720,8 @@ test "what's typed straight after opening the form is the whole number" with sce
     (_, ann, tern) = with_stock()
     tab = ann.open_tab("/orders/{buy_sets(ann, tern, 2)}")
     tab.click("Add sets")
+    key_in(tab, "")
+    expect sets_in(ann).size == 2
     key_in(tab, "2")
     expect sets_in(ann).size == 4
     tab.click("Add sets")

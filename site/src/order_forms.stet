@@ -134,7 +134,8 @@ pub view AddSetsDialog(number: Int, last_seen: Int, on.close) {
     <form on.submit={await add(form)}>
       <h2>"Add sets to order {number}"</h2>
       <p>"They're numbered from {last_seen + 1}, and join the back of the line."</p>
-      <Field label="How many more sets" name="count" type="number" value="1" required autofocus/>
+      // This starts empty, or the first key that's pressed would join the digits of a default.
+      <Field label="How many more sets" name="count" type="number" required autofocus/>
       <DialogButtons accept="Add to the order" on.cancel={on.close()}/>
     </form>
   </dialog.Dialog>
