@@ -588,6 +588,41 @@ test "a buyer orders a replacement, and later corrects a weight" with scenarios,
   })
 }
 
+fn replacement_form(buyer: TestClient) -> BrowserTab {
+  tab = buyer.open_tab("/new-order?kind=replacement")
+  tab.type("Blade model", "Tern 58")
+  tab
+}
+
+fn correction_form(staff: TestClient, number: Int) -> BrowserTab {
+  tab = staff.open_tab("/orders/{number}")
+  tab.click("Correct the weights")
+  tab
+}
+
+// Types a pair into either form, and returns any range that it then shows.
+fn promised_by(form: BrowserTab, first: Kg, second: Kg) -> List<Text> {
+  form.type("First remaining blade (kg)", "{first}")
+  form.type("Second remaining blade (kg)", "{second}")
+  form.texts(css("form .alert.success"))
+}
+
+test "the forms for a replacement only promise weights that can be entered"
+    with scenarios, test_tabs {
+  play(() => {
+    (yard, ann, tern) = with_stock()
+    number = buy_replacement(ann, tern, 10_000, 10_001)
+    form = if each(true, false) { replacement_form(ann) } else { correction_form(yard, number) }
+    expect promised_by(form, 8_000, 8_005) == ["Your replacement will weigh 8,000 to 8,020 kg."]
+    expect promised_by(form, 11_995, 12_000) == ["Your replacement will weigh 11,980 to 12,000 kg."]
+    expect promised_by(form, 10_000, 10_005) == ["Your replacement will weigh 9,985 to 10,020 kg."]
+    expect promised_by(form, 10.5, 10.5) == []
+    expect promised_by(form, 7_990, 8_005) == []
+    expect promised_by(form, 100_000, 100_000) == []
+    expect promised_by(form, 10_000, 10_021) == []
+  })
+}
+
 fn add_by_form(tab: BrowserTab, count: Str) {
   tab.type("How many more sets", count)
   tab.click("Add to the order")
