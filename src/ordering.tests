@@ -623,6 +623,41 @@ test "the forms for a replacement only promise weights that can be entered"
   })
 }
 
+// Tenths of a kilogram from the lightest or the heaviest blade that can be entered.
+type NearAnEnd = Int where -300 <= it <= 300
+
+test "both forms show the range that the order's screen would, and none if there could be no order" (
+  first: NearAnEnd,
+  second: NearAnEnd,
+) with scenarios, test_tabs {
+  play(() => {
+    (yard, ann) = (signed_in("admin"), joined("ann"))
+    (nominal, end): (Weight, Kg) =
+      each((10_000, 8_000), (10_000, 12_000), (9_990.4, 7_992.4), (200, 160))
+    tern = yard.send(Server.models.add(models.Details { name: "Tern 58", nominal, spread: 20 }))
+    forms = [
+      replacement_form(ann),
+      correction_form(yard, buy_replacement(ann, tern, nominal, nominal)),
+    ]
+    (one, other) = (end + Kg.units(first), end + Kg.units(second))
+    number: Int? = buy_replacement(ann, tern, one, other) catch e {
+      expect e.kind is :invalid
+      none
+    }
+
+    shown: List<Text> = if number is some(placed) {
+      ann.open_tab("/orders/{placed}").texts(css("li.missing strong"))
+    } else {
+      []
+    }
+
+    for form in forms {
+      expect promised_by(form, one, other)
+        == shown.map(range => "Your replacement will weigh {range}.")
+    }
+  })
+}
+
 fn add_by_form(tab: BrowserTab, count: Str) {
   tab.type("How many more sets", count)
   tab.click("Add to the order")
