@@ -11,7 +11,7 @@ A *set* is the blades for one rotor: three new ones, or one replacement for a pa
 3. A set is reserved all at once or not at all, and only with blades of the model that was ordered.
 4. No blade is ever reserved for two buyers, or for two sets.
 5. The oldest orders come first, and a set that was added to one is as old as its adding. A set goes without a proposal only if it can't be filled along with the older sets that have one.
-6. A new blade in the range that's shown for a waiting set can be entered, and completes that set or an older one.
+6. Every weight in a range that any screen shows can be entered. Making the blades that a waiting set's range asks for completes that set or an older one.
 7. A reserved or shipped blade can't be reweighed, put on hold or removed. A shipped or canceled set never changes.
 8. A buyer never sees or changes another buyer's order. They can tell only how many older sets of their model are waiting, and from the order numbers how many orders there have been.
 9. No set is offered a looser match while spare blades would give it a closer one. Of its own blades and those in no proposal, no choice has a smaller spread, or the same spread and less weight in total.
@@ -57,6 +57,7 @@ A *set* is the blades for one rotor: three new ones, or one replacement for a pa
 - If an order has gained sets since the form for adding was opened, nothing is added, and that form goes on refusing until it's closed and opened again. Other changes to the order don't make it stale.
 - If other orders' sets are waiting between an order's own, its screen gives a place in line for each group of them. The staff's cards say when an added set was added, and the board offers to confirm an order together once on a page, above its first card there.
 - A full set that's two blades short is shown a range around a blade that isn't proposed for an older set, so that range can move when the proposals do.
+- New order and "Correct the weights" show the range that the order's screen would, and none for a pair that couldn't be ordered now, even if it's the saved one.
 - A replacement is refused if its pair is already further apart than the spread. Its weights can be corrected while it waits, and it keeps its place in line.
 - A buyer's correction may move each weight by at most the model's current spread, comparing lighter with lighter and heavier with heavier. That's measured from the pair as it was ordered, or as staff last corrected it. An order from before this rule is measured from its weights as they stood then.
 - A buyer may correct an order ten times, counting any corrections from before that limit. Saving the pair unchanged, or being refused, doesn't count, but swapping its two weights does. Past either limit they're told to ask the yard, or to cancel and order again.

@@ -15,7 +15,7 @@ Open http://127.0.0.1:8081, sign in as that admin, add a model, and invite staff
 Start reading at src/state.stet and src/rules.stet for the data and its rules, and src/access.stet for who may do what. The matching is in src/arranging.stet, src/balancing.stet, src/matching.stet and src/shortfalls.stet, which know nothing of the server. src/fairness.stet says what a board has to be like, and the lemmas in src/proofs/ can be skipped. The page is in site/.
 
 ## What's proved
-The proofs take Stet's store and sign-in on trust, and stop at the server's replies, so nothing that the page works out or words for itself is proved. Unless they mention a refusal, they say what's true if a call succeeds, and not that it will.
+The proofs take Stet's store and sign-in on trust, and stop at the server's replies, so nothing that the page words for itself is proved, and of what it works out, only the range for a replacement. Unless they mention a refusal, they say what's true if a call succeeds, and not that it will.
 
 ### The saved data
 These are proved of every change, in a yard that started empty:
@@ -66,6 +66,9 @@ It's also proved that:
 
 Proposing, working out the ranges, and finding which sets a new blade has completed are proved to end, and never to panic. That leaves out reading and saving the rows, and running out of memory or time.
 
+### The forms for a replacement
+The function that gives both forms their range is proved to give one for just the pairs whose weights the server would accept in an order. That range is the one that the server then sends for the order's screen, and every weight in it can be entered.
+
 ### A buyer's privacy
 src/privacy.stet compares what a buyer is told in two yards that differ only in their blades and in other people's orders:
 - A buyer gets the same reply or refusal when they list the orders or the models, open an order, its shipments or a certificate, correct a pair, add sets, or try to cancel an order that isn't theirs.
@@ -93,7 +96,7 @@ That covers only those calls, and not how long a reply takes, or whether it give
 - That a withdrawn invitation's link stops working and its address is freed, and that other invitations stay. Drawn runs of admins' actions are compared with a plain model. It's proved only that disabling or demoting an admin leaves no invitation recorded as theirs, and that disabling drops no other record.
 - The counts on People, the "Account disabled" marks, the histories of a cleared account's orders, and that clearing is refused if the count in the question has changed.
 - That the same stock and queue always give the same board, so that a proposal that's shown can be confirmed.
-- The range on an order's own screen, though it comes from the same function as the board's. The forms for a replacement work out their own, which can include weights that can't be entered (REVIEWS.md).
+- That the forms for a replacement work out their range from what was typed and the right model, and that each screen words its range rightly. The range on an order's own screen once the design weight or spread has changed is only tested too, though it comes from the same function as the board's.
 - Which orders staff are told that a new blade has completed, and the figures in the overview, the register and the lists of orders.
 - That canceling their own sets, and the exports for accounts, tell a buyer nothing of another's order, and that the exports which take `Staff` refuse them. src/access.tests finds every export by itself, and tries it as a stranger.
 - The screens, and what happens with races, stale screens, lost replies, crashes and restarts. The tests of the chart, the printed certificate and the notices on a phone need Chromium. A printout's colors and page breaks have no test, and were looked at in a PDF of 50 sets.

@@ -19,6 +19,16 @@ pub fn WeightRange.words(self) -> Text {
   if @low == @high { kg(@low) } else { "{figure(@low)} to {kg(@high)}" }
 }
 
+// A weight that's off by more than a fifth has a digit too many or too few, or isn't in kilograms.
+pub fn accepted_weights(nominal: Weight) -> WeightRange {
+  claim every weight: Weight {
+    result.has(weight) == ((weight - nominal).abs() * 5 <= nominal)
+  }
+
+  fifth = nominal.div(5, :down)
+  WeightRange { low: nominal - fifth, high: min(nominal + fifth, 500_000) }  // no Weight is more
+}
+
 pub fn Pair.difference(self) -> Kg { max(@first, @second) - min(@first, @second) }
 
 // The most that either weight has moved, comparing lighter with lighter and heavier with heavier.
@@ -95,3 +105,10 @@ pub fn Pair.third_blade(self, allowed: Spread) -> WeightRange? {
 expect Pair { first: 112, second: 100 }.third_blade(20) == WeightRange { low: 92, high: 120 }
 expect Pair { first: 100, second: 120 }.third_blade(20) == WeightRange { low: 100, high: 120 }
 expect Pair { first: 100, second: 120.1 }.third_blade(20) is none
+
+// What the forms say that a replacement will weigh. It's none if this pair couldn't be ordered.
+pub fn Pair.promised_range(self, nominal: Weight, allowed: Spread) -> WeightRange? {
+  accepted = accepted_weights(nominal)
+  if not accepted.has(@first) or not accepted.has(@second) { return none }
+  (try @third_blade(allowed)).within(accepted)
+}

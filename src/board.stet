@@ -1,6 +1,6 @@
 // What staff see of the matching.
 import server/backend { User }
-import ../share/rotors { Pair, Weighed }
+import ../share/rotors { Pair, Weighed, accepted_weights }
 import ./access
 import ./account
 import ./fairness { is_fair }
@@ -57,7 +57,7 @@ export query for_model(user: User, db: State, id: Text) -> Board {
           result.stock,
           result.pairs(),
           result.model.spread,
-          models.accepted_weights(result.model.nominal),
+          accepted_weights(result.model.nominal),
         )
       }
     }
@@ -79,8 +79,7 @@ export query for_model(user: User, db: State, id: Text) -> Board {
   spec in_stock = stock
   var board = Board { model, stock: stock.sorted_by(blade => blade.weight), queue: [] }
   proof queue.stock_can_be_reordered(in_stock, board.stock, db, id)
-  outlooks =
-    shortfalls.outlooks(board.stock, pairs, allowed, models.accepted_weights(model.nominal))
+  outlooks = shortfalls.outlooks(board.stock, pairs, allowed, accepted_weights(model.nominal))
   for i, outlook in outlooks {
     invariant board.queue.size == i
     invariant every done, set in board.queue {

@@ -2,7 +2,7 @@
 import calls { Edit }
 import unicode
 import server/backend { Staff, Tx, User }
-import ../share/rotors { WeightRange }
+import ../share/rotors { WeightRange, accepted_weights }
 import ../share/weights { Kg, Spread, Weight, kg }
 import ./access
 import ./state { Model, ModelName, State }
@@ -49,16 +49,6 @@ fn save(edit db: State, id: Str, details: Details) {
   }
 
   db.models.put(id, Model { name, nominal, spread })
-}
-
-// A weight that's off by more than a fifth has a digit too many or too few, or isn't in kilograms.
-pub fn accepted_weights(nominal: Weight) -> WeightRange {
-  claim every weight: Weight {
-    result.has(weight) == ((weight - nominal).abs() * 5 <= nominal)
-  }
-
-  fifth = nominal.div(5, :down)
-  WeightRange { low: nominal - fifth, high: min(nominal + fifth, 500_000) }  // no Weight is more
 }
 
 pub fn weight_problem(model: Model, weight: Weight) -> Text? {

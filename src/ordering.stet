@@ -334,6 +334,9 @@ pub fn sets_waiting(db: State, buyer_id: Str) -> Int {
 }
 
 fn check_pair(model: Model, pair: Pair) {
+  // The forms show a range for just the pairs that can be ordered.
+  claim succeeds == (pair.promised_range(model.nominal, model.spread) is not none)
+
   if models.weight_problem(model, pair.first) is some(problem) {
     fail calls.invalid(problem, field: "first")
   }

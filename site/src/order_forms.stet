@@ -5,8 +5,8 @@ import widgets/dialog
 import widgets/tabs
 import widgets/toasts
 import ../../share/rotors { Pair }
-import ../../share/weights { Spread, kg }
-import ../../src/models { ListedModel }
+import ../../share/weights { Spread, Weight, kg }
+import ../../src/models { Details, ListedModel }
 import ../../src/ordering { AddedCount }
 import ./layout { DialogButtons, Field, Shell }
 import ./model_forms { ModelSelect }
@@ -41,7 +41,7 @@ view NewOrderScreen(edit kind: Kind = :full_sets) at "/new-order" in Shell {
           :full_sets => <SetsForm model_id={@model_id}>
             <ModelChoice catalog={@catalog} chosen={edit @model_id}/>
           </SetsForm>
-          :replacement => <ReplacementForm model_id={@model_id} allowed={@model?.details.spread}>
+          :replacement => <ReplacementForm model_id={@model_id} model={@model?.details}>
             <ModelChoice catalog={@catalog} chosen={edit @model_id}/>
           </ReplacementForm>
         }
@@ -76,7 +76,7 @@ view SetsForm(model_id: Text, children: view()) {
   </form>
 }
 
-view ReplacementForm(model_id: Text, allowed: Spread?, children: view()) {
+view ReplacementForm(model_id: Text, model: Details?, children: view()) {
   var pair = Draft<Pair>.blank()
 
   <form
@@ -89,7 +89,10 @@ view ReplacementForm(model_id: Text, allowed: Spread?, children: view()) {
     }
   >
     children()
-    <PairFields pair={edit @pair} allowed={allowed}/>
+    <PairFields pair={edit @pair}/>
+    if model is some(chosen) {
+      <Promise pair={@pair.value()} nominal={chosen.nominal} allowed={chosen.spread}/>
+    }
     <DeliveryFields/>
   </form>
 }
@@ -100,7 +103,7 @@ view DeliveryFields() {
   <button class="primary">"Place order"</button>
 }
 
-view PairFields(edit pair: Draft<Pair>, allowed: Spread?) {
+view PairFields(edit pair: Draft<Pair>) {
   <div class="columns">
     <Field
       label="First remaining blade (kg)"
@@ -115,9 +118,10 @@ view PairFields(edit pair: Draft<Pair>, allowed: Spread?) {
       required
     />
   </div>
-  if allowed is some(spread)
-      and @pair.value() is some(typed)
-      and typed.third_blade(spread) is some(range) {
+}
+
+view Promise(pair: Pair?, nominal: Weight, allowed: Spread) {
+  if pair?.promised_range(nominal, allowed) is some(range) {
     <p class="alert success" role="status">"Your replacement will weigh {range.words()}."</p>
   }
 }
@@ -141,7 +145,7 @@ pub view AddSetsDialog(number: Int, last_seen: Int, on.close) {
   </dialog.Dialog>
 }
 
-pub view CorrectPairDialog(number: Int, pair: Pair, allowed: Spread, on.close) {
+pub view CorrectPairDialog(number: Int, pair: Pair, nominal: Weight, allowed: Spread, on.close) {
   var draft = Draft.of(pair)
 
   <dialog.Dialog aria-label="The blades that remain" on.close={on.close()}>
@@ -154,7 +158,8 @@ pub view CorrectPairDialog(number: Int, pair: Pair, allowed: Spread, on.close) {
       }
     >
       <h2>"The blades that remain"</h2>
-      <PairFields pair={edit @draft} allowed={allowed}/>
+      <PairFields pair={edit @draft}/>
+      <Promise pair={@draft.value()} nominal={nominal} allowed={allowed}/>
       <DialogButtons accept="Save" on.cancel={on.close()}/>
     </form>
   </dialog.Dialog>

@@ -120,6 +120,7 @@ view OrderedSet(set: ShownSet) {
       <CorrectPairDialog
         number={set.number}
         pair={pair}
+        nominal={set.nominal}
         allowed={set.allowed}
         on.close={@is_correcting = false}
       />
