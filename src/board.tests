@@ -1,6 +1,7 @@
 import calls { Edit }
 import test_tabs { css }
 import server/scenarios { TestClient, becomes_true, wait }
+import ../share/weights { Weight }
 import ./account { joined, signed_in }
 import ./blades { add_blades, find_blade }
 import ./main { play }
@@ -103,6 +104,46 @@ test "staff are told when a changed design weight leaves nothing to match"
       "The pair is too far from the design weight, so no new blade can match it",
     ]
     expect yard.open_tab("/matching").texts(css(".wanted a")) == ["Order 1001"]
+  })
+}
+
+// One blade is in stock and one full set is waiting when the design weight changes.
+fn with_one_blade(weight: Weight, nominal: Weight) -> (TestClient, Text) {
+  yard = signed_in("admin")
+  tern = add_model(yard)
+  _ = (yard.send(Server.blades.add(tern, "OLD", weight)), buy_sets(joined("ann"), tern))
+  was = copy yard.send(Server.models.list())[0].details
+  _ = yard.send(Server.models.update(tern, Edit.of(was, Details { ..was, nominal })))
+  (yard, tern)
+}
+
+test "a blade that's just outside what can be entered still saves making a third"
+    with scenarios, test_tabs {
+  play(() => {
+    (weight, nominal, shown, low, high): (Weight, Weight, Str, Weight, Weight) = each(
+      (8_000, 10_010, "8,008 to 8,020 kg", 8_008, 8_020),
+      (8_000, 10_025, "8,020 kg", 8_020, 8_020),
+      (12_000, 9_990, "11,980 to 11,988 kg", 11_980, 11_988),
+    )
+    (yard, tern) = with_one_blade(weight, nominal)
+    for address in ["/matching", "/matching/{tern}"] {
+      expect yard.open_tab(address).texts(css("li.missing, .wanted div"))
+        == ["Needs two blades, such as any two of {shown}"]
+    }
+
+    _ = (
+      yard.send(Server.blades.add(tern, "LOW", low)),
+      yard.send(Server.blades.add(tern, "HIGH", high)),
+    )
+    expect yard.open_tab("/matching/{tern}").texts(css(".gauge")) == ["Spread 20 of 20 kg"]
+  })
+}
+
+test "a blade that's further than the spread from what can be entered doesn't"
+    with scenarios, test_tabs {
+  play(() => {
+    (yard, tern) = with_one_blade(8_000, each(10_025.1, 10_030))
+    expect shortfalls_shown(yard, tern) == ["three that match each other"]
   })
 }
 
