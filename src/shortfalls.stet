@@ -277,7 +277,9 @@ pub spec fn Shortfall.is_right(
       queue,
       allowed,
       accepted,
-    ) and any blade in stock { not accepted.has(blade.weight) }
+    )
+      and (any blade in stock { not accepted.has(blade.weight) })
+      and has_none_to_build_on(set, board, stock, allowed, accepted)
     else => false
   }
 }
@@ -296,6 +298,23 @@ spec fn are_just_what_fills(
     has_serial(stock, new)
       or is_in(ranges, new.weight)
         == (accepted.has(new.weight) and can_fill(set, board, stock + [new], queue, allowed))
+  }
+}
+
+// No blade that the older sets leave could share a rotor with a new one.
+spec fn has_none_to_build_on(
+  set: Int,
+  board: [List<Weighed>],
+  stock: [Weighed],
+  allowed: Kg,
+  accepted: WeightRange,
+) -> Bool {
+  require 0 <= set <= board.size
+
+  every blade in stock {
+    (any older in 0..set { has_serial(board[older], blade) }) or every new: Kg {
+      not accepted.has(new) or (new - blade.weight).abs() > allowed
+    }
   }
 }
 

@@ -1,4 +1,4 @@
-import ./arranging { most_trios_by_sweep, weight_at }
+import ./arranging { Offset, most_trios_by_sweep, weight_at }
 import ./matching { BusyYard, SmallYard, is_fillable, kept, stock_of }
 
 const any_weight = WeightRange { low: 0.1, high: 500_000 }
@@ -65,6 +65,31 @@ test "making what a set is short of completes it, or an older one" (yard: SmallY
         expect completed_by(yard, [weight, range.high]).any(place => place <= i)
       }
     }
+  }
+}
+
+test "three blades aren't asked for if two that can be entered would match one that's left" (
+  yard: SmallYard,
+  from: Offset,
+  to: Offset,
+) {
+  enterable = List.filled_by((to - from).abs() + 1, step => weight_at(min(from, to) + step))
+  accepted = between(enterable[0], enterable[enterable.size - 1])
+  var left = yard.stock()
+  for i, outlook in outlooks(yard.stock(), yard.queue(), yard.allowed(), accepted) {
+    if outlook is :proposed(blades) { left.retain(blade => not blades.has(blade)) }
+    if outlook is :proposed(_) or yard.queue()[i] is not none { continue }
+    if outlook is :short(:one_more(_)) { return }
+
+    would_two_do =
+      left.any(blade => enterable.any(new => (new - blade.weight).abs() <= yard.allowed()))
+    expect (outlook is :short(:two_more(_))) == would_two_do
+    if outlook is :short(:two_more(range)) {
+      expect accepted.has(range.low) and accepted.has(range.high)
+      expect completed_by(yard, [range.low, range.high]).any(place => place <= i)
+    }
+
+    return
   }
 }
 
