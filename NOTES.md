@@ -56,7 +56,7 @@ A *set* is the blades for one rotor: three new ones, or one replacement for a pa
 - The form for adding opens with no number in it, so what's typed is the whole number, and it adds nothing until one is.
 - If an order has gained sets since the form for adding was opened, nothing is added, and that form goes on refusing until it's closed and opened again. Other changes to the order don't make it stale.
 - If other orders' sets are waiting between an order's own, its screen gives a place in line for each group of them. The staff's cards say when an added set was added, and the board offers to confirm an order together once on a page, above its first card there.
-- A full set that's two blades short is shown a range around a blade that isn't proposed for an older set, so that range can move when the proposals do.
+- A full set that's two blades short is shown a range around a blade that isn't proposed for an older set, so that range can move when the proposals do. If none of those could be entered now, the range is beside the nearest, and three blades are asked for only if that's further than the spread from every weight that can be.
 - New order and "Correct the weights" show the range that the order's screen would, and none for a pair that couldn't be ordered now, even if it's the saved one.
 - A replacement is refused if its pair is already further apart than the spread. Its weights can be corrected while it waits, and it keeps its place in line.
 - A buyer's correction may move each weight by at most the model's current spread, comparing lighter with lighter and heavier with heavier. That's measured from the pair as it was ordered, or as staff last corrected it. An order from before this rule is measured from its weights as they stood then.

@@ -4,6 +4,8 @@ A web app for a turbine blade factory. Wind farm buyers order sets of three, or 
 
 No proposal could be made closer from the spare blades, and no two would both be closer for exchanging a blade. That isn't always the best of all possible boards: a trade among three sets, or one that costs one set a little and gains another a lot, isn't looked for.
 
+**After a change of design weight, the board can still ask for three new blades where two would do.** That happens only if the two would need a blade that's proposed for an older set, which would then take another. Entering those two still gets the set its proposal.
+
     ADMIN_EMAIL=you@example.com ADMIN_PASSWORD=… stet run --watch    # needs Node 22.15 or later
     stet test
     stet prove
@@ -56,7 +58,7 @@ These are proved of the board's query, for a yard of any size:
 - No range is empty, and every weight in one is near enough to the design weight to be entered.
 - If one new blade would fill the oldest full set that has no proposal, without costing an older set its own, its ranges have every such weight that can be entered, and no other.
 - If that set is said to need two blades, one wouldn't do, and any two in the range would. If it's said to need three because no blades are left, two wouldn't do.
-- If the board says to make three because what's left is too far from the design weight, it's only proved that one wouldn't do. Two sometimes would (REVIEWS.md).
+- If the board says to make three because what's left is too far from the design weight, one wouldn't do, and each blade that isn't proposed for an older set is further than the spread from every weight that can be entered. So if any such blade is within the spread of one, the board asks for one blade or two.
 - A replacement's range has every weight that matches its pair and can be entered, and no other. A new blade of any of them would let it be filled.
 
 It's also proved that:

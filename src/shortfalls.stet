@@ -145,12 +145,35 @@ fn for_full_set(
   if not ranges.is_empty() { return :one_more(ranges) }
 
   usable = left.filter(blade => accepted.has(blade.weight))
-  if usable.is_empty() { return :spares_off_design }
-  (middle, half) = (usable[usable.size / 2], allowed.div(2, :down))
-  range = WeightRange { low: middle.weight - half, high: middle.weight + half }.within(accepted)
-    else panic("the blade's own weight is in both")
-  proof two_more_fill(middle, range, set, proposals, stock, queue, allowed)
-  :two_more(range)
+  spares: [Weighed] = if usable.is_empty() { left } else { [usable[usable.size / 2]] }
+  choices = spares.filter_map(spare => range_for_two(spare.weight, allowed, accepted))
+  widest = choices.max_by(range => range.high - range.low) else return :spares_off_design
+  prove every spare in spares {
+    if range_for_two(spare.weight, allowed, accepted) == widest {
+      any_two_fill(widest, set, proposals, stock, queue, allowed)
+    }
+  } by {
+    two_more_fill(spare, widest, set, proposals, stock, queue, allowed)
+  }
+
+  :two_more(widest)
+}
+
+// Any two blades in this range match each other and the spare one. If that's too light or too heavy
+// to be entered now, all of the spread goes on the side where they can be.
+fn range_for_two(spare: Weight, allowed: Spread, accepted: WeightRange) -> WeightRange? {
+  claim (result is none) == is_out_of_reach(spare, allowed, accepted)
+
+  half = allowed.div(2, :down)
+  around = if spare < accepted.low {
+    WeightRange { low: spare, high: spare + allowed }
+  } else if spare > accepted.high {
+    WeightRange { low: spare - allowed, high: spare }
+  } else {
+    WeightRange { low: spare - half, high: spare + half }
+  }
+
+  around.within(accepted)
 }
 
 fn serials_in(proposals: [List<Weighed>]) -> Set<Text> {
@@ -312,9 +335,14 @@ spec fn has_none_to_build_on(
   require 0 <= set <= board.size
 
   every blade in stock {
-    (any older in 0..set { has_serial(board[older], blade) }) or every new: Kg {
-      not accepted.has(new) or (new - blade.weight).abs() > allowed
-    }
+    is_out_of_reach(blade.weight, allowed, accepted)
+      or any older in 0..set { has_serial(board[older], blade) }
+  }
+}
+
+spec fn is_out_of_reach(weight: Kg, allowed: Kg, accepted: WeightRange) -> Bool {
+  every new: Kg {
+    not accepted.has(new) or new < weight - allowed or new > weight + allowed
   }
 }
 

@@ -37,6 +37,21 @@ test "once the design weight has moved, only blades that can be entered are aske
   expect last_outlook([100, 101], [none], accepted) == :short(:spares_off_design)
 }
 
+test "of the blades that can't be entered any more, two are asked for beside the nearest" {
+  accepted = between(160, 240)
+  expect last_outlook([141, 255], [none], accepted) == :short(:two_more(between(235, 240)))
+  expect last_outlook([150, 259], [none], accepted) == :short(:two_more(between(160, 170)))
+  expect last_outlook([159, 200], [none], accepted) == :short(:two_more(between(190, 210)))
+  expect last_outlook([150], [kept(150, 150), none], accepted) == :short(:three_more)
+}
+
+// README.md gives this limit.
+test "three are still asked for where two would do only if an older set gave up its blade" {
+  queue = [kept(150, 155), none]
+  expect last_outlook([135, 155], queue, between(160, 240)) == :short(:spares_off_design)
+  expect matching.propose(stock_of([135, 155, 160, 160]), queue, 20).all(own => not own.is_empty())
+}
+
 // The places of the sets that have no proposal until these blades are made.
 fn completed_by(yard: SmallYard, made: [Kg]) -> List<Int> {
   before = matching.propose(yard.stock(), yard.queue(), yard.allowed())

@@ -59,7 +59,7 @@ proof fn two_more_fill(
 ) {
   require is_possible(board, stock, queue, allowed) and 0 <= set < queue.size and queue[set] is none
   require stock.has(spare) and every older in 0..set { not has_serial(board[older], spare) }
-  require range.low <= spare.weight <= range.high <= range.low + allowed
+  require max(range.high, spare.weight) - min(range.low, spare.weight) <= allowed
   claim any_two_fill(range, set, board, stock, queue, allowed)
 
   prove every one: Weighed {
