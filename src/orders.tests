@@ -1,10 +1,12 @@
-import test_tabs { css }
-import server/scenarios
+import test_tabs { BrowserTab, css }
+import server/scenarios { TestClient }
 import ./account { joined, signed_in }
 import ./blades { column }
 import ./main { play }
 import ./models { add_model }
-import ./ordering { add_to, buy_replacement, buy_sets }
+import ./ordering { Delivery, add_to, buy_replacement, buy_sets, with_stock }
+import ./reservations { proposal }
+import ./state { OrderNote }
 
 test "a buyer's list has only their own orders, and the staff's has all" with scenarios, test_tabs {
   play(() => {
@@ -85,5 +87,42 @@ test "a buyer cancels one set and then the rest, and the history says so"
     tab.click("Yes, cancel")
     expect tab.texts(css(".history p"))
       == ["ann placed the order", "ann canceled set 2", "ann canceled sets 1, 3"]
+  })
+}
+
+// Ann's order 1001 has this note, and its one set is reserved.
+fn with_note(note: OrderNote) -> (TestClient, TestClient) {
+  (yard, ann, tern) = with_stock()
+  _ = ann.send(Server.ordering.order_sets(tern, 1, Delivery { site: "Black Hill", note }))
+  yard.send(Server.reservations.confirm(proposal(yard, tern)))
+  (yard, ann)
+}
+
+const phone_width = 390
+
+fn on_a_phone(who: TestClient, address: Str) -> BrowserTab {
+  tab = who.open_tab(address)
+  tab.resize(phone_width, 800)
+  tab
+}
+
+fn fits_a_phone(tab: BrowserTab, target: Str) -> Bool {
+  boxes = tab.bounding_boxes(target)
+  not boxes.is_empty() and boxes.all(box => box.x >= 0.0 and box.x + box.width <= F64(phone_width))
+}
+
+test "a note with no spaces is shown whole on a phone, and leaves Ship on the screen"
+    with scenarios, test_tabs {
+  play(() => {
+    link = "https://maps.example.com/place/BlackHillWindFarm/55.123456,3.123456,17z/data=3m1e3x4m6x3m5x1s0x48"
+    note: Text = if each(true, false) { "Gate is here: {link}" } else { "w".repeat(200) }
+    (yard, ann) = with_note(note)
+    shipping = on_a_phone(yard, "/shipping")
+    expect fits_a_phone(shipping, "Ship set 1 of order 1001")
+    for tab in [shipping, on_a_phone(ann, "/orders/1001")] {
+      expect not tab.overflows_horizontally(css("html, .note"))
+      expect tab.has_text(css(".note"), note) and fits_a_phone(tab, css(".note"))
+      expect tab.count(css("li.new")) == 3 and fits_a_phone(tab, css("li.new"))
+    }
   })
 }
