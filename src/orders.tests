@@ -1,11 +1,13 @@
 import test_tabs { BrowserTab, css }
-import server/scenarios { TestClient }
-import ./account { joined, signed_in }
-import ./blades { column }
+import server/scenarios { TestClient, anonymous, checkpoint }
+import ./account { joined, mailed_code, signed_in }
+import ./blades { add_blades, column, seen_blade }
 import ./main { play }
 import ./models { add_model }
 import ./ordering { Delivery, add_to, buy_replacement, buy_sets, with_stock }
+import ./people
 import ./reservations { proposal }
+import ./reset
 import ./state { OrderNote }
 
 test "a buyer's list has only their own orders, and the staff's has all" with scenarios, test_tabs {
@@ -124,5 +126,72 @@ test "a note with no spaces is shown whole on a phone, and leaves Ship on the sc
       expect tab.has_text(css(".note"), note) and fits_a_phone(tab, css(".note"))
       expect tab.count(css("li.new")) == 3 and fits_a_phone(tab, css("li.new"))
     }
+  })
+}
+
+test "a note wraps whatever it's filled with" with scenarios, test_tabs {
+  play(() => {
+    filler = each(" ", "\t", "\u{a0}", "\u{3000}", "!", "🌬")
+    (yard, ann) = with_note("a{filler.repeat(498)}z")
+    for tab in [on_a_phone(yard, "/shipping"), on_a_phone(ann, "/orders/1001")] {
+      expect not tab.overflows_horizontally(css("html, .note")) and fits_a_phone(tab, css(".note"))
+    }
+  })
+}
+
+fn word(length: Size) -> Text { "W".repeat(length) }
+
+// Each text that people type is one word, as long as it may be. The admin who has that name has
+// ordered, and has sets at each stage.
+fn with_longest_words() -> (TestClient, Text) {
+  (address, since) = ("w".repeat(64), checkpoint())
+  signed_in("admin").send(Server.people.invite(word(100), "{address}@example.com", :admin))
+  anonymous().send(Server.reset.set_password(mailed_code(address, since), "a-password"))
+  yard = signed_in(address)
+  yard.send(Server.people.invite(word(100), "pat@example.com", :staff))
+  model = add_model(yard, word(40))
+  add_blades(yard, model, [0, 1, 2, 3, 4, 5, 6, 7, 8, 9, 10, 11, 12, 13, 14])
+  _ = yard.send(Server.blades.add(model, word(30), 10_000))
+  yard.send(Server.blades.hold(seen_blade(yard, "B14"), word(100)))
+  _ = yard.send(Server.ordering.order_sets(model, 6, Delivery { site: word(80), note: word(500) }))
+  first = proposal(yard, model)
+  yard.send(Server.reservations.confirm(first))
+  _ = yard.send(Server.reservations.ship([first.value], word(60)))
+  for _ in 0..2 {
+    yard.send(Server.reservations.confirm(proposal(yard, model)))
+  }
+
+  (yard, model)
+}
+
+test "nothing that people type makes a screen or a dialog wider than a phone"
+    with scenarios, test_tabs {
+  set_time_limit(2m)
+  play(() => {
+    (yard, model) = with_longest_words()
+    var too_wide = List<Text>()
+    for (address, button) in [
+      ("/matching", none),
+      ("/matching/{model}", "Edit model and spread"),
+      ("/matching/{model}", "Confirm together for order 1001"),
+      ("/blades", "Paste a list"),
+      ("/shipping", "Ship together for order 1001"),
+      ("/orders", none),
+      ("/orders/1001", "Add sets"),
+      ("/orders/1001/shipments/1", none),
+      ("/new-order", none),
+      ("/people", none),
+    ] {
+      tab = on_a_phone(yard, address)
+      if tab.overflows_horizontally(css("html, .card")) { too_wide.push(address) }
+      if button is some(label) {
+        tab.click(label)
+        if tab.overflows_horizontally(css("dialog")) { too_wide.push(label) }
+      }
+
+      tab.close()
+    }
+
+    expect too_wide == []
   })
 }
