@@ -79,4 +79,5 @@ A *set* is the blades for one rotor: three new ones, or one replacement for a pa
 - It gives each set's blades, spread and allowed spread. A replacement's pair is marked as in service, and counts toward its spread, but not toward the count and total weight at the end.
 - A certificate prints in black and white, without the navigation or buttons, and with no set split across pages. Staff are offered it right after shipping, and the order's screen links to it.
 - A reserved set that's outside a tightened spread stays reserved, is marked, and can't be shipped until the spread is widened again. Staff can release it.
+- A note or a name wraps, whatever is in it, and makes no screen wider than a phone. A note is shown whole.
 - On a phone, notices keep clear of the bottom navigation.

@@ -101,7 +101,7 @@ That covers only those calls, and not how long a reply takes, or whether it give
 - That the forms for a replacement work out their range from what was typed and the right model, and that each screen words its range rightly. The range on an order's own screen once the design weight or spread has changed is only tested too, though it comes from the same function as the board's.
 - Which orders staff are told that a new blade has completed, and the figures in the overview, the register and the lists of orders.
 - That canceling their own sets, and the exports for accounts, tell a buyer nothing of another's order, and that the exports which take `Staff` refuse them. src/access.tests finds every export by itself, and tries it as a stranger.
-- The screens, and what happens with races, stale screens, lost replies, crashes and restarts. The tests of the chart, the printed certificate and the notices on a phone need Chromium. A printout's colors and page breaks have no test, and were looked at in a PDF of 50 sets.
+- The screens, and what happens with races, stale screens, lost replies, crashes and restarts. The tests of the chart, the printed certificate, and the notices and long texts on a phone need Chromium. A printout's colors and page breaks have no test, and were looked at in a PDF of 50 sets.
 
 In case a claim says the wrong thing, tests also compare the matching with trying every possibility on yards of up to 9 blades, and with a different search on yards of up to 60. test/large_yard.py checks the built server's proposals for closeness with 1,000 blades and 500 waiting sets, and times it on drawn yards of that size. It also times confirming and shipping 50 sets together, which took about 10 ms and 3 ms, and entering blades, adding 49 sets, opening People and clearing an account behind a line of 8,050 sets.
 

@@ -6,6 +6,10 @@
 /* Amber marks a blade that has yet to be made. */
 :root { --wanted: light-dark(#b45309, #fbbf24) }
 
+/* These can hold what someone has typed, which needn't have a space to wrap at. */
+h1, h2, h3, p { overflow-wrap: anywhere }
+.has-name { height: auto; max-width: 100%; white-space: normal; overflow-wrap: anywhere }
+
 .me { --gap: 0.5rem; color: inherit; text-decoration: none }
 .short-form { width: 100%; max-width: 32rem }
 .centered { margin-inline: auto }
@@ -44,7 +48,7 @@ fieldset[name=code] { display: contents }
 }
 
 .pasted { min-height: 10rem; font-family: ui-monospace, monospace }
-.note { white-space: pre-wrap }
+.note { white-space: break-spaces }
 .sets { display: grid; gap: 0.75rem; padding: 0; list-style: none }
 .set { display: grid; gap: 0.75rem; margin: 0; padding: 1rem 1.25rem; break-inside: avoid }
 .set > * { margin: 0 }

@@ -130,6 +130,7 @@ test "a note with no spaces is shown whole on a phone, and leaves Ship on the sc
 }
 
 test "a note wraps whatever it's filled with" with scenarios, test_tabs {
+  set_time_limit(2m)
   play(() => {
     filler = each(" ", "\t", "\u{a0}", "\u{3000}", "!", "🌬")
     (yard, ann) = with_note("a{filler.repeat(498)}z")

@@ -120,7 +120,7 @@ view ReservedCard(
         customer={customer}
         disabled_ids={disabled_ids}
       />
-      <span class="badge">{model}</span>
+      <span class="badge has-name">{model}</span>
       <button class="ghost" aria-label="Release {@name}" on.click={await release()}>
         "Release"
       </button>
