@@ -184,7 +184,7 @@ test "nothing that people type makes a screen or a dialog wider than a phone"
       ("/people", none),
     ] {
       tab = on_a_phone(yard, address)
-      if tab.overflows_horizontally(css("html, .card")) { too_wide.push(address) }
+      if tab.overflows_horizontally(css("html, .card, .list small")) { too_wide.push(address) }
       if button is some(label) {
         tab.click(label)
         if tab.overflows_horizontally(css("dialog")) { too_wide.push(label) }
