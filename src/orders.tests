@@ -196,3 +196,14 @@ test "nothing that people type makes a screen or a dialog wider than a phone"
     expect too_wide == []
   })
 }
+
+test "the form for correcting the weights opens in the middle of the screen"
+    with scenarios, test_tabs {
+  play(() => {
+    (_, ann, tern) = with_stock()
+    tab = on_a_phone(ann, "/orders/{buy_replacement(ann, tern, 10_000, 10_001)}")
+    tab.click("Correct the weights")
+    box = tab.bounding_box(css("dialog"))
+    expect (box.x + box.width / 2.0 - F64(phone_width) / 2.0).abs() < 1.0 and box.y > 0.0
+  })
+}
