@@ -51,7 +51,7 @@ fieldset[name=code] { display: contents }
 .note { white-space: break-spaces }
 .sets { display: grid; gap: 0.75rem; padding: 0; list-style: none }
 .set { display: grid; gap: 0.75rem; margin: 0; padding: 1rem 1.25rem; break-inside: avoid }
-.set > * { margin: 0 }
+.set > :where(:not(dialog)) { margin: 0 }
 .set :is(h2, h3) { font-size: 1rem }
 .set .stage { text-transform: capitalize }
 .set hgroup { flex: 1 1 10rem; gap: 0; overflow-wrap: anywhere }
