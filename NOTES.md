@@ -1,7 +1,7 @@
 # Notes
 
 ## Open questions
-- **Should sets that are added to an order wait behind orders that were placed in the meantime?** For now they do. The ticket says that they're proposed like the order's other sets, and the brief puts the oldest orders first, but neither lifts rule 13. If they took their order's place, a buyer could keep one old set open and add 49 ahead of everyone since. The cost is that an order's added sets may be ready later than its others.
+None.
 
 ## Rules that always hold
 A *set* is the blades for one rotor: three new ones, or one replacement for a pair in service.
@@ -62,6 +62,8 @@ A *set* is the blades for one rotor: three new ones, or one replacement for a pa
 - A buyer's correction may move each weight by at most the model's current spread, comparing lighter with lighter and heavier with heavier. That's measured from the pair as it was ordered, or as staff last corrected it. An order from before this rule is measured from its weights as they stood then.
 - A buyer may correct an order ten times, counting any corrections from before that limit. Saving the pair unchanged, or being refused, doesn't count, but swapping its two weights does. Past either limit they're told to ask the yard, or to cancel and order again.
 - Staff have neither limit, even on their own orders, and their corrections don't count toward the ten. If they save a pair unchanged, that isn't a correction, and the buyer's limit is measured as before.
+- The Status filter on Orders goes by an order's set that's furthest behind, in the order waiting, reserved, shipped, canceled. So a partly reserved order is only found under Waiting.
+- An order's wind farm can't be corrected, and nor can the name of an account that's in use.
 - Only a waiting set can be canceled, so staff release a reserved one first.
 - An unaccepted invitation as staff or admin belongs to the admin who last sent it or set its role, and People gives that admin's name and address. Disabling or demoting that admin withdraws it in the same step, as Delete does, and restoring them doesn't bring it back. Accepted invitations and invitations as a buyer belong to nobody, and stay.
 - People shows how many sets each account has waiting, across all models.
@@ -78,6 +80,6 @@ A *set* is the blades for one rotor: three new ones, or one replacement for a pa
 - A certificate has the shipment's number, date and consignment, who shipped it, the wind farm, the buyer, and the model's name and design weight, all as they stood at shipping. The date has the time too, in the reader's time zone, which it names.
 - It gives each set's blades, spread and allowed spread. A replacement's pair is marked as in service, and counts toward its spread, but not toward the count and total weight at the end.
 - A certificate prints in black and white, without the navigation or buttons, and with no set split across pages. Staff are offered it right after shipping, and the order's screen links to it.
-- A reserved set that's outside a tightened spread stays reserved, is marked, and can't be shipped until the spread is widened again. Staff can release it.
+- A reserved set that's outside a tightened spread stays reserved, is marked, and can't be shipped until the spread is widened again. Staff can release it, and only they are warned.
 - A note or a name wraps, whatever is in it, and makes no screen wider than a phone. A note is shown whole.
 - On a phone, notices keep clear of the bottom navigation.
