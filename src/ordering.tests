@@ -623,17 +623,25 @@ test "the forms for a replacement only promise weights that can be entered"
   })
 }
 
-// Tenths of a kilogram from the lightest or the heaviest blade that can be entered.
+// The lightest or the heaviest blade that can be entered, for a design weight.
+table Limit | nominal: Weight | weight: Kg {
+  lightest  | 10_000          | 8_000
+  heaviest  | 10_000          | 12_000
+  rounded   | 9_990.4         | 7_992.4
+  small     | 200             | 160
+}
+
+// Tenths of a kilogram from a Limit.
 type NearAnEnd = Int where -300 <= it <= 300
 
 test "both forms show the range that the order's screen would, and none if there could be no order" (
+  limit: Limit,
   first: NearAnEnd,
   second: NearAnEnd,
 ) with scenarios, test_tabs {
   play(() => {
     (yard, ann) = (signed_in("admin"), joined("ann"))
-    (nominal, end): (Weight, Kg) =
-      each((10_000, 8_000), (10_000, 12_000), (9_990.4, 7_992.4), (200, 160))
+    (nominal, end) = (limit.nominal, limit.weight)
     tern = yard.send(Server.models.add(models.Details { name: "Tern 58", nominal, spread: 20 }))
     forms = [
       replacement_form(ann),
