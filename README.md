@@ -58,7 +58,7 @@ These are proved of the board's query, for a yard of any size:
 - No range is empty, and every weight in one is near enough to the design weight to be entered.
 - If one new blade would fill the oldest full set that has no proposal, without costing an older set its own, its ranges have every such weight that can be entered, and no other.
 - If that set is said to need two blades, one wouldn't do, and any two in the range would. If it's said to need three because no blades are left, two wouldn't do.
-- If the board says to make three because what's left is too far from the design weight, one wouldn't do, and each blade that isn't proposed for an older set is further than the spread from every weight that can be entered. So if any such blade is within the spread of one, the board asks for one blade or two.
+- If the board says to make three because what's left is too far from the design weight, one wouldn't do, and each blade that isn't proposed for an older set is further than the spread from every weight that can be entered.
 - A replacement's range has every weight that matches its pair and can be entered, and no other. A new blade of any of them would let it be filled.
 
 It's also proved that:
@@ -98,7 +98,7 @@ That covers only those calls, and not how long a reply takes, or whether it give
 - That a withdrawn invitation's link stops working and its address is freed, and that other invitations stay. Drawn runs of admins' actions are compared with a plain model. It's proved only that disabling or demoting an admin leaves no invitation recorded as theirs, and that disabling drops no other record.
 - The counts on People, the "Account disabled" marks, the histories of a cleared account's orders, and that clearing is refused if the count in the question has changed.
 - That the same stock and queue always give the same board, so that a proposal that's shown can be confirmed.
-- That the forms for a replacement work out their range from what was typed and the right model, and that each screen words its range rightly. The range on an order's own screen once the design weight or spread has changed is only tested too, though it comes from the same function as the board's.
+- That the forms for a replacement work out their range from what was typed and the right model, and that each screen words its range rightly. So is the range on an order's own screen for a pair that couldn't be ordered now, though it comes from the same function as the board's.
 - Which orders staff are told that a new blade has completed, and the figures in the overview, the register and the lists of orders.
 - That canceling their own sets, and the exports for accounts, tell a buyer nothing of another's order, and that the exports which take `Staff` refuse them. src/access.tests finds every export by itself, and tries it as a stranger.
 - The screens, and what happens with races, stale screens, lost replies, crashes and restarts. The tests of the chart, the printed certificate, and the notices and long texts on a phone need Chromium. A printout's colors and page breaks have no test, and were looked at in a PDF of 50 sets.

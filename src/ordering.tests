@@ -623,6 +623,24 @@ test "the forms for a replacement only promise weights that can be entered"
   })
 }
 
+test "a saved pair that couldn't be ordered now keeps its range, though the form shows none"
+    with scenarios, test_tabs {
+  play(() => {
+    (yard, ann, tern) = with_stock()
+    number = buy_replacement(ann, tern, 8_000, 8_005)
+    was = copy yard.send(Server.models.list())[0].details
+    _ = yard.send(Server.models.update(tern, Edit.of(was, models.Details {
+      ..was,
+      nominal: 10_010,
+    })))
+
+    form = correction_form(yard, number)
+    expect promised_by(form, 8_000, 8_005) == []
+    expect promised_by(form, 8_008, 8_010) == ["Your replacement will weigh 8,008 to 8,028 kg."]
+    expect ann.open_tab("/orders/{number}").texts(css("li.missing strong")) == ["8,008 to 8,020 kg"]
+  })
+}
+
 // The lightest or the heaviest blade that can be entered, for a design weight.
 table Limit | nominal: Weight | weight: Kg {
   lightest  | 10_000          | 8_000
