@@ -14,7 +14,7 @@ pub spec fn is_fair(board: [List<Weighed>], stock: [Weighed], queue: [Pair?], al
     and has_no_crossed_sets(board, queue)
 }
 
-// Rules 1 and 11: each set has nothing or a matched rotor from stock, and no blade is given twice.
+// Rules 1 and 2: each set has nothing or a matched rotor from stock, and no blade is given twice.
 pub spec fn is_possible(
   board: [List<Weighed>],
   stock: [Weighed],
@@ -35,7 +35,7 @@ pub spec fn is_possible(
     }
 }
 
-// Rule 5: a set only waits if it can't be filled along with the older sets that have a proposal.
+// Rule 3: a set only waits if it can't be filled along with the older sets that have a proposal.
 pub spec fn puts_oldest_first(
   board: [List<Weighed>],
   stock: [Weighed],
@@ -72,7 +72,7 @@ pub spec fn serves<A: Exact, B: Exact>(rival: [List<A>], set: Int, board: [List<
     and every older in 0..set { board[older].is_empty() or not rival[older].is_empty() }
 }
 
-// Rule 9: no choice from a set's own blades and the spare ones is closer, or as close and lighter.
+// Rule 4: no choice from a set's own blades and the spare ones is closer, or as close and lighter.
 pub spec fn has_no_closer_spares(board: [List<Weighed>], stock: [Weighed], queue: [Pair?]) -> Bool {
   require board.size == queue.size
 
@@ -87,7 +87,7 @@ pub spec fn has_no_closer_spares(board: [List<Weighed>], stock: [Weighed], queue
   }
 }
 
-// Rule 10: no two sets would both be closer for exchanging one blade for one.
+// Rule 4 again: no two sets would both be closer for exchanging one blade for one.
 pub spec fn has_no_crossed_sets(board: [List<Weighed>], queue: [Pair?]) -> Bool {
   require board.size == queue.size
 

@@ -254,7 +254,7 @@ fn Goal.is_met_with(self, sorted: [Kg], extra: Kg) -> Bool {
 
 // ## What the claims mean
 
-// Rule 6, of a set that has no proposal on `board`.
+// Rule 5, of a set that has no proposal on `board`.
 pub spec fn Shortfall.is_right(
   self,
   set: Int,
