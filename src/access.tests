@@ -3,12 +3,12 @@ import server/access_test { Customer }
 import server/scenarios { TestClient, anonymous, checkpoint }
 import server/two_worlds
 import ../share/rotors { Pair }
-import ./account { joined, mailed_code, signed_in }
+import ./blades
+import ./helpers/users { invited, joined, mailed_code, signed_in }
 import ./main { play }
 import ./models { add_model }
 import ./ordering { Delivery, SeenAccount, buy_replacement, buy_sets }
-import ./people { invited }
-import ./blades
+import ./people
 import ./reservations { proposal }
 import ./reset
 import ./sets { SeenSet }

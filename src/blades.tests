@@ -1,8 +1,8 @@
 import test_tabs { BrowserTab, css }
 import extra/data_table { Query }
 import server/scenarios { TestClient, wait }
-import ./account { joined, signed_in }
 import ./board { proposed_orders, with_busy_yard }
+import ./helpers/users { joined, signed_in }
 import ./main { play }
 import ./models { add_model }
 import ./ordering { buy_replacement }

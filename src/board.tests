@@ -2,14 +2,13 @@ import calls { Edit }
 import test_tabs { css }
 import server/scenarios { TestClient, becomes_true, wait }
 import ../share/weights { Weight }
-import ./account { joined, signed_in }
 import ./blades { add_blades, find_blade }
+import ./helpers/users { invited, joined, signed_in }
 import ./main { play }
 import ./models { add_model }
 import ./ordering { add_to, buy_replacement, buy_sets, with_stock }
-import ./people { invited }
-import ./reservations { sets_in, with_proposal }
 import ./orders
+import ./reservations { sets_in, with_proposal }
 
 // Order 1001 is for two sets, and one can be filled. Of two replacements, 1003 can be.
 pub fn with_busy_yard() -> (TestClient, Text) {

@@ -1,6 +1,6 @@
 import test_tabs { css }
 import server/scenarios { TestClient }
-import ./account { joined, signed_in }
+import ./helpers/users { joined, signed_in }
 import ./main { play }
 
 // Adds a model whose blades weigh about 10,000 kg, and returns its id.

@@ -2,13 +2,13 @@ import tasks
 import test_tabs { BrowserTab, css }
 import server/scenarios { TestClient, anonymous, kill, start, wait }
 import ../share/weights { Kg, Weight }
-import ./account { joined, signed_in }
 import ./blades { add_blades, find_blade }
 import ./board { proposed_orders }
+import ./helpers/users { id_of, invited, joined, signed_in }
 import ./main { play }
 import ./models { add_model, set_spread }
 import ./orders
-import ./people { id_of, invited, marked, with_anns_orders }
+import ./people { marked, with_anns_orders }
 import ./reservations { history_of, proposal, proposals, sets_in }
 import ./sets { SeenSet }
 import ./shipments

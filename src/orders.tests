@@ -1,13 +1,11 @@
 import test_tabs { BrowserTab, css }
-import server/scenarios { TestClient, anonymous, checkpoint }
-import ./account { joined, mailed_code, signed_in }
+import server/scenarios { TestClient }
 import ./blades { add_blades, column, seen_blade }
+import ./helpers/users { invited, joined, send_invitation, signed_in }
 import ./main { play }
 import ./models { add_model }
 import ./ordering { Delivery, add_to, buy_replacement, buy_sets, with_stock }
-import ./people
 import ./reservations { proposal }
-import ./reset
 import ./state { OrderNote }
 
 test "a buyer's list has only their own orders, and the staff's has all" with scenarios, test_tabs {
@@ -145,11 +143,8 @@ fn word(length: Size) -> Text { "W".repeat(length) }
 // Each text that people type is one word, as long as it may be. The admin who has that name has
 // ordered, and has sets at each stage.
 fn with_longest_words() -> (TestClient, Text) {
-  (address, since) = ("w".repeat(64), checkpoint())
-  signed_in("admin").send(Server.people.invite(word(100), "{address}@example.com", :admin))
-  anonymous().send(Server.reset.set_password(mailed_code(address, since), "a-password"))
-  yard = signed_in(address)
-  yard.send(Server.people.invite(word(100), "pat@example.com", :staff))
+  (yard, _) = invited("w".repeat(64), :admin, shown_as: word(100))
+  _ = send_invitation(yard, "pat", :staff, shown_as: word(100))
   model = add_model(yard, word(40))
   add_blades(yard, model, [0, 1, 2, 3, 4, 5, 6, 7, 8, 9, 10, 11, 12, 13, 14])
   _ = yard.send(Server.blades.add(model, word(30), 10_000))

@@ -1,8 +1,8 @@
 import test_tabs { css }
 import server/scenarios
-import ./account { joined, signed_in }
 import ./blades { add_blades, seen_blade }
 import ./board { with_busy_yard }
+import ./helpers/users { joined, signed_in }
 import ./main { play }
 import ./models { add_model }
 import ./ordering { buy_sets }

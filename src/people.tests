@@ -1,9 +1,10 @@
 import random
 import tasks
-import test_tabs { BrowserTab, css, open_tab }
+import test_tabs { BrowserTab, css }
 import server/scenarios { TestClient, anonymous, becomes_true, checkpoint, kill, start, wait }
-import ./account { joined, mailed_code, signed_in }
+import ./account
 import ./blades { add_blades }
+import ./helpers/users { id_of, invited, joined, mailed_code, send_invitation, signed_in }
 import ./main { play }
 import ./models { add_model }
 import ./ordering { buy_replacement, buy_sets }
@@ -11,19 +12,6 @@ import ./people
 import ./reservations { proposal }
 import ./reset
 import ./roles { Role }
-
-// Returns someone whom the admin has invited, and their account's id.
-pub fn invited(name: Str, role: Role = :buyer) -> (TestClient, Text) {
-  (admin, since) = (signed_in("admin"), checkpoint())
-  admin.send(Server.people.invite(name, "{name}@example.com", role))
-  anonymous().send(Server.reset.set_password(mailed_code(name, since), "a-password"))
-  (signed_in(name), id_of(admin, name))
-}
-
-pub fn id_of(staff: TestClient, name: Str) -> Text {
-  everyone = staff.send(Server.people.list())
-  copy (everyone.first_where(it => it.email == "{name}@example.com") else panic("not listed")).id
-}
 
 test "an admin invites someone as staff, demotes them, and disables them"
     with scenarios, test_tabs {
@@ -118,13 +106,6 @@ test "a disabled account's sets keep their places and proposals, and are marked"
 }
 
 // ## Whose invitation it is
-
-// Returns the code in the link that they're mailed.
-fn send_invitation(sender: TestClient, name: Str, role: Role) -> Text {
-  since = checkpoint()
-  sender.send(Server.people.invite(name, "{name}@example.com", role))
-  mailed_code(name, since)
-}
 
 // Uses a link to choose a password, and returns whether that worked.
 fn is_let_in(code: Str) -> Bool {
@@ -253,7 +234,7 @@ test "an invitation that's sent or used just as its admin is disabled doesn't st
   })
 }
 
-// What People should have, by the ticket's words. `link` is the last one that they were mailed.
+// What People should have, by the rules in NOTES.md. `link` is the last one that they were mailed.
 data ModelAccount {
   role: Role,
   is_disabled: Bool = false,

@@ -3,14 +3,13 @@ import tasks
 import test_tabs { css }
 import server/scenarios { TestClient, anonymous, wait }
 import ../share/rotors { Pair }
-import ./account { joined, signed_in }
 import ./blades { add_blades, column, find_blade, seen_blade }
 import ./board { with_busy_yard }
+import ./helpers/users { invited, joined, signed_in }
 import ./main { play }
 import ./models { add_model, set_spread }
 import ./ordering { buy_replacement, buy_sets, correct }
 import ./orders
-import ./people { invited }
 
 // What the board proposes for the set at this place in line, from 0.
 pub fn proposal(staff: TestClient, model_id: Str, place: Int = 0) -> Seen<SeenSet> {

@@ -3,12 +3,11 @@ import tasks
 import test_tabs { BrowserTab, css }
 import server/scenarios { TestClient, anonymous, kill, start, wait }
 import ../share/rotors { Weighed }
-import ./account { signed_in }
 import ./blades { add_blades }
+import ./helpers/users { invited, signed_in }
 import ./main { play }
 import ./models { Details, set_spread }
 import ./ordering { correct }
-import ./people { invited }
 import ./reservations { history_of, proposals, sets_in, three_reserved, with_usual_yard }
 import ./sets { SeenSet }
 
