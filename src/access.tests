@@ -4,12 +4,13 @@ import server/scenarios { TestClient, anonymous, checkpoint }
 import server/two_worlds
 import ../share/rotors { Pair }
 import ./blades
+import ./helpers/readings { proposal }
+import ./helpers/steps { add_model, buy_replacement, buy_sets }
 import ./helpers/users { invited, joined, mailed_code, signed_in }
 import ./main { play }
-import ./models { add_model }
-import ./ordering { Delivery, SeenAccount, buy_replacement, buy_sets }
+import ./ordering { Delivery, SeenAccount }
 import ./people
-import ./reservations { proposal }
+import ./reservations
 import ./reset
 import ./sets { SeenSet }
 import ./shipments

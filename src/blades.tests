@@ -1,46 +1,25 @@
 import test_tabs { BrowserTab, css }
 import extra/data_table { Query }
-import server/scenarios { TestClient, wait }
-import ./board { proposed_orders, with_busy_yard }
+import server/scenarios { wait }
+import ./board { with_busy_yard }
+import ./helpers/readings { column, proposed_orders, seen_blade }
+import ./helpers/steps { add_blades, add_model, buy_replacement }
 import ./helpers/users { joined, signed_in }
 import ./main { play }
-import ./models { add_model }
-import ./ordering { buy_replacement }
-import ./register { ListedBlade }
+import ./ordering
+import ./register
 
-// Enters a blade at each number of kilograms over 10,000. The one at 10,012 kg is called B12.
-pub fn add_blades(staff: TestClient, model_id: Str, extras: [Int]) {
-  for extra in extras {
-    _ = staff.send(Server.blades.add(model_id, "B{extra}", weights.Kg.units(100_000 + extra * 10)))
-  }
-}
-
-pub fn find_blade(staff: TestClient, serial: Str) -> ListedBlade {
-  found = staff.send(Server.register.list(Query { search: serial }))
-  copy found.rows.first_where(blade => blade.serial == serial) else panic("it's not listed")
-}
-
-pub fn seen_blade(staff: TestClient, serial: Str) -> Seen<SeenBlade> {
-  blade = find_blade(staff, serial)
-  Seen.of(SeenBlade { serial, weight: blade.weight, hold: blade.hold })
-}
-
-pub fn enter_by_form(tab: BrowserTab, serial: Str, weight: Str) {
+fn enter_by_form(tab: BrowserTab, serial: Str, weight: Str) {
   tab.type("Serial number", serial)
   tab.type("Weight (kg)", weight)
   tab.click("Enter blade")
 }
 
-pub fn paste(tab: BrowserTab, lines: Str, model: Str? = none) {
+fn paste(tab: BrowserTab, lines: Str, model: Str? = none) {
   tab.click("Paste a list")
   if model is some(name) { tab.type("Their model", name) }
   tab.type("A serial number and a weight on each line", lines)
   tab.click("Enter them all")
-}
-
-// The text of each cell in a table's column, counting from 1.
-pub fn column(tab: BrowserTab, number: Int) -> List<Text> {
-  tab.texts(css("tbody tr > :nth-child({number})"))
 }
 
 test "staff enter a run of blades, and their slips are explained" with scenarios, test_tabs {

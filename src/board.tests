@@ -2,13 +2,16 @@ import calls { Edit }
 import test_tabs { css }
 import server/scenarios { TestClient, becomes_true, wait }
 import ../share/weights { Weight }
-import ./blades { add_blades, find_blade }
+import ./blades
+import ./helpers/readings { find_blade, sets_in }
+import ./helpers/steps {
+  add_blades, add_model, add_to, buy_replacement, buy_sets, set_design_weight,
+}
 import ./helpers/users { invited, joined, signed_in }
 import ./main { play }
-import ./models { add_model }
-import ./ordering { add_to, buy_replacement, buy_sets, with_stock }
+import ./ordering { with_stock }
 import ./orders
-import ./reservations { sets_in, with_proposal }
+import ./reservations { with_proposal }
 
 // Order 1001 is for two sets, and one can be filled. Of two replacements, 1003 can be.
 pub fn with_busy_yard() -> (TestClient, Text) {
@@ -19,12 +22,6 @@ pub fn with_busy_yard() -> (TestClient, Text) {
   _ = buy_replacement(bo, tern, 10_180, 10_185, site: "Skerry T2")
   _ = buy_replacement(bo, tern, 10_112, 10_120.5)
   (yard, tern)
-}
-
-// The order of each set that has a proposal, from the oldest.
-pub fn proposed_orders(staff: TestClient, model_id: Str) -> List<Int> {
-  line = staff.send(Server.board.for_model(model_id)).queue
-  line.filter(set => set.outlook is :proposed(_)).map(set => set.number)
 }
 
 test "the board shows each set's proposal or shortfall, oldest first" with scenarios, test_tabs {
@@ -96,8 +93,7 @@ test "staff are told when a changed design weight leaves nothing to match"
     with scenarios, test_tabs {
   play(() => {
     (yard, tern) = with_busy_yard()
-    was = copy yard.send(Server.models.list())[0].details
-    _ = yard.send(Server.models.update(tern, Edit.of(was, Details { ..was, nominal: 14_000 })))
+    set_design_weight(yard, tern, 14_000)
     expect yard.open_tab("/matching/{tern}").texts(css("li.missing")) == [
       "What's left is too far from the design weight, so make three that match each other",
       "The pair is too far from the design weight, so no new blade can match it",
@@ -111,8 +107,7 @@ fn with_one_blade(weight: Weight, nominal: Weight) -> (TestClient, Text) {
   yard = signed_in("admin")
   tern = add_model(yard)
   _ = (yard.send(Server.blades.add(tern, "OLD", weight)), buy_sets(joined("ann"), tern))
-  was = copy yard.send(Server.models.list())[0].details
-  _ = yard.send(Server.models.update(tern, Edit.of(was, Details { ..was, nominal })))
+  set_design_weight(yard, tern, nominal)
   (yard, tern)
 }
 

@@ -1,20 +1,8 @@
 import test_tabs { css }
-import server/scenarios { TestClient }
+import server/scenarios
+import ./helpers/steps { add_model, set_spread }
 import ./helpers/users { joined, signed_in }
 import ./main { play }
-
-// Adds a model whose blades weigh about 10,000 kg, and returns its id.
-pub fn add_model(staff: TestClient, name: Str = "Tern 58", spread: Spread = 20) -> Text {
-  staff.send(Server.models.add(Details { name, nominal: 10_000, spread }))
-}
-
-pub fn set_spread(staff: TestClient, id: Str, spread: Spread) {
-  model = copy staff.send(Server.models.list()).first_where(it => it.id == id) else panic("listed")
-  _ = staff.send(Server.models.update(id, Edit.of(model.details, Details {
-    ..model.details,
-    spread,
-  })))
-}
 
 test "staff add a model, and are told of a taken name or an absurd spread"
     with scenarios, test_tabs {

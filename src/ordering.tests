@@ -2,46 +2,22 @@ import tasks
 import test_tabs { BrowserTab, css }
 import server/scenarios { TestClient, anonymous, kill, start, wait }
 import ../share/weights { Kg, Weight }
-import ./blades { add_blades, find_blade }
-import ./board { proposed_orders }
+import ./board
+import ./helpers/readings {
+  find_blade, history_of, marked, pair_of, proposal, proposals, proposed_orders, sets_in, stages,
+}
+import ./helpers/steps {
+  add_blades, add_model, add_to, buy_replacement, buy_sets, correct, set_design_weight, set_spread,
+}
 import ./helpers/users { id_of, invited, joined, signed_in }
 import ./main { play }
-import ./models { add_model, set_spread }
+import ./models
 import ./orders
-import ./people { marked, with_anns_orders }
-import ./reservations { history_of, proposal, proposals, sets_in }
+import ./people { with_anns_orders }
+import ./reservations
 import ./sets { SeenSet }
 import ./shipments
 import ./state { Deed, Event, Stage }
-
-pub fn buy_sets(
-  buyer: TestClient,
-  model_id: Str,
-  count: SetCount = 1,
-  site: SiteName = "Black Hill",
-) -> Int {
-  buyer.send(Server.ordering.order_sets(model_id, count, Delivery { site }))
-}
-
-pub fn buy_replacement(
-  buyer: TestClient,
-  model_id: Str,
-  first: Weight,
-  second: Weight,
-  site: SiteName = "Long Fell T7",
-) -> Int {
-  buyer.send(Server.ordering.order_replacement(model_id, Pair { first, second }, Delivery { site }))
-}
-
-// Corrects a replacement's weights from what they are now.
-pub fn correct(who: TestClient, number: Int, first: Weight, second: Weight) {
-  change = Edit.of(pair_of(who, number), Pair { first, second })
-  _ = who.send(Server.ordering.correct_pair(number, change))
-}
-
-fn pair_of(who: TestClient, number: Int) -> Pair {
-  who.send(Server.orders.one(number)).sets[0].pair else panic("it's a replacement")
-}
 
 test "a pair that no blade could match is refused, and so is a weight in tonnes" with scenarios {
   play(() => {
@@ -113,11 +89,6 @@ test "an order is placed once, even if it's sent again after the server is kille
 }
 
 // ## Adding sets
-
-// Adds to an order as it stands now.
-pub fn add_to(who: TestClient, number: Int, count: AddedCount) {
-  who.send(Server.ordering.add_sets(number, who.send(Server.orders.one(number)).sets.size, count))
-}
 
 // The staff, Ann, and a model with the blades for three sets in stock.
 pub fn with_stock() -> (TestClient, TestClient, Text) {
@@ -422,17 +393,7 @@ fn disable_ann(staff: TestClient) -> Seen<SeenAccount> {
   Seen.of(SeenAccount { id, sets_waiting: 2 })
 }
 
-// The stage of each set in `with_anns_orders`, an order at a time.
-fn stages(staff: TestClient) -> Text {
-  [1001, 1002, 1003]
-    .map(
-      number => staff.send(Server.orders.one(number)).sets
-        .map(set => Text(set.stage.name))
-        .join(" ")
-    )
-    .join(", ")
-}
-
+const every_order: List<Int> = [1001, 1002, 1003]
 const untouched = "shipped reserved waiting, waiting, waiting"
 const cleared = "shipped reserved canceled, canceled, waiting"
 
@@ -446,20 +407,22 @@ test "staff cancel all of a disabled account's waiting sets, and no others"
     tab.click("Cancel the waiting sets of ann@example.com")
     expect tab.is_visible("Cancel 2 waiting sets of ann (ann@example.com)?")
     tab.click("Keep waiting")
-    expect stages(yard) == untouched
+    expect stages(yard, every_order) == untouched
 
     tab.click("Cancel the waiting sets of ann@example.com")
     tab.click("Yes, cancel")
-    expect tab.is_visible("Canceled 2 waiting sets.") and stages(yard) == cleared
+    expect tab.is_visible("Canceled 2 waiting sets.") and stages(yard, every_order) == cleared
     expect not tab.is_visible("Cancel the waiting sets of ann@example.com")
-    expect [1001, 1002, 1003].map(
+    expect every_order.map(
       number => yard.send(Server.orders.one(number)).history.last()?.text else ""
     ) == ["sam canceled set 3", "sam canceled set 1", ""]
     expect proposed_orders(yard, tern) == [1003]
 
     tab.click("Enable ann@example.com")
     tab.click("Shipping")
-    expect tab.count(css(".set")) == 1 and marked(tab).is_empty() and stages(yard) == cleared
+    expect tab.count(css(".set")) == 1
+      and marked(tab).is_empty()
+      and stages(yard, every_order) == cleared
   })
 }
 
@@ -474,7 +437,7 @@ test "an account that's enabled before the question is answered isn't cleared"
     wait(each(0s, 10s))
     tab.click("Yes, cancel")
     expect tab.is_visible("That account is enabled, so nothing was canceled.")
-    expect stages(yard) == untouched
+    expect stages(yard, every_order) == untouched
   })
 }
 
@@ -489,12 +452,12 @@ test "no more sets are canceled than the question said" with scenarios, test_tab
     wait(each(0s, 10s))
     tab.click("Yes, cancel")
     expect tab.has_text(css("body"), "The number of waiting sets has changed")
-    expect stages(yard) == "shipped waiting waiting, waiting, waiting"
+    expect stages(yard, every_order) == "shipped waiting waiting, waiting, waiting"
 
     tab.click("Cancel the waiting sets of ann@example.com")
     expect tab.is_visible("Cancel 3 waiting sets of ann (ann@example.com)?")
     tab.click("Yes, cancel")
-    expect stages(yard) == "shipped canceled canceled, canceled, waiting"
+    expect stages(yard, every_order) == "shipped canceled canceled, canceled, waiting"
   })
 }
 
@@ -504,7 +467,7 @@ test "a buyer or a visitor can't clear a disabled account" with scenarios {
     clearing = Server.ordering.clear_account(disable_ann(yard))
     expect signed_in("bo").send(clearing) fails e and e.kind is :forbidden
     expect anonymous().send(clearing) fails e and e.kind is :signed_out
-    expect stages(yard) == untouched
+    expect stages(yard, every_order) == untouched
   })
 }
 
@@ -520,7 +483,8 @@ test "if one of the staff clears an account while another confirms its set, just
       replies = tasks.map_index(2, i => racers[i].0.post_call(racers[i].1))
       expect replies.count(reply => reply.status() == 200) == 1
       confirmed = "shipped reserved reserved, waiting, waiting"
-      expect stages(yard) == if replies[0].status() == 200 { cleared } else { confirmed }
+      expect stages(yard, every_order)
+        == if replies[0].status() == 200 { cleared } else { confirmed }
     })
   })
 }
@@ -532,9 +496,10 @@ test "a crash or a failing disk clears all of an account's waiting sets or none"
     clearing = Server.ordering.clear_account(disable_ann(yard))
     same_call = yard.with_header("idempotency-key", "k1")
     _ = simulate(() => same_call.post_call(clearing))
-    expect stages(yard) == untouched or stages(yard) == cleared
+    expect stages(yard, every_order) == untouched or stages(yard, every_order) == cleared
     same_call.send(clearing)
-    expect stages(yard) == cleared and yard.send(Server.orders.one(1002)).history.size == 1
+    expect stages(yard, every_order) == cleared
+      and yard.send(Server.orders.one(1002)).history.size == 1
   })
 }
 
@@ -628,11 +593,7 @@ test "a saved pair that couldn't be ordered now keeps its range, though the form
   play(() => {
     (yard, ann, tern) = with_stock()
     number = buy_replacement(ann, tern, 8_000, 8_005)
-    was = copy yard.send(Server.models.list())[0].details
-    _ = yard.send(Server.models.update(tern, Edit.of(was, models.Details {
-      ..was,
-      nominal: 10_010,
-    })))
+    set_design_weight(yard, tern, 10_010)
 
     form = correction_form(yard, number)
     expect promised_by(form, 8_000, 8_005) == []

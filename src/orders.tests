@@ -1,11 +1,12 @@
 import test_tabs { BrowserTab, css }
 import server/scenarios { TestClient }
-import ./blades { add_blades, column, seen_blade }
+import ./blades
+import ./helpers/readings { column, proposal, seen_blade }
+import ./helpers/steps { add_blades, add_model, add_to, buy_replacement, buy_sets }
 import ./helpers/users { invited, joined, send_invitation, signed_in }
 import ./main { play }
-import ./models { add_model }
-import ./ordering { Delivery, add_to, buy_replacement, buy_sets, with_stock }
-import ./reservations { proposal }
+import ./ordering { Delivery, with_stock }
+import ./reservations
 import ./state { OrderNote }
 
 test "a buyer's list has only their own orders, and the staff's has all" with scenarios, test_tabs {

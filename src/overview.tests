@@ -1,12 +1,12 @@
 import test_tabs { css }
 import server/scenarios
-import ./blades { add_blades, seen_blade }
+import ./blades
 import ./board { with_busy_yard }
+import ./helpers/readings { proposal, seen_blade }
+import ./helpers/steps { add_blades, add_model, buy_sets }
 import ./helpers/users { joined, signed_in }
 import ./main { play }
-import ./models { add_model }
-import ./ordering { buy_sets }
-import ./reservations { proposal }
+import ./reservations
 
 test "the overview counts each model's sets and stock, and says what to make"
     with scenarios, test_tabs {

@@ -1,15 +1,15 @@
 import random
 import tasks
-import test_tabs { BrowserTab, css }
+import test_tabs { css }
 import server/scenarios { TestClient, anonymous, becomes_true, checkpoint, kill, start, wait }
 import ./account
-import ./blades { add_blades }
+import ./helpers/readings { marked, proposal }
+import ./helpers/steps { add_blades, add_model, buy_replacement, buy_sets }
 import ./helpers/users { id_of, invited, joined, mailed_code, send_invitation, signed_in }
 import ./main { play }
-import ./models { add_model }
-import ./ordering { buy_replacement, buy_sets }
+import ./ordering
 import ./people
-import ./reservations { proposal }
+import ./reservations
 import ./reset
 import ./roles { Role }
 
@@ -77,12 +77,6 @@ test "People shows how many sets each account has waiting, across all models"
     yard.send(Server.ordering.cancel(buy_sets(yard, tern, 5), [2]))
     expect becomes_true(5s, () => tab.is_visible("admin · 4 sets waiting"))
   })
-}
-
-// The title of each card that says "Account disabled".
-pub fn marked(tab: BrowserTab) -> List<Text> {
-  expect tab.texts(css(".set .badge.danger")).all(text => text == "Account disabled")
-  tab.texts(css(".set:has(.badge.danger) h3"))
 }
 
 test "a disabled account's sets keep their places and proposals, and are marked"

@@ -3,20 +3,16 @@ import tasks
 import test_tabs { css }
 import server/scenarios { TestClient, anonymous, wait }
 import ../share/rotors { Pair }
-import ./blades { add_blades, column, find_blade, seen_blade }
+import ./blades
 import ./board { with_busy_yard }
+import ./helpers/readings {
+  column, find_blade, history_of, proposal, proposals, seen_blade, serials, sets_in,
+}
+import ./helpers/steps { add_blades, add_model, buy_replacement, buy_sets, correct, set_spread }
 import ./helpers/users { invited, joined, signed_in }
 import ./main { play }
-import ./models { add_model, set_spread }
-import ./ordering { buy_replacement, buy_sets, correct }
+import ./ordering
 import ./orders
-
-// What the board proposes for the set at this place in line, from 0.
-pub fn proposal(staff: TestClient, model_id: Str, place: Int = 0) -> Seen<SeenSet> {
-  queued = copy staff.send(Server.board.for_model(model_id)).queue[place]
-  :proposed(blades) = queued.outlook else panic("it has no proposal")
-  Seen.of(SeenSet((queued.number, queued.position), queued.pair, blades))
-}
 
 // Ann has ordered a set as number 1001, and B0, B5 and B15 are proposed for it.
 pub fn with_proposal() -> (TestClient, TestClient, Text) {
@@ -188,26 +184,6 @@ pub fn with_usual_yard() -> (TestClient, Text) {
   add_blades(yard, tern, [0, 1, 2, 50, 52, 54, 100, 103, 106, 210])
   _ = (buy_sets(ann, tern, 4), buy_replacement(bo, tern, 10_200, 10_204))
   (yard, tern)
-}
-
-// What the board proposes for an order, from its first set.
-pub fn proposals(staff: TestClient, model_id: Str, number: Int = 1001) -> List<SeenSet> {
-  staff.send(Server.board.for_model(model_id)).queue.filter_map(set => {
-    :proposed(blades) = set.outlook else return none
-    if set.number == number { SeenSet((number, set.position), set.pair, blades) } else { none }
-  })
-}
-
-fn serials(blades: [Weighed]) -> Text { blades.map(blade => copy blade.serial).join(" ") }
-
-// Each of an order's sets, as its stage and any blades.
-pub fn sets_in(staff: TestClient, number: Int = 1001) -> List<Text> {
-  staff.send(Server.orders.one(number)).sets
-    .map(set => Text("{set.stage.name} {serials(set.blades)}".trim()))
-}
-
-pub fn history_of(staff: TestClient, number: Int = 1001) -> List<Text> {
-  staff.send(Server.orders.one(number)).history.map(line => copy line.text)
 }
 
 const all_waiting: List<Text> = ["waiting", "waiting", "waiting", "waiting"]

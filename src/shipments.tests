@@ -1,14 +1,14 @@
-import calls { Edit, Seen }
+import calls { Seen }
 import tasks
 import test_tabs { BrowserTab, css }
 import server/scenarios { TestClient, anonymous, kill, start, wait }
 import ../share/rotors { Weighed }
-import ./blades { add_blades }
+import ./helpers/readings { history_of, proposals, sets_in, stages }
+import ./helpers/steps { add_blades, change_model, correct, set_spread }
 import ./helpers/users { invited, signed_in }
 import ./main { play }
-import ./models { Details, set_spread }
-import ./ordering { correct }
-import ./reservations { history_of, proposals, sets_in, three_reserved, with_usual_yard }
+import ./models { Details }
+import ./reservations { three_reserved, with_usual_yard }
 import ./sets { SeenSet }
 
 // The usual yard, with sets 1 to 3 of Ann's order 1001 reserved, and Bo's 1002 too. The list is
@@ -20,8 +20,6 @@ fn with_reserved_sets() -> (TestClient, Text, List<SeenSet>) {
   yard.send(Server.reservations.confirm(Seen.of(proposals(yard, tern, 1002)[0])))
   (yard, tern, anns)
 }
-
-fn stages(staff: TestClient) -> Text { sets_in(staff).map(set => Text(set.cut(' ').0)).join(" ") }
 
 const bos_set = SeenSet {
   number: 1002,
@@ -235,9 +233,7 @@ test "a certificate gives what left, and reads the same after edits and a restar
     (yard, tern, _) = with_reserved_sets()
     ship_everything(invited("sam", :staff).0.open_tab("/shipping"))
     if each(false, true) {
-      was = Details { name: "Tern 58", nominal: 10_000, spread: 20 }
-      now = Details { name: "Tern 58B", nominal: 10_100, spread: 3 }
-      _ = yard.send(Server.models.update(tern, Edit.of(was, now)))
+      change_model(yard, tern, _ => Details { name: "Tern 58B", nominal: 10_100, spread: 3 })
       wait(20h)
       kill()
       start([])
