@@ -1,10 +1,10 @@
 import test_tabs { BrowserTab, css }
 import extra/data_table { Query }
 import server/scenarios { wait }
-import ./board { with_busy_yard }
 import ./helpers/readings { column, proposed_orders, seen_blade }
 import ./helpers/steps { add_blades, add_model, buy_replacement }
 import ./helpers/users { joined, signed_in }
+import ./helpers/yards { with_proposals_and_shortfalls }
 import ./main { play }
 import ./ordering
 import ./register
@@ -106,7 +106,7 @@ test "a blade is entered once, whatever the network does" with scenarios, test_t
 
 test "staff are told when a new blade completes a set" with scenarios, test_tabs {
   play(() => {
-    tab = with_busy_yard().0.open_tab("/blades")
+    tab = with_proposals_and_shortfalls().0.open_tab("/blades")
     enter_by_form(tab, "N1", "10200.1")
     expect tab.is_visible("N1 entered as Tern 58 at 10,200.1 kg.")
     enter_by_form(tab, "N2", "10200")
@@ -171,7 +171,7 @@ test "staff get to the scale while a long line holds up their first screen"
 
 test "a pasted list is entered whole or not at all" with scenarios, test_tabs {
   play(() => {
-    tab = with_busy_yard().0.open_tab("/blades?search=N")
+    tab = with_proposals_and_shortfalls().0.open_tab("/blades?search=N")
     tab.click("Paste a list")
     tab.type("A serial number and a weight on each line", "N1 10070\nn1 10180")
     tab.click("Enter them all")

@@ -8,25 +8,16 @@ import ./helpers/steps {
   add_blades, add_model, add_to, buy_replacement, buy_sets, set_design_weight,
 }
 import ./helpers/users { invited, joined, signed_in }
-import ./main { play }
-import ./ordering { with_stock }
-import ./orders
-import ./reservations { with_proposal }
-
-// Order 1001 is for two sets, and one can be filled. Of two replacements, 1003 can be.
-pub fn with_busy_yard() -> (TestClient, Text) {
-  (yard, ann, bo) = (signed_in("admin"), joined("ann"), joined("bo"))
-  tern = add_model(yard)
-  add_blades(yard, tern, [15, 0, 5, 60, 72, 130])
-  _ = buy_sets(ann, tern, 2)
-  _ = buy_replacement(bo, tern, 10_180, 10_185, site: "Skerry T2")
-  _ = buy_replacement(bo, tern, 10_112, 10_120.5)
-  (yard, tern)
+import ./helpers/yards {
+  with_new_design_weight, with_one_proposal, with_proposals_and_shortfalls,
+  with_stock_and_no_orders,
 }
+import ./main { play }
+import ./orders
 
 test "the board shows each set's proposal or shortfall, oldest first" with scenarios, test_tabs {
   play(() => {
-    (yard, tern) = with_busy_yard()
+    (yard, tern) = with_proposals_and_shortfalls()
     tab = yard.open_tab("/matching/{tern}")
     expect tab.texts(css(".set h3"))
       == ["1001 · Black Hill", "1001 · Black Hill", "1002 · Skerry T2", "1003 · Long Fell T7"]
@@ -63,7 +54,7 @@ test "the board shows the closest match, and confirming reserves it" with scenar
 
 test "tightening the spread withdraws the proposals that are outside it" with scenarios, test_tabs {
   play(() => {
-    (yard, _, tern) = with_proposal()
+    (yard, _, tern) = with_one_proposal()
     tab = yard.open_tab("/matching/{tern}")
     tab.click("Edit model and spread")
     tab.type("Allowed spread (kg)", "6")
@@ -92,7 +83,7 @@ test "a range stops at the weights that can be entered" with scenarios, test_tab
 test "staff are told when a changed design weight leaves nothing to match"
     with scenarios, test_tabs {
   play(() => {
-    (yard, tern) = with_busy_yard()
+    (yard, tern) = with_proposals_and_shortfalls()
     set_design_weight(yard, tern, 14_000)
     expect yard.open_tab("/matching/{tern}").texts(css("li.missing")) == [
       "What's left is too far from the design weight, so make three that match each other",
@@ -100,15 +91,6 @@ test "staff are told when a changed design weight leaves nothing to match"
     ]
     expect yard.open_tab("/matching").texts(css(".wanted a")) == ["Order 1001"]
   })
-}
-
-// One blade is in stock and one full set is waiting when the design weight changes.
-fn with_one_blade(weight: Weight, nominal: Weight) -> (TestClient, Text) {
-  yard = signed_in("admin")
-  tern = add_model(yard)
-  _ = (yard.send(Server.blades.add(tern, "OLD", weight)), buy_sets(joined("ann"), tern))
-  set_design_weight(yard, tern, nominal)
-  (yard, tern)
 }
 
 test "a blade that's just outside what can be entered still saves making a third"
@@ -119,7 +101,7 @@ test "a blade that's just outside what can be entered still saves making a third
       (8_000, 10_025, "8,020 kg", 8_020, 8_020),
       (12_000, 9_990, "11,980 to 11,988 kg", 11_980, 11_988),
     )
-    (yard, tern) = with_one_blade(weight, nominal)
+    (yard, tern) = with_new_design_weight(weight, nominal)
     for address in ["/matching", "/matching/{tern}"] {
       expect yard.open_tab(address).texts(css("li.missing, .wanted div"))
         == ["Needs two blades, such as any two of {shown}"]
@@ -136,14 +118,14 @@ test "a blade that's just outside what can be entered still saves making a third
 test "a blade that's further than the spread from what can be entered doesn't"
     with scenarios, test_tabs {
   play(() => {
-    (yard, tern) = with_one_blade(8_000, each(10_025.1, 10_030))
+    (yard, tern) = with_new_design_weight(8_000, each(10_025.1, 10_030))
     expect shortfalls_shown(yard, tern) == ["three that match each other"]
   })
 }
 
 test "of two staff who confirm the same set, the second is told" with scenarios, test_tabs {
   play(() => {
-    (yard, _, tern) = with_proposal()
+    (yard, _, tern) = with_one_proposal()
     (fast, slow) =
       (yard.open_tab("/matching/{tern}"), invited("sam", :staff).0.open_tab("/matching/{tern}"))
     slow.set_network(:late_request(2s))
@@ -156,7 +138,7 @@ test "of two staff who confirm the same set, the second is told" with scenarios,
 
 test "a set is reserved once if the reply is lost" with scenarios, test_tabs {
   play(() => {
-    (yard, ann, tern) = with_proposal()
+    (yard, ann, tern) = with_one_proposal()
     tab = yard.open_tab("/matching/{tern}")
     tab.set_network(:lost_reply(1))
     tab.click("Confirm set 1 of order 1001")
@@ -168,7 +150,7 @@ test "a set is reserved once if the reply is lost" with scenarios, test_tabs {
 
 test "a long queue goes on over pages" with scenarios, test_tabs {
   play(() => {
-    (yard, ann, tern) = with_proposal()
+    (yard, ann, tern) = with_one_proposal()
     _ = buy_sets(ann, tern, 21)
     expect yard.open_tab("/matching/{tern}?page={each(2, 9)}").texts(css(".place")) == ["21", "22"]
   })
@@ -177,7 +159,7 @@ test "a long queue goes on over pages" with scenarios, test_tabs {
 test "an added set shows when it was added, and is confirmed with its order from further back"
     with scenarios, test_tabs {
   play(() => {
-    (yard, ann, tern) = with_stock()
+    (yard, ann, tern) = with_stock_and_no_orders()
     _ = buy_sets(ann, tern)
     wait(2h)
     _ = buy_sets(joined("bo"), tern)
@@ -206,7 +188,7 @@ test "an added set shows when it was added, and is confirmed with its order from
 
 test "the chart puts each blade and each wanted range at its weight" with scenarios, test_tabs {
   play(() => {
-    (yard, tern) = with_busy_yard()
+    (yard, tern) = with_proposals_and_shortfalls()
     tab = yard.open_tab("/matching/{tern}")
     expect tab.texts(css(".tick")).join(" ") == "9,950 10,000 10,050 10,100 10,150 10,200 10,250"
     expect tab.is_visible("6 blades in stock") and tab.count(css(".dots .proposed")) == 4

@@ -10,10 +10,11 @@ import ./helpers/steps {
   add_blades, add_model, add_to, buy_replacement, buy_sets, correct, set_design_weight, set_spread,
 }
 import ./helpers/users { id_of, invited, joined, signed_in }
+import ./helpers/yards { with_sets_at_each_stage, with_stock_and_no_orders }
 import ./main { play }
 import ./models
 import ./orders
-import ./people { with_anns_orders }
+import ./people
 import ./reservations
 import ./sets { SeenSet }
 import ./shipments
@@ -90,21 +91,13 @@ test "an order is placed once, even if it's sent again after the server is kille
 
 // ## Adding sets
 
-// The staff, Ann, and a model with the blades for three sets in stock.
-pub fn with_stock() -> (TestClient, TestClient, Text) {
-  (yard, ann) = (signed_in("admin"), joined("ann"))
-  tern = add_model(yard)
-  add_blades(yard, tern, [0, 1, 2, 50, 52, 54, 100, 103, 106])
-  (yard, ann, tern)
-}
-
 fn line_of(staff: TestClient, model_id: Str) -> List<SetKey> {
   staff.send(Server.board.for_model(model_id)).queue.map(set => (set.number, set.position))
 }
 
 test "added sets are confirmed and shipped together with the order's first" with scenarios {
   play(() => {
-    (yard, ann, tern) = with_stock()
+    (yard, ann, tern) = with_stock_and_no_orders()
     add_to(ann, buy_sets(ann, tern), 2)
     expect sets_in(ann) == ["waiting", "waiting", "waiting"]
     expect history_of(ann) == ["ann added sets 2, 3"]
@@ -121,7 +114,7 @@ test "added sets are confirmed and shipped together with the order's first" with
 test "staff add a set to a buyer's order, and its earlier sets and certificate stay as they were"
     with scenarios {
   play(() => {
-    (yard, ann, tern) = with_stock()
+    (yard, ann, tern) = with_stock_and_no_orders()
     ann.send(Server.ordering.cancel(buy_sets(ann, tern, 3), [3]))
     [first, second] = proposals(yard, tern) else panic("there are two")
     yard.send(Server.reservations.confirm_together([first, second]))
@@ -147,7 +140,7 @@ test "staff add a set to a buyer's order, and its earlier sets and certificate s
 test "added sets wait behind the orders that came before them, and ahead of later ones"
     with scenarios {
   play(() => {
-    ((yard, ann, tern), bo) = (with_stock(), joined("bo"))
+    ((yard, ann, tern), bo) = (with_stock_and_no_orders(), joined("bo"))
     _ = (buy_sets(ann, tern), buy_sets(bo, tern, 2))
     add_to(each(ann, yard), 1001, 2)
     add_to(bo, 1002, 1)
@@ -169,7 +162,7 @@ test "added sets wait behind the orders that came before them, and ahead of late
 
 test "a released set goes back to its place, on either side of an added one" with scenarios {
   play(() => {
-    ((yard, ann, tern), bo) = (with_stock(), joined("bo"))
+    ((yard, ann, tern), bo) = (with_stock_and_no_orders(), joined("bo"))
     _ = (buy_sets(ann, tern), buy_sets(bo, tern))
     bos = proposal(yard, tern, 1)
     yard.send(Server.reservations.confirm(bos))
@@ -184,7 +177,7 @@ test "a released set goes back to its place, on either side of an added one" wit
 
 test "an order can have 50 sets, counting those that were canceled" with scenarios {
   play(() => {
-    (_, ann, tern) = with_stock()
+    (_, ann, tern) = with_stock_and_no_orders()
     ann.send(Server.ordering.cancel(buy_sets(ann, tern, 48), [1, 2, 48]))
     for count in ["0", "-1", "1.5"] {
       body = `{"number": 1001, "last_seen": 48, "count": ` + count + "}"
@@ -206,7 +199,7 @@ test "an order can have 50 sets, counting those that were canceled" with scenari
 
 test "the limit of 200 waiting sets is the buyer's, whoever adds" with scenarios {
   play(() => {
-    (yard, ann, tern) = with_stock()
+    (yard, ann, tern) = with_stock_and_no_orders()
     (auk, (sam, _)) = (add_model(yard, "Auk 52"), invited("sam", :staff))
     _ = buy_sets(ann, tern)
     for count in [50, 50, 50, 48] { _ = buy_sets(ann, auk, count) }
@@ -238,7 +231,7 @@ test "the limit of 200 waiting sets is the buyer's, whoever adds" with scenarios
 test "another buyer can't tell an order that they try to add to from one that doesn't exist"
     with scenarios {
   play(() => {
-    ((_, ann, tern), bo) = (with_stock(), joined("bo"))
+    ((_, ann, tern), bo) = (with_stock_and_no_orders(), joined("bo"))
     _ = buy_sets(ann, tern, 2)
     expect bo.send(Server.ordering.add_sets(each(1001, 1999), each(1, 2), each(1, 49))) fails e
       and e.kind is :not_found
@@ -250,7 +243,7 @@ test "another buyer can't tell an order that they try to add to from one that do
 
 test "if the buyer and the staff add at the same time, just one succeeds" with scenarios {
   play(() => {
-    (yard, ann, tern) = with_stock()
+    (yard, ann, tern) = with_stock_and_no_orders()
     (adding, adders) = (Server.ordering.add_sets(buy_sets(ann, tern, 2), 2, 2), [copy ann, yard])
     simulate(only: [], () => {
       replies = tasks.map_index(2, i => adders[i].post_call(adding))
@@ -263,7 +256,7 @@ test "if the buyer and the staff add at the same time, just one succeeds" with s
 test "a crash or a failing disk adds all of the sets or none" with scenarios {
   set_time_limit(2m)
   play(() => {
-    (_, ann, tern) = with_stock()
+    (_, ann, tern) = with_stock_and_no_orders()
     adding = Server.ordering.add_sets(buy_sets(ann, tern, 2), 2, 3)
     same_call = ann.with_header("idempotency-key", "k1")
     _ = simulate(() => same_call.post_call(adding))
@@ -386,7 +379,7 @@ test "the corrections that were saved before the limit count if the buyer made t
 
 // ## Clearing an account
 
-// Disables Ann in `with_anns_orders`, and returns what the question about her shows.
+// Disables Ann in `with_sets_at_each_stage`, and returns what the question about her shows.
 fn disable_ann(staff: TestClient) -> Seen<SeenAccount> {
   id = id_of(staff, "ann")
   staff.send(Server.people.set_disabled(id, true))
@@ -400,7 +393,7 @@ const cleared = "shipped reserved canceled, canceled, waiting"
 test "staff cancel all of a disabled account's waiting sets, and no others"
     with scenarios, test_tabs {
   play(() => {
-    (yard, tern, _) = with_anns_orders()
+    (yard, tern, _) = with_sets_at_each_stage()
     tab = invited("sam", :staff).0.open_tab("/people")
     expect not tab.is_visible("Cancel the waiting sets of ann@example.com")
     tab.click("Disable ann@example.com")
@@ -429,7 +422,7 @@ test "staff cancel all of a disabled account's waiting sets, and no others"
 test "an account that's enabled before the question is answered isn't cleared"
     with scenarios, test_tabs {
   play(() => {
-    (yard, _, _) = with_anns_orders()
+    (yard, _, _) = with_sets_at_each_stage()
     ann = disable_ann(yard).value
     tab = invited("sam", :staff).0.open_tab("/people")
     tab.click("Cancel the waiting sets of ann@example.com")
@@ -443,7 +436,7 @@ test "an account that's enabled before the question is answered isn't cleared"
 
 test "no more sets are canceled than the question said" with scenarios, test_tabs {
   play(() => {
-    (yard, _, _) = with_anns_orders()
+    (yard, _, _) = with_sets_at_each_stage()
     _ = disable_ann(yard)
     tab = yard.open_tab("/people")
     tab.click("Cancel the waiting sets of ann@example.com")
@@ -463,7 +456,7 @@ test "no more sets are canceled than the question said" with scenarios, test_tab
 
 test "a buyer or a visitor can't clear a disabled account" with scenarios {
   play(() => {
-    (yard, _, _) = with_anns_orders()
+    (yard, _, _) = with_sets_at_each_stage()
     clearing = Server.ordering.clear_account(disable_ann(yard))
     expect signed_in("bo").send(clearing) fails e and e.kind is :forbidden
     expect anonymous().send(clearing) fails e and e.kind is :signed_out
@@ -474,7 +467,7 @@ test "a buyer or a visitor can't clear a disabled account" with scenarios {
 test "if one of the staff clears an account while another confirms its set, just one succeeds"
     with scenarios {
   play(() => {
-    (yard, tern, _) = with_anns_orders()
+    (yard, tern, _) = with_sets_at_each_stage()
     racers = [
       (copy yard, Server.ordering.clear_account(disable_ann(yard))),
       (invited("sam", :staff).0, Server.reservations.confirm(proposal(yard, tern))),
@@ -492,7 +485,7 @@ test "if one of the staff clears an account while another confirms its set, just
 test "a crash or a failing disk clears all of an account's waiting sets or none" with scenarios {
   set_time_limit(2m)
   play(() => {
-    (yard, _, _) = with_anns_orders()
+    (yard, _, _) = with_sets_at_each_stage()
     clearing = Server.ordering.clear_account(disable_ann(yard))
     same_call = yard.with_header("idempotency-key", "k1")
     _ = simulate(() => same_call.post_call(clearing))
@@ -575,7 +568,7 @@ fn promised_by(form: BrowserTab, first: Kg, second: Kg) -> List<Text> {
 test "the forms for a replacement only promise weights that can be entered"
     with scenarios, test_tabs {
   play(() => {
-    (yard, ann, tern) = with_stock()
+    (yard, ann, tern) = with_stock_and_no_orders()
     number = buy_replacement(ann, tern, 10_000, 10_001)
     form = if each(true, false) { replacement_form(ann) } else { correction_form(yard, number) }
     expect promised_by(form, 8_000, 8_005) == ["Your replacement will weigh 8,000 to 8,020 kg."]
@@ -591,7 +584,7 @@ test "the forms for a replacement only promise weights that can be entered"
 test "a saved pair that couldn't be ordered now keeps its range, though the form shows none"
     with scenarios, test_tabs {
   play(() => {
-    (yard, ann, tern) = with_stock()
+    (yard, ann, tern) = with_stock_and_no_orders()
     number = buy_replacement(ann, tern, 8_000, 8_005)
     set_design_weight(yard, tern, 10_010)
 
@@ -652,7 +645,7 @@ fn add_by_form(tab: BrowserTab, count: Str) {
 
 test "a buyer or the staff add sets on the order's screen" with scenarios, test_tabs {
   play(() => {
-    (yard, ann, tern) = with_stock()
+    (yard, ann, tern) = with_stock_and_no_orders()
     (adder, name) = each((ann, "ann"), (yard, "Admin"))
     tab = adder.open_tab("/orders/{buy_sets(ann, tern)}")
     tab.click("Add sets")
@@ -674,7 +667,7 @@ test "a buyer or the staff add sets on the order's screen" with scenarios, test_
 test "the form takes a whole number that fits, and isn't offered at 50 sets"
     with scenarios, test_tabs {
   play(() => {
-    (_, ann, tern) = with_stock()
+    (_, ann, tern) = with_stock_and_no_orders()
     ann.send(Server.ordering.cancel(buy_sets(ann, tern, 48), [1, 2, 3]))
     tab = ann.open_tab("/orders/1001")
     tab.click("Add sets")
@@ -693,7 +686,7 @@ test "the form takes a whole number that fits, and isn't offered at 50 sets"
 test "nothing is added to a replacement or a finished order, though a reserved one can grow"
     with scenarios, test_tabs {
   play(() => {
-    (yard, ann, tern) = with_stock()
+    (yard, ann, tern) = with_stock_and_no_orders()
     (is_replacement, stage) = each(
       (true, Stage.waiting),
       (false, Stage.shipped),
@@ -726,7 +719,7 @@ test "nothing is added to a replacement or a finished order, though a reserved o
 
 test "a form adds nothing once the order has gained sets" with scenarios, test_tabs {
   play(() => {
-    (_, ann, tern) = with_stock()
+    (_, ann, tern) = with_stock_and_no_orders()
     size = each(2, 48)  // The larger is full by the time that Sam answers.
     address: Text = "/orders/{buy_sets(ann, tern, size)}"
     (anns, sams) = (ann.open_tab(address), invited("sam", :staff).0.open_tab(address))
@@ -749,7 +742,7 @@ test "a form adds nothing once the order has gained sets" with scenarios, test_t
 test "a form that's opened again can add, whatever else has changed, and adds once if the reply is lost"
     with scenarios, test_tabs {
   play(() => {
-    (yard, ann, tern) = with_stock()
+    (yard, ann, tern) = with_stock_and_no_orders()
     tab = ann.open_tab("/orders/{buy_sets(ann, tern, 2)}")
     tab.click("Add sets")
     add_to(yard, 1001, 1)
@@ -774,7 +767,7 @@ fn key_in(tab: BrowserTab, keys: Str) {
 
 test "what's typed straight after opening the form is the whole number" with scenarios, test_tabs {
   play(() => {
-    (_, ann, tern) = with_stock()
+    (_, ann, tern) = with_stock_and_no_orders()
     tab = ann.open_tab("/orders/{buy_sets(ann, tern, 2)}")
     tab.click("Add sets")
     key_in(tab, "")
@@ -793,7 +786,7 @@ type KeyedCount = Int where 1 <= it <= 40
 test "the sets that are keyed in are added, however the form was last left" (count: KeyedCount)
     with scenarios, test_tabs {
   play(() => {
-    (_, ann, tern) = with_stock()
+    (_, ann, tern) = with_stock_and_no_orders()
     tab = ann.open_tab("/orders/{buy_sets(ann, tern)}")
     tab.click("Add sets")
     tab.press("3")
@@ -821,7 +814,7 @@ test "the sets that are keyed in are added, however the form was last left" (cou
 
 test "each form that asks for something new opens on an empty field" with scenarios, test_tabs {
   play(() => {
-    (yard, ann, tern) = with_stock()
+    (yard, ann, tern) = with_stock_and_no_orders()
     _ = buy_sets(ann, tern, 2)
     yard.send(Server.reservations.confirm(proposal(yard, tern)))
     (address, clicks) = each(
@@ -841,7 +834,7 @@ test "each form that asks for something new opens on an empty field" with scenar
 test "a weight that's keyed in beside a saved one isn't saved as a third"
     with scenarios, test_tabs {
   play(() => {
-    (yard, ann, tern) = with_stock()
+    (yard, ann, tern) = with_stock_and_no_orders()
     keys = each("1", "5", "10005", "10005.5")
     order = yard.open_tab("/orders/{buy_replacement(ann, tern, 10_000, 10_001)}")
     order.click("Correct the weights")

@@ -1,13 +1,11 @@
 import test_tabs { BrowserTab, css }
 import server/scenarios { TestClient }
-import ./blades
-import ./helpers/readings { column, proposal, seen_blade }
-import ./helpers/steps { add_blades, add_model, add_to, buy_replacement, buy_sets }
-import ./helpers/users { invited, joined, send_invitation, signed_in }
+import ./helpers/readings { column }
+import ./helpers/steps { add_model, add_to, buy_replacement, buy_sets }
+import ./helpers/users { joined, signed_in }
+import ./helpers/yards { with_longest_words, with_note, with_stock_and_no_orders }
 import ./main { play }
-import ./ordering { Delivery, with_stock }
-import ./reservations
-import ./state { OrderNote }
+import ./ordering
 
 test "a buyer's list has only their own orders, and the staff's has all" with scenarios, test_tabs {
   play(() => {
@@ -91,14 +89,6 @@ test "a buyer cancels one set and then the rest, and the history says so"
   })
 }
 
-// Ann's order 1001 has this note, and its one set is reserved.
-fn with_note(note: OrderNote) -> (TestClient, TestClient) {
-  (yard, ann, tern) = with_stock()
-  _ = ann.send(Server.ordering.order_sets(tern, 1, Delivery { site: "Black Hill", note }))
-  yard.send(Server.reservations.confirm(proposal(yard, tern)))
-  (yard, ann)
-}
-
 const phone_width = 390
 
 fn on_a_phone(who: TestClient, address: Str) -> BrowserTab {
@@ -139,28 +129,6 @@ test "a note wraps whatever it's filled with" with scenarios, test_tabs {
   })
 }
 
-fn word(length: Size) -> Text { "W".repeat(length) }
-
-// Each text that people type is one word, as long as it may be. The admin who has that name has
-// ordered, and has sets at each stage.
-fn with_longest_words() -> (TestClient, Text) {
-  (yard, _) = invited("w".repeat(64), :admin, shown_as: word(100))
-  _ = send_invitation(yard, "pat", :staff, shown_as: word(100))
-  model = add_model(yard, word(40))
-  add_blades(yard, model, [0, 1, 2, 3, 4, 5, 6, 7, 8, 9, 10, 11, 12, 13, 14])
-  _ = yard.send(Server.blades.add(model, word(30), 10_000))
-  yard.send(Server.blades.hold(seen_blade(yard, "B14"), word(100)))
-  _ = yard.send(Server.ordering.order_sets(model, 6, Delivery { site: word(80), note: word(500) }))
-  first = proposal(yard, model)
-  yard.send(Server.reservations.confirm(first))
-  _ = yard.send(Server.reservations.ship([first.value], word(60)))
-  for _ in 0..2 {
-    yard.send(Server.reservations.confirm(proposal(yard, model)))
-  }
-
-  (yard, model)
-}
-
 test "nothing that people type makes a screen or a dialog wider than a phone"
     with scenarios, test_tabs {
   set_time_limit(2m)
@@ -196,7 +164,7 @@ test "nothing that people type makes a screen or a dialog wider than a phone"
 test "the form for correcting the weights opens in the middle of the screen"
     with scenarios, test_tabs {
   play(() => {
-    (_, ann, tern) = with_stock()
+    (_, ann, tern) = with_stock_and_no_orders()
     tab = on_a_phone(ann, "/orders/{buy_replacement(ann, tern, 10_000, 10_001)}")
     tab.click("Correct the weights")
     box = tab.bounding_box(css("dialog"))

@@ -1,17 +1,17 @@
 import test_tabs { css }
 import server/scenarios
 import ./blades
-import ./board { with_busy_yard }
 import ./helpers/readings { proposal, seen_blade }
 import ./helpers/steps { add_blades, add_model, buy_sets }
 import ./helpers/users { joined, signed_in }
+import ./helpers/yards { with_proposals_and_shortfalls }
 import ./main { play }
 import ./reservations
 
 test "the overview counts each model's sets and stock, and says what to make"
     with scenarios, test_tabs {
   play(() => {
-    (yard, _) = with_busy_yard()
+    (yard, _) = with_proposals_and_shortfalls()
     gannet = add_model(yard, "Gannet 74")
     add_blades(yard, gannet, [501, 502, 503, 600, 601])
     yard.send(Server.blades.hold(seen_blade(yard, "B601"), "Paint"))

@@ -3,13 +3,13 @@ import tasks
 import test_tabs { css }
 import server/scenarios { TestClient, anonymous, becomes_true, checkpoint, kill, start, wait }
 import ./account
-import ./helpers/readings { marked, proposal }
-import ./helpers/steps { add_blades, add_model, buy_replacement, buy_sets }
+import ./helpers/readings { marked }
+import ./helpers/steps { buy_sets }
 import ./helpers/users { id_of, invited, joined, mailed_code, send_invitation, signed_in }
+import ./helpers/yards { with_sets_at_each_stage }
 import ./main { play }
 import ./ordering
 import ./people
-import ./reservations
 import ./reset
 import ./roles { Role }
 
@@ -53,24 +53,10 @@ test "an admin can disable another, even the first, but not themselves" with sce
   })
 }
 
-// Of Ann's order 1001 for Tern 58, set 1 is shipped, set 2 is reserved and set 3 has a proposal.
-// Her order 1002 is for an Auk 52 replacement. Bo's order 1003 waits for a set of Tern 58.
-pub fn with_anns_orders() -> (TestClient, Text, Text) {
-  (yard, ann, bo) = (signed_in("admin"), joined("ann"), joined("bo"))
-  (tern, auk) = (add_model(yard, "Tern 58"), add_model(yard, "Auk 52"))
-  _ = (buy_sets(ann, tern, 3), buy_replacement(ann, auk, 10_000, 10_010), buy_sets(bo, tern))
-  add_blades(yard, tern, [0, 1, 2, 3, 4, 5, 6, 7, 8])
-  first = proposal(yard, tern)
-  yard.send(Server.reservations.confirm(first))
-  _ = yard.send(Server.reservations.ship([first.value], ""))
-  yard.send(Server.reservations.confirm(proposal(yard, tern)))
-  (yard, tern, auk)
-}
-
 test "People shows how many sets each account has waiting, across all models"
     with scenarios, test_tabs {
   play(() => {
-    (yard, tern, _) = with_anns_orders()
+    (yard, tern, _) = with_sets_at_each_stage()
     tab = yard.open_tab("/people")
     expect tab.texts(css(".list small"))
       == ["admin · 0 sets waiting", "buyer · 2 sets waiting", "buyer · 1 set waiting"]
@@ -82,7 +68,7 @@ test "People shows how many sets each account has waiting, across all models"
 test "a disabled account's sets keep their places and proposals, and are marked"
     with scenarios, test_tabs {
   play(() => {
-    (yard, tern, auk) = with_anns_orders()
+    (yard, tern, auk) = with_sets_at_each_stage()
     screens = ["/matching/{tern}", "/matching/{auk}", "/shipping"].map(at => yard.open_tab(at))
     shown = screens.map(tab => tab.texts(css(".set h3, .blades li")))
     expect screens.all(tab => marked(tab).is_empty())

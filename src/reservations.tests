@@ -4,24 +4,18 @@ import test_tabs { css }
 import server/scenarios { TestClient, anonymous, wait }
 import ../share/rotors { Pair }
 import ./blades
-import ./board { with_busy_yard }
+import ./board
 import ./helpers/readings {
   column, find_blade, history_of, proposal, proposals, seen_blade, serials, sets_in,
 }
 import ./helpers/steps { add_blades, add_model, buy_replacement, buy_sets, correct, set_spread }
 import ./helpers/users { invited, joined, signed_in }
+import ./helpers/yards {
+  three_reserved, with_one_proposal, with_proposals_and_shortfalls, with_three_proposals_for_ann,
+}
 import ./main { play }
 import ./ordering
 import ./orders
-
-// Ann has ordered a set as number 1001, and B0, B5 and B15 are proposed for it.
-pub fn with_proposal() -> (TestClient, TestClient, Text) {
-  (yard, ann) = (signed_in("admin"), joined("ann"))
-  tern = add_model(yard)
-  add_blades(yard, tern, [0, 5, 15])
-  _ = buy_sets(ann, tern)
-  (yard, ann, tern)
-}
 
 fn statuses(staff: TestClient) -> Text {
   ["B0", "B5", "B15"].map(serial => Text(find_blade(staff, serial).status.name)).join(" ")
@@ -29,7 +23,7 @@ fn statuses(staff: TestClient) -> Text {
 
 test "a set is reserved, released, reserved again and shipped" with scenarios {
   play(() => {
-    (yard, ann, tern) = with_proposal()
+    (yard, ann, tern) = with_one_proposal()
     seen = proposal(yard, tern)
     expect yard.send(Server.reservations.ship([seen.value], "")) fails e
       and e.message.contains("isn't reserved")
@@ -49,7 +43,7 @@ test "a set is reserved, released, reserved again and shipped" with scenarios {
 
 test "a buyer can't see the board, or confirm, release or ship their own set" with scenarios {
   play(() => {
-    (yard, ann, tern) = with_proposal()
+    (yard, ann, tern) = with_one_proposal()
     seen = proposal(yard, tern)
     expect ann.send(Server.board.for_model(tern)) fails e and e.kind is :forbidden
     expect ann.send(Server.reservations.confirm(seen)) fails e and e.kind is :forbidden
@@ -61,7 +55,7 @@ test "a buyer can't see the board, or confirm, release or ship their own set" wi
 
 test "an outdated proposal reserves nothing" with scenarios {
   play(() => {
-    (yard, _, tern) = with_proposal()
+    (yard, _, tern) = with_one_proposal()
     confirming = Server.reservations.confirm(proposal(yard, tern))
     yard.send(Server.blades.hold(seen_blade(yard, "B15"), "Cracked"))
     add_blades(yard, add_model(yard, "Gannet 74"), [1])
@@ -89,7 +83,7 @@ test "a replacement isn't confirmed for a pair that staff haven't seen" with sce
 
 test "a younger order can't be given an older one's blades" with scenarios {
   play(() => {
-    (yard, _, tern) = with_proposal()
+    (yard, _, tern) = with_one_proposal()
     anns = proposal(yard, tern)
     forged = Seen.of(SeenSet((buy_sets(joined("bo"), tern), 1), none, anns.value.blades))
     if each(false, true) { yard.send(Server.reservations.confirm(anns)) }
@@ -126,7 +120,7 @@ test "each proposal can be confirmed, in any order, and the other sets keep thei
 
 test "a reserved blade can't be changed, or shipped outside a tightened spread" with scenarios {
   play(() => {
-    (yard, _, tern) = with_proposal()
+    (yard, _, tern) = with_one_proposal()
     (seen, blade) = (proposal(yard, tern), seen_blade(yard, "B0"))
     yard.send(Server.reservations.confirm(seen))
     refusal = "B0 belongs to set 1 of order 1001, so it can't be changed."
@@ -144,7 +138,7 @@ test "a reserved blade can't be changed, or shipped outside a tightened spread" 
 test "of two staff who confirm while the buyer cancels, exactly one of the three succeeds"
     with scenarios {
   play(() => {
-    (yard, ann, tern) = with_proposal()
+    (yard, ann, tern) = with_one_proposal()
     _ = buy_replacement(joined("bo"), tern, 10_000, 10_000)
     confirming = Server.reservations.confirm(proposal(yard, tern))
     racers = [
@@ -164,7 +158,7 @@ test "of two staff who confirm while the buyer cancels, exactly one of the three
 test "a crash or a failing disk reserves all three blades or none" with scenarios {
   set_time_limit(2m)
   play(() => {
-    (yard, _, tern) = with_proposal()
+    (yard, _, tern) = with_one_proposal()
     confirming = Server.reservations.confirm(proposal(yard, tern))
     same_call = yard.with_header("idempotency-key", "k1")
     _ = simulate(() => same_call.post_call(confirming))
@@ -176,24 +170,7 @@ test "a crash or a failing disk reserves all three blades or none" with scenario
 
 // ## Confirming together
 
-// Sets 1 to 3 of Ann's order 1001 have proposals, and set 4 has none. B210 is proposed for Bo's
-// 1002.
-pub fn with_usual_yard() -> (TestClient, Text) {
-  (yard, ann, bo) = (signed_in("admin"), joined("ann"), joined("bo"))
-  tern = add_model(yard)
-  add_blades(yard, tern, [0, 1, 2, 50, 52, 54, 100, 103, 106, 210])
-  _ = (buy_sets(ann, tern, 4), buy_replacement(bo, tern, 10_200, 10_204))
-  (yard, tern)
-}
-
 const all_waiting: List<Text> = ["waiting", "waiting", "waiting", "waiting"]
-
-pub const three_reserved: List<Text> = [
-  "reserved B0 B1 B2",
-  "reserved B50 B52 B54",
-  "reserved B100 B103 B106",
-  "waiting",
-]
 
 test "sets that are confirmed together get the blades that were listed" with scenarios {
   play(() => {
@@ -212,7 +189,7 @@ test "sets that are confirmed together get the blades that were listed" with sce
 
 test "a list that the board didn't give reserves nothing" with scenarios {
   play(() => {
-    (yard, tern) = with_usual_yard()
+    (yard, tern) = with_three_proposals_for_ann()
     [first, second, _] = proposals(yard, tern) else panic("there are three")
     (forged, refusal): (List<SeenSet>, Str) = each(
       ([], "at least one"),
@@ -232,7 +209,7 @@ test "a list that the board didn't give reserves nothing" with scenarios {
 
 test "a list isn't confirmed for a pair that staff haven't seen" with scenarios {
   play(() => {
-    (yard, tern) = with_usual_yard()
+    (yard, tern) = with_three_proposals_for_ann()
     confirming = Server.reservations.confirm_together(proposals(yard, tern, 1002))
     correct(signed_in("bo"), 1002, 10_200, 10_205)
     expect yard.send(confirming) fails e and e.message.contains("nothing was reserved")
@@ -241,7 +218,7 @@ test "a list isn't confirmed for a pair that staff haven't seen" with scenarios 
 
 test "a buyer or a visitor can't confirm sets together" with scenarios {
   play(() => {
-    (yard, tern) = with_usual_yard()
+    (yard, tern) = with_three_proposals_for_ann()
     confirming = Server.reservations.confirm_together(proposals(yard, tern))
     expect signed_in(each("ann", "bo")).send(confirming) fails e and e.kind is :forbidden
     expect anonymous().send(confirming) fails e and e.kind is :signed_out
@@ -252,7 +229,7 @@ test "a buyer or a visitor can't confirm sets together" with scenarios {
 test "of two staff who confirm a list while the buyer cancels one of it, exactly one succeeds"
     with scenarios {
   play(() => {
-    (yard, tern) = with_usual_yard()
+    (yard, tern) = with_three_proposals_for_ann()
     confirming = Server.reservations.confirm_together(proposals(yard, tern))
     racers = [
       (copy yard, copy confirming),
@@ -271,7 +248,7 @@ test "of two staff who confirm a list while the buyer cancels one of it, exactly
 test "a crash or a failing disk reserves all of a list or none" with scenarios {
   set_time_limit(2m)
   play(() => {
-    (yard, tern) = with_usual_yard()
+    (yard, tern) = with_three_proposals_for_ann()
     confirming = Server.reservations.confirm_together(proposals(yard, tern))
     same_call = yard.with_header("idempotency-key", "k1")
     _ = simulate(() => same_call.post_call(confirming))
@@ -318,7 +295,7 @@ test "whatever happens while Confirm is on its way, only the rotor that was show
 test "staff confirm two sets, ship one and release the other, and the buyer sees it"
     with scenarios, test_tabs {
   play(() => {
-    (yard, tern) = with_busy_yard()
+    (yard, tern) = with_proposals_and_shortfalls()
     tab = yard.open_tab("/matching/{tern}")
     tab.click("Confirm set 1 of order 1003")
     tab.click("Confirm set 1 of order 1001")
@@ -351,7 +328,7 @@ test "staff confirm two sets, ship one and release the other, and the buyer sees
 
 test "staff confirm all but one of an order's proposals together" with scenarios, test_tabs {
   play(() => {
-    (yard, tern) = with_usual_yard()
+    (yard, tern) = with_three_proposals_for_ann()
     tab = yard.open_tab("/matching/{tern}")
     expect tab.texts(css(".order-heading p")) == ["Order 1001 · 3 sets have proposals"]
     tab.click("Confirm together for order 1001")
@@ -386,7 +363,7 @@ test "staff confirm all but one of an order's proposals together" with scenarios
 test "a list reserves nothing if a ticked set's proposal has changed, and says which"
     with scenarios, test_tabs {
   play(() => {
-    (yard, tern) = with_usual_yard()
+    (yard, tern) = with_three_proposals_for_ann()
     tab = yard.open_tab("/matching/{tern}")
     tab.click("Confirm together for order 1001")
     is_unticked_first = each(false, true)
@@ -410,7 +387,7 @@ test "a list reserves nothing if a ticked set's proposal has changed, and says w
 
 test "a list reserves nothing if a ticked set has been canceled" with scenarios, test_tabs {
   play(() => {
-    (yard, tern) = with_usual_yard()
+    (yard, tern) = with_three_proposals_for_ann()
     tab = yard.open_tab("/matching/{tern}")
     tab.click("Confirm together for order 1001")
     signed_in("ann").send(Server.ordering.cancel(1001, [2]))
@@ -444,7 +421,7 @@ test "an order's list has its proposals from every page" with scenarios, test_ta
 
 test "on a phone, notices keep clear of the navigation" with scenarios, test_tabs {
   play(() => {
-    (yard, tern) = with_usual_yard()
+    (yard, tern) = with_three_proposals_for_ann()
     tab = yard.open_tab("/matching/{tern}")
     tab.click("Confirm set 1 of order 1001")
     tab.set_network(:late_request(1s))

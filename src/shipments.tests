@@ -6,20 +6,11 @@ import ../share/rotors { Weighed }
 import ./helpers/readings { history_of, proposals, sets_in, stages }
 import ./helpers/steps { add_blades, change_model, correct, set_spread }
 import ./helpers/users { invited, signed_in }
+import ./helpers/yards { three_reserved, with_reserved_sets }
 import ./main { play }
 import ./models { Details }
-import ./reservations { three_reserved, with_usual_yard }
+import ./reservations
 import ./sets { SeenSet }
-
-// The usual yard, with sets 1 to 3 of Ann's order 1001 reserved, and Bo's 1002 too. The list is
-// Ann's.
-fn with_reserved_sets() -> (TestClient, Text, List<SeenSet>) {
-  (yard, tern) = with_usual_yard()
-  anns = proposals(yard, tern)
-  yard.send(Server.reservations.confirm_together(anns))
-  yard.send(Server.reservations.confirm(Seen.of(proposals(yard, tern, 1002)[0])))
-  (yard, tern, anns)
-}
 
 const bos_set = SeenSet {
   number: 1002,

@@ -12,7 +12,7 @@ import ./readings { pair_of }
 
 // ## Models and blades
 
-// Adds a model whose blades weigh about 10,000 kg, and returns its id.
+// Adds a model whose design weight is 10,000 kg, and returns its id.
 pub fn add_model(staff: TestClient, name: Str = "Tern 58", spread: Spread = 20) -> Text {
   staff.send(Server.models.add(Details { name, nominal: 10_000, spread }))
 }
