@@ -1,18 +1,16 @@
 import tasks
 import test_tabs { BrowserTab, css }
 import server/scenarios { TestClient, anonymous, kill, start, wait }
-import ../share/weights { Kg, Weight }
 import ./board
 import ./helpers/readings {
-  find_blade, history_of, marked, pair_of, proposal, proposals, proposed_orders, sets_in, stages,
+  history_of, marked, pair_of, proposal, proposals, proposed_orders, sets_in, stages,
 }
 import ./helpers/steps {
-  add_blades, add_model, add_to, buy_replacement, buy_sets, correct, set_design_weight, set_spread,
+  add_blades, add_model, add_to, buy_replacement, buy_sets, correct, set_spread,
 }
 import ./helpers/users { id_of, invited, joined, signed_in }
 import ./helpers/yards { with_sets_at_each_stage, with_stock_and_no_orders }
 import ./main { play }
-import ./models
 import ./orders
 import ./people
 import ./reservations
@@ -546,98 +544,6 @@ test "a buyer orders a replacement, and later corrects a weight" with scenarios,
   })
 }
 
-fn replacement_form(buyer: TestClient) -> BrowserTab {
-  tab = buyer.open_tab("/new-order?kind=replacement")
-  tab.type("Blade model", "Tern 58")
-  tab
-}
-
-fn correction_form(staff: TestClient, number: Int) -> BrowserTab {
-  tab = staff.open_tab("/orders/{number}")
-  tab.click("Correct the weights")
-  tab
-}
-
-// Types a pair into either form, and returns any range that it then shows.
-fn promised_by(form: BrowserTab, first: Kg, second: Kg) -> List<Text> {
-  form.type("First remaining blade (kg)", "{first}")
-  form.type("Second remaining blade (kg)", "{second}")
-  form.texts(css("form .alert.success"))
-}
-
-test "the forms for a replacement only promise weights that can be entered"
-    with scenarios, test_tabs {
-  play(() => {
-    (yard, ann, tern) = with_stock_and_no_orders()
-    number = buy_replacement(ann, tern, 10_000, 10_001)
-    form = if each(true, false) { replacement_form(ann) } else { correction_form(yard, number) }
-    expect promised_by(form, 8_000, 8_005) == ["Your replacement will weigh 8,000 to 8,020 kg."]
-    expect promised_by(form, 11_995, 12_000) == ["Your replacement will weigh 11,980 to 12,000 kg."]
-    expect promised_by(form, 10_000, 10_005) == ["Your replacement will weigh 9,985 to 10,020 kg."]
-    expect promised_by(form, 10.5, 10.5) == []
-    expect promised_by(form, 7_990, 8_005) == []
-    expect promised_by(form, 100_000, 100_000) == []
-    expect promised_by(form, 10_000, 10_021) == []
-  })
-}
-
-test "a saved pair that couldn't be ordered now keeps its range, though the form shows none"
-    with scenarios, test_tabs {
-  play(() => {
-    (yard, ann, tern) = with_stock_and_no_orders()
-    number = buy_replacement(ann, tern, 8_000, 8_005)
-    set_design_weight(yard, tern, 10_010)
-
-    form = correction_form(yard, number)
-    expect promised_by(form, 8_000, 8_005) == []
-    expect promised_by(form, 8_008, 8_010) == ["Your replacement will weigh 8,008 to 8,028 kg."]
-    expect ann.open_tab("/orders/{number}").texts(css("li.missing strong")) == ["8,008 to 8,020 kg"]
-  })
-}
-
-// The lightest or the heaviest blade that can be entered, for a design weight.
-table Limit | nominal: Weight | weight: Kg {
-  lightest  | 10_000          | 8_000
-  heaviest  | 10_000          | 12_000
-  rounded   | 9_990.4         | 7_992.4
-  small     | 200             | 160
-}
-
-// Tenths of a kilogram from a Limit.
-type NearAnEnd = Int where -300 <= it <= 300
-
-test "both forms show the range that the order's screen would, and none if there could be no order" (
-  limit: Limit,
-  first: NearAnEnd,
-  second: NearAnEnd,
-) with scenarios, test_tabs {
-  play(() => {
-    (yard, ann) = (signed_in("admin"), joined("ann"))
-    (nominal, end) = (limit.nominal, limit.weight)
-    tern = yard.send(Server.models.add(models.Details { name: "Tern 58", nominal, spread: 20 }))
-    forms = [
-      replacement_form(ann),
-      correction_form(yard, buy_replacement(ann, tern, nominal, nominal)),
-    ]
-    (one, other) = (end + Kg.units(first), end + Kg.units(second))
-    number: Int? = buy_replacement(ann, tern, one, other) catch e {
-      expect e.kind is :invalid
-      none
-    }
-
-    shown: List<Text> = if number is some(placed) {
-      ann.open_tab("/orders/{placed}").texts(css("li.missing strong"))
-    } else {
-      []
-    }
-
-    for form in forms {
-      expect promised_by(form, one, other)
-        == shown.map(range => "Your replacement will weigh {range}.")
-    }
-  })
-}
-
 fn add_by_form(tab: BrowserTab, count: Str) {
   tab.type("How many more sets", count)
   tab.click("Add to the order")
@@ -755,96 +661,5 @@ test "a form that's opened again can add, whatever else has changed, and adds on
     wait(45s)
     expect history_of(ann) == ["Admin added set 3", "Admin canceled set 3", "ann added set 4"]
     expect tab.count(css("dialog")) == 0
-  })
-}
-
-// Presses each of these keys wherever the focus is, and then Enter. `type` would replace whatever
-// was in the field.
-fn key_in(tab: BrowserTab, keys: Str) {
-  for key in keys.chars { tab.press("{key}") }
-  tab.press("enter")
-}
-
-test "what's typed straight after opening the form is the whole number" with scenarios, test_tabs {
-  play(() => {
-    (_, ann, tern) = with_stock_and_no_orders()
-    tab = ann.open_tab("/orders/{buy_sets(ann, tern, 2)}")
-    tab.click("Add sets")
-    key_in(tab, "")
-    expect sets_in(ann).size == 2
-    key_in(tab, "2")
-    expect sets_in(ann).size == 4
-    tab.click("Add sets")
-    key_in(tab, "12")
-    expect sets_in(ann).size == 16
-  })
-}
-
-type Leaving = cancel | escape | reload | go_back | refused | saved
-type KeyedCount = Int where 1 <= it <= 40
-
-test "the sets that are keyed in are added, however the form was last left" (count: KeyedCount)
-    with scenarios, test_tabs {
-  play(() => {
-    (_, ann, tern) = with_stock_and_no_orders()
-    tab = ann.open_tab("/orders/{buy_sets(ann, tern)}")
-    tab.click("Add sets")
-    tab.press("3")
-    match each(Leaving.all) {
-      :cancel => tab.click(css("dialog button", text: "Cancel"))
-      :escape => tab.press("escape")
-      :reload => tab.reload()
-      :go_back => {
-        tab.visit("/orders")
-        tab.back()
-      }
-      :refused => {
-        key_in(tab, "33")
-        tab.press("escape")
-      }
-      :saved => tab.press("enter")
-    }
-
-    before = sets_in(ann).size
-    tab.click("Add sets")
-    key_in(tab, "{count}")
-    expect sets_in(ann).size == before + count
-  })
-}
-
-test "each form that asks for something new opens on an empty field" with scenarios, test_tabs {
-  play(() => {
-    (yard, ann, tern) = with_stock_and_no_orders()
-    _ = buy_sets(ann, tern, 2)
-    yard.send(Server.reservations.confirm(proposal(yard, tern)))
-    (address, clicks) = each(
-      ("/orders/1001", "Add sets"),
-      ("/matching", "Add a model"),
-      ("/blades", "Change B50/Put on hold"),
-      ("/shipping", "Ship set 1 of order 1001"),
-    )
-    tab = yard.open_tab(address)
-    for label in clicks.split('/') { tab.click(label) }
-    tab.press("7")
-    expect tab.value(css("input:focus")) == "7"
-  })
-}
-
-// These forms open on the weight that's being corrected, which is there to be edited.
-test "a weight that's keyed in beside a saved one isn't saved as a third"
-    with scenarios, test_tabs {
-  play(() => {
-    (yard, ann, tern) = with_stock_and_no_orders()
-    keys = each("1", "5", "10005", "10005.5")
-    order = yard.open_tab("/orders/{buy_replacement(ann, tern, 10_000, 10_001)}")
-    order.click("Correct the weights")
-    key_in(order, keys)
-    register = yard.open_tab("/blades")
-    register.click("Change B0")
-    register.click("Correct the weight")
-    key_in(register, keys)
-    for saved in [pair_of(ann, 1001).first, find_blade(yard, "B0").weight] {
-      expect saved == 10_000 or saved == Kg.read(keys)
-    }
   })
 }

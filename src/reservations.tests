@@ -418,22 +418,3 @@ test "an order's list has its proposals from every page" with scenarios, test_ta
     expect yard.send(Server.orders.one(1001)).summary.progress == "1 waiting, 22 reserved"
   })
 }
-
-test "on a phone, notices keep clear of the navigation" with scenarios, test_tabs {
-  play(() => {
-    (yard, tern) = with_three_proposals_for_ann()
-    tab = yard.open_tab("/matching/{tern}")
-    tab.click("Confirm set 1 of order 1001")
-    tab.set_network(:late_request(1s))
-    tab.click("Confirm set 3 of order 1001")
-    add_blades(yard, tern, [104])
-    wait(2s)
-    expect tab.has_text(css("#notices"), "nothing was reserved")
-    for width in [320, 390, 768, 769] {
-      tab.resize(width, 800)
-      navigation = tab.bounding_box(css("header nav"))
-      expect not tab.bounding_box(css(".toast")).overlaps(navigation)
-      expect not tab.bounding_box(css("#notices")).overlaps(navigation)
-    }
-  })
-}

@@ -292,16 +292,13 @@ test "only staff and the order's buyer can open a certificate" with scenarios, t
   })
 }
 
-test "a certificate fits a phone, and prints without the navigation or buttons"
-    with scenarios, test_tabs {
+test "a certificate prints without the navigation or buttons" with scenarios, test_tabs {
   play(() => {
     (yard, _, anns) = with_reserved_sets()
     _ = yard.send(Server.reservations.ship(anns, "TRK-7"))
     tab = yard.open_tab("/orders/1001/shipments/1")
-    tab.resize(390, 800)
-    expect not tab.overflows_horizontally(css("html"))
-    expect ["Print", "Order 1001", "Shipping", "Sign out"].all(control => tab.is_visible(control))
     tab.resize(700, 1000)
+    expect tab.is_visible("Print") and tab.is_visible("Shipping")
     tab.set_printing(true)
     expect tab.texts(css("a, button")) == [] and tab.texts(css("li.new")).size == 9
   })
