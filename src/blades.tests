@@ -74,6 +74,32 @@ test "a blade is reweighed, held, returned to stock and removed" with scenarios,
   })
 }
 
+test "a held blade stays on hold when it's reweighed, and keeps its serial until it's removed"
+    with scenarios, test_tabs {
+  play(() => {
+    (yard, ann) = (signed_in("admin"), joined("ann"))
+    tern = add_model(yard)
+    _ = yard.send(Server.blades.add(tern, "B1", 10_050))
+    yard.send(Server.blades.hold(seen_blade(yard, "B1"), "Paint"))
+    _ = buy_replacement(ann, tern, 10_000, 10_004)
+    _ = yard.send(Server.blades.reweigh("B1", Edit.of(10_050, 10_002)))
+    expect yard.open_tab("/matching/{tern}").texts(css("li.missing"))
+      == ["Needs one blade of 9,984 to 10,020 kg"]
+
+    _ = add_model(yard, "Auk 52")
+    tab = yard.open_tab("/blades")
+    expect column(tab, 3) == ["10,002 kg"] and column(tab, 4) == ["On hold Paint"]
+    tab.type("Blade model", "Auk 52")
+    enter_by_form(tab, "b1", "10002")
+    expect tab.is_visible("B1 has already been entered.")
+
+    yard.send(Server.blades.remove(seen_blade(yard, "B1")))
+    enter_by_form(tab, "b1", "10002")
+    expect column(tab, 1) == ["B1"] and column(tab, 2) == ["Auk 52"]
+    expect column(tab, 4) == ["In stock"]
+  })
+}
+
 test "the register is searched, filtered, sorted and paged" with scenarios, test_tabs {
   play(() => {
     yard = signed_in("admin")
@@ -183,6 +209,21 @@ test "a pasted list is entered whole or not at all" with scenarios, test_tabs {
     tab.click("Enter them all")
     expect tab.is_visible("The blades were entered as Tern 58. That completes 2 sets.")
     expect column(tab, 3) == ["10,180 kg", "10,070 kg"]
+  })
+}
+
+test "a pasted list has up to 200 blades, not counting blank lines" with scenarios, test_tabs {
+  play(() => {
+    yard = signed_in("admin")
+    _ = add_model(yard)
+    (tab, lines) = (yard.open_tab("/blades"), List.filled_by(201, i => "B{i + 1} 10000"))
+    paste(tab, lines.join("\n"))
+    expect tab.is_visible("Paste up to 200 blades at a time. None of the list was saved.")
+    expect yard.send(Server.register.list(Query {})).total == 0
+
+    tab.press("escape")
+    paste(tab, lines[..200].join("\n\n"))
+    expect yard.send(Server.register.list(Query {})).total == 200
   })
 }
 

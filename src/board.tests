@@ -1,7 +1,7 @@
 import calls { Edit }
 import test_tabs { css }
 import server/scenarios { TestClient, becomes_true, wait }
-import ../share/weights { Weight }
+import ../share/weights { Kg, Weight }
 import ./blades
 import ./helpers/readings { find_blade, sets_in }
 import ./helpers/steps {
@@ -200,5 +200,24 @@ test "the chart puts each blade and each wanted range at its weight" with scenar
     ] {
       expect (tab.attribute(css("[aria-label='{label}']"), "style") else "").contains(style)
     }
+  })
+}
+
+test "the overview lists the oldest four sets that are short, and the chart the oldest ten"
+    with scenarios, test_tabs {
+  play(() => {
+    (yard, ann) = (signed_in("admin"), joined("ann"))
+    tern = add_model(yard)
+    for step in 0..=10 {
+      weight = Kg.units(100_000 + step * 1_000)
+      _ = buy_replacement(ann, tern, weight, weight)
+    }
+
+    tab = yard.open_tab("/matching")
+    expect tab.texts(css(".model .badge")) == ["0 to confirm", "11 waiting", "0 in stock"]
+    expect tab.texts(css(".wanted a")) == ["Order 1001", "Order 1002", "Order 1003", "Order 1004"]
+    tab.click("Open Tern 58")
+    expect tab.count(css(".set")) == 11
+    expect tab.texts(css(".plot .band")) == List.filled_by(10, i => "{1001 + i}")
   })
 }

@@ -349,6 +349,22 @@ test "a buyer may correct each order ten times, and staff any number" with scena
   })
 }
 
+test "swapping the two weights is one of a buyer's ten corrections" with scenarios {
+  play(() => {
+    (tern, ann) = (add_model(signed_in("admin")), joined("ann"))
+    number = buy_replacement(ann, tern, 10_000, 10_010)
+    for made in 1..=10 {
+      Pair { first, second } = pair_of(ann, number)
+      correct(ann, number, second, first)
+      expect pair_of(ann, number) == Pair { first: second, second: first }
+      expect history_of(ann).size == made
+    }
+
+    expect correct(ann, number, 10_010, 10_000) fails e
+      and e.message == "You can correct an order 10 times. {advice}"
+  })
+}
+
 test "staff have no limits on their own order, and have all ten left if they're demoted"
     with scenarios {
   play(() => {
@@ -414,6 +430,27 @@ test "staff cancel all of a disabled account's waiting sets, and no others"
     expect tab.count(css(".set")) == 1
       and marked(tab).is_empty()
       and stages(yard, every_order) == cleared
+  })
+}
+
+test "sets that staff added for a disabled account are counted, and cleared with its others"
+    with scenarios, test_tabs {
+  play(() => {
+    (yard, ann) = (signed_in("admin"), joined("ann"))
+    _ = buy_sets(ann, add_model(yard))
+    yard.send(Server.people.set_disabled(id_of(yard, "ann"), true))
+    order = yard.open_tab("/orders/1001")
+    expect order.is_visible("Add sets")
+    add_to(yard, 1001, 2)
+
+    tab = yard.open_tab("/people")
+    expect tab.is_visible("buyer · 3 sets waiting")
+    tab.click("Cancel the waiting sets of ann@example.com")
+    tab.click("Yes, cancel")
+    order.reload()
+    expect order.texts(css(".history p"))
+      == ["ann placed the order", "Admin added sets 2, 3", "Admin canceled sets 1, 2, 3"]
+    expect not order.is_visible("Add sets")
   })
 }
 

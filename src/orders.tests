@@ -1,10 +1,12 @@
 import test_tabs { css }
-import server/scenarios
-import ./helpers/readings { column }
+import server/scenarios { TestClient }
+import ./blades
+import ./helpers/readings { column, proposals }
 import ./helpers/steps { add_model, add_to, buy_replacement, buy_sets }
 import ./helpers/users { joined, signed_in }
 import ./main { play }
 import ./ordering
+import ./reservations
 
 test "a buyer's list has only their own orders, and the staff's has all" with scenarios, test_tabs {
   play(() => {
@@ -29,6 +31,32 @@ test "a buyer's list has only their own orders, and the staff's has all" with sc
     expect column(yard.open_tab("/orders"), 2) == ["ann", "bo", "ann"]
     expect column(yard.open_tab("/orders?{each("search=sker", "filter=status:canceled")}"), 2)
       == ["bo"]
+  })
+}
+
+// Each choice of the Status filter that finds order 1001, and how the order is marked there.
+fn found_under(staff: TestClient) -> List<Text> {
+  Stage.all.flat_map(stage => {
+    tab = staff.open_tab("/orders?filter=status:{stage.name}")
+    tab.texts(css("tbody .stage")).map(mark => "{stage.name}: {mark}")
+  })
+}
+
+test "the Status filter finds an order by its set that's furthest behind"
+    with scenarios, test_tabs {
+  play(() => {
+    (yard, ann) = (signed_in("admin"), joined("ann"))
+    tern = add_model(yard)
+    for i in 1..=6 { _ = yard.send(Server.blades.add(tern, "B{i}", 10_000)) }
+    _ = buy_sets(ann, tern, 3)
+    [first, second] = proposals(yard, tern) else panic("there are two")
+    yard.send(Server.reservations.confirm_together([first, second]))
+    _ = yard.send(Server.reservations.ship([first], ""))
+    expect found_under(yard) == ["waiting: 1 waiting, 1 reserved, 1 shipped"]
+    ann.send(Server.ordering.cancel(1001, [3]))
+    expect found_under(yard) == ["reserved: 1 reserved, 1 shipped, 1 canceled"]
+    _ = yard.send(Server.reservations.ship([second], ""))
+    expect found_under(yard) == ["shipped: 2 shipped, 1 canceled"]
   })
 }
 

@@ -3,10 +3,10 @@ import tasks
 import test_tabs { BrowserTab, css }
 import server/scenarios { TestClient, anonymous, kill, start, wait }
 import ../share/rotors { Weighed }
-import ./helpers/readings { history_of, proposals, sets_in, stages }
+import ./helpers/readings { history_of, proposal, proposals, sets_in, stages }
 import ./helpers/steps { add_blades, change_model, correct, set_spread }
 import ./helpers/users { invited, signed_in }
-import ./helpers/yards { three_reserved, with_reserved_sets }
+import ./helpers/yards { three_reserved, with_one_proposal, with_reserved_sets }
 import ./main { play }
 import ./models { Details }
 import ./reservations
@@ -250,6 +250,25 @@ test "a certificate gives what left, and reads the same after edits and a restar
       "Set 2", "B50 10,050 kg", "B52 10,052 kg", "B54 10,054 kg", "Spread 4 of 20 kg",
       "3 blades shipped, weighing 30,156 kg",
     ]
+  })
+}
+
+test "a set ships once the spread is widened again, and its certificate gives that spread"
+    with scenarios, test_tabs {
+  play(() => {
+    (yard, ann, tern) = with_one_proposal()
+    seen = proposal(yard, tern)
+    yard.send(Server.reservations.confirm(seen))
+    shipping = Server.reservations.ship([seen.value], "")
+    set_spread(yard, tern, 14.9)
+    expect yard.send(shipping) fails e
+      and e.message
+        == "Nothing was shipped, since set 1 is outside the 14.9 kg spread that's now allowed."
+
+    set_spread(yard, tern, 15)
+    expect yard.send(shipping) == 1
+    expect ann.open_tab("/orders/1001/shipments/1").texts(css("h1, .gauge, .total"))
+      == ["Weight certificate 1001-1", "Spread 15 of 15 kg", "3 blades shipped, weighing 30,020 kg"]
   })
 }
 
