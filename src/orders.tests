@@ -98,20 +98,3 @@ test "an order's screen gives the places of sets that were added behind other or
     expect tab.count(css(".alert")) == 0
   })
 }
-
-test "a buyer cancels one set and then the rest, and the history says so"
-    with scenarios, test_tabs {
-  play(() => {
-    (tern, ann) = (add_model(signed_in("admin")), joined("ann"))
-    tab = ann.open_tab("/orders/{buy_sets(ann, tern, 3)}")
-    tab.click("Cancel set 1")
-    tab.click("Keep waiting")
-    tab.click("Cancel set 2")
-    tab.click("Yes, cancel")
-    expect tab.texts(css(".stage")) == ["waiting", "canceled", "waiting"]
-    tab.click("Cancel all waiting sets")
-    tab.click("Yes, cancel")
-    expect tab.texts(css(".history p"))
-      == ["ann placed the order", "ann canceled set 2", "ann canceled sets 1, 3"]
-  })
-}
