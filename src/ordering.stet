@@ -13,6 +13,7 @@ import ./models
 import ./queue
 import ./state {
   BladeSet, Model, Order, OrderNote, SetKey, SetTable, SiteName, State, first_order_number,
+  place_after,
 }
 
 // Anyone can join, so one account mustn't be able to swamp the queue.

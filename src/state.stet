@@ -98,10 +98,13 @@ pub const first_order_number = 1001
 // An order's number, and a set's position in it from 1.
 pub type SetKey = (Int, Int)
 
-// Places sort from the oldest set. A set that came with its order has its key for a place. One that
-// was added later follows the last place there was, and so is ahead of any order that's yet to
-// come.
+// A place in line is only for sorting, from the oldest set, and never names an order or a set. A
+// set that came with its order has its key for a place. One that was added later has the place
+// after the last there was, whoever's order that came from.
 pub type Place = (Int, Int)
+
+// It sorts behind `place`, and still ahead of any order that's yet to be placed.
+pub fn place_after(place: Place) -> Place { (place.0, place.1 + 1) }
 
 pub type Stage = waiting | reserved | shipped | canceled
 
