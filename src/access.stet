@@ -94,7 +94,7 @@ pub fn orders_to_clear(db: State, tx: Tx, user: User, buyer_id: Str) -> List<Int
     fail calls.invalid("That account is enabled, so nothing was canceled.")
   }
 
-  db.orders.all_with_key(it => it.buyer, buyer_id).keys()
+  order_numbers_of(db, buyer_id)
 }
 
 // A buyer may change a set of theirs only while it waits.

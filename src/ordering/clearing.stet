@@ -26,7 +26,7 @@ export mutation clear_account(
   id = seen.value.id
   numbers = access.orders_to_clear(db, tx, user, id)
   seen.check_unchanged(
-    SeenAccount { id, sets_waiting: numbers.sum(number => waiting_positions(db, number).size) },
+    SeenAccount { id, sets_waiting: sets_waiting(db, id) },
     "The number of waiting sets has changed, so nothing was canceled. Check it and try again.",
   )
 
