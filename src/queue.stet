@@ -61,43 +61,28 @@ fn place_of(db: State, key: SetKey) -> Place {
   db.sets.read(key, set => set.place(key)) else panic("no set is removed")
 }
 
-// `set` is the waiting set that's saved under `key`.
-pub fn proposal_for(db: State, key: SetKey, set: BladeSet) -> List<Weighed>? {
-  require db.sets.get(key) == set
-  claim if result is some(blades) { is_fair_share(db, set.model_id, key, blades) }
-  claim if result is some(blades) {
-    db.models.row(set.model_id) is some(model) and completes(set.pair, blades, model.spread)
-  }
-
-  waiting = Queue(db, set.model_id)
-  place = try waiting.keys.find(key)
-  proposals = matching.propose(waiting.stock, waiting.pairs, waiting.allowed)
-  if proposals[place].is_empty() { none } else { proposals[place] }
-}
-
-// Those of the sets that the board doesn't propose as they were seen. It's worked out just once,
-// since reserving one set can change the blades that are proposed for the next.
-pub fn no_longer_proposed(db: State, model_id: Str, seen: [SeenSet]) -> List<SeenSet> {
-  claim if result.is_empty() { are_fair_shares(db, model_id, seen) }
-  claim if result.is_empty() {
-    every one in seen {
-      db.sets.row(one.key()) is some(set)
-        and set.stage is :waiting
-        and set.model_id == model_id
-        and set.pair == one.pair
-        and db.models.row(model_id) is some(model)
-        and completes(set.pair, one.blades, model.spread)
-    }
+// What the board proposes now for these sets, leaving out any that has no proposal. It's worked out
+// just once, since reserving one set can change the blades that are proposed for the next.
+pub fn proposals_for(db: State, model_id: Str, keys: [SetKey]) -> List<SeenSet> {
+  claim are_fair_shares(db, model_id, result)
+  claim every one in result {
+    keys.has(one.key())
+      and db.sets.row(one.key()) is some(set)
+      and set.stage is :waiting
+      and set.model_id == model_id
+      and set.pair == one.pair
+      and db.models.row(model_id) is some(model)
+      and completes(set.pair, one.blades, model.spread)
   }
 
   waiting = Queue(db, model_id)
-  proposals = matching.propose(waiting.stock, waiting.pairs, waiting.allowed)
-  seen.filter(set => not waiting.proposes(proposals, set))
+  board = matching.propose(waiting.stock, waiting.pairs, waiting.allowed)
+  keys.filter_map(key => waiting.share_of(key, board))
 }
 
-fn Queue.proposes(self, board: [List<Weighed>], seen: SeenSet) -> Bool {
-  place = @keys.find(seen.key()) else return false
-  not board[place].is_empty() and board[place] == seen.blades and @pairs[place] == seen.pair
+fn Queue.share_of(self, key: SetKey, board: [List<Weighed>]) -> SeenSet? {
+  place = try @keys.find(key)
+  if board[place].is_empty() { none } else { SeenSet(key, @pairs[place], board[place]) }
 }
 
 // The sets that have a proposal, from the oldest.
@@ -125,18 +110,8 @@ pub fn Queue.completed_since(self, earlier: Queue) -> List<Int> {
 
 // ## What the claims mean
 
-// A board for the model's whole stock and line follows the rules, and gives this set these blades.
-pub spec fn is_fair_share(db: State, model_id: Str, key: SetKey, blades: [Weighed]) -> Bool {
-  any waiting: Queue {
-    any board: List<List<Weighed>> {
-      waiting.is_current(db, model_id)
-        and is_fair(board, waiting.stock, waiting.pairs, waiting.allowed)
-        and any place, own in board { waiting.keys.get(place) == key and own == blades }
-    }
-  }
-}
-
-// The same for several sets, which all have their blades on one board.
+// One board for the model's whole stock and line follows the rules, and gives each of these sets
+// its blades.
 pub spec fn are_fair_shares(db: State, model_id: Str, seen: [SeenSet]) -> Bool {
   any waiting: Queue {
     any board: List<List<Weighed>> { waiting.shares_fairly(board, db, model_id, seen) }

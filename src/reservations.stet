@@ -10,7 +10,7 @@ import ./queue
 import ./rules
 import ./sets { SeenSet, differ_only_in }
 import ./shipments
-import ./state { Blade, BladeSet, BladeStatus, BladeTable, SetKey, SetTable, Stage, State }
+import ./state { Blade, BladeSet, BladeStatus, BladeTable, Deed, SetKey, SetTable, Stage, State }
 
 pub type Consignment = state.Consignment
 
@@ -18,19 +18,16 @@ pub type Consignment = state.Consignment
 export mutation confirm(user: User, edit db: State, now: Now, seen: Seen<SeenSet>) {
   // What's reserved is what they were looking at.
   claim if succeeds {
-    db.sets.row(seen.value.key()) is some(saved)
-      and saved.stage is :reserved
-      and saved.pair == seen.value.pair
-      and saved.blades == seen.value.blades
+    is_as_seen(db.sets.row(seen.value.key()), seen.value, :reserved)
   }
 
   key = seen.value.key()
   set = access.set_for_staff(db, user, key, :waiting)
-  blades = queue.proposal_for(db, key, set) else fail calls.invalid(
+  [proposed] = queue.proposals_for(db, set.model_id, [key]) else fail calls.invalid(
     "Those blades are no longer available for this set, so nothing was reserved."
   )
   seen.check_unchanged(
-    SeenSet(key, set.pair, blades),
+    proposed,
     if set.pair == seen.value.pair {
       "Other blades are proposed now, so nothing was reserved. Check them and confirm again."
     } else {
@@ -38,12 +35,7 @@ export mutation confirm(user: User, edit db: State, now: Now, seen: Seen<SeenSet
     },
   )
 
-  spec (before, model_id, proposed) = (db, set.model_id, blades)
-  move_blades(edit db.blades, blades, set.model_id, :in_stock, :allotted(key))
-
-  db.sets.put(key, BladeSet { ..set, stage: :reserved, blades })
-  history.record(edit db, user, now, key.0, :reserved(key.1))
-  proof rules.a_fair_share_jumps_no_queue(before, db, key, model_id, proposed)
+  reserve(edit db, user, now, set.model_id, [proposed], :reserved(key.1))
 }
 
 // Reserves several of an order's sets with the blades that were listed for them, or else none.
@@ -56,16 +48,25 @@ export mutation confirm_together(user: User, edit db: State, now: Now, seen: Lis
   claim if succeeds { differ_only_in(seen, (old db).sets, db.sets) }
 
   model_id = access.model_of_chosen(db, user, seen)
-  changed = queue.no_longer_proposed(db, model_id, seen)
+  proposed = queue.proposals_for(db, model_id, seen.map(one => one.key()))
+  changed = seen.filter(one => not proposed.has(one))
   if not changed.is_empty() {
     fail calls.invalid(
       "What's proposed for {naming_sets(positions_of(changed))} has changed or gone, so nothing was reserved."
     )
   }
 
+  reserve(edit db, user, now, model_id, seen, :reserved_together(positions_of(seen)))
+}
+
+// Gives some of one order's sets the blades that are proposed for them, and adds `deed` to its
+// history.
+fn reserve(edit db: State, user: User, now: Moment, model_id: Str, seen: [SeenSet], deed: Deed) {
+  proved require seen.all_distinct(one => one.key()) and queue.are_fair_shares(db, model_id, seen)
+
   spec before = db
   reserve_all(edit db.sets, edit db.blades, model_id, seen)
-  history.record(edit db, user, now, seen[0].number, :reserved_together(positions_of(seen)))
+  history.record(edit db, user, now, seen[0].number, deed)
   proof rules.fair_shares_jump_no_queue(before, db, model_id, seen)
 }
 

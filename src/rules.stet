@@ -229,42 +229,6 @@ spec fn follows_a_fair_board(before: State, after: State, model_id: Str) -> Bool
   }
 }
 
-pub proof fn a_fair_share_jumps_no_queue(
-  before: State,
-  after: State,
-  key: SetKey,
-  model_id: Str,
-  blades: [Weighed],
-) {
-  require queue.is_fair_share(before, model_id, key, blades)
-  require before.sets.row(key)?.model_id == model_id and after.sets.row(key)?.blades == blades
-  require every other: SetKey {
-    other == key or identical(after.sets.row(other), before.sets.row(other))
-  }
-
-  claim nobody_jumps_the_queue(before, after)
-
-  prove every waiting: Queue {
-    every board: List<List<Weighed>> {
-      if waiting.is_current(before, model_id)
-          and is_fair(board, waiting.stock, waiting.pairs, waiting.allowed)
-          and any place, own in board { waiting.keys.get(place) == key and own == blades } {
-        follows_a_fair_board(before, after, model_id)
-      }
-    }
-  } by {
-    prove waiting.keys.all_distinct(it => it)
-    prove every other in waiting.keys {
-      before.sets.row(other) is some(set) and set.stage is :waiting and set.blades.is_empty()
-    }
-
-    prove every place, other in waiting.keys {
-      after.sets.row(other) is some(set)
-        and (set.blades.is_empty() or board.get(place) == set.blades)
-    }
-  }
-}
-
 pub proof fn fair_shares_jump_no_queue(
   before: State,
   after: State,
