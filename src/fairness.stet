@@ -189,31 +189,16 @@ pub proof fn confirming_costs_no_other_set(
     after[place].is_empty() == before.without(set)[place].is_empty()
   }
 
-  spec (others, line) = (before.without(set), queue.without(set))
-  prove every blade in left { stock.has(blade) and not has_serial(before[set], blade) }
-  prove every blade in stock { before[set].has(blade) or left.has(blade) }
-  prove is_possible(before, stock, queue, allowed) and is_possible(after, left, line, allowed)
-
-  // The other sets could keep what they had. And what they get now, they could have had before.
-  spec kept = Rival { board: others }
-  spec earlier = Rival { board: after[..set] + [before[set]] + after[set..] }
-  prove is_possible(kept.board, left, line, allowed)
-  prove is_possible(earlier.board, stock, queue, allowed)
-  prove every place in 0..after.size {
-    if every older in 0..place { after[older].is_empty() == others[older].is_empty() } {
-      after[place].is_empty() == others[place].is_empty()
-    }
-  } by {
-    spec was_at = if place < set { place } else { place + 1 }
-    prove others[place].is_empty() or serves(kept.board, place, after)
-    prove others[place].is_empty() or can_fill(place, after, left, line, allowed)
-    prove after[place].is_empty() or serves(earlier.board, was_at, before)
-    prove after[place].is_empty() or can_fill(was_at, before, stock, queue, allowed)
+  spec rest =
+    range_list(0, queue.size - 1).map(place => if place < set { place } else { place + 1 })
+  prove before.size == queue.size
+  prove every place in 0..queue.size {
+    place == set or rest[if place < set { place } else { place - 1 }] == place
   }
 
-  prove every count in 0..=after.size {
-    every place in 0..count { after[place].is_empty() == others[place].is_empty() }
-  }
+  prove every place in 0..queue.size { rest.has(place) == (place != set) }
+  prove rest.map(place => queue[place]) == queue.without(set)
+  confirming_together_costs_no_other_set(rest, before, after, stock, left, queue, allowed)
 }
 
 // The same goes for any sets that are confirmed together. `rest` has the places of all the others.
