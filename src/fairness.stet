@@ -170,39 +170,9 @@ pub proof fn what_would_fill_a_set_completes_one(
   prove after[set].is_empty() == false or not can_fill(set, after, stock, queue, allowed)
 }
 
-// Staff may confirm in any order, since that changes for no other set whether it has a proposal.
+// Staff may confirm one set or several, in any order, since that changes for no other set whether
+// it has a proposal. `rest` has the places of all the sets that aren't confirmed.
 pub proof fn confirming_costs_no_other_set(
-  set: Int,
-  before: [List<Weighed>],
-  after: [List<Weighed>],
-  stock: [Weighed],
-  left: [Weighed],
-  queue: [Pair?],
-  allowed: Kg,
-) {
-  require is_fair(before, stock, queue, allowed) and has_distinct_serials(stock)
-  require 0 <= set < before.size and set < queue.size and not before[set].is_empty()
-  require left == stock.filter(blade => not before[set].has(blade))
-  require is_fair(after, left, queue.without(set), allowed)
-  claim after.size == before.size - 1
-  claim every place in 0..after.size {
-    after[place].is_empty() == before.without(set)[place].is_empty()
-  }
-
-  spec rest =
-    range_list(0, queue.size - 1).map(place => if place < set { place } else { place + 1 })
-  prove before.size == queue.size
-  prove every place in 0..queue.size {
-    place == set or rest[if place < set { place } else { place - 1 }] == place
-  }
-
-  prove every place in 0..queue.size { rest.has(place) == (place != set) }
-  prove rest.map(place => queue[place]) == queue.without(set)
-  confirming_together_costs_no_other_set(rest, before, after, stock, left, queue, allowed)
-}
-
-// The same goes for any sets that are confirmed together. `rest` has the places of all the others.
-pub proof fn confirming_together_costs_no_other_set(
   rest: [Int],
   before: [List<Weighed>],
   after: [List<Weighed>],
