@@ -1,16 +1,15 @@
-// Staff confirm proposals, which reserves their blades, and then ship the sets or release them.
+// Staff confirm proposals, which reserves their blades, and can release the sets again.
 import calls { Seen }
 import server/backend { Now, User }
-import ../share/rotors { Weighed, completes }
-import ../share/weights { Spread, kg }
+import ../share/rotors { Weighed }
 import ../share/wording { naming_sets }
 import ./access
 import ./history
 import ./queue
 import ./rules
-import ./sets { SeenSet, differ_only_in }
+import ./sets { SeenSet, differ_only_in, is_as_seen, positions_of }
 import ./shipments
-import ./state { Blade, BladeSet, BladeStatus, BladeTable, Deed, SetKey, SetTable, Stage, State }
+import ./state { Blade, BladeSet, BladeStatus, BladeTable, Deed, SetTable, State }
 
 pub type Consignment = state.Consignment
 
@@ -88,8 +87,6 @@ fn reserve_all(edit table: SetTable, edit blades: BladeTable, model_id: Str, see
   }
 }
 
-fn positions_of(seen: [SeenSet]) -> List<Int> { seen.map(set => set.position).sorted() }
-
 // The blades go back to stock, and the set to its old place in line.
 export mutation release(user: User, edit db: State, now: Now, seen: Seen<SeenSet>) {
   key = seen.value.key()
@@ -102,7 +99,7 @@ export mutation release(user: User, edit db: State, now: Now, seen: Seen<SeenSet
   history.record(edit db, user, now, key.0, :released(key.1))
 }
 
-// Ships one or more of an order's sets, or else none. Returns the shipment's place in the order.
+// Shipping is in shipments.stet. Its call is here since an export's address has its module's name.
 export mutation ship(
   user: User,
   edit db: State,
@@ -110,99 +107,9 @@ export mutation ship(
   seen: List<SeenSet>,
   consignment: Consignment,
 ) -> Int {
-  // Each of them leaves in this shipment with what staff were looking at, and no other set changes.
-  claim if succeeds {
-    every one in seen {
-      db.sets.row(one.key()) is some(saved)
-        and is_as_seen(saved, one, :shipped)
-        and one.number == seen[0].number
-        and saved.shipment == result
-        and saved.shipped_within == db.models.row(saved.model_id)?.spread
-    }
-  }
+  claim if succeeds { shipments.ships_just(seen, result, old db, db) }
 
-  claim if succeeds { differ_only_in(seen, (old db).sets, db.sets) }
-
-  // So its certificate has those sets and no others.
-  claim if succeeds and rules.shipments_have_no_gaps(old db) {
-    every key: SetKey {
-      rules.is_shipped_in(db, key, (seen[0].number, result)) == seen.any(one => one.key() == key)
-    }
-  }
-
-  model_id = access.model_of_chosen(db, user, seen)
-  (number, model) = (seen[0].number, db.model(model_id))
-  check_ready(db, model_id, model.spread, seen)
-
-  sequence = shipments.add(edit db, user, now, number, model, consignment)
-  spec earlier = db.sets
-  for done, one in seen {
-    invariant differ_only_in(seen[..done], earlier, db.sets)
-    invariant every other in seen[..done] {
-      earlier.row(other.key()) is some(was)
-        and db.sets.row(other.key()) is some(set)
-        and identical(set, BladeSet {
-          ..was,
-          stage: :shipped,
-          shipped_within: model.spread,
-          shipment: sequence,
-        })
-    }
-
-    set = db.sets.get(one.key()) else panic("it's reserved")
-    db.sets.put(one.key(), BladeSet {
-      ..set,
-      stage: :shipped,
-      shipped_within: model.spread,
-      shipment: sequence,
-    })
-  }
-
-  history.record(
-    edit db,
-    user,
-    now,
-    number,
-    :shipment_made(sequence, positions_of(seen), consignment),
-  )
-  prove db.sets.row(seen[0].key())?.shipment == sequence
-  prove db.sets_of(number).any(((_, set)) => set.shipment == sequence)
-  sequence
-}
-
-// Refuses a shipment if any of its sets can't leave, and names them all.
-fn check_ready(db: State, model_id: Str, allowed: Spread, seen: [SeenSet]) {
-  claim succeeds == every one in seen {
-    is_reserved_as_seen(db, model_id, one) and completes(one.pair, one.blades, allowed)
-  }
-
-  changed = seen.filter(one => not is_reserved_as_seen(db, model_id, one))
-  too_wide =
-    seen.filter(one => not changed.has(one) and not completes(one.pair, one.blades, allowed))
-  if changed.is_empty() and too_wide.is_empty() { return }
-
-  var reasons = List<Text>()
-  if not changed.is_empty() {
-    verb = if changed.size == 1 { "isn't" } else { "aren't" }
-    reasons.push("{naming_sets(positions_of(changed))} {verb} reserved with the blades shown")
-  }
-
-  if not too_wide.is_empty() {
-    verb = if too_wide.size == 1 { "is" } else { "are" }
-    reasons.push(
-      "{naming_sets(positions_of(too_wide))} {verb} outside the {kg(allowed)} spread that's now allowed"
-    )
-  }
-
-  fail calls.invalid("Nothing was shipped, since {reasons.join(", and ")}.")
-}
-
-fn is_reserved_as_seen(db: State, model_id: Str, seen: SeenSet) -> Bool {
-  db.sets.get(seen.key()) is some(set)
-    and set.stage is :reserved
-    and set.model_id == model_id
-    and set.pair == seen.pair
-    and set.blades == seen.blades
+  shipments.ship(edit db, user, now, seen, consignment)
 }
 
 // Changes the status of the listed blades, and of no others.
@@ -240,10 +147,6 @@ fn is_as_listed(saved: Blade?, listed: Weighed, model_id: Str, status: BladeStat
 }
 
 // ## What the claims mean
-
-spec fn is_as_seen(row: BladeSet?, seen: SeenSet, stage: Stage) -> Bool {
-  row is some(set) and set.stage == stage and set.pair == seen.pair and set.blades == seen.blades
-}
 
 spec fn is_reserved_for(seen: SeenSet, before: SetTable, after: SetTable) -> Bool {
   before.row(seen.key()) is some(was)

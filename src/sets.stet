@@ -50,6 +50,12 @@ pub fn SeenSet.new(key: SetKey, pair: Pair?, blades: [Weighed]) -> SeenSet {
 
 pub fn SeenSet.key(self) -> SetKey { (@number, @position) }
 
+pub fn positions_of(seen: [SeenSet]) -> List<Int> { seen.map(set => set.position).sorted() }
+
+pub spec fn is_as_seen(row: BladeSet?, seen: SeenSet, stage: Stage) -> Bool {
+  row is some(set) and set.stage == stage and set.pair == seen.pair and set.blades == seen.blades
+}
+
 pub spec fn differ_only_in(chosen: [SeenSet], before: SetTable, after: SetTable) -> Bool {
   every key: SetKey {
     identical(after.row(key), before.row(key)) or any one in chosen { one.key() == key }

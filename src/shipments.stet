@@ -2,17 +2,126 @@
 import calls
 import server/backend { User }
 import server/private_rows { Private }
-import ../share/rotors { Pair, Weighed }
-import ../share/weights { Kg, Spread, Weight }
+import ../share/rotors { Pair, Weighed, completes }
+import ../share/weights { Kg, Spread, Weight, kg }
+import ../share/wording { naming_sets }
 import ./access
 import ./account
 import ./fairness
+import ./history
 import ./privacy { outcome }
 import ./rules { is_shipped_in }
+import ./sets { SeenSet, differ_only_in, is_as_seen, positions_of }
 import ./state { BladeSet, Consignment, Model, SetKey, Shipment, ShipmentKey, State }
 
+// ## Shipping
+
+// Ships one or more of an order's sets, or else none. Returns the shipment's place in the order.
+pub fn ship(
+  edit db: State,
+  user: User,
+  now: Moment,
+  seen: [SeenSet],
+  consignment: Consignment,
+) -> Int {
+  claim if succeeds { ships_just(seen, result, old db, db) }
+
+  model_id = access.model_of_chosen(db, user, seen)
+  (number, model) = (seen[0].number, db.model(model_id))
+  check_ready(db, model_id, model.spread, seen)
+
+  sequence = add(edit db, user, now, number, model, consignment)
+  spec earlier = db.sets
+  for done, one in seen {
+    invariant differ_only_in(seen[..done], earlier, db.sets)
+    invariant every other in seen[..done] {
+      earlier.row(other.key()) is some(was)
+        and db.sets.row(other.key()) is some(set)
+        and identical(set, BladeSet {
+          ..was,
+          stage: :shipped,
+          shipped_within: model.spread,
+          shipment: sequence,
+        })
+    }
+
+    set = db.sets.get(one.key()) else panic("it's reserved")
+    db.sets.put(one.key(), BladeSet {
+      ..set,
+      stage: :shipped,
+      shipped_within: model.spread,
+      shipment: sequence,
+    })
+  }
+
+  history.record(
+    edit db,
+    user,
+    now,
+    number,
+    :shipment_made(sequence, positions_of(seen), consignment),
+  )
+  prove db.sets.row(seen[0].key())?.shipment == sequence
+  prove db.sets_of(number).any(((_, set)) => set.shipment == sequence)
+  sequence
+}
+
+// Each set leaves in this shipment with what staff were looking at, and no other set changes. So
+// its certificate has those sets and no others.
+pub spec fn ships_just(seen: [SeenSet], sequence: Int, before: State, after: State) -> Bool {
+  first = seen.first() else return false
+  (every one in seen {
+    after.sets.row(one.key()) is some(saved)
+      and is_as_seen(saved, one, :shipped)
+      and one.number == first.number
+      and saved.shipment == sequence
+      and saved.shipped_within == after.models.row(saved.model_id)?.spread
+  })
+    and differ_only_in(seen, before.sets, after.sets)
+    and if rules.shipments_have_no_gaps(before) {
+      every key: SetKey {
+        is_shipped_in(after, key, (first.number, sequence)) == seen.any(one => one.key() == key)
+      }
+    }
+}
+
+// Refuses a shipment if any of its sets can't leave, and names them all.
+fn check_ready(db: State, model_id: Str, allowed: Spread, seen: [SeenSet]) {
+  claim succeeds == every one in seen {
+    is_reserved_as_seen(db, model_id, one) and completes(one.pair, one.blades, allowed)
+  }
+
+  changed = seen.filter(one => not is_reserved_as_seen(db, model_id, one))
+  too_wide =
+    seen.filter(one => not changed.has(one) and not completes(one.pair, one.blades, allowed))
+  if changed.is_empty() and too_wide.is_empty() { return }
+
+  var reasons = List<Text>()
+  if not changed.is_empty() {
+    verb = if changed.size == 1 { "isn't" } else { "aren't" }
+    reasons.push("{naming_sets(positions_of(changed))} {verb} reserved with the blades shown")
+  }
+
+  if not too_wide.is_empty() {
+    verb = if too_wide.size == 1 { "is" } else { "are" }
+    reasons.push(
+      "{naming_sets(positions_of(too_wide))} {verb} outside the {kg(allowed)} spread that's now allowed"
+    )
+  }
+
+  fail calls.invalid("Nothing was shipped, since {reasons.join(", and ")}.")
+}
+
+fn is_reserved_as_seen(db: State, model_id: Str, seen: SeenSet) -> Bool {
+  db.sets.get(seen.key()) is some(set)
+    and set.stage is :reserved
+    and set.model_id == model_id
+    and set.pair == seen.pair
+    and set.blades == seen.blades
+}
+
 // Saves the order's next shipment, and returns its place among them.
-pub fn add(
+fn add(
   edit db: State,
   user: User,
   now: Moment,
@@ -43,6 +152,8 @@ fn next_sequence(db: State, number: Int) -> Int {
   (_, last) = db.shipments.all().under(number).reversed().limit(1).keys().first() else return 1
   last + 1
 }
+
+// ## Certificates
 
 pub data CertifiedSet { key position: Int, pair: Pair?, blades: List<Weighed>, allowed: Spread }
 
