@@ -9,13 +9,13 @@ import ../share/rotors { Pair, Weighed, are_distinct, blades_needed }
 import ../share/weights { Spread, Weight }
 import ./roles { Role }
 import ./rules {
-  blades_stay_with_their_sets, finished_sets_are_untouched, is_in_order, nothing_is_forgotten,
-  only_touches_orders_of, released_blades_are_freed, sets_are_within_spread, sets_own_their_blades,
-  yard_is_untouched, is_numbered, new_sets_join_the_back, nobody_jumps_the_queue,
-  orders_keep_their_buyers, sets_move_a_stage_at_a_time, sets_stay_as_ordered,
-  pairs_stay_near_their_baselines, sets_leave_in_new_shipments, shipments_are_untouched,
-  shipments_follow_on, shipments_have_no_gaps, certified_rows_are_kept, orders_have_at_most_50_sets,
-  inviters_are_recorded, inviters_are_still_admins,
+  blades_stay_with_their_sets, finished_sets_are_untouched, every_set_owns_its_blades,
+  nothing_is_forgotten, only_touches_orders_of, released_blades_are_freed, sets_are_within_spread,
+  sets_own_their_blades, yard_is_untouched, is_numbered, new_sets_join_the_back,
+  nobody_jumps_the_queue, orders_keep_their_buyers, sets_move_a_stage_at_a_time,
+  sets_stay_as_ordered, pairs_stay_near_their_baselines, sets_leave_in_new_shipments,
+  shipments_are_untouched, shipments_follow_on, shipments_have_no_gaps, certified_rows_are_kept,
+  orders_have_at_most_50_sets, inviters_are_recorded, inviters_are_still_admins,
 }
 
 // A form shows the message that follows each `where`.
@@ -325,7 +325,7 @@ pub State is saved_state.Stored {
 
     // Every change keeps all the sets in order, from which it follows that no two share a blade.
     if not tx.skips_proof {
-      proved require if is_in_order(before) { is_in_order(after) }
+      proved require if every_set_owns_its_blades(before) { every_set_owns_its_blades(after) }
     }
   }
 
