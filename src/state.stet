@@ -8,15 +8,7 @@ import server/store
 import ../share/rotors { Pair, Weighed, are_distinct, blades_needed }
 import ../share/weights { Spread, Weight }
 import ./roles { Role }
-import ./rules {
-  blades_stay_with_their_sets, finished_sets_are_untouched, every_set_owns_its_blades,
-  nothing_is_forgotten, only_touches_orders_of, released_blades_are_freed, sets_are_within_spread,
-  sets_own_their_blades, yard_is_untouched, is_numbered, new_sets_join_the_back,
-  nobody_jumps_the_queue, orders_keep_their_buyers, sets_move_a_stage_at_a_time,
-  sets_stay_as_ordered, pairs_stay_near_their_baselines, sets_leave_in_new_shipments,
-  shipments_are_untouched, shipments_follow_on, shipments_have_no_gaps, certified_rows_are_kept,
-  orders_have_at_most_50_sets, inviters_are_recorded, inviters_are_still_admins,
-}
+import ./rules
 
 // A form shows the message that follows each `where`.
 pub type UserName = Text
@@ -239,115 +231,135 @@ pub State is saved_state.Stored {
 
   // This runs after every change, whichever mutation or sign-up made it. If a rule is broken,
   // nothing is saved.
+  //
+  // `keeps_rule` and `guard_rule` both test a rule then. The line after a `keeps_rule` also proves
+  // that no change can break it, whatever rows it starts from. A rule with no such proof has
+  // `guard_rule`.
   fn rules(before: State, after: State, edit tx: saved_state.Tx) {
     // A new table won't compile until it's listed here, as a reminder to give it rules.
     State { names, models: _, blades: _, orders: _, sets: _, shipments: _, inviters: _ } = after
     is_staff = tx.role >= Role.staff.rank()
 
+    // Accounts. The rule on names came with the starter, which only tests it. Those on invitations
+    // also read Stet's own record of the accounts, and can't be proved as they stand.
     only_own_name = names.all_changes(before.names, (member_id, _, _) => member_id == tx.user_id)
     tx.guard_rule("only staff can set someone else's name", is_staff or only_own_name)
 
-    is_recorded = inviters_are_recorded(before, after, tx.members, tx.user_id)
+    is_recorded = rules.inviters_are_recorded(before, after, tx.members, tx.user_id)
     tx.guard_rule("an invitation belongs to whoever last set its role", is_recorded)
-    are_admins = inviters_are_still_admins(after, tx.members)
+    are_admins = rules.inviters_are_still_admins(after, tx.members)
     tx.guard_rule("an invitation doesn't outlast its admin", are_admins)
 
+    // What a buyer may change.
     kept_yard = tx.keeps_rule(
       "only staff change models, blades and reservations",
-      is_staff or yard_is_untouched(before, after),
+      is_staff or rules.yard_is_untouched(before, after),
     )
     proved require kept_yard
 
     kept_orders = tx.keeps_rule(
       "a buyer only changes their own orders",
-      is_staff or only_touches_orders_of(tx.user_id, before, after),
+      is_staff or rules.only_touches_orders_of(tx.user_id, before, after),
     )
     proved require kept_orders
 
+    // Orders and their sets.
     kept_spread = tx.keeps_rule(
       "a set is only reserved or shipped within the spread",
-      sets_are_within_spread(before, after),
+      rules.sets_are_within_spread(before, after),
     )
     proved require kept_spread
 
     kept_finished = tx.keeps_rule(
       "a shipped or canceled set never changes",
-      finished_sets_are_untouched(before, after),
+      rules.finished_sets_are_untouched(before, after),
     )
     proved require kept_finished
 
     kept_records =
-      tx.keeps_rule("no model, order or set is removed", nothing_is_forgotten(before, after))
+      tx.keeps_rule("no model, order or set is removed", rules.nothing_is_forgotten(before, after))
     proved require kept_records
 
-    kept_buyers = tx.keeps_rule("an order keeps its buyer", orders_keep_their_buyers(before, after))
+    kept_buyers =
+      tx.keeps_rule("an order keeps its buyer", rules.orders_keep_their_buyers(before, after))
     proved require kept_buyers
 
-    kept_kinds = tx.keeps_rule("a set stays what was ordered", sets_stay_as_ordered(before, after))
+    kept_kinds =
+      tx.keeps_rule("a set stays what was ordered", rules.sets_stay_as_ordered(before, after))
     proved require kept_kinds
 
     kept_pairs = tx.keeps_rule(
       "only staff move a pair further than the spread",
-      pairs_stay_near_their_baselines(is_staff, before, after),
+      rules.pairs_stay_near_their_baselines(is_staff, before, after),
     )
     proved require kept_pairs
 
-    kept_stages =
-      tx.keeps_rule("a set moves a stage at a time", sets_move_a_stage_at_a_time(before, after))
+    kept_stages = tx.keeps_rule(
+      "a set moves a stage at a time",
+      rules.sets_move_a_stage_at_a_time(before, after),
+    )
     proved require kept_stages
 
+    // Shipments.
     kept_shipments =
-      tx.keeps_rule("a shipment never changes", shipments_are_untouched(before, after))
+      tx.keeps_rule("a shipment never changes", rules.shipments_are_untouched(before, after))
     proved require kept_shipments
 
-    kept_departures =
-      tx.keeps_rule("a set leaves in a new shipment", sets_leave_in_new_shipments(before, after))
+    kept_departures = tx.keeps_rule(
+      "a set leaves in a new shipment",
+      rules.sets_leave_in_new_shipments(before, after),
+    )
     proved require kept_departures
 
     kept_sequence = tx.keeps_rule(
       "a shipment is its order's next, for its buyer, and has a set",
-      shipments_follow_on(before, after),
+      rules.shipments_follow_on(before, after),
     )
     proved require kept_sequence
-    if not tx.skips_proof {
-      proved require if shipments_have_no_gaps(before) { shipments_have_no_gaps(after) }
-      proved require certified_rows_are_kept(before, after)
-    }
 
-    is_at_the_back = new_sets_join_the_back(before, after)
+    // The line. A new order is only at the back if the earlier ones were numbered in turn. That
+    // isn't true of just any rows, so this is a guard, and its proof is below.
+    is_at_the_back = rules.new_sets_join_the_back(before, after)
     tx.guard_rule("a new set joins the back of the line", is_at_the_back)
-    if not tx.skips_proof {
-      proved require if is_numbered(before) { is_at_the_back and is_numbered(after) }
 
-      // This one is only proved. Testing it too would run the matching twice for each confirmation.
-      proved require nobody_jumps_the_queue(before, after)
-    }
-
-    // Every change keeps all the sets in order, from which it follows that no two share a blade.
+    // These are proved, and never run. The `if` leaves out the tests that break a rule on purpose.
     if not tx.skips_proof {
-      proved require if every_set_owns_its_blades(before) { every_set_owns_its_blades(after) }
+      // Each of these is true of a new yard, and stays true.
+      proved require if rules.is_numbered(before) { is_at_the_back and rules.is_numbered(after) }
+      proved require if rules.shipments_have_no_gaps(before) { rules.shipments_have_no_gaps(after) }
+      proved require if rules.every_set_owns_its_blades(before) {
+        rules.every_set_owns_its_blades(after)
+      }
+
+      // This follows from the rules above, and is why a certificate never changes.
+      proved require rules.certified_rows_are_kept(before, after)
+
+      // Testing this too would run the matching twice for each confirmation.
+      proved require rules.nobody_jumps_the_queue(before, after)
     }
   }
 
   // These are tested after every change too, and on all the rows that a new release starts with.
   fn invariants(before: State, after: State, edit checks: saved_state.Checks) {
     kept_sets =
-      checks.keeps_rule("a set's blades are its own", sets_own_their_blades(before, after))
+      checks.keeps_rule("a set's blades are its own", rules.sets_own_their_blades(before, after))
     proved require kept_sets
 
     kept_blades = checks.keeps_rule(
       "a blade stays as it is while a set has it",
-      blades_stay_with_their_sets(before, after),
+      rules.blades_stay_with_their_sets(before, after),
     )
     proved require kept_blades
 
-    kept_releases =
-      checks.keeps_rule("a released set keeps no blade", released_blades_are_freed(before, after))
+    kept_releases = checks.keeps_rule(
+      "a released set keeps no blade",
+      rules.released_blades_are_freed(before, after),
+    )
     proved require kept_releases
 
     kept_sizes = checks.keeps_rule(
       "no order has more than 50 sets",
-      orders_have_at_most_50_sets(before, after),
+      rules.orders_have_at_most_50_sets(before, after),
     )
     proved require kept_sizes
   }
