@@ -92,7 +92,8 @@ pub fn for_replacement(pair: Pair, allowed: Spread, accepted: WeightRange) -> Sh
   :one_more([matching_weights.within(accepted) else return :pair_off_design])
 }
 
-// Only the older sets count, since this one may take what's proposed for a younger.
+// Asks for as few new blades as it can find a range for. Only the older sets count, since this one
+// may take what's proposed for a younger, so any blade that they leave is spare.
 fn for_full_set(
   set: Size,
   proposals: [List<Weighed>],
@@ -112,11 +113,47 @@ fn for_full_set(
 
   promised = serials_in(proposals[..set])
   sorted = stock.sorted_by(blade => blade.weight)
-  left = sorted.filter(blade => not promised.has(blade.serial))
-  if left.is_empty() {
+  spares = sorted.filter(blade => not promised.has(blade.serial))
+  if spares.is_empty() {
     proof takes_three_more(set, proposals, stock, queue, allowed)
     return :three_more
   }
+
+  ranges = ranges_for_one(set, proposals, sorted, stock, queue, allowed, accepted)
+  if not ranges.is_empty() { return :one_more(ranges) }
+
+  range = range_for_two(spares, allowed, accepted) else return :spares_off_design
+  prove every spare in spares {
+    if range_beside(spare.weight, allowed, accepted) == range {
+      any_two_fill(range, set, proposals, stock, queue, allowed)
+    }
+  } by {
+    two_more_fill(spare, range, set, proposals, stock, queue, allowed)
+  }
+
+  :two_more(range)
+}
+
+// The weights at which one new blade would let the set be filled, along with the older sets that
+// have a proposal. They may trade blades for that, so it goes by the whole stock, which is `sorted`
+// by weight.
+fn ranges_for_one(
+  set: Size,
+  proposals: [List<Weighed>],
+  sorted: [Weighed],
+  stock: [Weighed],
+  queue: [Pair?],
+  allowed: Spread,
+  accepted: WeightRange,
+) -> List<WeightRange> {
+  proved require has_distinct_serials(stock) and is_permutation(sorted, stock)
+  proved require is_ascending(sorted.map(blade => Kg(blade.weight)))
+  proved require is_possible(proposals, stock, queue, allowed)
+  proved require set < queue.size
+    and queue[set] is none
+    and not can_fill(set, proposals, stock, queue, allowed)
+  claim are_just_what_fills(result, set, proposals, stock, queue, allowed, accepted)
+  claim every range in result { accepted.low <= range.low <= range.high <= accepted.high }
 
   var goal = Goal { ranges: [], trios: 1, allowed }
   spec var replacements = List<Int>()
@@ -140,28 +177,29 @@ fn for_full_set(
   proof goal_is_to_fill(
     goal, replacements, full_sets, set, proposals, sorted, amounts, stock, queue,
   )
-  ranges = goal.completing_weights(amounts).filter_map(range => range.within(accepted))
-  prove are_just_what_fills(ranges, set, proposals, stock, queue, allowed, accepted)
-  if not ranges.is_empty() { return :one_more(ranges) }
+  goal.completing_weights(amounts).filter_map(range => range.within(accepted))
+}
 
-  usable = left.filter(blade => accepted.has(blade.weight))
-  spares: [Weighed] = if usable.is_empty() { left } else { [usable[usable.size / 2]] }
-  choices = spares.filter_map(spare => range_for_two(spare.weight, allowed, accepted))
-  widest = choices.max_by(range => range.high - range.low) else return :spares_off_design
-  prove every spare in spares {
-    if range_for_two(spare.weight, allowed, accepted) == widest {
-      any_two_fill(widest, set, proposals, stock, queue, allowed)
-    }
-  } by {
-    two_more_fill(spare, widest, set, proposals, stock, queue, allowed)
+// A range for two new blades, beside one of the spare ones. Those go from the lightest.
+fn range_for_two(spares: [Weighed], allowed: Spread, accepted: WeightRange) -> WeightRange? {
+  // Any spare that could still be entered would do. The middle one is the most typical of them, so
+  // staff aren't asked to match an odd blade at either end.
+  enterable = spares.filter(blade => accepted.has(blade.weight))
+  if not enterable.is_empty() {
+    return range_beside(enterable[enterable.size / 2].weight, allowed, accepted)
   }
 
-  :two_more(widest)
+  // The design weight has moved away from them all. The further off one is, the less of the spread
+  // reaches weights that can be entered, so the widest range is the nearest one's, and the easiest
+  // to hit.
+  spares
+    .filter_map(spare => range_beside(spare.weight, allowed, accepted))
+    .max_by(range => range.high - range.low)
 }
 
 // Any two blades in this range match each other and the spare one. If that's too light or too heavy
 // to be entered now, all of the spread goes on the side where they can be.
-fn range_for_two(spare: Weight, allowed: Spread, accepted: WeightRange) -> WeightRange? {
+fn range_beside(spare: Weight, allowed: Spread, accepted: WeightRange) -> WeightRange? {
   claim (result is none) == is_out_of_reach(spare, allowed, accepted)
 
   half = allowed.div(2, :down)
