@@ -93,7 +93,7 @@ spec fn are_within(a: Kg, b: Kg, c: Kg, allowed: Kg) -> Bool {
 }
 
 // What a third blade may weigh. It's none if these two are already too far apart.
-pub fn Pair.third_blade(self, allowed: Spread) -> WeightRange? {
+pub fn Pair.matching_range(self, allowed: Spread) -> WeightRange? {
   claim every third: Weight {
     is_matched([@first, @second, third], allowed) == (result is some(range) and range.has(third))
   }
@@ -102,13 +102,13 @@ pub fn Pair.third_blade(self, allowed: Spread) -> WeightRange? {
   WeightRange { low: max(@first, @second) - allowed, high: min(@first, @second) + allowed }
 }
 
-expect Pair { first: 112, second: 100 }.third_blade(20) == WeightRange { low: 92, high: 120 }
-expect Pair { first: 100, second: 120 }.third_blade(20) == WeightRange { low: 100, high: 120 }
-expect Pair { first: 100, second: 120.1 }.third_blade(20) is none
+expect Pair { first: 112, second: 100 }.matching_range(20) == WeightRange { low: 92, high: 120 }
+expect Pair { first: 100, second: 120 }.matching_range(20) == WeightRange { low: 100, high: 120 }
+expect Pair { first: 100, second: 120.1 }.matching_range(20) is none
 
 // What the forms say that a replacement will weigh. It's none if this pair couldn't be ordered.
 pub fn Pair.promised_range(self, nominal: Weight, allowed: Spread) -> WeightRange? {
   accepted = accepted_weights(nominal)
   if not accepted.has(@first) or not accepted.has(@second) { return none }
-  (try @third_blade(allowed)).within(accepted)
+  (try @matching_range(allowed)).within(accepted)
 }

@@ -89,7 +89,7 @@ fn share_out(sorted: [Kg], queue: [Pair?], allowed: Spread) -> List<List<Size>> 
 
     proof takes_its_turn(
       place,
-      pair?.third_blade(allowed),
+      pair?.matching_range(allowed),
       replacements,
       full_sets,
       ranges,
@@ -99,7 +99,7 @@ fn share_out(sorted: [Kg], queue: [Pair?], allowed: Spread) -> List<List<Size>> 
     )
 
     if pair is some(kept) {
-      range = kept.third_blade(allowed) else continue
+      range = kept.matching_range(allowed) else continue
       tried = arrange(sorted, copy ranges + [range], allowed, max_trios) else continue
       if tried.trios.size < full_sets.size { continue }  // An older full set would lose out.
       best = tried

@@ -93,7 +93,7 @@ pub fn is_fillable(
 ) -> Bool {
   var ranges = List<WeightRange>()
   for pair in queue.filter_map(it => it) {
-    ranges.push(pair.third_blade(allowed) else return false)
+    ranges.push(pair.matching_range(allowed) else return false)
   }
 
   count_trios(stock.map(blade => Kg(blade.weight)), ranges, allowed) >= queue.size - ranges.size

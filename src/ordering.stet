@@ -38,7 +38,7 @@ fn check_pair(model: Model, pair: Pair) {
     fail calls.invalid(problem, field: "second")
   }
 
-  if pair.third_blade(model.spread) is none {
+  if pair.matching_range(model.spread) is none {
     fail calls.invalid(
       "Those blades are {kg(pair.difference())} apart, and a {model.name} rotor allows {kg(model.spread)}, so no third blade could match them."
     )

@@ -13,7 +13,7 @@ pub data ShownSet {
   blades: List<Weighed>,
   nominal: Weight,
   allowed: Spread,
-  third_blade: Shortfall?,  // what a new blade would have to be, for a replacement
+  third_blade: Shortfall?,  // for a replacement, what a new blade has to weigh or why none will do
 }
 
 pub fn ShownSet.new(db: State, key: SetKey, set: BladeSet) -> ShownSet {

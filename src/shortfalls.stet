@@ -88,7 +88,7 @@ pub fn outlooks(
 }
 
 pub fn for_replacement(pair: Pair, allowed: Spread, accepted: WeightRange) -> Shortfall {
-  matching_weights = pair.third_blade(allowed) else return :pair_too_far_apart
+  matching_weights = pair.matching_range(allowed) else return :pair_too_far_apart
   :one_more([matching_weights.within(accepted) else return :pair_off_design])
 }
 
@@ -164,7 +164,7 @@ fn ranges_for_one(
     invariant are_due(replacements, full_sets, set, i, proposals)
 
     if proposals[i].is_empty() { continue }
-    if pair?.third_blade(allowed) is some(range) {
+    if pair?.matching_range(allowed) is some(range) {
       goal.ranges.push(range)
       spec replacements = replacements + [i]
     } else {
