@@ -1,13 +1,17 @@
 // Who may see and do what. Queries and mutations get their rows from these functions, and don't
-// test the user themselves. An export that takes `Staff` is refused to buyers before it runs.
+// test the user themselves. Stet makes two tests of its own: an export that takes `Staff` is
+// refused to buyers before it runs, and `members.as_staff` limits whose account it can change. The
+// store's rules then check the caller again, apart from this file.
 import calls
-import server/backend { Tx, User }
+import server/backend { Staff, Tx, User }
+import server/members { Member }
 import server/private_rows { Private }
 import ./roles { Role }
 import ./sets { SeenSet }
 import ./state { Blade, BladeSet, Model, Order, SetKey, Shipment, ShipmentKey, Stage, State }
 
 pub fn is_staff(user: User) -> Bool { user.role >= Role.staff.rank() }
+pub fn is_admin(user: User) -> Bool { user.role >= Role.admin.rank() }
 
 // For an export that needs a `User` to open orders with, and so doesn't take `Staff`.
 pub fn check_staff(user: User) {
@@ -15,6 +19,16 @@ pub fn check_staff(user: User) {
 }
 
 pub fn only_for_staff() -> calls.CallError { calls.forbidden("That's only for the yard's staff.") }
+
+pub fn check_may_give_roles(staff: Staff) {
+  if staff.role < Role.admin.rank() { fail calls.forbidden("You aren't allowed to do that.") }
+}
+
+// Whether People offers to change this account. It's what `members.as_staff` allows.
+pub fn may_change_account(staff: Staff, member: Member) -> Bool {
+  member.role < staff.role
+    or (member.role == staff.role and staff.role >= Role.admin.rank() and member.id != staff.id)
+}
 
 // Everyone who is signed in may see the models.
 pub fn model(db: State, id: Str) -> Model {

@@ -2,7 +2,6 @@
 import server/backend { Password, Session, User }
 import ./access
 import ./account_mail
-import ./roles { Role }
 import ./state { database, State }
 
 pub type UserName = state.UserName
@@ -12,7 +11,7 @@ pub fn name_of(db: State, user_id: Str) -> Text { db.names.get(user_id) else "" 
 export query my_name(user: User, db: State) -> Text { name_of(db, user.id) }
 
 export query is_staff(user: User) -> Bool { access.is_staff(user) }
-export query is_admin(user: User) -> Bool { user.role >= Role.admin.rank() }
+export query is_admin(user: User) -> Bool { access.is_admin(user) }
 
 // The page calls this twice: the first call mails a code, and the second brings it. Without that, a
 // stranger could take someone's address, and be given their records by staff who go by it. The

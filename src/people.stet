@@ -7,6 +7,7 @@
 import server/backend { After, Staff, Tx }
 import server/members
 import server/password_reset
+import ./access
 import ./account
 import ./account { UserName }
 import ./account_mail
@@ -49,8 +50,7 @@ export query list(staff: Staff) -> List<Person> {
     is_invited: member.invited,
     invited_by: inviter_of(member.id),
     is_disabled: member.disabled,
-    may_change: member.role < staff.role
-      or (member.role == staff.role and staff.role >= Role.admin.rank() and member.id != staff.id),
+    may_change: access.may_change_account(staff, member),
     sets_waiting: waiting.get(member.id) else 0,
   })
 }
@@ -92,7 +92,7 @@ data Invitation { name: UserName, email: Text, role: Role }
 
 Invitation is backend.Change {
   fn save(self, staff: Staff, edit db: State, edit tx: Tx) {
-    if @role is not :buyer { roles.check_at_least(staff.role, :admin) }
+    if @role is not :buyer { access.check_may_give_roles(staff) }
     member = password_reset.invite(edit tx, @email, members.as_staff(staff), database)
     give_role(staff, edit db, edit tx, member.id, @role)
     db.names.put(member.id, @name)
@@ -111,7 +111,7 @@ export mutation set_role(staff: Staff, edit db: State, edit tx: Tx, id: Text, ro
     every invited: Text { db.inviters.row(invited)?.admin_id != id }
   }
 
-  roles.check_at_least(staff.role, :admin)
+  access.check_may_give_roles(staff)
   give_role(staff, edit db, edit tx, id, role)
 }
 
