@@ -6,8 +6,8 @@ import calls
 import server/backend { Staff, Tx, User }
 import server/members { Member }
 import server/private_rows { Private }
+import ../share/seen_sets { SeenSet }
 import ./roles { Role }
-import ./sets { SeenSet }
 import ./state { Blade, BladeSet, Model, Order, SetKey, Shipment, ShipmentKey, Stage, State }
 
 pub fn is_staff(user: User) -> Bool { user.role >= Role.staff.rank() }

@@ -3,6 +3,7 @@ import server/access_test { Customer }
 import server/scenarios { TestClient, anonymous, checkpoint }
 import server/two_worlds
 import ../share/rotors { Pair }
+import ../share/seen_sets { SeenSet }
 import ./blades
 import ./helpers/readings { proposal }
 import ./helpers/steps { add_model, buy_replacement, buy_sets }
@@ -12,7 +13,6 @@ import ./ordering { Delivery, SeenAccount }
 import ./people
 import ./reservations
 import ./reset
-import ./sets { SeenSet }
 import ./shipments
 
 // This fails if a user can see or change what's another's, or use what's only for staff. It finds

@@ -4,6 +4,7 @@ import calls { Edit, Seen }
 import extra/data_table { Query }
 import server/backend { Now, Tx, User }
 import ../share/rotors { Pair }
+import ../share/seen_sets { SeenSet }
 import ./access
 import ./board
 import ./models
@@ -12,7 +13,6 @@ import ./orders
 import ./overview
 import ./reservations
 import ./roles { Role }
-import ./sets { SeenSet }
 import ./shipments
 import ./state { Consignment, SetKey, ShipmentKey, State }
 

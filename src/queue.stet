@@ -1,10 +1,10 @@
 // One model's stock and waiting sets, as the matching takes them. Proposals are never saved, so
 // they can't go stale.
 import ../share/rotors { Pair, Weighed, completes }
+import ../share/seen_sets { SeenSet }
 import ../share/weights { Spread, Weight }
 import ./fairness { has_distinct_serials, is_fair }
 import ./matching
-import ./sets { SeenSet }
 import ./state { BladeSet, Place, SetKey, State }
 
 // `keys` and `pairs` have an item for each waiting set, from the oldest.

@@ -2,12 +2,13 @@
 import calls { Seen }
 import server/backend { Now, User }
 import ../share/rotors { Weighed }
+import ../share/seen_sets { SeenSet }
 import ../share/wording { naming_sets }
 import ./access
 import ./history
 import ./queue
 import ./rules
-import ./sets { SeenSet, differ_only_in, is_as_seen, positions_of }
+import ./sets { differ_only_in, is_as_seen, positions_of }
 import ./shipments
 import ./state { Blade, BladeSet, BladeStatus, BladeTable, Deed, SetTable, State }
 

@@ -9,10 +9,11 @@ part proofs/rules
 
 import server/members { Members }
 import ../share/rotors { Weighed, completes }
+import ../share/seen_sets { SeenSet }
 import ./fairness { is_fair }
 import ./queue { Queue }
 import ./roles { Role }
-import ./sets { SeenSet, differ_only_in }
+import ./sets { differ_only_in }
 import ./state { BladeSet, Model, SetKey, SetTable, ShipmentKey, State, first_order_number }
 
 // `State.rules` proves that each change keeps these true, so they hold in any yard that began

@@ -1,5 +1,6 @@
 // A set as the page shows it.
 import ../share/rotors { Pair, Weighed, accepted_weights }
+import ../share/seen_sets { SeenSet }
 import ../share/weights { Spread, Weight }
 import ./models
 import ./shortfalls { Shortfall }
@@ -40,15 +41,6 @@ pub proof fn a_promised_range_is_kept(db: State, key: SetKey, set: BladeSet) {
       and models.accepts_all_of(model, range)
   }
 }
-
-// What staff had in front of them when they chose to confirm, release or ship a set.
-pub data SeenSet { number: Int, position: Int, pair: Pair?, blades: List<Weighed> }
-
-pub fn SeenSet.new(key: SetKey, pair: Pair?, blades: [Weighed]) -> SeenSet {
-  SeenSet { number: key.0, position: key.1, pair, blades }
-}
-
-pub fn SeenSet.key(self) -> SetKey { (@number, @position) }
 
 pub fn positions_of(seen: [SeenSet]) -> List<Int> { seen.map(set => set.position).sorted() }
 

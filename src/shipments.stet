@@ -3,6 +3,7 @@ import calls
 import server/backend { User }
 import server/private_rows { Private }
 import ../share/rotors { Pair, Weighed, completes }
+import ../share/seen_sets { SeenSet }
 import ../share/weights { Kg, Spread, Weight, kg }
 import ../share/wording { naming_sets }
 import ./access
@@ -11,7 +12,7 @@ import ./fairness
 import ./history
 import ./privacy { outcome }
 import ./rules { is_shipped_in }
-import ./sets { SeenSet, differ_only_in, is_as_seen, positions_of }
+import ./sets { differ_only_in, is_as_seen, positions_of }
 import ./state { BladeSet, Consignment, Model, SetKey, Shipment, ShipmentKey, State }
 
 // ## Shipping

@@ -3,6 +3,7 @@ import tasks
 import test_tabs { BrowserTab, css }
 import server/scenarios { TestClient, anonymous, kill, start, wait }
 import ../share/rotors { Weighed }
+import ../share/seen_sets { SeenSet }
 import ./helpers/readings { history_of, proposal, proposals, sets_in, stages }
 import ./helpers/steps { add_blades, change_model, correct, set_spread }
 import ./helpers/users { invited, signed_in }
@@ -10,7 +11,6 @@ import ./helpers/yards { three_reserved, with_one_proposal, with_reserved_sets }
 import ./main { play }
 import ./models { Details }
 import ./reservations
-import ./sets { SeenSet }
 
 const bos_set = SeenSet {
   number: 1002,

@@ -3,11 +3,11 @@ import calls
 import extra/data_table/pagination { Pagination }
 import widgets/dialog
 import widgets/toasts
+import ../../share/seen_sets { SeenSet }
 import ../../share/weights { kg }
 import ../../src/board { QueuedSet }
 import ../../src/people
 import ../../src/reservations
-import ../../src/sets { SeenSet }
 import ./layout { Shell }
 import ./model_forms { EditModelDialog }
 import ./rotor { Rotor }
@@ -84,11 +84,15 @@ view QueueList(
   }
 }
 
+// It has no blades unless some are proposed for it.
+fn as_seen(set: QueuedSet) -> SeenSet {
+  blades = if set.outlook is :proposed(proposed) { proposed } else { [] }
+  SeenSet((set.number, set.position), set.pair, blades)
+}
+
 fn proposals_for(number: Int, queue: [QueuedSet]) -> List<SeenSet> {
   queue.filter_map(set => {
-    if set.number != number { return none }
-    :proposed(blades) = set.outlook else return none
-    SeenSet { number, position: set.position, pair: set.pair, blades }
+    if set.number == number and set.outlook is :proposed(_) { as_seen(set) } else { none }
   })
 }
 
@@ -129,14 +133,8 @@ view ConfirmListDialog(list: SetList, on.close) {
 }
 
 view QueueCard(place: Int, set: QueuedSet, allowed: weights.Spread, disabled_ids: List<Text>) {
-  live blades = if set.outlook is :proposed(proposed) { proposed } else { [] }
-  live decision = calls.deciding_on(SeenSet {
-    number: set.number,
-    position: set.position,
-    pair: set.pair,
-    blades: @blades,
-  })
-
+  live shown = as_seen(set)
+  live decision = calls.deciding_on(@shown)
   live name = "set {set.position} of order {set.number}"
 
   fn confirm() {
@@ -155,7 +153,7 @@ view QueueCard(place: Int, set: QueuedSet, allowed: weights.Spread, disabled_ids
         customer={set.customer}
         disabled_ids={disabled_ids}
       />
-      if @blades.is_empty() {
+      if @shown.blades.is_empty() {
         <span class="badge warning end wide-only">"Waiting for blades"</span>
       } else {
         <button class="primary end" aria-label="Confirm {@name}" on.click={await confirm()}>
@@ -163,7 +161,7 @@ view QueueCard(place: Int, set: QueuedSet, allowed: weights.Spread, disabled_ids
         </button>
       }
     </header>
-    <Rotor pair={set.pair} blades={@blades} allowed={allowed}>
+    <Rotor pair={set.pair} blades={@shown.blades} allowed={allowed}>
       if set.outlook is :short(shortfall) { <ShortfallText shortfall={shortfall}/> }
     </Rotor>
   </li>

@@ -1,6 +1,6 @@
 // The pieces with which staff confirm or ship several of an order's sets together.
+import ../../share/seen_sets { SeenSet }
 import ../../share/weights { Spread }
-import ../../src/sets { SeenSet }
 import ./rotor { Rotor }
 
 // An order's sets as they were when staff opened a list of them. It doesn't follow later changes,

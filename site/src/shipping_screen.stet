@@ -3,11 +3,12 @@ import calls
 import router
 import widgets/dialog
 import ../../share/rotors { completes }
+import ../../share/seen_sets { SeenSet }
 import ../../share/wording { shipment_number }
 import ../../src/board { Customer, ReservedSet }
 import ../../src/people
 import ../../src/reservations { Consignment }
-import ../../src/sets { SeenSet, ShownSet }
+import ../../src/sets { ShownSet }
 import ./layout { Field, Shell }
 import ./rotor { Rotor }
 import ./set_lists { ListButtons, OrderHeading, SetList, TickedSets }
@@ -57,9 +58,7 @@ fn by_order(reserved: [ReservedSet]) -> List<List<ReservedSet>> {
   orders.values()
 }
 
-fn as_seen(set: ShownSet) -> SeenSet {
-  SeenSet { number: set.number, position: set.position, pair: set.pair, blades: set.blades }
-}
+fn as_seen(set: ShownSet) -> SeenSet { SeenSet((set.number, set.position), set.pair, set.blades) }
 
 fn is_within_spread(set: ShownSet) -> Bool { completes(set.pair, set.blades, set.allowed) }
 

@@ -4,11 +4,11 @@ import test_tabs { BrowserTab, css }
 import extra/data_table { Query }
 import server/scenarios { TestClient }
 import ../../share/rotors { Pair, Weighed }
+import ../../share/seen_sets { SeenSet }
 import ../blades { SeenBlade }
 import ../board
 import ../orders
 import ../register { ListedBlade }
-import ../sets { SeenSet }
 
 // ## Blades
 

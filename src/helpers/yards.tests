@@ -2,11 +2,11 @@
 // that a scene needs. Unless it says otherwise, the model is `add_model`'s Tern 58.
 import calls { Seen }
 import server/scenarios { TestClient }
+import ../../share/seen_sets { SeenSet }
 import ../../share/weights { Weight }
 import ../blades
 import ../ordering { Delivery }
 import ../reservations
-import ../sets { SeenSet }
 import ../state { OrderNote }
 import ./readings { proposal, proposals, seen_blade }
 import ./steps { add_blades, add_model, buy_replacement, buy_sets, set_design_weight }

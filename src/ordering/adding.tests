@@ -1,6 +1,7 @@
 import tasks
 import test_tabs { BrowserTab, css }
 import server/scenarios { TestClient, anonymous, kill, start, wait }
+import ../../share/seen_sets { SeenSet }
 import ../board
 import ../helpers/readings { history_of, proposal, proposals, proposed_orders, sets_in }
 import ../helpers/steps { add_model, add_to, buy_replacement, buy_sets }
@@ -10,7 +11,6 @@ import ../main { play }
 import ../orders
 import ../people
 import ../reservations
-import ../sets { SeenSet }
 import ../shipments
 import ../state { Stage }
 

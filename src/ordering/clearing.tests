@@ -1,6 +1,7 @@
 import tasks
 import test_tabs { css }
 import server/scenarios { TestClient, anonymous, wait }
+import ../../share/seen_sets { SeenSet }
 import ../board
 import ../helpers/readings { marked, proposal, proposed_orders, stages }
 import ../helpers/steps { add_model, add_to, buy_sets }
@@ -10,7 +11,6 @@ import ../main { play }
 import ../orders
 import ../people
 import ../reservations
-import ../sets { SeenSet }
 
 // Disables Ann in `with_sets_at_each_stage`, and returns what the question about her shows.
 fn disable_ann(staff: TestClient) -> Seen<SeenAccount> {
