@@ -8,7 +8,9 @@
 
 /* These can hold what someone has typed, which needn't have a space to wrap at. */
 h1, h2, h3, p { overflow-wrap: anywhere }
-.has-name { height: auto; max-width: 100%; white-space: normal; overflow-wrap: anywhere }
+
+/* For a badge, a button or small print that has such text, and would otherwise stay on one line. */
+.may-wrap { height: auto; max-width: 100%; white-space: normal; overflow-wrap: anywhere }
 
 .me { --gap: 0.5rem; color: inherit; text-decoration: none }
 .short-form { width: 100%; max-width: 32rem }
@@ -51,7 +53,10 @@ fieldset[name=code] { display: contents }
 .note { white-space: break-spaces }
 .sets { display: grid; gap: 0.75rem; padding: 0; list-style: none }
 .set { display: grid; gap: 0.75rem; margin: 0; padding: 1rem 1.25rem; break-inside: avoid }
+
+/* The card's gap spaces what's in it. A dialog that's drawn there needs its margins to be centered. */
 .set > :where(:not(dialog)) { margin: 0 }
+
 .set :is(h2, h3) { font-size: 1rem }
 .set .stage { text-transform: capitalize }
 .set hgroup { flex: 1 1 10rem; gap: 0; overflow-wrap: anywhere }

@@ -64,7 +64,7 @@ view PersonRow(person: Person, is_admin: Bool) {
   <li tabindex="-1">
     <div>
       "{person.name} ({person.email})"
-      <small class="has-name">
+      <small class="may-wrap">
         {person.role.name}
         if person.is_invited { ", invited" }
         if person.invited_by is some(admin) { " by {admin}" }

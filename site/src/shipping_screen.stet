@@ -119,7 +119,7 @@ view ReservedCard(
         customer={customer}
         disabled_ids={disabled_ids}
       />
-      <span class="badge has-name">{model}</span>
+      <span class="badge may-wrap">{model}</span>
       <button class="ghost" aria-label="Release {@name}" on.click={await release()}>
         "Release"
       </button>

@@ -57,6 +57,6 @@ view ModelCard(summary: ModelSummary) {
         </li>
       }
     </ul>
-    <a class="button has-name" href="/matching/{summary.id}">"Open {@model.name}"</a>
+    <a class="button may-wrap" href="/matching/{summary.id}">"Open {@model.name}"</a>
   </article>
 }
