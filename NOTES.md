@@ -40,9 +40,9 @@ A *set* is the blades for one rotor: three new ones, or one replacement for a pa
 
 ### Orders
 - An order is for 1 to 50 full sets of one model, or for one replacement. A replacement is refused if its pair is already further apart than the spread.
-- An account can have 200 sets waiting. Staff can order too, in their own name, and colleagues at one wind farm don't share their orders.
+- Staff can order too, in their own name, and colleagues at one wind farm don't share their orders.
 - Its buyer or staff can add sets to an order for full sets, while one of its sets is waiting or reserved. They're of its model, and are numbered on from its last set, even a canceled one.
-- Added sets count toward the 200 of the order's buyer, whoever adds them, and staff can add for a disabled account too. A request past the 50 or the 200 is told how many could still be added under both.
+- Staff can add for a disabled account too. A request past the order's 50 sets, or its buyer's 200 waiting, is told how many could still be added under both.
 - The form for adding opens with no number in it, and adds nothing until one is typed. If the order has gained sets since it was opened, it refuses until it's closed and opened again. Other changes to the order don't make it stale.
 - If other orders' sets are waiting between an order's own, its screen gives a place in line for each group of them. The staff's cards say when an added set was added.
 - Only a waiting set can be canceled, so staff release a reserved one first.
@@ -56,7 +56,7 @@ A *set* is the blades for one rotor: three new ones, or one replacement for a pa
 - Saving a pair unchanged isn't a correction, whoever does it.
 
 ### Proposals and ranges
-- A proposal holds nothing, and can change until it's confirmed, so buyers don't see it. The same stock and queue always give the same board.
+- A proposal holds nothing, and can change until it's confirmed, so buyers don't see it.
 - An old order doesn't hold blades that it can't use yet. A younger one that they'd complete is offered them, so a run of replacements can keep a full set waiting.
 - Of a model's waiting full sets, only the oldest without a proposal is shown a range, since a blade that would complete a younger one goes to it.
 - A full set that's two blades short is shown a range around a blade that isn't proposed for an older set, so that range can move when the proposals do. If none of those could be entered now, the range is beside the nearest, and three blades are asked for only if that's further than the spread from every weight that can be.

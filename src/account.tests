@@ -1,13 +1,8 @@
-import test_tabs { BrowserTab, open_tab }
+import test_tabs { open_tab }
 import server/scenarios { anonymous, checkpoint }
+import ./helpers/forms { sign_in_by_form }
 import ./helpers/users { joined, mailed_code, post_join }
 import ./main { play }
-
-pub fn sign_in_by_form(tab: BrowserTab, name: Str, password: Str) {
-  tab.type("Email", "{name}@example.com")
-  tab.type("Password", password)
-  tab.click("Sign in")
-}
 
 test "signing in takes the right password, which its owner can change" with scenarios, test_tabs {
   play(() => {

@@ -1,6 +1,7 @@
 import test_tabs { BrowserTab, css }
 import extra/data_table { Query }
 import server/scenarios { wait }
+import ./helpers/forms { enter_by_form }
 import ./helpers/readings { column, proposed_orders, seen_blade }
 import ./helpers/steps { add_blades, add_model, buy_replacement }
 import ./helpers/users { joined, signed_in }
@@ -8,12 +9,6 @@ import ./helpers/yards { with_proposals_and_shortfalls }
 import ./main { play }
 import ./ordering
 import ./register
-
-fn enter_by_form(tab: BrowserTab, serial: Str, weight: Str) {
-  tab.type("Serial number", serial)
-  tab.type("Weight (kg)", weight)
-  tab.click("Enter blade")
-}
 
 fn paste(tab: BrowserTab, lines: Str, model: Str? = none) {
   tab.click("Paste a list")

@@ -1,6 +1,7 @@
 import test_tabs { open_tab }
 import server/scenarios { anonymous, checkpoint }
-import ./account { sign_in_by_form }
+import ./account
+import ./helpers/forms { sign_in_by_form }
 import ./helpers/users { joined, mailed_code }
 import ./main { play }
 
