@@ -66,13 +66,7 @@ fn place_of(db: State, key: SetKey) -> Place {
 pub fn proposals_for(db: State, model_id: Str, keys: [SetKey]) -> List<SeenSet> {
   claim are_fair_shares(db, model_id, result)
   claim every one in result {
-    keys.has(one.key())
-      and db.sets.row(one.key()) is some(set)
-      and set.stage is :waiting
-      and set.model_id == model_id
-      and set.pair == one.pair
-      and db.models.row(model_id) is some(model)
-      and completes(set.pair, one.blades, model.spread)
+    keys.has(one.key()) and fills_a_waiting_set(db, model_id, one)
   }
 
   waiting = Queue(db, model_id)
@@ -109,6 +103,16 @@ pub fn Queue.completed_since(self, earlier: Queue) -> List<Int> {
 }
 
 // ## What the claims mean
+
+// The set is waiting for this model with this pair, and these blades make it a matched rotor.
+pub spec fn fills_a_waiting_set(db: State, model_id: Str, seen: SeenSet) -> Bool {
+  db.sets.row(seen.key()) is some(set)
+    and set.stage is :waiting
+    and set.model_id == model_id
+    and set.pair == seen.pair
+    and db.models.row(model_id) is some(model)
+    and completes(set.pair, seen.blades, model.spread)
+}
 
 // One board for the model's whole stock and line follows the rules, and gives each of these sets
 // its blades.

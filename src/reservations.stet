@@ -48,6 +48,17 @@ export mutation confirm_together(user: User, edit db: State, now: Now, seen: Lis
   claim if succeeds { differ_only_in(seen, (old db).sets, db.sets) }
 
   model_id = access.model_of_chosen(db, user, seen)
+  check_still_proposed(db, model_id, seen)
+  reserve(edit db, user, now, model_id, seen, :reserved_together(positions_of(seen)))
+}
+
+// Refuses a list if the board doesn't propose some of its sets as they were seen, and names them.
+fn check_still_proposed(db: State, model_id: Str, seen: [SeenSet]) {
+  claim if succeeds { queue.are_fair_shares(db, model_id, seen) }
+  claim if succeeds {
+    every one in seen { queue.fills_a_waiting_set(db, model_id, one) }
+  }
+
   proposed = queue.proposals_for(db, model_id, seen.map(one => one.key()))
   changed = seen.filter(one => not proposed.has(one))
   if not changed.is_empty() {
@@ -55,14 +66,13 @@ export mutation confirm_together(user: User, edit db: State, now: Now, seen: Lis
       "What's proposed for {naming_sets(positions_of(changed))} has changed or gone, so nothing was reserved."
     )
   }
-
-  reserve(edit db, user, now, model_id, seen, :reserved_together(positions_of(seen)))
 }
 
 // Gives some of one order's sets the blades that are proposed for them, and adds `deed` to its
 // history.
 fn reserve(edit db: State, user: User, now: Moment, model_id: Str, seen: [SeenSet], deed: Deed) {
   proved require seen.all_distinct(one => one.key()) and queue.are_fair_shares(db, model_id, seen)
+  proved require every one in seen { queue.fills_a_waiting_set(db, model_id, one) }
 
   spec before = db
   reserve_all(edit db.sets, edit db.blades, model_id, seen)
